@@ -1,0 +1,40 @@
+import ./fixtures { noise, plain_chunks }
+
+// Hashes each window afresh, and doesn't roll.
+fn plain_first_chunk_size(bytes: [u8]) -> Int {
+  for size in 128..min(bytes.size, 4096) {
+    var hash: u32 = 0
+    for age in 0..32 { hash = hash +% (gear[bytes[size - 1 - age]] <<% age) }
+    if hash >> 24 == 0 { return size }
+  }
+
+  min(bytes.size, 4096)
+}
+
+test "the rolling hash cuts where a plain one does" (seed: u32, size: u16) {
+  bytes = noise(seed, size % 5000)
+  expect first_chunk_size(bytes) == plain_first_chunk_size(bytes)
+}
+
+test "a run of one byte is still cut" {
+  bytes = List.filled(10_000, u8(each(0..256)))
+  expect first_chunk_size(bytes) is 128 | 4096
+}
+
+test "chunks average about 384 bytes, in noise and in Chinese text" {
+  expect 350 < 200_000 / plain_chunks(noise(1, 200_000)).size < 420
+
+  var text = ""
+  for line in 0..4000 {
+    text.add("第{line}号 档案移交登记表 经办人：{line * 7919 % 1000}\n")
+  }
+
+  expect 250 < text.size / plain_chunks(text.bytes).size < 600
+}
+
+test "an insertion changes only the chunks near it" {
+  before = noise(each(0..10), 40_000)
+  after = concat([before[..20_000], "已审核", before[20_000..]])
+  known = Set.of(plain_chunks(before))
+  expect 1 <= plain_chunks(after).count(chunk => not known.has(chunk)) <= 3
+}

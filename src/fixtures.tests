@@ -1,0 +1,21 @@
+// Documents for the tests of several modules.
+import random
+import ./chunker
+
+// Returns bytes in which no chunk repeats. The same seed gives the same bytes.
+pub fn noise(seed: Int, size: Size) -> List<u8> {
+  var rng = random.new(seed)
+  rng.bytes(size)
+}
+
+// Cuts the bytes from start to end, with no thought for stretches.
+pub fn plain_chunks(bytes: [u8]) -> List<List<u8>> {
+  var chunks = List<List<u8>>(), at = 0
+  while at < bytes.size {
+    size = chunker.first_chunk_size(bytes[at..])
+    chunks.push(copy bytes[at..at + size])
+    at += size
+  }
+
+  chunks
+}
