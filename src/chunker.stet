@@ -3,6 +3,7 @@
 // A chunk ends where a rolling "gear" hash of its last 32 bytes is small. The hash never looks
 // outside the chunk, so the same bytes are cut in the same place wherever they appear.
 import splitmix
+import xxh
 
 pub const min_chunk_size = 128
 pub const max_chunk_size = 4096
@@ -38,3 +39,34 @@ pub fn first_chunk_size(bytes: [u8]) -> Size {
 }
 
 fn roll(hash: u32, byte: u8) -> u32 { (hash <<% 1) +% gear[byte] }
+
+// Where a chunk is in the bytes that it was cut from. Equal chunks have equal fingerprints, but a
+// fingerprint is only a hint, since unequal ones may share it too.
+pub data Chunk { start: Size, size: Size, fingerprint: u64 }
+
+pub fn Chunk.end(self) -> Int { @start + @size }
+
+// Returns the chunk that begins at `start`.
+pub fn chunk_at(bytes: [u8], start: Size) -> Chunk {
+  require start < bytes.size
+  claim result.start == start and start < result.end() <= bytes.size
+
+  size = first_chunk_size(bytes[start..])
+  Chunk { start, size, fingerprint: xxh.xxh64(bytes[start..start + size]) }
+}
+
+pub fn cut(bytes: [u8]) -> List<Chunk> {
+  // Every byte is in exactly one chunk.
+  claim result.sum(chunk => chunk.size) == bytes.size
+  claim every chunk in result { chunk.size > 0 and chunk.start + chunk.size <= bytes.size }
+  claim every i in 1..result.size { result[i].start == result[i - 1].start + result[i - 1].size }
+
+  var chunks = List<Chunk>(), at: Size = 0
+  while at < bytes.size {
+    chunk = chunk_at(bytes, at)
+    chunks.push(chunk)
+    at = chunk.end()
+  }
+
+  chunks
+}

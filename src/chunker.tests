@@ -38,3 +38,13 @@ test "an insertion changes only the chunks near it" {
   known = Set.of(plain_chunks(before))
   expect 1 <= plain_chunks(after).count(chunk => not known.has(chunk)) <= 3
 }
+
+test "a chunk keeps its fingerprint when it moves" {
+  body = noise(1, 10_000)
+  here = cut(body).map(chunk => chunk.fingerprint)
+  moved = cut(concat(["封面", body])).map(chunk => chunk.fingerprint)
+  expect Set.of(here).size == here.size
+  expect here[0] != moved[0] and here.last_items(20) == moved.last_items(20)
+}
+
+expect cut([]).is_empty()
