@@ -19,3 +19,17 @@ pub fn plain_chunks(bytes: [u8]) -> List<List<u8>> {
 
   chunks
 }
+
+// Generated documents are made of a few parts, so that they often have something in common.
+pub type Part = heading | clause | schedule | stamp | padding | name(u8)
+
+pub fn document(parts: [Part]) -> List<u8> {
+  parts.flat_map(part => match part {
+    :heading => noise(1, 700)
+    :clause => noise(2, 1500)
+    :schedule => noise(3, 3000)
+    :stamp => noise(4, 40)
+    :padding => List.filled(5000, u8(0))
+    :name(letter) => [letter]
+  })
+}
