@@ -1,0 +1,135 @@
+// A flat hash table of fixed size, from sampled fingerprints to the latest stretches that had them.
+//
+// A fingerprint's rank comes from its leading zero bits, and it's sampled if that reaches the
+// index's level. So content decides what's sampled, and each level keeps half of the one before.
+import ./chunker { Chunk }
+import ./stretches { StretchId }
+
+// One chunk in 8 is sampled until the table first fills.
+pub const first_level = 3
+
+// The size of a Slot in memory.
+pub const slot_bytes = 24
+
+const max_holders = 3
+
+pub type SlotCount = Size where it >= 2
+
+// A sample, and the latest stretches that had it, newest first. An empty slot has none.
+pub type Slot {
+  fingerprint: u64 = 0,
+  latest: [StretchId; max_holders] = [0; max_holders],
+  holder_count: u8 = 0,
+  rank: u8 = 0,
+}
+
+fn Slot.is_empty(self) -> Bool { @holder_count == 0 }
+
+fn Slot.holders(self) -> [StretchId] { @latest[..@holder_count] }
+
+fn Slot.add_holder(edit self, stretch: StretchId) {
+  for i in reverse 1..max_holders { @latest[i] = @latest[i - 1] }
+  @latest[0] = stretch
+  @holder_count = min(@holder_count + 1, max_holders)
+}
+
+// An earlier stretch has one of a new stretch's samples, which are numbered from 0.
+pub data Hit { stretch: StretchId, sample: Size }
+
+pub type Index {
+  pub readonly slots: List<Slot>,
+  pub readonly sample_count: Size = 0,
+  pub readonly level: Size = first_level,
+}
+
+pub fn Index.new(slot_count: SlotCount) -> Index {
+  claim result.slots.size == slot_count
+
+  Index { slots: List.filled(slot_count, Slot {}) }
+}
+
+// A quarter of the slots stay empty, so that linear probing is short and always ends.
+pub fn Index.capacity(self) -> Size { @slots.size * 3 / 4 }
+
+// Enters a new stretch's samples, and returns the earlier stretches that they pointed to. A sample
+// that's in the stretch several times is only reported once.
+pub fn Index.add_stretch(edit self, stretch: StretchId, chunks: [Chunk]) -> List<Hit> {
+  // The table never grows, and sampling never gets denser.
+  claim @slots.size == old @slots.size and @level >= old @level
+
+  var hits = List<Hit>(), sample: Size = 0
+  bonus = head_start(chunks.size)
+  for chunk in chunks {
+    rank = u8(chunk.fingerprint.leading_zeros() + bonus)
+    position = @admit(chunk.fingerprint, rank) else continue
+    edit slot = @slots[position]
+    if slot.holders().has(stretch) { continue }
+    for holder in slot.holders() { hits.push(Hit { stretch: holder, sample }) }
+    slot.add_holder(stretch)
+    slot.rank = max(slot.rank, rank)
+    sample += 1
+  }
+
+  hits
+}
+
+// A short stretch, such as a one-page form, might have no sample at all at the usual rate. So its
+// ranks are raised, until it can expect 8 samples at the first level or all its chunks are sampled.
+fn head_start(chunk_count: Size) -> Size {
+  match chunk_count {
+    0..=15 => 3
+    16..=31 => 2
+    32..=63 => 1
+    else => 0
+  }
+}
+
+// Returns the position of the fingerprint's slot, to which the caller has to add a holder if it's
+// new. Returns none if it isn't sampled, which may be because the table has just filled.
+fn Index.admit(edit self, fingerprint: u64, rank: u8) -> Size? {
+  while rank >= @level {
+    position = @position_for(fingerprint)
+    if not @slots[position].is_empty() { return position }
+    if @sample_count < @capacity() {
+      @slots[position].fingerprint = fingerprint
+      @sample_count += 1
+      return position
+    }
+
+    @thin()
+  }
+
+  none
+}
+
+// Returns the position of the slot with this fingerprint, or of the empty one where it would go.
+fn Index.position_for(self, fingerprint: u64) -> Size {
+  // A sample's high bits are zeros, so it's the low ones that choose where to start.
+  var position = Int(fingerprint.rotate_left(32).mul_high(u64(@slots.size)))
+  while not @slots[position].is_empty() and @slots[position].fingerprint != fingerprint {
+    position = @after(position)
+  }
+
+  position
+}
+
+fn Index.after(self, position: Size) -> Size {
+  if position + 1 == @slots.size { 0 } else { position + 1 }
+}
+
+// Halves the sampling rate, in place. Each sample is taken out, and put back if it still ranks. No
+// probe crosses an empty slot, so by starting at one, we only ever probe slots that are settled.
+fn Index.thin(edit self) {
+  @level += 1
+  var position = @slots.find_where(slot => slot.is_empty()) else panic("some slots stay empty")
+  for _ in 0..@slots.size {
+    position = @after(position)
+    if @slots[position].is_empty() { continue }
+    slot = replace(edit @slots[position], Slot {})
+    if slot.rank >= @level {
+      @slots[@position_for(slot.fingerprint)] = slot
+    } else {
+      @sample_count -= 1
+    }
+  }
+}

@@ -1,0 +1,69 @@
+import random
+import splitmix
+
+fn chunks_with(fingerprints: [u64]) -> List<Chunk> {
+  fingerprints.map(fingerprint => Chunk { start: 0, size: 1, fingerprint })
+}
+
+// The plain version is a Map from a fingerprint to its rank and every stretch that had it.
+type PlainIndex { capacity: Int, level: Int = 3, samples: Map<u64, (Int, List<u32>)> = Map() }
+
+fn PlainIndex.add_stretch(edit self, stretch: u32, fingerprints: [u64]) -> List<Hit> {
+  bonus = [16, 32, 64].count(limit => fingerprints.size < limit)
+  var hits = List<Hit>(), seen = Set<u64>()
+  for fingerprint in fingerprints {
+    rank = fingerprint.leading_zeros() + bonus
+    while rank >= @level and not @samples.has(fingerprint) and @samples.size == @capacity {
+      @level += 1
+      level = @level
+      @samples.retain((_, entry) => entry.0 >= level)
+    }
+
+    if rank < @level or seen.has(fingerprint) { continue }
+    (old_rank, holders) = @samples.get(fingerprint) else (0, [])
+    for holder in reverse holders.last_items(3) {
+      hits.push(Hit { stretch: holder, sample: seen.size })
+    }
+
+    @samples[fingerprint] = (max(old_rank, rank), holders + [stretch])
+    seen.add(fingerprint)
+  }
+
+  hits
+}
+
+// The tables are small, so that they fill several times, and probes wrap around their ends.
+test "the index agrees with a plain version" (extra_slots: u8, seed: u32, sizes: List<u8>) {
+  slot_count = 2 + Int(extra_slots)
+  var index = Index.new(slot_count), plain = PlainIndex { capacity: slot_count * 3 / 4 }
+  var rng = random.new(seed)
+  for stretch, size in sizes {
+    fingerprints = List.filled_by(size % 80, _ => splitmix.mix(u64(rng.below(400))))
+    expect index.add_stretch(u32(stretch), chunks_with(fingerprints))
+      == plain.add_stretch(u32(stretch), fingerprints)
+    expect (index.level, index.sample_count) == (plain.level, plain.samples.size)
+    expect index.slots.count(slot => not slot.is_empty()) == plain.samples.size
+    expect plain.samples.all((key, _) => not index.slots[index.position_for(key)].is_empty())
+  }
+}
+
+test "a full index samples more sparsely, and still finds the first stretch" {
+  var index = Index.new(1000), rng = random.new(1)
+  all_chunks = List.filled_by(100, _ => chunks_with(List.filled_by(680, _ => rng.next())))
+  for stretch, chunks in all_chunks { _ = index.add_stretch(u32(stretch), chunks) }
+
+  // Of 68,000 chunks, one in 64 wouldn't fit in the 750 places, and one in 128 does.
+  expect index.level == 7
+  expect index.sample_count == all_chunks.join([]).count(chunk => chunk.fingerprint < 1 << 57)
+
+  hits = index.add_stretch(100, all_chunks[0])
+  expect hits.size == all_chunks[0].count(chunk => chunk.fingerprint < 1 << 57)
+  expect hits.size > 0 and hits.all(hit => hit.stretch == 0)
+}
+
+test "fingerprints of the highest ranks don't overfill the smallest table" {
+  var index = Index.new(2)
+  _ = index.add_stretch(0, chunks_with([3, 2, 1, 0]))
+  expect index.sample_count == 1
+  expect index.add_stretch(1, chunks_with([0])) == [Hit { stretch: 0, sample: 0 }]
+}
