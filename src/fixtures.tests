@@ -1,5 +1,8 @@
 // Documents for the tests of several modules.
+import file_details
+import io
 import random
+import system
 import ./chunker
 
 // Returns bytes in which no chunk repeats. The same seed gives the same bytes.
@@ -32,4 +35,12 @@ pub fn document(parts: [Part]) -> List<u8> {
     :padding => List.filled(5000, u8(0))
     :name(letter) => [letter]
   })
+}
+
+// Saves a file at a path such as "store/a/b", as last modified on the given day.
+pub fn save_document(path: Str, day: Int, bytes: [u8]) {
+  io.make_folders(system.any_path(path.cut_last('/').0))
+  io.save(system.any_path(path), bytes)
+  time = system.FileTime.from_seconds(day * 86_400)
+  file_details.set_times(system.any_path(path), time, time)
 }
