@@ -1,0 +1,125 @@
+import file_details
+import io
+import system { FakeDisk }
+import ./fixtures { Part, document, noise, plain_chunks, save_document }
+
+with Fs, Disk, FileInfo, FileControl = FakeDisk.new()
+
+// Saves the documents as revisions a day apart.
+fn store_of(documents: [List<u8>]) -> Store {
+  io.make_folders("store")
+  for day, bytes in documents { save_document("store/{day}", day, bytes) }
+  Store.open("store")
+}
+
+fn results_for(documents: [List<u8>], slots: SlotCount = 4096) -> List<FileResult> {
+  measure(store_of(documents), slots).files
+}
+
+// What an index of every chunk, with all its bytes, finds in each document of one stretch.
+fn plain_repeated(documents: [List<u8>]) -> List<Int> {
+  var seen = Set<List<u8>>(), counts = List<Int>()
+  for bytes in documents {
+    var repeated = 0
+    for chunk in plain_chunks(bytes) {
+      if seen.has(chunk) { repeated += chunk.size }
+      seen.add(chunk)
+    }
+
+    counts.push(repeated)
+  }
+
+  counts
+}
+
+fn plain_shared(bytes: [u8], earlier: [u8]) -> Int {
+  held = Set.of(plain_chunks(earlier))
+  plain_chunks(bytes).filter(chunk => held.has(chunk)).sum(chunk => chunk.size)
+}
+
+type Form = List<Part> where it.size <= 12
+type Forms = List<Form> where it.size <= 12
+
+test "nothing is overstated, however small the index" (forms: Forms, extra_slots: u8) {
+  documents = forms.map(form => document(form))
+  exact = plain_repeated(documents)
+  for i, file in results_for(documents, 2 + Int(extra_slots)) {
+    expect file.tally.total == documents[i].size and file.tally.repeated <= exact[i]
+    relative = file.relative else continue
+    expect relative.file < i
+    expect 0 < relative.bytes == plain_shared(documents[i], documents[relative.file])
+    expect relative.bytes <= file.tally.repeated
+  }
+}
+
+// Every chunk of a short document is a sample, and a sample remembers three stretches.
+test "among four short documents, every repeat and the closest relative are found" (
+  forms: [[Part; 3]; 4],
+) {
+  documents =
+    forms.map(form => document(form)).map(bytes => plain_chunks(bytes).first_items(15).join([]))
+  results = results_for(documents)
+  expect results.map(file => Int(file.tally.repeated)) == plain_repeated(documents)
+  for i, file in results {
+    shares =
+      List.filled_by(i, j => Share { file: j, bytes: plain_shared(documents[i], documents[j]) })
+    expect file.relative
+      == shares.filter(share => share.bytes > 0).max_by(share => (share.bytes, share.file))
+  }
+}
+
+test "a long revision is found though all of it has moved, whatever the batch size" {
+  original = noise(1, 700_000)
+  revised = concat([noise(2, 100_000), original])
+  store = store_of([original, noise(3, 10_000), revised, original])
+  files = measure(store, 4096).files
+  expect files.map(file => file.relative?.file) == [none, none, 0, 0]
+  expect files[0].tally.repeated == 0 and files[1].tally.repeated == 0
+  expect 695_000 < files[2].tally.repeated <= 700_000
+  expect files[3].tally.remaining == 0 and files[3].relative?.bytes == 700_000
+  expect measure(store, 4096, batch_size: each(1, 2, 5)).files == files
+}
+
+test "a file can repeat itself, but its first copy remains and it isn't its own relative" {
+  half = noise(1, each(20_000, 300_000))
+  [file] = results_for([half + half]) else panic("there's one file")
+  expect half.size - 5000 < file.tally.repeated <= half.size
+  expect file.relative is none
+}
+
+test "a revision is traced to its own form, and not to the latest from the same template" {
+  template = noise(0, 20_000)
+  forms = List.filled_by(10, i => template + noise(i + 1, 10_000))
+  results = results_for(forms + [forms[2] + noise(99, 500)])
+  expect results[10].relative?.file == 2
+}
+
+test "an index that has thinned still finds long copies" {
+  documents = List.filled_by(5, i => noise(i, 200_000))
+  findings = measure(store_of(documents + documents), 100)
+  expect findings.index.level > sample_index.first_level
+  expect findings.files.map(file => Int(file.tally.repeated))
+    == List.filled(5, 0) + List.filled(5, 200_000)
+}
+
+test "a file that can't be read remains whole, and nothing counts as a repeat of it" {
+  form = noise(1, 3000)
+  store = store_of([form, form, form])
+  file_details.chmod("store/0", 0)
+  files = measure(store, 100).files
+  expect files[0] == FileResult { tally: Tally.new(3000), failure: :denied }
+  expect files[1] == FileResult { tally: Tally.new(3000) }
+  expect files[2].tally.repeated == 3000
+}
+
+test "a stretch that's gone by the time that it's compared confirms nothing" {
+  form = noise(1, 3000)
+  store = store_of([form, form])
+  :cut(piece) = read_and_cut(store, 1) else panic("it can be read")
+  io.remove("store/0")
+
+  var ledger = Ledger.new(store)
+  ledger.add(compare_in_full(store, Job { piece, chosen: [0] }))
+  expect ledger.files.map(file => file.failure) == [:missing, none]
+  expect ledger.files[1] == FileResult { tally: Tally.new(3000) }
+}
