@@ -9,11 +9,20 @@ import ./stretches { StretchId }
 pub const first_level = 3
 
 // The size of a Slot in memory.
-pub const slot_bytes = 24
+const slot_bytes = 24
 
 const max_holders = 3
 
 pub type SlotCount = Size where it >= 2
+
+// Returns as many slots as fit in `memory`, unless fewer would hold every chunk that there can be.
+pub fn slots_within(memory: Size, most_chunks: Size) -> SlotCount {
+  require memory >= 2 * slot_bytes
+  claim result * slot_bytes <= memory
+  claim result == memory / slot_bytes or result * 3 / 4 >= most_chunks
+
+  min(memory / slot_bytes, most_chunks * 4 / 3 + 2)
+}
 
 // A sample, and the latest stretches that had it, newest first. An empty slot has none.
 pub type Slot {

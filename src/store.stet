@@ -1,6 +1,7 @@
 // Lists a document store, and reads its stretches. No other module touches files.
 import io
 import system { FsError }
+import ./chunker
 import ./stretches { Stretch, StretchId }
 
 // Paths are relative to the top of the store, which itself is "".
@@ -46,6 +47,11 @@ pub fn Store.open(path: Path) -> Store fails io.Error {
   }
 
   Store { top, folders, files, stretch_count, unlisted }
+}
+
+// Only the last chunk of a stretch can be under the minimum size.
+pub fn Store.most_chunks(self) -> Size {
+  @files.sum(file => file.stat.size) / chunker.min_chunk_size + @stretch_count
 }
 
 // Returns the number of the file that the stretch is in.
