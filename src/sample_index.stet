@@ -67,7 +67,7 @@ pub fn Index.add_stretch(edit self, stretch: StretchId, chunks: [Chunk]) -> List
   claim @slots.size == old @slots.size and @level >= old @level
 
   var hits = List<Hit>(), sample: Size = 0
-  bonus = head_start(chunks.size)
+  bonus = head_start(chunks)
   for chunk in chunks {
     rank = u8(chunk.fingerprint.leading_zeros() + bonus)
     position = @admit(chunk.fingerprint, rank) else continue
@@ -84,13 +84,15 @@ pub fn Index.add_stretch(edit self, stretch: StretchId, chunks: [Chunk]) -> List
 
 // A short stretch, such as a one-page form, might have no sample at all at the usual rate. So its
 // ranks are raised, until it can expect 8 samples at the first level or all its chunks are sampled.
-fn head_start(chunk_count: Size) -> Size {
-  match chunk_count {
-    0..=15 => 3
-    16..=31 => 2
-    32..=63 => 1
-    else => 0
+// Only different chunks count, since a stretch that's mostly padding has as few chances.
+fn head_start(chunks: [Chunk]) -> Size {
+  var different = Set<u64>()
+  for chunk in chunks {
+    different.add(chunk.fingerprint)
+    if different.size == 64 { return 0 }
   }
+
+  if different.size < 16 { 3 } else if different.size < 32 { 2 } else { 1 }
 }
 
 // Returns the position of the fingerprint's slot, to which the caller has to add a holder if it's

@@ -9,7 +9,7 @@ fn chunks_with(fingerprints: [u64]) -> List<Chunk> {
 type PlainIndex { capacity: Int, level: Int = 3, samples: Map<u64, (Int, List<u32>)> = Map() }
 
 fn PlainIndex.add_stretch(edit self, stretch: u32, fingerprints: [u64]) -> List<Hit> {
-  bonus = [16, 32, 64].count(limit => fingerprints.size < limit)
+  bonus = [16, 32, 64].count(limit => Set.of(fingerprints).size < limit)
   var hits = List<Hit>(), seen = Set<u64>()
   for fingerprint in fingerprints {
     rank = fingerprint.leading_zeros() + bonus

@@ -123,3 +123,9 @@ test "a stretch that's gone by the time that it's compared confirms nothing" {
   expect ledger.files.map(file => file.failure) == [:missing, none]
   expect ledger.files[1] == FileResult { tally: Tally.new(3000) }
 }
+
+test "a copy of a file that's all padding is found" {
+  blank = List.filled(300_000, u8(each(0, 32, 255)))
+  results = results_for([blank, blank])
+  expect results[1].tally.remaining == 0 and results[1].relative?.file == 0
+}
