@@ -85,7 +85,17 @@ fn ChunkLookup.mark_found(self, earlier: [u8], edit is_found: [Bool]) {
   while at < earlier.size {
     chunk = chunker.chunk_at(earlier, at)
     slot = @slot_for(chunk.fingerprint, earlier[at..chunk.end()])
-    if @slots[slot] is some(position) { is_found[position] = true }
     at = chunk.end()
+    position = @slots[slot] else continue
+    is_found[position] = true
+
+    // A match usually goes on, and the same bytes would be cut in the same places, so the chunks
+    // that follow are compared without cutting or hashing. That isn't so of the last chunk, which
+    // ends only because the stretch does.
+    for next in position + 1..@chunks.size - 1 {
+      if not earlier[at..].starts_with(@content(next)) { break }
+      is_found[@first_copies[next]] = true
+      at += @chunks[next].size
+    }
   }
 }

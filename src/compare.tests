@@ -60,3 +60,12 @@ test "within a stretch, colliding fingerprints neither make a repeat nor hide on
   chunks = List.filled_by(4, i => Chunk { start: 2 * i, size: 2, fingerprint: 7 })
   expect confirm("aabbccbb".bytes, chunks, []).repeated == 2
 }
+
+test "a match that runs to the end of either stretch counts whole chunks only" {
+  long = noise(1, 5000)
+  short = long[..each(3000, 3001, 4999)]
+  for (bytes, before) in [(long[..], short), (short, long[..])] {
+    earlier = [Earlier { file: 0, bytes: before }]
+    expect confirm(bytes, chunker.cut(bytes), earlier) == plain_confirm(bytes, earlier)
+  }
+}
