@@ -12,28 +12,89 @@ pub data Confirmed { repeated: Size, shares: List<Share> }
 
 // Compares a new stretch, which was cut into `chunks`, with itself and with earlier ones.
 pub fn confirm(bytes: [u8], chunks: [Chunk], earlier: [Earlier]) -> Confirmed {
+  require every chunk in chunks { chunk.start + chunk.size <= bytes.size }
+
+  // Whatever the fingerprints say, only chunks that have an earlier copy are counted, once each.
+  claim result.repeated <= size_where(chunks, i => has_earlier_copy(bytes, chunks, i, earlier))
+
+  // A file's share is no more than the chunks that it holds.
+  claim every share in result.shares {
+    share.bytes
+      <= size_where(chunks, i => file_holds(earlier, share.file, bytes_of(bytes, chunks, i)))
+  }
+
   lookup = ChunkLookup.new(bytes, chunks)
   var is_repeated = List.filled_by(chunks.size, i => lookup.first_copies[i] < i)
   var shares = List<Share>()
   for file in Set.of(earlier.map(stretch => stretch.file)) {
-    var is_found = List.filled(chunks.size, false)
-    for stretch in earlier {
-      if stretch.file == file { lookup.mark_found(stretch.bytes, edit is_found) }
+    invariant is_repeated.size == chunks.size
+    invariant every i in 0..chunks.size {
+      if is_repeated[i] { has_earlier_copy(bytes, chunks, i, earlier) }
     }
 
-    is_shared = lookup.first_copies.map(first => is_found[first])
-    shares.push(Share { file, bytes: marked_size(chunks, is_shared) })
-    for i in 0..chunks.size {
-      if is_shared[i] { is_repeated[i] = true }
+    invariant every share in shares {
+      share.bytes
+        <= size_where(chunks, i => file_holds(earlier, share.file, bytes_of(bytes, chunks, i)))
     }
+
+    is_shared = lookup.found_in_file(earlier, file)
+    proof marked_size_at_most(
+      chunks,
+      is_shared,
+      i => file_holds(earlier, file, bytes_of(bytes, chunks, i)),
+    )
+    shares.push(Share { file, bytes: marked_size(chunks, is_shared) })
+    is_repeated = List.filled_by(chunks.size, i => is_repeated[i] or is_shared[i])
   }
 
+  proof marked_size_at_most(chunks, is_repeated, i => has_earlier_copy(bytes, chunks, i, earlier))
   Confirmed { repeated: marked_size(chunks, is_repeated), shares }
 }
 
+// The bytes of the chunk at position i.
+spec fn bytes_of(bytes: [u8], chunks: [Chunk], i: Int) -> [u8] {
+  chunk = chunks.get(i) else return []
+  if chunk.start + chunk.size > bytes.size { return [] }
+  bytes[chunk.start..chunk.start + chunk.size]
+}
+
+spec fn occurs_in(bytes: [u8], content: [u8]) -> Bool {
+  any at in 0..=bytes.size - content.size { bytes[at..at + content.size] == content }
+}
+
+spec fn file_holds(earlier: [Earlier], file: Int, content: [u8]) -> Bool {
+  any stretch in earlier { stretch.file == file and occurs_in(stretch.bytes, content) }
+}
+
+spec fn has_earlier_copy(bytes: [u8], chunks: [Chunk], i: Int, earlier: [Earlier]) -> Bool {
+  content = bytes_of(bytes, chunks, i)
+  (any before in 0..i { bytes_of(bytes, chunks, before) == content })
+    or (any stretch in earlier { occurs_in(stretch.bytes, content) })
+}
+
+// The total size of the chunks whose positions pass the test.
+spec fn size_where(chunks: [Chunk], is_counted: fn(Int) -> Bool) -> Int {
+  range_list(0, chunks.size).sum(i => if is_counted(i) { chunks[i].size } else { 0 })
+}
+
+proof fn marked_size_at_most(chunks: [Chunk], is_marked: [Bool], is_allowed: fn(Int) -> Bool) {
+  require is_marked.size == chunks.size
+  require every i in 0..chunks.size {
+    if is_marked[i] { is_allowed(i) }
+  }
+
+  claim size_where(chunks, i => is_marked.get(i) == true) <= size_where(chunks, is_allowed)
+}
+
 fn marked_size(chunks: [Chunk], is_marked: [Bool]) -> Size {
+  require is_marked.size == chunks.size
+  claim result == size_where(chunks, i => is_marked.get(i) == true)
+
   var total: Size = 0
   for i, chunk in chunks {
+    invariant total
+      == range_list(0, i).sum(j => if is_marked.get(j) == true { chunks[j].size } else { 0 })
+
     if is_marked[i] { total += chunk.size }
   }
 
@@ -47,11 +108,24 @@ type ChunkLookup {
   slots: List<u32?>,         // positions in `chunks`, with linear probing
   first_copies: List<Size>,  // for each chunk, the first with the same bytes, which may be itself
 }
+  claim @first_copies.size <= @chunks.size
+  claim every i, first in @first_copies {
+    first <= i and bytes_of(@bytes, @chunks, first) == bytes_of(@bytes, @chunks, i)
+  }
 
 fn ChunkLookup.new(bytes: [u8], chunks: [Chunk]) -> ChunkLookup {
+  claim result.bytes == bytes
+    and result.chunks == chunks
+    and result.first_copies.size == chunks.size
+
   slot_count = 4 << u64(chunks.size).bit_width()
   var lookup = ChunkLookup { bytes, chunks, slots: List.filled(slot_count, none), first_copies: [] }
   for i, chunk in chunks {
+    invariant lookup.bytes == bytes and lookup.chunks == chunks and lookup.first_copies.size == i
+    invariant every slot in lookup.slots {
+      if slot is some(position) { position < i }
+    }
+
     slot = lookup.slot_for(chunk.fingerprint, lookup.content(i))
     first = lookup.slots[slot] else u32(i)
     lookup.slots[slot] = first
@@ -67,6 +141,11 @@ fn ChunkLookup.content(self, position: Size) -> [u8] {
 
 // Returns the slot of the chunk with these very bytes, or else the empty slot where it would go.
 fn ChunkLookup.slot_for(self, fingerprint: u64, content: [u8]) -> Size {
+  claim result < @slots.size
+  claim if @slots[result] is some(position) {
+    position < @chunks.size and bytes_of(@bytes, @chunks, position) == content
+  }
+
   mask = @slots.size - 1
   var slot = Int(u32.wrap(fingerprint)) & mask
   loop {
@@ -79,10 +158,43 @@ fn ChunkLookup.slot_for(self, fingerprint: u64, content: [u8]) -> Size {
   }
 }
 
+// Returns, for each new chunk, whether it's in one of this file's stretches.
+fn ChunkLookup.found_in_file(self, earlier: [Earlier], file: Size) -> List<Bool> {
+  claim result.size == @first_copies.size
+  claim every i, is_found in result {
+    if is_found { file_holds(earlier, file, bytes_of(@bytes, @chunks, i)) }
+  }
+
+  var is_found = List.filled(@chunks.size, false)
+  for stretch in earlier {
+    invariant is_found.size == @chunks.size
+    invariant every i in 0..is_found.size {
+      if is_found[i] { file_holds(earlier, file, bytes_of(@bytes, @chunks, i)) }
+    }
+
+    if stretch.file == file { @mark_found(stretch.bytes, edit is_found) }
+  }
+
+  @first_copies.map(first => is_found[first])
+}
+
 // Marks the first copy of each new chunk that's also a chunk of `earlier`.
 fn ChunkLookup.mark_found(self, earlier: [u8], edit is_found: [Bool]) {
+  require is_found.size == @chunks.size
+  claim every i in 0..is_found.size {
+    if is_found[i] {
+      (old is_found)[i] or occurs_in(earlier, bytes_of(@bytes, @chunks, i))
+    }
+  }
+
   var at: Size = 0
   while at < earlier.size {
+    invariant every i in 0..is_found.size {
+      if is_found[i] {
+        (old is_found)[i] or occurs_in(earlier, bytes_of(@bytes, @chunks, i))
+      }
+    }
+
     chunk = chunker.chunk_at(earlier, at)
     slot = @slot_for(chunk.fingerprint, earlier[at..chunk.end()])
     at = chunk.end()
@@ -93,6 +205,12 @@ fn ChunkLookup.mark_found(self, earlier: [u8], edit is_found: [Bool]) {
     // that follow are compared without cutting or hashing. That isn't so of the last chunk, which
     // ends only because the stretch does.
     for next in position + 1..@chunks.size - 1 {
+      invariant every i in 0..is_found.size {
+        if is_found[i] {
+          (old is_found)[i] or occurs_in(earlier, bytes_of(@bytes, @chunks, i))
+        }
+      }
+
       if not earlier[at..].starts_with(@content(next)) { break }
       is_found[@first_copies[next]] = true
       at += @chunks[next].size
