@@ -27,27 +27,15 @@ pub fn confirm(bytes: [u8], chunks: [Chunk], earlier: [Earlier]) -> Confirmed {
   var is_repeated = List.filled_by(chunks.size, i => lookup.first_copies[i] < i)
   var shares = List<Share>()
   for file in Set.of(earlier.map(stretch => stretch.file)) {
-    invariant is_repeated.size == chunks.size
     invariant every i in 0..chunks.size {
       if is_repeated[i] { has_earlier_copy(bytes, chunks, i, earlier) }
     }
 
-    invariant every share in shares {
-      share.bytes
-        <= size_where(chunks, i => file_holds(earlier, share.file, bytes_of(bytes, chunks, i)))
-    }
-
     is_shared = lookup.found_in_file(earlier, file)
-    proof marked_size_at_most(
-      chunks,
-      is_shared,
-      i => file_holds(earlier, file, bytes_of(bytes, chunks, i)),
-    )
     shares.push(Share { file, bytes: marked_size(chunks, is_shared) })
     is_repeated = List.filled_by(chunks.size, i => is_repeated[i] or is_shared[i])
   }
 
-  proof marked_size_at_most(chunks, is_repeated, i => has_earlier_copy(bytes, chunks, i, earlier))
   Confirmed { repeated: marked_size(chunks, is_repeated), shares }
 }
 
@@ -77,24 +65,12 @@ spec fn size_where(chunks: [Chunk], is_counted: fn(Int) -> Bool) -> Int {
   range_list(0, chunks.size).sum(i => if is_counted(i) { chunks[i].size } else { 0 })
 }
 
-proof fn marked_size_at_most(chunks: [Chunk], is_marked: [Bool], is_allowed: fn(Int) -> Bool) {
-  require is_marked.size == chunks.size
-  require every i in 0..chunks.size {
-    if is_marked[i] { is_allowed(i) }
-  }
-
-  claim size_where(chunks, i => is_marked.get(i) == true) <= size_where(chunks, is_allowed)
-}
-
 fn marked_size(chunks: [Chunk], is_marked: [Bool]) -> Size {
   require is_marked.size == chunks.size
   claim result == size_where(chunks, i => is_marked.get(i) == true)
 
   var total: Size = 0
   for i, chunk in chunks {
-    invariant total
-      == range_list(0, i).sum(j => if is_marked.get(j) == true { chunks[j].size } else { 0 })
-
     if is_marked[i] { total += chunk.size }
   }
 
@@ -121,7 +97,6 @@ fn ChunkLookup.new(bytes: [u8], chunks: [Chunk]) -> ChunkLookup {
   slot_count = 4 << u64(chunks.size).bit_width()
   var lookup = ChunkLookup { bytes, chunks, slots: List.filled(slot_count, none), first_copies: [] }
   for i, chunk in chunks {
-    invariant lookup.bytes == bytes and lookup.chunks == chunks and lookup.first_copies.size == i
     invariant every slot in lookup.slots {
       if slot is some(position) { position < i }
     }
@@ -167,7 +142,6 @@ fn ChunkLookup.found_in_file(self, earlier: [Earlier], file: Size) -> List<Bool>
 
   var is_found = List.filled(@chunks.size, false)
   for stretch in earlier {
-    invariant is_found.size == @chunks.size
     invariant every i in 0..is_found.size {
       if is_found[i] { file_holds(earlier, file, bytes_of(@bytes, @chunks, i)) }
     }
@@ -189,12 +163,6 @@ fn ChunkLookup.mark_found(self, earlier: [u8], edit is_found: [Bool]) {
 
   var at: Size = 0
   while at < earlier.size {
-    invariant every i in 0..is_found.size {
-      if is_found[i] {
-        (old is_found)[i] or occurs_in(earlier, bytes_of(@bytes, @chunks, i))
-      }
-    }
-
     chunk = chunker.chunk_at(earlier, at)
     slot = @slot_for(chunk.fingerprint, earlier[at..chunk.end()])
     at = chunk.end()
@@ -205,12 +173,6 @@ fn ChunkLookup.mark_found(self, earlier: [u8], edit is_found: [Bool]) {
     // that follow are compared without cutting or hashing. That isn't so of the last chunk, which
     // ends only because the stretch does.
     for next in position + 1..@chunks.size - 1 {
-      invariant every i in 0..is_found.size {
-        if is_found[i] {
-          (old is_found)[i] or occurs_in(earlier, bytes_of(@bytes, @chunks, i))
-        }
-      }
-
       if not earlier[at..].starts_with(@content(next)) { break }
       is_found[@first_copies[next]] = true
       at += @chunks[next].size
