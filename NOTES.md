@@ -12,3 +12,14 @@
 4. The earlier stretch that shares the most samples is always compared.
 5. A file's relative is another, earlier file, which really holds the bytes that they're said to share.
 6. My documents are only read, and if one can't be read I'm told.
+
+## Other rules
+- Only whole chunks count as repeated, so a small edit leaves a few hundred bytes around it as remaining. Nothing is deducted for the records that a store without repeats would need.
+- A repeat is charged to the later copy's folder, wherever the first copy is.
+- Sizes are files' lengths, and not their blocks on disk. So the holes in a sparse file, and blocks that the disk already shares, can count as repeated.
+- Symbolic links below the folder, pipes and devices are left out. Hidden files are included. A file with several hard links is counted once, under its first path.
+- If a file can't be read, or changes during the run, it's named on standard error. It stays in the total, and what wasn't read counts as remaining. A folder that can't be listed is named too, and its contents are in no total.
+- A change that keeps a file's size and modification time isn't noticed, so measure a store that's at rest.
+- A stretch with fewer than 64 different chunks is sampled 2 to 8 times as densely as the report's rate, so that short forms are found.
+- Files and folders are printed in order of path. In a path, `\xNN` stands for a byte that isn't UTF-8 (as in a GBK name), or that's part of a control character, `<` or `\`.
+- A store of more than 2^32 - 1 stretches, which is about a petabyte, is refused.
