@@ -28,7 +28,7 @@ prints
 
 Sizes are in bytes. `repeated` is what was also found earlier in the store, even in the same file, and `shared` is the part of that which the relative holds. A folder includes the folders below it. The savings are a lower bound: a repeat that no sample leads to is missed.
 
-`--memory` limits the index, from 1K up. The default, 256M, holds the samples of 3 GB or more of different content in small files, or 25 GB in large ones, before it has to thin them. Beside the index, the program needs about 70 MB, and a few hundred bytes for each file.
+`--memory` limits the index, from 1K up. The default, 256M, holds the samples of about 3 GB of different content in small files, or 25 GB in large ones, before it has to thin them. Beside the index, the program needs about 70 MB, and a few hundred bytes for each file.
 
 It exits with 0 for a complete report, 1 if a part of the store couldn't be read, 2 for a wrong command line or a store that can't be opened, and 3 if output was lost.
 
