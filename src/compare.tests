@@ -1,26 +1,5 @@
-import ./fixtures { Part, document, noise, plain_chunks }
-
-// The plain version keeps whole chunks, and has no fingerprints.
-fn plain_confirm(bytes: [u8], earlier: [Earlier]) -> Confirmed {
-  var held = Map<Size, Set<List<u8>>>(), seen = Set<List<u8>>()
-  for stretch in earlier {
-    held.get_or_insert(stretch.file, Set()).extend(plain_chunks(stretch.bytes))
-    seen.extend(plain_chunks(stretch.bytes))
-  }
-
-  chunks = plain_chunks(bytes)
-  var repeated = 0
-  for chunk in chunks {
-    if seen.has(chunk) { repeated += chunk.size }
-    seen.add(chunk)
-  }
-
-  shares = held.map((file, its_chunks) => {
-    Share { file, bytes: chunks.sum(chunk => if its_chunks.has(chunk) { chunk.size } else { 0 }) }
-  })
-
-  Confirmed { repeated, shares }
-}
+import ./fixtures { Part, document, noise }
+import ./plain_scan { plain_confirm }
 
 test "confirming agrees with a plain version" (
   parts: List<Part>,

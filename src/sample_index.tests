@@ -1,35 +1,9 @@
 import random
 import splitmix
+import ./plain_scan { PlainIndex }
 
 fn chunks_with(fingerprints: [u64]) -> List<Chunk> {
   fingerprints.map(fingerprint => Chunk { start: 0, size: 1, fingerprint })
-}
-
-// The plain version is a Map from a fingerprint to its rank and every stretch that had it.
-type PlainIndex { capacity: Int, level: Int = 3, samples: Map<u64, (Int, List<u32>)> = Map() }
-
-fn PlainIndex.add_stretch(edit self, stretch: u32, fingerprints: [u64]) -> List<Hit> {
-  bonus = [16, 32, 64].count(limit => Set.of(fingerprints).size < limit)
-  var hits = List<Hit>(), seen = Set<u64>()
-  for fingerprint in fingerprints {
-    rank = fingerprint.leading_zeros() + bonus
-    while rank >= @level and not @samples.has(fingerprint) and @samples.size == @capacity {
-      @level += 1
-      level = @level
-      @samples.retain((_, entry) => entry.0 >= level)
-    }
-
-    if rank < @level or seen.has(fingerprint) { continue }
-    (old_rank, holders) = @samples.get(fingerprint) else (0, [])
-    for holder in reverse holders.last_items(3) {
-      hits.push(Hit { stretch: holder, sample: seen.size })
-    }
-
-    @samples[fingerprint] = (max(old_rank, rank), holders + [stretch])
-    seen.add(fingerprint)
-  }
-
-  hits
 }
 
 // The tables are small, so that they fill several times, and probes wrap around their ends.

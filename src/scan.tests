@@ -1,7 +1,9 @@
 import file_details
 import io
+import random
 import system { FakeDisk }
 import ./fixtures { Part, document, noise, plain_chunks, save_document }
+import ./plain_scan { plain_results }
 
 with Fs, Disk, FileInfo, FileControl = FakeDisk.new()
 
@@ -50,6 +52,45 @@ test "nothing is overstated, however small the index" (forms: Forms, extra_slots
     expect 0 < relative.bytes == plain_shared(documents[i], documents[relative.file])
     expect relative.bytes <= file.tally.repeated
   }
+}
+
+fn expect_plain_results(documents: [List<u8>], slots: SlotCount) {
+  expect results_for(documents, slots).map(file => (file.tally.repeated, file.relative))
+    == plain_results(documents, slots)
+}
+
+// Each document is a copy of a template or of an earlier document, with a few edits. The templates
+// begin alike, so that even unrelated documents share something.
+fn office(seed: Int, count: Size, size: Size) -> List<List<u8>> {
+  var rng = random.new(seed), documents = List<List<u8>>()
+  templates =
+    List.filled_by(3, i => noise(seed, size / 5) + noise(seed + i + 1, size * (i + 1) / 3))
+  for _ in 0..count {
+    source = rng.below(templates.size + documents.size)
+    var bytes = if source < 3 { copy templates[source] } else { copy documents[source - 3] }
+    for _ in 0..rng.below(4) {
+      at = rng.below(bytes.size + 1)
+      end = min(at + rng.below(size / 10), bytes.size)
+      bytes = concat([bytes[..at], rng.bytes(rng.below(size / 10)), bytes[end..]])
+    }
+
+    documents.push(bytes)
+  }
+
+  documents
+}
+
+test "forms made of the same parts get the plain scan's answers" (forms: Forms, extra_slots: u8) {
+  expect_plain_results(forms.map(form => document(form)), 2 + Int(extra_slots))
+}
+
+test "revised forms get the plain scan's answers" (seed: u16, count: u8, extra_slots: u8) {
+  expect_plain_results(office(seed, count % 32, 4000), 2 + Int(extra_slots))
+}
+
+test "revised reports of several stretches get the plain scan's answers" {
+  set_time_limit(120s)
+  expect_plain_results(office(1, 10, 500_000), each(100, 4096))
 }
 
 // Every chunk of a short document is a sample, and a sample remembers three stretches.
