@@ -2,19 +2,21 @@
 //
 // A chunk ends where a rolling "gear" hash of its last 32 bytes is small. The hash never looks
 // outside the chunk, so the same bytes are cut in the same place wherever they appear.
+import chip { VectorWidth }
 import splitmix
 import xxh
+import ./wide_cut
 
 pub const min_chunk_size = 128
 pub const max_chunk_size = 4096
 
 // Each byte shifts the hash left by one bit, so a u32 has forgotten a byte 32 bytes later.
-const window_size = 32
+pub const window_size = 32
 
 // One position in 256 has a hash below this, so chunks average about 384 bytes.
 const cut_below: u32 = 1 << 24
 
-const gear: [u32; 256] = gear_table()
+pub const gear: [u32; 256] = gear_table()
 
 fn gear_table() -> [u32; 256] {
   var values = [u32(0); 256], state: u64 = 0
@@ -55,17 +57,39 @@ pub fn chunk_at(bytes: [u8], start: Size) -> Chunk {
   Chunk { start, size, fingerprint: xxh.xxh64(bytes[start..start + size]) }
 }
 
-pub fn cut(bytes: [u8]) -> List<Chunk> {
-  // Every byte is in exactly one chunk.
-  claim result.sum(chunk => chunk.size) == bytes.size
-  claim every chunk in result { chunk.size > 0 and chunk.start + chunk.size <= bytes.size }
-  claim every i in 1..result.size { result[i].start == result[i - 1].start + result[i - 1].size }
+// Returns the most chunks that there can be in this many bytes.
+pub fn most_chunks_in(size: Size) -> Size { size.ceil_div(min_chunk_size) }
 
-  var chunks = List<Chunk>(), at: Size = 0
-  while at < bytes.size {
-    chunk = chunk_at(bytes, at)
-    chunks.push(chunk)
-    at = chunk.end()
+// Cuts chunks from the start of `bytes` until they run out or `sizes` is full, and returns how
+// many.
+pub fn cut_sizes(bytes: [u8], edit sizes: [u16], width: VectorWidth) -> Size {
+  if width is :bytes64 { return wide_cut.cut_sizes(bytes, edit sizes) }
+  var count: Size = 0, at: Size = 0
+  while at < bytes.size and count < sizes.size {
+    size = first_chunk_size(bytes[at..])
+    sizes[count] = u16(size)
+    at += size
+    count += 1
+  }
+
+  count
+}
+
+pub fn cut(bytes: [u8], width: VectorWidth = :bytes16) -> List<Chunk> {
+  // Every byte is in exactly one chunk.
+  tested claim result.sum(chunk => chunk.size) == bytes.size
+  tested claim every chunk in result { chunk.size > 0 and chunk.start + chunk.size <= bytes.size }
+  tested claim every i in 1..result.size {
+    result[i].start == result[i - 1].start + result[i - 1].size
+  }
+
+  var sizes = List.filled(most_chunks_in(bytes.size), u16(0))
+  var chunks = List<Chunk>()
+  var start: Size = 0
+  count = cut_sizes(bytes, edit sizes, width)
+  for size in sizes[..count] {
+    chunks.push(Chunk { start, size, fingerprint: xxh.xxh64(bytes[start..start + size]) })
+    start += size
   }
 
   chunks

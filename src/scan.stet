@@ -2,6 +2,7 @@
 //
 // Reading, cutting and comparing run on all cores. Only the index needs the stretches in order, so
 // the result doesn't depend on the number of cores or the size of a batch.
+import chip { Chip }
 import cores
 import system { FsError }
 import ./candidates
@@ -54,7 +55,7 @@ fn read_and_cut(store: Store, id: StretchId) -> ReadOutcome {
     return :unread(Unread { file: store.file_of(id), reason: e.reason })
   }
 
-  chunks = chunker.cut(stretch.bytes())
+  chunks = chunker.cut(stretch.bytes(), Chip.vector_width())
   :cut(Piece { id, stretch, chunks })
 }
 

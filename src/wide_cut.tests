@@ -1,0 +1,30 @@
+import ./fixtures { Part, document, noise, plain_chunks }
+
+fn expect_plain_cuts(bytes: [u8], room: Size = 1000) {
+  var sizes = List.filled(room, u16(0))
+  count = cut_sizes(bytes, edit sizes)
+  expect sizes[..count] == plain_chunks(bytes).map(chunk => u16(chunk.size)).first_items(room)
+}
+
+test "any bytes are cut where the plain chunker cuts them" (bytes: List<u8>, parts: List<Part>) {
+  expect_plain_cuts(concat([bytes, document(parts)]))
+}
+
+test "the bytes may end anywhere in a block" {
+  bytes = noise(1, 1500)
+  for size in 0..=bytes.size { expect_plain_cuts(bytes[..size]) }
+}
+
+test "runs of one byte are cut at the least or the greatest size, from any offset" {
+  for byte in 0..256 {
+    expect_plain_cuts(concat([noise(byte, byte), List.filled(8300, u8(byte)), noise(byte, 300)]))
+  }
+}
+
+test "a run may end on either side of the greatest size" {
+  expect_plain_cuts(List.filled(each(4095, 4096, 4097, 8192), u8(0)))
+}
+
+test "cutting stops when there's no room for more sizes" {
+  expect_plain_cuts(noise(2, 2000), room: each(0..8))
+}
