@@ -5,10 +5,11 @@
 import cli
 import io
 import settings
+import ./listing { Problem }
 import ./report
 import ./sample_index
 import ./scan
-import ./store { Problem, Store }
+import ./store { Store }
 
 // Documents are only ever read.
 claim never uses files except [files.read]
@@ -51,7 +52,7 @@ fn parse_memory(text: Str) -> Size? {
 fn problems_in(store: Store, findings: scan.Findings) -> List<Problem> {
   var problems = copy store.unlisted
   for i, file in findings.files {
-    if file.failure is some(reason) { problems.push(Problem { path: store.files[i].path, reason }) }
+    if file.failure is some(reason) { problems.push(Problem { path: store.path_of(i), reason }) }
   }
 
   problems

@@ -8,12 +8,12 @@ import ./tally { FolderTallies, Tally }
 // The report has a line for each file, so it's passed to `print` a line at a time.
 pub fn write<E>(store: Store, findings: Findings, print: fn(Str) fails E) {
   var folders = FolderTallies.new(store.folders)
-  for i, file in store.files { folders.add_file(file.path, findings.files[i].tally) }
+  for i, file in findings.files { folders.add_file(store.path_of(i), file.tally) }
   whole = folders.by_path[""]
   width = max(whole.total.with_commas().size, "remaining".size)
 
   print("{columns(width, "total", "repeated", "shared")}  file <- closest earlier relative")
-  by_path = List.filled_by(store.files.size, i => i).sorted_by(i => store.files[i].path[..])
+  by_path = List.filled_by(store.files.size, i => i).sorted_by(i => store.files[i].name_at)
   for i in by_path { print(file_line(width, store, i, findings.files[i])) }
 
   print("")
@@ -32,9 +32,9 @@ fn columns(width: Size, first: Str, second: Str, third: Str) -> Text {
 fn file_line(width: Size, store: Store, number: Size, file: scan.FileResult) -> Text {
   shared = file.relative?.bytes.with_commas() else "-"
   sizes = columns(width, file.tally.total.with_commas(), file.tally.repeated.with_commas(), shared)
-  line = "{sizes}  {printable(store.files[number].path)}"
+  line = "{sizes}  {printable(store.path_of(number))}"
   relative = file.relative else return line
-  "{line} <- {printable(store.files[relative.file].path)}"
+  "{line} <- {printable(store.path_of(relative.file))}"
 }
 
 fn folder_line(width: Size, path: Str, tally: Tally) -> Text {

@@ -9,8 +9,8 @@ import ./candidates
 import ./chunker { Chunk }
 import ./compare { Confirmed, Earlier, Share }
 import ./sample_index { Index, SlotCount }
-import ./store { Store }
-import ./stretches { Stretch, StretchId }
+import ./store { Reader, Store }
+import ./stretches { StretchId }
 import ./tally { Tally }
 
 // This many stretches are in memory at once.
@@ -27,8 +27,8 @@ pub data Findings { files: List<FileResult>, index: Index }
 
 pub fn measure(store: Store, slots: SlotCount, batch_size: Size = default_batch_size) -> Findings {
   var index = Index.new(slots), ledger = Ledger.new(store)
-  for first in 0..store.stretch_count by batch_size {
-    ids = List.filled_by(min(batch_size, store.stretch_count - first), i => StretchId(first + i))
+  for first in 0..store.stretch_count() by batch_size {
+    ids = List.filled_by(min(batch_size, store.stretch_count() - first), i => StretchId(first + i))
     var jobs = List<Job>()
     for outcome in take cores.map(ids, id => read_and_cut(store, id)) {
       match take outcome {
@@ -46,16 +46,17 @@ pub fn measure(store: Store, slots: SlotCount, batch_size: Size = default_batch_
   Findings { files: ledger.files, index }
 }
 
-type Piece { id: StretchId, stretch: Stretch, chunks: List<Chunk> }
+type Piece { id: StretchId, stretch: List<u8>, chunks: List<Chunk> }
 type Unread { file: Size, reason: FsError }
 type ReadOutcome = cut(Piece) | unread(Unread)
 
 fn read_and_cut(store: Store, id: StretchId) -> ReadOutcome {
-  stretch = store.read(id) catch e {
+  var reader = Reader.new()
+  stretch = reader.read(store, id) catch e {
     return :unread(Unread { file: store.file_of(id), reason: e.reason })
   }
 
-  chunks = chunker.cut(stretch.bytes(), Chip.vector_width())
+  chunks = chunker.cut(stretch, Chip.vector_width())
   :cut(Piece { id, stretch, chunks })
 }
 
@@ -63,20 +64,20 @@ type Job { piece: Piece, chosen: List<StretchId> }
 type Comparison { file: Size, confirmed: Confirmed, unread: List<Unread> }
 
 fn compare_in_full(store: Store, job: Job) -> Comparison {
-  var loaded = List<(Size, Stretch)>(), unread = List<Unread>()
+  var loaded = List<(Size, List<u8>)>(), unread = List<Unread>(), reader = Reader.new()
   for id in job.chosen {
     file = store.file_of(id)
-    stretch = store.read(id) catch e {
+    stretch = reader.read(store, id) catch e {
       unread.push(Unread { file, reason: e.reason })
       continue
     }
 
-    loaded.push((file, stretch))
+    loaded.push((file, copy stretch))
   }
 
   var earlier = List<Earlier>()
-  for (file, stretch) in loaded { earlier.push(Earlier { file, bytes: stretch.bytes() }) }
-  confirmed = compare.confirm(job.piece.stretch.bytes(), job.piece.chunks, earlier)
+  for (file, stretch) in loaded { earlier.push(Earlier { file, bytes: stretch }) }
+  confirmed = compare.confirm(job.piece.stretch, job.piece.chunks, earlier)
   Comparison { file: store.file_of(job.piece.id), confirmed, unread }
 }
 
@@ -88,7 +89,7 @@ type Ledger {
 }
 
 fn Ledger.new(store: Store) -> Ledger {
-  Ledger { files: store.files.map(file => FileResult { tally: Tally.new(file.stat.size) }) }
+  Ledger { files: store.files.map(file => FileResult { tally: Tally.new(file.size) }) }
 }
 
 fn Ledger.note_unread(edit self, unread: Unread) {

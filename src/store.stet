@@ -1,74 +1,89 @@
-// Lists a document store, and reads its stretches. No other module touches files.
+// A document store, whose stretches are numbered from the earliest, and the reading of them.
 import io
-import system { FsError }
+import system { Disk }
 import ./chunker
-import ./stretches { Stretch, StretchId }
-
-// Paths are relative to the top of the store, which itself is "".
-pub data Document { path: Text, stat: io.Stat, first_stretch: StretchId }
-
-// A file or folder that couldn't be read.
-pub data Problem { path: Text, reason: FsError }
+import ./listing { Document, Listing, Problem }
+import ./stretches { StretchId }
 
 pub type Store {
   top: io.Folder,
+  names: Text,
+  first_stretches: List<StretchId>,  // for each file
+  stretch_files: List<Size>,         // for each stretch
   pub readonly folders: List<Text>,
   pub readonly files: List<Document>,  // earliest first, and a file's position is its number
-  pub readonly stretch_count: Size,
   pub readonly unlisted: List<Problem>,
 }
 
-// Lists the regular files below `path`, without following links. A file with several names is
-// already stored once, so it's listed only under the first.
 pub fn Store.open(path: Path) -> Store fails io.Error {
   top = io.Folder.open_to_read(path)
-  var unlisted = List<Problem>()
-  var entries = top.walk(enter: _ => true, on_failure: (below, e) => {
-    unlisted.push(Problem { path: below, reason: e.reason })
-  })
-
-  var folders: List<Text> = [""]
-  for entry in entries {
-    if entry.stat.kind is :folder { folders.push(entry.name) }
+  Listing { folders, files: by_path, names, unlisted } = listing.list(top)
+  files = listing.earliest_first(by_path)
+  var store = Store { top, names, first_stretches: [], stretch_files: [], folders, files, unlisted }
+  var count: StretchId = 0
+  for number, file in store.files {
+    store.first_stretches.push(count)
+    count = StretchId.of(Int(count) + stretches.count_in(file.size))
+      else fail store.top.error(store.path_of(number), :too_large)
   }
 
-  entries.retain(entry => entry.stat.kind is :file)
-  entries.sort_by(entry => (entry.stat.modified, entry.name[..]))
-
-  var files = List<Document>(), stretch_count: Size = 0, seen = Set<io.Stat>()
-  for entry in take entries {
-    // The whole Stat is compared, since some network disks give many files one inode number.
-    if seen.has(entry.stat) { continue }
-    seen.add(entry.stat)
-    first_stretch = StretchId(stretch_count)
-    stretch_count = StretchId.of(stretch_count + stretches.count_in(entry.stat.size))
-      else fail top.error(entry.name, :too_large)
-    files.push(Document { path: entry.name, stat: entry.stat, first_stretch })
+  store.stretch_files.reserve(count)
+  for number, file in store.files {
+    store.stretch_files.grow_by(stretches.count_in(file.size), number)
   }
 
-  Store { top, folders, files, stretch_count, unlisted }
+  store
 }
+
+pub fn Store.stretch_count(self) -> Size { @stretch_files.size }
 
 // Only the last chunk of a stretch can be under the minimum size.
 pub fn Store.most_chunks(self) -> Size {
-  @files.sum(file => file.stat.size) / chunker.min_chunk_size + @stretch_count
+  @files.sum(file => file.size) / chunker.min_chunk_size + @stretch_count()
 }
 
 // Returns the number of the file that the stretch is in.
-pub fn Store.file_of(self, stretch: StretchId) -> Size {
-  require stretch < @stretch_count
+pub fn Store.file_of(self, stretch: StretchId) -> Size { @stretch_files[stretch] }
 
-  @files.partition_point(file => file.first_stretch <= stretch) - 1
+pub fn Store.name_of(self, file: Size) -> Str { @names[@files[file].name_at..].cut('/').0 }
+
+// Paths are relative to the top of the store.
+pub fn Store.path_of(self, file: Size) -> Text {
+  listing.path_in(@folders[@files[file].folder], @name_of(file))
 }
+
+// Folder.open makes five more system calls than this does, so it's left to open the paths that are
+// too long for one call, and to say why a file can't be opened.
+fn Store.open_file(self, file: Size) -> io.File fails io.Error {
+  path = @path_of(file)
+  match Disk.open(@top.handle.below(system.raw_name_bytes(path)), :read, :default) {
+    :ok(handle) => io.File.of(handle, path)
+    :failed(_) => @top.open(path)
+  }
+}
+
+// Reads one stretch after another into the same memory, and keeps the latest file open.
+pub type Reader { buffer: List<u8> = [], opened: (Size, io.File)? = none }
+
+pub fn Reader.new() -> Reader { Reader {} }
 
 // Fails with `changed` unless the file is still as it was listed. Otherwise a byte that had moved
 // could turn up in two stretches, and be taken for a repeat of itself.
-pub fn Store.read(self, stretch: StretchId) -> Stretch fails io.Error {
-  document = @files[@file_of(stretch)]
-  number = stretch - document.first_stretch
-  window = stretches.window_of(number, document.stat.size)
-  file = @top.open(document.path)
-  bytes = file.read_exact(window.start, window.size) else fail file.error(:changed)
-  if file.stat() != document.stat { fail file.error(:changed) }
-  Stretch.new(number, bytes)
+pub fn Reader.read(edit self, store: Store, stretch: StretchId) -> edit [u8] fails io.Error {
+  number = store.file_of(stretch)
+  document = store.files[number]
+  position = stretch - store.first_stretches[number]
+  window = stretches.window_of(position, document.size)
+  if @opened?.0 != number { @opened = (number, store.open_file(number)) }
+  (_, file) = @opened else panic("it has just been opened")
+  @buffer.grow_to(window.size, 0)
+  match Disk.read_at(file.handle, window.start, edit @buffer[..window.size]) {
+    :ok(size) => if size != window.size or file.stat() != document.stat() {
+      fail file.error(:changed)
+    }
+    :failed(reason) => fail file.error(reason)
+  }
+
+  (start, end) = stretches.bounds_in(position, @buffer[..window.size])
+  @buffer[start..end]
 }

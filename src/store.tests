@@ -4,7 +4,15 @@ import ./fixtures { noise, save_document }
 
 with Fs, Disk, FileInfo, FileControl = FakeDisk.new()
 
-fn listed_paths() -> List<Text> { Store.open("store").files.map(file => file.path) }
+fn listed_paths() -> List<Text> {
+  store = Store.open("store")
+  List.filled_by(store.files.size, i => store.path_of(i))
+}
+
+fn Store.read(self, stretch: StretchId) -> List<u8> {
+  var reader = Reader.new()
+  copy reader.read(self, stretch)
+}
 
 test "files are in order of time, and then of path" {
   save_document("store/a", 3, "1")
@@ -31,9 +39,9 @@ test "each stretch is read from its own file, and empty files have none" {
   }
 
   store = Store.open("store")
-  expect List.filled_by(store.stretch_count, i => store.file_of(u32(i))) == [1, 1, 4]
-  expect concat([store.read(0).bytes(), store.read(1).bytes()]) == long
-  expect store.read(2).bytes() == "short".bytes
+  expect List.filled_by(store.stretch_count(), i => store.file_of(u32(i))) == [1, 1, 4]
+  expect concat([store.read(0), store.read(1)]) == long
+  expect store.read(2) == "short".bytes
 }
 
 test "a file that changed after it was listed isn't read" {
@@ -49,4 +57,58 @@ test "a folder that can't be listed is noted, and the rest is listed" {
   file_details.chmod("store/secret", 0)
   expect listed_paths() == ["open/a"]
   expect Store.open("store").unlisted == [Problem { path: "secret", reason: :denied }]
+}
+
+test "one reader can go back and forth between files of any size" {
+  long = noise(1, stretches.spacing + 5000)
+  save_document("store/a", 1, long)
+  save_document("store/b", 2, "short")
+  store = Store.open("store")
+  var reader = Reader.new()
+  for stretch in [u32(2), 0, 1, 2, 2, 1] {
+    expect reader.read(store, stretch) == store.read(stretch)
+  }
+
+  // The file is still open, and a change to it is noticed all the same.
+  io.open_to_write("store/a").add("more")
+  expect reader.read(store, 0) fails io.Error { reason: :changed, .. }
+}
+
+// These names sort on both sides of a slash, and one isn't UTF-8.
+table Name | text: Str {
+  plain    | "a"
+  spaced   | "a b"
+  dotted   | "a.b"
+  digit    | "a0"
+  han      | "表"
+  rare     | "\u{20bb7}"
+  gbk      | "\u{10feb5}"
+}
+
+type Place { folders: List<Name>, name: Name, day: u8, is_secret: Bool }
+
+test "any tree is listed as a plain walk lists it" (places: List<Place>) {
+  io.make_folders("store")
+  for place in places {
+    folder = place.folders.first_items(3).map(name => "/{name.text}").join("")
+    save_document("store{folder}/{place.name.text}", place.day % 3, "form") catch _ { continue }
+    if place.is_secret and place.folders.size > 1 {
+      file_details.chmod(system.any_path("store{folder}"), 0)
+    }
+  }
+
+  var unlisted = List<Problem>()
+  entries = io.Folder.open_to_read("store").walk(enter: _ => true, on_failure: (below, e) => {
+    unlisted.push(Problem { path: below, reason: e.reason })
+  })
+
+  store = Store.open("store")
+  files = entries.filter(entry => entry.stat.kind is :file)
+  expect store.unlisted == unlisted
+  expect store.folders[1..]
+    == entries.filter(entry => entry.stat.kind is :folder).map(entry => entry.name)
+  expect listed_paths() == files.sorted_by(entry => entry.stat.modified).map(entry => entry.name)
+  by_name = List.filled_by(store.files.size, i => i).sorted_by(i => store.files[i].name_at)
+  expect by_name.map(i => store.path_of(i)) == files.map(entry => entry.name)
+  for stretch in 0..store.stretch_count() { expect store.read(u32(stretch)) == "form".bytes }
 }

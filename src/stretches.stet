@@ -21,14 +21,11 @@ pub fn window_of(number: Size, file_size: Size) -> Window {
   Window { start, size: min(spacing + chunker.max_chunk_size, file_size - start) }
 }
 
-pub type Stretch { window: List<u8>, start: Size, end: Size } where start <= end <= window.size
+// Returns where the stretch with this number in its file starts and ends in its window's bytes.
+pub fn bounds_in(number: Size, window: [u8]) -> (Size, Size) {
+  claim result.0 <= result.1 <= window.size
 
-// Finds the stretch with this number in its file, given the bytes of its window.
-pub fn Stretch.new(number: Size, take window: List<u8>) -> Stretch {
   start = if number == 0 { 0 } else { chunker.first_chunk_size(window) }
   next_window = min(spacing, window.size)
-  end = next_window + chunker.first_chunk_size(window[next_window..])
-  Stretch { window, start, end }
+  (start, next_window + chunker.first_chunk_size(window[next_window..]))
 }
-
-pub fn Stretch.bytes(self) -> [u8] { @window[@start..@end] }

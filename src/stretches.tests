@@ -3,7 +3,9 @@ import ./fixtures { noise, plain_chunks }
 fn stretches_of(file: [u8]) -> List<List<u8>> {
   List.filled_by(count_in(file.size), number => {
     window = window_of(number, file.size)
-    copy Stretch.new(number, copy file[window.start..window.start + window.size]).bytes()
+    bytes = file[window.start..window.start + window.size]
+    (start, end) = bounds_in(number, bytes)
+    copy bytes[start..end]
   })
 }
 
