@@ -2,7 +2,6 @@
 //
 // A chunk ends where a rolling "gear" hash of its last 32 bytes is small. The hash never looks
 // outside the chunk, so the same bytes are cut in the same place wherever they appear.
-import chip { VectorWidth }
 import splitmix
 import xxh
 import ./wide_cut
@@ -60,10 +59,29 @@ pub fn chunk_at(bytes: [u8], start: Size) -> Chunk {
 // Returns the most chunks that there can be in this many bytes.
 pub fn most_chunks_in(size: Size) -> Size { size.ceil_div(min_chunk_size) }
 
+// Both cut in the same places. The wide one takes a third of the time on a processor that can
+// shuffle 64 bytes at once, and three times as long or more on the others.
+pub type Cutter = plain | wide
+
+// Times both, which takes about a tenth of a millisecond.
+pub fn Cutter.fastest() -> Cutter {
+  bytes = List.filled(8 * max_chunk_size, u8(0))
+  var sizes = List.filled(most_chunks_in(bytes.size), u16(0)), times = List<(Duration, Cutter)>()
+  for _ in 0..4 {
+    for cutter in [Cutter.wide, Cutter.plain] {
+      start = Clock.monotonic()
+      count = cutter.cut_sizes(bytes, edit sizes)
+      if count > 0 { times.push((Clock.monotonic() - start, cutter)) }
+    }
+  }
+
+  times.min_by(trial => trial.0)?.1 else panic("there are bytes to cut")
+}
+
 // Cuts chunks from the start of `bytes` until they run out or `sizes` is full, and returns how
 // many.
-pub fn cut_sizes(bytes: [u8], edit sizes: [u16], width: VectorWidth) -> Size {
-  if width is :bytes64 { return wide_cut.cut_sizes(bytes, edit sizes) }
+pub fn Cutter.cut_sizes(self, bytes: [u8], edit sizes: [u16]) -> Size {
+  if self is :wide { return wide_cut.cut_sizes(bytes, edit sizes) }
   var count: Size = 0, at: Size = 0
   while at < bytes.size and count < sizes.size {
     size = first_chunk_size(bytes[at..])
@@ -75,7 +93,7 @@ pub fn cut_sizes(bytes: [u8], edit sizes: [u16], width: VectorWidth) -> Size {
   count
 }
 
-pub fn cut(bytes: [u8], width: VectorWidth = :bytes16) -> List<Chunk> {
+pub fn cut(bytes: [u8], cutter: Cutter = :plain) -> List<Chunk> {
   // Every byte is in exactly one chunk.
   tested claim result.sum(chunk => chunk.size) == bytes.size
   tested claim every chunk in result { chunk.size > 0 and chunk.start + chunk.size <= bytes.size }
@@ -86,7 +104,7 @@ pub fn cut(bytes: [u8], width: VectorWidth = :bytes16) -> List<Chunk> {
   var sizes = List.filled(most_chunks_in(bytes.size), u16(0))
   var chunks = List<Chunk>()
   var start: Size = 0
-  count = cut_sizes(bytes, edit sizes, width)
+  count = cutter.cut_sizes(bytes, edit sizes)
   for size in sizes[..count] {
     chunks.push(Chunk { start, size, fingerprint: xxh.xxh64(bytes[start..start + size]) })
     start += size

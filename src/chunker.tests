@@ -47,4 +47,9 @@ test "a chunk keeps its fingerprint when it moves" {
   expect here[0] != moved[0] and here.last_items(20) == moved.last_items(20)
 }
 
+test "both cutters give the same chunks" (seed: u32, size: u16) {
+  bytes = noise(seed, size % 10_000)
+  expect cut(bytes, :wide) == cut(bytes, :plain)
+}
+
 expect cut([]).is_empty()

@@ -2,11 +2,10 @@
 //
 // Reading, cutting and comparing run on all cores. Only the index needs the stretches in order, so
 // the result doesn't depend on the number of cores or the size of a batch.
-import chip { Chip }
 import cores
 import system { FsError }
 import ./candidates
-import ./chunker { Chunk }
+import ./chunker { Chunk, Cutter }
 import ./compare { Confirmed, Earlier, Share }
 import ./sample_index { Index, SlotCount }
 import ./store { Reader, Store }
@@ -26,11 +25,12 @@ pub data FileResult {
 pub data Findings { files: List<FileResult>, index: Index }
 
 pub fn measure(store: Store, slots: SlotCount, batch_size: Size = default_batch_size) -> Findings {
+  cutter = Cutter.fastest()
   var index = Index.new(slots), ledger = Ledger.new(store)
   for first in 0..store.stretch_count() by batch_size {
     ids = List.filled_by(min(batch_size, store.stretch_count() - first), i => StretchId(first + i))
     var jobs = List<Job>()
-    for outcome in take cores.map(ids, id => read_and_cut(store, id)) {
+    for outcome in take cores.map(ids, id => read_and_cut(store, id, cutter)) {
       match take outcome {
         :unread(unread) => ledger.note_unread(unread)
         :cut(piece) => {
@@ -50,13 +50,13 @@ type Piece { id: StretchId, stretch: List<u8>, chunks: List<Chunk> }
 type Unread { file: Size, reason: FsError }
 type ReadOutcome = cut(Piece) | unread(Unread)
 
-fn read_and_cut(store: Store, id: StretchId) -> ReadOutcome {
+fn read_and_cut(store: Store, id: StretchId, cutter: Cutter) -> ReadOutcome {
   var reader = Reader.new()
   stretch = reader.read(store, id) catch e {
     return :unread(Unread { file: store.file_of(id), reason: e.reason })
   }
 
-  chunks = chunker.cut(stretch, Chip.vector_width())
+  chunks = chunker.cut(stretch, cutter)
   :cut(Piece { id, stretch, chunks })
 }
 

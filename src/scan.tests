@@ -156,7 +156,7 @@ test "a file that can't be read remains whole, and nothing counts as a repeat of
 test "a stretch that's gone by the time that it's compared confirms nothing" {
   form = noise(1, 3000)
   store = store_of([form, form])
-  :cut(piece) = read_and_cut(store, 1) else panic("it can be read")
+  :cut(piece) = read_and_cut(store, 1, :plain) else panic("it can be read")
   io.remove("store/0")
 
   var ledger = Ledger.new(store)

@@ -3,7 +3,6 @@
 // A hash depends only on the 32 bytes before it, which are always inside the chunk. So it needn't
 // be restarted for each chunk, and a block's hashes don't wait for the cuts in the block before.
 import masks
-import cpu/simd512
 import ./chunker { max_chunk_size, min_chunk_size, window_size }
 
 const block_size = 64
@@ -16,7 +15,6 @@ type Row = [u32; 16]
 // Cuts chunks from the start of `bytes` until they run out or `sizes` is full, and returns how
 // many.
 pub simd fn cut_sizes(bytes: [u8], edit sizes: [u16]) -> Size {
-  simd512.enable()
   var history = History {}, progress = Progress {}, at = min_chunk_size - window_size
   while at + block_size <= bytes.size and progress.count < sizes.size {
     progress.cut_in_block(at, history.small_hashes(bytes[at..at + block_size]), edit sizes)
