@@ -1,8 +1,9 @@
 // Writes the report: the files, then the folders, and last the summary, where a terminal shows it.
 import system
-import ./sample_index { Index }
+import ./sample_index
 import ./scan { Findings }
 import ./store { Store }
+import ./survey { Sampling }
 import ./tally { FolderTallies, Tally }
 
 // The report has a line for each file, so it's passed to `print` a line at a time.
@@ -22,7 +23,7 @@ pub fn write<E>(store: Store, findings: Findings, print: fn(Str) fails E) {
 
   print("")
   print(summary(store.files.size, whole))
-  print(index_summary(findings.index))
+  print(index_summary(findings.sampling))
 }
 
 fn columns(width: Size, first: Str, second: Str, third: Str) -> Text {
@@ -53,7 +54,7 @@ fn summary(file_count: Size, whole: Tally) -> Text {
     + "{whole.repeated.with_commas()} of {whole.total.with_commas()} bytes ({percent_saved(whole)})."
 }
 
-fn index_summary(index: Index) -> Text {
+fn index_summary(index: Sampling) -> Text {
   rate = "Samples: {index.sample_count.with_commas()}, from 1 chunk in {1 << index.level} (more in short files)."
   if index.level == sample_index.first_level { return rate }
   "{rate} The index filled, so a larger --memory may find more."

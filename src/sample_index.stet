@@ -2,7 +2,6 @@
 //
 // A fingerprint's rank comes from its leading zero bits, and it's sampled if that reaches the
 // index's level. So content decides what's sampled, and each level keeps half of the one before.
-import ./chunker { Chunk }
 import ./stretches { StretchId }
 
 // One chunk in 8 is sampled until the table first fills.
@@ -60,39 +59,76 @@ pub fn Index.new(slot_count: SlotCount) -> Index {
 // A quarter of the slots stay empty, so that linear probing is short and always ends.
 pub fn Index.capacity(self) -> Size { @slots.size * 3 / 4 }
 
-// Enters a new stretch's samples, and returns the earlier stretches that they pointed to. A sample
-// that's in the stretch several times is only reported once.
-pub fn Index.add_stretch(edit self, stretch: StretchId, chunks: [Chunk]) -> List<Hit> {
+// Enters a new stretch's samples, which all differ, and sets `hits` to the earlier stretches that
+// they pointed to. Their ranks are raised by `bonus`, which is the stretch's head start.
+pub fn Index.add_stretch(
+  edit self,
+  stretch: StretchId,
+  samples: [u64],
+  bonus: Size,
+  edit hits: List<Hit>,
+) {
   // The table never grows, and sampling never gets denser.
   claim @slots.size == old @slots.size and @level >= old @level
 
-  var hits = List<Hit>(), sample: Size = 0
-  bonus = head_start(chunks)
-  for chunk in chunks {
-    rank = u8(chunk.fingerprint.leading_zeros() + bonus)
-    position = @admit(chunk.fingerprint, rank) else continue
+  hits.clear()
+  var sample: Size = 0
+  for fingerprint in samples {
+    rank = u8(fingerprint.leading_zeros() + bonus)
+    position = @admit(fingerprint, rank) else continue
     edit slot = @slots[position]
-    if slot.holders().has(stretch) { continue }
     for holder in slot.holders() { hits.push(Hit { stretch: holder, sample }) }
     slot.add_holder(stretch)
     slot.rank = max(slot.rank, rank)
     sample += 1
   }
-
-  hits
 }
 
 // A short stretch, such as a one-page form, might have no sample at all at the usual rate. So its
 // ranks are raised, until it can expect 8 samples at the first level or all its chunks are sampled.
 // Only different chunks count, since a stretch that's mostly padding has as few chances.
-fn head_start(chunks: [Chunk]) -> Size {
-  var different = Set<u64>()
-  for chunk in chunks {
-    different.add(chunk.fingerprint)
-    if different.size == 64 { return 0 }
+pub fn head_start(different_chunks: Size) -> Size {
+  Int(different_chunks < 16) + Int(different_chunks < 32) + Int(different_chunks < 64)
+}
+
+// Picks out samples, so that the index, which all the cores wait for, sees only those. Its memory
+// is kept from one stretch to the next.
+pub type Sampler {
+  seen: List<u32> = [],  // a hash table of positions in `different`, plus one
+  different: List<u64> = [],
+}
+
+pub fn Sampler.new() -> Sampler { Sampler {} }
+
+// Adds those of a stretch's fingerprints that rank at the first level to `samples`, once each.
+// Returns how many different fingerprints it has in all.
+pub fn Sampler.add_samples(edit self, fingerprints: [u64], edit samples: List<u64>) -> Size {
+  mask = (8 << u64(fingerprints.size).bit_width()) - 1
+  @seen.clear()
+  @seen.grow_to(mask + 1, 0)
+  @different.clear()
+  for fingerprint in fingerprints {
+    var slot = Int(u32.wrap(fingerprint)) & mask
+    while @seen[slot] != 0 and @different[@seen[slot] - 1] != fingerprint {
+      slot = (slot + 1) & mask
+    }
+
+    if @seen[slot] != 0 { continue }
+    @different.push(fingerprint)
+    @seen[slot] = u32(@different.size)
   }
 
-  if different.size < 16 { 3 } else if different.size < 32 { 2 } else { 1 }
+  // Every fingerprint is stored, and only a sample is kept, since a branch would be mispredicted.
+  least_zeros = first_level - head_start(@different.size)
+  var end = samples.size
+  samples.grow_by(@different.size, 0)
+  for fingerprint in @different {
+    samples[end] = fingerprint
+    end += Int(fingerprint.leading_zeros() >= least_zeros)
+  }
+
+  samples.truncate(end)
+  @different.size
 }
 
 // Returns the position of the fingerprint's slot, to which the caller has to add a holder if it's

@@ -2,8 +2,12 @@ import random
 import splitmix
 import ./plain_scan { PlainIndex }
 
-fn chunks_with(fingerprints: [u64]) -> List<Chunk> {
-  fingerprints.map(fingerprint => Chunk { start: 0, size: 1, fingerprint })
+// Takes all of a stretch's fingerprints through a Sampler and the index, as the survey does.
+fn Index.add_chunks(edit self, stretch: StretchId, fingerprints: [u64]) -> List<Hit> {
+  var sampler = Sampler.new(), samples = List<u64>(), hits = List<Hit>()
+  different = sampler.add_samples(fingerprints, edit samples)
+  @add_stretch(stretch, samples, head_start(different), edit hits)
+  hits
 }
 
 // The tables are small, so that they fill several times, and probes wrap around their ends.
@@ -13,7 +17,7 @@ test "the index agrees with a plain version" (extra_slots: u8, seed: u32, sizes:
   var rng = random.new(seed)
   for stretch, size in sizes {
     fingerprints = List.filled_by(size % 80, _ => splitmix.mix(u64(rng.below(400))))
-    expect index.add_stretch(u32(stretch), chunks_with(fingerprints))
+    expect index.add_chunks(u32(stretch), fingerprints)
       == plain.add_stretch(u32(stretch), fingerprints)
     expect (index.level, index.sample_count) == (plain.level, plain.samples.size)
     expect index.slots.count(slot => not slot.is_empty()) == plain.samples.size
@@ -23,21 +27,21 @@ test "the index agrees with a plain version" (extra_slots: u8, seed: u32, sizes:
 
 test "a full index samples more sparsely, and still finds the first stretch" {
   var index = Index.new(1000), rng = random.new(1)
-  all_chunks = List.filled_by(100, _ => chunks_with(List.filled_by(680, _ => rng.next())))
-  for stretch, chunks in all_chunks { _ = index.add_stretch(u32(stretch), chunks) }
+  all_chunks = List.filled_by(100, _ => List.filled_by(680, _ => rng.next()))
+  for stretch, chunks in all_chunks { _ = index.add_chunks(u32(stretch), chunks) }
 
   // Of 68,000 chunks, one in 64 wouldn't fit in the 750 places, and one in 128 does.
   expect index.level == 7
-  expect index.sample_count == all_chunks.join([]).count(chunk => chunk.fingerprint < 1 << 57)
+  expect index.sample_count == all_chunks.join([]).count(fingerprint => fingerprint < 1 << 57)
 
-  hits = index.add_stretch(100, all_chunks[0])
-  expect hits.size == all_chunks[0].count(chunk => chunk.fingerprint < 1 << 57)
+  hits = index.add_chunks(100, all_chunks[0])
+  expect hits.size == all_chunks[0].count(fingerprint => fingerprint < 1 << 57)
   expect hits.size > 0 and hits.all(hit => hit.stretch == 0)
 }
 
 test "fingerprints of the highest ranks don't overfill the smallest table" {
   var index = Index.new(2)
-  _ = index.add_stretch(0, chunks_with([3, 2, 1, 0]))
+  _ = index.add_chunks(0, [3, 2, 1, 0])
   expect index.sample_count == 1
-  expect index.add_stretch(1, chunks_with([0])) == [Hit { stretch: 0, sample: 0 }]
+  expect index.add_chunks(1, [0]) == [Hit { stretch: 0, sample: 0 }]
 }

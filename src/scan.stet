@@ -1,19 +1,17 @@
-// Takes a store's stretches through the index, from the earliest, and adds up what's confirmed.
-//
-// Reading, cutting and comparing run on all cores. Only the index needs the stretches in order, so
-// the result doesn't depend on the number of cores or the size of a batch.
+// Measures a store in two passes. The survey chooses the earlier stretches to compare each one
+// with, and then the comparisons, which no longer depend on each other, are made and added up.
 import cores
 import system { FsError }
-import ./candidates
-import ./chunker { Chunk, Cutter }
+import ./chunker { Cutter }
 import ./compare { Confirmed, Earlier, Share }
-import ./sample_index { Index, SlotCount }
-import ./store { Reader, Store }
+import ./sample_index { SlotCount }
+import ./store { Reader, Store, Unread }
 import ./stretches { StretchId }
+import ./survey { Plan, Sampling }
 import ./tally { Tally }
 
-// This many stretches are in memory at once.
-const default_batch_size = 128
+// A core takes about this much of the store at a time.
+const default_batch_bytes = 4 << 20
 
 pub data FileResult {
   tally: Tally,
@@ -22,52 +20,38 @@ pub data FileResult {
 }
 
 // `files` is in the order of the store's.
-pub data Findings { files: List<FileResult>, index: Index }
+pub data Findings { files: List<FileResult>, sampling: Sampling }
 
-pub fn measure(store: Store, slots: SlotCount, batch_size: Size = default_batch_size) -> Findings {
+pub fn measure(
+  store: Store,
+  slots: SlotCount,
+  batch_bytes: Size = default_batch_bytes,
+) -> Findings {
   cutter = Cutter.fastest()
-  var index = Index.new(slots), ledger = Ledger.new(store)
-  for first in 0..store.stretch_count() by batch_size {
-    ids = List.filled_by(min(batch_size, store.stretch_count() - first), i => StretchId(first + i))
-    var jobs = List<Job>()
-    for outcome in take cores.map(ids, id => read_and_cut(store, id, cutter)) {
-      match take outcome {
-        :unread(unread) => ledger.note_unread(unread)
-        :cut(piece) => {
-          chosen = candidates.choose(index.add_stretch(piece.id, piece.chunks))
-          jobs.push(Job { piece, chosen })
-        }
-      }
-    }
+  found = survey.run(store, slots, cutter, batch_bytes)
+  var start = Ledger.new(store)
+  for unread in found.unread { start.note_unread(unread) }
+  ids = List
+    .filled_by(store.stretch_count(), id => StretchId(id))
+    .filter(id => found.plans[id].needs_comparing())
+  ledger = cores.fold(
+    ids,
+    :in_order,
+    start,
+    id => compare_in_full(store, id, found.plans[id], cutter),
+    (edit sums, take comparison) => sums.add(comparison),
+  )
 
-    for comparison in cores.map(jobs, job => compare_in_full(store, job)) { ledger.add(comparison) }
-  }
-
-  Findings { files: ledger.files, index }
+  Findings { files: ledger.files, sampling: found.sampling }
 }
 
-type Piece { id: StretchId, stretch: List<u8>, chunks: List<Chunk> }
-type Unread { file: Size, reason: FsError }
-type ReadOutcome = cut(Piece) | unread(Unread)
-
-fn read_and_cut(store: Store, id: StretchId, cutter: Cutter) -> ReadOutcome {
-  var reader = Reader.new()
-  stretch = reader.read(store, id) catch e {
-    return :unread(Unread { file: store.file_of(id), reason: e.reason })
-  }
-
-  chunks = chunker.cut(stretch, cutter)
-  :cut(Piece { id, stretch, chunks })
-}
-
-type Job { piece: Piece, chosen: List<StretchId> }
 type Comparison { file: Size, confirmed: Confirmed, unread: List<Unread> }
 
-fn compare_in_full(store: Store, job: Job) -> Comparison {
+fn compare_in_full(store: Store, id: StretchId, plan: Plan, cutter: Cutter) -> Comparison {
   var loaded = List<(Size, List<u8>)>(), unread = List<Unread>(), reader = Reader.new()
-  for id in job.chosen {
-    file = store.file_of(id)
-    stretch = reader.read(store, id) catch e {
+  for chosen in plan.chosen {
+    file = store.file_of(chosen)
+    stretch = reader.read(store, chosen) catch e {
       unread.push(Unread { file, reason: e.reason })
       continue
     }
@@ -75,10 +59,19 @@ fn compare_in_full(store: Store, job: Job) -> Comparison {
     loaded.push((file, copy stretch))
   }
 
+  file = store.file_of(id)
+  bytes = reader.read(store, id) catch e {
+    unread.push(Unread { file, reason: e.reason })
+    return Comparison { file, confirmed: Confirmed { repeated: 0, shares: [] }, unread }
+  }
+
   var earlier = List<Earlier>()
-  for (file, stretch) in loaded { earlier.push(Earlier { file, bytes: stretch }) }
-  confirmed = compare.confirm(job.piece.stretch, job.piece.chunks, earlier)
-  Comparison { file: store.file_of(job.piece.id), confirmed, unread }
+  for (holder, stretch) in loaded { earlier.push(Earlier { file: holder, bytes: stretch }) }
+  Comparison {
+    file,
+    confirmed: compare.confirm(bytes, chunker.cut(bytes, cutter), earlier),
+    unread,
+  }
 }
 
 // The results so far. Comparisons come in order, so only one file's shares are kept at a time.

@@ -3,6 +3,7 @@ import io
 import random
 import system { FakeDisk }
 import ./fixtures { Part, document, noise, plain_chunks, save_document }
+import ./sample_index
 import ./plain_scan { plain_results }
 
 with Fs, Disk, FileInfo, FileControl = FakeDisk.new()
@@ -118,7 +119,7 @@ test "a long revision is found though all of it has moved, whatever the batch si
   expect files[0].tally.repeated == 0 and files[1].tally.repeated == 0
   expect 695_000 < files[2].tally.repeated <= 700_000
   expect files[3].tally.remaining == 0 and files[3].relative?.bytes == 700_000
-  expect measure(store, 4096, batch_size: each(1, 2, 5)).files == files
+  expect measure(store, 4096, batch_bytes: each(1, 300_000, 1_200_000)).files == files
 }
 
 test "a file can repeat itself, but its first copy remains and it isn't its own relative" {
@@ -138,7 +139,7 @@ test "a revision is traced to its own form, and not to the latest from the same 
 test "an index that has thinned still finds long copies" {
   documents = List.filled_by(5, i => noise(i, 200_000))
   findings = measure(store_of(documents + documents), 100)
-  expect findings.index.level > sample_index.first_level
+  expect findings.sampling.level > sample_index.first_level
   expect findings.files.map(file => Int(file.tally.repeated))
     == List.filled(5, 0) + List.filled(5, 200_000)
 }
@@ -156,11 +157,10 @@ test "a file that can't be read remains whole, and nothing counts as a repeat of
 test "a stretch that's gone by the time that it's compared confirms nothing" {
   form = noise(1, 3000)
   store = store_of([form, form])
-  :cut(piece) = read_and_cut(store, 1, :plain) else panic("it can be read")
   io.remove("store/0")
 
   var ledger = Ledger.new(store)
-  ledger.add(compare_in_full(store, Job { piece, chosen: [0] }))
+  ledger.add(compare_in_full(store, 1, Plan { chosen: [0] }, :plain))
   expect ledger.files.map(file => file.failure) == [:missing, none]
   expect ledger.files[1] == FileResult { tally: Tally.new(3000) }
 }

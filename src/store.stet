@@ -1,6 +1,6 @@
 // A document store, whose stretches are numbered from the earliest, and the reading of them.
 import io
-import system { Disk }
+import system { Disk, FsError }
 import ./chunker
 import ./listing { Document, Listing, Problem }
 import ./stretches { StretchId }
@@ -45,6 +45,18 @@ pub fn Store.most_chunks(self) -> Size {
 // Returns the number of the file that the stretch is in.
 pub fn Store.file_of(self, stretch: StretchId) -> Size { @stretch_files[stretch] }
 
+// Returns about how many bytes there are in the stretch.
+pub fn Store.size_of(self, stretch: StretchId) -> Size {
+  number = @file_of(stretch)
+  stretches.window_of(stretch - @first_stretches[number], @files[number].size).size
+}
+
+// Opening a file takes about as long as working through this many bytes.
+const open_cost = 8192
+
+// Returns about how long the stretch takes to work through, in bytes.
+pub fn Store.cost_of(self, stretch: StretchId) -> Size { @size_of(stretch) + open_cost }
+
 pub fn Store.name_of(self, file: Size) -> Str { @names[@files[file].name_at..].cut('/').0 }
 
 // Paths are relative to the top of the store.
@@ -61,6 +73,9 @@ fn Store.open_file(self, file: Size) -> io.File fails io.Error {
     :failed(_) => @top.open(path)
   }
 }
+
+// A file of which a part couldn't be read.
+pub data Unread { file: Size, reason: FsError }
 
 // Reads one stretch after another into the same memory, and keeps the latest file open.
 pub type Reader { buffer: List<u8> = [], opened: (Size, io.File)? = none }

@@ -6,6 +6,8 @@ import ./chunker
 
 pub const spacing = 256 * 1024
 
+pub const max_size = spacing + chunker.max_chunk_size
+
 // Stretches are numbered through the whole store, so a lower number is an earlier stretch.
 pub type StretchId = u32
 
@@ -18,7 +20,7 @@ pub fn window_of(number: Size, file_size: Size) -> Window {
   require number < count_in(file_size)
 
   start = number * spacing
-  Window { start, size: min(spacing + chunker.max_chunk_size, file_size - start) }
+  Window { start, size: min(max_size, file_size - start) }
 }
 
 // Returns where the stretch with this number in its file starts and ends in its window's bytes.

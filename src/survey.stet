@@ -1,0 +1,104 @@
+// The first pass: takes each stretch's samples through the index, and notes what to compare it
+// with.
+//
+// Reading, cutting and hashing run on all cores. Only the index needs the stretches in order, so
+// the result doesn't depend on the number of cores or the size of a batch.
+import cores
+import xxh
+import ./candidates
+import ./chunker { Cutter }
+import ./sample_index { Hit, Index, Sampler, SlotCount }
+import ./store { Reader, Store, Unread }
+import ./stretches { StretchId }
+
+// What the second pass has to do for one stretch.
+pub data Plan { chosen: List<StretchId> = [], may_repeat_itself: Bool = false }
+
+pub fn Plan.needs_comparing(self) -> Bool { @may_repeat_itself or not @chosen.is_empty() }
+
+// How the index ended up.
+pub data Sampling { sample_count: Size, level: Size }
+
+// There's a plan for each stretch.
+pub data Survey { plans: List<Plan>, unread: List<Unread>, sampling: Sampling }
+
+pub fn run(store: Store, slots: SlotCount, cutter: Cutter, batch_bytes: Size) -> Survey {
+  var start = Planner { index: Index.new(slots), plans: [], unread: [], hits: [] }
+  start.plans.reserve(store.stretch_count())
+  Planner { index, plans, unread, .. } = cores.fold(
+    batches_of(store, batch_bytes),
+    :in_order,
+    start,
+    ((first, end)) => sample_batch(store, first, end, cutter),
+    (edit planner, take batch) => planner.add(batch),
+  )
+
+  Survey {
+    plans,
+    unread,
+    sampling: Sampling { sample_count: index.sample_count, level: index.level },
+  }
+}
+
+// Returns the start and the end of each run of stretches that takes as long as reading `bytes`.
+fn batches_of(store: Store, bytes: Size) -> List<(Size, Size)> {
+  var batches = List<(Size, Size)>(), first: Size = 0, filled = 0
+  for end in 1..=store.stretch_count() {
+    filled += store.cost_of(StretchId(end - 1))
+    if filled >= bytes or end == store.stretch_count() {
+      batches.push((first, end))
+      (first, filled) = (end, 0)
+    }
+  }
+
+  batches
+}
+
+// Each stretch's samples follow the one before's. A stretch that couldn't be read has none.
+type Batch { stretches: List<Sampled> = [], samples: List<u64> = [], unread: List<Unread> = [] }
+type Sampled { samples_end: Size, head_start: Size = 0, may_repeat_itself: Bool = false }
+
+fn sample_batch(store: Store, first: Size, end: Size, cutter: Cutter) -> Batch {
+  var batch = Batch {}, reader = Reader.new(), sampler = Sampler.new(), fingerprints = List<u64>()
+  var sizes = List.filled(chunker.most_chunks_in(stretches.max_size), u16(0))
+  for id in StretchId(first)..StretchId(end) {
+    edit bytes = reader.read(store, id) catch e {
+      batch.unread.push(Unread { file: store.file_of(id), reason: e.reason })
+      batch.stretches.push(Sampled { samples_end: batch.samples.size })
+      continue
+    }
+
+    count = cutter.cut_sizes(bytes, edit sizes)
+    fingerprints.clear()
+    var at: Size = 0
+    for size in sizes[..count] {
+      fingerprints.push(xxh.xxh64(bytes[at..at + size]))
+      at += size
+    }
+
+    different = sampler.add_samples(fingerprints, edit batch.samples)
+    batch.stretches.push(Sampled {
+      samples_end: batch.samples.size,
+      head_start: sample_index.head_start(different),
+      may_repeat_itself: different < count,
+    })
+  }
+
+  batch
+}
+
+type Planner { index: Index, plans: List<Plan>, unread: List<Unread>, hits: List<Hit> }
+
+fn Planner.add(edit self, batch: Batch) {
+  @unread.extend(batch.unread)
+  var start: Size = 0
+  for stretch in batch.stretches {
+    samples = batch.samples[start..stretch.samples_end]
+    start = stretch.samples_end
+    @index.add_stretch(StretchId(@plans.size), samples, stretch.head_start, edit @hits)
+    @plans.push(Plan {
+      chosen: candidates.choose(@hits),
+      may_repeat_itself: stretch.may_repeat_itself,
+    })
+  }
+}
