@@ -3,7 +3,7 @@ import ./sample_index { Hit }
 import ./stretches { StretchId }
 
 // Each costs a read, and stretches beyond the best few seldom add anything.
-const max_compared = 8
+pub const max_compared = 8
 
 type Candidate { stretch: StretchId, samples: List<Size> }
 

@@ -3,7 +3,6 @@
 // A chunk ends where a rolling "gear" hash of its last 32 bytes is small. The hash never looks
 // outside the chunk, so the same bytes are cut in the same place wherever they appear.
 import splitmix
-import xxh
 import ./wide_cut
 
 pub const min_chunk_size = 128
@@ -41,21 +40,6 @@ pub fn first_chunk_size(bytes: [u8]) -> Size {
 
 fn roll(hash: u32, byte: u8) -> u32 { (hash <<% 1) +% gear[byte] }
 
-// Where a chunk is in the bytes that it was cut from. Equal chunks have equal fingerprints, but a
-// fingerprint is only a hint, since unequal ones may share it too.
-pub data Chunk { start: Size, size: Size, fingerprint: u64 }
-
-pub fn Chunk.end(self) -> Int { @start + @size }
-
-// Returns the chunk that begins at `start`.
-pub fn chunk_at(bytes: [u8], start: Size) -> Chunk {
-  require start < bytes.size
-  claim result.start == start and start < result.end() <= bytes.size
-
-  size = first_chunk_size(bytes[start..])
-  Chunk { start, size, fingerprint: xxh.xxh64(bytes[start..start + size]) }
-}
-
 // Returns the most chunks that there can be in this many bytes.
 pub fn most_chunks_in(size: Size) -> Size { size.ceil_div(min_chunk_size) }
 
@@ -81,6 +65,13 @@ pub fn Cutter.fastest() -> Cutter {
 // Cuts chunks from the start of `bytes` until they run out or `sizes` is full, and returns how
 // many.
 pub fn Cutter.cut_sizes(self, bytes: [u8], edit sizes: [u16]) -> Size {
+  // If there's room for them all, every byte is in exactly one chunk.
+  tested claim result <= sizes.size
+  tested claim sizes[..result].sum(size => Int(size)) <= bytes.size
+  tested claim if result < sizes.size or sizes.size >= most_chunks_in(bytes.size) {
+    sizes[..result].sum(size => Int(size)) == bytes.size
+  }
+
   if self is :wide { return wide_cut.cut_sizes(bytes, edit sizes) }
   var count: Size = 0, at: Size = 0
   while at < bytes.size and count < sizes.size {
@@ -91,24 +82,4 @@ pub fn Cutter.cut_sizes(self, bytes: [u8], edit sizes: [u16]) -> Size {
   }
 
   count
-}
-
-pub fn cut(bytes: [u8], cutter: Cutter = :plain) -> List<Chunk> {
-  // Every byte is in exactly one chunk.
-  tested claim result.sum(chunk => chunk.size) == bytes.size
-  tested claim every chunk in result { chunk.size > 0 and chunk.start + chunk.size <= bytes.size }
-  tested claim every i in 1..result.size {
-    result[i].start == result[i - 1].start + result[i - 1].size
-  }
-
-  var sizes = List.filled(most_chunks_in(bytes.size), u16(0))
-  var chunks = List<Chunk>()
-  var start: Size = 0
-  count = cutter.cut_sizes(bytes, edit sizes)
-  for size in sizes[..count] {
-    chunks.push(Chunk { start, size, fingerprint: xxh.xxh64(bytes[start..start + size]) })
-    start += size
-  }
-
-  chunks
 }

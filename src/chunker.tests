@@ -39,17 +39,26 @@ test "an insertion changes only the chunks near it" {
   expect 1 <= plain_chunks(after).count(chunk => not known.has(chunk)) <= 3
 }
 
-test "a chunk keeps its fingerprint when it moves" {
+fn cut(bytes: [u8], cutter: Cutter) -> List<u16> {
+  var sizes = List.filled(most_chunks_in(bytes.size), u16(0))
+  count = cutter.cut_sizes(bytes, edit sizes)
+  copy sizes[..count]
+}
+
+test "a chunk keeps its bytes, and so its fingerprint, when it moves" {
   body = noise(1, 10_000)
-  here = cut(body).map(chunk => chunk.fingerprint)
-  moved = cut(concat(["封面", body])).map(chunk => chunk.fingerprint)
+  (here, moved) = (plain_chunks(body), plain_chunks(concat(["封面", body])))
   expect Set.of(here).size == here.size
   expect here[0] != moved[0] and here.last_items(20) == moved.last_items(20)
 }
 
-test "both cutters give the same chunks" (seed: u32, size: u16) {
+test "both cutters put every byte in one of the plain chunks" (
+  seed: u32,
+  size: u16,
+  cutter: Cutter,
+) {
   bytes = noise(seed, size % 10_000)
-  expect cut(bytes, :wide) == cut(bytes, :plain)
+  expect cut(bytes, cutter) == plain_chunks(bytes).map(chunk => u16(chunk.size))
 }
 
-expect cut([]).is_empty()
+expect cut([], :plain).is_empty() and cut([], :wide).is_empty()

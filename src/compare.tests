@@ -1,5 +1,19 @@
 import ./fixtures { Part, document, noise }
-import ./plain_scan { plain_confirm }
+import ./plain_scan { EarlierBytes, plain_confirm }
+
+// Pools the stretches and compares them. It does so twice, since marks are left from the first
+// time.
+fn confirm(bytes: [u8], earlier: [EarlierBytes]) -> Confirmed {
+  var pool = Pool.new(:plain), comparer = Comparer.new(), pooled = List<Earlier>()
+  for id, other in earlier {
+    pool.add(u32(id), other.bytes, none)
+    pooled.push(Earlier { file: other.file, stretch: u32(id) })
+  }
+
+  pool.add(u32(earlier.size), bytes, 0)
+  _ = comparer.confirm(pool, u32(earlier.size), pooled.reversed())
+  comparer.confirm(pool, u32(earlier.size), pooled)
+}
 
 test "confirming agrees with a plain version" (
   parts: List<Part>,
@@ -9,42 +23,26 @@ test "confirming agrees with a plain version" (
 ) {
   (bytes, first_bytes, second_bytes) = (document(parts), document(first), document(second))
   earlier = [
-    Earlier { file: 0, bytes: first_bytes },
-    Earlier { file: if is_one_file { 0 } else { 1 }, bytes: second_bytes },
+    EarlierBytes { file: 0, bytes: first_bytes },
+    EarlierBytes { file: if is_one_file { 0 } else { 1 }, bytes: second_bytes },
   ]
 
-  expect confirm(bytes, chunker.cut(bytes), earlier) == plain_confirm(bytes, earlier)
+  expect confirm(bytes, earlier) == plain_confirm(bytes, earlier)
 }
 
 test "bytes that two earlier files hold are repeated only once" {
   bytes = noise(1, 5000)
-  confirmed =
-    confirm(bytes, chunker.cut(bytes), [Earlier { file: 0, bytes }, Earlier { file: 1, bytes }])
+  confirmed = confirm(bytes, [EarlierBytes { file: 0, bytes }, EarlierBytes { file: 1, bytes }])
 
   expect confirmed.repeated == 5000
   expect confirmed.shares.map(share => share.bytes) == [5000, 5000]
-}
-
-test "a matching fingerprint counts for nothing if one bit differs" {
-  earlier = noise(1, 100)
-  var forged = copy earlier
-  forged[each(0, 50, 99)] ^= 1
-
-  // The new bytes come with the earlier ones' fingerprint.
-  confirmed = confirm(forged, chunker.cut(earlier), [Earlier { file: 0, bytes: earlier }])
-  expect confirmed == Confirmed { repeated: 0, shares: [Share { file: 0, bytes: 0 }] }
-}
-
-test "within a stretch, colliding fingerprints neither make a repeat nor hide one" {
-  chunks = List.filled_by(4, i => Chunk { start: 2 * i, size: 2, fingerprint: 7 })
-  expect confirm("aabbccbb".bytes, chunks, []).repeated == 2
 }
 
 test "a match that runs to the end of either stretch counts whole chunks only" {
   long = noise(1, 5000)
   short = long[..each(3000, 3001, 4999)]
   for (bytes, before) in [(long[..], short), (short, long[..])] {
-    earlier = [Earlier { file: 0, bytes: before }]
-    expect confirm(bytes, chunker.cut(bytes), earlier) == plain_confirm(bytes, earlier)
+    earlier = [EarlierBytes { file: 0, bytes: before }]
+    expect confirm(bytes, earlier) == plain_confirm(bytes, earlier)
   }
 }

@@ -1,7 +1,7 @@
 // A slow, plain version of the whole scan, which gives the exact answers that the real one has to.
 import xxh
 import ./chunker
-import ./compare { Confirmed, Earlier, Share }
+import ./compare { Confirmed, Share }
 import ./fixtures { plain_chunks }
 import ./sample_index { Hit }
 
@@ -50,8 +50,11 @@ pub fn plain_choose(hits: [Hit]) -> List<u32> {
   chosen
 }
 
+// An earlier stretch, and the number of the file that it's in.
+pub data EarlierBytes { file: Size, bytes: [u8] }
+
 // The plain comparison keeps whole chunks, and has no fingerprints.
-pub fn plain_confirm(bytes: [u8], earlier: [Earlier]) -> Confirmed {
+pub fn plain_confirm(bytes: [u8], earlier: [EarlierBytes]) -> Confirmed {
   var held = Map<Size, Set<List<u8>>>(), seen = Set<List<u8>>()
   for stretch in earlier {
     held.get_or_insert(stretch.file, Set()).extend(plain_chunks(stretch.bytes))
@@ -92,9 +95,9 @@ pub fn plain_results(documents: [List<u8>], slots: Size) -> List<(Size, Share?)>
     var repeated: Size = 0, shares = Map<Size, Size>()
     for bytes in plain_stretches(document) {
       fingerprints = plain_chunks(bytes).map(chunk => xxh.xxh64(chunk))
-      var earlier = List<Earlier>()
+      var earlier = List<EarlierBytes>()
       for id in plain_choose(index.add_stretch(u32(stretches.size), fingerprints)) {
-        earlier.push(Earlier { file: stretches[id].0, bytes: stretches[id].1 })
+        earlier.push(EarlierBytes { file: stretches[id].0, bytes: stretches[id].1 })
       }
 
       confirmed = plain_confirm(bytes, earlier)

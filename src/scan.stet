@@ -3,7 +3,8 @@
 import cores
 import system { FsError }
 import ./chunker { Cutter }
-import ./compare { Confirmed, Earlier, Share }
+import ./compare { Comparer, Confirmed, Earlier, Share }
+import ./pool { Pool }
 import ./sample_index { SlotCount }
 import ./store { Reader, Store, Unread }
 import ./stretches { StretchId }
@@ -35,43 +36,60 @@ pub fn measure(
     .filled_by(store.stretch_count(), id => StretchId(id))
     .filter(id => found.plans[id].needs_comparing())
   ledger = cores.fold(
-    ids,
+    ids.chunks(4096).list(),
     :in_order,
     start,
-    id => compare_in_full(store, id, found.plans[id], cutter),
-    (edit sums, take comparison) => sums.add(comparison),
+    group => {
+      var worker = Worker.new(cutter)
+      for id in group { worker.compare(store, id, found.plans[id]) }
+      worker.outcome
+    },
+    (edit sums, take outcome) => sums.add(outcome),
   )
 
   Findings { files: ledger.files, sampling: found.sampling }
 }
 
-type Comparison { file: Size, confirmed: Confirmed, unread: List<Unread> }
+// A pool that has grown past this is cleared, and what's needed again is read again.
+const max_pool_size = 12 << 20
 
-fn compare_in_full(store: Store, id: StretchId, plan: Plan, cutter: Cutter) -> Comparison {
-  var loaded = List<(Size, List<u8>)>(), unread = List<Unread>(), reader = Reader.new()
-  for chosen in plan.chosen {
-    file = store.file_of(chosen)
-    stretch = reader.read(store, chosen) catch e {
-      unread.push(Unread { file, reason: e.reason })
-      continue
-    }
+type Comparison { file: Size, confirmed: Confirmed }
+type Outcome { comparisons: List<Comparison> = [], unread: List<Unread> = [] }
+type Worker { pool: Pool, reader: Reader, comparer: Comparer, outcome: Outcome }
 
-    loaded.push((file, copy stretch))
+fn Worker.new(cutter: Cutter) -> Worker {
+  Worker {
+    pool: Pool.new(cutter),
+    reader: Reader.new(),
+    comparer: Comparer.new(),
+    outcome: Outcome {},
   }
+}
 
-  file = store.file_of(id)
-  bytes = reader.read(store, id) catch e {
-    unread.push(Unread { file, reason: e.reason })
-    return Comparison { file, confirmed: Confirmed { repeated: 0, shares: [] }, unread }
-  }
-
+fn Worker.compare(edit self, store: Store, id: StretchId, plan: Plan) {
+  if @pool.size() > max_pool_size { @pool.clear() }
   var earlier = List<Earlier>()
-  for (holder, stretch) in loaded { earlier.push(Earlier { file: holder, bytes: stretch }) }
-  Comparison {
-    file,
-    confirmed: compare.confirm(bytes, chunker.cut(bytes, cutter), earlier),
-    unread,
+  for chosen in plan.chosen {
+    if @load(store, chosen, none) {
+      earlier.push(Earlier { file: store.file_of(chosen), stretch: chosen })
+    }
   }
+
+  if not @load(store, id, plan.chosen.first()) { return }
+  confirmed = @comparer.confirm(@pool, id, earlier)
+  @outcome.comparisons.push(Comparison { file: store.file_of(id), confirmed })
+}
+
+// Reads the stretch into the pool unless it's there already. Returns false if it can't be read.
+fn Worker.load(edit self, store: Store, id: StretchId, like: StretchId?) -> Bool {
+  if @pool.has(id) { return true }
+  edit bytes = @reader.read(store, id) catch e {
+    @outcome.unread.push(Unread { file: store.file_of(id), reason: e.reason })
+    return false
+  }
+
+  @pool.add(id, bytes, like)
+  true
 }
 
 // The results so far. Comparisons come in order, so only one file's shares are kept at a time.
@@ -89,8 +107,12 @@ fn Ledger.note_unread(edit self, unread: Unread) {
   if @files[unread.file].failure is none { @files[unread.file].failure = unread.reason }
 }
 
-fn Ledger.add(edit self, comparison: Comparison) {
-  for unread in comparison.unread { @note_unread(unread) }
+fn Ledger.add(edit self, outcome: Outcome) {
+  for unread in outcome.unread { @note_unread(unread) }
+  for comparison in outcome.comparisons { @count(comparison) }
+}
+
+fn Ledger.count(edit self, comparison: Comparison) {
   if comparison.file != @current_file {
     @current_file = comparison.file
     @shares.clear()

@@ -159,8 +159,9 @@ test "a stretch that's gone by the time that it's compared confirms nothing" {
   store = store_of([form, form])
   io.remove("store/0")
 
-  var ledger = Ledger.new(store)
-  ledger.add(compare_in_full(store, 1, Plan { chosen: [0] }, :plain))
+  var ledger = Ledger.new(store), worker = Worker.new(:plain)
+  worker.compare(store, 1, Plan { chosen: [0] })
+  ledger.add(worker.outcome)
   expect ledger.files.map(file => file.failure) == [:missing, none]
   expect ledger.files[1] == FileResult { tally: Tally.new(3000) }
 }

@@ -1,0 +1,134 @@
+// Holds some stretches in memory, with each different chunk stored once and given a number.
+//
+// A chunk only gets an existing number after its bytes have been compared with that chunk's. So
+// stretches can then be compared by their numbers, and each one's bytes are only gone through once.
+import xxh
+import ./chunker { Cutter }
+import ./stretches { StretchId }
+
+pub type ChunkNumber = u32
+
+// Where a chunk's bytes are, and where it's first listed in `numbers`. A chunk is closed if it has
+// been seen to end by its content, and not just with its stretch. Then it ends so wherever it is.
+type Chunk { start: u32, first_use: u32, fingerprint: u32, size: u16, is_closed: Bool }
+
+// Where a stretch's chunks are listed in `numbers`.
+type Span { start: Size, end: Size }
+
+pub type Pool {
+  cutter: Cutter,
+  bytes: List<u8> = [],
+  chunks: List<Chunk> = [],
+  slots: List<u32> = List.filled(1024, 0),  // chunk numbers plus one, with linear probing
+  numbers: List<ChunkNumber> = [],
+  spans: Map<StretchId, Span> = Map(),
+}
+
+pub fn Pool.new(cutter: Cutter) -> Pool { Pool { cutter } }
+
+// Forgets every stretch, and keeps the memory for the next.
+pub fn Pool.clear(edit self) {
+  @bytes.clear()
+  @chunks.clear()
+  @slots.fill(0)
+  @numbers.clear()
+  @spans.clear()
+}
+
+// Returns about how much memory is in use.
+pub fn Pool.size(self) -> Size {
+  @bytes.size + 32 * @chunks.size + 4 * @numbers.size + 48 * @spans.size
+}
+
+pub fn Pool.chunk_count(self) -> Size { @chunks.size }
+
+pub fn Pool.has(self, stretch: StretchId) -> Bool { @spans.has(stretch) }
+
+// Returns the stretch's chunks in order, or none of them if it isn't in the pool.
+pub fn Pool.chunks_of(self, stretch: StretchId) -> [ChunkNumber] {
+  span = @spans.get(stretch) else Span { start: 0, end: 0 }
+  @numbers[span.start..span.end]
+}
+
+pub fn Pool.size_of(self, number: ChunkNumber) -> Size { @chunks[number].size }
+
+pub fn Pool.content(self, number: ChunkNumber) -> [u8] {
+  chunk = @chunks[number]
+  @bytes[chunk.start..Int(chunk.start) + chunk.size]
+}
+
+// After an edit, a match usually goes on within this many chunks.
+const look_ahead = 4
+
+// The most chunks that are cut before looking for a match again.
+const max_cut = 32
+
+// Adds a stretch, which is cut just as the chunker cuts it. That's much quicker where it goes on as
+// a stretch in the pool does, since those chunks need no cutting or hashing. `like` is tried first.
+pub fn Pool.add(edit self, stretch: StretchId, bytes: [u8], like: StretchId?) {
+  start = @numbers.size
+  var guide = like.map(other => @spans.get(other)?.start else start) else start
+  var sizes = [u16(0); max_cut], to_cut = 1, at: Size = 0
+  while at < bytes.size {
+    if @find_match(bytes[at..], guide) is some(position) {
+      number = @numbers[position]
+      @numbers.push(number)
+      at += @size_of(number)
+      (guide, to_cut) = (position + 1, 1)
+      continue
+    }
+
+    count = @cutter.cut_sizes(bytes[at..], edit sizes[..to_cut])
+    to_cut = min(2 * to_cut, max_cut)
+    for size in sizes[..count] {
+      content = bytes[at..at + size]
+      at += size
+      number = @number_for(content, u32.wrap(xxh.xxh64(content)))
+      edit chunk = @chunks[number]
+      if at < bytes.size { chunk.is_closed = true }
+      if chunk.first_use < @numbers.size { guide = chunk.first_use + 1 }
+      @numbers.push(number)
+    }
+  }
+
+  @spans[stretch] = Span { start, end: @numbers.size }
+}
+
+// Returns a position in `numbers`, at `guide` or soon after, of the chunk that begins these bytes.
+inline fn Pool.find_match(self, bytes: [u8], guide: Size) -> Size? {
+  for position in guide..min(guide + look_ahead, @numbers.size) {
+    number = @numbers[position]
+    can_end_there = @chunks[number].is_closed or @size_of(number) == bytes.size
+    if can_end_there and bytes.starts_with(@content(number)) { return position }
+  }
+
+  none
+}
+
+// Returns the number of the chunk with these very bytes, and adds it if it's new.
+fn Pool.number_for(edit self, content: [u8], fingerprint: u32) -> ChunkNumber {
+  if 2 * @chunks.size >= @slots.size { @grow_slots() }
+  mask = @slots.size - 1
+  var slot = Int(fingerprint) & mask
+  while @slots[slot] != 0 {
+    number = @slots[slot] - 1
+    if @chunks[number].fingerprint == fingerprint and @content(number) == content { return number }
+    slot = (slot + 1) & mask
+  }
+
+  (start, first_use) = (u32(@bytes.size), u32(@numbers.size))
+  @chunks.push(Chunk { start, first_use, fingerprint, size: u16(content.size), is_closed: false })
+  @bytes.extend(content)
+  @slots[slot] = u32(@chunks.size)
+  @slots[slot] - 1
+}
+
+fn Pool.grow_slots(edit self) {
+  @slots = List.filled(4 * @slots.size, 0)
+  mask = @slots.size - 1
+  for number, chunk in @chunks {
+    var slot = Int(chunk.fingerprint) & mask
+    while @slots[slot] != 0 { slot = (slot + 1) & mask }
+    @slots[slot] = u32(number + 1)
+  }
+}

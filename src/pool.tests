@@ -1,0 +1,59 @@
+import ./fixtures { Part, document, noise, plain_chunks }
+
+// The stretches have the plain chunker's chunks, and no two numbers stand for the same bytes.
+fn expect_plain_chunks(pool: Pool, documents: [List<u8>]) {
+  for id, bytes in documents {
+    expect pool.chunks_of(u32(id)).map(number => copy pool.content(number)) == plain_chunks(bytes)
+  }
+
+  expect pool.chunk_count() == Set.of(documents.flat_map(bytes => plain_chunks(bytes))).size
+}
+
+type Forms = List<(List<Part>, u8?)> where it.size <= 6
+
+test "whatever a stretch is said to be like, it gets its own chunks" (
+  forms: Forms,
+  cutter: Cutter,
+) {
+  var pool = Pool.new(cutter)
+  documents = forms.map(((parts, _)) => document(parts.first_items(8)))
+  for id, (_, like) in forms {
+    pool.add(u32(id), documents[id], like.map(other => u32(other % 6)))
+  }
+
+  expect_plain_chunks(pool, documents)
+}
+
+test "a chunk that ended only with its stretch isn't matched in a longer one" {
+  long = noise(1, 5000)
+  short = copy long[..each(100, 3000, 3001, 4999)]
+  documents = [short, long, short, long]
+  var pool = Pool.new(:plain)
+  for id, bytes in documents { pool.add(u32(id), bytes, 0) }
+  expect_plain_chunks(pool, documents)
+}
+
+test "a pool finds its chunks after its table has grown, and none after it's cleared" {
+  long = noise(1, 250_000)
+  documents = [long, concat([long[150_000..], long[..140_000]])]
+  var pool = Pool.new(:plain)
+  for id, bytes in documents { pool.add(u32(id), bytes, none) }
+  expect_plain_chunks(pool, documents)
+
+  pool.clear()
+  expect pool.size() == 0 and not pool.has(0) and pool.chunks_of(1).is_empty()
+  pool.add(0, documents[1], 1)
+  expect_plain_chunks(pool, documents[1..])
+}
+
+test "a matching fingerprint counts for nothing if one bit differs" {
+  earlier = noise(1, 100)
+  var forged = copy earlier, pool = Pool.new(:plain)
+  forged[each(0, 50, 99)] ^= 1
+  expect pool.number_for(earlier, 7) != pool.number_for(forged, 7)
+}
+
+test "colliding fingerprints neither make a repeat nor hide one" {
+  var pool = Pool.new(:plain)
+  expect ["aa", "bb", "cc", "bb"].map(text => pool.number_for(text, 7)) == [0, 1, 2, 1]
+}
