@@ -1,3 +1,17 @@
+import ./plain_scan { plain_choose }
+
+// It chooses twice, since the first time leaves things in the chooser's lists.
+fn choose(hits: [Hit]) -> List<StretchId> {
+  var chooser = Chooser.new()
+  chooser.choose([Hit { stretch: 5, sample: 2 }])
+  chooser.choose(hits)
+  expect chooser.chosen.all(best => best.shared == hits.count(hit => hit.stretch == best.stretch))
+  chosen = chooser.chosen.map(best => best.stretch)
+  expect chooser.covered
+    == Set.of(hits.filter(hit => chosen.has(hit.stretch)).map(hit => hit.sample)).size
+  chosen
+}
+
 // Stretch n has the samples in the nth list.
 fn choose_among(stretch_samples: [List<Size>]) -> List<StretchId> {
   var hits = List<Hit>()
@@ -29,4 +43,10 @@ test "up to eight different stretches are chosen, each with a sample" (pairs: Li
   chosen = choose(hits)
   expect chosen.size == min(8, with_samples.size) and Set.of(chosen).size == chosen.size
   expect with_samples.has_all(Set.of(chosen))
+}
+
+test "choosing agrees with a plain version" (pairs: List<(u8, u8)>, first: u32) {
+  hits = Set.of(pairs.map(((stretch, sample)) => (first +% stretch % 20, sample % 30)))
+    .map(((stretch, sample)) => Hit { stretch, sample })
+  expect choose(hits) == plain_choose(hits)
 }

@@ -60,14 +60,15 @@ pub fn Index.new(slot_count: SlotCount) -> Index {
 pub fn Index.capacity(self) -> Size { @slots.size * 3 / 4 }
 
 // Enters a new stretch's samples, which all differ, and sets `hits` to the earlier stretches that
-// they pointed to. Their ranks are raised by `bonus`, which is the stretch's head start.
+// they pointed to. Their ranks are raised by `bonus`, which is the stretch's head start. Returns
+// how many of them rank at the index's level.
 pub fn Index.add_stretch(
   edit self,
   stretch: StretchId,
   samples: [u64],
   bonus: Size,
   edit hits: List<Hit>,
-) {
+) -> Size {
   // The table never grows, and sampling never gets denser.
   claim @slots.size == old @slots.size and @level >= old @level
 
@@ -82,6 +83,8 @@ pub fn Index.add_stretch(
     slot.rank = max(slot.rank, rank)
     sample += 1
   }
+
+  sample
 }
 
 // A short stretch, such as a one-page form, might have no sample at all at the usual rate. So its

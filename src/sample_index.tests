@@ -6,7 +6,7 @@ import ./plain_scan { PlainIndex }
 fn Index.add_chunks(edit self, stretch: StretchId, fingerprints: [u64]) -> List<Hit> {
   var sampler = Sampler.new(), samples = List<u64>(), hits = List<Hit>()
   different = sampler.add_samples(fingerprints, edit samples)
-  @add_stretch(stretch, samples, head_start(different), edit hits)
+  _ = @add_stretch(stretch, samples, head_start(different), edit hits)
   hits
 }
 

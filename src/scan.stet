@@ -4,6 +4,7 @@ import cores
 import system { FsError }
 import ./chunker { Cutter }
 import ./compare { Comparer, Confirmed, Earlier, Share }
+import ./groups
 import ./pool { Pool }
 import ./sample_index { SlotCount }
 import ./store { Reader, Store, Unread }
@@ -32,16 +33,14 @@ pub fn measure(
   found = survey.run(store, slots, cutter, batch_bytes)
   var start = Ledger.new(store)
   for unread in found.unread { start.note_unread(unread) }
-  ids = List
-    .filled_by(store.stretch_count(), id => StretchId(id))
-    .filter(id => found.plans[id].needs_comparing())
+  batches = groups.gather(found.plans, max_group_size, batch_bytes / 4)
   ledger = cores.fold(
-    ids.chunks(4096).list(),
-    :in_order,
+    List.filled_by(batches.count(), number => number),
+    :any_order,
     start,
-    group => {
+    number => {
       var worker = Worker.new(cutter)
-      for id in group { worker.compare(store, id, found.plans[id]) }
+      for id in batches.at(number) { worker.compare(store, id, found.plans[id]) }
       worker.outcome
     },
     (edit sums, take outcome) => sums.add(outcome),
@@ -49,6 +48,8 @@ pub fn measure(
 
   Findings { files: ledger.files, sampling: found.sampling }
 }
+
+const max_group_size = 8 << 20
 
 // A pool that has grown past this is cleared, and what's needed again is read again.
 const max_pool_size = 12 << 20
@@ -69,13 +70,13 @@ fn Worker.new(cutter: Cutter) -> Worker {
 fn Worker.compare(edit self, store: Store, id: StretchId, plan: Plan) {
   if @pool.size() > max_pool_size { @pool.clear() }
   var earlier = List<Earlier>()
-  for chosen in plan.chosen {
+  for chosen in plan.chosen() {
     if @load(store, chosen, none) {
       earlier.push(Earlier { file: store.file_of(chosen), stretch: chosen })
     }
   }
 
-  if not @load(store, id, plan.chosen.first()) { return }
+  if not @load(store, id, plan.chosen().first()) { return }
   confirmed = @comparer.confirm(@pool, id, earlier)
   @outcome.comparisons.push(Comparison { file: store.file_of(id), confirmed })
 }
@@ -92,11 +93,10 @@ fn Worker.load(edit self, store: Store, id: StretchId, like: StretchId?) -> Bool
   true
 }
 
-// The results so far. Comparisons come in order, so only one file's shares are kept at a time.
+// The results so far, which don't depend on the order that comparisons come in.
 type Ledger {
   files: List<FileResult>,
-  current_file: Size = 0,
-  shares: Map<Size, Int> = Map(),  // how much of the current file each earlier one holds
+  shares: Map<(Size, Size), Int> = Map(),  // how much of a long file each earlier one holds
 }
 
 fn Ledger.new(store: Store) -> Ledger {
@@ -113,16 +113,16 @@ fn Ledger.add(edit self, outcome: Outcome) {
 }
 
 fn Ledger.count(edit self, comparison: Comparison) {
-  if comparison.file != @current_file {
-    @current_file = comparison.file
-    @shares.clear()
-  }
-
   edit file = @files[comparison.file]
   file.tally.count_repeated(comparison.confirmed.repeated)
   for share in comparison.confirmed.shares {
-    edit bytes = @shares.get_or_insert(share.file, 0)
-    bytes += share.bytes
+    var bytes = share.bytes
+    if stretches.count_in(file.tally.total) > 1 {
+      edit sum = @shares.get_or_insert((comparison.file, share.file), 0)
+      sum += bytes
+      bytes = sum
+    }
+
     file.relative = closer(comparison.file, file.relative, Share { file: share.file, bytes })
   }
 }

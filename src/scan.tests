@@ -2,6 +2,7 @@ import file_details
 import io
 import random
 import system { FakeDisk }
+import ./candidates { Candidate }
 import ./fixtures { Part, document, noise, plain_chunks, save_document }
 import ./sample_index
 import ./plain_scan { plain_results }
@@ -160,7 +161,7 @@ test "a stretch that's gone by the time that it's compared confirms nothing" {
   io.remove("store/0")
 
   var ledger = Ledger.new(store), worker = Worker.new(:plain)
-  worker.compare(store, 1, Plan { chosen: [0] })
+  worker.compare(store, 1, Plan.new([Candidate { stretch: 0, shared: 1 }], 1, 0, false))
   ledger.add(worker.outcome)
   expect ledger.files.map(file => file.failure) == [:missing, none]
   expect ledger.files[1] == FileResult { tally: Tally.new(3000) }

@@ -5,16 +5,46 @@
 // the result doesn't depend on the number of cores or the size of a batch.
 import cores
 import xxh
-import ./candidates
+import ./candidates { Candidate, Chooser, max_compared }
 import ./chunker { Cutter }
 import ./sample_index { Hit, Index, Sampler, SlotCount }
 import ./store { Reader, Store, Unread }
 import ./stretches { StretchId }
 
 // What the second pass has to do for one stretch.
-pub data Plan { chosen: List<StretchId> = [], may_repeat_itself: Bool = false }
+pub type Plan {
+  earlier: [StretchId; max_compared],
+  pub readonly weaknesses: [u8; max_compared],  // of the link to each of those
+  count: u8,
+  may_repeat_itself: Bool,
+  pub readonly pool_size: u32,  // about how much it adds to a pool that has the chosen stretches
+}
 
-pub fn Plan.needs_comparing(self) -> Bool { @may_repeat_itself or not @chosen.is_empty() }
+// A link's weakness is 0 if half of the samples are shared, 1 if a quarter are, and so on to this.
+pub const weakest_link = 3
+
+pub fn Plan.new(
+  chosen: [Candidate],
+  sample_count: Size,
+  pool_size: Size,
+  may_repeat_itself: Bool,
+) -> Plan {
+  require chosen.size <= max_compared
+
+  var earlier = [StretchId(0); max_compared], weaknesses = [u8(0); max_compared]
+  for k, candidate in chosen {
+    earlier[k] = candidate.stretch
+    for halvings in 1..=weakest_link {
+      weaknesses[k] += u8(Int(candidate.shared << halvings < sample_count))
+    }
+  }
+
+  Plan { earlier, weaknesses, count: u8(chosen.size), may_repeat_itself, pool_size: u32(pool_size) }
+}
+
+pub fn Plan.chosen(self) -> [StretchId] { @earlier[..@count] }
+
+pub fn Plan.needs_comparing(self) -> Bool { @may_repeat_itself or @count > 0 }
 
 // How the index ended up.
 pub data Sampling { sample_count: Size, level: Size }
@@ -23,14 +53,21 @@ pub data Sampling { sample_count: Size, level: Size }
 pub data Survey { plans: List<Plan>, unread: List<Unread>, sampling: Sampling }
 
 pub fn run(store: Store, slots: SlotCount, cutter: Cutter, batch_bytes: Size) -> Survey {
-  var start = Planner { index: Index.new(slots), plans: [], unread: [], hits: [] }
+  var start = Planner {
+    index: Index.new(slots),
+    plans: [],
+    unread: [],
+    hits: [],
+    chooser: Chooser.new(),
+  }
+
   start.plans.reserve(store.stretch_count())
   Planner { index, plans, unread, .. } = cores.fold(
     batches_of(store, batch_bytes),
     :in_order,
     start,
     ((first, end)) => sample_batch(store, first, end, cutter),
-    (edit planner, take batch) => planner.add(batch),
+    (edit planner, take batch) => planner.add(store, batch),
   )
 
   Survey {
@@ -87,18 +124,29 @@ fn sample_batch(store: Store, first: Size, end: Size, cutter: Cutter) -> Batch {
   batch
 }
 
-type Planner { index: Index, plans: List<Plan>, unread: List<Unread>, hits: List<Hit> }
+type Planner {
+  index: Index,
+  plans: List<Plan>,
+  unread: List<Unread>,
+  hits: List<Hit>,
+  chooser: Chooser,
+}
 
-fn Planner.add(edit self, batch: Batch) {
+fn Planner.add(edit self, store: Store, batch: Batch) {
   @unread.extend(batch.unread)
   var start: Size = 0
   for stretch in batch.stretches {
+    id = StretchId(@plans.size)
     samples = batch.samples[start..stretch.samples_end]
     start = stretch.samples_end
-    @index.add_stretch(StretchId(@plans.size), samples, stretch.head_start, edit @hits)
-    @plans.push(Plan {
-      chosen: candidates.choose(@hits),
-      may_repeat_itself: stretch.may_repeat_itself,
-    })
+    sample_count = @index.add_stretch(id, samples, stretch.head_start, edit @hits)
+    @chooser.choose(@hits)
+
+    // The samples suggest how much is new. The rest only needs its chunks' numbers, but it counts
+    // for more, so that no group takes so long that the other cores are left waiting.
+    size = store.size_of(id)
+    new_size = if sample_count == 0 { size } else { size - size * @chooser.covered / sample_count }
+    pool_size = new_size + store.cost_of(id) / 32
+    @plans.push(Plan.new(@chooser.chosen, sample_count, pool_size, stretch.may_repeat_itself))
   }
 }

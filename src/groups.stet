@@ -1,0 +1,76 @@
+// Gathers stretches that are compared with each other into groups that fit in a pool, such as all
+// the forms from one template. Then each stretch is read about once, however many others chose it.
+//
+// The groups only affect the time that's taken. A stretch that's chosen from outside its own group
+// is simply read again.
+import ./stretches { StretchId }
+import ./survey { Plan, weakest_link }
+
+// Each batch has one or more whole groups, and a group's stretches go from the earliest.
+pub type Batches { order: List<StretchId>, ends: List<Size> }
+
+pub fn Batches.count(self) -> Size { @ends.size }
+
+pub fn Batches.at(self, number: Size) -> [StretchId] {
+  @order[(if number == 0 { 0 } else { @ends[number - 1] })..@ends[number]]
+}
+
+// Takes the stretches that need comparing. No group is expected to need more than `max_size` bytes
+// of a pool, unless it's one stretch, and groups are added to a batch until it needs `batch_size`.
+pub fn gather(plans: [Plan], max_size: Size, batch_size: Size) -> Batches {
+  var groups = Groups {
+    parents: List.filled_by(plans.size, id => StretchId(id)),
+    sizes: plans.map(plan => plan.pool_size),
+  }
+
+  // The strongest links come first, so those that don't fit are the ones that matter least.
+  for weakness in 0..=weakest_link {
+    for id, plan in plans {
+      for k, chosen in plan.chosen() {
+        if plan.weaknesses[k] == weakness { groups.join(StretchId(id), chosen, max_size) }
+      }
+    }
+  }
+
+  var order = List<StretchId>(), ends = List<Size>(), filled = 0
+  for id, plan in plans {
+    groups.parents[id] = groups.leader_of(StretchId(id))
+    if plan.needs_comparing() { order.push(StretchId(id)) }
+  }
+
+  order.sort_by_int(id => groups.parents[id])
+  for i, id in order {
+    leader = groups.parents[id]
+    is_last = i + 1 == order.size
+    if not is_last and groups.parents[order[i + 1]] == leader { continue }
+    filled += groups.sizes[leader]
+    if filled >= batch_size or is_last {
+      ends.push(i + 1)
+      filled = 0
+    }
+  }
+
+  Batches { order, ends }
+}
+
+// A union-find forest. A group's leader is its earliest stretch, which has the size of them all.
+type Groups { parents: List<StretchId>, sizes: List<u32> }
+
+fn Groups.leader_of(edit self, stretch: StretchId) -> StretchId {
+  var id = stretch
+  while @parents[id] != id {
+    @parents[id] = @parents[@parents[id]]
+    id = @parents[id]
+  }
+
+  id
+}
+
+fn Groups.join(edit self, a: StretchId, b: StretchId, max_size: Size) {
+  if @parents[a] == @parents[b] { return }
+  (leader_a, leader_b) = (@leader_of(a), @leader_of(b))
+  size = Int(@sizes[leader_a]) + @sizes[leader_b]
+  if leader_a == leader_b or size > max_size { return }
+  @parents[max(leader_a, leader_b)] = min(leader_a, leader_b)
+  @sizes[min(leader_a, leader_b)] = u32(size)
+}

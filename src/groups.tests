@@ -1,0 +1,44 @@
+import ./candidates { Candidate }
+
+// Each stretch takes 100 bytes of a pool, has 8 samples, and shares some with each that it chose.
+fn batches_for(
+  choices: [List<(StretchId, Size)>],
+  max_size: Size,
+  batch_size: Size = 1,
+) -> List<List<StretchId>> {
+  plans = choices.map(choice => {
+    chosen = choice.map(((stretch, shared)) => Candidate { stretch, shared })
+    Plan.new(chosen, sample_count: 8, pool_size: 100, may_repeat_itself: false)
+  })
+
+  batches = gather(plans, max_size, batch_size)
+  List.filled_by(batches.count(), number => copy batches.at(number))
+}
+
+test "related stretches are brought together, and those with nothing to compare are left out" {
+  choices: List<List<(StretchId, Size)>> = [[], [], [(1, 8)], [(0, 8)], [], [(2, 1)], [(3, 2)]]
+  expect batches_for(choices, max_size: 1000) == [[3, 6], [2, 5]]
+  expect batches_for(choices, max_size: 1000, batch_size: 301) == [[3, 6, 2, 5]]
+}
+
+test "if a group would be too large, it's the weak links that are cut" {
+  choices: List<List<(StretchId, Size)>> = [[], [(0, 1)], [(1, 7), (0, 1)], [(0, 8), (2, 1)]]
+  expect batches_for(choices, max_size: 300) == [[3], [1, 2]]
+  expect batches_for(choices, max_size: 400) == [[1, 2, 3]]
+}
+
+test "each stretch that chose another is in exactly one batch" (
+  links: List<List<(u8, u8)>>,
+  max_size: u16,
+  batch_size: u8,
+) {
+  choices = List.filled_by(links.size, id => {
+    links[id].first_items(min(id, 8))
+      .map(((other, shared)) => (StretchId(other % id), Size(shared % 9)))
+  })
+
+  batches = batches_for(choices, max_size % 1000, batch_size)
+  expect batches.join([]).sorted()
+    == List.filled_by(links.size, id => u32(id)).filter(id => not choices[id].is_empty())
+  expect batches.all(batch => not batch.is_empty())
+}
