@@ -1,4 +1,5 @@
-// A flat hash table of fixed size, from sampled fingerprints to the latest stretches that had them.
+// A flat hash table of limited size, from sampled fingerprints to the latest stretches that had
+// them.
 //
 // A fingerprint's rank comes from its leading zero bits, and it's sampled if that reaches the
 // index's level. So content decides what's sampled, and each level keeps half of the one before.
@@ -29,6 +30,7 @@ pub type Slot {
   latest: [StretchId; max_holders] = [0; max_holders],
   holder_count: u8 = 0,
   rank: u8 = 0,
+  era: Bool = false,  // differs from the index's while the sample is waiting to be moved
 }
 
 fn Slot.is_empty(self) -> Bool { @holder_count == 0 }
@@ -46,14 +48,21 @@ pub data Hit { stretch: StretchId, sample: Size }
 
 pub type Index {
   pub readonly slots: List<Slot>,
+  pub readonly max_slots: SlotCount,
   pub readonly sample_count: Size = 0,
   pub readonly level: Size = first_level,
+  era: Bool = false,
 }
 
-pub fn Index.new(slot_count: SlotCount) -> Index {
-  claim result.slots.size == slot_count
+// The table starts small. Room is set aside for the rest, which takes no memory until it's used, so
+// that growing never needs two tables at once.
+pub fn Index.new(max_slots: SlotCount) -> Index {
+  claim result.slots.size <= result.max_slots == max_slots
 
-  Index { slots: List.filled(slot_count, Slot {}) }
+  var slots = List<Slot>()
+  slots.reserve(max_slots)
+  slots.grow_to(min(max_slots, 64), Slot {})
+  Index { slots, max_slots }
 }
 
 // A quarter of the slots stay empty, so that linear probing is short and always ends.
@@ -69,9 +78,11 @@ pub fn Index.add_stretch(
   bonus: Size,
   edit hits: List<Hit>,
 ) -> Size {
-  // The table never grows, and sampling never gets denser.
-  claim @slots.size == old @slots.size and @level >= old @level
+  // The table stays within its limit, and sampling never gets denser.
+  tested claim @max_slots == old @max_slots and @level >= old @level
+  tested claim @slots.size <= max(old @slots.size, @max_slots)
 
+  for fingerprint in samples { @slots.prefetch(@home_of(fingerprint)) }
   hits.clear()
   var sample: Size = 0
   for fingerprint in samples {
@@ -141,12 +152,12 @@ fn Index.admit(edit self, fingerprint: u64, rank: u8) -> Size? {
     position = @position_for(fingerprint)
     if not @slots[position].is_empty() { return position }
     if @sample_count < @capacity() {
-      @slots[position].fingerprint = fingerprint
+      @slots[position] = Slot { fingerprint, era: @era }
       @sample_count += 1
       return position
     }
 
-    @thin()
+    @make_room()
   }
 
   none
@@ -154,8 +165,7 @@ fn Index.admit(edit self, fingerprint: u64, rank: u8) -> Size? {
 
 // Returns the position of the slot with this fingerprint, or of the empty one where it would go.
 fn Index.position_for(self, fingerprint: u64) -> Size {
-  // A sample's high bits are zeros, so it's the low ones that choose where to start.
-  var position = Int(fingerprint.rotate_left(32).mul_high(u64(@slots.size)))
+  var position = @home_of(fingerprint)
   while not @slots[position].is_empty() and @slots[position].fingerprint != fingerprint {
     position = @after(position)
   }
@@ -163,23 +173,38 @@ fn Index.position_for(self, fingerprint: u64) -> Size {
   position
 }
 
+// A sample's high bits are zeros, so it's the low ones that choose where to start.
+fn Index.home_of(self, fingerprint: u64) -> Size {
+  Int(fingerprint.rotate_left(32).mul_high(u64(@slots.size)))
+}
+
 fn Index.after(self, position: Size) -> Size {
   if position + 1 == @slots.size { 0 } else { position + 1 }
 }
 
-// Halves the sampling rate, in place. Each sample is taken out, and put back if it still ranks. No
-// probe crosses an empty slot, so by starting at one, we only ever probe slots that are settled.
-fn Index.thin(edit self) {
-  @level += 1
-  var position = @slots.find_where(slot => slot.is_empty()) else panic("some slots stay empty")
-  for _ in 0..@slots.size {
-    position = @after(position)
-    if @slots[position].is_empty() { continue }
-    slot = replace(edit @slots[position], Slot {})
-    if slot.rank >= @level {
-      @slots[@position_for(slot.fingerprint)] = slot
-    } else {
-      @sample_count -= 1
+// Grows the table if it may, and otherwise halves the sampling rate. Then each sample that still
+// ranks is moved to its new place, where it may displace one that's waiting to be moved.
+fn Index.make_room(edit self) {
+  old_size = @slots.size
+  if old_size < @max_slots {
+    @slots.grow_to(min(old_size + old_size / 2, @max_slots), Slot {})
+  } else {
+    @level += 1
+  }
+
+  @era = not @era
+  for from in reverse 0..old_size {
+    while not @slots[from].is_empty() and @slots[from].era != @era {
+      slot = replace(edit @slots[from], Slot {})
+      if slot.rank < @level {
+        @sample_count -= 1
+        break
+      }
+
+      var to = @home_of(slot.fingerprint)
+      while not @slots[to].is_empty() and @slots[to].era == @era { to = @after(to) }
+      @slots[from] = @slots[to]
+      @slots[to] = Slot { ..slot, era: @era }
     }
   }
 }

@@ -45,3 +45,14 @@ test "fingerprints of the highest ranks don't overfill the smallest table" {
   expect index.sample_count == 1
   expect index.add_chunks(1, [0]) == [Hit { stretch: 0, sample: 0 }]
 }
+
+test "a table only grows as it needs to, and finds every sample afterward" {
+  var index = Index.new(1_000_000), rng = random.new(1)
+  all_chunks = List.filled_by(300, _ => List.filled_by(10, _ => rng.next()))
+  for stretch, chunks in all_chunks { _ = index.add_chunks(u32(stretch), chunks) }
+  expect index.sample_count == 3000 and index.level == first_level and index.slots.size <= 6000
+  for stretch, chunks in all_chunks {
+    expect index.add_chunks(300, chunks)
+      == List.filled_by(10, sample => Hit { stretch: u32(stretch), sample })
+  }
+}
