@@ -37,7 +37,7 @@ fn main() -> u8 {
     io.print_error("repeats: can't read {report.printable(problem.path)}: {problem.reason}")
   }
 
-  io.with_stdout(add => report.write(store, findings, line => add("{line}\n"))) catch e {
+  io.with_stdout(add => report.write(store, findings, piece => add(piece))) catch e {
     return io.report(3, "repeats: the report is incomplete: {e}")
   }
 
@@ -51,8 +51,8 @@ fn parse_memory(text: Str) -> Size? {
 
 fn problems_in(store: Store, findings: scan.Findings) -> List<Problem> {
   var problems = copy store.unlisted
-  for i, file in findings.files {
-    if file.failure is some(reason) { problems.push(Problem { path: store.path_of(i), reason }) }
+  for file in findings.failures.keys().sorted() {
+    problems.push(Problem { path: store.path_of(file), reason: findings.failures[file] })
   }
 
   problems

@@ -1,42 +1,122 @@
 // Writes the report: the files, then the folders, and last the summary, where a terminal shows it.
+import cores
 import system
+import ./listing
 import ./sample_index
 import ./scan { Findings }
 import ./store { Store }
 import ./survey { Sampling }
 import ./tally { FolderTallies, Tally }
 
-// The report has a line for each file, so it's passed to `print` a line at a time.
+// A core writes this many files' lines at a time, and that many pieces are in memory at once.
+const lines_in_piece = 512
+const pieces_at_once = 16
+
+// The report has a line for each file, so it's passed to `print` a piece at a time.
 pub fn write<E>(store: Store, findings: Findings, print: fn(Str) fails E) {
-  var folders = FolderTallies.new(store.folders)
-  for i, file in findings.files { folders.add_file(store.path_of(i), file.tally) }
+  folders = tally_folders(store, findings)
   whole = folders.by_path[""]
   width = max(whole.total.with_commas().size, "remaining".size)
+  prefixes = store.folders.map(path => printable(listing.path_in(path, "")))
 
-  print("{columns(width, "total", "repeated", "shared")}  file <- closest earlier relative")
-  by_path = List.filled_by(store.files.size, i => i).sorted_by(i => store.files[i].name_at)
-  for i in by_path { print(file_line(width, store, i, findings.files[i])) }
+  print("{columns(width, "total", "repeated", "shared")}  file <- closest earlier relative\n")
+  var by_path = List.filled_by(store.files.size, i => i)
+  by_path.sort_by_int(i => store.files[i].name_at)
+  for batch in by_path.chunks(lines_in_piece * pieces_at_once) {
+    pieces = cores.map(batch.chunks(lines_in_piece).list(), numbers => {
+      file_lines(width, store, findings, prefixes, numbers)
+    })
 
-  print("")
-  print("{columns(width, "total", "repeated", "remaining")}   saved  folder")
-  for path, tally in folders.by_path { print(folder_line(width, path, tally)) }
+    for piece in pieces { print(piece) }
+  }
 
-  print("")
-  print(summary(store.files.size, whole))
-  print(index_summary(findings.sampling))
+  print("\n{columns(width, "total", "repeated", "remaining")}   saved  folder\n")
+  for path, tally in folders.by_path { print("{folder_line(width, path, tally)}\n") }
+
+  print("\n{summary(store.files.size, whole)}\n{index_summary(findings.sampling)}\n")
+}
+
+fn tally_folders(store: Store, findings: Findings) -> FolderTallies {
+  var own_files = List.filled(store.folders.size, Tally.new(0))
+  for number, file in store.files { own_files[file.folder].add(findings.tally_of(store, number)) }
+  var folders = FolderTallies.new(store.folders)
+  for i, path in store.folders { folders.add_files_in(path, own_files[i]) }
+  folders
 }
 
 fn columns(width: Size, first: Str, second: Str, third: Str) -> Text {
   "{first.pad_start(width)}  {second.pad_start(width)}  {third.pad_start(width)}"
 }
 
-fn file_line(width: Size, store: Store, number: Size, file: scan.FileResult) -> Text {
-  shared = file.relative?.bytes.with_commas() else "-"
-  sizes = columns(width, file.tally.total.with_commas(), file.tally.repeated.with_commas(), shared)
-  line = "{sizes}  {printable(store.path_of(number))}"
-  relative = file.relative else return line
-  "{line} <- {printable(store.path_of(relative.file))}"
+// `prefixes` has what's printed before the name of a file in each folder.
+fn file_lines(
+  width: Size,
+  store: Store,
+  findings: Findings,
+  prefixes: [Text],
+  numbers: [Int],
+) -> Text {
+  // Files that are together in a folder are far apart in time, and so in memory.
+  for number in numbers {
+    store.files.prefetch(number)
+    findings.files.prefetch(number)
+  }
+
+  var lines = ""
+  for number in numbers {
+    (tally, relative) = (findings.tally_of(store, number), findings.files[number].relative)
+    add_column(edit lines, width, tally.total)
+    add_column(edit lines, width, tally.repeated)
+    add_column(edit lines, width, relative?.bytes)
+    add_path(edit lines, store, prefixes, number)
+    if relative is some(share) {
+      lines.add(" <- ")
+      add_path(edit lines, store, prefixes, share.file)
+    }
+
+    lines.push('\n')
+  }
+
+  lines
 }
+
+// Adds a size with commas, or else a dash, padded to `width`. Two spaces follow it.
+fn add_column(edit lines: Text, width: Size, size: Size?) {
+  var cell = [u8(' '); 32], at = cell.size - 2
+  if size is some(number) {
+    var rest = u64(number)
+    loop {
+      if at % 4 == 3 {
+        at -= 1
+        cell[at] = ','
+      }
+
+      at -= 1
+      cell[at] = '0' + u8(rest % 10)
+      rest /= 10
+      if rest == 0 { break }
+    }
+  } else {
+    cell[at - 1] = '-'
+  }
+
+  lines.add(cell[min(at, cell.size - 2 - width)..].utf8() else panic("it's ASCII"))
+}
+
+fn add_path(edit lines: Text, store: Store, prefixes: [Text], file: Size) {
+  lines.add(prefixes[store.files[file].folder])
+  name = store.name_of(file)
+  if name.bytes.count(byte => may_need_escape[byte]) == 0 {
+    lines.add(name)
+  } else {
+    lines.add(printable(name))
+  }
+}
+
+// Every character that `printable` escapes begins with one of these bytes, and no Chinese one does.
+const may_need_escape: List<Bool> = List.filled_by(256, byte => {
+  byte < 0x20 or u8(byte) is '<' | '\\' | 0x7f | 0xc2 | 0xd8 | 0xe2 | 0xf4
+})
 
 fn folder_line(width: Size, path: Str, tally: Tally) -> Text {
   sizes = columns(
@@ -74,12 +154,14 @@ fn per_thousand_saved(tally: Tally) -> Int {
   if tally.total == 0 { 0 } else { Int(i128(tally.repeated) * 1000 / tally.total) }
 }
 
+fn needs_escape(char: Char) -> Bool { char.is_unsafe_to_print() or char is '<' | '\\' }
+
 // Spells as \xNN each byte that isn't UTF-8, such as those of a GBK name, and whatever could break
 // a line or be mistaken for an arrow or an escape. So no two paths are printed alike.
 pub fn printable(path: Str) -> Text {
   var text = ""
   for char in path.chars {
-    if char.is_unsafe_to_print() or char is '<' | '\\' {
+    if needs_escape(char) {
       for byte in system.raw_name_bytes("{char}") { text.add("\\x{byte.hex(2)}") }
     } else {
       text.push_char(char)

@@ -12,3 +12,18 @@ test "a percentage is rounded down" {
   expect percent_saved(tally) == "100.0%"
   expect percent_saved(Tally.new(0)) == "0.0%"
 }
+
+test "a column is a size with commas, or a dash" (size: Size?, extra_width: u8) {
+  text = size?.with_commas() else "-"
+  width = max(text.size, extra_width % 23)
+  var lines = ""
+  add_column(edit lines, width, size)
+  expect lines == "{text.pad_start(width)}  "
+}
+
+test "a name is only printed as it is if none of its characters needs an escape" {
+  for code in u32(0)..0x11_0000 {
+    char = Char.of(code) else continue
+    if needs_escape(char) { expect may_need_escape["{char}"[0]] }
+  }
+}

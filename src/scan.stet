@@ -16,13 +16,18 @@ import ./tally { Tally }
 const default_batch_bytes = 4 << 20
 
 pub data FileResult {
-  tally: Tally,
-  relative: Share? = none,   // the earlier file that was seen to hold the most of this one
-  failure: FsError? = none,  // why a part of it couldn't be read
+  repeated: Size = 0,
+  relative: Share? = none,  // the earlier file that was seen to hold the most of this one
 }
 
-// `files` is in the order of the store's.
-pub data Findings { files: List<FileResult>, sampling: Sampling }
+// `files` is in the order of the store's. `failures` says why a part of a file couldn't be read.
+pub data Findings { files: List<FileResult>, failures: Map<Size, FsError>, sampling: Sampling }
+
+pub fn Findings.tally_of(self, store: Store, file: Size) -> Tally {
+  var tally = Tally.new(store.files[file].size)
+  tally.count_repeated(@files[file].repeated)
+  tally
+}
 
 pub fn measure(
   store: Store,
@@ -43,10 +48,10 @@ pub fn measure(
       for id in batches.at(number) { worker.compare(store, id, found.plans[id]) }
       worker.outcome
     },
-    (edit sums, take outcome) => sums.add(outcome),
+    (edit sums, take outcome) => sums.add(store, outcome),
   )
 
-  Findings { files: ledger.files, sampling: found.sampling }
+  Findings { files: ledger.files, failures: ledger.failures, sampling: found.sampling }
 }
 
 const max_group_size = 8 << 20
@@ -96,28 +101,29 @@ fn Worker.load(edit self, store: Store, id: StretchId, like: StretchId?) -> Bool
 // The results so far, which don't depend on the order that comparisons come in.
 type Ledger {
   files: List<FileResult>,
+  failures: Map<Size, FsError> = Map(),
   shares: Map<(Size, Size), Int> = Map(),  // how much of a long file each earlier one holds
 }
 
 fn Ledger.new(store: Store) -> Ledger {
-  Ledger { files: store.files.map(file => FileResult { tally: Tally.new(file.size) }) }
+  Ledger { files: List.filled(store.files.size, FileResult {}) }
 }
 
 fn Ledger.note_unread(edit self, unread: Unread) {
-  if @files[unread.file].failure is none { @files[unread.file].failure = unread.reason }
+  _ = @failures.get_or_insert(unread.file, unread.reason)
 }
 
-fn Ledger.add(edit self, outcome: Outcome) {
+fn Ledger.add(edit self, store: Store, outcome: Outcome) {
   for unread in outcome.unread { @note_unread(unread) }
-  for comparison in outcome.comparisons { @count(comparison) }
+  for comparison in outcome.comparisons { @count(store, comparison) }
 }
 
-fn Ledger.count(edit self, comparison: Comparison) {
+fn Ledger.count(edit self, store: Store, comparison: Comparison) {
   edit file = @files[comparison.file]
-  file.tally.count_repeated(comparison.confirmed.repeated)
+  file.repeated += comparison.confirmed.repeated
   for share in comparison.confirmed.shares {
     var bytes = share.bytes
-    if stretches.count_in(file.tally.total) > 1 {
+    if stretches.count_in(store.files[comparison.file].size) > 1 {
       edit sum = @shares.get_or_insert((comparison.file, share.file), 0)
       sum += bytes
       bytes = sum

@@ -16,8 +16,22 @@ fn store_of(documents: [List<u8>]) -> Store {
   Store.open("store")
 }
 
-fn results_for(documents: [List<u8>], slots: SlotCount = 4096) -> List<FileResult> {
-  measure(store_of(documents), slots).files
+// All that's reported of a file.
+data Row { tally: Tally, relative: Share? = none, failure: FsError? = none }
+
+fn rows_of(store: Store, findings: Findings) -> List<Row> {
+  List.filled_by(store.files.size, i => {
+    Row {
+      tally: findings.tally_of(store, i),
+      relative: findings.files[i].relative,
+      failure: findings.failures.get(i),
+    }
+  })
+}
+
+fn results_for(documents: [List<u8>], slots: SlotCount = 4096) -> List<Row> {
+  store = store_of(documents)
+  rows_of(store, measure(store, slots))
 }
 
 // What an index of every chunk, with all its bytes, finds in each document of one stretch.
@@ -115,12 +129,12 @@ test "a long revision is found though all of it has moved, whatever the batch si
   original = noise(1, 700_000)
   revised = concat([noise(2, 100_000), original])
   store = store_of([original, noise(3, 10_000), revised, original])
-  files = measure(store, 4096).files
+  files = rows_of(store, measure(store, 4096))
   expect files.map(file => file.relative?.file) == [none, none, 0, 0]
   expect files[0].tally.repeated == 0 and files[1].tally.repeated == 0
   expect 695_000 < files[2].tally.repeated <= 700_000
   expect files[3].tally.remaining == 0 and files[3].relative?.bytes == 700_000
-  expect measure(store, 4096, batch_bytes: each(1, 300_000, 1_200_000)).files == files
+  expect rows_of(store, measure(store, 4096, batch_bytes: each(1, 300_000, 1_200_000))) == files
 }
 
 test "a file can repeat itself, but its first copy remains and it isn't its own relative" {
@@ -141,7 +155,7 @@ test "an index that has thinned still finds long copies" {
   documents = List.filled_by(5, i => noise(i, 200_000))
   findings = measure(store_of(documents + documents), 100)
   expect findings.sampling.level > sample_index.first_level
-  expect findings.files.map(file => Int(file.tally.repeated))
+  expect findings.files.map(file => Int(file.repeated))
     == List.filled(5, 0) + List.filled(5, 200_000)
 }
 
@@ -149,9 +163,9 @@ test "a file that can't be read remains whole, and nothing counts as a repeat of
   form = noise(1, 3000)
   store = store_of([form, form, form])
   file_details.chmod("store/0", 0)
-  files = measure(store, 100).files
-  expect files[0] == FileResult { tally: Tally.new(3000), failure: :denied }
-  expect files[1] == FileResult { tally: Tally.new(3000) }
+  files = rows_of(store, measure(store, 100))
+  expect files[0] == Row { tally: Tally.new(3000), failure: :denied }
+  expect files[1] == Row { tally: Tally.new(3000) }
   expect files[2].tally.repeated == 3000
 }
 
@@ -162,9 +176,9 @@ test "a stretch that's gone by the time that it's compared confirms nothing" {
 
   var ledger = Ledger.new(store), worker = Worker.new(:plain)
   worker.compare(store, 1, Plan.new([Candidate { stretch: 0, shared: 1 }], 1, 0, false))
-  ledger.add(worker.outcome)
-  expect ledger.files.map(file => file.failure) == [:missing, none]
-  expect ledger.files[1] == FileResult { tally: Tally.new(3000) }
+  ledger.add(store, worker.outcome)
+  expect ledger.failures == Map.of_pairs([(Size(0), FsError.missing)])
+  expect ledger.files[1] == FileResult {}
 }
 
 test "a copy of a file that's all padding is found" {

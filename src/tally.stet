@@ -38,11 +38,13 @@ pub fn FolderTallies.new(folders: [Text]) -> FolderTallies {
   FolderTallies { by_path: Map.of(folders, folder => (folder, Tally.new(0))) }
 }
 
-pub fn FolderTallies.add_file(edit self, path: Str, tally: Tally) {
+// Counts files that are directly in the folder at this path.
+pub fn FolderTallies.add_files_in(edit self, path: Str, tally: Tally) {
   var folder = path
-  while not folder.is_empty() {
-    folder = folder[..folder.find_last('/') else 0]
+  loop {
     edit sum = @by_path.get(folder) else panic("a file's folders are all listed")
     sum.add(tally)
+    if folder.is_empty() { break }
+    folder = folder[..folder.find_last('/') else 0]
   }
 }
