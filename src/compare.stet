@@ -2,6 +2,7 @@
 // "repeated", and it does so only if the pool has found its chunk to be the same, byte for byte.
 import ./candidates { max_compared }
 import ./pool { Pool }
+import ./sketch { Sketch }
 import ./stretches { StretchId }
 
 // An earlier stretch, and the number of the file that it's in.
@@ -57,4 +58,23 @@ pub simd fn Comparer.confirm(
 
   for position, edit share in shares { share.bytes = held[position] }
   Confirmed { repeated, shares }
+}
+
+// Call this after `confirm`, for another file's stretch that it wasn't given. Returns false only if
+// that stretch has no chunk that remains, and holds less than `closest` bytes of the new one.
+pub fn Comparer.may_matter(
+  self,
+  pool: Pool,
+  stretch: StretchId,
+  other: Sketch,
+  closest: Size,
+) -> Bool {
+  var most_held = 0, may_add = false
+  for number in pool.chunks_of(stretch) {
+    may_have = other.may_have(pool.key_of(number))
+    most_held += Int(may_have) * pool.size_of(number)
+    may_add = may_add | (may_have & (@marks[number] == seen_before))
+  }
+
+  may_add or most_held >= closest
 }

@@ -52,6 +52,9 @@ pub fn Pool.chunks_of(self, stretch: StretchId) -> [ChunkNumber] {
 
 pub fn Pool.size_of(self, number: ChunkNumber) -> Size { @chunks[number].size }
 
+// Returns the low half of the chunk's fingerprint.
+pub fn Pool.key_of(self, number: ChunkNumber) -> u32 { @chunks[number].fingerprint }
+
 pub fn Pool.content(self, number: ChunkNumber) -> [u8] {
   chunk = @chunks[number]
   @bytes[chunk.start..Int(chunk.start) + chunk.size]

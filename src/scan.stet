@@ -7,13 +7,18 @@ import ./compare { Comparer, Confirmed, Earlier, Share }
 import ./groups
 import ./pool { Pool }
 import ./sample_index { SlotCount }
+import ./sketch { Sketch }
 import ./store { Reader, Store, Unread }
 import ./stretches { StretchId }
 import ./survey { Plan, Sampling }
 import ./tally { Tally }
 
-// A core takes about this much of the store at a time.
-const default_batch_bytes = 4 << 20
+// How the work is divided, in bytes. None of these changes any result.
+pub data Sizes {
+  batch: Size = 4 << 20,  // A core surveys about this much of the store at a time.
+  group: Size = 8 << 20,  // Related stretches are compared together if they should fit in this.
+  pool: Size = 12 << 20,  // A pool that has grown past this is cleared.
+}
 
 pub data FileResult {
   repeated: Size = 0,
@@ -29,23 +34,23 @@ pub fn Findings.tally_of(self, store: Store, file: Size) -> Tally {
   tally
 }
 
-pub fn measure(
-  store: Store,
-  slots: SlotCount,
-  batch_bytes: Size = default_batch_bytes,
-) -> Findings {
+pub fn measure(store: Store, slots: SlotCount, sizes: Sizes = Sizes {}) -> Findings {
   cutter = Cutter.fastest()
-  found = survey.run(store, slots, cutter, batch_bytes)
+  found = survey.run(store, slots, cutter, sizes.batch)
   var start = Ledger.new(store)
   for unread in found.unread { start.note_unread(unread) }
-  batches = groups.gather(found.plans, max_group_size, batch_bytes / 4)
+  batches = groups.gather(found.plans, sizes.group, sizes.batch / 4)
   ledger = cores.fold(
     List.filled_by(batches.count(), number => number),
     :any_order,
     start,
     number => {
       var worker = Worker.new(cutter)
-      for id in batches.at(number) { worker.compare(store, id, found.plans[id]) }
+      for id in batches.at(number) {
+        if worker.pool.size() > sizes.pool { worker.pool.clear() }
+        worker.compare(store, found.sketches, id, found.plans[id])
+      }
+
       worker.outcome
     },
     (edit sums, take outcome) => sums.add(store, outcome),
@@ -54,14 +59,17 @@ pub fn measure(
   Findings { files: ledger.files, failures: ledger.failures, sampling: found.sampling }
 }
 
-const max_group_size = 8 << 20
-
-// A pool that has grown past this is cleared, and what's needed again is read again.
-const max_pool_size = 12 << 20
-
 type Comparison { file: Size, confirmed: Confirmed }
 type Outcome { comparisons: List<Comparison> = [], unread: List<Unread> = [] }
-type Worker { pool: Pool, reader: Reader, comparer: Comparer, outcome: Outcome }
+
+type Worker {
+  pool: Pool,
+  reader: Reader,
+  comparer: Comparer,
+  outcome: Outcome,
+  earlier: List<Earlier> = [],
+  put_off: List<StretchId> = [],
+}
 
 fn Worker.new(cutter: Cutter) -> Worker {
   Worker {
@@ -72,23 +80,46 @@ fn Worker.new(cutter: Cutter) -> Worker {
   }
 }
 
-fn Worker.compare(edit self, store: Store, id: StretchId, plan: Plan) {
-  if @pool.size() > max_pool_size { @pool.clear() }
-  var earlier = List<Earlier>()
-  for chosen in plan.chosen() {
-    if @load(store, chosen, none) {
-      earlier.push(Earlier { file: store.file_of(chosen), stretch: chosen })
+// Compares a stretch with those that were chosen for it. One that isn't in the pool has to be read,
+// unless its sketch shows that the result would be the same without it.
+fn Worker.compare(edit self, store: Store, sketches: [Sketch], id: StretchId, plan: Plan) {
+  file = store.file_of(id)
+
+  // Nothing is put off for a file of several stretches, whose shares are sums that need every part.
+  @earlier.clear()
+  @put_off.clear()
+  for k, stretch in plan.chosen() {
+    if @pool.has(stretch) {
+      @earlier.push(Earlier { file: store.file_of(stretch), stretch })
+    } else if k > 0 and store.is_whole_file(id) and store.is_whole_file(stretch) {
+      @put_off.push(stretch)
+    } else {
+      @add_earlier(store, stretch)
     }
   }
 
-  if not @load(store, id, plan.chosen().first()) { return }
-  confirmed = @comparer.confirm(@pool, id, earlier)
-  @outcome.comparisons.push(Comparison { file: store.file_of(id), confirmed })
+  if not @pool.has(id) and not @load(store, id, plan.chosen().first()) { return }
+  var confirmed = @comparer.confirm(@pool, id, @earlier)
+  for i in 0..@put_off.size {
+    stretch = @put_off[i]
+    closest = confirmed.shares.max_by(share => share.bytes)?.bytes else 0
+    if @comparer.may_matter(@pool, id, sketches[stretch], closest) {
+      @add_earlier(store, stretch)
+      confirmed = @comparer.confirm(@pool, id, @earlier)
+    }
+  }
+
+  @outcome.comparisons.push(Comparison { file, confirmed })
 }
 
-// Reads the stretch into the pool unless it's there already. Returns false if it can't be read.
+fn Worker.add_earlier(edit self, store: Store, stretch: StretchId) {
+  if @load(store, stretch, none) {
+    @earlier.push(Earlier { file: store.file_of(stretch), stretch })
+  }
+}
+
+// Reads the stretch into the pool. Returns false if it can't be read.
 fn Worker.load(edit self, store: Store, id: StretchId, like: StretchId?) -> Bool {
-  if @pool.has(id) { return true }
   edit bytes = @reader.read(store, id) catch e {
     @outcome.unread.push(Unread { file: store.file_of(id), reason: e.reason })
     return false

@@ -29,9 +29,13 @@ fn rows_of(store: Store, findings: Findings) -> List<Row> {
   })
 }
 
-fn results_for(documents: [List<u8>], slots: SlotCount = 4096) -> List<Row> {
+fn results_for(
+  documents: [List<u8>],
+  slots: SlotCount = 4096,
+  sizes: Sizes = Sizes {},
+) -> List<Row> {
   store = store_of(documents)
-  rows_of(store, measure(store, slots))
+  rows_of(store, measure(store, slots, sizes))
 }
 
 // What an index of every chunk, with all its bytes, finds in each document of one stretch.
@@ -70,8 +74,8 @@ test "nothing is overstated, however small the index" (forms: Forms, extra_slots
   }
 }
 
-fn expect_plain_results(documents: [List<u8>], slots: SlotCount) {
-  expect results_for(documents, slots).map(file => (file.tally.repeated, file.relative))
+fn expect_plain_results(documents: [List<u8>], slots: SlotCount, sizes: Sizes = Sizes {}) {
+  expect results_for(documents, slots, sizes).map(file => (file.tally.repeated, file.relative))
     == plain_results(documents, slots)
 }
 
@@ -104,9 +108,29 @@ test "revised forms get the plain scan's answers" (seed: u16, count: u8, extra_s
   expect_plain_results(office(seed, count % 32, 4000), 2 + Int(extra_slots))
 }
 
+// Most chosen stretches are then outside the pool, where only their sketches can save reading them.
+test "small groups and pools change no answer" (
+  seed: u16,
+  count: u8,
+  batch: u16,
+  group: u16,
+  pool: u16,
+) {
+  sizes = Sizes { batch, group: group % 20_000, pool: pool % 30_000 }
+  expect_plain_results(office(seed, count % 32, 4000), 4096, sizes)
+}
+
+test "small groups and pools change no answer for forms of the same parts" (
+  forms: Forms,
+  pool: u16,
+) {
+  expect_plain_results(forms.map(form => document(form)), 4096, Sizes { batch: 1, group: 0, pool })
+}
+
 test "revised reports of several stretches get the plain scan's answers" {
   set_time_limit(120s)
-  expect_plain_results(office(1, 10, 500_000), each(100, 4096))
+  sizes = each(Sizes {}, Sizes { batch: 1, group: 0, pool: 0 })
+  expect_plain_results(office(1, 10, 500_000), each(100, 4096), sizes)
 }
 
 // Every chunk of a short document is a sample, and a sample remembers three stretches.
@@ -134,7 +158,7 @@ test "a long revision is found though all of it has moved, whatever the batch si
   expect files[0].tally.repeated == 0 and files[1].tally.repeated == 0
   expect 695_000 < files[2].tally.repeated <= 700_000
   expect files[3].tally.remaining == 0 and files[3].relative?.bytes == 700_000
-  expect rows_of(store, measure(store, 4096, batch_bytes: each(1, 300_000, 1_200_000))) == files
+  expect rows_of(store, measure(store, 4096, Sizes { batch: each(1, 300_000, 1_200_000) })) == files
 }
 
 test "a file can repeat itself, but its first copy remains and it isn't its own relative" {
@@ -175,7 +199,7 @@ test "a stretch that's gone by the time that it's compared confirms nothing" {
   io.remove("store/0")
 
   var ledger = Ledger.new(store), worker = Worker.new(:plain)
-  worker.compare(store, 1, Plan.new([Candidate { stretch: 0, shared: 1 }], 1, 0, false))
+  worker.compare(store, [], 1, Plan.new([Candidate { stretch: 0, shared: 1 }], 1, 0, false))
   ledger.add(store, worker.outcome)
   expect ledger.failures == Map.of_pairs([(Size(0), FsError.missing)])
   expect ledger.files[1] == FileResult {}

@@ -51,6 +51,10 @@ pub fn Store.size_of(self, stretch: StretchId) -> Size {
   stretches.window_of(stretch - @first_stretches[number], @files[number].size).size
 }
 
+pub fn Store.is_whole_file(self, stretch: StretchId) -> Bool {
+  stretches.count_in(@files[@file_of(stretch)].size) == 1
+}
+
 // Opening a file takes about as long as working through this many bytes.
 const open_cost = 8192
 

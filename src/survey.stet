@@ -8,6 +8,7 @@ import xxh
 import ./candidates { Candidate, Chooser, max_compared }
 import ./chunker { Cutter }
 import ./sample_index { Hit, Index, Sampler, SlotCount }
+import ./sketch { Sketch }
 import ./store { Reader, Store, Unread }
 import ./stretches { StretchId }
 
@@ -49,20 +50,27 @@ pub fn Plan.needs_comparing(self) -> Bool { @may_repeat_itself or @count > 0 }
 // How the index ended up.
 pub data Sampling { sample_count: Size, level: Size }
 
-// There's a plan for each stretch.
-pub data Survey { plans: List<Plan>, unread: List<Unread>, sampling: Sampling }
+// There's a plan and a sketch for each stretch.
+pub data Survey {
+  plans: List<Plan>,
+  sketches: List<Sketch>,
+  unread: List<Unread>,
+  sampling: Sampling,
+}
 
 pub fn run(store: Store, slots: SlotCount, cutter: Cutter, batch_bytes: Size) -> Survey {
   var start = Planner {
     index: Index.new(slots),
     plans: [],
+    sketches: [],
     unread: [],
     hits: [],
     chooser: Chooser.new(),
   }
 
   start.plans.reserve(store.stretch_count())
-  Planner { index, plans, unread, .. } = cores.fold(
+  start.sketches.reserve(store.stretch_count())
+  Planner { index, plans, sketches, unread, .. } = cores.fold(
     batches_of(store, batch_bytes),
     :in_order,
     start,
@@ -72,6 +80,7 @@ pub fn run(store: Store, slots: SlotCount, cutter: Cutter, batch_bytes: Size) ->
 
   Survey {
     plans,
+    sketches,
     unread,
     sampling: Sampling { sample_count: index.sample_count, level: index.level },
   }
@@ -93,7 +102,13 @@ fn batches_of(store: Store, bytes: Size) -> List<(Size, Size)> {
 
 // Each stretch's samples follow the one before's. A stretch that couldn't be read has none.
 type Batch { stretches: List<Sampled> = [], samples: List<u64> = [], unread: List<Unread> = [] }
-type Sampled { samples_end: Size, head_start: Size = 0, may_repeat_itself: Bool = false }
+
+type Sampled {
+  samples_end: Size,
+  sketch: Sketch,
+  head_start: Size = 0,
+  may_repeat_itself: Bool = false,
+}
 
 fn sample_batch(store: Store, first: Size, end: Size, cutter: Cutter) -> Batch {
   var batch = Batch {}, reader = Reader.new(), sampler = Sampler.new(), fingerprints = List<u64>()
@@ -101,7 +116,7 @@ fn sample_batch(store: Store, first: Size, end: Size, cutter: Cutter) -> Batch {
   for id in StretchId(first)..StretchId(end) {
     edit bytes = reader.read(store, id) catch e {
       batch.unread.push(Unread { file: store.file_of(id), reason: e.reason })
-      batch.stretches.push(Sampled { samples_end: batch.samples.size })
+      batch.stretches.push(Sampled { samples_end: batch.samples.size, sketch: Sketch.of([]) })
       continue
     }
 
@@ -116,6 +131,7 @@ fn sample_batch(store: Store, first: Size, end: Size, cutter: Cutter) -> Batch {
     different = sampler.add_samples(fingerprints, edit batch.samples)
     batch.stretches.push(Sampled {
       samples_end: batch.samples.size,
+      sketch: Sketch.of(fingerprints),
       head_start: sample_index.head_start(different),
       may_repeat_itself: different < count,
     })
@@ -127,6 +143,7 @@ fn sample_batch(store: Store, first: Size, end: Size, cutter: Cutter) -> Batch {
 type Planner {
   index: Index,
   plans: List<Plan>,
+  sketches: List<Sketch>,
   unread: List<Unread>,
   hits: List<Hit>,
   chooser: Chooser,
@@ -148,5 +165,6 @@ fn Planner.add(edit self, store: Store, batch: Batch) {
     new_size = if sample_count == 0 { size } else { size - size * @chooser.covered / sample_count }
     pool_size = new_size + store.cost_of(id) / 32
     @plans.push(Plan.new(@chooser.chosen, sample_count, pool_size, stretch.may_repeat_itself))
+    @sketches.push(stretch.sketch)
   }
 }

@@ -1,0 +1,30 @@
+// A Bloom filter of a short stretch's chunks, which can show that it lacks one without reading it.
+// That only ever saves a read. Nothing counts as repeated because of a sketch.
+
+// With the 40 chunks of a typical form, it's wrong about one in 100 of those that it lacks.
+pub type Sketch { words: [u64; 8] }
+
+// Beyond this many chunks nearly every bit would be set.
+const max_chunks = 256
+
+pub fn Sketch.of(fingerprints: [u64]) -> Sketch {
+  tested claim every fingerprint in fingerprints { result.may_have(u32.wrap(fingerprint)) }
+
+  if fingerprints.size > max_chunks { return Sketch { words: [~u64(0); 8] } }
+  var words = [u64(0); 8]
+  for fingerprint in fingerprints {
+    key = u32.wrap(fingerprint)
+    words[key >> 29] |= bits_for(key)
+  }
+
+  Sketch { words }
+}
+
+// Takes the low half of a fingerprint. If this is false, the stretch has no such chunk.
+pub fn Sketch.may_have(self, key: u32) -> Bool { ~@words[key >> 29] & bits_for(key) == 0 }
+
+fn bits_for(key: u32) -> u64 {
+  var bits: u64 = 0
+  for k in 0..4 { bits |= u64(1) << Int((key >> (6 * k)) & 63) }
+  bits
+}

@@ -1,0 +1,13 @@
+import random
+
+test "a sketch may have each of its chunks, and rules out nearly all others" {
+  var rng = random.new(each(0..5))
+  own = List.filled_by(40, _ => rng.next())
+  sketch = Sketch.of(own)
+  expect own.all(fingerprint => sketch.may_have(u32.wrap(fingerprint)))
+  expect List.filled_by(2000, _ => u32.wrap(rng.next())).count(key => sketch.may_have(key)) < 50
+}
+
+test "a long stretch's sketch rules out nothing" (key: u32) {
+  expect Sketch.of(List.filled(257, u64(0))).may_have(key)
+}
