@@ -6,7 +6,7 @@
 import ./stretches { StretchId }
 import ./survey { Plan, weakest_link }
 
-// Each batch has one or more whole groups, and a group's stretches go from the earliest.
+// Each batch has one or more whole groups.
 pub type Batches { order: List<StretchId>, ends: List<Size> }
 
 pub fn Batches.count(self) -> Size { @ends.size }
@@ -32,12 +32,9 @@ pub fn gather(plans: [Plan], max_size: Size, batch_size: Size) -> Batches {
     }
   }
 
-  var order = List<StretchId>(), ends = List<Size>(), filled = 0
-  for id, plan in plans {
-    groups.parents[id] = groups.leader_of(StretchId(id))
-    if plan.needs_comparing() { order.push(StretchId(id)) }
-  }
-
+  for id in 0..plans.size { groups.parents[id] = groups.leader_of(StretchId(id)) }
+  var order = by_descent(plans), ends = List<Size>(), filled = 0
+  order.retain(id => plans[id].needs_comparing())
   order.sort_by_int(id => groups.parents[id])
   for i, id in order {
     leader = groups.parents[id]
@@ -51,6 +48,33 @@ pub fn gather(plans: [Plan], max_size: Size, batch_size: Size) -> Batches {
   }
 
   Batches { order, ends }
+}
+
+// Takes each stretch's first choice as its parent, and lists that forest depth first. The latest
+// child goes first, since it's most likely the next revision, which then finds its parent's chunks
+// still in the processor's cache.
+fn by_descent(plans: [Plan]) -> List<StretchId> {
+  // This is first the size of each stretch's tree, and then the end of what's free in its range.
+  var room = List.filled(plans.size, u32(1))
+  for id, plan in reverse plans {
+    if plan.chosen() is [parent, ..] { room[parent] += room[id] }
+  }
+
+  var order = List.filled(plans.size, StretchId(0)), filled: u32 = 0
+  for id, plan in plans {
+    tree_size = room[id]
+    if plan.chosen() is [parent, ..] {
+      room[id] = room[parent]
+      room[parent] -= tree_size
+    } else {
+      filled += tree_size
+      room[id] = filled
+    }
+
+    order[room[id] - tree_size] = StretchId(id)
+  }
+
+  order
 }
 
 // A union-find forest. A group's leader is its earliest stretch, which has the size of them all.

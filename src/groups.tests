@@ -24,7 +24,12 @@ test "related stretches are brought together, and those with nothing to compare 
 test "if a group would be too large, it's the weak links that are cut" {
   choices: List<List<(StretchId, Size)>> = [[], [(0, 1)], [(1, 7), (0, 1)], [(0, 8), (2, 1)]]
   expect batches_for(choices, max_size: 300) == [[3], [1, 2]]
-  expect batches_for(choices, max_size: 400) == [[1, 2, 3]]
+  expect batches_for(choices, max_size: 400) == [[3, 1, 2]]
+}
+
+test "a revision follows its parent, before the forms that only began from that" {
+  choices: List<List<(StretchId, Size)>> = [[], [(0, 3)], [(1, 3)], [(0, 8)], [(1, 8)], [(3, 8)]]
+  expect batches_for(choices, max_size: 1000) == [[3, 5, 1, 4, 2]]
 }
 
 test "each stretch that chose another is in exactly one batch" (
