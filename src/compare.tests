@@ -4,7 +4,7 @@ import ./plain_scan { EarlierBytes, plain_confirm }
 // Pools the stretches and compares them. It does so twice, since marks are left from the first
 // time.
 fn confirm(bytes: [u8], earlier: [EarlierBytes]) -> Confirmed {
-  var pool = Pool.new(:plain), comparer = Comparer.new(), pooled = List<Earlier>()
+  var pool = Pool.new(:plain, 0), comparer = Comparer.new(), pooled = List<Earlier>()
   for id, other in earlier {
     pool.add(u32(id), other.bytes, none)
     pooled.push(Earlier { file: other.file, stretch: u32(id) })

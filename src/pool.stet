@@ -17,6 +17,7 @@ type Span { start: Size, end: Size }
 
 pub type Pool {
   cutter: Cutter,
+  capacity: Size,
   bytes: List<u8> = [],
   chunks: List<Chunk> = [],
   slots: List<u32> = List.filled(1024, 0),  // chunk numbers plus one, with linear probing
@@ -24,7 +25,13 @@ pub type Pool {
   spans: Map<StretchId, Span> = Map(),
 }
 
-pub fn Pool.new(cutter: Cutter) -> Pool { Pool { cutter } }
+// It still takes stretches once it's full. Room is set aside for a few of those too, since it takes
+// no memory until it's used, whereas moving the bytes to a larger list would.
+pub fn Pool.new(cutter: Cutter, capacity: Size) -> Pool {
+  var pool = Pool { cutter, capacity }
+  pool.bytes.reserve(capacity + 10 * stretches.max_size)
+  pool
+}
 
 // Forgets every stretch, and keeps the memory for the next.
 pub fn Pool.clear(edit self) {
@@ -36,9 +43,11 @@ pub fn Pool.clear(edit self) {
 }
 
 // Returns about how much memory is in use.
-pub fn Pool.size(self) -> Size {
+fn Pool.size(self) -> Size {
   @bytes.size + 32 * @chunks.size + 4 * @numbers.size + 48 * @spans.size
 }
+
+pub fn Pool.is_full(self) -> Bool { @size() > @capacity }
 
 pub fn Pool.chunk_count(self) -> Size { @chunks.size }
 

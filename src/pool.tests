@@ -15,7 +15,7 @@ test "whatever a stretch is said to be like, it gets its own chunks" (
   forms: Forms,
   cutter: Cutter,
 ) {
-  var pool = Pool.new(cutter)
+  var pool = Pool.new(cutter, 0)
   documents = forms.map(((parts, _)) => document(parts.first_items(8)))
   for id, (_, like) in forms {
     pool.add(u32(id), documents[id], like.map(other => u32(other % 6)))
@@ -28,7 +28,7 @@ test "a chunk that ended only with its stretch isn't matched in a longer one" {
   long = noise(1, 5000)
   short = copy long[..each(100, 3000, 3001, 4999)]
   documents = [short, long, short, long]
-  var pool = Pool.new(:plain)
+  var pool = Pool.new(:plain, 0)
   for id, bytes in documents { pool.add(u32(id), bytes, 0) }
   expect_plain_chunks(pool, documents)
 }
@@ -36,7 +36,7 @@ test "a chunk that ended only with its stretch isn't matched in a longer one" {
 test "a pool finds its chunks after its table has grown, and none after it's cleared" {
   long = noise(1, 250_000)
   documents = [long, concat([long[150_000..], long[..140_000]])]
-  var pool = Pool.new(:plain)
+  var pool = Pool.new(:plain, 0)
   for id, bytes in documents { pool.add(u32(id), bytes, none) }
   expect_plain_chunks(pool, documents)
 
@@ -48,12 +48,12 @@ test "a pool finds its chunks after its table has grown, and none after it's cle
 
 test "a matching fingerprint counts for nothing if one bit differs" {
   earlier = noise(1, 100)
-  var forged = copy earlier, pool = Pool.new(:plain)
+  var forged = copy earlier, pool = Pool.new(:plain, 0)
   forged[each(0, 50, 99)] ^= 1
   expect pool.number_for(earlier, 7) != pool.number_for(forged, 7)
 }
 
 test "colliding fingerprints neither make a repeat nor hide one" {
-  var pool = Pool.new(:plain)
+  var pool = Pool.new(:plain, 0)
   expect ["aa", "bb", "cc", "bb"].map(text => pool.number_for(text, 7)) == [0, 1, 2, 1]
 }

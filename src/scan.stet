@@ -10,7 +10,7 @@ import ./sample_index { SlotCount }
 import ./sketch { Sketch }
 import ./store { Reader, Store, Unread }
 import ./stretches { StretchId }
-import ./survey { Plan, Sampling }
+import ./survey { Plan, Sampling, Survey }
 import ./tally { Tally }
 
 // How the work is divided, in bytes. None of these changes any result.
@@ -40,26 +40,36 @@ pub fn measure(store: Store, slots: SlotCount, sizes: Sizes = Sizes {}) -> Findi
   var start = Ledger.new(store)
   for unread in found.unread { start.note_unread(unread) }
   batches = groups.gather(found.plans, sizes.group, sizes.batch / 4)
-  ledger = cores.fold(
-    List.filled_by(batches.count(), number => number),
-    :any_order,
-    start,
-    number => {
-      var worker = Worker.new(cutter)
-      for id in batches.at(number) {
-        if worker.pool.size() > sizes.pool { worker.pool.clear() }
-        worker.compare(store, found.sketches, id, found.plans[id])
+  ledger = with Desk = Dealer { batch_count: batches.count(), ledger: start } {
+    cores.each(min(cores.count(), batches.count()), _ => {
+      var worker = Worker.new(cutter, sizes.pool)
+      while Desk.next_batch() is some(number) {
+        Desk.hand_in(worker.compare_batch(store, found, batches.at(number)))
       }
+    })
 
-      worker.outcome
-    },
-    (edit sums, take outcome) => sums.add(store, outcome),
-  )
+    Desk.close()
+  }
 
   Findings { files: ledger.files, failures: ledger.failures, sampling: found.sampling }
 }
 
-type Comparison { file: Size, confirmed: Confirmed }
+// Each core keeps its pool's memory, so they come here for work, and aren't handed it by a fold.
+locked port Desk = Dealer { next_batch, hand_in, close }
+
+type Dealer { batch_count: Size, dealt: Size = 0, ledger: Ledger }
+
+fn Dealer.next_batch(edit self) -> Size? {
+  if @dealt == @batch_count { return none }
+  @dealt += 1
+  @dealt - 1
+}
+
+fn Dealer.hand_in(edit self, outcome: Outcome) { @ledger.add(outcome) }
+
+fn Dealer.close(edit self) -> Ledger { replace(edit @ledger, Ledger { files: [] }) }
+
+type Comparison { file: Size, is_whole_file: Bool, confirmed: Confirmed }
 type Outcome { comparisons: List<Comparison> = [], unread: List<Unread> = [] }
 
 type Worker {
@@ -71,13 +81,23 @@ type Worker {
   put_off: List<StretchId> = [],
 }
 
-fn Worker.new(cutter: Cutter) -> Worker {
+fn Worker.new(cutter: Cutter, pool_size: Size) -> Worker {
   Worker {
-    pool: Pool.new(cutter),
+    pool: Pool.new(cutter, pool_size),
     reader: Reader.new(),
     comparer: Comparer.new(),
     outcome: Outcome {},
   }
+}
+
+fn Worker.compare_batch(edit self, store: Store, found: Survey, batch: [StretchId]) -> Outcome {
+  @pool.clear()
+  for id in batch {
+    if @pool.is_full() { @pool.clear() }
+    @compare(store, found.sketches, id, found.plans[id])
+  }
+
+  replace(edit @outcome, Outcome {})
 }
 
 // Compares a stretch with those that were chosen for it. One that isn't in the pool has to be read,
@@ -109,7 +129,7 @@ fn Worker.compare(edit self, store: Store, sketches: [Sketch], id: StretchId, pl
     }
   }
 
-  @outcome.comparisons.push(Comparison { file, confirmed })
+  @outcome.comparisons.push(Comparison { file, is_whole_file: store.is_whole_file(id), confirmed })
 }
 
 fn Worker.add_earlier(edit self, store: Store, stretch: StretchId) {
@@ -144,17 +164,17 @@ fn Ledger.note_unread(edit self, unread: Unread) {
   _ = @failures.get_or_insert(unread.file, unread.reason)
 }
 
-fn Ledger.add(edit self, store: Store, outcome: Outcome) {
+fn Ledger.add(edit self, outcome: Outcome) {
   for unread in outcome.unread { @note_unread(unread) }
-  for comparison in outcome.comparisons { @count(store, comparison) }
+  for comparison in outcome.comparisons { @count(comparison) }
 }
 
-fn Ledger.count(edit self, store: Store, comparison: Comparison) {
+fn Ledger.count(edit self, comparison: Comparison) {
   edit file = @files[comparison.file]
   file.repeated += comparison.confirmed.repeated
   for share in comparison.confirmed.shares {
     var bytes = share.bytes
-    if stretches.count_in(store.files[comparison.file].size) > 1 {
+    if not comparison.is_whole_file {
       edit sum = @shares.get_or_insert((comparison.file, share.file), 0)
       sum += bytes
       bytes = sum
