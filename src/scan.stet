@@ -16,8 +16,8 @@ import ./tally { Tally }
 // How the work is divided, in bytes. None of these changes any result.
 pub data Sizes {
   batch: Size = 4 << 20,  // A core surveys about this much of the store at a time.
-  group: Size = 8 << 20,  // Related stretches are compared together if they should fit in this.
-  pool: Size = 12 << 20,  // A pool that has grown past this is cleared.
+  group: Size = 4 << 20,  // Related stretches are compared together if they should fit in this.
+  pool: Size = 5 << 20,   // A pool that has grown past this is cleared.
 }
 
 pub data FileResult {
