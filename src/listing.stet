@@ -6,10 +6,10 @@ import system { FileTime, FsError }
 // What a regular file was like when it was listed. Its name is in the Listing.
 pub type Document {
   pub readonly size: Size,
-  pub readonly folder: Size,
-  pub readonly name_at: Size,  // A file that's later in order of path has a later name.
-  seconds: Int,
+  pub readonly name_at: Size,
+  pub readonly folder: u32,
   nanos: u32,
+  seconds: Int,
   device: Int,
   inode: Int,
 }
@@ -22,117 +22,131 @@ pub fn Document.stat(self) -> io.Stat {
 // A file or folder that couldn't be read.
 pub data Problem { path: Text, reason: FsError }
 
-// Paths are relative to the top, which itself is "". Folders and files are in order of path.
+// Paths are relative to the top, which itself is "".
 pub data Listing {
-  folders: List<Text>,
-  files: List<Document>,
+  folders: List<Text>,      // in order of path
+  files: List<Document>,    // earliest first, with ties in order of path
+  by_path: List<Size>,      // positions in `files`
   names: Text,              // each file's name, and then a slash
   unlisted: List<Problem>,  // in the order that io.walk comes to them, which is from the last name
 }
 
 // Lists the folders and regular files below `top`, without following links.
 pub fn list(top: io.Folder) -> Listing fails io.Error {
-  var folders = List<Text>(), runs = List<Run>(), unlisted = List<Problem>()
-  var level: List<Text> = [""]
+  var all = Contents {}, folders = List<Text>(), level: List<Text> = [""]
   while not level.is_empty() {
-    var next_level = List<Text>()
-    for contents in take cores.map(level, folder => contents_of(top, folder)) {
-      Contents { subfolders, runs: its_runs, problem } = take contents
-      next_level.append(subfolders)
-      runs.append(its_runs)
-      if problem is some(found) { unlisted.push(found) }
-    }
-
-    folders.append(replace(edit level, next_level))
+    all = cores.fold(
+      level,
+      :any_order,
+      all,
+      folder => contents_of(top, folder),
+      (edit sum, take part) => sum.add(part),
+    )
+    folders.append(replace(edit level, replace(edit all.subfolders, [])))
   }
 
+  var found = take all.files, runs = take all.runs, unlisted = take all.unlisted
   folders.sort()
   unlisted.sort_by(problem => problem.path.replace("/", "\0"))
   unlisted.reverse()
   runs.sort_by(run => run.first_path[..])
-  var files = List<Document>(), names = ""
-  files.reserve(runs.sum(run => run.files.size))
-  names.reserve(runs.sum(run => run.names.size))
-  for run in take runs {
-    folder = folders.partition_point(path => path < run.folder)
-    for file in run.files {
-      files.push(Document { ..file, folder, name_at: names.size + file.name_at })
+  var by_path = List<Size>()
+  by_path.reserve(found.size)
+  for run in runs {
+    folder = u32(folders.partition_point(path => path < run.folder))
+    for i in run.start..run.end {
+      found[i].folder = folder
+      by_path.push(i)
     }
-
-    names.add(run.names)
   }
 
-  Listing { folders, files, names, unlisted }
+  by_time = earliest_first(found, by_path)
+  var numbers: List<Size?> = List.filled(found.size, none)
+  for number, i in by_time { numbers[i] = number }
+  Listing {
+    folders,
+    files: by_time.map(i => found[i]),
+    by_path: by_path.filter_map(i => numbers[i]),
+    names: take all.names,
+    unlisted,
+  }
+}
+
+// What's directly in some folders.
+type Contents {
+  subfolders: List<Text> = [],
+  files: List<Document> = [],
+  runs: List<Run> = [],
+  names: Text = "",
+  unlisted: List<Problem> = [],
 }
 
 // Files of one folder that no subfolder's files come between, so runs can be sorted as wholes.
-type Run { folder: Text, first_path: Text, files: List<Document>, names: Text }
+type Run { folder: Text, first_path: Text, start: Size, end: Size }
 
-type Contents { subfolders: List<Text> = [], runs: List<Run> = [], problem: Problem? = none }
+fn Contents.add(edit self, other: Contents) {
+  for run in other.runs {
+    @runs.push(Run { ..run, start: @files.size + run.start, end: @files.size + run.end })
+  }
+
+  for file in other.files {
+    @files.push(Document { ..file, name_at: @names.size + file.name_at })
+  }
+
+  @names.add(other.names)
+  @subfolders.extend(other.subfolders)
+  @unlisted.extend(other.unlisted)
+}
 
 fn contents_of(top: io.Folder, folder: Str) -> Contents fails io.Error {
   var entries = top.list(folder) catch e {
     if folder.is_empty() { fail e }
     if e.reason is :missing { return Contents {} }
-    return Contents { problem: Problem { path: folder, reason: e.reason } }
+    return Contents { unlisted: [Problem { path: folder, reason: e.reason }] }
   }
 
   subfolders = entries.filter(entry => entry.stat.kind is :folder).map(entry => entry.name)
   entries.retain(entry => entry.stat.kind is :file)
-  var ends = subfolders.map(name => {
+  var contents = Contents { subfolders: subfolders.map(name => path_in(folder, name)) }
+  contents.files.reserve(entries.size)
+  for entry in entries {
+    io.Stat { size, modified, device, inode, .. } = entry.stat
+    (seconds, nanos) = (modified.seconds, u32(modified.subsecond_nanos))
+    name_at = contents.names.size
+    contents.files.push(Document { size, name_at, folder: 0, nanos, seconds, device, inode })
+    contents.names.add("{entry.name}/")
+  }
+
+  ends = subfolders.map(name => {
     below = "{name}/"
     entries.partition_point(entry => entry.name < below)
   })
 
-  ends.push(entries.size)
-  ends.sort()
-  var runs = List<Run>(), start = 0
-  for end in ends {
-    if start < end { runs.push(Run.new(folder, entries[start..end])) }
+  var start = 0
+  for end in ends.sorted() + [entries.size] {
+    if start == end { continue }
+    contents.runs.push(Run { folder, first_path: path_in(folder, entries[start].name), start, end })
     start = end
   }
 
-  Contents { subfolders: subfolders.map(name => path_in(folder, name)), runs }
-}
-
-fn Run.new(folder: Str, entries: [io.Entry]) -> Run {
-  require not entries.is_empty()
-
-  var names = ""
-  files = entries.map(entry => {
-    name_at = names.size
-    names.add("{entry.name}/")
-    io.Stat { size, modified, device, inode, .. } = entry.stat
-    Document {
-      size,
-      folder: 0,
-      name_at,
-      seconds: modified.seconds,
-      nanos: u32(modified.subsecond_nanos),
-      device,
-      inode,
-    }
-  })
-
-  Run { folder, first_path: path_in(folder, entries[0].name), files, names }
+  contents
 }
 
 pub fn path_in(folder: Str, name: Str) -> Text {
   if folder.is_empty() { name } else { "{folder}/{name}" }
 }
 
-// Sorts files from the earliest modified, and leaves ties in their order. A file with several names
-// is already stored once, so it's kept only under the first.
-pub fn earliest_first(files: [Document]) -> List<Document> {
-  var order = List.filled_by(files.size, i => i)
+// Sorts positions in `files` from the earliest modified, and leaves ties in their order. A file
+// with several names is already stored once, so it's kept only under the first.
+fn earliest_first(files: [Document], take order: List<Size>) -> List<Size> {
   order.sort_by_int(i => files[i].nanos)
   order.sort_by_int(i => files[i].seconds)
 
-  var sorted = List<Document>()
-  sorted.reserve(files.size)
+  var kept = List<Size>()
+  kept.reserve(order.size)
   for tied in order.chunks_by(i => (files[i].seconds, files[i].nanos)) {
     if tied is [only] {
-      sorted.push(files[only])
+      kept.push(only)
       continue
     }
 
@@ -140,10 +154,10 @@ pub fn earliest_first(files: [Document]) -> List<Document> {
     var seen = Set<(Int, Int, Size)>()
     for i in tied {
       identity = (files[i].device, files[i].inode, files[i].size)
-      if not seen.has(identity) { sorted.push(files[i]) }
+      if not seen.has(identity) { kept.push(i) }
       seen.add(identity)
     }
   }
 
-  sorted
+  kept
 }

@@ -20,9 +20,7 @@ pub fn write<E>(store: Store, findings: Findings, print: fn(Str) fails E) {
   prefixes = store.folders.map(path => printable(listing.path_in(path, "")))
 
   print("{columns(width, "total", "repeated", "shared")}  file <- closest earlier relative\n")
-  var by_path = List.filled_by(store.files.size, i => i)
-  by_path.sort_by_int(i => store.files[i].name_at)
-  for batch in by_path.chunks(lines_in_piece * pieces_at_once) {
+  for batch in store.by_path.chunks(lines_in_piece * pieces_at_once) {
     pieces = cores.map(batch.chunks(lines_in_piece).list(), numbers => {
       file_lines(width, store, findings, prefixes, numbers)
     })
@@ -54,7 +52,7 @@ fn file_lines(
   store: Store,
   findings: Findings,
   prefixes: [Text],
-  numbers: [Int],
+  numbers: [Size],
 ) -> Text {
   // Files that are together in a folder are far apart in time, and so in memory.
   for number in numbers {

@@ -12,14 +12,24 @@ pub type Store {
   stretch_files: List<Size>,         // for each stretch
   pub readonly folders: List<Text>,
   pub readonly files: List<Document>,  // earliest first, and a file's position is its number
+  pub readonly by_path: List<Size>,
   pub readonly unlisted: List<Problem>,
 }
 
 pub fn Store.open(path: Path) -> Store fails io.Error {
   top = io.Folder.open_to_read(path)
-  Listing { folders, files: by_path, names, unlisted } = listing.list(top)
-  files = listing.earliest_first(by_path)
-  var store = Store { top, names, first_stretches: [], stretch_files: [], folders, files, unlisted }
+  Listing { folders, files, by_path, names, unlisted } = listing.list(top)
+  var store = Store {
+    top,
+    names,
+    first_stretches: [],
+    stretch_files: [],
+    folders,
+    files,
+    by_path,
+    unlisted,
+  }
+
   var count: StretchId = 0
   for number, file in store.files {
     store.first_stretches.push(count)

@@ -108,7 +108,6 @@ test "any tree is listed as a plain walk lists it" (places: List<Place>) {
   expect store.folders[1..]
     == entries.filter(entry => entry.stat.kind is :folder).map(entry => entry.name)
   expect listed_paths() == files.sorted_by(entry => entry.stat.modified).map(entry => entry.name)
-  by_name = List.filled_by(store.files.size, i => i).sorted_by(i => store.files[i].name_at)
-  expect by_name.map(i => store.path_of(i)) == files.map(entry => entry.name)
+  expect store.by_path.map(i => store.path_of(i)) == files.map(entry => entry.name)
   for stretch in 0..store.stretch_count() { expect store.read(u32(stretch)) == "form".bytes }
 }
