@@ -15,6 +15,23 @@ pub fn Batches.at(self, number: Size) -> [StretchId] {
   @order[(if number == 0 { 0 } else { @ends[number - 1] })..@ends[number]]
 }
 
+// Returns, in order, the stretches that were chosen for a batch that they aren't in.
+pub fn Batches.outsiders(self, plans: [Plan]) -> List<StretchId> {
+  var batch_of: List<u32?> = List.filled(plans.size, none)
+  var is_outsider = List.filled(plans.size, false)
+  for number in 0..@count() {
+    for id in @at(number) { batch_of[id] = u32(number) }
+  }
+
+  for id, plan in plans {
+    for chosen in plan.chosen() {
+      is_outsider[chosen] = is_outsider[chosen] | (batch_of[chosen] != batch_of[id])
+    }
+  }
+
+  List.filled_by(plans.size, id => StretchId(id)).filter(id => is_outsider[id])
+}
+
 // Takes the stretches that need comparing. No group is expected to need more than `max_size` bytes
 // of a pool, unless it's one stretch, and groups are added to a batch until it needs `batch_size`.
 pub fn gather(plans: [Plan], max_size: Size, batch_size: Size) -> Batches {

@@ -1,17 +1,19 @@
 import ./candidates { Candidate }
 
 // Each stretch takes 100 bytes of a pool, has 8 samples, and shares some with each that it chose.
+fn plans_for(choices: [List<(StretchId, Size)>]) -> List<Plan> {
+  choices.map(choice => {
+    chosen = choice.map(((stretch, shared)) => Candidate { stretch, shared })
+    Plan.new(chosen, sample_count: 8, pool_size: 100, may_repeat_itself: false)
+  })
+}
+
 fn batches_for(
   choices: [List<(StretchId, Size)>],
   max_size: Size,
   batch_size: Size = 1,
 ) -> List<List<StretchId>> {
-  plans = choices.map(choice => {
-    chosen = choice.map(((stretch, shared)) => Candidate { stretch, shared })
-    Plan.new(chosen, sample_count: 8, pool_size: 100, may_repeat_itself: false)
-  })
-
-  batches = gather(plans, max_size, batch_size)
+  batches = gather(plans_for(choices), max_size, batch_size)
   List.filled_by(batches.count(), number => copy batches.at(number))
 }
 
@@ -25,6 +27,11 @@ test "if a group would be too large, it's the weak links that are cut" {
   choices: List<List<(StretchId, Size)>> = [[], [(0, 1)], [(1, 7), (0, 1)], [(0, 8), (2, 1)]]
   expect batches_for(choices, max_size: 300) == [[3], [1, 2]]
   expect batches_for(choices, max_size: 400) == [[3, 1, 2]]
+}
+
+test "a stretch is an outsider if it's chosen for a batch that it isn't in" {
+  plans = plans_for([[], [(0, 8)], [(1, 8)], [(2, 1)], [(3, 8)], []])
+  expect gather(plans, max_size: 300, batch_size: 1).outsiders(plans) == [0, 2]
 }
 
 test "a revision follows its parent, before the forms that only began from that" {

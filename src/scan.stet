@@ -7,7 +7,7 @@ import ./compare { Comparer, Confirmed, Earlier, Share }
 import ./groups
 import ./pool { Pool }
 import ./sample_index { SlotCount }
-import ./sketch { Sketch }
+import ./sketch { Sketch, Sketches }
 import ./store { Reader, Store, Unread }
 import ./stretches { StretchId }
 import ./survey { Plan, Sampling, Survey }
@@ -36,22 +36,24 @@ pub fn Findings.tally_of(self, store: Store, file: Size) -> Tally {
 
 pub fn measure(store: Store, slots: SlotCount, sizes: Sizes = Sizes {}) -> Findings {
   cutter = Cutter.fastest()
-  found = survey.run(store, slots, cutter, sizes.batch)
+  Survey { plans, sketches: all_sketches, unread, sampling } =
+    survey.run(store, slots, cutter, sizes.batch)
+  batches = groups.gather(plans, sizes.group, sizes.batch / 4)
+  sketches = Sketches.keep(all_sketches, batches.outsiders(plans))
   var start = Ledger.new(store)
-  for unread in found.unread { start.note_unread(unread) }
-  batches = groups.gather(found.plans, sizes.group, sizes.batch / 4)
+  start.add(Outcome { unread })
   ledger = with Desk = Dealer { batch_count: batches.count(), ledger: start } {
     cores.each(min(cores.count(), batches.count()), _ => {
       var worker = Worker.new(cutter, sizes.pool)
       while Desk.next_batch() is some(number) {
-        Desk.hand_in(worker.compare_batch(store, found, batches.at(number)))
+        Desk.hand_in(worker.compare_batch(store, plans, sketches, batches.at(number)))
       }
     })
 
     Desk.close()
   }
 
-  Findings { files: ledger.files, failures: ledger.failures, sampling: found.sampling }
+  Findings { files: ledger.files, failures: ledger.failures, sampling }
 }
 
 // Each core keeps its pool's memory, so they come here for work, and aren't handed it by a fold.
@@ -78,7 +80,7 @@ type Worker {
   comparer: Comparer,
   outcome: Outcome,
   earlier: List<Earlier> = [],
-  put_off: List<StretchId> = [],
+  put_off: List<(StretchId, Sketch)> = [],
 }
 
 fn Worker.new(cutter: Cutter, pool_size: Size) -> Worker {
@@ -90,11 +92,17 @@ fn Worker.new(cutter: Cutter, pool_size: Size) -> Worker {
   }
 }
 
-fn Worker.compare_batch(edit self, store: Store, found: Survey, batch: [StretchId]) -> Outcome {
+fn Worker.compare_batch(
+  edit self,
+  store: Store,
+  plans: [Plan],
+  sketches: Sketches,
+  batch: [StretchId],
+) -> Outcome {
   @pool.clear()
   for id in batch {
     if @pool.is_full() { @pool.clear() }
-    @compare(store, found.sketches, id, found.plans[id])
+    @compare(store, sketches, id, plans[id])
   }
 
   replace(edit @outcome, Outcome {})
@@ -102,7 +110,7 @@ fn Worker.compare_batch(edit self, store: Store, found: Survey, batch: [StretchI
 
 // Compares a stretch with those that were chosen for it. One that isn't in the pool has to be read,
 // unless its sketch shows that the result would be the same without it.
-fn Worker.compare(edit self, store: Store, sketches: [Sketch], id: StretchId, plan: Plan) {
+fn Worker.compare(edit self, store: Store, sketches: Sketches, id: StretchId, plan: Plan) {
   file = store.file_of(id)
 
   // Nothing is put off for a file of several stretches, whose shares are sums that need every part.
@@ -111,8 +119,11 @@ fn Worker.compare(edit self, store: Store, sketches: [Sketch], id: StretchId, pl
   for k, stretch in plan.chosen() {
     if @pool.has(stretch) {
       @earlier.push(Earlier { file: store.file_of(stretch), stretch })
-    } else if k > 0 and store.is_whole_file(id) and store.is_whole_file(stretch) {
-      @put_off.push(stretch)
+    } else if k > 0
+        and store.is_whole_file(id)
+        and store.is_whole_file(stretch)
+        and sketches.get(stretch) is some(sketch) {
+      @put_off.push((stretch, sketch))
     } else {
       @add_earlier(store, stretch)
     }
@@ -121,9 +132,9 @@ fn Worker.compare(edit self, store: Store, sketches: [Sketch], id: StretchId, pl
   if not @pool.has(id) and not @load(store, id, plan.chosen().first()) { return }
   var confirmed = @comparer.confirm(@pool, id, @earlier)
   for i in 0..@put_off.size {
-    stretch = @put_off[i]
+    (stretch, sketch) = @put_off[i]
     closest = confirmed.shares.max_by(share => share.bytes)?.bytes else 0
-    if @comparer.may_matter(@pool, id, sketches[stretch], closest) {
+    if @comparer.may_matter(@pool, id, sketch, closest) {
       @add_earlier(store, stretch)
       confirmed = @comparer.confirm(@pool, id, @earlier)
     }

@@ -199,7 +199,12 @@ test "a stretch that's gone by the time that it's compared confirms nothing" {
   io.remove("store/0")
 
   var ledger = Ledger.new(store), worker = Worker.new(:plain, 0)
-  worker.compare(store, [], 1, Plan.new([Candidate { stretch: 0, shared: 1 }], 1, 0, false))
+  worker.compare(
+    store,
+    Sketches.keep([], []),
+    1,
+    Plan.new([Candidate { stretch: 0, shared: 1 }], 1, 0, false),
+  )
   ledger.add(worker.outcome)
   expect ledger.failures == Map.of_pairs([(Size(0), FsError.missing)])
   expect ledger.files[1] == FileResult {}

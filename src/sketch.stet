@@ -1,5 +1,6 @@
 // A Bloom filter of a short stretch's chunks, which can show that it lacks one without reading it.
 // That only ever saves a read. Nothing counts as repeated because of a sketch.
+import ./stretches { StretchId }
 
 // With the 40 chunks of a typical form, it's wrong about one in 100 of those that it lacks.
 pub type Sketch { words: [u64; 8] }
@@ -27,4 +28,18 @@ fn bits_for(key: u32) -> u64 {
   var bits: u64 = 0
   for k in 0..4 { bits |= u64(1) << Int((key >> (6 * k)) & 63) }
   bits
+}
+
+// The sketches of some of the stretches.
+pub type Sketches { stretches: List<StretchId>, sketches: List<Sketch> }
+
+// Takes a sketch for every stretch, and keeps those of the `wanted` ones, which are in order.
+pub fn Sketches.keep(take all: List<Sketch>, take wanted: List<StretchId>) -> Sketches {
+  sketches = wanted.map(stretch => all[stretch])
+  Sketches { stretches: wanted, sketches }
+}
+
+pub fn Sketches.get(self, stretch: StretchId) -> read Sketch? {
+  position = @stretches.partition_point(other => other < stretch)
+  if @stretches.get(position) == stretch { @sketches.get(position) } else { none }
 }

@@ -11,3 +11,11 @@ test "a sketch may have each of its chunks, and rules out nearly all others" {
 test "a long stretch's sketch rules out nothing" (key: u32) {
   expect Sketch.of(List.filled(257, u64(0))).may_have(key)
 }
+
+test "only the wanted sketches are kept" {
+  all = List.filled_by(5, i => Sketch.of([u64(i)]))
+  kept = Sketches.keep(all, [1, 3])
+  for id, sketch in all {
+    expect kept.get(u32(id)) == (if id is 1 | 3 { sketch } else { none })
+  }
+}
