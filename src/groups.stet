@@ -15,8 +15,8 @@ pub fn Batches.at(self, number: Size) -> [StretchId] {
   @order[(if number == 0 { 0 } else { @ends[number - 1] })..@ends[number]]
 }
 
-// Returns, in order, the stretches that were chosen for a batch that they aren't in.
-pub fn Batches.outsiders(self, plans: [Plan]) -> List<StretchId> {
+// Returns, for each stretch, whether it was chosen for a batch that it isn't in.
+pub fn Batches.outsiders(self, plans: [Plan]) -> List<Bool> {
   var batch_of: List<u32?> = List.filled(plans.size, none)
   var is_outsider = List.filled(plans.size, false)
   for number in 0..@count() {
@@ -29,7 +29,7 @@ pub fn Batches.outsiders(self, plans: [Plan]) -> List<StretchId> {
     }
   }
 
-  List.filled_by(plans.size, id => StretchId(id)).filter(id => is_outsider[id])
+  is_outsider
 }
 
 // Takes the stretches that need comparing. No group is expected to need more than `max_size` bytes

@@ -31,7 +31,8 @@ test "if a group would be too large, it's the weak links that are cut" {
 
 test "a stretch is an outsider if it's chosen for a batch that it isn't in" {
   plans = plans_for([[], [(0, 8)], [(1, 8)], [(2, 1)], [(3, 8)], []])
-  expect gather(plans, max_size: 300, batch_size: 1).outsiders(plans) == [0, 2]
+  expect gather(plans, max_size: 300, batch_size: 1).outsiders(plans)
+    == [true, false, true, false, false, false]
 }
 
 test "a revision follows its parent, before the forms that only began from that" {

@@ -36,24 +36,23 @@ pub fn Findings.tally_of(self, store: Store, file: Size) -> Tally {
 
 pub fn measure(store: Store, slots: SlotCount, sizes: Sizes = Sizes {}) -> Findings {
   cutter = Cutter.fastest()
-  Survey { plans, sketches: all_sketches, unread, sampling } =
-    survey.run(store, slots, cutter, sizes.batch)
-  batches = groups.gather(plans, sizes.group, sizes.batch / 4)
-  sketches = Sketches.keep(all_sketches, batches.outsiders(plans))
+  var found = survey.run(store, slots, cutter, sizes.batch)
+  batches = groups.gather(found.plans, sizes.group, sizes.batch / 4)
+  found.sketches.keep_only(batches.outsiders(found.plans))
   var start = Ledger.new(store)
-  start.add(Outcome { unread })
+  start.add(Outcome { unread: found.unread })
   ledger = with Desk = Dealer { batch_count: batches.count(), ledger: start } {
     cores.each(min(cores.count(), batches.count()), _ => {
       var worker = Worker.new(cutter, sizes.pool)
       while Desk.next_batch() is some(number) {
-        Desk.hand_in(worker.compare_batch(store, plans, sketches, batches.at(number)))
+        Desk.hand_in(worker.compare_batch(store, found, batches.at(number)))
       }
     })
 
     Desk.close()
   }
 
-  Findings { files: ledger.files, failures: ledger.failures, sampling }
+  Findings { files: ledger.files, failures: ledger.failures, sampling: found.sampling }
 }
 
 // Each core keeps its pool's memory, so they come here for work, and aren't handed it by a fold.
@@ -92,17 +91,11 @@ fn Worker.new(cutter: Cutter, pool_size: Size) -> Worker {
   }
 }
 
-fn Worker.compare_batch(
-  edit self,
-  store: Store,
-  plans: [Plan],
-  sketches: Sketches,
-  batch: [StretchId],
-) -> Outcome {
+fn Worker.compare_batch(edit self, store: Store, found: Survey, batch: [StretchId]) -> Outcome {
   @pool.clear()
   for id in batch {
     if @pool.is_full() { @pool.clear() }
-    @compare(store, sketches, id, plans[id])
+    @compare(store, found.sketches, id, found.plans[id])
   }
 
   replace(edit @outcome, Outcome {})
@@ -111,7 +104,7 @@ fn Worker.compare_batch(
 // Compares a stretch with those that were chosen for it. One that isn't in the pool has to be read,
 // unless its sketch shows that the result would be the same without it.
 fn Worker.compare(edit self, store: Store, sketches: Sketches, id: StretchId, plan: Plan) {
-  file = store.file_of(id)
+  (file, is_whole_file) = (store.file_of(id), store.is_whole_file(id))
 
   // Nothing is put off for a file of several stretches, whose shares are sums that need every part.
   @earlier.clear()
@@ -119,10 +112,7 @@ fn Worker.compare(edit self, store: Store, sketches: Sketches, id: StretchId, pl
   for k, stretch in plan.chosen() {
     if @pool.has(stretch) {
       @earlier.push(Earlier { file: store.file_of(stretch), stretch })
-    } else if k > 0
-        and store.is_whole_file(id)
-        and store.is_whole_file(stretch)
-        and sketches.get(stretch) is some(sketch) {
+    } else if k > 0 and is_whole_file and sketches.get(stretch) is some(sketch) {
       @put_off.push((stretch, sketch))
     } else {
       @add_earlier(store, stretch)
@@ -140,7 +130,7 @@ fn Worker.compare(edit self, store: Store, sketches: Sketches, id: StretchId, pl
     }
   }
 
-  @outcome.comparisons.push(Comparison { file, is_whole_file: store.is_whole_file(id), confirmed })
+  @outcome.comparisons.push(Comparison { file, is_whole_file, confirmed })
 }
 
 fn Worker.add_earlier(edit self, store: Store, stretch: StretchId) {

@@ -127,6 +127,19 @@ test "small groups and pools change no answer for forms of the same parts" (
   expect_plain_results(forms.map(form => document(form)), 4096, Sizes { batch: 1, group: 0, pool })
 }
 
+test "however the cores take turns, and whichever reads fail, nothing is overstated" {
+  documents = office(1, 7, 1200)
+  store = store_of(documents)
+  exact = plain_results(documents, 4096)
+  most = plain_repeated(documents)
+  findings = simulate(() => measure(store, 4096, Sizes { batch: 1, group: 1500 }))
+  if findings.failures.is_empty() {
+    expect findings.files.map(file => (file.repeated, file.relative)) == exact
+  }
+
+  for i, file in findings.files { expect file.repeated <= most[i] }
+}
+
 test "revised reports of several stretches get the plain scan's answers" {
   set_time_limit(120s)
   sizes = each(Sizes {}, Sizes { batch: 1, group: 0, pool: 0 })
@@ -201,7 +214,7 @@ test "a stretch that's gone by the time that it's compared confirms nothing" {
   var ledger = Ledger.new(store), worker = Worker.new(:plain, 0)
   worker.compare(
     store,
-    Sketches.keep([], []),
+    Sketches.new(0),
     1,
     Plan.new([Candidate { stretch: 0, shared: 1 }], 1, 0, false),
   )

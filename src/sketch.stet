@@ -30,13 +30,31 @@ fn bits_for(key: u32) -> u64 {
   bits
 }
 
-// The sketches of some of the stretches.
-pub type Sketches { stretches: List<StretchId>, sketches: List<Sketch> }
+// The sketches of some of the stretches, in order.
+pub type Sketches { stretches: List<StretchId> = [], sketches: List<Sketch> = [] }
 
-// Takes a sketch for every stretch, and keeps those of the `wanted` ones, which are in order.
-pub fn Sketches.keep(take all: List<Sketch>, take wanted: List<StretchId>) -> Sketches {
-  sketches = wanted.map(stretch => all[stretch])
-  Sketches { stretches: wanted, sketches }
+pub fn Sketches.new(expected: Size) -> Sketches {
+  var empty = Sketches {}
+  empty.stretches.reserve(expected)
+  empty.sketches.reserve(expected)
+  empty
+}
+
+pub fn Sketches.add(edit self, stretch: StretchId, sketch: Sketch) {
+  require if @stretches.last() is some(last) { last < stretch }
+
+  @stretches.push(stretch)
+  @sketches.push(sketch)
+}
+
+// Frees the memory of the rest. `is_wanted` has an item for every stretch.
+pub fn Sketches.keep_only(edit self, is_wanted: [Bool]) {
+  var kept = Sketches.new(@stretches.count(stretch => is_wanted[stretch]))
+  for i, stretch in @stretches {
+    if is_wanted[stretch] { kept.add(stretch, @sketches[i]) }
+  }
+
+  self = kept
 }
 
 pub fn Sketches.get(self, stretch: StretchId) -> read Sketch? {

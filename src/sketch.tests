@@ -14,7 +14,9 @@ test "a long stretch's sketch rules out nothing" (key: u32) {
 
 test "only the wanted sketches are kept" {
   all = List.filled_by(5, i => Sketch.of([u64(i)]))
-  kept = Sketches.keep(all, [1, 3])
+  var kept = Sketches.new(0)
+  for id in 1..5 { kept.add(u32(id), all[id]) }
+  kept.keep_only([true, true, false, true, false])
   for id, sketch in all {
     expect kept.get(u32(id)) == (if id is 1 | 3 { sketch } else { none })
   }

@@ -8,7 +8,7 @@ import xxh
 import ./candidates { Candidate, Chooser, max_compared }
 import ./chunker { Cutter }
 import ./sample_index { Hit, Index, Sampler, SlotCount }
-import ./sketch { Sketch }
+import ./sketch { Sketch, Sketches }
 import ./store { Reader, Store, Unread }
 import ./stretches { StretchId }
 
@@ -50,26 +50,20 @@ pub fn Plan.needs_comparing(self) -> Bool { @may_repeat_itself or @count > 0 }
 // How the index ended up.
 pub data Sampling { sample_count: Size, level: Size }
 
-// There's a plan and a sketch for each stretch.
-pub data Survey {
-  plans: List<Plan>,
-  sketches: List<Sketch>,
-  unread: List<Unread>,
-  sampling: Sampling,
-}
+// There's a plan for each stretch, and a sketch for each that's a whole file.
+pub data Survey { plans: List<Plan>, sketches: Sketches, unread: List<Unread>, sampling: Sampling }
 
 pub fn run(store: Store, slots: SlotCount, cutter: Cutter, batch_bytes: Size) -> Survey {
   var start = Planner {
     index: Index.new(slots),
     plans: [],
-    sketches: [],
+    sketches: Sketches.new(store.files.size),
     unread: [],
     hits: [],
     chooser: Chooser.new(),
   }
 
   start.plans.reserve(store.stretch_count())
-  start.sketches.reserve(store.stretch_count())
   Planner { index, plans, sketches, unread, .. } = cores.fold(
     batches_of(store, batch_bytes),
     :in_order,
@@ -143,7 +137,7 @@ fn sample_batch(store: Store, first: Size, end: Size, cutter: Cutter) -> Batch {
 type Planner {
   index: Index,
   plans: List<Plan>,
-  sketches: List<Sketch>,
+  sketches: Sketches,
   unread: List<Unread>,
   hits: List<Hit>,
   chooser: Chooser,
@@ -165,6 +159,6 @@ fn Planner.add(edit self, store: Store, batch: Batch) {
     new_size = if sample_count == 0 { size } else { size - size * @chooser.covered / sample_count }
     pool_size = new_size + store.cost_of(id) / 32
     @plans.push(Plan.new(@chooser.chosen, sample_count, pool_size, stretch.may_repeat_itself))
-    @sketches.push(stretch.sketch)
+    if store.is_whole_file(id) { @sketches.add(id, stretch.sketch) }
   }
 }

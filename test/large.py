@@ -7,9 +7,10 @@ import subprocess
 rng = random.Random(1)
 
 
-def run(*arguments):
+def run(*arguments, **variables):
     """Returns the report's rows for files, and (total, repeated, remaining) for each folder."""
-    output = subprocess.check_output([os.environ["PROGRAM"], *arguments], text=True)
+    command = [os.environ["PROGRAM"], *arguments]
+    output = subprocess.check_output(command, text=True, env=os.environ | variables)
     files, folders, summary = output.replace(",", "").split("\n\n")
     rows = [line.split() for line in folders.splitlines()[1:]]
     tallies = {row[4]: tuple(map(int, row[:3])) for row in rows}
@@ -37,6 +38,8 @@ files, tallies, summary = run("store")
 assert tallies["."][0] == total and tallies["0"][1] == 0, tallies
 assert 0.97 * inherited <= tallies["."][1] <= inherited, (tallies, inherited)
 assert "filled" not in summary
+for cores in ["1", "7"]:
+    assert run("store", STET_CORES=cores) == (files, tallies, summary), cores
 
 # The closest relative is the year before's. But in these four, one edit moved some boundaries and
 # the next moved them back, so the revision from two years before holds more of the whole chunks.
