@@ -31,7 +31,7 @@ pub fn Chooser.new() -> Chooser { Chooser {} }
 // the only copy of another. Ties go to the most samples in all, and then to the latest stretch.
 pub fn Chooser.choose(edit self, hits: [Hit]) {
   require hits.size < 1 << 15
-  tested claim @chosen.size <= max_compared
+  claim @chosen.size <= max_compared
 
   // No stretch shares more samples than the first that's chosen.
   tested claim hits.is_empty() or (@chosen.size > 0 and shares_most(hits, @chosen[0].stretch))

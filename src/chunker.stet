@@ -65,16 +65,21 @@ pub fn Cutter.fastest() -> Cutter {
 // Cuts chunks from the start of `bytes` until they run out or `sizes` is full, and returns how
 // many.
 pub fn Cutter.cut_sizes(self, bytes: [u8], edit sizes: [u16]) -> Size {
-  // If there's room for them all, every byte is in exactly one chunk.
-  tested claim result <= sizes.size
-  tested claim sizes[..result].sum(size => Int(size)) <= bytes.size
-  tested claim if result < sizes.size or sizes.size >= most_chunks_in(bytes.size) {
-    sizes[..result].sum(size => Int(size)) == bytes.size
+  match self {
+    :plain => plain_cut_sizes(bytes, edit sizes)
+    :wide => wide_cut.cut_sizes(bytes, edit sizes)
   }
+}
 
-  if self is :wide { return wide_cut.cut_sizes(bytes, edit sizes) }
+fn plain_cut_sizes(bytes: [u8], edit sizes: [u16]) -> Size {
+  claim is_cut_whole(bytes.size, sizes, result)
+
   var count: Size = 0, at: Size = 0
   while at < bytes.size and count < sizes.size {
+    invariant sizes[..count].sum() == at and at <= bytes.size
+    invariant at == bytes.size or at >= count * min_chunk_size
+    invariant every size in sizes[..count] { size > 0 }
+
     size = first_chunk_size(bytes[at..])
     sizes[count] = u16(size)
     at += size
@@ -82,4 +87,13 @@ pub fn Cutter.cut_sizes(self, bytes: [u8], edit sizes: [u16]) -> Size {
   }
 
   count
+}
+
+// No chunk is empty or runs past the end, and if there's room, every byte is in exactly one.
+pub spec fn is_cut_whole(byte_count: Int, sizes: [u16], count: Int) -> Bool {
+  0 <= count <= sizes.size
+    and (every size in sizes[..count] { size > 0 })
+    and sizes[..count].sum() <= byte_count
+    and (sizes[..count].sum() == byte_count
+      or (count == sizes.size and count * min_chunk_size < byte_count))
 }

@@ -78,6 +78,9 @@ const max_cut = 32
 // Adds a stretch, which is cut just as the chunker cuts it. That's much quicker where it goes on as
 // a stretch in the pool does, since those chunks need no cutting or hashing. `like` is tried first.
 pub fn Pool.add(edit self, stretch: StretchId, bytes: [u8], like: StretchId?) {
+  // Every byte is in exactly one chunk, whose number stands for those very bytes.
+  tested claim @chunks_of(stretch).flat_map(number => @content(number)) == bytes
+
   start = @numbers.size
   var guide = like.map(other => @spans.get(other)?.start else start) else start
   var sizes = [u16(0); max_cut], to_cut = 1, at: Size = 0
@@ -108,6 +111,10 @@ pub fn Pool.add(edit self, stretch: StretchId, bytes: [u8], like: StretchId?) {
 
 // Returns a position in `numbers`, at `guide` or soon after, of the chunk that begins these bytes.
 inline fn Pool.find_match(self, bytes: [u8], guide: Size) -> Size? {
+  claim if result is some(position) {
+    position < @numbers.size and bytes.starts_with(@content(@numbers[position]))
+  }
+
   for position in guide..min(guide + look_ahead, @numbers.size) {
     number = @numbers[position]
     can_end_there = @chunks[number].is_closed or @size_of(number) == bytes.size
@@ -119,6 +126,9 @@ inline fn Pool.find_match(self, bytes: [u8], guide: Size) -> Size? {
 
 // Returns the number of the chunk with these very bytes, and adds it if it's new.
 fn Pool.number_for(edit self, content: [u8], fingerprint: u32) -> ChunkNumber {
+  // Whatever the fingerprints say, a number only stands for the same bytes.
+  claim result < @chunks.size and @content(result) == content
+
   if 2 * @chunks.size >= @slots.size { @grow_slots() }
   mask = @slots.size - 1
   var slot = Int(fingerprint) & mask

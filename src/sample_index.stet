@@ -79,8 +79,8 @@ pub fn Index.add_stretch(
   edit hits: List<Hit>,
 ) -> Size {
   // The table stays within its limit, and sampling never gets denser.
-  tested claim @max_slots == old @max_slots and @level >= old @level
-  tested claim @slots.size <= max(old @slots.size, @max_slots)
+  claim @max_slots == old @max_slots and @level >= old @level
+  claim @slots.size <= max(old @slots.size, @max_slots)
 
   for fingerprint in samples { @slots.prefetch(@home_of(fingerprint)) }
   hits.clear()

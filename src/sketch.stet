@@ -9,7 +9,7 @@ pub type Sketch { words: [u64; 8] }
 const max_chunks = 256
 
 pub fn Sketch.of(fingerprints: [u64]) -> Sketch {
-  tested claim every fingerprint in fingerprints { result.may_have(u32.wrap(fingerprint)) }
+  claim every fingerprint in fingerprints { result.may_have(u32.wrap(fingerprint)) }
 
   if fingerprints.size > max_chunks { return Sketch { words: [~u64(0); 8] } }
   var words = [u64(0); 8]

@@ -15,6 +15,8 @@ type Row = [u32; 16]
 // Cuts chunks from the start of `bytes` until they run out or `sizes` is full, and returns how
 // many.
 pub simd fn cut_sizes(bytes: [u8], edit sizes: [u16]) -> Size {
+  tested claim chunker.is_cut_whole(bytes.size, sizes, result)
+
   var history = History {}, progress = Progress {}, at = min_chunk_size - window_size
   while at + block_size <= bytes.size and progress.count < sizes.size {
     progress.cut_in_block(at, history.small_hashes(bytes[at..at + block_size]), edit sizes)
