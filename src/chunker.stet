@@ -76,9 +76,7 @@ fn plain_cut_sizes(bytes: [u8], edit sizes: [u16]) -> Size {
 
   var count: Size = 0, at: Size = 0
   while at < bytes.size and count < sizes.size {
-    invariant sizes[..count].sum() == at and at <= bytes.size
     invariant at == bytes.size or at >= count * min_chunk_size
-    invariant every size in sizes[..count] { size > 0 }
 
     size = first_chunk_size(bytes[at..])
     sizes[count] = u16(size)

@@ -58,14 +58,7 @@ pub simd fn Comparer.confirm(
   shares.reserve(earlier.size)
   for done, other in earlier {
     invariant shares.size <= done
-    invariant every j in 0..chunks.size {
-      every k in 0..max_compared {
-        if Int(marks[chunks[j]]) & (1 << k) != 0 {
-          k < shares.size and file_holds(pool, earlier, shares[k].file, chunks[j])
-        }
-      }
-    }
-
+    invariant are_bits_true(pool, earlier, shares, chunks, marks)
     invariant every j in 0..chunks.size {
       if marks[chunks[j]] != 0 { is_in_any(pool, earlier, chunks[j]) }
     }
@@ -74,14 +67,7 @@ pub simd fn Comparer.confirm(
     if position == shares.size { shares.push(Share { file: other.file, bytes: 0 }) }
     bit = u16(1) << position
     for number in pool.chunks_of(other.stretch) {
-      invariant every j in 0..chunks.size {
-        every k in 0..max_compared {
-          if Int(marks[chunks[j]]) & (1 << k) != 0 {
-            k < shares.size and file_holds(pool, earlier, shares[k].file, chunks[j])
-          }
-        }
-      }
-
+      invariant are_bits_true(pool, earlier, shares, chunks, marks)
       invariant every j in 0..chunks.size {
         if marks[chunks[j]] != 0 { is_in_any(pool, earlier, chunks[j]) }
       }
@@ -106,14 +92,7 @@ pub simd fn Comparer.confirm(
       0
     })
 
-    invariant every j in 0..chunks.size {
-      every k in 0..max_compared {
-        if Int(marks[chunks[j]]) & (1 << k) != 0 {
-          k < shares.size and file_holds(pool, earlier, shares[k].file, chunks[j])
-        }
-      }
-    }
-
+    invariant are_bits_true(pool, earlier, shares, chunks, marks)
     invariant every k in 0..shares.size {
       held[k] <= range_list(0, i).sum(j => if file_holds(pool, earlier, shares[k].file, chunks[j]) {
         pool.size_of(chunks[j])
@@ -146,6 +125,23 @@ proof fn sets_one_bit(mark: u16, position: Size) {
 spec fn file_holds(pool: Pool, earlier: [Earlier], file: Int, number: ChunkNumber) -> Bool {
   any other in earlier {
     other.file == file and pool.chunks_of(other.stretch).has(number)
+  }
+}
+
+// Bit k of a chunk's mark is only set if the file of share k holds it.
+spec fn are_bits_true(
+  pool: Pool,
+  earlier: [Earlier],
+  shares: [Share],
+  chunks: [ChunkNumber],
+  marks: [u16],
+) -> Bool {
+  every j in 0..chunks.size {
+    every k in 0..max_compared {
+      if Int(marks.get(chunks[j]) else 0) & (1 << k) != 0 {
+        k < shares.size and file_holds(pool, earlier, shares[k].file, chunks[j])
+      }
+    }
   }
 }
 
