@@ -103,7 +103,11 @@ pub fn Reader.read(edit self, store: Store, stretch: StretchId) -> edit [u8] fai
   document = store.files[number]
   position = stretch - store.first_stretches[number]
   window = stretches.window_of(position, document.size)
-  if @opened?.0 != number { @opened = (number, store.open_file(number)) }
+  if @opened?.0 != number {
+    @opened = none  // It's closed first, so that a core never has two files open.
+    @opened = (number, store.open_file(number))
+  }
+
   (_, file) = @opened else panic("it has just been opened")
   @buffer.grow_to(window.size, 0)
   match Disk.read_at(file.handle, window.start, edit @buffer[..window.size]) {

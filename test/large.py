@@ -41,6 +41,10 @@ assert "filled" not in summary
 for cores in ["1", "7"]:
     assert run("store", STET_CORES=cores) == (files, tallies, summary), cores
 
+# A core has only one document open at a time, so four of them manage with a low limit.
+limited = ["sh", "-c", 'ulimit -n 20 && STET_CORES=4 exec "$PROGRAM" store']
+subprocess.run(limited, stdout=subprocess.DEVNULL, check=True)
+
 # The closest relative is the year before's. But in these four, one edit moved some boundaries and
 # the next moved them back, so the revision from two years before holds more of the whole chunks.
 exceptions = {"2/207": "0/207", "2/502": "0/502", "5/547": "3/547", "9/742": "7/742"}
