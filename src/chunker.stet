@@ -65,6 +65,8 @@ pub fn Cutter.fastest() -> Cutter {
 // Cuts chunks from the start of `bytes` until they run out or `sizes` is full, and returns how
 // many.
 pub fn Cutter.cut_sizes(self, bytes: [u8], edit sizes: [u16]) -> Size {
+  claim is_cut_whole(bytes.size, sizes, result)
+
   match self {
     :plain => plain_cut_sizes(bytes, edit sizes)
     :wide => wide_cut.cut_sizes(bytes, edit sizes)

@@ -15,10 +15,12 @@ type Row = [u32; 16]
 // Cuts chunks from the start of `bytes` until they run out or `sizes` is full, and returns how
 // many.
 pub simd fn cut_sizes(bytes: [u8], edit sizes: [u16]) -> Size {
-  tested claim chunker.is_cut_whole(bytes.size, sizes, result)
+  claim chunker.is_cut_whole(bytes.size, sizes, result)
 
   var history = History {}, progress = Progress {}, at = min_chunk_size - window_size
   while at + block_size <= bytes.size and progress.count < sizes.size {
+    invariant progress.is_recorded_in(sizes) and progress.start <= min(at, bytes.size)
+
     progress.cut_in_block(at, history.small_hashes(bytes[at..at + block_size]), edit sizes)
     at += block_size
   }
@@ -38,9 +40,21 @@ pub simd fn cut_sizes(bytes: [u8], edit sizes: [u16]) -> Size {
 // How many chunks have been cut, and where the next one starts.
 type Progress { count: Size = 0, start: Int = 0 }
 
+// The sizes so far add up to where the next chunk starts.
+spec fn Progress.is_recorded_in(self, sizes: [u16]) -> Bool {
+  @count <= sizes.size
+    and (every size in sizes[..@count] { size >= min_chunk_size })
+    and sizes[..@count].sum() == @start
+    and @start >= @count * min_chunk_size
+}
+
 // A block is shorter than a chunk, so it has at most one cut. Whether it has one can't be
 // predicted, so a size is always written, and is only kept if there's a cut.
 inline fn Progress.cut_in_block(edit self, at: Int, small_hashes: u64, edit sizes: [u16]) {
+  proved require @is_recorded_in(sizes)
+  claim @is_recorded_in(sizes) and sizes.size == old sizes.size
+  claim @start == old @start or @start <= at + block_size
+
   too_soon = max(@start + min_chunk_size - 1 - at, 0)
   allowed = if too_soon < block_size { ~u64(0) <<% too_soon } else { 0 }
   end = min(at + (small_hashes & allowed).trailing_zeros() + 1, @start + max_chunk_size)
