@@ -24,10 +24,35 @@ pub type Pool {
   numbers: List<ChunkNumber> = [],
   spans: Map<StretchId, Span> = Map(),
 }
+  claim every chunk in @chunks { chunk.start + chunk.size <= @bytes.size }
+  claim every number in @numbers { number < @chunks.size }
+  claim every _, span in @spans { span.start <= span.end <= @numbers.size }
+
+// A stretch as the bytes of each of its chunks. Claims use these, and not chunks' numbers.
+pub spec fn Pool.pieces_of(self, stretch: StretchId) -> List<List<u8>> {
+  @chunks_of(stretch).map(number => @piece(number))
+}
+
+pub spec fn Pool.piece(self, number: Int) -> List<u8> {
+  chunk = @chunks.get(number) else return []
+  @bytes[chunk.start..chunk.start + chunk.size]
+}
+
+pub spec fn Pool.bytes_of(self, stretch: StretchId) -> List<u8> {
+  @pieces_of(stretch).flat_map(piece => piece)
+}
+
+// It still has the other's chunks, under the same numbers.
+spec fn Pool.keeps_chunks_of(self, other: Pool) -> Bool {
+  @chunks.size >= other.chunks.size
+    and every number in 0..other.chunks.size { @piece(number) == other.piece(number) }
+}
 
 // It still takes stretches once it's full. Room is set aside for a few of those too, since it takes
 // no memory until it's used, whereas moving the bytes to a larger list would.
 pub fn Pool.new(cutter: Cutter, capacity: Size) -> Pool {
+  claim every stretch: StretchId { not result.has(stretch) }
+
   var pool = Pool { cutter, capacity }
   pool.bytes.reserve(capacity + 10 * stretches.max_size)
   pool
@@ -35,6 +60,8 @@ pub fn Pool.new(cutter: Cutter, capacity: Size) -> Pool {
 
 // Forgets every stretch, and keeps the memory for the next.
 pub fn Pool.clear(edit self) {
+  claim every stretch: StretchId { not @has(stretch) }
+
   @bytes.clear()
   @chunks.clear()
   @slots.fill(0)
@@ -79,15 +106,30 @@ const max_cut = 32
 // a stretch in the pool does, since those chunks need no cutting or hashing. `like` is tried first.
 pub fn Pool.add(edit self, stretch: StretchId, bytes: [u8], like: StretchId?) {
   // Every byte is in exactly one chunk, whose number stands for those very bytes.
-  tested claim @chunks_of(stretch).flat_map(number => @content(number)) == bytes
+  claim @has(stretch) and @bytes_of(stretch) == bytes
+
+  // The other stretches stay as they were.
+  claim @keeps_chunks_of(old self)
+  claim every other: StretchId {
+    if other != stretch {
+      @has(other) == (old self).has(other)
+        and @chunks_of(other) == (old self).chunks_of(other)
+        and @pieces_of(other) == (old self).pieces_of(other)
+    }
+  }
 
   start = @numbers.size
   var guide = like.map(other => @spans.get(other)?.start else start) else start
   var sizes = [u16(0); max_cut], to_cut = 1, at: Size = 0
+  spec var pieces: List<List<u8>> = []
   while at < bytes.size {
+    invariant @extends(old self, pieces)
+    invariant at <= bytes.size and pieces.flat_map(piece => piece) == bytes[..at]
+
     if @find_match(bytes[at..], guide) is some(position) {
       number = @numbers[position]
       @numbers.push(number)
+      spec pieces = pieces + [@piece(number)]
       at += @size_of(number)
       (guide, to_cut) = (position + 1, 1)
       continue
@@ -96,6 +138,9 @@ pub fn Pool.add(edit self, stretch: StretchId, bytes: [u8], like: StretchId?) {
     count = @cutter.cut_sizes(bytes[at..], edit sizes[..to_cut])
     to_cut = min(2 * to_cut, max_cut)
     for size in sizes[..count] {
+      invariant @extends(old self, pieces)
+      invariant at <= bytes.size and pieces.flat_map(piece => piece) == bytes[..at]
+
       content = bytes[at..at + size]
       at += size
       number = @number_for(content, u32.wrap(xxh.xxh64(content)))
@@ -103,16 +148,27 @@ pub fn Pool.add(edit self, stretch: StretchId, bytes: [u8], like: StretchId?) {
       if at < bytes.size { chunk.is_closed = true }
       if chunk.first_use < @numbers.size { guide = chunk.first_use + 1 }
       @numbers.push(number)
+      spec pieces = pieces + [content]
     }
   }
 
   @spans[stretch] = Span { start, end: @numbers.size }
+  prove @pieces_of(stretch) == pieces
+}
+
+// It's as `before` was, with the numbers of these pieces listed after the rest.
+spec fn Pool.extends(self, before: Pool, pieces: [List<u8>]) -> Bool {
+  @keeps_chunks_of(before)
+    and identical(@spans, before.spans)
+    and @numbers.size == before.numbers.size + pieces.size
+    and @numbers[..before.numbers.size] == before.numbers
+    and every i, piece in pieces { @piece(@numbers[before.numbers.size + i]) == piece }
 }
 
 // Returns a position in `numbers`, at `guide` or soon after, of the chunk that begins these bytes.
 inline fn Pool.find_match(self, bytes: [u8], guide: Size) -> Size? {
   claim if result is some(position) {
-    position < @numbers.size and bytes.starts_with(@content(@numbers[position]))
+    position < @numbers.size and appears_at(bytes, @piece(@numbers[position]), 0)
   }
 
   for position in guide..min(guide + look_ahead, @numbers.size) {
@@ -127,7 +183,8 @@ inline fn Pool.find_match(self, bytes: [u8], guide: Size) -> Size? {
 // Returns the number of the chunk with these very bytes, and adds it if it's new.
 fn Pool.number_for(edit self, content: [u8], fingerprint: u32) -> ChunkNumber {
   // Whatever the fingerprints say, a number only stands for the same bytes.
-  claim result < @chunks.size and @content(result) == content
+  claim result < @chunks.size and @piece(result) == content
+  claim @keeps_chunks_of(old self)
 
   if 2 * @chunks.size >= @slots.size { @grow_slots() }
   mask = @slots.size - 1
