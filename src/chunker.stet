@@ -3,6 +3,7 @@
 // A chunk ends where a rolling "gear" hash of its last 32 bytes is small. The hash never looks
 // outside the chunk, so the same bytes are cut in the same place wherever they appear.
 import splitmix
+import xxh
 import ./wide_cut
 
 pub const min_chunk_size = 128
@@ -39,6 +40,14 @@ pub fn first_chunk_size(bytes: [u8]) -> Size {
 }
 
 fn roll(hash: u32, byte: u8) -> u32 { (hash <<% 1) +% gear[byte] }
+
+pub fn fingerprint_of(chunk: [u8]) -> u64 { xxh.xxh64(chunk) }
+
+// The low half of a chunk's fingerprint, which is all that pools and sketches keep.
+pub spec fn key_of(chunk: [u8]) -> u32 {
+  opaque
+  if chunk.size > 1 << 48 { 0 } else { u32.wrap(fingerprint_of(chunk)) }
+}
 
 // Returns the most chunks that there can be in this many bytes.
 pub fn most_chunks_in(size: Size) -> Size { size.ceil_div(min_chunk_size) }

@@ -2,8 +2,8 @@
 //
 // A chunk only gets an existing number after its bytes have been compared with that chunk's. So
 // stretches can then be compared by their numbers, and each one's bytes are only gone through once.
-import xxh
 import ./chunker { Cutter }
+import ./probing { is_passed, is_power_of_two, mask_wraps }
 import ./stretches { StretchId }
 
 pub type ChunkNumber = u32
@@ -23,10 +23,28 @@ pub type Pool {
   slots: List<u32> = List.filled(1024, 0),  // chunk numbers plus one, with linear probing
   numbers: List<ChunkNumber> = [],
   spans: Map<StretchId, Span> = Map(),
+  places: ProofOnly<List<Size>> = proof_only([]),  // where each chunk is in `slots`
 }
   claim every chunk in @chunks { chunk.start + chunk.size <= @bytes.size }
   claim every number in @numbers { number < @chunks.size }
   claim every _, span in @spans { span.start <= span.end <= @numbers.size }
+  claim is_power_of_two(@slots.size) and can_find(@chunks, @slots, @places)
+  claim every number, chunk in @chunks { chunk.fingerprint == chunker.key_of(@piece(number)) }
+  // No two numbers stand for the same bytes.
+  claim every a in 0..@chunks.size {
+    every b in 0..a { @piece(a) != @piece(b) }
+  }
+
+// Each chunk has a slot, and a search for its fingerprint meets no empty one before that.
+spec fn can_find(chunks: [Chunk], slots: [u32], places: [Size]) -> Bool {
+  places.size == chunks.size and every number, place in places {
+    place < slots.size and slots[place] == number + 1 and every other in 0..slots.size {
+      if is_passed(other, Int(chunks[number].fingerprint) & (slots.size - 1), place) {
+        slots[other] != 0
+      }
+    }
+  }
+}
 
 // A stretch as the bytes of each of its chunks. Claims use these, and not chunks' numbers.
 pub spec fn Pool.pieces_of(self, stretch: StretchId) -> List<List<u8>> {
@@ -35,6 +53,7 @@ pub spec fn Pool.pieces_of(self, stretch: StretchId) -> List<List<u8>> {
 
 pub spec fn Pool.piece(self, number: Int) -> List<u8> {
   chunk = @chunks.get(number) else return []
+  if chunk.start + chunk.size > @bytes.size { return [] }
   @bytes[chunk.start..chunk.start + chunk.size]
 }
 
@@ -67,6 +86,7 @@ pub fn Pool.clear(edit self) {
   @slots.fill(0)
   @numbers.clear()
   @spans.clear()
+  @places = proof_only([])
 }
 
 // Returns about how much memory is in use.
@@ -143,7 +163,7 @@ pub fn Pool.add(edit self, stretch: StretchId, bytes: [u8], like: StretchId?) {
 
       content = bytes[at..at + size]
       at += size
-      number = @number_for(content, u32.wrap(xxh.xxh64(content)))
+      number = @number_for(content, u32.wrap(chunker.fingerprint_of(content)))
       edit chunk = @chunks[number]
       if at < bytes.size { chunk.is_closed = true }
       if chunk.first_use < @numbers.size { guide = chunk.first_use + 1 }
@@ -182,7 +202,9 @@ inline fn Pool.find_match(self, bytes: [u8], guide: Size) -> Size? {
 
 // Returns the number of the chunk with these very bytes, and adds it if it's new.
 fn Pool.number_for(edit self, content: [u8], fingerprint: u32) -> ChunkNumber {
-  // Whatever the fingerprints say, a number only stands for the same bytes.
+  proved require fingerprint == chunker.key_of(content)
+
+  // Even if two fingerprints collide, a number only stands for the same bytes.
   claim result < @chunks.size and @piece(result) == content
   claim @keeps_chunks_of(old self)
 
@@ -190,6 +212,14 @@ fn Pool.number_for(edit self, content: [u8], fingerprint: u32) -> ChunkNumber {
   mask = @slots.size - 1
   var slot = Int(fingerprint) & mask
   while @slots[slot] != 0 {
+    invariant 0 <= slot <= mask
+    invariant every other in 0..@slots.size {
+      if is_passed(other, Int(fingerprint) & mask, slot) {
+        @slots[other] != 0 and @piece(@slots[other] - 1) != content
+      }
+    }
+
+    proof mask_wraps(slot, @slots.size)
     number = @slots[slot] - 1
     if @chunks[number].fingerprint == fingerprint and @content(number) == content { return number }
     slot = (slot + 1) & mask
@@ -199,15 +229,34 @@ fn Pool.number_for(edit self, content: [u8], fingerprint: u32) -> ChunkNumber {
   @chunks.push(Chunk { start, first_use, fingerprint, size: u16(content.size), is_closed: false })
   @bytes.extend(content)
   @slots[slot] = u32(@chunks.size)
+  @places = proof_only(@places + [Size(slot)])
   @slots[slot] - 1
 }
 
 fn Pool.grow_slots(edit self) {
+  proof quadruples(@slots.size)
   @slots = List.filled(4 * @slots.size, 0)
+  @places = proof_only([])
   mask = @slots.size - 1
   for number, chunk in @chunks {
+    invariant can_find(@chunks[..number], @slots, @places)
+
     var slot = Int(chunk.fingerprint) & mask
-    while @slots[slot] != 0 { slot = (slot + 1) & mask }
+    while @slots[slot] != 0 {
+      invariant 0 <= slot <= mask
+      invariant every other in 0..@slots.size {
+        if is_passed(other, Int(chunk.fingerprint) & mask, slot) { @slots[other] != 0 }
+      }
+
+      proof mask_wraps(slot, @slots.size)
+      slot = (slot + 1) & mask
+    }
+
     @slots[slot] = u32(number + 1)
+    @places = proof_only(@places + [Size(slot)])
   }
+}
+
+proof fn quadruples(size: Size) {
+  claim if is_power_of_two(size) and size <= 1 << 54 { is_power_of_two(4 * size) } by bits
 }

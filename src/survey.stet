@@ -4,7 +4,6 @@
 // Reading, cutting and hashing run on all cores. Only the index needs the stretches in order, so
 // the result doesn't depend on the number of cores or the size of a batch.
 import cores
-import xxh
 import ./candidates { Candidate, Chooser, max_compared }
 import ./chunker { Cutter }
 import ./sample_index { Hit, Index, Sampler, SlotCount }
@@ -118,7 +117,7 @@ fn sample_batch(store: Store, first: Size, end: Size, cutter: Cutter) -> Batch {
     fingerprints.clear()
     var at: Size = 0
     for size in sizes[..count] {
-      fingerprints.push(xxh.xxh64(bytes[at..at + size]))
+      fingerprints.push(chunker.fingerprint_of(bytes[at..at + size]))
       at += size
     }
 
