@@ -2,6 +2,7 @@
 // "repeated", and it does so only if the pool has found its chunk to be the same, byte for byte.
 import ./candidates { max_compared }
 import ./pool { ChunkNumber, Pool }
+import ./repeats { Piece, Source, held_size, is_in_any, is_in_file, is_repeat, repeated_size }
 import ./sketch { Sketch }
 import ./stretches { StretchId }
 
@@ -22,6 +23,25 @@ const seen_before: u16 = 1 << max_compared
 
 pub fn Comparer.new() -> Comparer { Comparer {} }
 
+pub spec fn sources_in(pool: Pool, earlier: [Earlier]) -> List<Source> {
+  earlier.map(other => Source { file: other.file, pieces: pool.pieces_of(other.stretch) })
+}
+
+// It counts just the pieces that have an earlier copy. Each source's file has one share, which is
+// just the pieces that it holds.
+pub spec fn Confirmed.is_exact(self, pieces: [Piece], sources: [Source]) -> Bool {
+  @repeated == repeated_size(pieces, sources)
+    and (every share in @shares { share.bytes == held_size(pieces, sources, share.file) })
+    and @shares.all_distinct(share => share.file)
+    and has_every_file(@shares, sources)
+}
+
+spec fn has_every_file(shares: [Share], sources: [Source]) -> Bool {
+  every source in sources {
+    any share in shares { share.file == source.file }
+  }
+}
+
 // Compares a new stretch with itself and with earlier ones.
 pub simd fn Comparer.confirm(
   edit self,
@@ -30,19 +50,10 @@ pub simd fn Comparer.confirm(
   earlier: [Earlier],
 ) -> Confirmed {
   require earlier.size <= max_compared
+  claim result.is_exact(pool.pieces_of(stretch), sources_in(pool, earlier))
 
-  // Only chunks that have an earlier copy are counted, once each.
-  claim result.repeated
-    <= size_where(pool, stretch, i => has_earlier_copy(pool, stretch, i, earlier))
-
-  // A file's share is no more than the chunks that it holds.
-  claim every share in result.shares {
-    share.bytes <= size_where(
-      pool,
-      stretch,
-      i => file_holds(pool, earlier, share.file, pool.chunks_of(stretch)[i]),
-    )
-  }
+  spec pieces = pool.pieces_of(stretch)
+  spec sources = sources_in(pool, earlier)
 
   // Only the new stretch's marks are read, so only those have to be cleared.
   @marks.grow_to(pool.chunk_count(), 0)
@@ -57,51 +68,55 @@ pub simd fn Comparer.confirm(
   var shares = List<Share>()
   shares.reserve(earlier.size)
   for done, other in earlier {
-    invariant shares.size <= done
-    invariant are_bits_true(pool, earlier, shares, chunks, marks)
+    invariant shares.size <= done and shares.all_distinct(share => share.file)
+    invariant has_every_file(shares, sources[..done])
     invariant every j in 0..chunks.size {
-      if marks[chunks[j]] != 0 { is_in_any(pool, earlier, chunks[j]) }
+      marks[chunks[j]] < seen_before
+        and is_mark_true(marks[chunks[j]], pieces[j], shares, sources[..done])
     }
 
     position = shares.find_where(share => share.file == other.file) else shares.size
     if position == shares.size { shares.push(Share { file: other.file, bytes: 0 }) }
-    bit = u16(1) << position
-    for number in pool.chunks_of(other.stretch) {
-      invariant are_bits_true(pool, earlier, shares, chunks, marks)
-      invariant every j in 0..chunks.size {
-        if marks[chunks[j]] != 0 { is_in_any(pool, earlier, chunks[j]) }
-      }
+    spec before = marks
+    others = pool.chunks_of(other.stretch)
+    set_bit(edit marks, others, u16(1) << position)
+    prove every j in 0..chunks.size {
+      others.has(chunks[j]) == sources[done].pieces.has(pieces[j])
+    } by {
+      pool.numbers_stand_for_pieces(others, chunks[j])
+    }
 
-      mark = marks[number]
-      proof sets_one_bit(mark, position)
-      marks[number] = mark | bit
+    prove every j in 0..chunks.size {
+      marks[chunks[j]] < seen_before
+        and is_mark_true(marks[chunks[j]], pieces[j], shares, sources[..done + 1])
+    } by {
+      sets_one_bit(before[chunks[j]], position)
     }
   }
 
+  spec before = marks
   var repeated = 0, held = [0; max_compared]
   for i, number in chunks {
-    invariant every j in 0..chunks.size {
-      if marks[chunks[j]] != 0 {
-        chunks[..i].has(chunks[j]) or is_in_any(pool, earlier, chunks[j])
-      }
-    }
-
-    invariant repeated <= range_list(0, i).sum(j => if has_earlier_copy(pool, stretch, j, earlier) {
-      pool.size_of(chunks[j])
-    } else {
-      0
-    })
-
-    invariant are_bits_true(pool, earlier, shares, chunks, marks)
+    invariant has_bit_set(marks, before, chunks[..i], seen_before)
+    invariant repeated
+      == range_list(0, i).sum(j => if is_repeat(pieces, j, sources) { pieces[j].size } else { 0 })
     invariant every k in 0..shares.size {
-      held[k] <= range_list(0, i).sum(j => if file_holds(pool, earlier, shares[k].file, chunks[j]) {
-        pool.size_of(chunks[j])
-      } else {
-        0
-      })
+      held[k] == held_size(pieces[..i], sources, shares[k].file)
     }
 
     (mark, size) = (Int(marks[number]), pool.size_of(number))
+    proof sets_one_bit(before[number], max_compared)
+    proof sets_once(before[number], seen_before)
+    prove chunks[..i].has(number) == pieces[..i].has(pieces[i]) by {
+      pool.numbers_stand_for_pieces(chunks[..i], number)
+    }
+
+    prove size == pieces[i].size
+    prove (mark != 0) == is_repeat(pieces, i, sources)
+    prove every k in 0..shares.size {
+      has_bit(mark, k) == is_in_file(sources, shares[k].file, pieces[i])
+    }
+
     marks[number] |= seen_before
     repeated += if mark != 0 { size } else { 0 }
     for k in 0..max_compared {
@@ -113,52 +128,41 @@ pub simd fn Comparer.confirm(
   Confirmed { repeated, shares }
 }
 
+inline fn set_bit(edit marks: [u16], numbers: [ChunkNumber], bit: u16) {
+  claim marks.size == old marks.size and has_bit_set(marks, old marks, numbers, bit)
+
+  for i, number in numbers {
+    invariant has_bit_set(marks, old marks, numbers[..i], bit)
+
+    proof sets_once((old marks).get(number) else 0, bit)
+    marks[number] |= bit
+  }
+}
+
+// The marks are as they were before, with the bit set for these numbers.
+spec fn has_bit_set(marks: [u16], before: [u16], numbers: [ChunkNumber], bit: u16) -> Bool {
+  marks.size == before.size and every number in 0..marks.size {
+    marks[number]
+      == if numbers.any(other => other == number) { before[number] | bit } else { before[number] }
+  }
+}
+
+proof fn sets_once(mark: u16, bit: u16) { claim mark | bit | bit == mark | bit by bits }
+
+spec fn has_bit(mark: Int, k: Int) -> Bool { 0 <= k < 16 and mark & (1 << k) != 0 }
+
+// Bit k of a piece's mark is set just if the file of share k holds it.
+spec fn is_mark_true(mark: u16, piece: Piece, shares: [Share], sources: [Source]) -> Bool {
+  (mark != 0) == is_in_any(sources, piece) and every k in 0..max_compared {
+    has_bit(mark, k) == (k < shares.size and is_in_file(sources, shares[k].file, piece))
+  }
+}
+
 proof fn sets_one_bit(mark: u16, position: Size) {
-  require position < max_compared
+  require position <= max_compared
   claim every k in 0..max_compared {
-    if Int(mark | (u16(1) << position)) & (1 << k) != 0 {
-      k == position or Int(mark) & (1 << k) != 0
-    }
+    has_bit(mark | (u16(1) << position), k) == (k == position or has_bit(mark, k))
   } by bits
-}
-
-spec fn file_holds(pool: Pool, earlier: [Earlier], file: Int, number: ChunkNumber) -> Bool {
-  any other in earlier {
-    other.file == file and pool.chunks_of(other.stretch).has(number)
-  }
-}
-
-// Bit k of a chunk's mark is only set if the file of share k holds it.
-spec fn are_bits_true(
-  pool: Pool,
-  earlier: [Earlier],
-  shares: [Share],
-  chunks: [ChunkNumber],
-  marks: [u16],
-) -> Bool {
-  every j in 0..chunks.size {
-    every k in 0..max_compared {
-      if Int(marks.get(chunks[j]) else 0) & (1 << k) != 0 {
-        k < shares.size and file_holds(pool, earlier, shares[k].file, chunks[j])
-      }
-    }
-  }
-}
-
-spec fn is_in_any(pool: Pool, earlier: [Earlier], number: ChunkNumber) -> Bool {
-  any other in earlier { pool.chunks_of(other.stretch).has(number) }
-}
-
-spec fn has_earlier_copy(pool: Pool, stretch: StretchId, i: Int, earlier: [Earlier]) -> Bool {
-  chunks = pool.chunks_of(stretch)
-  number = chunks.get(i) else return false
-  chunks[..i].has(number) or is_in_any(pool, earlier, number)
-}
-
-// The total size of the stretch's chunks whose positions pass the test.
-spec fn size_where(pool: Pool, stretch: StretchId, is_counted: fn(Int) -> Bool) -> Int {
-  chunks = pool.chunks_of(stretch)
-  range_list(0, chunks.size).sum(i => if is_counted(i) { pool.size_of(chunks[i]) } else { 0 })
 }
 
 // Call this after `confirm`, for another file's stretch that it wasn't given. Returns false only if

@@ -61,6 +61,12 @@ pub spec fn Pool.bytes_of(self, stretch: StretchId) -> List<u8> {
   @pieces_of(stretch).flat_map(piece => piece)
 }
 
+// So looking for a chunk's number is the same as looking for its bytes.
+pub proof fn Pool.numbers_stand_for_pieces(self, numbers: [ChunkNumber], number: ChunkNumber) {
+  require number < @chunk_count(), every other in numbers { other < @chunk_count() }
+  claim numbers.has(number) == numbers.map(other => @piece(other)).has(@piece(number))
+}
+
 // It still has the other's chunks, under the same numbers.
 spec fn Pool.keeps_chunks_of(self, other: Pool) -> Bool {
   @chunks.size >= other.chunks.size

@@ -1,0 +1,30 @@
+// What claims mean by a repeat. These terms are about bytes alone, and none of them is ever run.
+
+// The bytes of one chunk.
+pub type Piece = List<u8>
+
+// An earlier stretch that a new one is compared with, and the number of the file that it's in.
+pub spec data Source { file: Int, pieces: List<Piece> }
+
+pub spec fn is_in_any(sources: [Source], piece: Piece) -> Bool {
+  any source in sources { source.pieces.has(piece) }
+}
+
+pub spec fn is_in_file(sources: [Source], file: Int, piece: Piece) -> Bool {
+  any source in sources { source.file == file and source.pieces.has(piece) }
+}
+
+pub spec fn is_repeat(pieces: [Piece], i: Int, sources: [Source]) -> Bool {
+  0 <= i < pieces.size and (pieces[..i].has(pieces[i]) or is_in_any(sources, pieces[i]))
+}
+
+// The size of the pieces that come earlier in their own stretch too, or are in a source.
+pub spec fn repeated_size(pieces: [Piece], sources: [Source]) -> Int {
+  range_list(0, pieces.size)
+    .sum(i => if is_repeat(pieces, i, sources) { pieces[i].size } else { 0 })
+}
+
+// The size of the pieces that are in this file's sources.
+pub spec fn held_size(pieces: [Piece], sources: [Source], file: Int) -> Int {
+  pieces.sum(piece => if is_in_file(sources, file, piece) { piece.size } else { 0 })
+}
