@@ -82,6 +82,9 @@ pub fn Index.add_stretch(
   claim @max_slots == old @max_slots and @level >= old @level
   claim @slots.size <= max(old @slots.size, @max_slots)
 
+  // Even if a sample were given twice, it wouldn't point to the new stretch itself.
+  claim every hit in hits { hit.stretch < stretch }
+
   for fingerprint in samples { @slots.prefetch(@home_of(fingerprint)) }
   hits.clear()
   var sample: Size = 0
@@ -89,7 +92,10 @@ pub fn Index.add_stretch(
     rank = u8(fingerprint.leading_zeros() + bonus)
     position = @admit(fingerprint, rank) else continue
     edit slot = @slots[position]
-    for holder in slot.holders() { hits.push(Hit { stretch: holder, sample }) }
+    for holder in slot.holders() {
+      if holder < stretch { hits.push(Hit { stretch: holder, sample }) }
+    }
+
     slot.add_holder(stretch)
     slot.rank = max(slot.rank, rank)
     sample += 1

@@ -56,3 +56,9 @@ test "a table only grows as it needs to, and finds every sample afterward" {
       == List.filled_by(10, sample => Hit { stretch: u32(stretch), sample })
   }
 }
+
+test "a stretch doesn't find itself, even if it has a sample twice" {
+  var index = Index.new(100), hits = List<Hit>()
+  _ = index.add_stretch(0, [7, 7], 0, edit hits)
+  expect hits.is_empty()
+}

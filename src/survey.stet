@@ -4,7 +4,7 @@
 // Reading, cutting and hashing run on all cores. Only the index needs the stretches in order, so
 // the result doesn't depend on the number of cores or the size of a batch.
 import cores
-import ./candidates { Candidate, Chooser, max_compared }
+import ./candidates { Candidate, Chooser, max_compared, shares_most }
 import ./chunker { Cutter }
 import ./sample_index { Hit, Index, Sampler, SlotCount }
 import ./sketch { Sketch, Sketches }
@@ -19,6 +19,7 @@ pub type Plan {
   may_repeat_itself: Bool,
   pub readonly pool_size: u32,  // about how much it adds to a pool that has the chosen stretches
 }
+  claim @count <= max_compared
 
 // A link's weakness is 0 if half of the samples are shared, 1 if a quarter are, and so on to this.
 pub const weakest_link = 3
@@ -30,6 +31,8 @@ pub fn Plan.new(
   may_repeat_itself: Bool,
 ) -> Plan {
   require chosen.size <= max_compared
+  claim result.chosen() == chosen.map(candidate => candidate.stretch)
+  claim result.needs_comparing() == (may_repeat_itself or not chosen.is_empty())
 
   var earlier = [StretchId(0); max_compared], weaknesses = [u8(0); max_compared]
   for k, candidate in chosen {
@@ -46,11 +49,24 @@ pub fn Plan.chosen(self) -> [StretchId] { @earlier[..@count] }
 
 pub fn Plan.needs_comparing(self) -> Bool { @may_repeat_itself or @count > 0 }
 
+// Each stretch's plan chooses only stretches that come before it.
+pub spec fn choose_earlier(plans: [Plan]) -> Bool {
+  every id, plan in plans {
+    every chosen in plan.chosen() { chosen < id }
+  }
+}
+
 // How the index ended up.
 pub data Sampling { sample_count: Size, level: Size }
 
 // There's a plan for each stretch, and a sketch for each that's a whole file.
-pub data Survey { plans: List<Plan>, sketches: Sketches, unread: List<Unread>, sampling: Sampling }
+pub type Survey {
+  pub readonly plans: List<Plan>,
+  pub sketches: Sketches,
+  pub readonly unread: List<Unread>,
+  pub readonly sampling: Sampling,
+}
+  claim choose_earlier(@plans)
 
 pub fn run(store: Store, slots: SlotCount, cutter: Cutter, batch_bytes: Size) -> Survey {
   var start = Planner {
@@ -141,23 +157,36 @@ type Planner {
   hits: List<Hit>,
   chooser: Chooser,
 }
+  claim choose_earlier(@plans)
 
 fn Planner.add(edit self, store: Store, batch: Batch) {
   @unread.extend(batch.unread)
   var start: Size = 0
   for stretch in batch.stretches {
-    id = StretchId(@plans.size)
-    samples = batch.samples[start..stretch.samples_end]
+    @add_plan(store, stretch, batch.samples[start..stretch.samples_end])
     start = stretch.samples_end
-    sample_count = @index.add_stretch(id, samples, stretch.head_start, edit @hits)
-    @chooser.choose(@hits)
-
-    // The samples suggest how much is new. The rest only needs its chunks' numbers, but it counts
-    // for more, so that no group takes so long that the other cores are left waiting.
-    size = store.size_of(id)
-    new_size = if sample_count == 0 { size } else { size - size * @chooser.covered / sample_count }
-    pool_size = new_size + store.cost_of(id) / 32
-    @plans.push(Plan.new(@chooser.chosen, sample_count, pool_size, stretch.may_repeat_itself))
-    if store.is_whole_file(id) { @sketches.add(id, stretch.sketch) }
   }
+}
+
+// Takes the next stretch through the index.
+fn Planner.add_plan(edit self, store: Store, stretch: Sampled, samples: [u64]) {
+  claim @plans.size == old @plans.size + 1 and @plans[..old @plans.size] == old @plans
+
+  // Of the stretches that its samples pointed to, its plan begins with one that shares the most.
+  claim last Index.add_stretch(_, new, _, _, hits) returned _
+    and new == old @plans.size
+    and (hits.is_empty()
+      or (@plans[new].chosen().first() is some(first) and shares_most(hits, first)))
+
+  id = StretchId(@plans.size)
+  sample_count = @index.add_stretch(id, samples, stretch.head_start, edit @hits)
+  @chooser.choose(@hits)
+
+  // The samples suggest how much is new. The rest only needs its chunks' numbers, but it counts
+  // for more, so that no group takes so long that the other cores are left waiting.
+  size = store.size_of(id)
+  new_size = if sample_count == 0 { size } else { size - size * @chooser.covered / sample_count }
+  pool_size = new_size + store.cost_of(id) / 32
+  @plans.push(Plan.new(@chooser.chosen, sample_count, pool_size, stretch.may_repeat_itself))
+  if store.is_whole_file(id) { @sketches.add(id, stretch.sketch) }
 }
