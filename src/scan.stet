@@ -141,12 +141,12 @@ fn Worker.add_earlier(edit self, store: Store, stretch: StretchId) {
 
 // Reads the stretch into the pool. Returns false if it can't be read.
 fn Worker.load(edit self, store: Store, id: StretchId, like: StretchId?) -> Bool {
-  edit bytes = @reader.read(store, id) catch e {
+  @reader.read(store, id) catch e {
     @outcome.unread.push(Unread { file: store.file_of(id), reason: e.reason })
     return false
   }
 
-  @pool.add(id, bytes, like)
+  @pool.add(id, @reader.bytes(), like)
   true
 }
 

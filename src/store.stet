@@ -15,34 +15,58 @@ pub type Store {
   pub readonly by_path: List<Size>,
   pub readonly unlisted: List<Problem>,
 }
+  claim are_numbered(@files, @first_stretches, @stretch_files.size)
+  claim every id, file in @stretch_files { is_stretch_of(@files, @first_stretches, file, id) }
+
+// Each file's stretches have the numbers that follow the file before's.
+spec fn are_numbered(files: [Document], firsts: [StretchId], count: Int) -> Bool {
+  firsts.size == files.size
+    and count == stretches_in(files)
+    and every number, first in firsts { first == stretches_in(files[..number]) }
+}
+
+spec fn stretches_in(files: [Document]) -> Int {
+  files.sum(file => file.size.ceil_div(stretches.spacing))
+}
+
+spec fn is_stretch_of(files: [Document], firsts: [StretchId], file: Int, id: Int) -> Bool {
+  0 <= file < min(files.size, firsts.size)
+    and 0 <= id - firsts[file] < files[file].size.ceil_div(stretches.spacing)
+}
+
+// A lower number is a stretch of an earlier file, or an earlier stretch of the same one.
+pub proof fn Store.numbers_are_in_order(self, earlier: StretchId, later: StretchId) {
+  require earlier < later < @stretch_count()
+  claim @file_of(earlier) < @file_of(later)
+    or (@file_of(earlier) == @file_of(later) and @position_of(earlier) < @position_of(later))
+
+  spec (a, b) = (@file_of(earlier), @file_of(later))
+  if b < a {
+    prove stretches_in(@files[..b + 1]) <= stretches_in(@files[..a])
+  }
+}
 
 pub fn Store.open(path: Path) -> Store fails io.Error {
   top = io.Folder.open_to_read(path)
   Listing { folders, files, by_path, names, unlisted } = listing.list(top)
-  var store = Store {
-    top,
-    names,
-    first_stretches: [],
-    stretch_files: [],
-    folders,
-    files,
-    by_path,
-    unlisted,
-  }
+  var first_stretches = List<StretchId>(), stretch_files = List<Size>(), count: StretchId = 0
+  for number, file in files {
+    invariant are_numbered(files[..number], first_stretches, count)
 
-  var count: StretchId = 0
-  for number, file in store.files {
-    store.first_stretches.push(count)
+    first_stretches.push(count)
     count = StretchId.of(Int(count) + stretches.count_in(file.size))
-      else fail store.top.error(store.path_of(number), :too_large)
+      else fail top.error(listing.path_in(folders[file.folder], name_in(names, file)), :too_large)
   }
 
-  store.stretch_files.reserve(count)
-  for number, file in store.files {
-    store.stretch_files.grow_by(stretches.count_in(file.size), number)
+  stretch_files.reserve(count)
+  for number, file in files {
+    invariant stretch_files.size == stretches_in(files[..number])
+    invariant every id, owner in stretch_files { is_stretch_of(files, first_stretches, owner, id) }
+
+    stretch_files.grow_by(stretches.count_in(file.size), number)
   }
 
-  store
+  Store { top, names, first_stretches, stretch_files, folders, files, by_path, unlisted }
 }
 
 pub fn Store.stretch_count(self) -> Size { @stretch_files.size }
@@ -55,11 +79,17 @@ pub fn Store.most_chunks(self) -> Size {
 // Returns the number of the file that the stretch is in.
 pub fn Store.file_of(self, stretch: StretchId) -> Size { @stretch_files[stretch] }
 
-// Returns about how many bytes there are in the stretch.
-pub fn Store.size_of(self, stretch: StretchId) -> Size {
-  number = @file_of(stretch)
-  stretches.window_of(stretch - @first_stretches[number], @files[number].size).size
+// Returns how many stretches come before this one in its file.
+pub fn Store.position_of(self, stretch: StretchId) -> Size {
+  stretch - @first_stretches[@file_of(stretch)]
 }
+
+pub fn Store.window_of(self, stretch: StretchId) -> stretches.Window {
+  stretches.window_of(@position_of(stretch), @files[@file_of(stretch)].size)
+}
+
+// Returns about how many bytes there are in the stretch.
+pub fn Store.size_of(self, stretch: StretchId) -> Size { @window_of(stretch).size }
 
 pub fn Store.is_whole_file(self, stretch: StretchId) -> Bool {
   stretches.count_in(@files[@file_of(stretch)].size) == 1
@@ -71,7 +101,9 @@ const open_cost = 8192
 // Returns about how long the stretch takes to work through, in bytes.
 pub fn Store.cost_of(self, stretch: StretchId) -> Size { @size_of(stretch) + open_cost }
 
-pub fn Store.name_of(self, file: Size) -> Str { @names[@files[file].name_at..].cut('/').0 }
+pub fn Store.name_of(self, file: Size) -> Str { name_in(@names, @files[file]) }
+
+fn name_in(names: Str, file: Document) -> Str { names[file.name_at..].cut('/').0 }
 
 // Paths are relative to the top of the store.
 pub fn Store.path_of(self, file: Size) -> Text {
@@ -92,17 +124,33 @@ fn Store.open_file(self, file: Size) -> io.File fails io.Error {
 pub data Unread { file: Size, reason: FsError }
 
 // Reads one stretch after another into the same memory, and keeps the latest file open.
-pub type Reader { buffer: List<u8> = [], opened: (Size, io.File)? = none }
+pub type Reader {
+  buffer: List<u8> = [],
+  bounds: (Size, Size) = (0, 0),
+  opened: (Size, io.File)? = none,
+}
+  claim @bounds.0 <= @bounds.1 <= @buffer.size
 
 pub fn Reader.new() -> Reader { Reader {} }
 
+// Returns the stretch that was last read.
+pub fn Reader.bytes(self) -> [u8] { @buffer[@bounds.0..@bounds.1] }
+
 // Fails with `changed` unless the file is still as it was listed. Otherwise a byte that had moved
 // could turn up in two stretches, and be taken for a repeat of itself.
-pub fn Reader.read(edit self, store: Store, stretch: StretchId) -> edit [u8] fails io.Error {
+pub fn Reader.read(edit self, store: Store, stretch: StretchId) fails io.Error {
+  // It reads the stretch's whole window, and keeps what's between the bounds.
+  claim if succeeds {
+    any Disk.read_at(_, at, window) returned :ok(size) {
+      at == store.window_of(stretch).start
+        and size == window.size == store.window_of(stretch).size
+        and @bounds == stretches.bounds_in(store.position_of(stretch), window)
+        and @bytes() == window[@bounds.0..@bounds.1]
+    }
+  }
+
   number = store.file_of(stretch)
-  document = store.files[number]
-  position = stretch - store.first_stretches[number]
-  window = stretches.window_of(position, document.size)
+  (document, window) = (store.files[number], store.window_of(stretch))
   if @opened?.0 != number {
     @opened = none  // It's closed first, so that a core never has two files open.
     @opened = (number, store.open_file(number))
@@ -117,6 +165,5 @@ pub fn Reader.read(edit self, store: Store, stretch: StretchId) -> edit [u8] fai
     :failed(reason) => fail file.error(reason)
   }
 
-  (start, end) = stretches.bounds_in(position, @buffer[..window.size])
-  @buffer[start..end]
+  @bounds = stretches.bounds_in(store.position_of(stretch), @buffer[..window.size])
 }

@@ -11,7 +11,8 @@ fn listed_paths() -> List<Text> {
 
 fn Store.read(self, stretch: StretchId) -> List<u8> {
   var reader = Reader.new()
-  copy reader.read(self, stretch)
+  reader.read(self, stretch)
+  copy reader.bytes()
 }
 
 test "files are in order of time, and then of path" {
@@ -66,7 +67,8 @@ test "one reader can go back and forth between files of any size" {
   store = Store.open("store")
   var reader = Reader.new()
   for stretch in [u32(2), 0, 1, 2, 2, 1] {
-    expect reader.read(store, stretch) == store.read(stretch)
+    reader.read(store, stretch)
+    expect reader.bytes() == store.read(stretch)
   }
 
   // The file is still open, and a change to it is noticed all the same.

@@ -123,12 +123,13 @@ fn sample_batch(store: Store, first: Size, end: Size, cutter: Cutter) -> Batch {
   var batch = Batch {}, reader = Reader.new(), sampler = Sampler.new(), fingerprints = List<u64>()
   var sizes = List.filled(chunker.most_chunks_in(stretches.max_size), u16(0))
   for id in StretchId(first)..StretchId(end) {
-    edit bytes = reader.read(store, id) catch e {
+    reader.read(store, id) catch e {
       batch.unread.push(Unread { file: store.file_of(id), reason: e.reason })
       batch.stretches.push(Sampled { samples_end: batch.samples.size, sketch: Sketch.of([]) })
       continue
     }
 
+    bytes = reader.bytes()
     count = cutter.cut_sizes(bytes, edit sizes)
     fingerprints.clear()
     var at: Size = 0
