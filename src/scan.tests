@@ -3,9 +3,12 @@ import io
 import random
 import system { FakeDisk }
 import ./candidates { Candidate }
+import ./compare { Share }
 import ./fixtures { Part, document, noise, plain_chunks, save_document }
 import ./sample_index
 import ./plain_scan { plain_results }
+import ./sketch { Sketches }
+import ./survey { Plan }
 
 with Fs, Disk, FileInfo, FileControl = FakeDisk.new()
 
@@ -211,7 +214,7 @@ test "a stretch that's gone by the time that it's compared confirms nothing" {
   store = store_of([form, form])
   io.remove("store/0")
 
-  var ledger = Ledger.new(store), worker = Worker.new(:plain, 0)
+  var ledger = Ledger.new(store.files.size), worker = Worker.new(:plain, 0)
   worker.compare(
     store,
     Sketches.new(0),
