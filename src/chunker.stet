@@ -88,6 +88,9 @@ fn plain_cut_sizes(bytes: [u8], edit sizes: [u16]) -> Size {
   var count: Size = 0, at: Size = 0
   while at < bytes.size and count < sizes.size {
     invariant at == bytes.size or at >= count * min_chunk_size
+    invariant every i in 0..count {
+      sizes[i] >= min_chunk_size or sizes[..i + 1].sum() == bytes.size
+    }
 
     size = first_chunk_size(bytes[at..])
     sizes[count] = u16(size)
@@ -98,10 +101,14 @@ fn plain_cut_sizes(bytes: [u8], edit sizes: [u16]) -> Size {
   count
 }
 
-// No chunk is empty or runs past the end, and if there's room, every byte is in exactly one.
+// No chunk is empty or runs past the end, and if there's room, every byte is in exactly one. Only a
+// chunk that ends with the bytes can be under the least size.
 pub spec fn is_cut_whole(byte_count: Int, sizes: [u16], count: Int) -> Bool {
   0 <= count <= sizes.size
     and (every size in sizes[..count] { size > 0 })
+    and (every i in 0..count {
+      sizes[i] >= min_chunk_size or sizes[..i + 1].sum() == byte_count
+    })
     and sizes[..count].sum() <= byte_count
     and (sizes[..count].sum() == byte_count
       or (count == sizes.size and count * min_chunk_size < byte_count))

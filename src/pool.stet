@@ -2,8 +2,9 @@
 //
 // A chunk only gets an existing number after its bytes have been compared with that chunk's. So
 // stretches can then be compared by their numbers, and each one's bytes are only gone through once.
-import ./chunker { Cutter }
+import ./chunker { Cutter, min_chunk_size }
 import ./probing { is_passed, is_power_of_two, mask_wraps }
+import ./repeats { Piece, is_cut_of, joined }
 import ./stretches { StretchId }
 
 pub type ChunkNumber = u32
@@ -26,6 +27,7 @@ pub type Pool {
   places: ProofOnly<List<Size>> = proof_only([]),  // where each chunk is in `slots`
 }
   claim every chunk in @chunks { chunk.start + chunk.size <= @bytes.size }
+  claim every chunk in @chunks { not chunk.is_closed or chunk.size >= min_chunk_size }
   claim every number in @numbers { number < @chunks.size }
   claim every _, span in @spans { span.start <= span.end <= @numbers.size }
   claim is_power_of_two(@slots.size) and can_find(@chunks, @slots, @places)
@@ -47,18 +49,14 @@ spec fn can_find(chunks: [Chunk], slots: [u32], places: [Size]) -> Bool {
 }
 
 // A stretch as the bytes of each of its chunks. Claims use these, and not chunks' numbers.
-pub spec fn Pool.pieces_of(self, stretch: StretchId) -> List<List<u8>> {
+pub spec fn Pool.pieces_of(self, stretch: StretchId) -> List<Piece> {
   @chunks_of(stretch).map(number => @piece(number))
 }
 
-pub spec fn Pool.piece(self, number: Int) -> List<u8> {
+pub spec fn Pool.piece(self, number: Int) -> Piece {
   chunk = @chunks.get(number) else return []
   if chunk.start + chunk.size > @bytes.size { return [] }
   @bytes[chunk.start..chunk.start + chunk.size]
-}
-
-pub spec fn Pool.bytes_of(self, stretch: StretchId) -> List<u8> {
-  @pieces_of(stretch).flat_map(piece => piece)
 }
 
 // So looking for a chunk's number is the same as looking for its bytes.
@@ -132,7 +130,7 @@ const max_cut = 32
 // a stretch in the pool does, since those chunks need no cutting or hashing. `like` is tried first.
 pub fn Pool.add(edit self, stretch: StretchId, bytes: [u8], like: StretchId?) {
   // Every byte is in exactly one chunk, whose number stands for those very bytes.
-  claim @has(stretch) and @bytes_of(stretch) == bytes
+  claim @has(stretch) and is_cut_of(@pieces_of(stretch), bytes)
 
   // The other stretches stay as they were.
   claim @keeps_chunks_of(old self)
@@ -147,10 +145,13 @@ pub fn Pool.add(edit self, stretch: StretchId, bytes: [u8], like: StretchId?) {
   start = @numbers.size
   var guide = like.map(other => @spans.get(other)?.start else start) else start
   var sizes = [u16(0); max_cut], to_cut = 1, at: Size = 0
-  spec var pieces: List<List<u8>> = []
+  spec var pieces: List<Piece> = []
   while at < bytes.size {
     invariant @extends(old self, pieces)
-    invariant at <= bytes.size and pieces.flat_map(piece => piece) == bytes[..at]
+    invariant at <= bytes.size and joined(pieces) == bytes[..at]
+    invariant every i, piece in pieces {
+      piece.size >= min_chunk_size or (i + 1 == pieces.size and at == bytes.size)
+    }
 
     if @find_match(bytes[at..], guide) is some(position) {
       number = @numbers[position]
@@ -163,13 +164,21 @@ pub fn Pool.add(edit self, stretch: StretchId, bytes: [u8], like: StretchId?) {
 
     count = @cutter.cut_sizes(bytes[at..], edit sizes[..to_cut])
     to_cut = min(2 * to_cut, max_cut)
-    for size in sizes[..count] {
+    spec first = at
+    for done, size in sizes[..count] {
+      invariant at == first + sizes[..done].sum()
       invariant @extends(old self, pieces)
-      invariant at <= bytes.size and pieces.flat_map(piece => piece) == bytes[..at]
+      invariant at <= bytes.size and joined(pieces) == bytes[..at]
+      invariant every i, piece in pieces {
+        piece.size >= min_chunk_size or (i + 1 == pieces.size and at == bytes.size)
+      }
 
       content = bytes[at..at + size]
       at += size
+      prove at == first + sizes[..done + 1].sum()
+      prove size >= min_chunk_size or at == bytes.size
       number = @number_for(content, u32.wrap(chunker.fingerprint_of(content)))
+      prove @chunks[number].size == size
       edit chunk = @chunks[number]
       if at < bytes.size { chunk.is_closed = true }
       if chunk.first_use < @numbers.size { guide = chunk.first_use + 1 }
@@ -183,7 +192,7 @@ pub fn Pool.add(edit self, stretch: StretchId, bytes: [u8], like: StretchId?) {
 }
 
 // It's as `before` was, with the numbers of these pieces listed after the rest.
-spec fn Pool.extends(self, before: Pool, pieces: [List<u8>]) -> Bool {
+spec fn Pool.extends(self, before: Pool, pieces: [Piece]) -> Bool {
   @keeps_chunks_of(before)
     and identical(@spans, before.spans)
     and @numbers.size == before.numbers.size + pieces.size
@@ -194,7 +203,9 @@ spec fn Pool.extends(self, before: Pool, pieces: [List<u8>]) -> Bool {
 // Returns a position in `numbers`, at `guide` or soon after, of the chunk that begins these bytes.
 inline fn Pool.find_match(self, bytes: [u8], guide: Size) -> Size? {
   claim if result is some(position) {
-    position < @numbers.size and appears_at(bytes, @piece(@numbers[position]), 0)
+    position < @numbers.size
+      and appears_at(bytes, @piece(@numbers[position]), 0)
+      and @piece(@numbers[position]).size >= min(min_chunk_size, bytes.size)
   }
 
   for position in guide..min(guide + look_ahead, @numbers.size) {

@@ -1,7 +1,16 @@
 // What claims mean by a repeat. These terms are about bytes alone, and none of them is ever run.
+import ./chunker { min_chunk_size }
 
 // The bytes of one chunk.
 pub type Piece = List<u8>
+
+pub spec fn joined(pieces: [Piece]) -> List<u8> { pieces.flat_map(piece => piece) }
+
+// The pieces spell the bytes. Tiny pieces would all be found somewhere, so only the last may be
+// one.
+pub spec fn is_cut_of(pieces: [Piece], bytes: [u8]) -> Bool {
+  joined(pieces) == bytes and every i in 0..pieces.size - 1 { pieces[i].size >= min_chunk_size }
+}
 
 // An earlier stretch that a new one is compared with, and the number of the file that it's in.
 pub spec data Source { file: Int, pieces: List<Piece> }
