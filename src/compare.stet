@@ -50,6 +50,9 @@ pub simd fn Comparer.confirm(
   earlier: [Earlier],
 ) -> Confirmed {
   require earlier.size <= max_compared
+
+  // Otherwise two copies could each be counted as a repeat of the other.
+  proved require every other in earlier { other.stretch < stretch }
   claim result.is_exact(pool.pieces_of(stretch), sources_in(pool, earlier))
 
   spec pieces = pool.pieces_of(stretch)

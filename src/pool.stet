@@ -65,6 +65,14 @@ pub proof fn Pool.numbers_stand_for_pieces(self, numbers: [ChunkNumber], number:
   claim numbers.has(number) == numbers.map(other => @piece(other)).has(@piece(number))
 }
 
+pub spec fn Pool.keeps_stretches_of(self, other: Pool) -> Bool {
+  every stretch: StretchId {
+    if other.has(stretch) {
+      @has(stretch) and @pieces_of(stretch) == other.pieces_of(stretch)
+    }
+  }
+}
+
 // It still has the other's chunks, under the same numbers.
 spec fn Pool.keeps_chunks_of(self, other: Pool) -> Bool {
   @chunks.size >= other.chunks.size

@@ -2,13 +2,10 @@ import file_details
 import io
 import random
 import system { FakeDisk }
-import ./candidates { Candidate }
 import ./compare { Share }
 import ./fixtures { Part, document, noise, plain_chunks, save_document }
 import ./sample_index
 import ./plain_scan { plain_results }
-import ./sketch { Sketches }
-import ./survey { Plan }
 
 with Fs, Disk, FileInfo, FileControl = FakeDisk.new()
 
@@ -212,16 +209,11 @@ test "a file that can't be read remains whole, and nothing counts as a repeat of
 test "a stretch that's gone by the time that it's compared confirms nothing" {
   form = noise(1, 3000)
   store = store_of([form, form])
+  found = survey.run(store, 100, :plain, 1)
   io.remove("store/0")
 
   var ledger = Ledger.new(store.files.size), worker = Worker.new(:plain, 0)
-  worker.compare(
-    store,
-    Sketches.new(0),
-    1,
-    Plan.new([Candidate { stretch: 0, shared: 1 }], 1, 0, false),
-  )
-  ledger.add(worker.outcome)
+  ledger.add(worker.compare_batch(store, found, [1]))
   expect ledger.failures == Map.of_pairs([(Size(0), FsError.missing)])
   expect ledger.files[1] == FileResult {}
 }

@@ -1,64 +1,149 @@
 // The second pass on one core: reads a batch's stretches, and compares each as its plan says.
 import ./chunker { Cutter }
-import ./compare { Comparer, Confirmed, Earlier }
+import ./compare { Comparer, Confirmed, Earlier, sources_in }
 import ./pool { Pool }
+import ./repeats { Piece }
 import ./sketch { Sketch, Sketches }
 import ./store { Reader, Store, Unread }
 import ./stretches { StretchId }
 import ./survey { Plan, Survey }
 
-pub data Comparison { file: Size, is_whole_file: Bool, confirmed: Confirmed }
+// Only a Worker can make one. `pieces` is how it cut the stretch.
+pub type Comparison {
+  pub readonly stretch: StretchId,
+  pub readonly file: Size,
+  pub readonly is_whole_file: Bool,
+  pub readonly confirmed: Confirmed,
+  pieces: ProofOnly<List<Piece>>,
+}
+
 pub data Outcome { comparisons: List<Comparison> = [], unread: List<Unread> = [] }
 
 pub type Worker {
   pool: Pool,
   reader: Reader,
   comparer: Comparer,
-  pub readonly outcome: Outcome,
+  unread: List<Unread> = [],
   earlier: List<Earlier> = [],
   put_off: List<(StretchId, Sketch)> = [],
 }
 
 pub fn Worker.new(cutter: Cutter, pool_size: Size) -> Worker {
-  Worker {
-    pool: Pool.new(cutter, pool_size),
-    reader: Reader.new(),
-    comparer: Comparer.new(),
-    outcome: Outcome {},
-  }
+  Worker { pool: Pool.new(cutter, pool_size), reader: Reader.new(), comparer: Comparer.new() }
 }
 
 pub fn Worker.compare_batch(edit self, store: Store, found: Survey, batch: [StretchId]) -> Outcome {
-  @pool.clear()
-  for id in batch {
-    if @pool.is_full() { @pool.clear() }
-    @compare(store, found.sketches, id, found.plans[id])
+  // Each stretch is compared, unless it can't be read, and none is compared twice.
+  claim every id in batch {
+    has_comparison(result.comparisons, id) or is_noted(result.unread, store, id)
   }
 
-  replace(edit @outcome, Outcome {})
+  claim every comparison in result.comparisons { batch.has(comparison.stretch) }
+  claim if batch.all_distinct(id => id) { result.comparisons.all_distinct(done => done.stretch) }
+
+  // Every read that fails is noted.
+  claim every Reader.read(_, _, id) failed _ { is_noted(result.unread, store, id) }
+
+  @pool.clear()
+  var comparisons = List<Comparison>()
+  for i, id in batch {
+    invariant every done in batch[..i] {
+      has_comparison(comparisons, done) or is_noted(@unread, store, done)
+    }
+
+    invariant every comparison in comparisons { batch[..i].has(comparison.stretch) }
+    invariant if batch.all_distinct(each => each) { comparisons.all_distinct(done => done.stretch) }
+    invariant @has_noted_failures(store)
+
+    if @pool.is_full() { @pool.clear() }
+    comparisons.push(@compare(store, found.sketches, id, found.plans[id]) else continue)
+  }
+
+  Outcome { comparisons, unread: replace(edit @unread, []) }
+}
+
+spec fn has_comparison(comparisons: [Comparison], id: StretchId) -> Bool {
+  any comparison in comparisons { comparison.stretch == id }
+}
+
+spec fn is_noted(unread: [Unread], store: Store, id: StretchId) -> Bool {
+  id < store.stretch_count() and any note in unread { note.file == store.file_of(id) }
+}
+
+spec fn Worker.has_noted_failures(self, store: Store) -> Bool {
+  every Reader.read(_, _, id) failed _ { is_noted(@unread, store, id) }
+}
+
+spec fn is_given(earlier: [Earlier], stretch: StretchId) -> Bool {
+  any other in earlier { other.stretch == stretch }
+}
+
+// Each of the stretches to compare with was chosen, is in the pool, and has its own file's number.
+spec fn Worker.has_only_chosen(self, store: Store, plan: Plan) -> Bool {
+  every other in @earlier {
+    plan.chosen().has(other.stretch)
+      and @pool.has(other.stretch)
+      and other.stretch < store.stretch_count()
+      and other.file == store.file_of(other.stretch)
+  }
 }
 
 // Compares a stretch with those that were chosen for it. One that isn't in the pool has to be read,
 // unless its sketch shows that the result would be the same without it.
-pub fn Worker.compare(edit self, store: Store, sketches: Sketches, id: StretchId, plan: Plan) {
+fn Worker.compare(
+  edit self,
+  store: Store,
+  sketches: Sketches,
+  id: StretchId,
+  plan: Plan,
+) -> Comparison? {
+  proved require every chosen in plan.chosen() { chosen < id }
+
+  // The result is exact for the stretches that end up in `earlier`.
+  claim @has_only_chosen(store, plan)
+  claim if result is some(done) {
+    done.stretch == id
+      and id < store.stretch_count()
+      and done.file == store.file_of(id)
+      and @pool.has(id)
+      and done.pieces == @pool.pieces_of(id)
+      and done.confirmed.is_exact(done.pieces, sources_in(@pool, @earlier))
+  }
+
+  // The first choice is always one of those, unless it can't be read.
+  claim if plan.chosen() is [first, ..] { is_given(@earlier, first) or is_unreadable(first) }
+  claim result is not none or is_unreadable(id)
+  claim (old @unread).is_prefix_of(@unread) and @has_noted_failures(store)
+
   (file, is_whole_file) = (store.file_of(id), store.is_whole_file(id))
 
   // Nothing is put off for a file of several stretches, whose shares are sums that need every part.
   @earlier.clear()
   @put_off.clear()
   for k, stretch in plan.chosen() {
-    if @pool.has(stretch) {
-      @earlier.push(Earlier { file: store.file_of(stretch), stretch })
-    } else if k > 0 and is_whole_file and sketches.get(stretch) is some(sketch) {
+    invariant @has_only_chosen(store, plan)
+      and every (other, _) in @put_off { plan.chosen().has(other) }
+    invariant k == 0 or is_given(@earlier, plan.chosen()[0]) or is_unreadable(plan.chosen()[0])
+    invariant (old @unread).is_prefix_of(@unread) and @has_noted_failures(store)
+
+    if not @pool.has(stretch)
+        and k > 0
+        and is_whole_file
+        and sketches.get(stretch) is some(sketch) {
       @put_off.push((stretch, sketch))
     } else {
       @add_earlier(store, stretch)
     }
   }
 
-  if not @pool.has(id) and not @load(store, id, plan.chosen().first()) { return }
+  if not @load(store, id, plan.chosen().first()) { return none }
   var confirmed = @comparer.confirm(@pool, id, @earlier)
   for i in 0..@put_off.size {
+    invariant @has_only_chosen(store, plan) and @pool.has(id)
+    invariant confirmed.is_exact(@pool.pieces_of(id), sources_in(@pool, @earlier))
+    invariant if plan.chosen() is [first, ..] { is_given(@earlier, first) or is_unreadable(first) }
+    invariant (old @unread).is_prefix_of(@unread) and @has_noted_failures(store)
+
     (stretch, sketch) = @put_off[i]
     closest = confirmed.shares.max_by(share => share.bytes)?.bytes else 0
     if @comparer.may_matter(@pool, id, sketch, closest) {
@@ -67,8 +152,16 @@ pub fn Worker.compare(edit self, store: Store, sketches: Sketches, id: StretchId
     }
   }
 
-  @outcome.comparisons.push(Comparison { file, is_whole_file, confirmed })
+  Comparison {
+    stretch: id,
+    file,
+    is_whole_file,
+    confirmed,
+    pieces: proof_only(@pool.pieces_of(id)),
+  }
 }
+
+spec fn is_unreadable(id: StretchId) -> Bool { Reader.read(stretch: id) failed _ }
 
 fn Worker.add_earlier(edit self, store: Store, stretch: StretchId) {
   if @load(store, stretch, none) {
@@ -76,10 +169,15 @@ fn Worker.add_earlier(edit self, store: Store, stretch: StretchId) {
   }
 }
 
-// Reads the stretch into the pool. Returns false if it can't be read.
+// Reads the stretch into the pool, unless it's there. Returns false if it can't be read.
 fn Worker.load(edit self, store: Store, id: StretchId, like: StretchId?) -> Bool {
+  claim result == @pool.has(id) and (result or is_unreadable(id))
+  claim @pool.keeps_stretches_of(old @pool)
+  claim (old @unread).is_prefix_of(@unread) and @has_noted_failures(store)
+
+  if @pool.has(id) { return true }
   @reader.read(store, id) catch e {
-    @outcome.unread.push(Unread { file: store.file_of(id), reason: e.reason })
+    @unread.push(Unread { file: store.file_of(id), reason: e.reason })
     return false
   }
 
