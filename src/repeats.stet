@@ -37,3 +37,17 @@ pub spec fn repeated_size(pieces: [Piece], sources: [Source]) -> Int {
 pub spec fn held_size(pieces: [Piece], sources: [Source], file: Int) -> Int {
   pieces.sum(piece => if is_in_file(sources, file, piece) { piece.size } else { 0 })
 }
+
+pub spec fn occurs_in(bytes: [u8], piece: Piece) -> Bool {
+  any at in 0..bytes.size + 1 { appears_at(bytes, piece, at) }
+}
+
+pub proof fn pieces_occur(pieces: [Piece], piece: Piece) {
+  claim if pieces.has(piece) { occurs_in(joined(pieces), piece) }
+
+  if pieces.find(piece) is some(i) {
+    prove pieces == pieces[..i] + [piece] + pieces[i + 1..]
+    prove joined(pieces) == joined(pieces[..i]) + piece + joined(pieces[i + 1..])
+    prove appears_at(joined(pieces), piece, joined(pieces[..i]).size)
+  }
+}

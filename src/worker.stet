@@ -2,7 +2,9 @@
 import ./chunker { Cutter }
 import ./compare { Comparer, Confirmed, Earlier, sources_in }
 import ./pool { Pool }
-import ./repeats { Piece }
+import ./repeats {
+  Piece, held_size, is_cut_of, is_in_any, is_in_file, is_repeat, joined, occurs_in, pieces_occur,
+}
 import ./sketch { Sketch, Sketches }
 import ./store { Reader, Store, Unread }
 import ./stretches { StretchId }
@@ -15,6 +17,65 @@ pub type Comparison {
   pub readonly is_whole_file: Bool,
   pub readonly confirmed: Confirmed,
   pieces: ProofOnly<List<Piece>>,
+}
+
+// The rule that savings are never overstated, for a store whose stretches hold these bytes.
+spec fn Comparison.is_true_of(self, store: Store, contents: [List<u8>]) -> Bool {
+  opaque
+  @stretch < min(contents.size, store.stretch_count())
+    and @file == store.file_of(@stretch)
+    and is_cut_of(@pieces, contents[@stretch])
+    and @confirmed.repeated <= range_list(0, @pieces.size).sum(i => {
+      if has_earlier_copy(contents, @stretch, @pieces, i) { @pieces[i].size } else { 0 }
+    })
+    and every share in @confirmed.shares {
+      share.bytes <= @pieces.sum(piece => {
+        if file_holds(store, contents, @stretch, share.file, piece) { piece.size } else { 0 }
+      })
+    }
+}
+
+// The very bytes of piece i come before it in its own stretch, or are in an earlier stretch.
+spec fn has_earlier_copy(contents: [List<u8>], id: StretchId, pieces: [Piece], i: Int) -> Bool {
+  0 <= i < pieces.size
+    and id < contents.size
+    and (occurs_in(joined(pieces[..i]), pieces[i])
+      or any other in 0..id { occurs_in(contents[other], pieces[i]) })
+}
+
+// The piece's very bytes are in a stretch of this file that's earlier than `id`.
+spec fn file_holds(
+  store: Store,
+  contents: [List<u8>],
+  id: StretchId,
+  file: Int,
+  piece: Piece,
+) -> Bool {
+  id < min(contents.size, store.stretch_count()) and any other in 0..id {
+    store.file_of(other) == file and occurs_in(contents[other], piece)
+  }
+}
+
+// Every read so far gave what `contents` has for its stretch.
+spec fn reads_agree(contents: [List<u8>]) -> Bool {
+  every Reader.read(reader, _, id) returned _ {
+    id < contents.size and contents[id] == reader.bytes()
+  }
+}
+
+spec fn pool_agrees(pool: Pool, contents: [List<u8>]) -> Bool {
+  every id: StretchId {
+    if pool.has(id) {
+      id < contents.size and is_cut_of(pool.pieces_of(id), contents[id])
+    }
+  }
+}
+
+// If the pool and the reads agreed with some contents, the pool still does.
+spec fn stays_true(pool: Pool, before: Pool) -> Bool {
+  every contents: List<List<u8>> {
+    if pool_agrees(before, contents) and reads_agree(contents) { pool_agrees(pool, contents) }
+  }
 }
 
 pub data Outcome { comparisons: List<Comparison> = [], unread: List<Unread> = [] }
@@ -33,6 +94,13 @@ pub fn Worker.new(cutter: Cutter, pool_size: Size) -> Worker {
 }
 
 pub fn Worker.compare_batch(edit self, store: Store, found: Survey, batch: [StretchId]) -> Outcome {
+  // Whatever the stretches hold, nothing is overstated.
+  claim every contents: List<List<u8>> {
+    if reads_agree(contents) {
+      every comparison in result.comparisons { comparison.is_true_of(store, contents) }
+    }
+  }
+
   // Each stretch is compared, unless it can't be read, and none is compared twice.
   claim every id in batch {
     has_comparison(result.comparisons, id) or is_noted(result.unread, store, id)
@@ -54,9 +122,22 @@ pub fn Worker.compare_batch(edit self, store: Store, found: Survey, batch: [Stre
     invariant every comparison in comparisons { batch[..i].has(comparison.stretch) }
     invariant if batch.all_distinct(each => each) { comparisons.all_distinct(done => done.stretch) }
     invariant @has_noted_failures(store)
+    invariant every contents: List<List<u8>> {
+      if reads_agree(contents) {
+        pool_agrees(@pool, contents)
+          and every comparison in comparisons { comparison.is_true_of(store, contents) }
+      }
+    }
 
     if @pool.is_full() { @pool.clear() }
-    comparisons.push(@compare(store, found.sketches, id, found.plans[id]) else continue)
+    comparison = @compare(store, found.sketches, id, found.plans[id]) else continue
+    prove every contents: List<List<u8>> {
+      if pool_agrees(@pool, contents) { comparison.is_true_of(store, contents) }
+    } by {
+      exact_is_true(comparison, store, contents, @pool, @earlier)
+    }
+
+    comparisons.push(comparison)
   }
 
   Outcome { comparisons, unread: replace(edit @unread, []) }
@@ -113,6 +194,7 @@ fn Worker.compare(
   // The first choice is always one of those, unless it can't be read.
   claim if plan.chosen() is [first, ..] { is_given(@earlier, first) or is_unreadable(first) }
   claim result is not none or is_unreadable(id)
+  claim stays_true(@pool, old @pool)
   claim (old @unread).is_prefix_of(@unread) and @has_noted_failures(store)
 
   (file, is_whole_file) = (store.file_of(id), store.is_whole_file(id))
@@ -123,6 +205,7 @@ fn Worker.compare(
   for k, stretch in plan.chosen() {
     invariant @has_only_chosen(store, plan)
       and every (other, _) in @put_off { plan.chosen().has(other) }
+    invariant stays_true(@pool, old @pool)
     invariant k == 0 or is_given(@earlier, plan.chosen()[0]) or is_unreadable(plan.chosen()[0])
     invariant (old @unread).is_prefix_of(@unread) and @has_noted_failures(store)
 
@@ -140,6 +223,7 @@ fn Worker.compare(
   var confirmed = @comparer.confirm(@pool, id, @earlier)
   for i in 0..@put_off.size {
     invariant @has_only_chosen(store, plan) and @pool.has(id)
+    invariant stays_true(@pool, old @pool)
     invariant confirmed.is_exact(@pool.pieces_of(id), sources_in(@pool, @earlier))
     invariant if plan.chosen() is [first, ..] { is_given(@earlier, first) or is_unreadable(first) }
     invariant (old @unread).is_prefix_of(@unread) and @has_noted_failures(store)
@@ -172,7 +256,7 @@ fn Worker.add_earlier(edit self, store: Store, stretch: StretchId) {
 // Reads the stretch into the pool, unless it's there. Returns false if it can't be read.
 fn Worker.load(edit self, store: Store, id: StretchId, like: StretchId?) -> Bool {
   claim result == @pool.has(id) and (result or is_unreadable(id))
-  claim @pool.keeps_stretches_of(old @pool)
+  claim @pool.keeps_stretches_of(old @pool) and stays_true(@pool, old @pool)
   claim (old @unread).is_prefix_of(@unread) and @has_noted_failures(store)
 
   if @pool.has(id) { return true }
@@ -183,4 +267,51 @@ fn Worker.load(edit self, store: Store, id: StretchId, like: StretchId?) -> Bool
 
   @pool.add(id, @reader.bytes(), like)
   true
+}
+
+// What's exact for some earlier stretches in the pool overstates nothing about the store.
+proof fn exact_is_true(
+  done: Comparison,
+  store: Store,
+  contents: [List<u8>],
+  pool: Pool,
+  earlier: [Earlier],
+) {
+  require done.stretch < store.stretch_count(), done.file == store.file_of(done.stretch)
+  require pool_agrees(pool, contents),
+    pool.has(done.stretch),
+    done.pieces == pool.pieces_of(done.stretch)
+  require every other in earlier {
+    other.stretch < done.stretch
+      and pool.has(other.stretch)
+      and other.file == store.file_of(other.stretch)
+  }
+
+  require done.confirmed.is_exact(done.pieces, sources_in(pool, earlier))
+  claim done.is_true_of(store, contents)
+
+  spec (id, pieces, sources) = (done.stretch, done.pieces, sources_in(pool, earlier))
+  prove every k, other in earlier {
+    every piece in pieces {
+      if sources[k].pieces.has(piece) { occurs_in(contents[other.stretch], piece) }
+    }
+  } by {
+    pieces_occur(sources[k].pieces, piece)
+  }
+
+  prove every i in 0..pieces.size {
+    if is_repeat(pieces, i, sources) { has_earlier_copy(contents, id, pieces, i) }
+  } by {
+    pieces_occur(pieces[..i], pieces[i])
+  }
+
+  prove every share in done.confirmed.shares {
+    every piece in pieces {
+      if is_in_file(sources, share.file, piece) {
+        file_holds(store, contents, id, share.file, piece)
+      }
+    }
+  }
+
+  unfold done.is_true_of(store, contents)
 }
