@@ -1,6 +1,7 @@
 // Confirms repeats among the stretches in a pool. This is the only place where a byte becomes
 // "repeated", and it does so only if the pool has found its chunk to be the same, byte for byte.
 import ./candidates { max_compared }
+import ./chunker { key_of }
 import ./pool { ChunkNumber, Pool }
 import ./repeats { Piece, Source, held_size, is_in_any, is_in_file, is_repeat, repeated_size }
 import ./sketch { Sketch }
@@ -54,6 +55,7 @@ pub simd fn Comparer.confirm(
   // Otherwise two copies could each be counted as a repeat of the other.
   proved require every other in earlier { other.stretch < stretch }
   claim result.is_exact(pool.pieces_of(stretch), sources_in(pool, earlier))
+  claim @has_marks_for(pool, stretch, earlier)
 
   spec pieces = pool.pieces_of(stretch)
   spec sources = sources_in(pool, earlier)
@@ -127,6 +129,12 @@ pub simd fn Comparer.confirm(
     }
   }
 
+  prove every j, number in chunks {
+    (marks[number] != seen_before) == is_in_any(sources, pieces[j])
+  } by {
+    adds_seen_bit(before[number])
+  }
+
   for position, edit share in shares { share.bytes = held[position] }
   Confirmed { repeated, shares }
 }
@@ -150,6 +158,10 @@ spec fn has_bit_set(marks: [u16], before: [u16], numbers: [ChunkNumber], bit: u1
   }
 }
 
+proof fn adds_seen_bit(mark: u16) {
+  claim if mark < seen_before { (mark | seen_before != seen_before) == (mark != 0) } by bits
+}
+
 proof fn sets_once(mark: u16, bit: u16) { claim mark | bit | bit == mark | bit by bits }
 
 spec fn has_bit(mark: Int, k: Int) -> Bool { 0 <= k < 16 and mark & (1 << k) != 0 }
@@ -168,21 +180,95 @@ proof fn sets_one_bit(mark: u16, position: Size) {
   } by bits
 }
 
-// Call this after `confirm`, for another file's stretch that it wasn't given. Returns false only if
-// that stretch has no chunk that remains, and holds less than `closest` bytes of the new one.
+// The marks show which of the stretch's pieces are in these earlier ones.
+pub spec fn Comparer.has_marks_for(
+  self,
+  pool: Pool,
+  stretch: StretchId,
+  earlier: [Earlier],
+) -> Bool {
+  every number in pool.chunks_of(stretch) {
+    number < @marks.size
+      and (@marks[number] != seen_before)
+        == is_in_any(sources_in(pool, earlier), pool.piece(number))
+  }
+}
+
+// Call this after `confirm`, with its result, for the sketch of a stretch that it wasn't given.
 pub fn Comparer.may_matter(
   self,
   pool: Pool,
   stretch: StretchId,
+  earlier: ProofOnly<List<Earlier>>,
+  confirmed: Confirmed,
   other: Sketch,
-  closest: Size,
 ) -> Bool {
+  spec pieces = pool.pieces_of(stretch)
+  spec sources = sources_in(pool, earlier)
+  proved require @has_marks_for(pool, stretch, earlier) and confirmed.is_exact(pieces, sources)
+  claim result or rules_out(other, pieces, sources)
+
   var most_held = 0, may_add = false
-  for number in pool.chunks_of(stretch) {
+  for i, number in pool.chunks_of(stretch) {
+    invariant most_held == most_held_by(other, pieces[..i])
+    invariant may_add or adds_nothing(other, pieces[..i], sources)
+
     may_have = other.may_have(pool.key_of(number))
     most_held += Int(may_have) * pool.size_of(number)
     may_add = may_add | (may_have & (@marks[number] == seen_before))
   }
 
-  may_add or most_held >= closest
+  closest = confirmed.shares.max_by(share => share.bytes)
+  may_add or most_held >= (closest?.bytes else 0)
+}
+
+// Every piece that the sketch may have is in a source already, and some file holds more than those.
+pub spec fn rules_out(sketch: Sketch, pieces: [Piece], sources: [Source]) -> Bool {
+  adds_nothing(sketch, pieces, sources) and any file: Size {
+    most_held_by(sketch, pieces) < held_size(pieces, sources, file)
+  }
+}
+
+spec fn adds_nothing(sketch: Sketch, pieces: [Piece], sources: [Source]) -> Bool {
+  every piece in pieces {
+    if sketch.may_have(key_of(piece)) { is_in_any(sources, piece) }
+  }
+}
+
+spec fn most_held_by(sketch: Sketch, pieces: [Piece]) -> Int {
+  pieces.sum(piece => if sketch.may_have(key_of(piece)) { piece.size } else { 0 })
+}
+
+// Comparing with a stretch that's ruled out would find no more repeated bytes, and no closer file.
+pub proof fn ruled_out_changes_nothing(
+  sketch: Sketch,
+  skipped: Source,
+  pieces: [Piece],
+  sources: [Source],
+) {
+  require every piece in skipped.pieces { sketch.may_have(key_of(piece)) }
+  require rules_out(sketch, pieces, sources)
+  claim repeated_size(pieces, sources + [skipped]) == repeated_size(pieces, sources)
+  claim any file: Size {
+    held_size(pieces, [skipped], skipped.file) < held_size(pieces, sources, file)
+  }
+
+  prove every i in 0..pieces.size {
+    is_repeat(pieces, i, sources + [skipped]) == is_repeat(pieces, i, sources)
+  }
+
+  prove held_size(pieces, [skipped], skipped.file) <= most_held_by(sketch, pieces)
+}
+
+pub proof fn stays_ruled_out(sketch: Sketch, pieces: [Piece], sources: [Source], more: [Source]) {
+  require sources.is_prefix_of(more)
+  claim if rules_out(sketch, pieces, sources) { rules_out(sketch, pieces, more) }
+
+  prove every file: Size {
+    held_size(pieces, sources, file) <= held_size(pieces, more, file)
+  } by {
+    prove every piece in pieces {
+      if is_in_file(sources, file, piece) { is_in_file(more, file, piece) }
+    }
+  }
 }

@@ -69,6 +69,9 @@ pub type Survey {
   claim choose_earlier(@plans)
 
 pub fn run(store: Store, slots: SlotCount, cutter: Cutter, batch_bytes: Size) -> Survey {
+  // A stretch that a sketch rules out is a whole file, so it can't add to another's share.
+  claim before Sketches.add(_, id, _) { id < store.stretch_count() and store.is_whole_file(id) }
+
   var start = Planner {
     index: Index.new(slots),
     plans: [],

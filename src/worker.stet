@@ -1,6 +1,6 @@
 // The second pass on one core: reads a batch's stretches, and compares each as its plan says.
 import ./chunker { Cutter }
-import ./compare { Comparer, Confirmed, Earlier, sources_in }
+import ./compare { Comparer, Confirmed, Earlier, rules_out, sources_in, stays_ruled_out }
 import ./pool { Pool }
 import ./repeats {
   Piece, held_size, is_cut_of, is_in_any, is_in_file, is_repeat, joined, occurs_in, pieces_occur,
@@ -193,6 +193,19 @@ fn Worker.compare(
 
   // The first choice is always one of those, unless it can't be read.
   claim if plan.chosen() is [first, ..] { is_given(@earlier, first) or is_unreadable(first) }
+
+  // So is each other choice, unless the new stretch is a whole file and a sketch rules that one
+  // out.
+  claim if result is not none {
+    every chosen in plan.chosen() {
+      is_given(@earlier, chosen)
+        or is_unreadable(chosen)
+        or (store.is_whole_file(id)
+          and sketches.get(chosen) is some(sketch)
+          and @rules_out(sketch, id))
+    }
+  }
+
   claim result is not none or is_unreadable(id)
   claim stays_true(@pool, old @pool)
   claim (old @unread).is_prefix_of(@unread) and @has_noted_failures(store)
@@ -206,6 +219,13 @@ fn Worker.compare(
     invariant @has_only_chosen(store, plan)
       and every (other, _) in @put_off { plan.chosen().has(other) }
     invariant stays_true(@pool, old @pool)
+    invariant every (other, sketch) in @put_off { is_whole_file and sketches.get(other) == sketch }
+    invariant every chosen in plan.chosen()[..k] {
+      is_given(@earlier, chosen)
+        or is_unreadable(chosen)
+        or any (other, _) in @put_off { other == chosen }
+    }
+
     invariant k == 0 or is_given(@earlier, plan.chosen()[0]) or is_unreadable(plan.chosen()[0])
     invariant (old @unread).is_prefix_of(@unread) and @has_noted_failures(store)
 
@@ -221,7 +241,13 @@ fn Worker.compare(
 
   if not @load(store, id, plan.chosen().first()) { return none }
   var confirmed = @comparer.confirm(@pool, id, @earlier)
+  spec given = @earlier
   for i in 0..@put_off.size {
+    invariant given.is_prefix_of(@earlier) and @comparer.has_marks_for(@pool, id, @earlier)
+    invariant every (other, sketch) in @put_off[..i] {
+      is_given(@earlier, other) or is_unreadable(other) or @rules_out(sketch, id)
+    }
+
     invariant @has_only_chosen(store, plan) and @pool.has(id)
     invariant stays_true(@pool, old @pool)
     invariant confirmed.is_exact(@pool.pieces_of(id), sources_in(@pool, @earlier))
@@ -229,9 +255,16 @@ fn Worker.compare(
     invariant (old @unread).is_prefix_of(@unread) and @has_noted_failures(store)
 
     (stretch, sketch) = @put_off[i]
-    closest = confirmed.shares.max_by(share => share.bytes)?.bytes else 0
-    if @comparer.may_matter(@pool, id, sketch, closest) {
+    if @comparer.may_matter(@pool, id, proof_only(@earlier), confirmed, sketch) {
+      spec (pieces, sources) = (@pool.pieces_of(id), sources_in(@pool, @earlier))
       @add_earlier(store, stretch)
+      prove @pool.pieces_of(id) == pieces and sources.is_prefix_of(sources_in(@pool, @earlier))
+      prove every (_, other) in @put_off {
+        if rules_out(other, pieces, sources) { @rules_out(other, id) }
+      } by {
+        stays_ruled_out(other, pieces, sources, sources_in(@pool, @earlier))
+      }
+
       confirmed = @comparer.confirm(@pool, id, @earlier)
     }
   }
@@ -243,6 +276,10 @@ fn Worker.compare(
     confirmed,
     pieces: proof_only(@pool.pieces_of(id)),
   }
+}
+
+spec fn Worker.rules_out(self, sketch: Sketch, id: StretchId) -> Bool {
+  rules_out(sketch, @pool.pieces_of(id), sources_in(@pool, @earlier))
 }
 
 spec fn is_unreadable(id: StretchId) -> Bool { Reader.read(stretch: id) failed _ }
