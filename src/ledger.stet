@@ -14,10 +14,45 @@ pub type Ledger {
   pub readonly files: List<FileResult>,
   pub readonly failures: Map<Size, FsError> = Map(),
   shares: Map<(Size, Size), Int> = Map(),  // how much of a long file each earlier one holds
+  is_counted: List<Bool>,                  // for each stretch
+  counted: ProofOnly<List<Comparison>> = proof_only([]),
+}
+  // No stretch is counted twice.
+  claim @counted.all_distinct(done => done.stretch)
+  claim every done in @counted { @is_counted.get(done.stretch) == true }
+  // A file's repeated bytes are those of its own stretches.
+  claim every number, file in @files { file.repeated == repeated_in(@counted, number) }
+  // Its relative is an earlier file, which was seen to hold the bytes that they're said to share.
+  claim every number, file in @files {
+    if file.relative is some(relative) {
+      relative.file < number and 0 < relative.bytes <= shared_in(@counted, number, relative.file)
+    }
+  }
+  claim every (file, other), bytes in @shares { bytes <= shared_in(@counted, file, other) }
+
+spec fn repeated_in(counted: [Comparison], file: Int) -> Int {
+  counted.sum(done => if done.file == file { done.confirmed.repeated } else { 0 })
 }
 
-pub fn Ledger.new(file_count: Size) -> Ledger {
-  Ledger { files: List.filled(file_count, FileResult {}) }
+spec fn shared_in(counted: [Comparison], file: Int, other: Int) -> Int {
+  claim result >= 0
+
+  counted.sum(done => if done.file == file { share_of(done.confirmed.shares, other) } else { 0 })
+}
+
+spec fn share_of(shares: [Share], file: Int) -> Int {
+  claim result >= 0
+
+  shares.sum(share => if share.file == file { share.bytes } else { 0 })
+}
+
+pub fn Ledger.new(file_count: Size, stretch_count: Size) -> Ledger {
+  claim result.counted.is_empty() and result.files.size == file_count
+
+  Ledger {
+    files: List.filled(file_count, FileResult {}),
+    is_counted: List.filled(stretch_count, false),
+  }
 }
 
 fn Ledger.note_unread(edit self, unread: Unread) {
@@ -25,14 +60,40 @@ fn Ledger.note_unread(edit self, unread: Unread) {
 }
 
 pub fn Ledger.add(edit self, outcome: Outcome) {
+  claim @counted == old @counted + outcome.comparisons
+
+  // No file that couldn't be read is forgotten.
+  claim every unread in outcome.unread { @failures.has(unread.file) }
+  claim every file, _ in old @failures { @failures.has(file) }
+
   for unread in outcome.unread { @note_unread(unread) }
   for comparison in outcome.comparisons { @count(comparison) }
 }
 
 fn Ledger.count(edit self, comparison: Comparison) {
+  // No proof follows a batch from one core to another, so this is checked on every call.
+  require not @is_counted[comparison.stretch]
+  claim @counted == old @counted + [comparison]
+
+  @is_counted[comparison.stretch] = true
   edit file = @files[comparison.file]
   file.repeated += comparison.confirmed.repeated
-  for share in comparison.confirmed.shares {
+  spec shares = comparison.confirmed.shares
+  for i, share in comparison.confirmed.shares {
+    invariant if file.relative is some(relative) {
+      relative.file < comparison.file
+        and 0
+          < relative.bytes
+          <= shared_in(@counted, comparison.file, relative.file)
+            + share_of(shares[..i], relative.file)
+    }
+
+    invariant every (number, other), sum in @shares {
+      sum
+        <= shared_in(@counted, number, other)
+          + if number == comparison.file { share_of(shares[..i], other) } else { 0 }
+    }
+
     var bytes = share.bytes
     if not comparison.is_whole_file {
       edit sum = @shares.get_or_insert((comparison.file, share.file), 0)
@@ -42,6 +103,8 @@ fn Ledger.count(edit self, comparison: Comparison) {
 
     file.relative = closer(comparison.file, file.relative, Share { file: share.file, bytes })
   }
+
+  @counted = proof_only(@counted + [comparison])
 }
 
 // Returns whichever is the closer relative of `file`. A tie goes to the later one.

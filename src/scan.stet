@@ -22,6 +22,9 @@ pub data Sizes {
 pub data Findings { files: List<FileResult>, failures: Map<Size, FsError>, sampling: Sampling }
 
 pub fn Findings.tally_of(self, store: Store, file: Size) -> Tally {
+  require file < store.files.size, file < @files.size
+  claim result.total == store.files[file].size and result.repeated == @files[file].repeated
+
   var tally = Tally.new(store.files[file].size)
   tally.count_repeated(@files[file].repeated)
   tally
@@ -32,7 +35,7 @@ pub fn measure(store: Store, slots: SlotCount, sizes: Sizes = Sizes {}) -> Findi
   var found = survey.run(store, slots, cutter, sizes.batch)
   batches = groups.gather(found.plans, sizes.group, sizes.batch / 4)
   found.sketches.keep_only(batches.outsiders(found.plans))
-  var start = Ledger.new(store.files.size)
+  var start = Ledger.new(store.files.size, store.stretch_count())
   start.add(Outcome { unread: found.unread })
   ledger = with Desk = Dealer { batch_count: batches.count(), ledger: start } {
     cores.each(min(cores.count(), batches.count()), _ => {
@@ -52,8 +55,16 @@ pub fn measure(store: Store, slots: SlotCount, sizes: Sizes = Sizes {}) -> Findi
 locked port Desk = Dealer { next_batch, hand_in, close }
 
 type Dealer { batch_count: Size, dealt: Size = 0, ledger: Ledger }
+  claim @dealt <= @batch_count
+  claim every method except [next_batch] {
+    @dealt == old @dealt and @batch_count == old @batch_count
+  }
 
 fn Dealer.next_batch(edit self) -> Size? {
+  // Each batch is dealt once, in order.
+  claim result == if old @dealt < @batch_count { old @dealt } else { none }
+  claim @dealt == min(old @dealt + 1, @batch_count) and @batch_count == old @batch_count
+
   if @dealt == @batch_count { return none }
   @dealt += 1
   @dealt - 1
@@ -61,4 +72,4 @@ fn Dealer.next_batch(edit self) -> Size? {
 
 fn Dealer.hand_in(edit self, outcome: Outcome) { @ledger.add(outcome) }
 
-fn Dealer.close(edit self) -> Ledger { replace(edit @ledger, Ledger.new(0)) }
+fn Dealer.close(edit self) -> Ledger { replace(edit @ledger, Ledger.new(0, 0)) }

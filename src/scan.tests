@@ -212,7 +212,7 @@ test "a stretch that's gone by the time that it's compared confirms nothing" {
   found = survey.run(store, 100, :plain, 1)
   io.remove("store/0")
 
-  var ledger = Ledger.new(store.files.size), worker = Worker.new(:plain, 0)
+  var ledger = Ledger.new(2, 2), worker = Worker.new(:plain, 0)
   ledger.add(worker.compare_batch(store, found, [1]))
   expect ledger.failures == Map.of_pairs([(Size(0), FsError.missing)])
   expect ledger.files[1] == FileResult {}
