@@ -3,6 +3,7 @@
 //
 // A fingerprint's rank comes from its leading zero bits, and it's sampled if that reaches the
 // index's level. So content decides what's sampled, and each level keeps half of the one before.
+import ./probing { is_passed }
 import ./stretches { StretchId }
 
 // One chunk in 8 is sampled until the table first fills.
@@ -53,6 +54,69 @@ pub type Index {
   pub readonly level: Size = first_level,
   era: Bool = false,
 }
+  claim 0 < @slots.size <= @max_slots
+  claim @sample_count == @slots.count(slot => not slot.is_empty())
+  claim every slot in @slots { slot.is_empty() or slot.is_placed(@era) }
+  claim are_different(@slots) and can_find_placed(@slots, @era, @level)
+
+spec fn Slot.is_placed(self, era: Bool) -> Bool { not @is_empty() and @era == era }
+
+// No sample has two slots.
+spec fn are_different(slots: [Slot]) -> Bool {
+  every a in 0..slots.size {
+    every b in 0..a {
+      slots[a].is_empty() or slots[b].is_empty() or slots[a].fingerprint != slots[b].fingerprint
+    }
+  }
+}
+
+// A sample that's in its place ranks at the level, and a search for it passes only such samples.
+spec fn can_find_placed(slots: [Slot], era: Bool, level: Int) -> Bool {
+  slots.size <= 1 << 56 and every place, slot in slots {
+    if slot.is_placed(era) {
+      slot.rank >= level and every other in 0..slots.size {
+        if is_passed(other, home_of(slot.fingerprint, slots.size), place) {
+          slots[other].is_placed(era)
+        }
+      }
+    }
+  }
+}
+
+// Each sample of `before` that ranks at the level is still there, with the same holders and rank.
+spec fn keeps_samples(slots: [Slot], before: [Slot], level: Int) -> Bool {
+  every was in before {
+    if not was.is_empty() and was.rank >= level {
+      any slot in slots { slot.is_same_sample(was) }
+    }
+  }
+}
+
+spec fn Slot.is_same_sample(self, other: Slot) -> Bool {
+  @fingerprint == other.fingerprint
+    and @rank == other.rank
+    and @latest == other.latest
+    and @holder_count == other.holder_count
+}
+
+spec fn has_sample(slots: [Slot], fingerprint: u64, rank: Int) -> Bool {
+  any slot in slots {
+    not slot.is_empty() and slot.fingerprint == fingerprint and slot.rank >= rank
+  }
+}
+
+spec fn has_samples_of(slots: [Slot], before: [Slot], level: Int) -> Bool {
+  every was in before {
+    if not was.is_empty() and was.rank >= level { has_sample(slots, was.fingerprint, was.rank) }
+  }
+}
+
+spec fn has_entered(slots: [Slot], samples: [u64], bonus: Int, level: Int) -> Bool {
+  every fingerprint in samples {
+    rank = fingerprint.leading_zeros() + bonus
+    if rank >= level { has_sample(slots, fingerprint, rank) }
+  }
+}
 
 // The table starts small. Room is set aside for the rest, which takes no memory until it's used, so
 // that growing never needs two tables at once.
@@ -82,22 +146,31 @@ pub fn Index.add_stretch(
   claim @max_slots == old @max_slots and @level >= old @level
   claim @slots.size <= max(old @slots.size, @max_slots)
 
+  // It only gets sparser once the table is as large as it may be.
+  claim @level == old @level or @slots.size == @max_slots
+
+  // Every sample that ranks at the level is kept, whether it's old or new.
+  claim has_samples_of(@slots, old @slots, @level) and has_entered(@slots, samples, bonus, @level)
+
   // Even if a sample were given twice, it wouldn't point to the new stretch itself.
   claim every hit in hits { hit.stretch < stretch }
 
-  for fingerprint in samples { @slots.prefetch(@home_of(fingerprint)) }
+  for fingerprint in samples { @slots.prefetch(home_of(fingerprint, @slots.size)) }
   hits.clear()
   var sample: Size = 0
-  for fingerprint in samples {
+  for i, fingerprint in samples {
+    invariant @level >= old @level and (@level == old @level or @slots.size == @max_slots)
+    invariant has_samples_of(@slots, old @slots, @level)
+      and has_entered(@slots, samples[..i], bonus, @level)
+    invariant every hit in hits { hit.stretch < stretch }
+
     rank = u8(fingerprint.leading_zeros() + bonus)
     position = @admit(fingerprint, rank) else continue
-    edit slot = @slots[position]
-    for holder in slot.holders() {
+    for holder in @slots[position].holders() {
       if holder < stretch { hits.push(Hit { stretch: holder, sample }) }
     }
 
-    slot.add_holder(stretch)
-    slot.rank = max(slot.rank, rank)
+    @enter(position, fingerprint, rank, stretch)
     sample += 1
   }
 
@@ -151,46 +224,94 @@ pub fn Sampler.add_samples(edit self, fingerprints: [u64], edit samples: List<u6
   @different.size
 }
 
-// Returns the position of the fingerprint's slot, to which the caller has to add a holder if it's
-// new. Returns none if it isn't sampled, which may be because the table has just filled.
+// Returns the position of the fingerprint's slot, or of an empty one that it may have. Returns none
+// if it isn't sampled, which may be because the table has just filled.
 fn Index.admit(edit self, fingerprint: u64, rank: u8) -> Size? {
-  while rank >= @level {
-    position = @position_for(fingerprint)
-    if not @slots[position].is_empty() { return position }
-    if @sample_count < @capacity() {
-      @slots[position] = Slot { fingerprint, era: @era }
-      @sample_count += 1
-      return position
-    }
+  claim (result is none) == (rank < @level)
+  claim if result is some(position) { @is_place_for(position, fingerprint) }
+  claim @level >= old @level and @slots.size >= old @slots.size and @max_slots == old @max_slots
+  claim @level == old @level or @slots.size == @max_slots
+  claim keeps_samples(@slots, old @slots, @level)
 
+  while rank >= @level {
+    invariant @level >= old @level and @slots.size >= old @slots.size
+    invariant @level == old @level or @slots.size == @max_slots
+    invariant keeps_samples(@slots, old @slots, @level)
+
+    position = @position_for(fingerprint)
+    if not @slots[position].is_empty() or @sample_count < @capacity() { return position }
     @make_room()
   }
 
   none
 }
 
+// Makes `stretch` the latest holder of a sample that has been admitted.
+inline fn Index.enter(edit self, position: Size, fingerprint: u64, rank: u8, stretch: StretchId) {
+  proved require @is_place_for(position, fingerprint) and rank >= @level
+  claim has_samples_of(@slots, old @slots, 0) and has_sample(@slots, fingerprint, rank)
+  claim @slots.size == old @slots.size
+
+  edit slot = @slots[position]
+  if slot.is_empty() {
+    slot = Slot { fingerprint, era: @era }
+    @sample_count += 1
+  }
+
+  slot.add_holder(stretch)
+  slot.rank = max(slot.rank, rank)
+}
+
+// The slot has this fingerprint, or else none has, and it's the first empty one in its search.
+spec fn Index.is_place_for(self, position: Int, fingerprint: u64) -> Bool {
+  0 <= position < @slots.size
+    and (@slots[position].is_empty() or @slots[position].fingerprint == fingerprint)
+    and every other, slot in @slots {
+      (if not slot.is_empty() and slot.fingerprint == fingerprint { other == position })
+        and (if is_passed(other, home_of(fingerprint, @slots.size), position) {
+          not slot.is_empty()
+        })
+    }
+}
+
 // Returns the position of the slot with this fingerprint, or of the empty one where it would go.
 fn Index.position_for(self, fingerprint: u64) -> Size {
-  var position = @home_of(fingerprint)
+  claim @is_place_for(result, fingerprint)
+
+  var position = home_of(fingerprint, @slots.size)
   while not @slots[position].is_empty() and @slots[position].fingerprint != fingerprint {
-    position = @after(position)
+    invariant every other, slot in @slots {
+      if is_passed(other, home_of(fingerprint, @slots.size), position) {
+        not slot.is_empty() and slot.fingerprint != fingerprint
+      }
+    }
+
+    position = after(position, @slots.size)
   }
 
   position
 }
 
 // A sample's high bits are zeros, so it's the low ones that choose where to start.
-fn Index.home_of(self, fingerprint: u64) -> Size {
-  Int(fingerprint.rotate_left(32).mul_high(u64(@slots.size)))
+fn home_of(fingerprint: u64, slot_count: Size) -> Size {
+  claim result < max(slot_count, 1)
+
+  Int(fingerprint.rotate_left(32).mul_high(u64(slot_count)))
 }
 
-fn Index.after(self, position: Size) -> Size {
-  if position + 1 == @slots.size { 0 } else { position + 1 }
+fn after(position: Size, slot_count: Size) -> Size {
+  if position + 1 == slot_count { 0 } else { position + 1 }
 }
 
 // Grows the table if it may, and otherwise halves the sampling rate. Then each sample that still
 // ranks is moved to its new place, where it may displace one that's waiting to be moved.
 fn Index.make_room(edit self) {
+  claim @slots.size >= old @slots.size
+  claim @level == old @level + Int(old @slots.size == @max_slots)
+
+  // It forgets nothing that the sparser sample includes.
+  claim keeps_samples(@slots, old @slots, @level)
+
   old_size = @slots.size
   if old_size < @max_slots {
     @slots.grow_to(min(old_size + old_size / 2, @max_slots), Slot {})
@@ -199,16 +320,34 @@ fn Index.make_room(edit self) {
   }
 
   @era = not @era
+  spec size = @slots.size
   for from in reverse 0..old_size {
+    invariant @slots.size == size and @sample_count == @slots.count(slot => not slot.is_empty())
+    invariant every slot in @slots[from..] { slot.is_empty() or slot.is_placed(@era) }
+    invariant are_different(@slots) and can_find_placed(@slots, @era, @level)
+    invariant keeps_samples(@slots, old @slots, @level)
+
     while not @slots[from].is_empty() and @slots[from].era != @era {
+      invariant @slots.size == size and @sample_count == @slots.count(slot => not slot.is_empty())
+      invariant every slot in @slots[from + 1..] { slot.is_empty() or slot.is_placed(@era) }
+      invariant are_different(@slots) and can_find_placed(@slots, @era, @level)
+      invariant keeps_samples(@slots, old @slots, @level)
+
       slot = replace(edit @slots[from], Slot {})
       if slot.rank < @level {
         @sample_count -= 1
         break
       }
 
-      var to = @home_of(slot.fingerprint)
-      while not @slots[to].is_empty() and @slots[to].era == @era { to = @after(to) }
+      var to = home_of(slot.fingerprint, @slots.size)
+      while not @slots[to].is_empty() and @slots[to].era == @era {
+        invariant every other in 0..size {
+          if is_passed(other, home_of(slot.fingerprint, size), to) { @slots[other].is_placed(@era) }
+        }
+
+        to = after(to, @slots.size)
+      }
+
       @slots[from] = @slots[to]
       @slots[to] = Slot { ..slot, era: @era }
     }
