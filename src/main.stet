@@ -14,6 +14,12 @@ import ./store { Store }
 // Documents are only ever read.
 claim never uses files except [files.read]
 
+// There's one index, and its slots fit in the memory that was given.
+claim before sample_index.Index.new(slots) {
+  not sample_index.Index.new called
+    and any parse_memory(_) returned some(memory) { slots * sample_index.slot_bytes <= memory }
+}
+
 const least_memory = 1024
 
 // Measures how much of a document store is repeated.

@@ -58,6 +58,9 @@ test "a small index says that it filled" with scenarios {
   })
 }
 
+expect parse_memory("1K") == 1024 and parse_memory("256M") == 256 << 20
+expect parse_memory("2G") == 2 << 30 and parse_memory("1023") is none
+
 test "what can't be read is named, and the rest is reported" with scenarios {
   with_store(() => {
     file_details.chmod("store/2025/报销单", 0)

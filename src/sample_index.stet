@@ -9,8 +9,8 @@ import ./stretches { StretchId }
 // One chunk in 8 is sampled until the table first fills.
 pub const first_level = 3
 
-// The size of a Slot in memory.
-const slot_bytes = 24
+// The size of a Slot in memory. No claim can tell that, so a test measures it.
+pub const slot_bytes = 24
 
 const max_holders = 3
 

@@ -1,3 +1,4 @@
+import bytes
 import random
 import splitmix
 import ./plain_scan { PlainIndex }
@@ -61,4 +62,20 @@ test "a stretch doesn't find itself, even if it has a sample twice" {
   var index = Index.new(100), hits = List<Hit>()
   _ = index.add_stretch(0, [7, 7], 0, edit hits)
   expect hits.is_empty()
+}
+
+// Each list's size is rounded up as the allocator would, so these are large enough for that to
+// vanish.
+test "a slot takes the memory that's allowed for it" {
+  expect bytes.memory_size(List.filled(100_000, Slot {})).map(size => size / 100_000) == slot_bytes
+}
+
+test "an index that has filled takes the memory that it was given" {
+  var index = Index.new(slots_within(256 << 10, 1 << 30)), rng = random.new(1)
+  for stretch in u32(0)..150 {
+    _ = index.add_chunks(stretch, List.filled_by(680, _ => rng.next()))
+  }
+
+  expect index.level > first_level
+  expect bytes.memory_size(index).map(size => size >> 10) == 256
 }
