@@ -6,7 +6,7 @@ import ./sample_index
 import ./scan { Findings }
 import ./store { Store }
 import ./survey { Sampling }
-import ./tally { FolderTallies, Tally }
+import ./tally { FolderTallies, Tally, is_within }
 
 // A core writes this many files' lines at a time, and that many pieces are in memory at once.
 const lines_in_piece = 512
@@ -35,11 +35,104 @@ pub fn write<E>(store: Store, findings: Findings, print: fn(Str) fails E) {
 }
 
 fn tally_folders(store: Store, findings: Findings) -> FolderTallies {
+  require findings.files.size == store.files.size
+
+  // Every folder has a tally, which is the sum of the files in it or below it.
+  claim every folder in store.folders { result.by_path.has(folder) }
+  claim every folder, tally in result.by_path {
+    is_sum(tally, store, findings, store.files.size, place => is_in(store, place, folder))
+  }
+
   var own_files = List.filled(store.folders.size, Tally.new(0))
-  for number, file in store.files { own_files[file.folder].add(findings.tally_of(store, number)) }
+  for number, file in store.files {
+    invariant own_files.size == store.folders.size
+    invariant every i, tally in own_files {
+      is_sum(tally, store, findings, number, place => place == i)
+    }
+
+    own_files[file.folder].add(findings.tally_of(store, number))
+  }
+
   var folders = FolderTallies.new(store.folders)
-  for i, path in store.folders { folders.add_files_in(path, own_files[i]) }
+  for i, path in store.folders {
+    invariant every folder in store.folders { folders.by_path.has(folder) }
+    invariant every folder, tally in folders.by_path {
+      is_sum(
+        tally,
+        store,
+        findings,
+        store.files.size,
+        place => place < i and is_in(store, place, folder),
+      )
+    }
+
+    folders.add_files_in(path, own_files[i])
+    prove every folder, tally in folders.by_path {
+      is_sum(
+        tally,
+        store,
+        findings,
+        store.files.size,
+        place => place < i + 1 and is_in(store, place, folder),
+      )
+    } by {
+      adds_one_folder(store, findings, store.files.size, i, folder)
+    }
+  }
+
   folders
+}
+
+spec fn is_in(store: Store, place: Int, folder: [u8]) -> Bool {
+  store.folders.get(place) is some(path) and is_within(path, folder)
+}
+
+// The tally is the sum of those of the first `count` files whose folder's number passes the test.
+spec fn is_sum(
+  tally: Tally,
+  store: Store,
+  findings: Findings,
+  count: Int,
+  is_counted: fn(Int) -> Bool,
+) -> Bool {
+  tally.total == total_in(store, count, is_counted)
+    and tally.repeated == repeated_in(store, findings, count, is_counted)
+}
+
+spec fn total_in(store: Store, count: Int, is_counted: fn(Int) -> Bool) -> Int {
+  range_list(0, count).sum(n => if store.files.get(n) is some(file) and is_counted(file.folder) {
+    file.size
+  } else {
+    0
+  })
+}
+
+spec fn repeated_in(
+  store: Store,
+  findings: Findings,
+  count: Int,
+  is_counted: fn(Int) -> Bool,
+) -> Int {
+  range_list(0, count).sum(n => if store.files.get(n) is some(file) and is_counted(file.folder) {
+    findings.files.get(n)?.repeated else 0
+  } else {
+    0
+  })
+}
+
+proof fn adds_one_folder(store: Store, findings: Findings, count: Size, i: Size, folder: [u8]) {
+  claim total_in(store, count, place => place < i + 1 and is_in(store, place, folder))
+    == total_in(store, count, place => place < i and is_in(store, place, folder))
+      + if is_in(store, i, folder) { total_in(store, count, place => place == i) } else { 0 }
+  claim repeated_in(store, findings, count, place => place < i + 1 and is_in(store, place, folder))
+    == repeated_in(store, findings, count, place => place < i and is_in(store, place, folder))
+      + if is_in(store, i, folder) {
+        repeated_in(store, findings, count, place => place == i)
+      } else {
+        0
+      }
+
+  if count > 0 { adds_one_folder(store, findings, count - 1, i, folder) }
 }
 
 fn columns(width: Size, first: Str, second: Str, third: Str) -> Text {
