@@ -226,7 +226,7 @@ fn summary(file_count: Size, whole: Tally) -> Text {
 }
 
 fn index_summary(index: Sampling) -> Text {
-  rate = "Samples: {index.sample_count.with_commas()}, from 1 chunk in {1 << index.level} (more in short files)."
+  rate = "Samples: {index.sample_count.with_commas()}, from 1 chunk in {i128(1) << index.level} (more in short files)."
   if index.level == sample_index.first_level { return rate }
   "{rate} The index filled, so a larger --memory may find more."
 }
