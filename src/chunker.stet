@@ -41,7 +41,7 @@ pub fn first_chunk_size(bytes: [u8]) -> Size {
 
 fn roll(hash: u32, byte: u8) -> u32 { (hash <<% 1) +% gear[byte] }
 
-pub fn fingerprint_of(chunk: [u8]) -> u64 { xxh.xxh64(chunk) }
+pub inline fn fingerprint_of(chunk: [u8]) -> u64 { xxh.xxh64(chunk) }
 
 // The low half of a chunk's fingerprint, which is all that pools and sketches keep.
 pub spec fn key_of(chunk: [u8]) -> u32 {
