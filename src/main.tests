@@ -1,7 +1,8 @@
 // These tests run the real main on a simulated machine.
 import file_details
 import server/scenarios { CommandResult, run_command, start_command }
-import ./fixtures { noise, plain_chunks }
+import ./fixtures { Part, document, noise, plain_chunks }
+import ./plain_scan { plain_results }
 
 // The files have the same time, so their paths give their order.
 fn with_store(scene: fn()) {
@@ -49,6 +50,62 @@ test "the whole report" with scenarios {
   })
 }
 
+// Some of these names begin with others, and sort on both sides of a slash.
+table FolderName | text: Str {
+  plain          | "a"
+  dotted         | "a.b"
+  longer         | "ab"
+}
+
+type Tree = List<(List<FolderName>, [Part; 2])> where 1 <= it.size <= 8
+
+// Returns the lines below the heading, without commas or padding.
+fn rows_in(section: Str) -> List<Text> {
+  section.replace(",", "").lines()[1..].map(line => line.words().list().join(" "))
+}
+
+// The proofs stop before the printing, and before a file is given its folder.
+test "in any tree, each file and folder is printed with its own figures" (tree: Tree)
+    with scenarios {
+  var files = List<(Text, List<u8>)>(), folders = Set.of(["."].map(top => copy top))
+  for i, (names, parts) in tree {
+    steps = names.first_items(3).map(name => name.text)
+    for depth in 1..=steps.size { folders.add(steps[..depth].join("/")) }
+    files.push(("{steps.map(step => "{step}/").join("")}f{i}", document(parts)))
+  }
+
+  files.sort_by(file => file.0[..])
+  results = plain_results(files.map(file => file.1), 1 << 20)
+  file_rows = List.filled_by(files.size, i => {
+    ((path, bytes), (repeated, relative)) = (files[i], results[i])
+    ending = match relative {
+      some(share) => "{share.bytes} {path} <- {files[share.file].0}"
+      none => "- {path}"
+    }
+
+    "{bytes.size} {repeated} {ending}"
+  })
+
+  folder_rows = folders.keys().sorted().map(folder => {
+    var total = 0, repeated = 0
+    for i, (path, bytes) in files {
+      if folder != "." and not path.starts_with("{folder}/") { continue }
+      total += bytes.size
+      repeated += results[i].0
+    }
+
+    tenths = 1000 * repeated / total
+    "{total} {repeated} {total - repeated} {tenths / 10}.{tenths % 10}% {folder}"
+  })
+
+  paths = files.map(file => "store/{file.0}")
+  saved = List.filled_by(files.size, i => (paths[i][..], files[i].1[..]))
+  scenarios.run(main, autostart: false, files: saved, () => {
+    tables = run_command("store").stdout.split_text("\n\n").map(section => rows_in(section))
+    expect tables[0] == file_rows and tables[1] == folder_rows
+  })
+}
+
 test "a small index says that it filled" with scenarios {
   with_store(() => {
     scenarios.write_file("store/长卷", noise(3, 200_000))
@@ -93,6 +150,14 @@ test "what can't be read is named, and the rest is reported" with scenarios {
       == "repeats: can't read 2026/人事: access is denied\n"
         + "repeats: can't read 2025/报销单: access is denied\n"
     expect result.stdout.contains("would save at least 3,009 of 9,018 bytes (33.3%).")
+  })
+}
+
+test "a folder whose names can be read, but not its files, is named too" with scenarios {
+  with_store(() => {
+    file_details.chmod("store/2025", 0o444)
+    result = run_command("store")
+    expect result.exit_code == 1 and result.stderr == "repeats: can't read 2025: access is denied\n"
   })
 }
 

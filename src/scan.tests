@@ -4,7 +4,9 @@ import random
 import system { FakeDisk }
 import ./compare { Share }
 import ./fixtures { Part, document, noise, plain_chunks, save_document }
+import ./pool { Pool }
 import ./sample_index
+import ./store { Reader }
 import ./plain_scan { plain_results }
 
 with Fs, Disk, FileInfo, FileControl = FakeDisk.new()
@@ -127,6 +129,19 @@ test "small groups and pools change no answer for forms of the same parts" (
   expect_plain_results(forms.map(form => document(form)), 4096, Sizes { batch: 1, group: 0, pool })
 }
 
+// The proof that a skipped stretch changes nothing takes this for granted.
+test "a file's sketch has every chunk that a pool cuts it into" (seed: u16, cutters: [Cutter; 2]) {
+  store = store_of(office(seed, 6, 4000))
+  found = survey.run(store, 4096, cutters[0], 10_000)
+  var pool = Pool.new(cutters[1], 0), reader = Reader.new()
+  for id in u32(0)..6 {
+    reader.read(store, id)
+    pool.add(id, reader.bytes(), found.plans[id].chosen().first())
+    sketch = found.sketches.get(id) else panic("it's a whole file")
+    expect pool.chunks_of(id).all(number => sketch.may_have(pool.key_of(number)))
+  }
+}
+
 test "however the cores take turns, and whichever reads fail, nothing is overstated" {
   documents = office(1, 7, 1200)
   store = store_of(documents)
@@ -186,6 +201,18 @@ test "a revision is traced to its own form, and not to the latest from the same 
   forms = List.filled_by(10, i => template + noise(i + 1, 10_000))
   results = results_for(forms + [forms[2] + noise(99, 500)])
   expect results[10].relative?.file == 2
+}
+
+// See the open question on rule 4 in NOTES.md.
+test "an original is compared until three later stretches have had each of its samples" {
+  chunks = plain_chunks(noise(1, 5000))
+  (front, back) = (chunks[..4].join([]), chunks[4..7].join([]))
+  copies = each(2, 3)
+  between = List.filled(copies, front) + List.filled(copies, back)
+  results = results_for([front + back] + between + [front + back])
+  last = results[results.size - 1]
+  expect last.tally.remaining == 0
+  expect last.relative?.file == if copies == 2 { 0 } else if front.size > back.size { 3 } else { 6 }
 }
 
 test "an index that has thinned still finds long copies" {
