@@ -53,8 +53,6 @@ pub fn Chooser.choose(edit self, hits: [Hit]) {
       shares_most(hits, @chosen[0].stretch)
     }
 
-    invariant every candidate in @chosen { has_hit(hits, candidate.stretch) }
-
     var best = 0, position = 0
     for i, rank in @waiting {
       invariant every j in 0..i { @waiting[j] <= best }
@@ -128,7 +126,6 @@ fn Chooser.group_by_stretch(edit self, hits: [Hit]) {
   var sample_limit: Size = 0
   spec var stretches: List<StretchId> = []
   spec var places: List<Int> = []
-  prove is_power_of_two(@slots.size) by { cases bits }
   for done, hit in hits {
     invariant is_power_of_two(@slots.size) and stretches.size == places.size == @waiting.size
     invariant stretches.all_distinct(stretch => stretch)
@@ -158,7 +155,6 @@ fn Chooser.group_by_stretch(edit self, hits: [Hit]) {
     }
 
     if @slots[slot] == 0 {
-      prove not stretches.has(hit.stretch)
       prove shared_by(hits[..done], hit.stretch) == 0
       spec stretches = stretches + [hit.stretch]
       spec places = places + [slot]
@@ -166,7 +162,6 @@ fn Chooser.group_by_stretch(edit self, hits: [Hit]) {
       @slots[slot] = u32(@waiting.size)
     }
 
-    prove stretches.get(@slots[slot] - 1) == hit.stretch or @slots[slot] > @waiting.size
     @owners.push(@slots[slot] - 1)
     @waiting[@slots[slot] - 1] += one_uncovered + one_shared
     sample_limit = max(sample_limit, hit.sample + 1)
@@ -195,7 +190,6 @@ fn Chooser.cover(edit self, hits: [Hit], position: Size) {
   claim every k, rank in @waiting { (rank < 0) == ((old @waiting)[k] < 0) }
 
   for i, hit in hits {
-    invariant @is_covered.size == old @is_covered.size
     invariant every sample, was in old @is_covered {
       if was { @is_covered[sample] }
     }

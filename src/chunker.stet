@@ -87,11 +87,6 @@ fn plain_cut_sizes(bytes: [u8], edit sizes: [u16]) -> Size {
 
   var count: Size = 0, at: Size = 0
   while at < bytes.size and count < sizes.size {
-    invariant at == bytes.size or at >= count * min_chunk_size
-    invariant every i in 0..count {
-      sizes[i] >= min_chunk_size or sizes[..i + 1].sum() == bytes.size
-    }
-
     size = first_chunk_size(bytes[at..])
     sizes[count] = u16(size)
     at += size

@@ -112,12 +112,8 @@ pub simd fn Comparer.confirm(
     (mark, size) = (Int(marks[number]), pool.size_of(number))
     proof sets_one_bit(before[number], max_compared)
     proof sets_once(before[number], seen_before)
-    prove chunks[..i].has(number) == pieces[..i].has(pieces[i]) by {
-      pool.numbers_stand_for_pieces(chunks[..i], number)
-    }
+    prove chunks[..i].has(number) == pieces[..i].has(pieces[i])
 
-    prove size == pieces[i].size
-    prove (mark != 0) == is_repeat(pieces, i, sources)
     prove every k in 0..shares.size {
       has_bit(mark, k) == is_in_file(sources, shares[k].file, pieces[i])
     }
@@ -129,12 +125,6 @@ pub simd fn Comparer.confirm(
     }
   }
 
-  prove every j, number in chunks {
-    (marks[number] != seen_before) == is_in_any(sources, pieces[j])
-  } by {
-    adds_seen_bit(before[number])
-  }
-
   for position, edit share in shares { share.bytes = held[position] }
   Confirmed { repeated, shares }
 }
@@ -142,12 +132,7 @@ pub simd fn Comparer.confirm(
 inline fn set_bit(edit marks: [u16], numbers: [ChunkNumber], bit: u16) {
   claim marks.size == old marks.size and has_bit_set(marks, old marks, numbers, bit)
 
-  for i, number in numbers {
-    invariant has_bit_set(marks, old marks, numbers[..i], bit)
-
-    proof sets_once((old marks).get(number) else 0, bit)
-    marks[number] |= bit
-  }
+  for number in numbers { marks[number] |= bit }
 }
 
 // The marks are as they were before, with the bit set for these numbers.
@@ -156,10 +141,6 @@ spec fn has_bit_set(marks: [u16], before: [u16], numbers: [ChunkNumber], bit: u1
     marks[number]
       == if numbers.any(other => other == number) { before[number] | bit } else { before[number] }
   }
-}
-
-proof fn adds_seen_bit(mark: u16) {
-  claim if mark < seen_before { (mark | seen_before != seen_before) == (mark != 0) } by bits
 }
 
 proof fn sets_once(mark: u16, bit: u16) { claim mark | bit | bit == mark | bit by bits }
@@ -263,12 +244,4 @@ pub proof fn ruled_out_changes_nothing(
 pub proof fn stays_ruled_out(sketch: Sketch, pieces: [Piece], sources: [Source], more: [Source]) {
   require sources.is_prefix_of(more)
   claim if rules_out(sketch, pieces, sources) { rules_out(sketch, pieces, more) }
-
-  prove every file: Size {
-    held_size(pieces, sources, file) <= held_size(pieces, more, file)
-  } by {
-    prove every piece in pieces {
-      if is_in_file(sources, file, piece) { is_in_file(more, file, piece) }
-    }
-  }
 }

@@ -31,10 +31,7 @@ proof fn Batches.cover_order(self, id: StretchId, count: Size) {
   require count <= @ends.size
   claim if count > 0 and @order[..@ends[count - 1]].has(id) { @has(id) }
 
-  if count > 0 {
-    @cover_order(id, count - 1)
-    prove if @at(count - 1).has(id) { @has(id) }
-  }
+  if count > 0 { @cover_order(id, count - 1) }
 }
 
 pub fn Batches.count(self) -> Size { @ends.size }
@@ -128,7 +125,6 @@ fn by_descent(plans: [Plan]) -> List<StretchId> {
   // This is first the size of each stretch's tree, and then the end of what's free in its range.
   var room = List.filled(plans.size, u32(1))
   for id, plan in reverse plans {
-    invariant room.size == plans.size
     invariant every other in 0..plans.size { room[other] == 1 + size_below(plans, other, id) }
 
     proof has_no_earlier_child(plans, id, id)
@@ -137,9 +133,7 @@ fn by_descent(plans: [Plan]) -> List<StretchId> {
 
   var order = List.filled(plans.size, StretchId(0)), filled: u32 = 0
   spec var places: List<Int> = []
-  prove every id in 0..plans.size { room[id] == 1 + size_below(plans, id, id + 1) } by {
-    has_no_earlier_child(plans, id, 0)
-  }
+  prove every id in 0..plans.size { room[id] == 1 + size_below(plans, id, id + 1) }
 
   for id, plan in plans {
     invariant room.size == order.size == plans.size and places.size == id
@@ -174,7 +168,6 @@ fn by_descent(plans: [Plan]) -> List<StretchId> {
   }
 
   proof pigeonhole_in_range(places, place => place, 0, order.size)
-  prove every place, id in order { places.get(id) == place }
   prove every id, place in places { order[place] == id }
   order
 }

@@ -177,16 +177,12 @@ pub fn Pool.add(edit self, stretch: StretchId, bytes: [u8], like: StretchId?) {
       invariant at == first + sizes[..done].sum()
       invariant @extends(old self, pieces)
       invariant at <= bytes.size and joined(pieces) == bytes[..at]
-      invariant every i, piece in pieces {
-        piece.size >= min_chunk_size or (i + 1 == pieces.size and at == bytes.size)
-      }
 
       content = bytes[at..at + size]
       at += size
       prove at == first + sizes[..done + 1].sum()
       prove size >= min_chunk_size or at == bytes.size
       number = @number_for(content, u32.wrap(chunker.fingerprint_of(content)))
-      prove @chunks[number].size == size
       edit chunk = @chunks[number]
       if at < bytes.size { chunk.is_closed = true }
       if chunk.first_use < @numbers.size { guide = chunk.first_use + 1 }

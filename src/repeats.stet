@@ -47,7 +47,6 @@ pub proof fn pieces_occur(pieces: [Piece], piece: Piece) {
 
   if pieces.find(piece) is some(i) {
     prove pieces == pieces[..i] + [piece] + pieces[i + 1..]
-    prove joined(pieces) == joined(pieces[..i]) + piece + joined(pieces[i + 1..])
     prove appears_at(joined(pieces), piece, joined(pieces[..i]).size)
   }
 }

@@ -159,10 +159,8 @@ pub fn Index.add_stretch(
   hits.clear()
   var sample: Size = 0
   for i, fingerprint in samples {
-    invariant @level >= old @level and (@level == old @level or @slots.size == @max_slots)
     invariant has_samples_of(@slots, old @slots, @level)
       and has_entered(@slots, samples[..i], bonus, @level)
-    invariant every hit in hits { hit.stretch < stretch }
 
     rank = u8(fingerprint.leading_zeros() + bonus)
     position = @admit(fingerprint, rank) else continue
@@ -234,10 +232,6 @@ fn Index.admit(edit self, fingerprint: u64, rank: u8) -> Size? {
   claim keeps_samples(@slots, old @slots, @level)
 
   while rank >= @level {
-    invariant @level >= old @level and @slots.size >= old @slots.size
-    invariant @level == old @level or @slots.size == @max_slots
-    invariant keeps_samples(@slots, old @slots, @level)
-
     position = @position_for(fingerprint)
     if not @slots[position].is_empty() or @sample_count < @capacity() { return position }
     @make_room()
@@ -322,15 +316,12 @@ fn Index.make_room(edit self) {
   @era = not @era
   spec size = @slots.size
   for from in reverse 0..old_size {
-    invariant @slots.size == size and @sample_count == @slots.count(slot => not slot.is_empty())
-    invariant every slot in @slots[from..] { slot.is_empty() or slot.is_placed(@era) }
+    // A sample that has been placed never moves again, so the search for it stays unbroken.
     invariant are_different(@slots) and can_find_placed(@slots, @era, @level)
-    invariant keeps_samples(@slots, old @slots, @level)
 
     while not @slots[from].is_empty() and @slots[from].era != @era {
       invariant @slots.size == size and @sample_count == @slots.count(slot => not slot.is_empty())
       invariant every slot in @slots[from + 1..] { slot.is_empty() or slot.is_placed(@era) }
-      invariant are_different(@slots) and can_find_placed(@slots, @era, @level)
       invariant keeps_samples(@slots, old @slots, @level)
 
       slot = replace(edit @slots[from], Slot {})

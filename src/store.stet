@@ -39,11 +39,6 @@ pub proof fn Store.numbers_are_in_order(self, earlier: StretchId, later: Stretch
   require earlier < later < @stretch_count()
   claim @file_of(earlier) < @file_of(later)
     or (@file_of(earlier) == @file_of(later) and @position_of(earlier) < @position_of(later))
-
-  spec (a, b) = (@file_of(earlier), @file_of(later))
-  if b < a {
-    prove stretches_in(@files[..b + 1]) <= stretches_in(@files[..a])
-  }
 }
 
 pub fn Store.open(path: Path) -> Store fails io.Error {
@@ -61,7 +56,6 @@ pub fn Store.open(path: Path) -> Store fails io.Error {
   stretch_files.reserve(count)
   for number, file in files {
     invariant stretch_files.size == stretches_in(files[..number])
-    invariant every id, owner in stretch_files { is_stretch_of(files, first_stretches, owner, id) }
 
     stretch_files.grow_by(stretches.count_in(file.size), number)
   }

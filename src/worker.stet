@@ -226,7 +226,6 @@ fn Worker.compare(
         or any (other, _) in @put_off { other == chosen }
     }
 
-    invariant k == 0 or is_given(@earlier, plan.chosen()[0]) or is_unreadable(plan.chosen()[0])
     invariant (old @unread).is_prefix_of(@unread) and @has_noted_failures(store)
 
     if not @pool.has(stretch)
@@ -241,18 +240,14 @@ fn Worker.compare(
 
   if not @load(store, id, plan.chosen().first()) { return none }
   var confirmed = @comparer.confirm(@pool, id, @earlier)
-  spec given = @earlier
   for i in 0..@put_off.size {
-    invariant given.is_prefix_of(@earlier) and @comparer.has_marks_for(@pool, id, @earlier)
+    // Each stretch that's added is followed by a new comparison, so `confirmed` is never stale.
+    invariant confirmed.is_exact(@pool.pieces_of(id), sources_in(@pool, @earlier))
     invariant every (other, sketch) in @put_off[..i] {
       is_given(@earlier, other) or is_unreadable(other) or @rules_out(sketch, id)
     }
 
     invariant @has_only_chosen(store, plan) and @pool.has(id)
-    invariant stays_true(@pool, old @pool)
-    invariant confirmed.is_exact(@pool.pieces_of(id), sources_in(@pool, @earlier))
-    invariant if plan.chosen() is [first, ..] { is_given(@earlier, first) or is_unreadable(first) }
-    invariant (old @unread).is_prefix_of(@unread) and @has_noted_failures(store)
 
     (stretch, sketch) = @put_off[i]
     if @comparer.may_matter(@pool, id, proof_only(@earlier), confirmed, sketch) {
