@@ -109,6 +109,9 @@ pub fn Worker.compare_batch(edit self, store: Store, found: Survey, batch: [Stre
   claim every comparison in result.comparisons { batch.has(comparison.stretch) }
   claim if batch.all_distinct(id => id) { result.comparisons.all_distinct(done => done.stretch) }
 
+  // Each is compared by its own plan.
+  claim before Worker.compare(_, _, _, id, plan) { found.plans.get(id) == plan }
+
   // Every read that fails is noted.
   claim every Reader.read(_, _, id) failed _ { is_noted(result.unread, store, id) }
 
