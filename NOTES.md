@@ -3,6 +3,7 @@
 ## Open questions
 - **What makes a file "earlier"?** SPEC.md doesn't say. Files are taken in order of modification time, and by path where times tie. A store that was copied without its times gets the copy's order, which changes who is whose relative and which folder a repeat is charged to.
 - **What makes a relative the "closest"?** It's the earlier file in which the most bytes of this one were confirmed, and the later one on a tie. Only files that the samples led to are compared, so a closer one can be missed.
+- **Does rule 4 mean every earlier stretch, or those that the index points to?** It holds for those that the index points to, which are the latest three to have each sample, and only those samples count as shared. So an original isn't compared once three later stretches have had each of its samples, even if none of them has them all. Remembering every stretch would need more memory for each sample.
 - **Should compressed documents be unpacked?** They aren't. Bytes are compared as they're stored, so revisions of a zipped format (DOCX, XLSX, OFD) may show little repetition.
 
 ## Rules that must always hold

@@ -47,7 +47,9 @@ It makes two passes, each on every core. The first takes the store's samples thr
 | pool | Holds a group's chunks, and gives two of them one number if their bytes are the same |
 | compare | Compares stretches by those numbers, including the chunks that weren't sampled |
 | sketch | Saves reading a form from another group, if it can't change the result |
-| scan, tally, report | Run the second pass, add it up and print it |
+| scan, worker | Run the second pass, and each core's part of it |
+| ledger, tally, report | Add it up by file and by folder, and print it |
+| repeats, never_overstated, probing | Define the terms that the claims use. Nothing in them is run |
 
 ## Speed
 `python3 bench/make_load.py FOLDER` writes an office's store of 3.7 GB, in 150,000 forms and 500 reports. On four cores, with the files cached, it takes about 2.2 s and 74 MB, or 2.1 s and 74 MB with `--memory 4M`, which fills the index. Without AVX-512 it takes about half a second longer. A store in which nothing repeats takes 0.25 s for each GB.
@@ -55,22 +57,39 @@ It makes two passes, each on every core. The first takes the store's samples thr
 A stretch that has relatives is usually read twice, and the second time in no order that suits a disk. If its relatives are scattered over many groups, it can cost eight more reads. So a slow disk will take much longer.
 
 ## What's proved
-- The plain cutter puts each byte of a stretch in exactly one chunk.
-- When the pool looks a chunk up or follows a match, the chunk that it gives has the very same bytes, whatever the fingerprints say.
-- A comparison counts no more than the chunks whose numbers are earlier in the stretch, or in a stretch that it was given. A file's share is no more than the chunks whose numbers its stretches have.
-- A sketch never rules out a fingerprint that it was made from.
-- In every tally, repeated and remaining bytes add up to the total, and neither is negative. A percentage is rounded down.
-- The number of slots that's chosen fits in `--memory` at 24 bytes each. Adding a stretch never grows the table past its limit, or makes sampling denser.
-- The rule that picks a relative takes only an earlier file with a share, and never a smaller share over a larger.
-- The program does nothing to files but read them.
+The numbers are those of the rules in NOTES.md. The proofs are about calls that return, so they don't rule out a crash. `stet prove --list-claims` prints each claim.
+
+**1. Savings are never overstated.**
+- Whatever the stretches hold, a comparison counts only chunks whose very bytes were read earlier in the same stretch, or in an earlier stretch. That's so whatever the fingerprints say, as long as a stretch reads the same each time. It's the first claim on `Worker.compare_batch`.
+- It counts exactly the chunks that come earlier in the stretch or are chunks of those that it's compared with, so it doesn't pass by counting nothing.
+- Both cutters, and the pool, put each byte of a stretch in exactly one chunk. Only the last chunk can be under 128 bytes.
+- Each byte of a file is in exactly one stretch, and a read takes just that stretch's bytes from what the disk gave. An earlier stretch is in a file that's listed earlier, or earlier in the same file.
+- A stretch that needs comparing is in exactly one batch. A batch is dealt once, and compares each of its stretches once, unless that can't be read.
+- A file's repeated bytes are the sum of the comparisons that were handed in for it.
+
+**2. The figures add up.** In every tally, repeated and remaining bytes add up to the total, and neither is negative. A folder's figures are the sum of the files that are listed in it or below it. A percentage is rounded down.
+
+**3. The index keeps to its memory.** There's one index, and it never has more slots than fit in `--memory` at 24 bytes each. It only samples more sparsely once it has that many, and never more densely. Every sample that was entered and that the current rate includes can still be found. Growing and thinning leave such a sample's stretches as they were.
+
+**4. The best stretch is compared.** Of the earlier stretches that the index points to, one that shares the most samples is chosen first. It's always compared, unless one of the two can't be read. Another choice is only skipped if it can't be read, or if both are whole files and a sketch rules it out. Provided that the sketch has that file's chunks, comparing it would have found no more repeated bytes and no closer relative. A sketch never rules out a fingerprint that it was made from.
+
+**5. A relative holds what it's said to.** It's an earlier file, and `shared` is above zero and no more than the chunks whose very bytes were read in it. The rule that picks between two shares never takes a smaller over a larger.
+
+**6. Documents are only read.** The program does nothing to files but read them. Every read that fails in the second pass is noted, and the ledger loses no note.
+
+## What's checked as it runs
+- No stretch is counted twice, and no file has more repeated bytes than its size. No proof follows a batch from one core to another, so the program stops if either would happen.
+- Each read checks that the file still has the size, time and identity that it was listed with.
 
 ## What's only tested
-- That the numbers which the pool lists for a stretch stand for exactly its bytes, and go on doing so. Never overstating a saving depends on this.
-- That wide_cut puts each byte in exactly one chunk, and cuts where the plain cutter does.
-- That the first stretch to be chosen is one that shares the most samples.
-- That a comparison is given only earlier stretches, that a file's stretches don't overlap, and that the counts reach the right file, folder and line of the report.
+- The listing, which is compared with a plain walk: the order of the files, the folder that each is in, and the handling of links, odd names and unreadable folders. Also that a read opens the right file.
+- That every batch's results reach the ledger, and that the ledger's figures reach the right lines of the report. The printed rows are checked on generated trees.
+- That a read which fails in the first pass is noted, and that every note is printed.
+- That a slot takes 24 bytes, and that `--memory` is read as the size that it says.
+- That a stretch's samples are its own, and that each points to the latest three stretches that had it. Also the order of the choices after the first.
+- That wide_cut and the pool cut where the plain cutter does, and so that a file's sketch has all of its chunks. A slip there would miss a repeat, but couldn't overstate one.
+- That the relative is the closest of the files that were compared, and that `shared` isn't understated.
 - That groups, sketches and the number of cores change no answer. The whole scan has to give exactly the answers of a plain version, src/plain_scan.tests, and never more than one that keeps every chunk.
-- That repeats are found at all: comparing is tested against a plain version, and so are the index's lookups and thinning. test/large.py expects 97% of what could be saved in 330 MB of revisions, and reads a file of over 4 GiB.
-- The listing, which is compared with a plain walk, and the handling of links, odd names and unreadable files.
+- That most repeats are found. test/large.py expects 97% of what could be saved in 330 MB of revisions, and reads a file of over 4 GiB.
 
-Each read checks that the file still has the size, time and identity that it was listed with. The times and the memory figures were measured by hand.
+The times, and the memory beside the index, were measured by hand.
