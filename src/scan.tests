@@ -155,6 +155,15 @@ test "however the cores take turns, and whichever reads fail, nothing is oversta
   for i, file in findings.files { expect file.repeated <= most[i] }
 }
 
+// This is short, so that many more orders are tried.
+test "three copies are each counted once, in whatever order the cores hand them in" {
+  form = noise(1, 100)
+  store = store_of([form, form, form])
+  findings = simulate(only: [], () => measure(store, 100, Sizes { batch: 1, group: 0 }))
+  expect findings.files.map(file => (file.repeated, file.relative?.file))
+    == [(0, none), (100, 0), (100, 1)]
+}
+
 test "revised reports of several stretches get the plain scan's answers" {
   set_time_limit(120s)
   sizes = each(Sizes {}, Sizes { batch: 1, group: 0, pool: 0 })
