@@ -71,7 +71,7 @@ The numbers are those of the rules in NOTES.md. The proofs are about calls that 
 
 **3. The index keeps to its memory.** There's one index, and it never has more slots than fit in `--memory` at 24 bytes each. It only samples more sparsely once it has that many, and never more densely. Every sample that was entered and that the current rate includes can still be found. Growing and thinning leave such a sample's stretches as they were.
 
-**4. The best stretch is compared.** Of the earlier stretches that the index points to, one that shares the most samples is chosen first. It's always compared, unless one of the two can't be read. Another choice is only skipped if it can't be read, or if both are whole files and a sketch rules it out. Provided that the sketch has that file's chunks, comparing it would have found no more repeated bytes and no closer relative. A sketch never rules out a fingerprint that it was made from.
+**4. The best stretch is compared.** Of the earlier stretches that the index points to, one that shares the most samples is chosen first. It's always compared, unless one of the two can't be read. Another choice is only skipped if it can't be read, or if the new stretch is a whole file and the other's sketch rules it out. Only whole files are given sketches. Provided that the sketch has that file's chunks, comparing it would have found no more repeated bytes and no closer relative. A sketch never rules out a fingerprint that it was made from.
 
 **5. A relative holds what it's said to.** It's an earlier file, and `shared` is above zero and no more than the chunks whose very bytes were read in it. The rule that picks between two shares never takes a smaller over a larger.
 
@@ -87,7 +87,7 @@ The numbers are those of the rules in NOTES.md. The proofs are about calls that 
 - That a read which fails in the first pass is noted, and that every note is printed.
 - That a slot takes 24 bytes, and that `--memory` is read as the size that it says.
 - That a stretch's samples are its own, and that each points to the latest three stretches that had it. Also the order of the choices after the first.
-- That wide_cut and the pool cut where the plain cutter does, and so that a file's sketch has all of its chunks. A slip there would miss a repeat, but couldn't overstate one.
+- That wide_cut and the pool cut where the plain cutter does, and that the sketch which is looked up for a file has all of its chunks. A slip there would miss a repeat, but couldn't overstate one.
 - That the relative is the closest of the files that were compared, and that `shared` isn't understated.
 - That groups, sketches and the number of cores change no answer. The whole scan has to give exactly the answers of a plain version, src/plain_scan.tests, and never more than one that keeps every chunk.
 - That most repeats are found. test/large.py expects 97% of what could be saved in 330 MB of revisions, and reads a file of over 4 GiB.

@@ -4,8 +4,8 @@ part of worker
 // The rule that savings are never overstated, for a store whose stretches hold these bytes.
 spec fn Comparison.is_true_of(self, store: Store, contents: [List<u8>]) -> Bool {
   opaque
-  @stretch < min(contents.size, store.stretch_count())
-    and @file == store.file_of(@stretch)
+  @stretch < contents.size
+    and store.is_part_of(@stretch, @file)
     and is_cut_of(@pieces, contents[@stretch])
     and @confirmed.repeated <= range_list(0, @pieces.size).sum(i => {
       if has_earlier_copy(contents, @stretch, @pieces, i) { @pieces[i].size } else { 0 }
@@ -33,8 +33,8 @@ spec fn file_holds(
   file: Int,
   piece: Piece,
 ) -> Bool {
-  id < min(contents.size, store.stretch_count()) and any other in 0..id {
-    store.file_of(other) == file and occurs_in(contents[other], piece)
+  id < contents.size and any other in 0..id {
+    store.is_part_of(other, file) and occurs_in(contents[other], piece)
   }
 }
 
@@ -68,14 +68,14 @@ proof fn exact_is_true(
   pool: Pool,
   earlier: [Earlier],
 ) {
-  require done.stretch < store.stretch_count(), done.file == store.file_of(done.stretch)
+  require store.is_part_of(done.stretch, done.file)
   require pool_agrees(pool, contents),
     pool.has(done.stretch),
     done.pieces == pool.pieces_of(done.stretch)
   require every other in earlier {
     other.stretch < done.stretch
       and pool.has(other.stretch)
-      and other.file == store.file_of(other.stretch)
+      and store.is_part_of(other.stretch, other.file)
   }
 
   require done.confirmed.is_exact(done.pieces, sources_in(pool, earlier))

@@ -73,6 +73,11 @@ pub fn Store.most_chunks(self) -> Size {
 // Returns the number of the file that the stretch is in.
 pub fn Store.file_of(self, stretch: StretchId) -> Size { @stretch_files[stretch] }
 
+// The same for claims, with an answer for any number.
+pub spec fn Store.is_part_of(self, stretch: StretchId, file: Int) -> Bool {
+  stretch < @stretch_files.size and @stretch_files[stretch] == file
+}
+
 // Returns how many stretches come before this one in its file.
 pub fn Store.position_of(self, stretch: StretchId) -> Size {
   stretch - @first_stretches[@file_of(stretch)]

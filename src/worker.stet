@@ -45,10 +45,7 @@ pub fn Worker.compare_batch(edit self, store: Store, found: Survey, batch: [Stre
   }
 
   // Each stretch is compared, unless it can't be read, and none is compared twice.
-  claim every id in batch {
-    has_comparison(result.comparisons, id) or is_noted(result.unread, store, id)
-  }
-
+  claim every id in batch { has_comparison(result.comparisons, id) or is_unreadable(id) }
   claim every comparison in result.comparisons { batch.has(comparison.stretch) }
   claim if batch.all_distinct(id => id) { result.comparisons.all_distinct(done => done.stretch) }
 
@@ -61,8 +58,8 @@ pub fn Worker.compare_batch(edit self, store: Store, found: Survey, batch: [Stre
   @pool.clear()
   var comparisons = List<Comparison>()
   for i, id in batch {
-    invariant every done in batch[..i] {
-      has_comparison(comparisons, done) or is_noted(@unread, store, done)
+    invariant every j in 0..i {
+      has_comparison(comparisons, batch[j]) or is_unreadable(batch[j])
     }
 
     invariant every comparison in comparisons { batch[..i].has(comparison.stretch) }
@@ -90,11 +87,11 @@ pub fn Worker.compare_batch(edit self, store: Store, found: Survey, batch: [Stre
 }
 
 spec fn has_comparison(comparisons: [Comparison], id: StretchId) -> Bool {
-  any comparison in comparisons { comparison.stretch == id }
+  comparisons.any(comparison => comparison.stretch == id)
 }
 
 spec fn is_noted(unread: [Unread], store: Store, id: StretchId) -> Bool {
-  id < store.stretch_count() and any note in unread { note.file == store.file_of(id) }
+  unread.any(note => store.is_part_of(id, note.file))
 }
 
 spec fn Worker.has_noted_failures(self, store: Store) -> Bool {
@@ -110,8 +107,7 @@ spec fn Worker.has_only_chosen(self, store: Store, plan: Plan) -> Bool {
   every other in @earlier {
     plan.chosen().has(other.stretch)
       and @pool.has(other.stretch)
-      and other.stretch < store.stretch_count()
-      and other.file == store.file_of(other.stretch)
+      and store.is_part_of(other.stretch, other.file)
   }
 }
 
@@ -130,8 +126,7 @@ fn Worker.compare(
   claim @has_only_chosen(store, plan)
   claim if result is some(done) {
     done.stretch == id
-      and id < store.stretch_count()
-      and done.file == store.file_of(id)
+      and store.is_part_of(id, done.file)
       and @pool.has(id)
       and done.pieces == @pool.pieces_of(id)
       and done.confirmed.is_exact(done.pieces, sources_in(@pool, @earlier))
