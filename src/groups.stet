@@ -127,7 +127,6 @@ fn by_descent(plans: [Plan]) -> List<StretchId> {
   for id, plan in reverse plans {
     invariant every other in 0..plans.size { room[other] == 1 + size_below(plans, other, id) }
 
-    proof has_no_earlier_child(plans, id, id)
     if plan.chosen() is [parent, ..] { room[parent] += room[id] }
   }
 
@@ -181,14 +180,6 @@ spec fn size_below(plans: [Plan], parent: Int, from: Int) -> Int {
   is_child = plans[from].chosen() is [first, ..] and first == parent
   size_below(plans, parent, from + 1)
     + if is_child { 1 + size_below(plans, from, from + 1) } else { 0 }
-}
-
-proof fn has_no_earlier_child(plans: [Plan], parent: Int, from: Int) {
-  require choose_earlier(plans), 0 <= from <= parent + 1
-  decreases parent + 1 - from
-  claim size_below(plans, parent, from) == size_below(plans, parent, parent + 1)
-
-  if from <= parent { has_no_earlier_child(plans, parent, from + 1) }
 }
 
 // A union-find forest. A group's leader is its earliest stretch, which has the size of them all.

@@ -92,8 +92,6 @@ proof fn exact_is_true(
 
   prove every i in 0..pieces.size {
     if is_repeat(pieces, i, sources) { has_earlier_copy(contents, id, pieces, i) }
-  } by {
-    pieces_occur(pieces[..i], pieces[i])
   }
 
   prove every share in done.confirmed.shares {
@@ -103,6 +101,4 @@ proof fn exact_is_true(
       }
     }
   }
-
-  unfold done.is_true_of(store, contents)
 }

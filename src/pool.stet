@@ -174,7 +174,6 @@ pub fn Pool.add(edit self, stretch: StretchId, bytes: [u8], like: StretchId?) {
     to_cut = min(2 * to_cut, max_cut)
     spec first = at
     for done, size in sizes[..count] {
-      invariant at == first + sizes[..done].sum()
       invariant @extends(old self, pieces)
       invariant at <= bytes.size and joined(pieces) == bytes[..at]
 

@@ -57,14 +57,7 @@ pub fn Worker.compare_batch(edit self, store: Store, found: Survey, batch: [Stre
 
   @pool.clear()
   var comparisons = List<Comparison>()
-  for i, id in batch {
-    invariant every j in 0..i {
-      has_comparison(comparisons, batch[j]) or is_unreadable(batch[j])
-    }
-
-    invariant every comparison in comparisons { batch[..i].has(comparison.stretch) }
-    invariant if batch.all_distinct(each => each) { comparisons.all_distinct(done => done.stretch) }
-    invariant @has_noted_failures(store)
+  for id in batch {
     invariant every contents: List<List<u8>> {
       if reads_agree(contents) {
         pool_agrees(@pool, contents)
@@ -158,7 +151,6 @@ fn Worker.compare(
   for k, stretch in plan.chosen() {
     invariant @has_only_chosen(store, plan)
       and every (other, _) in @put_off { plan.chosen().has(other) }
-    invariant stays_true(@pool, old @pool)
     invariant every (other, sketch) in @put_off { is_whole_file and sketches.get(other) == sketch }
     invariant every chosen in plan.chosen()[..k] {
       is_given(@earlier, chosen)
