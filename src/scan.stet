@@ -31,7 +31,10 @@ pub fn Findings.tally_of(self, store: Store, file: Size) -> Tally {
 }
 
 pub fn measure(store: Store, slots: SlotCount, sizes: Sizes = Sizes {}) -> Findings {
-  cutter = Cutter.fastest()
+  measure_with(Cutter.fastest(), store, slots, sizes)
+}
+
+fn measure_with(cutter: Cutter, store: Store, slots: SlotCount, sizes: Sizes) -> Findings {
   var found = survey.run(store, slots, cutter, sizes.batch)
   batches = groups.gather(found.plans, sizes.group, sizes.batch / 4)
   found.sketches.keep_only(batches.outsiders(found.plans))

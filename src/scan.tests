@@ -147,7 +147,7 @@ test "however the cores take turns, and whichever reads fail, nothing is oversta
   store = store_of(documents)
   exact = plain_results(documents, 4096)
   most = plain_repeated(documents)
-  findings = simulate(() => measure(store, 4096, Sizes { batch: 1, group: 1500 }))
+  findings = simulate(() => measure_with(:plain, store, 4096, Sizes { batch: 1, group: 1500 }))
   if findings.failures.is_empty() {
     expect findings.files.map(file => (file.repeated, file.relative)) == exact
   }
@@ -159,7 +159,8 @@ test "however the cores take turns, and whichever reads fail, nothing is oversta
 test "three copies are each counted once, in whatever order the cores hand them in" {
   form = noise(1, 100)
   store = store_of([form, form, form])
-  findings = simulate(only: [], () => measure(store, 100, Sizes { batch: 1, group: 0 }))
+  findings =
+    simulate(only: [], () => measure_with(:plain, store, 100, Sizes { batch: 1, group: 0 }))
   expect findings.files.map(file => (file.repeated, file.relative?.file))
     == [(0, none), (100, 0), (100, 1)]
 }
