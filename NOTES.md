@@ -1,20 +1,24 @@
 # Notes
 
 ## Open questions
-- **What makes a file "earlier"?** SPEC.md doesn't say. Files are taken in order of modification time, and by path where times tie. A store that was copied without its times gets the copy's order, which changes who is whose relative and which folder a repeat is charged to.
-- **What makes a relative the "closest"?** It's the earlier file in which the most bytes of this one were confirmed, and the later one on a tie. Only files that the samples led to are compared, so a closer one can be missed.
-- **Does rule 4 mean every earlier stretch, or those that the index points to?** It holds for those that the index points to, which are the latest three to have each sample, and only those samples count as shared. So an original isn't compared once three later stretches have had each of its samples, even if none of them has them all. Remembering every stretch would need more memory for each sample.
-- **Should compressed documents be unpacked?** They aren't. Bytes are compared as they're stored, so revisions of a zipped format (DOCX, XLSX, OFD) may show little repetition.
+None.
 
 ## Rules that must always hold
 1. Savings are never overstated. A byte counts as repeated only after it was compared directly with an earlier copy, it counts once, and the first copy never counts.
 2. Repeated and remaining bytes add up to the total, for every file, every folder and the whole store.
 3. The index stays within the memory that I gave it. When it fills, it samples more sparsely, and it forgets nothing that the sparser sample includes.
-4. The earlier stretch that shares the most samples is always compared.
+4. Of the earlier stretches that the index points to, the one that shares the most samples is always compared.
 5. A file's relative is another, earlier file, which really holds the bytes that they're said to share.
 6. My documents are only read, and if one can't be read I'm told.
+7. An exact copy of an earlier file is always wholly repeated, and its relative is identical to it.
+8. A file counts as a copy only after all of its bytes were compared directly with that relative's.
 
 ## Other rules
+- "Earlier" goes by modification time, and then by path. So a store that was copied without its times gets the copy's order.
+- A file is an exact copy if it isn't empty, and an earlier file has the same length and the same bytes. Its relative is the latest such file, even if a later, different one holds as much, and `shared` is its size. That holds for any size, with any `--memory`, however many files came between.
+- A file that can't be read in full is neither a copy nor the original of one.
+- For any other file, the "closest" relative is the earlier file in which the most of its bytes were confirmed, and the later one on a tie.
+- Zipped documents (DOCX, XLSX, OFD) are compared as they're stored, for now, so their revisions may show little repetition.
 - Only whole chunks count as repeated, so a small edit leaves a few hundred bytes around it as remaining. Nothing is deducted for the records that a store without repeats would need.
 - A repeat is charged to the later copy's folder, wherever the first copy is.
 - Sizes are files' lengths, and not their blocks on disk. So the holes in a sparse file, and blocks that the disk already shares, can count as repeated.

@@ -87,6 +87,12 @@ fn plain_stretches(file: [u8]) -> List<List<u8>> {
   stretches
 }
 
+// If the document is an exact copy, returns the latest earlier one that's identical to it.
+fn plain_original(documents: [List<u8>], file: Size) -> Size? {
+  if documents[file].is_empty() { return none }
+  documents[..file].find_last_where(other => other == documents[file])
+}
+
 // Returns each document's repeated bytes and its closest relative. The earliest comes first.
 pub fn plain_results(documents: [List<u8>], slots: Size) -> List<(Size, Share?)> {
   var index = PlainIndex { capacity: slots * 3 / 4 }, results = List<(Size, Share?)>()
@@ -110,7 +116,10 @@ pub fn plain_results(documents: [List<u8>], slots: Size) -> List<(Size, Share?)>
       .map((other, bytes) => Share { file: other, bytes })
       .filter(share => share.file < file and share.bytes > 0)
       .max_by(share => (share.bytes, share.file))
-    results.push((repeated, relative))
+    results.push(match plain_original(documents, file) {
+      some(original) => (document.size, Share { file: original, bytes: document.size })
+      none => (repeated, relative)
+    })
   }
 
   results

@@ -76,6 +76,60 @@ test "nothing is overstated, however small the index" (forms: Forms, extra_slots
   }
 }
 
+// How a document is made. The first number picks an earlier one.
+type Origin = fresh(Form) | copied(u8) | altered(u8, u16) | annexed(u8, Part)
+type History = List<Origin> where it.size <= 24
+
+fn documents_from(history: [Origin], take first: List<u8>) -> List<List<u8>> {
+  var documents: List<List<u8>> = [first]
+  for origin in history {
+    documents.push(match origin {
+      :fresh(form) => document(form)
+      :copied(source) => copy documents[Int(source) % documents.size]
+      :altered(source, at) => altered(documents[Int(source) % documents.size], at)
+      :annexed(source, annex) => documents[Int(source) % documents.size] + document([annex])
+    })
+  }
+
+  documents
+}
+
+// Changes one byte, counting from the end.
+fn altered(take bytes: List<u8>, from_end: Size) -> List<u8> {
+  if not bytes.is_empty() { bytes[bytes.size - 1 - from_end % bytes.size] ^= 1 }
+  bytes
+}
+
+// This knows nothing of samples or chunks. It only asks which files could be deleted.
+fn expect_copies_found(documents: [List<u8>], findings: Findings) {
+  var latest = Map<List<u8>, Size>()
+  for i, bytes in documents {
+    if bytes.is_empty() or findings.failures.has(i) { continue }
+    if latest.get(bytes) is some(original) {
+      expect findings.files[i] == FileResult {
+        repeated: bytes.size,
+        relative: Share { file: original, bytes: bytes.size },
+      }
+    }
+
+    latest[bytes] = i
+  }
+}
+
+test "every exact copy is wholly repeated, and related to the latest identical file that's readable" (
+  history: History,
+  unreadable: Set<u8>,
+  extra_slots: u8,
+) {
+  documents = documents_from(history, noise(1, 4000))
+  store = store_of(documents)
+  denied = unreadable.keys().filter(i => i < documents.size and not documents[i].is_empty())
+  for i in denied { file_details.chmod("store/{i}", 0) }
+  findings = measure(store, 2 + Int(extra_slots))
+  expect Set.of(findings.failures.keys()) == Set.of(denied.map(i => Size(i)))
+  expect_copies_found(documents, findings)
+}
+
 fn expect_plain_results(documents: [List<u8>], slots: SlotCount, sizes: Sizes = Sizes {}) {
   expect results_for(documents, slots, sizes).map(file => (file.tally.repeated, file.relative))
     == plain_results(documents, slots)
@@ -104,6 +158,10 @@ fn office(seed: Int, count: Size, size: Size) -> List<List<u8>> {
 
 test "forms made of the same parts get the plain scan's answers" (forms: Forms, extra_slots: u8) {
   expect_plain_results(forms.map(form => document(form)), 2 + Int(extra_slots))
+}
+
+test "copies and near copies get the plain scan's answers" (history: History, extra_slots: u8) {
+  expect_plain_results(documents_from(history, noise(1, 4000)), 2 + Int(extra_slots))
 }
 
 test "revised forms get the plain scan's answers" (seed: u16, count: u8, extra_slots: u8) {
