@@ -4,6 +4,7 @@ import io
 import random
 import system
 import ./chunker
+import ./store { Store }
 
 // Returns bytes in which no chunk repeats. The same seed gives the same bytes.
 pub fn noise(seed: Int, size: Size) -> List<u8> {
@@ -37,10 +38,23 @@ pub fn document(parts: [Part]) -> List<u8> {
   })
 }
 
+// Changes one byte, counting from the end.
+pub fn altered(take bytes: List<u8>, from_end: Size) -> List<u8> {
+  if not bytes.is_empty() { bytes[bytes.size - 1 - from_end % bytes.size] ^= 1 }
+  bytes
+}
+
 // Saves a file at a path such as "store/a/b", as last modified on the given day.
 pub fn save_document(path: Str, day: Int, bytes: [u8]) {
   io.make_folders(system.any_path(path.cut_last('/').0))
   io.save(system.any_path(path), bytes)
   time = system.FileTime.from_seconds(day * 86_400)
   file_details.set_times(system.any_path(path), time, time)
+}
+
+// Saves the documents as revisions a day apart.
+pub fn store_of(documents: [List<u8>]) -> Store {
+  io.make_folders("store")
+  for day, bytes in documents { save_document("store/{day}", day, bytes) }
+  Store.open("store")
 }

@@ -3,20 +3,13 @@ import io
 import random
 import system { FakeDisk }
 import ./compare { Share }
-import ./fixtures { Part, document, noise, plain_chunks, save_document }
+import ./fixtures { Part, altered, document, noise, plain_chunks, store_of }
 import ./pool { Pool }
 import ./sample_index
 import ./store { Reader }
 import ./plain_scan { plain_results }
 
 with Fs, Disk, FileInfo, FileControl = FakeDisk.new()
-
-// Saves the documents as revisions a day apart.
-fn store_of(documents: [List<u8>]) -> Store {
-  io.make_folders("store")
-  for day, bytes in documents { save_document("store/{day}", day, bytes) }
-  Store.open("store")
-}
 
 // All that's reported of a file.
 data Row { tally: Tally, relative: Share? = none, failure: FsError? = none }
@@ -92,12 +85,6 @@ fn documents_from(history: [Origin], take first: List<u8>) -> List<List<u8>> {
   }
 
   documents
-}
-
-// Changes one byte, counting from the end.
-fn altered(take bytes: List<u8>, from_end: Size) -> List<u8> {
-  if not bytes.is_empty() { bytes[bytes.size - 1 - from_end % bytes.size] ^= 1 }
-  bytes
 }
 
 // This knows nothing of samples or chunks. It only asks which files could be deleted.

@@ -83,6 +83,15 @@ pub fn Store.position_of(self, stretch: StretchId) -> Size {
   stretch - @first_stretches[@file_of(stretch)]
 }
 
+pub fn Store.stretch_count_of(self, file: Size) -> Size { stretches.count_in(@files[file].size) }
+
+// Returns the stretch that has this many before it in the file.
+pub fn Store.stretch_at(self, file: Size, position: Size) -> StretchId {
+  require position < @stretch_count_of(file)
+
+  StretchId(@first_stretches[file] + position)
+}
+
 pub fn Store.window_of(self, stretch: StretchId) -> stretches.Window {
   stretches.window_of(@position_of(stretch), @files[@file_of(stretch)].size)
 }
@@ -91,7 +100,7 @@ pub fn Store.window_of(self, stretch: StretchId) -> stretches.Window {
 pub fn Store.size_of(self, stretch: StretchId) -> Size { @window_of(stretch).size }
 
 pub fn Store.is_whole_file(self, stretch: StretchId) -> Bool {
-  stretches.count_in(@files[@file_of(stretch)].size) == 1
+  @stretch_count_of(@file_of(stretch)) == 1
 }
 
 // Opening a file takes about as long as working through this many bytes.
