@@ -55,6 +55,10 @@ pub fn Ledger.new(file_count: Size, stretch_count: Size) -> Ledger {
   }
 }
 
+pub fn Ledger.into_results(take self) -> (List<FileResult>, Map<Size, FsError>) {
+  (take @files, take @failures)
+}
+
 fn Ledger.note_unread(edit self, unread: Unread) {
   _ = @failures.get_or_insert(unread.file, unread.reason)
 }

@@ -1,8 +1,11 @@
-// Measures a store in two passes. The survey chooses the earlier stretches to compare each one
-// with, and then the comparisons, which no longer depend on each other, are made and added up.
+// Measures a store in three passes. The survey chooses the earlier stretches to compare each one
+// with, and then the comparisons, which no longer depend on each other, are made and added up. Last
+// come the exact copies, which the samples can miss.
 import cores
 import system { FsError }
 import ./chunker { Cutter }
+import ./compare { Share }
+import ./copies
 import ./groups
 import ./ledger { FileResult, Ledger }
 import ./sample_index { SlotCount }
@@ -51,7 +54,16 @@ fn measure_with(cutter: Cutter, store: Store, slots: SlotCount, sizes: Sizes) ->
     Desk.close()
   }
 
-  Findings { files: ledger.files, failures: ledger.failures, sampling: found.sampling }
+  var (files, failures) = ledger.into_results()
+  for pair in copies.find(store, found.digests, edit failures) {
+    size = store.files[pair.file].size
+    files[pair.file] = FileResult {
+      repeated: size,
+      relative: Share { file: pair.earlier, bytes: size },
+    }
+  }
+
+  Findings { files, failures, sampling: found.sampling }
 }
 
 // Each core keeps its pool's memory, so they come here for work, and aren't handed it by a fold.

@@ -258,16 +258,18 @@ test "a revision is traced to its own form, and not to the latest from the same 
   expect results[10].relative?.file == 2
 }
 
-// See the open question on rule 4 in NOTES.md.
+// This is the limit of rule 4 in NOTES.md. It doesn't apply to an exact copy.
 test "an original is compared until three later stretches have had each of its samples" {
   chunks = plain_chunks(noise(1, 5000))
   (front, back) = (chunks[..4].join([]), chunks[4..7].join([]))
   copies = each(2, 3)
   between = List.filled(copies, front) + List.filled(copies, back)
-  results = results_for([front + back] + between + [front + back])
+  annex = noise(2, each(0, 1))
+  results = results_for([front + back] + between + [front + back + annex])
   last = results[results.size - 1]
-  expect last.tally.remaining == 0
-  expect last.relative?.file == if copies == 2 { 0 } else if front.size > back.size { 3 } else { 6 }
+  expect last.tally.remaining == annex.size
+  expect last.relative?.file
+    == if copies == 2 or annex.is_empty() { 0 } else if front.size > back.size { 3 } else { 6 }
 }
 
 test "an index that has thinned still finds long copies" {

@@ -4,6 +4,7 @@
 // Reading, cutting and hashing run on all cores. Only the index needs the stretches in order, so
 // the result doesn't depend on the number of cores or the size of a batch.
 import cores
+import splitmix
 import ./candidates { Candidate, Chooser, max_compared, shares_most }
 import ./chunker { Cutter }
 import ./sample_index { Hit, Index, Sampler, SlotCount }
@@ -59,10 +60,12 @@ pub spec fn choose_earlier(plans: [Plan]) -> Bool {
 // How the index ended up.
 pub data Sampling { sample_count: Size, level: Size }
 
-// There's a plan for each stretch, and a sketch for each that's a whole file.
+// There's a plan for each stretch, and a sketch for each that's a whole file. Each file has a
+// digest of all its chunks, which is the same for identical files that were read in full.
 pub type Survey {
   pub readonly plans: List<Plan>,
   pub sketches: Sketches,
+  pub readonly digests: List<u64>,
   pub readonly unread: List<Unread>,
   pub readonly sampling: Sampling,
 }
@@ -76,13 +79,14 @@ pub fn run(store: Store, slots: SlotCount, cutter: Cutter, batch_bytes: Size) ->
     index: Index.new(slots),
     plans: [],
     sketches: Sketches.new(store.files.size),
+    digests: List.filled(store.files.size, 0),
     unread: [],
     hits: [],
     chooser: Chooser.new(),
   }
 
   start.plans.reserve(store.stretch_count())
-  Planner { index, plans, sketches, unread, .. } = cores.fold(
+  Planner { index, plans, sketches, digests, unread, .. } = cores.fold(
     batches_of(store, batch_bytes),
     :in_order,
     start,
@@ -93,6 +97,7 @@ pub fn run(store: Store, slots: SlotCount, cutter: Cutter, batch_bytes: Size) ->
   Survey {
     plans,
     sketches,
+    digests,
     unread,
     sampling: Sampling { sample_count: index.sample_count, level: index.level },
   }
@@ -118,6 +123,7 @@ type Batch { stretches: List<Sampled> = [], samples: List<u64> = [], unread: Lis
 type Sampled {
   samples_end: Size,
   sketch: Sketch,
+  digest: u64 = 0,
   head_start: Size = 0,
   may_repeat_itself: Bool = false,
 }
@@ -145,6 +151,7 @@ fn sample_batch(store: Store, first: Size, end: Size, cutter: Cutter) -> Batch {
     batch.stretches.push(Sampled {
       samples_end: batch.samples.size,
       sketch: Sketch.of(fingerprints),
+      digest: digest_of(fingerprints),
       head_start: sample_index.head_start(different),
       may_repeat_itself: different < count,
     })
@@ -153,10 +160,17 @@ fn sample_batch(store: Store, first: Size, end: Size, cutter: Cutter) -> Batch {
   batch
 }
 
+fn digest_of(hashes: [u64]) -> u64 {
+  var digest: u64 = 0
+  for hash in hashes { digest = splitmix.mix(digest ^ hash) }
+  digest
+}
+
 type Planner {
   index: Index,
   plans: List<Plan>,
   sketches: Sketches,
+  digests: List<u64>,
   unread: List<Unread>,
   hits: List<Hit>,
   chooser: Chooser,
@@ -193,4 +207,6 @@ fn Planner.add_plan(edit self, store: Store, stretch: Sampled, samples: [u64]) {
   pool_size = new_size + store.cost_of(id) / 32
   @plans.push(Plan.new(@chooser.chosen, sample_count, pool_size, stretch.may_repeat_itself))
   if store.is_whole_file(id) { @sketches.add(id, stretch.sketch) }
+  edit digest = @digests[store.file_of(id)]
+  digest = digest_of([digest, stretch.digest])
 }
