@@ -210,6 +210,16 @@ test "three copies are each counted once, in whatever order the cores hand them 
     == [(0, none), (100, 0), (100, 1)]
 }
 
+// Exact copies get their figures from the third pass, whatever the cores handed in.
+test "three near copies are each counted once, in whatever order the cores hand them in" {
+  form = plain_chunks(noise(1, 5000))[0]
+  store = store_of([form + [0], form + [1], form + [2]])
+  findings =
+    simulate(only: [], () => measure_with(:plain, store, 100, Sizes { batch: 1, group: 0 }))
+  expect findings.files.map(file => (file.repeated, file.relative?.file))
+    == [(0, none), (form.size, 0), (form.size, 1)]
+}
+
 test "revised reports of several stretches get the plain scan's answers" {
   set_time_limit(120s)
   sizes = each(Sizes {}, Sizes { batch: 1, group: 0, pool: 0 })
@@ -280,6 +290,15 @@ test "an index that has thinned still finds long copies" {
     == List.filled(5, 0) + List.filled(5, 200_000)
 }
 
+test "an index that has thinned still finds long revisions" {
+  documents = List.filled_by(5, i => noise(i, 200_000))
+  revised = documents.map(bytes => altered(bytes, 0))
+  findings = measure(store_of(documents + revised), 100)
+  expect findings.sampling.level > sample_index.first_level
+  expect findings.files.map(file => Int(file.repeated))
+    == List.filled(5, 0) + List.filled_by(5, i => plain_shared(revised[i], documents[i]))
+}
+
 test "a file that can't be read remains whole, and nothing counts as a repeat of it" {
   form = noise(1, 3000)
   store = store_of([form, form, form])
@@ -306,4 +325,10 @@ test "a copy of a file that's all padding is found" {
   blank = List.filled(300_000, u8(each(0, 32, 255)))
   results = results_for([blank, blank])
   expect results[1].tally.remaining == 0 and results[1].relative?.file == 0
+}
+
+test "a near copy of a file that's all padding is found" {
+  blank = List.filled(300_000, u8(each(0, 32, 255)))
+  results = results_for([blank, altered(blank, 0)])
+  expect results[1].tally.remaining <= chunker.max_chunk_size and results[1].relative?.file == 0
 }
