@@ -2,6 +2,7 @@
 # Runs the built program, $PROGRAM, on stores in which the amount of new content is known.
 import os
 import random
+import shutil
 import subprocess
 
 rng = random.Random(1)
@@ -66,13 +67,63 @@ for is_report, least in [(True, 0.96), (False, 0.40)]:
     found = sum(repeated for _, repeated in rows) / sum(size for size, _ in rows)
     assert found >= least, (is_report, found)
 
+# A backup of old revisions changes no other line, however small the index. A core still has only one
+# document open at a time.
+before = {memory: run("--memory", memory, "store")[0] for memory in ["1K", "256M"]}
+originals = [f"{number % 5}/{number}" for number in range(1, len(documents), 2)]
+os.mkdir("store/backup")
+for original in originals:
+    shutil.copyfile(f"store/{original}", f"store/backup/{original.replace('/', '-')}")
+for memory, others in before.items():
+    files, tallies, _ = run("--memory", memory, "store")
+    assert files[: len(others)] == others and len(files) == len(others) + len(originals)
+    for total, repeated, shared, path, _, relative in files[len(others) :]:
+        assert total == repeated == shared and path == f"backup/{relative.replace('/', '-')}", path
+    assert tallies["backup"][2] == 0, tallies
+subprocess.run(limited, stdout=subprocess.DEVNULL, check=True)
+
 # Offsets pass 2^32. The file is zeros, apart from one block that's at its start and at its end.
 os.mkdir("huge")
 block = rng.randbytes(1 << 20)
-with open("huge/image", "wb") as file:
-    file.write(block)
-    file.seek(1 << 32)
-    file.write(block)
+
+
+def save_image(name, ending):
+    with open(f"huge/{name}", "wb") as file:
+        file.write(block)
+        file.seek(1 << 32)
+        file.write(ending)
+
+
+save_image("image", block)
 _, tallies, _ = run("huge")
 assert tallies["."][0] == (1 << 32) + len(block)
 assert len(block) <= tallies["."][2] <= len(block) + 30_000, tallies
+
+# Its copy is related to it, and not to a later one that differs only in its last byte.
+save_image("image-altered", block[:-1] + bytes([block[-1] ^ 1]))
+save_image("image-copy", block)
+files, _, _ = run("huge")
+size = str((1 << 32) + len(block))
+assert files[2] == [size, size, size, "image-copy", "<-", "image"], files
+assert files[1][0] == size != files[1][1], files
+
+# These 20,000 files differ, but were made to have one fingerprint. xxh64 takes in eight bytes at a
+# time, and each file's second eight undo its first. Comparing every two would take ten minutes.
+P1, P2, P4, P5 = 0x9E3779B185EBCA87, 0xC2B2AE3D27D4EB4F, 0x85EBCA77C2B2AE63, 0x27D4EB2F165667C5
+WRAP = 1 << 64
+
+
+def rotate(word, bits):
+    return (word % WRAP << bits | word % WRAP >> (64 - bits)) % WRAP
+
+
+os.mkdir("crafted")
+for number in range(20_001):
+    first = number % 20_000
+    state = rotate((P5 + 16) ^ rotate(first * P2, 31) * P1, 27) * P1 + P4
+    second = rotate(state * pow(P1, -1, WRAP), 33) * pow(P2, -1, WRAP) % WRAP
+    with open(f"crafted/{number:05}", "wb") as file:
+        file.write(first.to_bytes(8, "little") + second.to_bytes(8, "little"))
+files, tallies, summary = run("crafted")
+assert "Samples: 1 " in summary and tallies["."][1] == 16, summary
+assert files[-1] == ["16", "16", "16", "20000", "<-", "00000"], files[-1]
