@@ -38,13 +38,6 @@ spec fn file_holds(
   }
 }
 
-// Every read so far gave what `contents` has for its stretch.
-spec fn reads_agree(contents: [List<u8>]) -> Bool {
-  every Reader.read(reader, _, id) returned _ {
-    id < contents.size and contents[id] == reader.bytes()
-  }
-}
-
 spec fn pool_agrees(pool: Pool, contents: [List<u8>]) -> Bool {
   every id: StretchId {
     if pool.has(id) {

@@ -175,3 +175,25 @@ pub fn Reader.read(edit self, store: Store, stretch: StretchId) fails io.Error {
 
   @bounds = stretches.bounds_in(store.position_of(stretch), @buffer[..window.size])
 }
+
+// Every read so far gave what `contents` has for its stretch.
+pub spec fn reads_agree(contents: [List<u8>]) -> Bool {
+  every Reader.read(reader, _, id) returned _ {
+    id < contents.size and contents[id] == reader.bytes()
+  }
+}
+
+// What a stretch of a file holds, in a store whose stretches hold these bytes.
+pub spec fn Store.bytes_at(self, contents: [List<u8>], file: Int, position: Int) -> List<u8> {
+  contents.get((@first_stretches.get(file) else 0) + position) else []
+}
+
+// Two files have the same length, and the same bytes in each of their stretches.
+pub spec fn Store.are_identical(self, contents: [List<u8>], a: Int, b: Int) -> Bool {
+  0 <= a < @files.size
+    and 0 <= b < @files.size
+    and @files[a].size == @files[b].size
+    and every position in 0..@files[a].size.ceil_div(stretches.spacing) {
+      @bytes_at(contents, a, position) == @bytes_at(contents, b, position)
+    }
+}

@@ -8,7 +8,7 @@ import ./repeats {
   Piece, held_size, is_cut_of, is_in_any, is_in_file, is_repeat, joined, occurs_in, pieces_occur,
 }
 import ./sketch { Sketch, Sketches }
-import ./store { Reader, Store, Unread }
+import ./store { Reader, Store, Unread, reads_agree }
 import ./stretches { StretchId }
 import ./survey { Plan, Survey }
 
