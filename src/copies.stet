@@ -3,9 +3,8 @@
 // Digests only suggest which files to compare. A file is a copy once all of its bytes have been
 // compared with its original's.
 import cores
-import sha256
-import system { FsError }
-import ./store { Reader, Store, Unread, reads_agree }
+import ./digest { are_twins, digests_agree, strengthen }
+import ./store { Failures, Reader, Store, Unread, has_failed, has_noted_reads, reads_agree }
 
 // Two files of the same size, which may be identical.
 pub data Pair { file: Size, earlier: Size }
@@ -14,11 +13,7 @@ type Verdict = identical | different | unread(Unread)
 
 // Pairs each exact copy with the latest earlier file that's identical to it. Identical files must
 // have the same digest. Files that are in `failures`, or are added to it here, are left out.
-pub fn find(
-  store: Store,
-  take digests: List<u64>,
-  edit failures: Map<Size, FsError>,
-) -> List<Pair> {
+pub fn find(store: Store, take digests: List<u64>, edit failures: Failures) -> List<Pair> {
   // Whatever the files hold and whatever their digests say, the reads showed each pair to be
   // identical.
   claim every contents: List<List<u8>> {
@@ -34,6 +29,24 @@ pub fn find(
       and not failures.has(pair.earlier)
   }
 
+  // No copy is missed, and none is paired with a file that's before the latest identical one.
+  claim every contents: List<List<u8>> {
+    if reads_agree(contents) and digests_agree(store, contents, old digests, old failures) {
+      every file, document in store.files {
+        every earlier in 0..file {
+          if document.size > 0 and are_twins(store, contents, failures, file, earlier) {
+            (any pair in result { pair.file == file }) and every pair in result {
+              if pair.file == file { pair.earlier >= earlier }
+            }
+          }
+        }
+      }
+    }
+  }
+
+  // A file is added to the failures just if a read of it fails.
+  claim has_noted_reads(store, failures, old failures)
+
   var confirmed = Set<Pair>()
 
   // A failed read or a misleading digest changes the pairs, so it takes another round.
@@ -44,48 +57,86 @@ pub fn find(
       }
     }
 
+    invariant has_noted_reads(store, failures, old failures)
+    invariant every contents: List<List<u8>> {
+      if reads_agree(contents) and digests_agree(store, contents, old digests, old failures) {
+        digests_agree(store, contents, digests, failures)
+      }
+    }
+
     pairs = pair_up(store, digests, failures)
     waiting = pairs.filter(pair => not confirmed.has(pair))
     if waiting.is_empty() { return pairs }
 
-    var misleading = Set<u64>()
-    verdicts = cores.map(waiting, pair => compare(store, pair))
-    prove every contents: List<List<u8>> {
-      if reads_agree(contents) {
-        every i, verdict in verdicts {
-          if verdict is :identical {
-            store.are_identical(contents, waiting[i].file, waiting[i].earlier)
-          }
-        }
-      }
-    }
-
-    for i, verdict in verdicts {
-      invariant every contents: List<List<u8>> {
-        if reads_agree(contents) {
-          every pair in confirmed { store.are_identical(contents, pair.file, pair.earlier) }
-        }
-      }
-
-      match verdict {
-        :identical => confirmed.add(waiting[i])
-        :different => misleading.add(digests[waiting[i].file])
-        :unread(unread) => _ = failures.get_or_insert(unread.file, unread.reason)
-      }
-    }
-
-    for file, edit digest in digests {
-      if not misleading.has(digest) or failures.has(file) { continue }
-      digest = stronger_digest(store, file, digest) catch e {
-        failures[file] = e.reason
-        continue
-      }
-    }
+    different = compare_all(store, waiting, edit confirmed, edit failures)
+    strengthen(
+      store,
+      Set.of(different.map(pair => digests[pair.file])),
+      edit digests,
+      edit failures,
+    )
   }
 }
 
+// Adds the pairs that are identical to `confirmed`, and returns those that differ.
+fn compare_all(
+  store: Store,
+  pairs: [Pair],
+  edit confirmed: Set<Pair>,
+  edit failures: Failures,
+) -> List<Pair> {
+  claim every contents: List<List<u8>> {
+    if reads_agree(contents) {
+      every pair in confirmed {
+        (old confirmed).has(pair) or store.are_identical(contents, pair.file, pair.earlier)
+      }
+    }
+  }
+
+  claim has_noted_reads(store, failures, old failures)
+
+  verdicts = cores.map(pairs, pair => compare(store, pair))
+  prove every file: Size { has_failed(store, file) == is_unread(verdicts, file) }
+  prove every contents: List<List<u8>> {
+    if reads_agree(contents) {
+      every i, verdict in verdicts {
+        if verdict is :identical {
+          store.are_identical(contents, pairs[i].file, pairs[i].earlier)
+        }
+      }
+    }
+  }
+
+  var different = List<Pair>()
+  for i, verdict in verdicts {
+    invariant every contents: List<List<u8>> {
+      if reads_agree(contents) {
+        every pair in confirmed {
+          (old confirmed).has(pair) or store.are_identical(contents, pair.file, pair.earlier)
+        }
+      }
+    }
+
+    invariant every file: Size {
+      failures.has(file) == ((old failures).has(file) or is_unread(verdicts[..i], file))
+    }
+
+    match verdict {
+      :identical => confirmed.add(pairs[i])
+      :different => different.push(pairs[i])
+      :unread(unread) => _ = failures.get_or_insert(unread.file, unread.reason)
+    }
+  }
+
+  different
+}
+
+spec fn is_unread(verdicts: [Verdict], file: Size) -> Bool {
+  any verdict in verdicts { verdict is :unread(unread) and unread.file == file }
+}
+
 // Pairs each file with the latest earlier one that has its size and its digest.
-fn pair_up(store: Store, digests: [u64], failures: Map<Size, FsError>) -> List<Pair> {
+fn pair_up(store: Store, digests: [u64], failures: Failures) -> List<Pair> {
   claim are_paired(result, store, digests, failures, store.files.size)
 
   var latest = Map<(Size, u64), Size>(), pairs = List<Pair>()
@@ -110,12 +161,7 @@ fn pair_up(store: Store, digests: [u64], failures: Map<Size, FsError>) -> List<P
   pairs
 }
 
-spec fn key_of(
-  store: Store,
-  digests: [u64],
-  failures: Map<Size, FsError>,
-  file: Int,
-) -> (Size, u64)? {
+spec fn key_of(store: Store, digests: [u64], failures: Failures, file: Int) -> (Size, u64)? {
   (size, digest) = ((try store.files.get(file)).size, try digests.get(file))
   if size == 0 or failures.has(file) { none } else { (size, digest) }
 }
@@ -124,7 +170,7 @@ spec fn are_paired(
   pairs: [Pair],
   store: Store,
   digests: [u64],
-  failures: Map<Size, FsError>,
+  failures: Failures,
   count: Int,
 ) -> Bool {
   (every pair in pairs {
@@ -154,6 +200,10 @@ fn compare(store: Store, pair: Pair) -> Verdict {
     }
   }
 
+  claim every file: Size {
+    has_failed(store, file) == (result is :unread(unread) and unread.file == file)
+  }
+
   var reader = Reader.new(), held = List<u8>()
   for position in 0..store.stretch_count_of(pair.file) {
     invariant every contents: List<List<u8>> {
@@ -178,23 +228,4 @@ fn compare(store: Store, pair: Pair) -> Verdict {
   }
 
   :identical
-}
-
-// Anyone can make thousands of files with one of the survey's digests, and comparing each with all
-// the others would take hours. This tells them apart with one more read of each. It starts from the
-// digest that misled, so that the same clash can't come up in every round.
-fn stronger_digest(store: Store, file: Size, take digest: u64) -> u64 {
-  var reader = Reader.new()
-  for position in 0..store.stretch_count_of(file) {
-    reader.read(store, store.stretch_at(file, position))
-    digest = hash_onto(digest, reader.bytes())
-  }
-
-  digest
-}
-
-fn hash_onto(digest: u64, bytes: [u8]) -> u64 {
-  var hash = sha256.Sha256.new()
-  hash.add(digest.le_bytes())
-  hash.digest_with(bytes).le64(0) else panic("it has 32 bytes")
 }

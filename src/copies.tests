@@ -6,12 +6,12 @@ import ./stretches { spacing }
 with Fs, Disk, FileInfo, FileControl = FakeDisk.new()
 
 // Every file is given the same digest, so only its bytes can tell it apart.
-fn copies_in(store: Store, edit failures: Map<Size, FsError>) -> List<(Size, Size)> {
+fn copies_in(store: Store, edit failures: Failures) -> List<(Size, Size)> {
   find(store, List.filled(store.files.size, 0), edit failures)
     .map(pair => (pair.file, pair.earlier))
 }
 
-fn plain_copies(documents: [List<u8>], failures: Map<Size, FsError>) -> List<(Size, Size)> {
+fn plain_copies(documents: [List<u8>], failures: Failures) -> List<(Size, Size)> {
   var copies = List<(Size, Size)>()
   for file, bytes in documents {
     if bytes.is_empty() or failures.has(file) { continue }
@@ -33,7 +33,7 @@ type Files = List<(Letters, Fate)> where it.size <= 16
 test "copies are found by their bytes, among the files that can be read" (files: Files) {
   documents = files.map(file => file.0.map(letter => u8(Int(letter))))
   store = store_of(documents)
-  var failures = Map<Size, FsError>()
+  var failures = Failures()
   for i, (_, fate) in files {
     if fate is :failed_before { failures[i] = :denied }
     if fate is :removed { io.remove("store/{i}") }
@@ -56,7 +56,7 @@ test "copies are found by their bytes, among the files that can be read" (files:
 test "a long file isn't a copy if one byte differs, wherever that is" {
   long = noise(1, 2 * spacing + each(1, 5000))
   other = altered(long, each(0, spacing, long.size - 1))
-  var failures = Map<Size, FsError>()
+  var failures = Failures()
   expect copies_in(store_of([long, other, long, other]), edit failures) == [(2, 0), (3, 1)]
   expect failures.is_empty()
 }
@@ -64,7 +64,7 @@ test "a long file isn't a copy if one byte differs, wherever that is" {
 test "files that share a digest aren't each compared with all the others" {
   different = List.filled_by(30, i => noise(i, 8))
   store = store_of(different + different)
-  var failures = Map<Size, FsError>()
+  var failures = Failures()
   expect copies_in(store, edit failures) == List.filled_by(30, i => (Size(i + 30), Size(i)))
   expect Disk.read_at.calls.size <= 4 * store.files.size
 }
@@ -72,7 +72,7 @@ test "files that share a digest aren't each compared with all the others" {
 test "whichever reads fail, no file that failed is a copy or an original, and the rest are found" {
   documents = ["a", "b", "a", "a", "b", "a"].map(text => copy text.bytes)
   store = store_of(documents)
-  var failures = Map<Size, FsError>()
+  var failures = Failures()
   copies = simulate(() => copies_in(store, edit failures))
   expect copies == plain_copies(documents, failures)
 }

@@ -1,7 +1,6 @@
 // Adds up the comparisons into each file's repeated bytes and closest relative.
-import system { FsError }
 import ./compare { Share }
-import ./store { Unread }
+import ./store { Failures, Unread }
 import ./worker { Comparison, Outcome }
 
 pub data FileResult {
@@ -12,7 +11,7 @@ pub data FileResult {
 // The results so far, which don't depend on the order that comparisons come in.
 pub type Ledger {
   pub readonly files: List<FileResult>,
-  pub readonly failures: Map<Size, FsError> = Map(),
+  pub readonly failures: Failures = Map(),
   shares: Map<(Size, Size), Int> = Map(),  // how much of a long file each earlier one holds
   is_counted: List<Bool>,                  // for each stretch
   counted: ProofOnly<List<Comparison>> = proof_only([]),
@@ -55,7 +54,7 @@ pub fn Ledger.new(file_count: Size, stretch_count: Size) -> Ledger {
   }
 }
 
-pub fn Ledger.into_results(take self) -> (List<FileResult>, Map<Size, FsError>) {
+pub fn Ledger.into_results(take self) -> (List<FileResult>, Failures) {
   (take @files, take @failures)
 }
 

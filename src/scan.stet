@@ -2,14 +2,13 @@
 // with, and then the comparisons, which no longer depend on each other, are made and added up. Last
 // come the exact copies, which the samples can miss.
 import cores
-import system { FsError }
 import ./chunker { Cutter }
 import ./compare { Share }
 import ./copies
 import ./groups
 import ./ledger { FileResult, Ledger }
 import ./sample_index { SlotCount }
-import ./store { Store }
+import ./store { Failures, Store }
 import ./survey { Sampling }
 import ./tally { Tally }
 import ./worker { Outcome, Worker }
@@ -22,7 +21,7 @@ pub data Sizes {
 }
 
 // `files` is in the order of the store's. `failures` says why a part of a file couldn't be read.
-pub data Findings { files: List<FileResult>, failures: Map<Size, FsError>, sampling: Sampling }
+pub data Findings { files: List<FileResult>, failures: Failures, sampling: Sampling }
 
 pub fn Findings.tally_of(self, store: Store, file: Size) -> Tally {
   require file < store.files.size, file < @files.size

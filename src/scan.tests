@@ -1,7 +1,7 @@
 import file_details
 import io
 import random
-import system { FakeDisk }
+import system { FakeDisk, FsError }
 import ./compare { Share }
 import ./fixtures { Part, altered, document, noise, plain_chunks, store_of }
 import ./pool { Pool }

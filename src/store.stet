@@ -131,6 +131,9 @@ fn Store.open_file(self, file: Size) -> io.File fails io.Error {
 // A file of which a part couldn't be read.
 pub data Unread { file: Size, reason: FsError }
 
+// The number of each file that couldn't be read in full, and the reason.
+pub type Failures = Map<Size, FsError>
+
 // Reads one stretch after another into the same memory, and keeps the latest file open.
 pub type Reader {
   buffer: List<u8> = [],
@@ -180,6 +183,17 @@ pub fn Reader.read(edit self, store: Store, stretch: StretchId) fails io.Error {
 pub spec fn reads_agree(contents: [List<u8>]) -> Bool {
   every Reader.read(reader, _, id) returned _ {
     id < contents.size and contents[id] == reader.bytes()
+  }
+}
+
+pub spec fn has_failed(store: Store, file: Size) -> Bool {
+  any Reader.read(_, _, id) failed _ { store.is_part_of(id, file) }
+}
+
+// The failures are those from before, and the files of which a read has failed.
+pub spec fn has_noted_reads(store: Store, failures: Failures, before: Failures) -> Bool {
+  every file: Size {
+    failures.has(file) == (before.has(file) or has_failed(store, file))
   }
 }
 

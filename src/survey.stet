@@ -4,9 +4,9 @@
 // Reading, cutting and hashing run on all cores. Only the index needs the stretches in order, so
 // the result doesn't depend on the number of cores or the size of a batch.
 import cores
-import splitmix
 import ./candidates { Candidate, Chooser, max_compared, shares_most }
 import ./chunker { Cutter }
+import ./digest { digest_of }
 import ./sample_index { Hit, Index, Sampler, SlotCount }
 import ./sketch { Sketch, Sketches }
 import ./store { Reader, Store, Unread }
@@ -158,12 +158,6 @@ fn sample_batch(store: Store, first: Size, end: Size, cutter: Cutter) -> Batch {
   }
 
   batch
-}
-
-fn digest_of(hashes: [u64]) -> u64 {
-  var digest: u64 = 0
-  for hash in hashes { digest = splitmix.mix(digest ^ hash) }
-  digest
 }
 
 type Planner {
