@@ -29,6 +29,8 @@ pub fn find(store: Store, take digests: List<u64>, edit failures: Failures) -> L
       and not failures.has(pair.earlier)
   }
 
+  claim result.all_distinct(pair => pair.file)
+
   // No copy is missed, and none is paired with a file that's before the latest identical one.
   claim every contents: List<List<u8>> {
     if reads_agree(contents) and digests_agree(store, contents, old digests, old failures) {
@@ -173,14 +175,15 @@ spec fn are_paired(
   failures: Failures,
   count: Int,
 ) -> Bool {
-  (every pair in pairs {
-    pair.earlier < pair.file < count
-      and key_of(store, digests, failures, pair.file) is some(key)
-      and key_of(store, digests, failures, pair.earlier) == key
-      and every other in pair.earlier + 1..pair.file {
-        key_of(store, digests, failures, other) != key
-      }
-  })
+  pairs.all_distinct(pair => pair.file)
+    and (every pair in pairs {
+      pair.earlier < pair.file < count
+        and key_of(store, digests, failures, pair.file) is some(key)
+        and key_of(store, digests, failures, pair.earlier) == key
+        and every other in pair.earlier + 1..pair.file {
+          key_of(store, digests, failures, other) != key
+        }
+    })
     and every file in 0..count {
       every earlier in 0..file {
         if key_of(store, digests, failures, file) is some(key)

@@ -4,7 +4,7 @@
 import cores
 import ./chunker { Cutter }
 import ./compare { Share }
-import ./copies
+import ./copies { Pair }
 import ./groups
 import ./ledger { FileResult, Ledger }
 import ./sample_index { SlotCount }
@@ -54,15 +54,35 @@ fn measure_with(cutter: Cutter, store: Store, slots: SlotCount, sizes: Sizes) ->
   }
 
   var (files, failures) = ledger.into_results()
-  for pair in copies.find(store, found.digests, edit failures) {
+  count_copies(store, copies.find(store, found.digests, edit failures), edit files)
+  Findings { files, failures, sampling: found.sampling }
+}
+
+fn count_copies(store: Store, pairs: [Pair], edit files: [FileResult]) {
+  proved require pairs.all_distinct(pair => pair.file)
+
+  // A copy is wholly repeated, and shares all of its bytes with its original.
+  claim every pair in pairs { is_whole_copy(store, files, pair) }
+
+  // Every other file's result stays as it was.
+  claim every file, was in old files {
+    files.get(file) == was or pairs.any(pair => pair.file == file)
+  }
+
+  for pair in pairs {
     size = store.files[pair.file].size
     files[pair.file] = FileResult {
       repeated: size,
       relative: Share { file: pair.earlier, bytes: size },
     }
   }
+}
 
-  Findings { files, failures, sampling: found.sampling }
+spec fn is_whole_copy(store: Store, files: [FileResult], pair: Pair) -> Bool {
+  files.get(pair.file) is some(result)
+    and store.files.get(pair.file) is some(document)
+    and result.repeated == document.size
+    and result.relative == Share { file: pair.earlier, bytes: document.size }
 }
 
 // Each core keeps its pool's memory, so they come here for work, and aren't handed it by a fold.
