@@ -59,7 +59,6 @@ pub fn find(store: Store, take digests: List<u64>, edit failures: Failures) -> L
       }
     }
 
-    invariant has_noted_reads(store, failures, old failures)
     invariant every contents: List<List<u8>> {
       if reads_agree(contents) and digests_agree(store, contents, old digests, old failures) {
         digests_agree(store, contents, digests, failures)
@@ -111,14 +110,6 @@ fn compare_all(
 
   var different = List<Pair>()
   for i, verdict in verdicts {
-    invariant every contents: List<List<u8>> {
-      if reads_agree(contents) {
-        every pair in confirmed {
-          (old confirmed).has(pair) or store.are_identical(contents, pair.file, pair.earlier)
-        }
-      }
-    }
-
     invariant every file: Size {
       failures.has(file) == ((old failures).has(file) or is_unread(verdicts[..i], file))
     }
@@ -143,7 +134,6 @@ fn pair_up(store: Store, digests: [u64], failures: Failures) -> List<Pair> {
 
   var latest = Map<(Size, u64), Size>(), pairs = List<Pair>()
   for file, document in store.files {
-    invariant are_paired(pairs, store, digests, failures, file)
     invariant every key, earlier in latest {
       earlier < file and key_of(store, digests, failures, earlier) == key
     }

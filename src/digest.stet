@@ -52,8 +52,6 @@ pub fn strengthen(
   }
 
   for file in 0..digests.size {
-    invariant has_noted_reads(store, failures, old failures)
-    invariant digests.size == old digests.size and digests[file..] == (old digests)[file..]
     invariant every contents: List<List<u8>> {
       if reads_agree(contents) {
         every done in 0..file {
