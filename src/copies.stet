@@ -70,12 +70,8 @@ pub fn find(store: Store, take digests: List<u64>, edit failures: Failures) -> L
     if waiting.is_empty() { return pairs }
 
     different = compare_all(store, waiting, edit confirmed, edit failures)
-    strengthen(
-      store,
-      Set.of(different.map(pair => digests[pair.file])),
-      edit digests,
-      edit failures,
-    )
+    misleading = Set.of(different.map(pair => digests[pair.file]))
+    strengthen(store, misleading, edit digests, edit failures)
   }
 }
 
@@ -133,6 +129,7 @@ fn pair_up(store: Store, digests: [u64], failures: Failures) -> List<Pair> {
   claim are_paired(result, store, digests, failures, store.files.size)
 
   var latest = Map<(Size, u64), Size>(), pairs = List<Pair>()
+  latest.reserve(store.files.size)
   for file, document in store.files {
     invariant every key, earlier in latest {
       earlier < file and key_of(store, digests, failures, earlier) == key
@@ -153,11 +150,13 @@ fn pair_up(store: Store, digests: [u64], failures: Failures) -> List<Pair> {
   pairs
 }
 
+// A file that can't be a copy or an original has none.
 spec fn key_of(store: Store, digests: [u64], failures: Failures, file: Int) -> (Size, u64)? {
   (size, digest) = ((try store.files.get(file)).size, try digests.get(file))
   if size == 0 or failures.has(file) { none } else { (size, digest) }
 }
 
+// The pairs are just those of the first `count` files.
 spec fn are_paired(
   pairs: [Pair],
   store: Store,

@@ -200,6 +200,14 @@ test "however the cores take turns, and whichever reads fail, nothing is oversta
   for i, file in findings.files { expect file.repeated <= most[i] }
 }
 
+test "in whichever pass a read fails, the copies among the other files are found" {
+  form = noise(1, 100)
+  documents = [form, form, altered(form, 0), form]
+  store = store_of(documents)
+  findings = simulate(() => measure_with(:plain, store, 2, Sizes { batch: 1, group: 0 }))
+  expect_copies_found(documents, findings)
+}
+
 // This is short, so that many more orders are tried.
 test "three copies are each counted once, in whatever order the cores hand them in" {
   form = noise(1, 100)
