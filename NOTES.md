@@ -15,7 +15,7 @@ None.
 
 ## Other rules
 - "Earlier" goes by modification time, and then by path. So a store that was copied without its times gets the copy's order.
-- A file is an exact copy if it isn't empty, and an earlier file has the same length and the same bytes. Its relative is the latest such file, even if a later, different one holds as much, and `shared` is its size. That holds for any size, with any `--memory`, however many files came between.
+- A file is an exact copy if it isn't empty, and an earlier file has the same length and the same bytes. Its relative is the latest such file, even if a later, different one holds as much.
 - A file that can't be read in full is neither a copy nor the original of one.
 - For any other file, the "closest" relative is the earlier file in which the most of its bytes were confirmed, and the later one on a tie.
 - Zipped documents (DOCX, XLSX, OFD) are compared as they're stored, for now, so their revisions may show little repetition.

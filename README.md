@@ -26,14 +26,18 @@ prints
     Files: 3. Storing repeats once would save at least 42,998 of 99,797 bytes (43.0%).
     Samples: 21, from 1 chunk in 8 (more in short files).
 
-Sizes are in bytes. `repeated` is what was also found earlier in the store, even in the same file, and `shared` is the part of that which the relative holds. A folder includes the folders below it. The savings are a lower bound: a repeat that no sample leads to is missed.
+Sizes are in bytes. `repeated` is what was also found earlier in the store, even in the same file, and `shared` is the part of that which the relative holds. A folder includes the folders below it. The savings are a lower bound: a repeat that no sample leads to is missed, unless the file is an exact copy.
 
-`--memory` limits the index, from 1K up. The default, 256M, holds the samples of about 3 GB of different content in small files, or 25 GB in large ones, before it has to thin them. The index only takes what it needs of that. Beside it, the program needs up to about 10 MB for each core, 250 bytes for each file, and 100 bytes for each 256 KiB of a long file.
+An exact copy of an earlier file is always found, with any `--memory`. It's wholly repeated, and its relative is the latest earlier file that's identical to it. The reverse doesn't hold: a file can be wholly repeated in a relative that differs from it, such as the same form with an annex.
+
+Any other file is only compared with stretches that the index points to, which are the latest three to have each sample. So once three later stretches have had each of an original's samples, a revision of it is compared with those, even if the original is closer.
+
+`--memory` limits the index, from 1K up. The default, 256M, holds the samples of about 3 GB of different content in small files, or 25 GB in large ones, before it has to thin them. The index only takes what it needs of that. Beside it, the program needs up to about 10 MB for each core, 250 bytes for each file, 200 more for each exact copy, and 100 bytes for each 256 KiB of a long file.
 
 It exits with 0 for a complete report, 1 if a part of the store couldn't be read, 2 for a wrong command line or a store that can't be opened, and 3 if output was lost.
 
 ## How it works
-It makes two passes, each on every core. The first takes the store's samples through the index, and chooses what each stretch is to be compared with. The second reads related stretches together and compares them.
+It makes three passes, each on every core. The first takes the store's samples through the index, and chooses what each stretch is to be compared with. The second reads related stretches together and compares them. The third compares whole files that have the same size and digest, to find the exact copies.
 
 | Module in src/ | Its job |
 |-|-|
@@ -47,14 +51,16 @@ It makes two passes, each on every core. The first takes the store's samples thr
 | pool | Holds a group's chunks, and gives two of them one number if their bytes are the same |
 | compare | Compares stretches by those numbers, including the chunks that weren't sampled |
 | sketch | Saves reading a form from another group, if it can't change the result |
-| scan, worker | Run the second pass, and each core's part of it |
+| scan, worker | Run the passes, and each core's part of the second |
+| digest | Hashes each file from its chunks' fingerprints, and again by SHA-256 if different files get one digest |
+| copies | Runs the third pass |
 | ledger, tally, report | Add it up by file and by folder, and print it |
 | repeats, never_overstated, probing | Define the terms that the claims use. Nothing in them is run |
 
 ## Speed
-`python3 bench/make_load.py FOLDER` writes an office's store of 3.7 GB, in 150,000 forms and 500 reports. On four cores, with the files cached, it takes about 2.2 s and 74 MB, or 2.1 s and 74 MB with `--memory 4M`, which fills the index. Without AVX-512 it takes about half a second longer. A store in which nothing repeats takes 0.25 s for each GB.
+`python3 bench/make_load.py FOLDER` writes an office's store of 3.7 GB, in 150,000 forms and 500 reports. On four cores, with the files cached, it takes about 2.2 s and 75 MB, or 2.1 s and 77 MB with `--memory 4M`, which fills the index. Without AVX-512 it takes about half a second longer. A store in which nothing repeats takes 0.25 s for each GB.
 
-A stretch that has relatives is usually read twice, and the second time in no order that suits a disk. If its relatives are scattered over many groups, it can cost eight more reads. So a slow disk will take much longer.
+A stretch that has relatives is usually read twice, and the second time in no order that suits a disk. If its relatives are scattered over many groups, it can cost eight more reads. So a slow disk will take much longer. An exact copy and its original are each read once more, on one core. With a full backup beside it, that store takes about 5.5 s, of which 1.3 s is for the copies.
 
 ## What's proved
 The numbers are those of the rules in NOTES.md. The proofs are about calls that return, so they don't rule out a crash. `stet prove --list-claims` prints each claim.
@@ -65,7 +71,7 @@ The numbers are those of the rules in NOTES.md. The proofs are about calls that 
 - Both cutters, and the pool, put each byte of a stretch in exactly one chunk. Only the last chunk can be under 128 bytes.
 - Each byte of a file is in exactly one stretch, and a read takes just that stretch's bytes from what the disk gave. An earlier stretch is in a file that's listed earlier, or earlier in the same file.
 - A stretch that needs comparing is in exactly one batch. A batch is dealt once, and compares each of its stretches once, unless that can't be read.
-- A file's repeated bytes are the sum of the comparisons that were handed in for it.
+- A file's repeated bytes are the sum of the comparisons that were handed in for it, unless it's an exact copy (7 and 8).
 
 **2. The figures add up.** In every tally, repeated and remaining bytes add up to the total, and neither is negative. A folder's figures are the sum of the files that are listed in it or below it. A percentage is rounded down.
 
@@ -73,9 +79,13 @@ The numbers are those of the rules in NOTES.md. The proofs are about calls that 
 
 **4. The best stretch is compared.** Of the earlier stretches that the index points to, one that shares the most samples is chosen first. It's always compared, unless one of the two can't be read. Another choice is only skipped if it can't be read, or if the new stretch is a whole file and the other's sketch rules it out. Only whole files are given sketches. Provided that the sketch has that file's chunks, comparing it would have found no more repeated bytes and no closer relative. A sketch never rules out a fingerprint that it was made from.
 
-**5. A relative holds what it's said to.** It's an earlier file, and `shared` is above zero and no more than the chunks whose very bytes were read in it. The rule that picks between two shares never takes a smaller over a larger.
+**5. A relative holds what it's said to.** For an exact copy, see 7 and 8. For any other file, it's an earlier file, and `shared` is above zero and no more than the chunks whose very bytes were read in it. The rule that picks between two shares never takes a smaller over a larger.
 
-**6. Documents are only read.** The program does nothing to files but read them. Every read that fails in the second pass is noted, and the ledger loses no note.
+**6. Documents are only read.** The program does nothing to files but read them. Every read that fails in the second pass is noted, and the ledger loses no note. In the third pass, a file is noted just if a read of it fails.
+
+**7. Every exact copy is found.** Provided that the first pass gave identical files one digest, and that a stretch reads the same each time, each copy is paired with the latest earlier file that's identical to it. Only empty files, and those that had a failed read, are left out, and they're in no pair. A paired file is wholly repeated, shares its whole size with that relative, and no other file's result changes.
+
+**8. A copy's bytes were all compared.** Whatever the digests say, a file is only paired with an earlier one of the same length, and only if the reads showed each of their stretches to be the same.
 
 ## What's checked as it runs
 - No stretch is counted twice, and no file has more repeated bytes than its size. No proof follows a batch from one core to another, so the program stops if either would happen.
@@ -87,9 +97,10 @@ The numbers are those of the rules in NOTES.md. The proofs are about calls that 
 - That a read which fails in the first pass is noted, and that every note is printed.
 - That a slot takes 24 bytes, and that `--memory` is read as the size that it says.
 - That a stretch's samples are its own, and that each points to the latest three stretches that had it. Also the order of the choices after the first.
+- That the first pass gives identical files one digest, and that the scan hands the third pass its digests and the failures so far. Also that the third pass ends, and stays quick on 20,000 files that were made to have one digest.
 - That wide_cut and the pool cut where the plain cutter does, and that the sketch which is looked up for a file has all of its chunks. A slip there would miss a repeat, but couldn't overstate one.
 - That the relative is the closest of the files that were compared, and that `shared` isn't understated.
 - That groups, sketches and the number of cores change no answer. The whole scan has to give exactly the answers of a plain version, src/plain_scan.tests, and never more than one that keeps every chunk.
-- That most repeats are found. test/large.py expects 97% of what could be saved in 330 MB of revisions, and reads a file of over 4 GiB.
+- That most repeats are found. test/large.py expects 97% of what could be saved in 330 MB of revisions, and reads a file of over 4 GiB and its copy.
 
 The times, and the memory beside the index, were measured by hand.
