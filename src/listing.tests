@@ -1,0 +1,77 @@
+import system { At, FakeDisk }
+import tasks
+import ./fixtures { save_document }
+import ./store { Store }
+
+with Fs, Disk, FileInfo, FileControl = FakeDisk.new()
+
+fn paths_in(store: Store) -> List<Text> { store.by_path.map(file => store.path_of(file)) }
+
+// A disk whose folders show these names, but which fails when it's asked about one of them.
+type Damaged { names: Map<Text, FsError> }
+
+fn Damaged.failure_at(self, at: At) -> FsError? {
+  :below(_, path) = at else return none
+  @names.get(system.decode_file_name(path.cut_last('/').1 else path))
+}
+
+Damaged is Fs {
+  forward begin, read, write, list, prefetch, mkdir, mkdir_above, rename, remove
+
+  // As the real one does, it leaves out a name that's missing, and fails for any other reason.
+  fn list_with_stat(self, at: At) -> Fs.list_with_stat {
+    answer = Fs.list_with_stat(at)
+    :ok(entries) = answer else return answer
+    for entry in entries {
+      if @names.get(entry.name) is some(reason) and reason != :missing { return :failed(reason) }
+    }
+
+    :ok(entries.filter(entry => not @names.has(entry.name)))
+  }
+
+  fn stat_path(self, at: At) -> Fs.stat_path {
+    if @failure_at(at) is some(reason) { :failed(reason) } else { Fs.stat_path(at) }
+  }
+}
+
+Damaged is FileInfo {
+  forward stat_of, id_of, open_parent, read_folder, read_names, read_link_in, disk_space
+  forward get_attribute, read_attributes, check_access, has_writer_in, real_path_of, take_cause
+  forward forget_causes, are_new_files_private
+
+  fn stat(self, at: At, follow: Bool) -> FileInfo.stat {
+    if @failure_at(at) is some(reason) { :failed(reason) } else { FileInfo.stat(at, follow) }
+  }
+}
+
+fn open_damaged(names: Map<Text, FsError>) -> Store {
+  with Fs, FileInfo = Damaged { names } { Store.open("store") }
+}
+
+test "a file that's in its folder but can't be looked up is named, and the others are listed" {
+  (folder, reason) = (each("2026/", ""), each(FsError.missing, :other))
+  for name in ["a", "b", "c"] { save_document("store/{folder}{name}", 1, "form") }
+  store = open_damaged(Map.of_pairs([("b", reason)]))
+  expect paths_in(store) == ["{folder}a", "{folder}c"]
+  expect store.unlisted == [Problem { path: "{folder}b", reason }]
+}
+
+test "a folder that's renamed while the store is listed is either listed or named" {
+  save_document("store/2026/a", 1, "form")
+  (store, _) = simulate(only: [], () => {
+    tasks.all(
+      () => Store.open("store"),
+      () => {
+        _ = Fs.begin()  // The listing may get any way ahead during these waits.
+        _ = Fs.begin()
+        io.rename("store/2026", "store/old", durable: false)
+      },
+    )
+  })
+
+  if store.files.is_empty() {
+    expect store.unlisted == [Problem { path: "2026", reason: :missing }]
+  } else {
+    expect store.files.size == 1 and store.unlisted.is_empty()
+  }
+}
