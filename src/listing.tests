@@ -1,3 +1,4 @@
+import sim
 import system { At, FakeDisk }
 import tasks
 import ./fixtures { save_document }
@@ -73,5 +74,73 @@ test "a folder that's renamed while the store is listed is either listed or name
     expect store.unlisted == [Problem { path: "2026", reason: :missing }]
   } else {
     expect store.files.size == 1 and store.unlisted.is_empty()
+  }
+}
+
+table Name | text: Str {
+  first    | "a"
+  dotted   | "a.b"
+  han      | "表"
+  gbk      | "\u{10feb5}"
+}
+
+type Names = List<Name> where 1 <= it.size <= 3
+type Tree = List<Names> where it.size <= 12
+
+// Returns the paths that were saved, in order. One can't be if a file and a folder would share it.
+fn save_tree(tree: [Names]) -> List<Text> {
+  io.make_folders("store")
+  var saved = Set<Text>()
+  for names in tree {
+    path = names.map(name => name.text).join("/")
+    save_document("store/{path}", 1, "form") catch _ { continue }
+    saved.add(path)
+  }
+
+  saved.keys().sorted()
+}
+
+test "whichever names can't be looked up, just those are named, and all the rest is listed" (
+  tree: Tree,
+  damage: List<(Name, FsError)>,
+) {
+  damaged = Map.of(damage.first_items(2), ((name, reason)) => (copy name.text, reason))
+  var listed = List<Text>(), named = Set<Text>()
+  for path in save_tree(tree) {
+    steps = path.split('/').list()
+    match steps.find_where(step => damaged.has(step)) {
+      some(depth) => named.add(steps[..depth + 1].join("/"))
+      none => listed.push(path)
+    }
+  }
+
+  store = open_damaged(damaged)
+  expect paths_in(store) == listed
+  expect store.unlisted.map(problem => problem.path).sorted() == named.keys().sorted()
+}
+
+// This knows nothing of how a folder is listed. It only asks whether the owner is told.
+test "whatever fails or is renamed meanwhile, each document is listed or is in what's named" {
+  saved = save_tree([[:first], [:han, :first], [:han, :han, :first]])
+  renamed = each("", "a", "表", "表/表")
+  new_path = system.any_path("store/{renamed}~")
+  (opened, _) = simulate(() => {
+    tasks.all(
+      () => some(Store.open("store")) catch _ { none },
+      () => {
+        for _ in 0..Sim.below(4) { _ = Fs.begin() }
+        if renamed != "" {
+          io.rename(system.any_path("store/{renamed}"), new_path) catch _ {}
+        }
+      },
+    )
+  })
+
+  store = opened else return
+  for path in saved {
+    is_renamed = "{path}/".starts_with("{renamed}/")
+    expect paths_in(store).has(path)
+      or store.unlisted.any(problem => "{path}/".starts_with("{problem.path}/"))
+      or (is_renamed and paths_in(store).has("{renamed}~{path[renamed.size..]}"))
   }
 }
