@@ -23,7 +23,7 @@ None.
 - A repeat is charged to the later copy's folder, wherever the first copy is.
 - Sizes are files' lengths, and not their blocks on disk. So the holes in a sparse file, and blocks that the disk already shares, can count as repeated.
 - Symbolic links below the folder, pipes and devices are left out. Hidden files are included. A file with several hard links is counted once, under its first path.
-- If a file can't be read, or changes during the run, it's named on standard error. It stays in the total, and what wasn't read counts as remaining. A folder that can't be listed is named too, and its contents are in no total.
+- If a file can't be read, or changes during the run, it's named on standard error. It stays in the total, and what wasn't read counts as remaining. A folder that can't be listed is named too, and its contents are in no total. The same goes for a name that's in its folder but can't be looked up, as when it has just been renamed or removed.
 - A change that keeps a file's size and modification time isn't noticed, so measure a store that's at rest.
 - A stretch with fewer than 64 different chunks is sampled 2 to 8 times as densely as the report's rate, so that short forms are found.
 - Files and folders are printed in order of path. In a path, `\xNN` stands for a byte that isn't UTF-8 (as in a GBK name), or that's part of a control character, `<` or `\`.

@@ -98,16 +98,30 @@ fn Contents.add(edit self, other: Contents) {
   @unlisted.extend(other.unlisted)
 }
 
+// It only fails for the top itself.
 fn contents_of(top: io.Folder, folder: Str) -> Contents fails io.Error {
-  var entries = top.list(folder) catch e {
-    if folder.is_empty() { fail e }
-    if e.reason is :missing { return Contents {} }
-    return Contents { unlisted: [Problem { path: folder, reason: e.reason }] }
+  if folder.is_empty() { return contents_of_open(top, folder) }
+  contents_of_open(top.subfolder(folder), folder) catch e {
+    Contents { unlisted: [Problem { path: folder, reason: e.reason }] }
+  }
+}
+
+// Each name is looked up by itself, since Folder.list skips one that has gone missing, and gives up
+// on the whole folder if one fails in any other way.
+fn contents_of_open(opened: io.Folder, folder: Str) -> Contents fails io.Error {
+  var entries = List<io.Entry>(), unlisted = List<Problem>()
+  for name in take opened.list_names() {
+    stat = look_up(opened, name) catch e {
+      unlisted.push(Problem { path: path_in(folder, name), reason: e.reason })
+      continue
+    }
+
+    entries.push(io.Entry { name, stat })
   }
 
   subfolders = entries.filter(entry => entry.stat.kind is :folder).map(entry => entry.name)
   entries.retain(entry => entry.stat.kind is :file)
-  var contents = Contents { subfolders: subfolders.map(name => path_in(folder, name)) }
+  var contents = Contents { subfolders: subfolders.map(name => path_in(folder, name)), unlisted }
   contents.files.reserve(entries.size)
   for entry in entries {
     io.Stat { size, modified, device, inode, .. } = entry.stat
@@ -130,6 +144,10 @@ fn contents_of(top: io.Folder, folder: Str) -> Contents fails io.Error {
   }
 
   contents
+}
+
+fn look_up(folder: io.Folder, name: Str) -> io.Stat fails io.Error {
+  folder.stat(name) else fail folder.error(name, :missing)
 }
 
 pub fn path_in(folder: Str, name: Str) -> Text {

@@ -138,9 +138,13 @@ test "whatever fails or is renamed meanwhile, each document is listed or is in w
 
   store = opened else return
   for path in saved {
-    is_renamed = "{path}/".starts_with("{renamed}/")
-    expect paths_in(store).has(path)
-      or store.unlisted.any(problem => "{path}/".starts_with("{problem.path}/"))
-      or (is_renamed and paths_in(store).has("{renamed}~{path[renamed.size..]}"))
+    expect accounts_for(store, path)
+      or (is_at_or_below(path, renamed) and accounts_for(store, "{renamed}~{path[renamed.size..]}"))
   }
 }
+
+fn accounts_for(store: Store, path: Str) -> Bool {
+  paths_in(store).has(path) or store.unlisted.any(problem => is_at_or_below(path, problem.path))
+}
+
+fn is_at_or_below(path: Str, other: Str) -> Bool { "{path}/".starts_with("{other}/") }
