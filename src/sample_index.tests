@@ -79,3 +79,26 @@ test "an index that has filled takes the memory that it was given" {
   expect index.level > first_level
   expect bytes.memory_size(index).map(size => size >> 10) == 256
 }
+
+// A search can pass every slot of a run, so long runs make the time grow with their square.
+fn Index.longest_run(self) -> Size {
+  var longest: Size = 0, run: Size = 0
+  for slot in @slots {
+    run = if slot.is_empty() { 0 } else { run + 1 }
+    longest = max(longest, run)
+  }
+
+  longest
+}
+
+// Files can be made to have any fingerprints. This enters each as a file of its own.
+fn index_of(fingerprints: [u64]) -> Index {
+  var index = Index.new(1_000_000)
+  for stretch, fingerprint in fingerprints { _ = index.add_chunks(u32(stretch), [fingerprint]) }
+  index
+}
+
+test "fingerprints that were made to end alike are spread over the table" {
+  index = index_of(List.filled_by(2000, i => u64(i) << 32))
+  expect index.sample_count == 2000 and index.longest_run() < 1000
+}
