@@ -102,3 +102,13 @@ test "fingerprints that were made to end alike are spread over the table" {
   index = index_of(List.filled_by(2000, i => u64(i) << 32))
   expect index.sample_count == 2000 and index.longest_run() < 1000
 }
+
+// This knows nothing of how a slot is chosen. It does what anyone with the program could do.
+test "fingerprints that were neighbors in one run are spread over the table in the next" {
+  var rng = random.new(1)
+  rehearsal = index_of(List.filled_by(20_000, _ => rng.next()))
+  in_order = rehearsal.slots.filter(slot => not slot.is_empty()).map(slot => slot.fingerprint)
+  first = each(0, 9000, 18_000)
+  index = index_of(in_order[first..first + 2000])
+  expect index.sample_count == 2000 and index.longest_run() < 1000
+}
