@@ -3,6 +3,7 @@
 //
 // A fingerprint's rank comes from its leading zero bits, and it's sampled if that reaches the
 // index's level. So content decides what's sampled, and each level keeps half of the one before.
+import splitmix
 import ./probing { is_passed }
 import ./stretches { StretchId }
 
@@ -53,11 +54,12 @@ pub type Index {
   pub readonly sample_count: Size = 0,
   pub readonly level: Size = first_level,
   era: Bool = false,
+  salt: u64,  // is drawn for each run, and affects only where the samples are put
 }
   claim 0 < @slots.size <= @max_slots
   claim @sample_count == @slots.count(slot => not slot.is_empty())
   claim every slot in @slots { slot.is_empty() or slot.is_placed(@era) }
-  claim are_different(@slots) and can_find_placed(@slots, @era, @level)
+  claim are_different(@slots) and can_find_placed(@slots, @salt, @era, @level)
 
 spec fn Slot.is_placed(self, era: Bool) -> Bool { not @is_empty() and @era == era }
 
@@ -71,11 +73,11 @@ spec fn are_different(slots: [Slot]) -> Bool {
 }
 
 // A sample that's in its place ranks at the level, and a search for it passes only such samples.
-spec fn can_find_placed(slots: [Slot], era: Bool, level: Int) -> Bool {
+spec fn can_find_placed(slots: [Slot], salt: u64, era: Bool, level: Int) -> Bool {
   slots.size <= 1 << 56 and every place, slot in slots {
     if slot.is_placed(era) {
       slot.rank >= level and every other in 0..slots.size {
-        if is_passed(other, home_of(slot.fingerprint, slots.size), place) {
+        if is_passed(other, home_of(slot.fingerprint, salt, slots.size), place) {
           slots[other].is_placed(era)
         }
       }
@@ -126,7 +128,7 @@ pub fn Index.new(max_slots: SlotCount) -> Index {
   var slots = List<Slot>()
   slots.reserve(max_slots)
   slots.grow_to(min(max_slots, 64), Slot {})
-  Index { slots, max_slots }
+  Index { slots, max_slots, salt: u64(Random.below(Int.max_value())) }
 }
 
 // A quarter of the slots stay empty, so that linear probing is short and always ends.
@@ -155,7 +157,7 @@ pub fn Index.add_stretch(
   // Even if a sample were given twice, it wouldn't point to the new stretch itself.
   claim every hit in hits { hit.stretch < stretch }
 
-  for fingerprint in samples { @slots.prefetch(home_of(fingerprint, @slots.size)) }
+  for fingerprint in samples { @slots.prefetch(home_of(fingerprint, @salt, @slots.size)) }
   hits.clear()
   var sample: Size = 0
   for i, fingerprint in samples {
@@ -262,7 +264,7 @@ spec fn Index.is_place_for(self, position: Int, fingerprint: u64) -> Bool {
     and (@slots[position].is_empty() or @slots[position].fingerprint == fingerprint)
     and every other, slot in @slots {
       (if not slot.is_empty() and slot.fingerprint == fingerprint { other == position })
-        and (if is_passed(other, home_of(fingerprint, @slots.size), position) {
+        and (if is_passed(other, home_of(fingerprint, @salt, @slots.size), position) {
           not slot.is_empty()
         })
     }
@@ -272,10 +274,10 @@ spec fn Index.is_place_for(self, position: Int, fingerprint: u64) -> Bool {
 fn Index.position_for(self, fingerprint: u64) -> Size {
   claim @is_place_for(result, fingerprint)
 
-  var position = home_of(fingerprint, @slots.size)
+  var position = home_of(fingerprint, @salt, @slots.size)
   while not @slots[position].is_empty() and @slots[position].fingerprint != fingerprint {
     invariant every other, slot in @slots {
-      if is_passed(other, home_of(fingerprint, @slots.size), position) {
+      if is_passed(other, home_of(fingerprint, @salt, @slots.size), position) {
         not slot.is_empty() and slot.fingerprint != fingerprint
       }
     }
@@ -286,11 +288,12 @@ fn Index.position_for(self, fingerprint: u64) -> Size {
   position
 }
 
-// A sample's high bits are zeros, so it's the low ones that choose where to start.
-fn home_of(fingerprint: u64, slot_count: Size) -> Size {
+// Files can be made to have any fingerprints. Without the salt, they could all be aimed at one
+// slot, and each search would pass all the samples before it.
+fn home_of(fingerprint: u64, salt: u64, slot_count: Size) -> Size {
   claim result < max(slot_count, 1)
 
-  Int(fingerprint.rotate_left(32).mul_high(u64(slot_count)))
+  Int(splitmix.mix(fingerprint ^ salt).mul_high(u64(slot_count)))
 }
 
 fn after(position: Size, slot_count: Size) -> Size {
@@ -317,7 +320,7 @@ fn Index.make_room(edit self) {
   spec size = @slots.size
   for from in reverse 0..old_size {
     // A sample that has been placed never moves again, so the search for it stays unbroken.
-    invariant are_different(@slots) and can_find_placed(@slots, @era, @level)
+    invariant are_different(@slots) and can_find_placed(@slots, @salt, @era, @level)
 
     while not @slots[from].is_empty() and @slots[from].era != @era {
       invariant @slots.size == size and @sample_count == @slots.count(slot => not slot.is_empty())
@@ -330,10 +333,12 @@ fn Index.make_room(edit self) {
         break
       }
 
-      var to = home_of(slot.fingerprint, @slots.size)
+      var to = home_of(slot.fingerprint, @salt, @slots.size)
       while not @slots[to].is_empty() and @slots[to].era == @era {
         invariant every other in 0..size {
-          if is_passed(other, home_of(slot.fingerprint, size), to) { @slots[other].is_placed(@era) }
+          if is_passed(other, home_of(slot.fingerprint, @salt, size), to) {
+            @slots[other].is_placed(@era)
+          }
         }
 
         to = after(to, @slots.size)
