@@ -112,3 +112,9 @@ test "fingerprints that were neighbors in one run are spread over the table in t
   index = index_of(in_order[first..first + 2000])
   expect index.sample_count == 2000 and index.longest_run() < 1000
 }
+
+test "a large store can be given more memory than the machine has" {
+  var index = Index.new(slots_within(4 << 40, 1 << 40))
+  _ = index.add_chunks(0, [7])
+  expect index.add_chunks(1, [7]) == [Hit { stretch: 0, sample: 0 }]
+}
