@@ -118,3 +118,15 @@ test "a large store can be given more memory than the machine has" {
   _ = index.add_chunks(0, [7])
   expect index.add_chunks(1, [7]) == [Hit { stretch: 0, sample: 0 }]
 }
+
+type Doublings = Int where 0 <= it <= 40
+
+test "whatever the allowance and the store's size, a few samples take little memory" (
+  memory: Doublings,
+  chunks: Doublings,
+  count: u8,
+) {
+  var index = Index.new(slots_within(16 << 10 << memory, 256 << chunks))
+  for stretch in u32(0)..count { _ = index.add_chunks(stretch, [splitmix.mix(stretch)]) }
+  expect index.sample_count == count and index.slots.size <= max(64, 2 * Int(count) + 2)
+}
