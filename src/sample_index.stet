@@ -120,13 +120,16 @@ spec fn has_entered(slots: [Slot], samples: [u64], bonus: Int, level: Int) -> Bo
   }
 }
 
-// The table starts small. Room is set aside for the rest, which takes no memory until it's used, so
-// that growing never needs two tables at once.
+// Room that's set aside takes no memory until it's used, but asking for more than the machine has
+// would stop the program. A list that outgrows this much is remapped by Linux, and not copied.
+const most_set_aside = (256 << 20) / slot_bytes
+
+// The table starts small. Room is set aside for it, so that growing never needs two tables at once.
 pub fn Index.new(max_slots: SlotCount) -> Index {
   claim result.slots.size <= result.max_slots == max_slots
 
   var slots = List<Slot>()
-  slots.reserve(max_slots)
+  slots.reserve(min(max_slots, most_set_aside))
   slots.grow_to(min(max_slots, 64), Slot {})
   Index { slots, max_slots, salt: u64(Random.below(Int.max_value())) }
 }
@@ -311,7 +314,9 @@ fn Index.make_room(edit self) {
 
   old_size = @slots.size
   if old_size < @max_slots {
-    @slots.grow_to(min(old_size + old_size / 2, @max_slots), Slot {})
+    added = min(old_size / 2, @max_slots - old_size)
+    @slots.reserve_exact(added)
+    @slots.grow_by(added, Slot {})
   } else {
     @level += 1
   }
