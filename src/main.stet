@@ -20,6 +20,12 @@ claim before sample_index.Index.new(slots) {
     and any parse_memory(_) returned some(memory) { slots * sample_index.slot_bytes <= memory }
 }
 
+// It's given all of that memory, unless less would hold every chunk that the store can have.
+claim before sample_index.Index.new(slots) {
+  (any parse_memory(_) returned some(memory) { (slots + 1) * sample_index.slot_bytes > memory })
+    or any Store.most_chunks(_) returned chunks { 3 * slots >= 4 * chunks }
+}
+
 const least_memory = 1024
 
 // Measures how much of a document store is repeated.

@@ -137,6 +137,10 @@ pub fn Index.new(max_slots: SlotCount) -> Index {
 // A quarter of the slots stay empty, so that linear probing is short and always ends.
 pub fn Index.capacity(self) -> Size { @slots.size * 3 / 4 }
 
+spec fn is_overfull(sample_count: Int, slot_count: Int) -> Bool {
+  4 * sample_count > 3 * slot_count
+}
+
 // Enters a new stretch's samples, which all differ, and sets `hits` to the earlier stretches that
 // they pointed to. Their ranks are raised by `bonus`, which is the stretch's head start. Returns
 // how many of them rank at the index's level.
@@ -151,8 +155,9 @@ pub fn Index.add_stretch(
   claim @max_slots == old @max_slots and @level >= old @level
   claim @slots.size <= max(old @slots.size, @max_slots)
 
-  // It only gets sparser once the table is as large as it may be.
-  claim @level == old @level or @slots.size == @max_slots
+  // It only gets sparser once the table is as large as it may be, and these samples could fill it.
+  claim @level == old @level
+    or (@slots.size == @max_slots and is_overfull(old @sample_count + samples.size, @max_slots))
 
   // Every sample that ranks at the level is kept, whether it's old or new.
   claim has_samples_of(@slots, old @slots, @level) and has_entered(@slots, samples, bonus, @level)
@@ -233,7 +238,9 @@ fn Index.admit(edit self, fingerprint: u64, rank: u8) -> Size? {
   claim (result is none) == (rank < @level)
   claim if result is some(position) { @is_place_for(position, fingerprint) }
   claim @level >= old @level and @slots.size >= old @slots.size and @max_slots == old @max_slots
-  claim @level == old @level or @slots.size == @max_slots
+  claim @level == old @level
+    or (@slots.size == @max_slots and is_overfull(old @sample_count + 1, @max_slots))
+  claim @sample_count <= old @sample_count
   claim keeps_samples(@slots, old @slots, @level)
 
   while rank >= @level {
@@ -249,7 +256,7 @@ fn Index.admit(edit self, fingerprint: u64, rank: u8) -> Size? {
 inline fn Index.enter(edit self, position: Size, fingerprint: u64, rank: u8, stretch: StretchId) {
   proved require @is_place_for(position, fingerprint) and rank >= @level
   claim has_samples_of(@slots, old @slots, 0) and has_sample(@slots, fingerprint, rank)
-  claim @slots.size == old @slots.size
+  claim @slots.size == old @slots.size and @sample_count <= old @sample_count + 1
 
   edit slot = @slots[position]
   if slot.is_empty() {
@@ -306,7 +313,9 @@ fn after(position: Size, slot_count: Size) -> Size {
 // Grows the table if it may, and otherwise halves the sampling rate. Then each sample that still
 // ranks is moved to its new place, where it may displace one that's waiting to be moved.
 fn Index.make_room(edit self) {
-  claim @slots.size >= old @slots.size
+  // So the rate is never halved again if the last halving left room.
+  proved require is_overfull(@sample_count + 1, @slots.size)
+  claim @slots.size >= old @slots.size and @sample_count <= old @sample_count
   claim @level == old @level + Int(old @slots.size == @max_slots)
 
   // It forgets nothing that the sparser sample includes.

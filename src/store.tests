@@ -1,6 +1,6 @@
 import file_details
 import system { FakeDisk }
-import ./fixtures { noise, save_document }
+import ./fixtures { noise, plain_chunks, save_document, store_of }
 
 with Fs, Disk, FileInfo, FileControl = FakeDisk.new()
 
@@ -112,4 +112,14 @@ test "any tree is listed as a plain walk lists it" (places: List<Place>) {
   expect listed_paths() == files.sorted_by(entry => entry.stat.modified).map(entry => entry.name)
   expect store.by_path.map(i => store.path_of(i)) == files.map(entry => entry.name)
   for stretch in 0..store.stretch_count() { expect store.read(u32(stretch)) == "form".bytes }
+}
+
+// The index is made no larger than this calls for, so it would thin too soon if this were low.
+test "a store has no more chunks than it's said to" (sizes: List<u16>) {
+  // A chunk of the least size is cut the same wherever it's repeated.
+  chunks = plain_chunks(noise(1, 200_000))
+  shortest =
+    chunks.first_where(chunk => chunk.size == chunker.min_chunk_size) else panic("it has one")
+  documents = sizes.first_items(8).map(size => shortest.repeat(8)[..size % 1000].list())
+  expect documents.sum(bytes => plain_chunks(bytes).size) <= store_of(documents).most_chunks()
 }

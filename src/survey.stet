@@ -190,6 +190,9 @@ fn Planner.add_plan(edit self, store: Store, stretch: Sampled, samples: [u64]) {
     and (hits.is_empty()
       or (@plans[new].chosen().first() is some(first) and shares_most(hits, first)))
 
+  // No choice is left out of it.
+  claim @plans[old @plans.size].chosen() == @chooser.chosen.map(candidate => candidate.stretch)
+
   id = StretchId(@plans.size)
   sample_count = @index.add_stretch(id, samples, stretch.head_start, edit @hits)
   @chooser.choose(@hits)
