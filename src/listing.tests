@@ -148,3 +148,19 @@ fn accounts_for(store: Store, path: Str) -> Bool {
 }
 
 fn is_at_or_below(path: Str, other: Str) -> Bool { "{path}/".starts_with("{other}/") }
+
+type Few = Int where 0 <= it <= 2
+type Marks { seconds: Few, nanos: Few, device: Few, inode: Few, size: Few }
+
+test "files are in order to the nanosecond, and only another name for one is left out" (
+  marks: List<Marks>,
+) {
+  files = marks.map(file => {
+    Marks { seconds, nanos, device, inode, size } = file
+    Document { size, name_at: 0, folder: 0, nanos: u32(nanos), seconds: seconds - 1, device, inode }
+  })
+
+  all = List.filled_by(files.size, i => Size(i))
+  expect earliest_first(files, all)
+    == all.filter(i => not marks[..i].has(marks[i])).sorted_by(i => files[i].stat().modified)
+}

@@ -161,6 +161,36 @@ test "a folder whose names can be read, but not its files, is named too" with sc
   })
 }
 
+test "a name can't forge a line or an arrow, wherever it's printed" with scenarios {
+  expected = """
+        total   repeated     shared  file <- closest earlier relative
+            4          0          -  a\\x0ab/c \\x3c- d
+            4          4          4  a\\x0ab/e <- a\\x0ab/c \\x3c- d
+            4          0          -  a\\x0ab/f\\x5c
+
+        total   repeated  remaining   saved  folder
+           12          4          8   33.3%  .
+           12          4          8   33.3%  a\\x0ab
+
+    Files: 3. Storing repeats once would save at least 4 of 12 bytes (33.3%).
+    Samples: 1, from 1 chunk in 8 (more in short files).
+
+    """
+  files: List<(Str, [u8])> = [
+    ("store/a\nb/c <- d", "form"),
+    ("store/a\nb/e", "form"),
+    ("store/a\nb/f\\", "form"),
+  ]
+  scenarios.run(main, autostart: false, files: files, () => {
+    file_details.chmod("store/a\nb/f\\", 0)
+    expect run_command("store") == CommandResult {
+      exit_code: 1,
+      stdout: expected,
+      stderr: "repeats: can't read a\\x0ab/f\\x5c: access is denied\n",
+    }
+  })
+}
+
 test "a wrong command line, or a store that can't be opened, exits with 2" with scenarios {
   with_store(() => {
     expect run_command("x")

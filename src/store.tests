@@ -52,6 +52,21 @@ test "a file that changed after it was listed isn't read" {
   expect store.read(0) fails io.Error { reason: :changed, .. }
 }
 
+test "a file isn't read if only its size or its identity has changed" {
+  save_document("store/a", 1, "form")
+  store = Store.open("store")
+  if each(true, false) {
+    save_document("store/b", 1, "farm")
+    io.rename("store/b", "store/a")
+  } else {
+    io.open_to_write("store/a").add("at")
+    time = store.files[0].stat().modified
+    file_details.set_times("store/a", time, time)
+  }
+
+  expect store.read(0) fails io.Error { reason: :changed, .. }
+}
+
 test "a folder that can't be listed is noted, and the rest is listed" {
   save_document("store/open/a", 1, "form")
   save_document("store/secret/b", 1, "form")
