@@ -2,6 +2,7 @@ import file_details
 import io
 import random
 import system { FakeDisk, FsError }
+import ./candidates
 import ./compare { Share }
 import ./fixtures { Part, altered, document, noise, plain_chunks, store_of }
 import ./pool { Pool }
@@ -288,6 +289,17 @@ test "an original is compared until three later stretches have had each of its s
   expect last.tally.remaining == annex.size
   expect last.relative?.file
     == if copies == 2 or annex.is_empty() { 0 } else if front.size > back.size { 3 } else { 6 }
+}
+
+// The index still points to the original, by one sample, but has forgotten that it had the others.
+test "an original only counts as sharing the samples that still point to it" {
+  chunks = plain_chunks(noise(1, 8000))[..10]
+  original = chunks.join([])
+  parts = each(7, 8)
+  between = chunks[..parts].flat_map(chunk => List.filled(3, copy chunk))
+  revised = chunks[..parts + 1].join([]) + [0]
+  results = results_for([original] + between + [revised])
+  expect (results[results.size - 1].relative?.file == 0) == (parts < candidates.max_compared)
 }
 
 test "an index that has thinned still finds long copies" {
