@@ -26,15 +26,15 @@ prints
     Files: 3. Storing repeats once would save at least 42,998 of 99,797 bytes (43.0%).
     Samples: 21, from 1 chunk in 8 (more in short files).
 
-Sizes are in bytes. `repeated` is what was also found earlier in the store, even in the same file, and `shared` is the part of that which the relative holds. A folder includes the folders below it. The savings are a lower bound: a repeat that no sample leads to is missed, unless the file is an exact copy.
+Sizes are in bytes. `repeated` is what was also found earlier in the store, even in the same file, and `shared` is the part of that which the relative was seen to hold. It may hold more, above all if the file is long. A chunk counts each time that the file has it, so `shared` can be more than the relative's size. A folder includes the folders below it. The savings are a lower bound: a repeat that no sample leads to is missed, unless the file is an exact copy.
 
 An exact copy of an earlier file is always found, with any `--memory`. It's wholly repeated, and its relative is the latest earlier file that's identical to it. The reverse doesn't hold: a file can be wholly repeated in a relative that differs from it, such as the same form with an annex.
 
-Any other file is only compared with stretches that the index points to, which are the latest three to have each sample. So once three later stretches have had each of an original's samples, a revision of it is compared with those, even if the original is closer.
+Any other file is only compared with stretches that the index points to, which are the latest three to have each sample. An original only counts as sharing the samples that still point to it. So once three later stretches have had all or most of its samples, a revision of it may be compared with those alone, even if the original is closer.
 
 `--memory` limits the index, from 1K up. The default, 256M, holds the samples of about 3 GB of different content in small files, or 25 GB in large ones, before it has to thin them. The index only takes what it needs of that. Beside it, the program needs up to about 10 MB for each core, 250 bytes for each file, 200 more for each exact copy, and 100 bytes for each 256 KiB of a long file.
 
-It exits with 0 for a complete report, 1 if a part of the store couldn't be read, 2 for a wrong command line or a store that can't be opened, and 3 if output was lost.
+It exits with 0 for a complete report, 1 if a part of the store couldn't be read, 2 for a wrong command line or a store that can't be opened, and 3 if output was lost. If its reader goes away, as with `| head`, it exits with 141.
 
 ## How it works
 It makes three passes, each on every core. The first takes the store's samples through the index, and chooses what each stretch is to be compared with. The second reads related stretches together and compares them. The third compares whole files that have the same size and digest, to find the exact copies.
@@ -62,6 +62,8 @@ It makes three passes, each on every core. The first takes the store's samples t
 
 A stretch that has relatives is usually read twice, and the second time in no order that suits a disk. If its relatives are scattered over many groups, it can cost eight more reads. So a slow disk will take much longer. An exact copy and its original are each read once more, on one core. With a full backup beside it, that store takes about 5.5 s, of which 1.3 s is for the copies.
 
+Chunks that were crafted to have one fingerprint can take over a second for each MB. The time still only grows in step with their size.
+
 ## What's proved
 The numbers are those of the rules in NOTES.md. The proofs are about calls that return, so they don't rule out a crash. `stet prove --list-claims` prints each claim.
 
@@ -75,9 +77,9 @@ The numbers are those of the rules in NOTES.md. The proofs are about calls that 
 
 **2. The figures add up.** In every tally, repeated and remaining bytes add up to the total, and neither is negative. A folder's figures are the sum of the files that are listed in it or below it. A percentage is rounded down.
 
-**3. The index keeps to its memory.** There's one index, and it never has more slots than fit in `--memory` at 24 bytes each. It only samples more sparsely once it has that many, and never more densely. Every sample that was entered and that the current rate includes can still be found. Growing and thinning leave such a sample's stretches as they were.
+**3. The index keeps to its memory.** There's one index, and it never has more slots than fit in `--memory` at 24 bytes each. It only samples more sparsely once it has that many and three quarters of them are in use, provided that the store's count of its chunks isn't too low. It never samples more densely. Every sample that was entered and that the current rate includes can still be found. Growing and thinning leave such a sample's stretches as they were.
 
-**4. The best stretch is compared.** Of the earlier stretches that the index points to, one that shares the most samples is chosen first. It's always compared, unless one of the two can't be read. Another choice is only skipped if it can't be read, or if the new stretch is a whole file and the other's sketch rules it out. Only whole files are given sketches. Provided that the sketch has that file's chunks, comparing it would have found no more repeated bytes and no closer relative. A sketch never rules out a fingerprint that it was made from.
+**4. The best stretch is compared.** Of the earlier stretches that the index points to, one that the most samples point to is chosen first. It's always compared, unless one of the two can't be read. Another choice is only skipped if it can't be read, or if the new stretch is a whole file and the other's sketch rules it out. Only whole files are given sketches. Provided that the sketch has that file's chunks, comparing it would have found no more repeated bytes and no closer relative. A sketch never rules out a fingerprint that it was made from.
 
 **5. A relative holds what it's said to.** For an exact copy, see 7 and 8. For any other file, it's an earlier file, and `shared` is above zero and no more than the chunks whose very bytes were read in it. The rule that picks between two shares never takes a smaller over a larger.
 
@@ -92,15 +94,15 @@ The numbers are those of the rules in NOTES.md. The proofs are about calls that 
 - Each read checks that the file still has the size, time and identity that it was listed with.
 
 ## What's only tested
-- The listing, which is compared with a plain walk: the order of the files, the folder that each is in, and the handling of links, odd names and unreadable folders. Also that a read opens the right file.
+- The listing, which is compared with a plain walk: the order of the files, the folder that each is in, and the handling of links, odd names and unreadable folders. Also that whatever it can't look up, or finds to be gone, is named, and that a read opens the right file.
 - That every batch's results reach the ledger, and that the ledger's figures reach the right lines of the report. The printed rows are checked on generated trees.
 - That a read which fails in the first pass is noted, and that every note is printed.
-- That a slot takes 24 bytes, and that `--memory` is read as the size that it says.
-- That a stretch's samples are its own, and that each points to the latest three stretches that had it. Also the order of the choices after the first.
+- That a slot takes 24 bytes, that `--memory` is read as the size that it says, and that a store has no more chunks than its count. Also that crafted fingerprints can't crowd one part of the index.
+- That a stretch's samples are its own, that each points to the latest three stretches that had it, and that a lookup gives all three. Also which choices follow the first, and that a stretch which repeats itself is marked for comparing.
 - That the first pass gives identical files one digest, and that the scan hands the third pass its digests and the failures so far. Also that the third pass ends, and stays quick on 20,000 files that were made to have one digest.
 - That wide_cut and the pool cut where the plain cutter does, and that the sketch which is looked up for a file has all of its chunks. A slip there would miss a repeat, but couldn't overstate one.
-- That the relative is the closest of the files that were compared, and that `shared` isn't understated.
+- That the relative is the closest of the files that were compared, and that `shared` has all that those comparisons confirmed.
 - That groups, sketches and the number of cores change no answer. The whole scan has to give exactly the answers of a plain version, src/plain_scan.tests, and never more than one that keeps every chunk.
 - That most repeats are found. test/large.py expects 97% of what could be saved in 330 MB of revisions, and reads a file of over 4 GiB and its copy.
 
-The times, and the memory beside the index, were measured by hand.
+The times, the memory beside the index, and that an index of over 256M grows without being copied, were measured by hand, on Linux.
