@@ -339,6 +339,8 @@ fn Index.make_room(edit self) {
     while not @slots[from].is_empty() and @slots[from].era != @era {
       invariant @slots.size == size and @sample_count == @slots.count(slot => not slot.is_empty())
       invariant every slot in @slots[from + 1..] { slot.is_empty() or slot.is_placed(@era) }
+
+      // Each move is a swap, so only a sample that no longer ranks is ever dropped.
       invariant keeps_samples(@slots, old @slots, @level)
 
       slot = replace(edit @slots[from], Slot {})
