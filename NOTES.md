@@ -1,30 +1,26 @@
 # Notes
 
 ## Open questions
-1. **Should rule 4 count every sample that a stretch shares?** It counts only those that still point to it, so an original that holds all of a revision can lose to eight later files that each hold a little. Remembering more stretches for each sample would help, but takes more memory and changes today's lines.
-2. **Should the report mark exact copies?** A line with total = repeated = shared can also be a form that's wholly inside a different relative. So it isn't safe to delete by the report today. A mark would change the report's format.
-3. **Should the holes in sparse files count?** They do, so an empty image of 1 GiB that takes no disk is reported as saving 1 GiB. Counting blocks on disk would be nearer the real saving, but the totals would no longer be the files' lengths.
-4. **Is the store on a network disk that gives many files one inode number?** If so, files that also have the same size and time are taken for one file's names, and all but the first are left out without a word. Keeping them would overstate the savings wherever they really are one file.
-5. **Should `shared` count a chunk once?** It counts each time that the file has it, so 200,000 zeros share 196,608 bytes with a relative of 5,000. Counting once would favor real revisions over padding, and change some relatives.
-6. **Should a change that keeps a file's size and time be noticed?** The disk's own time of change would show it, but would also name files whose permissions had changed, or that were given a link.
-7. **Could anyone plant files to slow the run?** 20 MB of chunks that were made to have one fingerprint take about 25 s. A keyed hash in the second pass would stop that, and slow an ordinary store by about 8%, so it isn't used.
+1. **Is a package damaged if other bytes follow its end?** The ticket doesn't list that, so it's unpacked if all else is right. Those bytes are no part of its content, and like a comment they're never saved. Measuring it as stored would draw attention to them, but hide its repeats.
 
 ## Rules that must always hold
 1. Savings are never overstated. A byte counts as repeated only after it was compared directly with an earlier copy, it counts once, and the first copy never counts.
 2. Repeated and remaining bytes add up to the total, for every file, every folder and the whole store.
 3. The index stays within the memory that I gave it. When it fills, it samples more sparsely, and it forgets nothing that the sparser sample includes.
-4. Of the earlier stretches that the index points to, the one that shares the most samples is always compared.
+4. Of the earlier stretches that the index points to, the one that shares the most samples is always compared. Only the samples that still point to a stretch count.
 5. A file's relative is another, earlier file, which really holds the bytes that they're said to share.
 6. My documents are only read, and if one can't be read I'm told.
 7. An exact copy of an earlier file is always wholly repeated, and its relative is identical to it.
 8. A file counts as a copy only after all of its bytes were compared directly with that relative's.
+9. A package is either unpacked whole, with every size and checksum right, or measured as stored, and I'm told. No package, however it's made, stops the run.
+10. A file never saves more than its confirmed repeats, or than the disk that storing only its remaining bytes would free.
+11. With `--unpack`, rules 1 to 8 hold of the files' content.
 
 ## Other rules
 - "Earlier" goes by modification time, and then by path. So a store that was copied without its times gets the copy's order.
 - A file is an exact copy if it isn't empty, and an earlier file has the same length and the same bytes. Its relative is the latest such file, even if a later, different one holds as much.
 - A file that can't be read in full is neither a copy nor the original of one.
 - For any other file, the "closest" relative is the earlier file in which the most of its bytes were confirmed, and the later one on a tie.
-- Zipped documents (DOCX, XLSX, OFD) are compared as they're stored, for now, so their revisions may show little repetition.
 - Only whole chunks count as repeated, so a small edit leaves a few hundred bytes around it as remaining. Nothing is deducted for the records that a store without repeats would need.
 - A repeat is charged to the later copy's folder, wherever the first copy is.
 - Sizes are files' lengths, and not their blocks on disk. So the holes in a sparse file, and blocks that the disk already shares, can count as repeated.
@@ -34,3 +30,11 @@
 - A stretch with fewer than 64 different chunks is sampled 2 to 8 times as densely as the report's rate, so that short forms are found.
 - Files and folders are printed in order of path. In a path, `\xNN` stands for a byte that isn't UTF-8 (as in a GBK name), or that's part of a control character, `<` or `\`.
 - A store of more than 2^32 - 1 stretches, which is about a petabyte, is refused.
+
+With `--unpack`:
+- A package is a file that begins with 50 4B 03 04. Its content is the parts that its directory lists, unpacked and joined in byte order of name, with ties in the directory's order. A package inside it stays packed. Any other file's content is its own bytes, and the rules above go by content.
+- A package is measured as stored if it's damaged, if a part is encrypted or neither stored nor deflated, if its directory needs ZIP64, or if its content is over 16 MiB. It's named once on standard error, which leaves the exit code as it is.
+- A size or a checksum has to be right in a part's own header and its data descriptor, as well as in the directory. A header may leave them as zeros if a descriptor follows, and either may have ZIP64's wider sizes. A deflated part has to end in its last packed byte.
+- Parts overlap if their headers, packed bytes or descriptors do, with each other or with the directory. There may be gaps between them. A part's name and method are taken from the directory alone.
+- `on disk` is a file's length. An unpacked package `saves` its parts' packed size less its remaining bytes, but never below 0 or above its `repeated`. Any other file saves its `repeated`. Percentages give `saves` out of `on disk`.
+- A file that can't be read while it's checked for a package is named as unreadable, and is measured by its own bytes. The line `Packages:` counts it as neither kind.
