@@ -1,5 +1,6 @@
 // Documents for the tests of several modules.
 import file_details
+import gzip
 import io
 import random
 import system
@@ -42,6 +43,14 @@ pub fn document(parts: [Part]) -> List<u8> {
 pub fn altered(take bytes: List<u8>, from_end: Size) -> List<u8> {
   if not bytes.is_empty() { bytes[bytes.size - 1 - from_end % bytes.size] ^= 1 }
   bytes
+}
+
+// Packs the bytes with Stet's own compressor, and leaves off gzip's header and trailer.
+pub fn deflated(bytes: [u8]) -> List<u8> {
+  var compressor = gzip.Compressor.new(:gzip), packed = List<u8>()
+  compressor.write(bytes, edit packed)
+  compressor.finish(edit packed)
+  copy packed[10..packed.size - 8]
 }
 
 // Saves a file at a path such as "store/a/b", as last modified on the given day.
