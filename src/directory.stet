@@ -1,0 +1,220 @@
+// Reads a ZIP file's directory, and finds where each of its parts is. The layout is that of
+// PKWARE's APPNOTE.TXT, section 4.3.
+import io
+
+// A file that may be a package. It's read in pieces, since its length has no limit.
+pub trait Source {
+  size(self) -> Size
+  bytes(self, at: Size, size: Size) -> List<u8> fails io.Error
+    require at + size <= @size()
+    claim if succeeds { result.size == size }
+}
+
+// Why a package is measured as stored.
+pub table Flaw   | reason: Str {
+  no_directory   | "its directory is missing"
+  bad_directory  | "its directory is damaged"
+  bad_part       | "a part is damaged"
+  wrong_size     | "a size is wrong"
+  wrong_checksum | "a checksum is wrong"
+  overlap        | "parts overlap"
+  encrypted      | "a part is encrypted"
+  other_method   | "a part is neither stored nor deflated"
+  zip64          | "its directory needs ZIP64"
+  too_large      | "its content is over 16 MiB"
+}
+
+// `at` is where its packed bytes begin in the file.
+pub data Part { at: u32, packed_size: u32, size: u32, is_deflated: Bool }
+
+pub type Entry { pub readonly part: Part, pub readonly checksum: u32, header_at: u32, name: Name }
+
+// A directory can have gigabytes of names, so only the start of each is kept.
+type Name { at: Size, size: u16, start: List<u8> }
+const name_start_size = 128
+
+const header_signature = 0x0403_4b50
+const entry_signature = 0x0201_4b50
+const descriptor_signature = 0x0807_4b50
+const zip64_locator_signature = 0x0706_4b50
+const end_signature = 0x0605_4b50
+
+// These are the sizes of the records, without their names and comments.
+const header_size = 30
+const entry_size = 46
+const zip64_locator_size = 20
+const end_size = 22
+const max_descriptor_size = 24
+
+const encrypted_flag = 1
+const descriptor_flag = 8
+const stored_method = 0
+const deflated_method = 8
+
+// A field that's all ones says that its value is in a record of ZIP64's.
+const wide_count = 0xffff
+const wide_size = 0xffff_ffff
+const zip64_extra_id = 1
+
+pub fn is_package(source: any Source) -> Bool fails io.Error {
+  source.size() >= 4 and source.bytes(0, 4).le32(0) == header_signature
+}
+
+// Returns the directory's entries in byte order of name, with ties in its own order. Their headers
+// agree with them, but their packed bytes haven't been looked at.
+pub fn entries_of(source: any Source) -> List<Entry> fails Flaw | io.Error {
+  directory = find_directory(source)
+  var entries = read_entries(source, directory), free_from: Size = 0
+  entries.sort_by_int(entry => entry.header_at)
+  for edit entry in entries {
+    if entry.header_at < free_from { fail Flaw.overlap }
+    (entry.part.at, free_from) = locate(source, entry, directory.at)
+  }
+
+  entries.sort_with((a, b) => is_before(source, a.name, b.name))
+  entries
+}
+
+type Directory { at: u32, size: u32, count: u16 }
+
+// The record that leads to the directory is followed by a comment. That, or a package inside this
+// one, may hold what looks like another, so a record only counts if its directory comes before it.
+fn find_directory(source: any Source) -> Directory fails Flaw | io.Error {
+  tail_at = max(source.size() - (zip64_locator_size + end_size + 0xffff), 0)
+  tail = source.bytes(tail_at, source.size() - tail_at)
+  for at in reverse 0..tail.size - end_size + 1 {
+    end = tail[at..]
+    if end.load_le32(0) != end_signature or end.load_le16(20) > end.size - end_size { continue }
+    directory = Directory {
+      count: end.load_le16(10),
+      size: end.load_le32(12),
+      at: end.load_le32(16),
+    }
+
+    // Some programs write ZIP64's records between the two, though nothing needs them.
+    has_zip64 = tail.le32(at - zip64_locator_size) == zip64_locator_signature
+    if has_zip64 and (directory.at == wide_size or directory.size == wide_size) { fail Flaw.zip64 }
+    gap = tail_at + at - directory.at - directory.size
+    if gap == 0 or (gap > 0 and has_zip64) {
+      if end.load_le16(8) != directory.count { fail Flaw.bad_directory }
+      return directory
+    }
+  }
+
+  fail Flaw.no_directory
+}
+
+fn read_entries(source: any Source, directory: Directory) -> List<Entry> fails Flaw | io.Error {
+  miscounted: Flaw = if directory.count == wide_count { :zip64 } else { :bad_directory }
+  end = Int(directory.at) + directory.size
+  var entries = List<Entry>(), at: Size = directory.at
+  for _ in 0..directory.count {
+    if end - at < entry_size { fail miscounted }
+    record = source.bytes(at, min(entry_size + name_start_size, end - at))
+    size = entry_size + Int(record.load_le16(28)) + record.load_le16(30) + record.load_le16(32)
+    if record.load_le32(0) != entry_signature or size > end - at { fail Flaw.bad_directory }
+    entries.push(parse_entry(record, at))
+    at += size
+  }
+
+  if at != end { fail miscounted }
+  entries
+}
+
+fn parse_entry(record: [u8], at: Size) -> Entry fails Flaw {
+  require record.size >= entry_size
+
+  (flags, method) = (record.load_le16(8), record.load_le16(10))
+  (packed_size, size) = (record.load_le32(20), record.load_le32(24))
+  (name_size, header_at) = (record.load_le16(28), record.load_le32(42))
+  if flags & encrypted_flag != 0 { fail Flaw.encrypted }
+  if method != stored_method and method != deflated_method { fail Flaw.other_method }
+  if packed_size == wide_size or size == wide_size or header_at == wide_size { fail Flaw.zip64 }
+  if method == stored_method and packed_size != size { fail Flaw.wrong_size }
+  Entry {
+    part: Part { at: 0, packed_size, size, is_deflated: method == deflated_method },
+    checksum: record.load_le32(16),
+    header_at,
+    name: Name {
+      at: at + entry_size,
+      size: name_size,
+      start: copy record[entry_size..].first_items(name_size),
+    },
+  }
+}
+
+// Checks a part's own header and descriptor, which have to end by `limit`. Returns where its packed
+// bytes begin, and where all of it ends.
+fn locate(source: any Source, entry: Entry, limit: u32) -> (u32, Size) fails Flaw | io.Error {
+  if Int(entry.header_at) + header_size > limit { fail Flaw.overlap }
+  header = source.bytes(entry.header_at, header_size)
+  if header.load_le32(0) != header_signature { fail Flaw.bad_part }
+  extra_at = Int(entry.header_at) + header_size + header.load_le16(26)
+  at = extra_at + header.load_le16(28)
+  end = at + entry.part.packed_size
+  if end > limit { fail Flaw.overlap }
+
+  has_descriptor = header.load_le16(6) & descriptor_flag != 0
+  checksum = header.load_le32(14)
+  var sizes = Sizes { packed: header.load_le32(18), unpacked: header.load_le32(22) }
+  if sizes.packed == wide_size or sizes.unpacked == wide_size {
+    sizes = wide_sizes_in(source.bytes(extra_at, at - extra_at)) else fail Flaw.wrong_size
+  }
+
+  if not agrees(checksum, entry.checksum, has_descriptor) { fail Flaw.wrong_checksum }
+  if not agrees(sizes.packed, entry.part.packed_size, has_descriptor)
+      or not agrees(sizes.unpacked, entry.part.size, has_descriptor) {
+    fail Flaw.wrong_size
+  }
+
+  if not has_descriptor { return (u32(at), end) }
+  (u32(at), end + descriptor_size(source.bytes(end, min(max_descriptor_size, limit - end)), entry))
+}
+
+type Sizes { packed: u64, unpacked: u64 }
+
+// A header may have a zero for whatever its descriptor gives.
+fn agrees(in_header: u64, in_directory: u32, has_descriptor: Bool) -> Bool {
+  in_header == in_directory or (has_descriptor and in_header == 0)
+}
+
+// A program that doesn't know how long a part will be may use ZIP64's sizes in just its header.
+fn wide_sizes_in(extra: [u8]) -> Sizes? {
+  var rest = extra
+  loop {
+    field = try rest.slice(4, 4 + Int(try rest.le16(2)))
+    if rest.le16(0) == zip64_extra_id {
+      return Sizes { packed: try field.le64(8), unpacked: try field.le64(0) }
+    }
+
+    rest = rest[4 + field.size..]
+  }
+}
+
+// Nothing says whether a descriptor has a signature, or whether its sizes take four bytes or eight.
+fn descriptor_size(bytes: [u8], entry: Entry) -> Size fails Flaw {
+  Part { packed_size, size, .. } = entry.part
+  var flaw = Flaw.wrong_checksum
+  for at in [4, 0] {
+    if (at > 0 and bytes.le32(0) != descriptor_signature) or bytes.le32(at) != entry.checksum {
+      continue
+    }
+
+    if bytes.le32(at + 4) == packed_size and bytes.le32(at + 8) == size { return at + 12 }
+    if bytes.le64(at + 4) == u64(packed_size) and bytes.le64(at + 12) == u64(size) {
+      return at + 20
+    }
+
+    flaw = :wrong_size
+  }
+
+  fail flaw
+}
+
+fn is_before(source: any Source, a: Name, b: Name) -> Bool fails io.Error {
+  if a.start != b.start or min(a.size, b.size) <= name_start_size {
+    return (a.start[..], a.size, a.at) < (b.start[..], b.size, b.at)
+  }
+
+  (source.bytes(a.at, a.size), a.at) < (source.bytes(b.at, b.size), b.at)
+}

@@ -1,0 +1,64 @@
+// Packages for the tests of several modules.
+import crc
+import io
+import ./directory { Source }
+import ./fixtures { deflated }
+
+// The ways that programs give a part's sizes and checksum, beside those in the directory.
+pub type Style = in_header | wide_header | descriptor | bare_descriptor | wide_descriptor
+
+pub data Member { name: Text, bytes: List<u8>, is_deflated: Bool = true, style: Style = :in_header }
+
+pub fn zipped(members: [Member], comment: [u8] = []) -> List<u8> {
+  var file = List<u8>(), entries = List<u8>()
+  for member in members {
+    packed = if member.is_deflated { deflated(member.bytes) } else { copy member.bytes }
+    checksum = crc.crc32(0, member.bytes).le_bytes()
+    figures = concat([checksum, le32(packed.size), le32(member.bytes.size)])
+    (wide_packed, wide_size) = (u64(packed.size).le_bytes(), u64(member.bytes.size).le_bytes())
+    blank = List.filled(12, u8(0))
+    (in_header, extra, descriptor): (List<u8>, List<u8>, List<u8>) = match member.style {
+      :in_header => (figures, [], [])
+      :wide_header => (
+        concat([checksum, List.filled(8, u8(0xff))]),
+        concat([[9, 9, 1, 0, 9], [1, 0, 16, 0], wide_size, wide_packed]),
+        [],
+      )
+      :descriptor => (blank, [], concat(["PK", [7, 8], figures]))
+      :bare_descriptor => (blank, [], figures)
+      :wide_descriptor => (blank, [], concat(["PK", [7, 8], checksum, wide_packed, wide_size]))
+    }
+
+    flags = if descriptor.is_empty() { 0 } else { 8 }
+    start = concat([le16(20), le16(flags), le16(if member.is_deflated { 8 } else { 0 }), le32(0)])
+    name_size = le16(member.name.size)
+    entries.extend(concat(["PK", [1, 2], le16(20), start, figures, name_size, blank]))
+    entries.extend(concat([le32(file.size), member.name]))
+    file.extend(concat(["PK", [3, 4], start, in_header, name_size, le16(extra.size), member.name]))
+    file.extend(concat([extra, packed, descriptor]))
+  }
+
+  count = le16(members.size)
+  end = concat(["PK", [5, 6], le32(0), count, count, le32(entries.size), le32(file.size)])
+  concat([file, entries, end, le16(comment.size), comment])
+}
+
+fn le16(number: Int) -> [u8; 2] { u16(number).le_bytes() }
+
+fn le32(number: Int) -> [u8; 4] { u32(number).le_bytes() }
+
+// Returns where the directory begins, in a package that has no comment.
+pub fn directory_at(file: [u8]) -> Size { file.load_le32(file.size - 6) }
+
+pub fn patched(take file: List<u8>, at: Int, bytes: [u8]) -> List<u8> {
+  file[at..at + bytes.size].copy_from(bytes)
+  file
+}
+
+pub data InMemory { file: [u8] }
+
+pub InMemory is Source {
+  fn size(self) -> Size { @file.size }
+
+  fn bytes(self, at: Size, size: Size) -> List<u8> fails io.Error { copy @file[at..at + size] }
+}
