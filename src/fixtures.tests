@@ -62,8 +62,8 @@ pub fn save_document(path: Str, day: Int, bytes: [u8]) {
 }
 
 // Saves the documents as revisions a day apart.
-pub fn store_of(documents: [List<u8>]) -> Store {
+pub fn store_of(documents: [List<u8>], should_unpack: Bool = false) -> Store {
   io.make_folders("store")
   for day, bytes in documents { save_document("store/{day}", day, bytes) }
-  Store.open("store")
+  Store.open("store", should_unpack)
 }

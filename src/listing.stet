@@ -5,7 +5,8 @@ import system { FileTime, FsError }
 
 // What a regular file was like when it was listed. Its name is in the Listing.
 pub type Document {
-  pub readonly size: Size,
+  pub readonly size: Size,  // of its content, which is its own bytes unless it's unpacked
+  pub readonly on_disk: Size,
   pub readonly name_at: Size,
   pub readonly folder: u32,
   nanos: u32,
@@ -16,8 +17,10 @@ pub type Document {
 
 pub fn Document.stat(self) -> io.Stat {
   modified = FileTime.from_seconds(@seconds, @nanos)
-  io.Stat { kind: :file, size: @size, modified, device: @device, inode: @inode }
+  io.Stat { kind: :file, size: @on_disk, modified, device: @device, inode: @inode }
 }
+
+pub fn Document.unpack_to(edit self, size: Size) { @size = size }
 
 // A file or folder that couldn't be read.
 pub data Problem { path: Text, reason: FsError }
@@ -127,7 +130,17 @@ fn contents_of_open(opened: io.Folder, folder: Str) -> Contents fails io.Error {
     io.Stat { size, modified, device, inode, .. } = entry.stat
     (seconds, nanos) = (modified.seconds, u32(modified.subsecond_nanos))
     name_at = contents.names.size
-    contents.files.push(Document { size, name_at, folder: 0, nanos, seconds, device, inode })
+    contents.files.push(Document {
+      size,
+      on_disk: size,
+      name_at,
+      folder: 0,
+      nanos,
+      seconds,
+      device,
+      inode,
+    })
+
     contents.names.add("{entry.name}/")
   }
 

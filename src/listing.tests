@@ -157,7 +157,16 @@ test "files are in order to the nanosecond, and only another name for one is lef
 ) {
   files = marks.map(file => {
     Marks { seconds, nanos, device, inode, size } = file
-    Document { size, name_at: 0, folder: 0, nanos: u32(nanos), seconds: seconds - 1, device, inode }
+    Document {
+      size,
+      on_disk: size,
+      name_at: 0,
+      folder: 0,
+      nanos: u32(nanos),
+      seconds: seconds - 1,
+      device,
+      inode,
+    }
   })
 
   all = List.filled_by(files.size, i => Size(i))

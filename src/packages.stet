@@ -15,10 +15,11 @@ pub type Package {
 }
 
 // Unpacks every part once, to see that each has the size and the checksum that it's said to.
-pub fn check(source: any Source, edit inflater: Inflater) -> Package fails Flaw | io.Error {
+pub fn check(source: any Source) -> Package fails Flaw | io.Error {
   entries = directory.entries_of(source)
   size = entries.sum(entry => Int(entry.part.size))
   if size > max_content_size { fail Flaw.too_large }
+  var inflater = Inflater.new()
   for entry in entries { check_part(source, entry, edit inflater) }
   Package {
     parts: entries.map(entry => entry.part),

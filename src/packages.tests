@@ -1,10 +1,7 @@
 import ./fixtures { deflated, document, noise }
 import ./zip_fixtures { InMemory, Member, Style, directory_at, patched, zipped }
 
-fn checked(file: [u8]) -> Package {
-  var inflater = Inflater.new()
-  check(InMemory { file }, edit inflater)
-}
+fn checked(file: [u8]) -> Package { check(InMemory { file }) }
 
 fn content_of(file: [u8]) -> List<u8> {
   var inflater = Inflater.new(), content = List<u8>()

@@ -9,6 +9,7 @@ import ./pool { Pool }
 import ./sample_index
 import ./store { Reader }
 import ./plain_scan { plain_results }
+import ./zip_fixtures { in_parts }
 
 with Fs, Disk, FileInfo, FileControl = FakeDisk.new()
 
@@ -351,4 +352,49 @@ test "a near copy of a file that's all padding is found" {
   blank = List.filled(300_000, u8(each(0, 32, 255)))
   results = results_for([blank, altered(blank, 0)])
   expect results[1].tally.remaining <= chunker.max_chunk_size and results[1].relative?.file == 0
+}
+
+// Two of every three documents are zipped, each in its own way.
+fn zipped_store_of(documents: [List<u8>], part_size: Size) -> Store {
+  files = List.filled_by(documents.size, i => {
+    if i % 3 == 2 { copy documents[i] } else { in_parts(documents[i], part_size * (i + 1)) }
+  })
+
+  store_of(files, should_unpack: true)
+}
+
+test "packages get the plain scan's answers for their content" (history: History, extra_slots: u8) {
+  (documents, slots) = (documents_from(history, noise(1, 4000)), 2 + Int(extra_slots))
+  findings = measure(zipped_store_of(documents, 1000), slots)
+  expect findings.files.map(file => (file.repeated, file.relative))
+    == plain_results(documents, slots)
+  expect_copies_found(documents, findings)
+}
+
+test "packages of several stretches get the plain scan's answers for their content" {
+  set_time_limit(120s)
+  documents = office(1, 5, 500_000)
+  sizes = each(Sizes {}, Sizes { batch: 1, group: 0, pool: 0 })
+  findings = measure(zipped_store_of(documents + documents[..1], 200_000), 4096, sizes)
+  expect findings.files.map(file => (file.repeated, file.relative))
+    == plain_results(documents + documents[..1], 4096)
+}
+
+test "whichever reads fail, a package is unpacked whole or named, and its copies are found" {
+  form = noise(1, 100)
+  documents = [form, form, form]
+  _ = zipped_store_of(documents, 60)
+  (sizes, findings) = simulate(() => {
+    store = Store.open("store", should_unpack: true)
+    if store.files.size < documents.size { fail store.unlisted[0] }
+    (
+      store.files.map(file => file.size),
+      measure_with(:plain, store, 2, Sizes { batch: 1, group: 0 }),
+    )
+  }) catch _ {
+    return
+  }  // The listing failed, which has its own tests.
+
+  for i, size in sizes { expect size == form.size or findings.failures.has(i) }
+  expect_copies_found(documents, findings)
 }

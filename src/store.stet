@@ -1,9 +1,13 @@
 // A document store, whose stretches are numbered from the earliest, and the reading of them.
+import cores
 import io
 import system { Disk, FsError }
 import ./chunker
+import ./directory { Flaw, Source }
 import ./listing { Document, Listing, Problem }
+import ./packages { Package }
 import ./stretches { StretchId }
+import ./unpacker { Unpacker }
 
 pub type Store {
   top: io.Folder,
@@ -14,6 +18,7 @@ pub type Store {
   pub readonly files: List<Document>,  // earliest first, and a file's position is its number
   pub readonly by_path: List<Size>,
   pub readonly unlisted: List<Problem>,
+  pub readonly unpacking: Unpacking?,  // none unless packages are to be unpacked
 }
   claim are_numbered(@files, @first_stretches, @stretch_files.size)
   claim every id, file in @stretch_files { is_stretch_of(@files, @first_stretches, file, id) }
@@ -41,16 +46,25 @@ pub proof fn Store.numbers_are_in_order(self, earlier: StretchId, later: Stretch
     or (@file_of(earlier) == @file_of(later) and @position_of(earlier) < @position_of(later))
 }
 
-pub fn Store.open(path: Path) -> Store fails io.Error {
+pub fn Store.open(path: Path, should_unpack: Bool = false) -> Store fails io.Error {
   top = io.Folder.open_to_read(path)
-  Listing { folders, files, by_path, names, unlisted } = listing.list(top)
+  var listed = listing.list(top), unpacking: Unpacking? = none
+
+  // A package's stretches are those of its content, so this has to come before they're numbered.
+  if should_unpack {
+    found = check_packages(top, listed)
+    for number, package in found.unpacked { listed.files[number].unpack_to(package.size) }
+    unpacking = found
+  }
+
+  Listing { folders, files, by_path, names, unlisted } = take listed
   var first_stretches = List<StretchId>(), stretch_files = List<Size>(), count: StretchId = 0
   for number, file in files {
     invariant are_numbered(files[..number], first_stretches, count)
 
     first_stretches.push(count)
     count = StretchId.of(Int(count) + stretches.count_in(file.size))
-      else fail top.error(listing.path_in(folders[file.folder], name_in(names, file)), :too_large)
+      else fail top.error(path_in(folders, names, file), :too_large)
   }
 
   stretch_files.reserve(count)
@@ -60,8 +74,78 @@ pub fn Store.open(path: Path) -> Store fails io.Error {
     stretch_files.grow_by(stretches.count_in(file.size), number)
   }
 
-  Store { top, names, first_stretches, stretch_files, folders, files, by_path, unlisted }
+  Store { top, names, first_stretches, stretch_files, folders, files, by_path, unlisted, unpacking }
 }
+
+// What became of each package, by the number of its file. A file that couldn't be read in full may
+// be a package too.
+pub data Unpacking {
+  unpacked: Map<Size, Package> = Map(),
+  as_stored: Map<Size, Flaw> = Map(),
+  unread: List<Unread> = [],
+}
+
+type Verdict = plain | unpacked(Package) | as_stored(Flaw) | unread(FsError)
+
+fn check_packages(top: io.Folder, listed: Listing) -> Unpacking {
+  cores.fold(
+    List.filled_by(listed.files.size, number => Size(number)),
+    :any_order,
+    Unpacking {},
+    number => (number, check_file(top, listed, listed.files[number]) catch e { :unread(e.reason) }),
+    (edit found, take checked) => found.add(checked.0, checked.1),
+  )
+}
+
+fn Unpacking.add(edit self, file: Size, take verdict: Verdict) {
+  match take verdict {
+    :plain => {}
+    :unpacked(package) => @unpacked[file] = package
+    :as_stored(flaw) => @as_stored[file] = flaw
+    :unread(reason) => @unread.push(Unread { file, reason })
+  }
+}
+
+fn check_file(top: io.Folder, listed: Listing, document: Document) -> Verdict fails io.Error {
+  if document.on_disk == 0 { return :plain }
+  file = open_file(top, path_in(listed.folders, listed.names, document))
+  source = OpenDocument.new(file, document.on_disk)
+  verdict: Verdict = if directory.is_package(source) {
+    Verdict.unpacked(packages.check(source)) catch Flaw(flaw) { :as_stored(flaw) }
+  } else {
+    :plain
+  }
+
+  // Otherwise a package that was being saved could be taken for a damaged one.
+  if file.stat() != document.stat() { fail file.error(:changed) }
+  verdict
+}
+
+// Its first bytes are read at once. Most forms have no more, so their parts need no other reads.
+type OpenDocument { file: read io.File, length: Size, first_bytes: List<u8> }
+
+fn OpenDocument.new(file: io.File, length: Size) -> OpenDocument fails io.Error {
+  OpenDocument { file, length, first_bytes: read_exact(file, 0, min(length, 64 * 1024)) }
+}
+
+OpenDocument is Source {
+  fn size(self) -> Size { @length }
+
+  fn bytes(self, at: Size, size: Size) -> List<u8> fails io.Error {
+    if @first_bytes.slice(at, at + size) is some(bytes) {
+      bytes
+    } else {
+      read_exact(@file, at, size)
+    }
+  }
+}
+
+fn read_exact(file: io.File, at: Size, size: Size) -> List<u8> fails io.Error {
+  file.read_exact(at, size) else fail file.error(:changed)
+}
+
+// Returns none if the file is measured by its own bytes.
+pub fn Store.package_of(self, file: Size) -> read Package? { (try @unpacking).unpacked.get(file) }
 
 pub fn Store.stretch_count(self) -> Size { @stretch_files.size }
 
@@ -114,17 +198,18 @@ pub fn Store.name_of(self, file: Size) -> Str { name_in(@names, @files[file]) }
 fn name_in(names: Str, file: Document) -> Str { names[file.name_at..].cut('/').0 }
 
 // Paths are relative to the top of the store.
-pub fn Store.path_of(self, file: Size) -> Text {
-  listing.path_in(@folders[@files[file].folder], @name_of(file))
+pub fn Store.path_of(self, file: Size) -> Text { path_in(@folders, @names, @files[file]) }
+
+fn path_in(folders: [Text], names: Str, file: Document) -> Text {
+  listing.path_in(folders[file.folder], name_in(names, file))
 }
 
 // Folder.open makes five more system calls than this does, so it's left to open the paths that are
 // too long for one call, and to say why a file can't be opened.
-fn Store.open_file(self, file: Size) -> io.File fails io.Error {
-  path = @path_of(file)
-  match Disk.open(@top.handle.below(system.raw_name_bytes(path)), :read, :default) {
+fn open_file(top: io.Folder, path: Str) -> io.File fails io.Error {
+  match Disk.open(top.handle.below(system.raw_name_bytes(path)), :read, :default) {
     :ok(handle) => io.File.of(handle, path)
-    :failed(_) => @top.open(path)
+    :failed(_) => top.open(path)
   }
 }
 
@@ -139,6 +224,7 @@ pub type Reader {
   buffer: List<u8> = [],
   bounds: (Size, Size) = (0, 0),
   opened: (Size, io.File)? = none,
+  unpacker: Unpacker = Unpacker.new(),
 }
   claim @bounds.0 <= @bounds.1 <= @buffer.size
 
@@ -151,12 +237,18 @@ pub fn Reader.bytes(self) -> [u8] { @buffer[@bounds.0..@bounds.1] }
 // could turn up in two stretches, and be taken for a repeat of itself.
 pub fn Reader.read(edit self, store: Store, stretch: StretchId) fails io.Error {
   // It reads the stretch's whole window, and keeps what's between the bounds.
-  claim if succeeds {
+  claim if succeeds and store.package_of(store.file_of(stretch)) is none {
     any Disk.read_at(_, at, window) returned :ok(size) {
-      at == store.window_of(stretch).start
-        and size == window.size == store.window_of(stretch).size
-        and @bounds == stretches.bounds_in(store.position_of(stretch), window)
-        and @bytes() == window[@bounds.0..@bounds.1]
+      size == window.size and @has_stretch_in(store, stretch, at, window)
+    }
+  }
+
+  // For a package, that's a window on its content.
+  claim if succeeds and store.package_of(store.file_of(stretch)) is some(package) {
+    any Unpacker.read(_, _, number, unpacked, at, window) returned _ {
+      number == store.file_of(stretch)
+        and unpacked == package
+        and @has_stretch_in(store, stretch, at, window)
     }
   }
 
@@ -164,19 +256,45 @@ pub fn Reader.read(edit self, store: Store, stretch: StretchId) fails io.Error {
   (document, window) = (store.files[number], store.window_of(stretch))
   if @opened?.0 != number {
     @opened = none  // It's closed first, so that a core never has two files open.
-    @opened = (number, store.open_file(number))
+    @opened = (number, open_file(store.top, store.path_of(number)))
   }
 
   (_, file) = @opened else panic("it has just been opened")
   @buffer.grow_to(window.size, 0)
-  match Disk.read_at(file.handle, window.start, edit @buffer[..window.size]) {
-    :ok(size) => if size != window.size or file.stat() != document.stat() {
+  if store.package_of(number) is some(package) {
+    // It had no flaw when it was checked.
+    source = OpenDocument.new(file, document.on_disk)
+    @unpacker.read(
+      source,
+      number,
+      package,
+      window.start,
+      edit @buffer[..window.size],
+    ) catch Flaw(_) {
       fail file.error(:changed)
     }
-    :failed(reason) => fail file.error(reason)
+  } else {
+    match Disk.read_at(file.handle, window.start, edit @buffer[..window.size]) {
+      :ok(size) => if size != window.size { fail file.error(:changed) }
+      :failed(reason) => fail file.error(reason)
+    }
   }
 
+  if file.stat() != document.stat() { fail file.error(:changed) }
   @bounds = stretches.bounds_in(store.position_of(stretch), @buffer[..window.size])
+}
+
+spec fn Reader.has_stretch_in(
+  self,
+  store: Store,
+  stretch: StretchId,
+  at: Int,
+  window: [u8],
+) -> Bool {
+  at == store.window_of(stretch).start
+    and window.size == store.window_of(stretch).size
+    and @bounds == stretches.bounds_in(store.position_of(stretch), window)
+    and @bytes() == window[@bounds.0..@bounds.1]
 }
 
 // Every read so far gave what `contents` has for its stretch.

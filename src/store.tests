@@ -1,6 +1,7 @@
 import file_details
 import system { FakeDisk }
 import ./fixtures { noise, plain_chunks, save_document, store_of }
+import ./zip_fixtures { in_parts }
 
 with Fs, Disk, FileInfo, FileControl = FakeDisk.new()
 
@@ -137,4 +138,54 @@ test "a store has no more chunks than it's said to" (sizes: List<u16>) {
     chunks.first_where(chunk => chunk.size == chunker.min_chunk_size) else panic("it has one")
   documents = sizes.first_items(8).map(size => shortest.repeat(8)[..size % 1000].list())
   expect documents.sum(bytes => plain_chunks(bytes).size) <= store_of(documents).most_chunks()
+}
+
+test "a package's stretches are those of a plain file that holds its content" {
+  content = noise(1, 5000).repeat(60) + noise(2, stretches.spacing)
+  package = in_parts(content, each(100_000, content.size))
+  store = store_of([package, content], should_unpack: true)
+  expect store.files.map(file => (file.size, file.on_disk))
+    == [(content.size, package.size), (content.size, content.size)]
+  expect store.stretch_count() == 6
+
+  var reader = Reader.new()
+  for stretch in [u32(2), 0, 1, 2, 1] {
+    reader.read(store, stretch)
+    expect reader.bytes() == store.read(stretch + 3)
+  }
+}
+
+test "only a sound package is unpacked, and only when that's asked for" {
+  package = in_parts("form", 4)
+  documents = [package, package[..50].list(), [0] + package, [], package]
+  expect store_of(documents).files[0].size == package.size
+
+  file_details.chmod("store/4", 0)
+  store = Store.open("store", should_unpack: true)
+  expect store.files.map(file => file.size) == [4, 50, package.size + 1, 0, package.size]
+  found = store.unpacking else panic("it was asked for")
+  expect found.unpacked.keys() == [0]
+  expect found.as_stored == Map.of_pairs([(Size(1), Flaw.no_directory)])
+  expect found.unread == [Unread { file: 4, reason: :denied }]
+}
+
+test "a package that changed after it was listed is neither read nor called damaged" {
+  package = in_parts("form", 4)
+  store = store_of([package], should_unpack: true)
+  listed = listing.list(store.top)
+  save_document(
+    "store/0",
+    1,
+    each(in_parts("farm", 4), package[..50].list(), package[..4].list().repeat(99)),
+  )
+  expect store.read(0) fails io.Error { reason: :changed, .. }
+  expect check_packages(store.top, listed).unread == [Unread { file: 0, reason: :changed }]
+}
+
+test "a package that no longer unpacks has changed, even if its size and time haven't" {
+  store = store_of([in_parts("form", 4)], should_unpack: true)
+  io.open_to_write("store/0").write_at(0, List.filled(100, u8(0xff)))
+  time = store.files[0].stat().modified
+  file_details.set_times("store/0", time, time)
+  expect store.read(0) fails io.Error { reason: :changed, .. }
 }

@@ -18,8 +18,7 @@ fn sample(seed: Int, sizes: [Size]) -> Sample {
   })
 
   file = zipped(members)
-  var inflater = Inflater.new()
-  package = packages.check(InMemory { file }, edit inflater)
+  package = packages.check(InMemory { file })
   Sample { file, package, content: members.flat_map(member => member.bytes) }
 }
 

@@ -43,6 +43,19 @@ pub fn zipped(members: [Member], comment: [u8] = []) -> List<u8> {
   concat([file, entries, end, le16(comment.size), comment])
 }
 
+// Returns a package that has this content, in parts of this size. They're listed from the last, and
+// every third is stored.
+pub fn in_parts(content: [u8], part_size: Size) -> List<u8> {
+  pieces = [content[..0]] + content.chunks(part_size).list()
+  zipped(
+    List
+      .filled_by(pieces.size, i => {
+        Member { name: i.zero_pad(5), bytes: pieces[i], is_deflated: i % 3 != 2 }
+      })
+      .reversed()
+  )
+}
+
 fn le16(number: Int) -> [u8; 2] { u16(number).le_bytes() }
 
 fn le32(number: Int) -> [u8; 4] { u32(number).le_bytes() }
