@@ -6,7 +6,7 @@ import ./sample_index
 import ./scan { Findings }
 import ./store { Store }
 import ./survey { Sampling }
-import ./tally { FolderTallies, Tally, is_within }
+import ./tally { Figure, FolderTallies, Tally, is_within }
 
 // A core writes this many files' lines at a time, and that many pieces are in memory at once.
 const lines_in_piece = 512
@@ -95,42 +95,40 @@ spec fn is_sum(
   count: Int,
   is_counted: fn(Int) -> Bool,
 ) -> Bool {
-  tally.total == total_in(store, count, is_counted)
-    and tally.repeated == repeated_in(store, findings, count, is_counted)
+  every which: Figure {
+    tally.figure(which) == sum_of(which, store, findings, count, is_counted)
+  }
 }
 
-spec fn total_in(store: Store, count: Int, is_counted: fn(Int) -> Bool) -> Int {
-  range_list(0, count).sum(n => if store.files.get(n) is some(file) and is_counted(file.folder) {
-    file.size
-  } else {
-    0
-  })
-}
-
-spec fn repeated_in(
+spec fn sum_of(
+  which: Figure,
   store: Store,
   findings: Findings,
   count: Int,
   is_counted: fn(Int) -> Bool,
 ) -> Int {
   range_list(0, count).sum(n => if store.files.get(n) is some(file) and is_counted(file.folder) {
-    findings.files.get(n)?.repeated else 0
+    match which {
+      :total => file.size
+      :repeated => findings.files.get(n)?.repeated else 0
+      :on_disk => file.on_disk
+      :saves => findings.saving_of(store, n)
+    }
   } else {
     0
   })
 }
 
 proof fn adds_one_folder(store: Store, findings: Findings, count: Size, i: Size, folder: [u8]) {
-  claim total_in(store, count, place => place < i + 1 and is_in(store, place, folder))
-    == total_in(store, count, place => place < i and is_in(store, place, folder))
-      + if is_in(store, i, folder) { total_in(store, count, place => place == i) } else { 0 }
-  claim repeated_in(store, findings, count, place => place < i + 1 and is_in(store, place, folder))
-    == repeated_in(store, findings, count, place => place < i and is_in(store, place, folder))
-      + if is_in(store, i, folder) {
-        repeated_in(store, findings, count, place => place == i)
-      } else {
-        0
-      }
+  claim every which: Figure {
+    sum_of(which, store, findings, count, place => place < i + 1 and is_in(store, place, folder))
+      == sum_of(which, store, findings, count, place => place < i and is_in(store, place, folder))
+        + if is_in(store, i, folder) {
+          sum_of(which, store, findings, count, place => place == i)
+        } else {
+          0
+        }
+  }
 
   if count > 0 { adds_one_folder(store, findings, count - 1, i, folder) }
 }
@@ -222,7 +220,7 @@ fn folder_line(width: Size, path: Str, tally: Tally) -> Text {
 
 fn summary(file_count: Size, whole: Tally) -> Text {
   "Files: {file_count.with_commas()}. Storing repeats once would save at least "
-    + "{whole.repeated.with_commas()} of {whole.total.with_commas()} bytes ({percent_saved(whole)})."
+    + "{whole.saves.with_commas()} of {whole.on_disk.with_commas()} bytes ({percent_saved(whole)})."
 }
 
 fn index_summary(index: Sampling) -> Text {
@@ -239,10 +237,10 @@ fn percent_saved(tally: Tally) -> Text {
 fn per_thousand_saved(tally: Tally) -> Int {
   // It's rounded down, so that not even rounding overstates a saving.
   claim 0 <= result <= 1000
-  claim result * tally.total <= 1000 * tally.repeated
-  claim if tally.total > 0 { 1000 * tally.repeated < (result + 1) * tally.total }
+  claim result * tally.on_disk <= 1000 * tally.saves
+  claim if tally.on_disk > 0 { 1000 * tally.saves < (result + 1) * tally.on_disk }
 
-  if tally.total == 0 { 0 } else { Int(i128(tally.repeated) * 1000 / tally.total) }
+  if tally.on_disk == 0 { 0 } else { Int(i128(tally.saves) * 1000 / tally.on_disk) }
 }
 
 fn needs_escape(char: Char) -> Bool { char.is_unsafe_to_print() or char is '<' | '\\' }

@@ -5,11 +5,9 @@ expect printable("a\nb <- c\\") == `a\x0ab \x3c- c\x5c`
 expect printable(system.decode_file_name([0xb5, 0xb5, 0xb0, 0xb8])) == `\xb5\xb5\xb0\xb8`
 
 test "a percentage is rounded down" {
-  var tally = Tally.new(1_000_000)
-  tally.count_repeated(999_999)
-  expect percent_saved(tally) == "99.9%"
-  tally.count_repeated(1)
-  expect percent_saved(tally) == "100.0%"
+  expect percent_saved(Tally.new(1_000_000, 999_999)) == "99.9%"
+  expect percent_saved(Tally.new(1_000_000, 1_000_000)) == "100.0%"
+  expect percent_saved(Tally.of_package(9306, 7644, 2419, 2891)) == "26.1%"
   expect percent_saved(Tally.new(0)) == "0.0%"
 }
 

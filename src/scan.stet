@@ -26,10 +26,22 @@ pub data Findings { files: List<FileResult>, failures: Failures, sampling: Sampl
 pub fn Findings.tally_of(self, store: Store, file: Size) -> Tally {
   require file < store.files.size, file < @files.size
   claim result.total == store.files[file].size and result.repeated == @files[file].repeated
+  claim result.on_disk == store.files[file].on_disk and result.saves == @saving_of(store, file)
 
-  var tally = Tally.new(store.files[file].size)
-  tally.count_repeated(@files[file].repeated)
-  tally
+  // A file never saves more than its repeats, or than storing only its remaining bytes would free.
+  claim result.saves <= result.repeated
+  claim result.saves == 0 or result.saves + result.remaining <= store.files[file].on_disk
+
+  (document, repeated) = (store.files[file], @files[file].repeated)
+  package = store.package_of(file) else return Tally.new(document.size, repeated)
+  Tally.of_package(document.size, repeated, package.packed_size, document.on_disk)
+}
+
+// A package saves its parts' packed size less its remaining bytes, from 0 up to its repeated ones.
+pub spec fn Findings.saving_of(self, store: Store, file: Size) -> Int {
+  repeated = @files.get(file)?.repeated else 0
+  package = store.package_of(file) else return repeated
+  max(0, min(package.packed_size - (package.size - repeated), repeated))
 }
 
 pub fn measure(store: Store, slots: SlotCount, sizes: Sizes = Sizes {}) -> Findings {
