@@ -1,10 +1,11 @@
-// repeats [--memory SIZE] FOLDER
+// repeats [--memory SIZE] [--unpack] FOLDER
 //
 // Exits with 1 if a part of the store couldn't be read, with 2 for a wrong command line or a store
 // that can't be opened, and with 3 if output was lost.
 import cli
 import io
 import settings
+import ./directory { Flaw }
 import ./listing { Problem }
 import ./report
 import ./sample_index
@@ -32,6 +33,7 @@ const least_memory = 1024
 data Options {
   folder: cli.File,
   memory: Text = "256M",  // the most memory for the index, such as 64K, 512M or 2G
+  unpack: Bool,           // measure zipped documents, such as DOCX, XLSX and OFD, by their content
 }
 
 Options is cli.Cli { folder as "FOLDER", memory as "-m --memory SIZE" }
@@ -41,9 +43,13 @@ fn main() -> u8 {
   memory = parse_memory(options.memory) else return cli.report(
     cli.invalid("repeats", "--memory takes a size of 1K or more, such as 512M")
   )
-  store = Store.open(options.folder.path()) catch e { return io.report(2, "repeats: {e}") }
+  store = Store.open(options.folder.path(), options.unpack) catch e {
+    return io.report(2, "repeats: {e}")
+  }
+
   findings = scan.measure(store, sample_index.slots_within(memory, store.most_chunks()))
 
+  if store.unpacking is some(unpacking) { name_flaws(store, unpacking.as_stored) }
   problems = problems_in(store, findings)
   for problem in problems {
     io.print_error("repeats: can't read {report.printable(problem.path)}: {problem.reason}")
@@ -59,6 +65,13 @@ fn main() -> u8 {
 fn parse_memory(text: Str) -> Size? {
   bytes = try settings.SizeBase.binary.parse_size(text)
   if bytes < least_memory { none } else { Size.of(bytes) }
+}
+
+fn name_flaws(store: Store, flaws: Map<Size, Flaw>) {
+  for file in flaws.keys().sorted() {
+    path = report.printable(store.path_of(file))
+    io.print_error("repeats: can't unpack {path}: {flaws[file].reason}")
+  }
 }
 
 fn problems_in(store: Store, findings: scan.Findings) -> List<Problem> {

@@ -3,6 +3,7 @@ import file_details
 import server/scenarios { CommandResult, run_command, start_command }
 import ./fixtures { Part, document, noise, plain_chunks }
 import ./plain_scan { plain_results }
+import ./zip_fixtures { directory_at }
 
 // The files have the same time, so their paths give their order.
 fn with_store(scene: fn()) {
@@ -424,4 +425,276 @@ test "one byte can be a copy, but an empty file or one that's only as long isn't
   ]
 
   expect_report("store", files, expected)
+}
+
+// These files are the owner's own examples.
+const samples = embed "samples/"
+
+fn sample(name: Str) -> List<u8> {
+  (_, bytes) = samples.first_where(file => file.0 == name) else panic("there's no such sample")
+  bytes
+}
+
+fn expect_result(arguments: Str, files: [(Str, List<u8>)], stdout: Str, stderr: Str = "") {
+  scenarios.run(main, autostart: false, files: files.map(file => (file.0, file.1[..])), () => {
+    expect run_command(arguments) == CommandResult { stdout, stderr }
+  })
+}
+
+test "a zipped revision is related to last year's by its content" with scenarios {
+  expected = """
+        total   repeated     shared    on disk      saves  file <- closest earlier relative
+        9,307          0          -      2,891          0  2025/登记表.docx
+        9,306      7,644      7,644      2,891        757  2026/登记表.docx <- 2025/登记表.docx
+
+        total   repeated  remaining    on disk      saves   saved  folder
+       18,613      7,644     10,969      5,782        757   13.0%  .
+        9,307          0      9,307      2,891          0    0.0%  2025
+        9,306      7,644      1,662      2,891        757   26.1%  2026
+
+    Files: 2. Storing repeats once would save at least 757 of 5,782 bytes (13.0%).
+    Packages: 2 unpacked, 0 measured as stored.
+    Samples: 15, from 1 chunk in 8 (more in short files).
+
+    """
+  files: List<(Str, List<u8>)> = [
+    ("store/2025/登记表.docx", sample("form.docx")),
+    ("store/2026/登记表.docx", sample("revised.docx")),
+  ]
+
+  expect_result("--unpack store", files, expected)
+}
+
+test "without --unpack, a package is only its own bytes" with scenarios {
+  expected = """
+        total   repeated     shared  file <- closest earlier relative
+        2,891          0          -  2025/登记表.docx
+        2,891        452        452  2026/登记表.docx <- 2025/登记表.docx
+
+        total   repeated  remaining   saved  folder
+        5,782        452      5,330    7.8%  .
+        2,891          0      2,891    0.0%  2025
+        2,891        452      2,439   15.6%  2026
+
+    Files: 2. Storing repeats once would save at least 452 of 5,782 bytes (7.8%).
+    Samples: 17, from 1 chunk in 8 (more in short files).
+
+    """
+  files: List<(Str, List<u8>)> = [
+    ("store/2025/登记表.docx", sample("form.docx")),
+    ("store/2026/登记表.docx", sample("revised.docx")),
+  ]
+
+  expect_result("store", files, expected)
+}
+
+test "the same content is a copy, however it's packed" with scenarios {
+  expected = """
+        total   repeated     shared    on disk      saves  file <- closest earlier relative
+        9,307          0          -      2,891          0  1-form.docx
+        9,307      9,307      9,307     10,006      9,290  2-resaved.ofd <- 1-form.docx
+        9,307      9,307      9,307      9,307      9,307  3-joined.docx <- 2-resaved.ofd
+        9,307      9,307      9,307      3,979      2,405  4-commented <- 3-joined.docx
+
+        total   repeated  remaining    on disk      saves   saved  folder
+       37,228     27,921      9,307     26,183     21,002   80.2%  .
+
+    Files: 4. Storing repeats once would save at least 21,002 of 26,183 bytes (80.2%).
+    Packages: 3 unpacked, 0 measured as stored.
+    Samples: 13, from 1 chunk in 8 (more in short files).
+
+    """
+  files: List<(Str, List<u8>)> = [
+    ("store/1-form.docx", sample("form.docx")),
+    ("store/2-resaved.ofd", sample("resaved.ofd")),
+    ("store/3-joined.docx", sample("joined.xml")),
+    ("store/4-commented", sample("commented.docx")),
+  ]
+
+  expect_result("--unpack store", files, expected)
+}
+
+test "a package saves nothing unless less remains than its parts take" with scenarios {
+  expected = """
+        total   repeated     shared    on disk      saves  file <- closest earlier relative
+        9,307          0          -      2,891          0  a/form.docx
+        9,326      1,607      1,607      2,891          0  b/other.docx <- a/form.docx
+        9,306      7,644      7,644      2,891        757  b/revised.docx <- a/form.docx
+        4,117          0          -      4,249          0  c/stored.docx
+
+        total   repeated  remaining    on disk      saves   saved  folder
+       32,056      9,251     22,805     12,922        757    5.8%  .
+        9,307          0      9,307      2,891          0    0.0%  a
+       18,632      9,251      9,381      5,782        757   13.0%  b
+        4,117          0      4,117      4,249          0    0.0%  c
+
+    Files: 4. Storing repeats once would save at least 757 of 12,922 bytes (5.8%).
+    Packages: 4 unpacked, 0 measured as stored.
+    Samples: 36, from 1 chunk in 8 (more in short files).
+
+    """
+  files: List<(Str, List<u8>)> = [
+    ("store/a/form.docx", sample("form.docx")),
+    ("store/b/other.docx", sample("other.docx")),
+    ("store/b/revised.docx", sample("revised.docx")),
+    ("store/c/stored.docx", sample("stored.docx")),
+  ]
+
+  expect_result("--unpack store", files, expected)
+}
+
+test "a damaged package is named, and measured as stored" with scenarios {
+  expected = """
+        total   repeated     shared    on disk      saves  file <- closest earlier relative
+        9,307          0          -      2,891          0  1-form.docx
+        8,523      4,616      4,616      8,523      4,616  2-bad-checksum.docx <- 1-form.docx
+        8,523      8,523      8,523      8,523      8,523  3-its-copy.docx <- 2-bad-checksum.docx
+        2,831        199        199      2,831        199  4-cut-short.docx <- 3-its-copy.docx
+
+        total   repeated  remaining    on disk      saves   saved  folder
+       29,184     13,338     15,846     22,768     13,338   58.5%  .
+
+    Files: 4. Storing repeats once would save at least 13,338 of 22,768 bytes (58.5%).
+    Packages: 1 unpacked, 3 measured as stored.
+    Samples: 29, from 1 chunk in 8 (more in short files).
+
+    """
+  named = """
+    repeats: can't unpack 2-bad-checksum.docx: a checksum is wrong
+    repeats: can't unpack 3-its-copy.docx: a checksum is wrong
+    repeats: can't unpack 4-cut-short.docx: its directory is missing
+
+    """
+  files: List<(Str, List<u8>)> = [
+    ("store/1-form.docx", sample("form.docx")),
+    ("store/2-bad-checksum.docx", sample("bad-checksum.docx")),
+    ("store/3-its-copy.docx", sample("bad-checksum.docx")),
+    ("store/4-cut-short.docx", sample("revised.docx")[..2831].list()),
+  ]
+
+  expect_result("--unpack store", files, expected, named)
+}
+
+test "a package isn't unpacked if it's encrypted, packed another way or overlapping"
+    with scenarios {
+  expected = """
+        total   repeated     shared    on disk      saves  file <- closest earlier relative
+        1,970          0          -      1,970          0  1-encrypted.docx
+        1,926          0          -      1,926          0  2-other-method.docx
+        2,015          0          -      2,015          0  3-overlapping.docx
+            4          0          -          4          0  4-four-bytes
+
+        total   repeated  remaining    on disk      saves   saved  folder
+        5,915          0      5,915      5,915          0    0.0%  .
+
+    Files: 4. Storing repeats once would save at least 0 of 5,915 bytes (0.0%).
+    Packages: 0 unpacked, 4 measured as stored.
+    Samples: 17, from 1 chunk in 8 (more in short files).
+
+    """
+  named = """
+    repeats: can't unpack 1-encrypted.docx: a part is encrypted
+    repeats: can't unpack 2-other-method.docx: a part is neither stored nor deflated
+    repeats: can't unpack 3-overlapping.docx: parts overlap
+    repeats: can't unpack 4-four-bytes: its directory is missing
+
+    """
+  files: List<(Str, List<u8>)> = [
+    ("store/1-encrypted.docx", sample("encrypted.docx")),
+    ("store/2-other-method.docx", sample("other-method.docx")),
+    ("store/3-overlapping.docx", sample("overlapping.docx")),
+    ("store/4-four-bytes", ['P', 'K', 3, 4]),
+  ]
+
+  expect_result("--unpack store", files, expected, named)
+}
+
+test "a package in a package stays packed, and an empty one is no copy" with scenarios {
+  expected = """
+        total   repeated     shared    on disk      saves  file <- closest earlier relative
+        9,307          0          -      2,898          0  1-form.docx
+        2,898          0          -      3,014          0  2-bundle.zip
+            0          0          -        116          0  3-hollow.zip
+            0          0          -        116          0  4-hollow.zip
+
+        total   repeated  remaining    on disk      saves   saved  folder
+       12,205          0     12,205      6,144          0    0.0%  .
+
+    Files: 4. Storing repeats once would save at least 0 of 6,144 bytes (0.0%).
+    Packages: 4 unpacked, 0 measured as stored.
+    Samples: 22, from 1 chunk in 8 (more in short files).
+
+    """
+  files: List<(Str, List<u8>)> = [
+    ("store/1-form.docx", sample("bundled.docx")),
+    ("store/2-bundle.zip", sample("bundle.zip")),
+    ("store/3-hollow.zip", sample("hollow.zip")),
+    ("store/4-hollow.zip", sample("hollow.zip")),
+  ]
+
+  expect_result("--unpack store", files, expected)
+}
+
+test "a copy of a package's content is found though the index has thinned" with scenarios {
+  expected = """
+        total   repeated     shared    on disk      saves  file <- closest earlier relative
+        9,307          0          -      2,891          0  1-form.docx
+        9,326      1,607      1,607      2,891          0  2-other.docx <- 1-form.docx
+       43,893          0          -     43,893          0  3-numbers.txt
+       54,000          0          -     54,000          0  4-more.txt
+        9,307      9,307      9,307      9,750      9,307  5-resaved.docx <- 1-form.docx
+
+        total   repeated  remaining    on disk      saves   saved  folder
+      125,833     10,914    114,919    113,425      9,307    8.2%  .
+
+    Files: 5. Storing repeats once would save at least 9,307 of 113,425 bytes (8.2%).
+    Packages: 3 unpacked, 0 measured as stored.
+    Samples: 27, from 1 chunk in 16 (more in short files). The index filled, so a larger --memory may find more.
+
+    """
+  files: List<(Str, List<u8>)> = [
+    ("store/1-form.docx", sample("form.docx")),
+    ("store/2-other.docx", sample("other.docx")),
+    ("store/3-numbers.txt", numbered(1, 9000).into_bytes()),
+    ("store/4-more.txt", numbered(20_001, 29_000).into_bytes()),
+    ("store/5-resaved.docx", sample("resaved.docx")),
+  ]
+
+  expect_result("--memory 1K --unpack store", files, expected)
+}
+
+test "a flaw and a failed read are each named once, and only the read changes the exit code"
+    with scenarios {
+  files: List<(Str, [u8])> = [("store/a\n", "PK\u{3}\u{4}"), ("store/b", sample("form.docx"))]
+  scenarios.run(main, autostart: false, files: files, () => {
+    file_details.chmod("store/b", 0)
+    result = run_command("--unpack store")
+    expect result.exit_code == 1
+    expect result.stderr
+      == "repeats: can't unpack a\\x0a: its directory is missing\n"
+        + "repeats: can't read b: access is denied\n"
+    expect result.stdout.contains(
+      "0 of 2,895 bytes (0.0%).\nPackages: 0 unpacked, 1 measured as stored.\n"
+    )
+  })
+}
+
+test "the columns are wide enough for what's on the disk" with scenarios {
+  expected = """
+         total    repeated      shared     on disk       saves  file <- closest earlier relative
+             0           0           -  10,000,116           0  padded.zip
+
+         total    repeated   remaining     on disk       saves   saved  folder
+             0           0           0  10,000,116           0    0.0%  .
+
+    Files: 1. Storing repeats once would save at least 0 of 10,000,116 bytes (0.0%).
+    Packages: 1 unpacked, 0 measured as stored.
+    Samples: 0, from 1 chunk in 8 (more in short files).
+
+    """
+  hollow = sample("hollow.zip")
+  at = directory_at(hollow)
+  var padded = concat([hollow[..at], List.filled(10_000_000, u8(0)), hollow[at..]])
+  padded.store_le32(padded.size - 6, u32(at + 10_000_000))
+  expect_result("--unpack store", [("store/padded.zip", padded)], expected)
 }

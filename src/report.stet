@@ -4,7 +4,7 @@ import system
 import ./listing
 import ./sample_index
 import ./scan { Findings }
-import ./store { Store }
+import ./store { Store, Unpacking }
 import ./survey { Sampling }
 import ./tally { Figure, FolderTallies, Tally, is_within }
 
@@ -16,10 +16,11 @@ const pieces_at_once = 16
 pub fn write<E>(store: Store, findings: Findings, print: fn(Str) fails E) {
   folders = tally_folders(store, findings)
   whole = folders.by_path[""]
-  width = max(whole.total.with_commas().size, "remaining".size)
+  width = max(max(whole.total, whole.on_disk).with_commas().size, "remaining".size)
   prefixes = store.folders.map(path => printable(listing.path_in(path, "")))
 
-  print("{columns(width, "total", "repeated", "shared")}  file <- closest earlier relative\n")
+  headings = columns(width, store, ["total", "repeated", "shared", "on disk", "saves"])
+  print("{headings}  file <- closest earlier relative\n")
   for batch in store.by_path.chunks(lines_in_piece * pieces_at_once) {
     pieces = cores.map(batch.chunks(lines_in_piece).list(), numbers => {
       file_lines(width, store, findings, prefixes, numbers)
@@ -28,10 +29,13 @@ pub fn write<E>(store: Store, findings: Findings, print: fn(Str) fails E) {
     for piece in pieces { print(piece) }
   }
 
-  print("\n{columns(width, "total", "repeated", "remaining")}   saved  folder\n")
-  for path, tally in folders.by_path { print("{folder_line(width, path, tally)}\n") }
+  folder_headings = columns(width, store, ["total", "repeated", "remaining", "on disk", "saves"])
+  print("\n{folder_headings}   saved  folder\n")
+  for path, tally in folders.by_path { print("{folder_line(width, store, path, tally)}\n") }
 
-  print("\n{summary(store.files.size, whole)}\n{index_summary(findings.sampling)}\n")
+  print("\n{summary(store.files.size, whole)}\n")
+  if store.unpacking is some(unpacking) { print("{package_summary(unpacking)}\n") }
+  print("{index_summary(findings.sampling)}\n")
 }
 
 fn tally_folders(store: Store, findings: Findings) -> FolderTallies {
@@ -133,8 +137,11 @@ proof fn adds_one_folder(store: Store, findings: Findings, count: Size, i: Size,
   if count > 0 { adds_one_folder(store, findings, count - 1, i, folder) }
 }
 
-fn columns(width: Size, first: Str, second: Str, third: Str) -> Text {
-  "{first.pad_start(width)}  {second.pad_start(width)}  {third.pad_start(width)}"
+// The last two would only repeat the first two, unless packages are unpacked.
+fn columns(width: Size, store: Store, cells: [Text]) -> Text {
+  cells.first_items(if store.unpacking is none { 3 } else { 5 })
+    .map(cell => cell.pad_start(width))
+    .join("  ")
 }
 
 // `prefixes` has what's printed before the name of a file in each folder.
@@ -157,6 +164,11 @@ fn file_lines(
     add_column(edit lines, width, tally.total)
     add_column(edit lines, width, tally.repeated)
     add_column(edit lines, width, relative?.bytes)
+    if store.unpacking is not none {
+      add_column(edit lines, width, tally.on_disk)
+      add_column(edit lines, width, tally.saves)
+    }
+
     add_path(edit lines, store, prefixes, number)
     if relative is some(share) {
       lines.add(" <- ")
@@ -207,20 +219,20 @@ const may_need_escape: List<Bool> = List.filled_by(256, byte => {
   byte < 0x20 or u8(byte) is '<' | '\\' | 0x7f | 0xc2 | 0xd8 | 0xe2 | 0xf4
 })
 
-fn folder_line(width: Size, path: Str, tally: Tally) -> Text {
-  sizes = columns(
-    width,
-    tally.total.with_commas(),
-    tally.repeated.with_commas(),
-    tally.remaining.with_commas(),
-  )
-
+fn folder_line(width: Size, store: Store, path: Str, tally: Tally) -> Text {
+  figures = [tally.total, tally.repeated, tally.remaining, tally.on_disk, tally.saves]
+  sizes = columns(width, store, figures.map(size => size.with_commas()))
   "{sizes}  {percent_saved(tally).pad_start(6)}  {if path.is_empty() { "." } else { printable(path) }}"
 }
 
 fn summary(file_count: Size, whole: Tally) -> Text {
   "Files: {file_count.with_commas()}. Storing repeats once would save at least "
     + "{whole.saves.with_commas()} of {whole.on_disk.with_commas()} bytes ({percent_saved(whole)})."
+}
+
+fn package_summary(unpacking: Unpacking) -> Text {
+  "Packages: {unpacking.unpacked.size.with_commas()} unpacked, "
+    + "{unpacking.as_stored.size.with_commas()} measured as stored."
 }
 
 fn index_summary(index: Sampling) -> Text {
