@@ -20,7 +20,7 @@ pub fn Document.stat(self) -> io.Stat {
   io.Stat { kind: :file, size: @on_disk, modified, device: @device, inode: @inode }
 }
 
-pub fn Document.unpack_to(edit self, size: Size) { @size = size }
+pub fn Document.set_size(edit self, size: Size) { @size = size }
 
 // A file or folder that couldn't be read.
 pub data Problem { path: Text, reason: FsError }

@@ -5,12 +5,11 @@
 import cli
 import io
 import settings
-import ./directory { Flaw }
 import ./listing { Problem }
 import ./report
 import ./sample_index
 import ./scan
-import ./store { Store }
+import ./store { Packing, Store }
 
 // Documents are only ever read.
 claim never uses files except [files.read]
@@ -49,7 +48,7 @@ fn main() -> u8 {
 
   findings = scan.measure(store, sample_index.slots_within(memory, store.most_chunks()))
 
-  if store.unpacking is some(unpacking) { name_flaws(store, unpacking.as_stored) }
+  if store.packings is some(packings) { name_flaws(store, packings) }
   problems = problems_in(store, findings)
   for problem in problems {
     io.print_error("repeats: can't read {report.printable(problem.path)}: {problem.reason}")
@@ -67,10 +66,10 @@ fn parse_memory(text: Str) -> Size? {
   if bytes < least_memory { none } else { Size.of(bytes) }
 }
 
-fn name_flaws(store: Store, flaws: Map<Size, Flaw>) {
-  for file in flaws.keys().sorted() {
-    path = report.printable(store.path_of(file))
-    io.print_error("repeats: can't unpack {path}: {flaws[file].reason}")
+fn name_flaws(store: Store, packings: [Packing]) {
+  for file, packing in packings {
+    :as_stored(flaw) = packing else continue
+    io.print_error("repeats: can't unpack {report.printable(store.path_of(file))}: {flaw.reason}")
   }
 }
 

@@ -4,7 +4,7 @@ import system
 import ./listing
 import ./sample_index
 import ./scan { Findings }
-import ./store { Store, Unpacking }
+import ./store { Packing, Store }
 import ./survey { Sampling }
 import ./tally { Figure, FolderTallies, Tally, is_within }
 
@@ -34,7 +34,7 @@ pub fn write<E>(store: Store, findings: Findings, print: fn(Str) fails E) {
   for path, tally in folders.by_path { print("{folder_line(width, store, path, tally)}\n") }
 
   print("\n{summary(store.files.size, whole)}\n")
-  if store.unpacking is some(unpacking) { print("{package_summary(unpacking)}\n") }
+  if store.packings is some(packings) { print("{package_summary(packings)}\n") }
   print("{index_summary(findings.sampling)}\n")
 }
 
@@ -139,7 +139,7 @@ proof fn adds_one_folder(store: Store, findings: Findings, count: Size, i: Size,
 
 // The last two would only repeat the first two, unless packages are unpacked.
 fn columns(width: Size, store: Store, cells: [Text]) -> Text {
-  cells.first_items(if store.unpacking is none { 3 } else { 5 })
+  cells.first_items(if store.packings is none { 3 } else { 5 })
     .map(cell => cell.pad_start(width))
     .join("  ")
 }
@@ -164,7 +164,7 @@ fn file_lines(
     add_column(edit lines, width, tally.total)
     add_column(edit lines, width, tally.repeated)
     add_column(edit lines, width, relative?.bytes)
-    if store.unpacking is not none {
+    if store.packings is not none {
       add_column(edit lines, width, tally.on_disk)
       add_column(edit lines, width, tally.saves)
     }
@@ -230,9 +230,10 @@ fn summary(file_count: Size, whole: Tally) -> Text {
     + "{whole.saves.with_commas()} of {whole.on_disk.with_commas()} bytes ({percent_saved(whole)})."
 }
 
-fn package_summary(unpacking: Unpacking) -> Text {
-  "Packages: {unpacking.unpacked.size.with_commas()} unpacked, "
-    + "{unpacking.as_stored.size.with_commas()} measured as stored."
+fn package_summary(packings: [Packing]) -> Text {
+  unpacked = packings.count(packing => packing is :unpacked(_))
+  as_stored = packings.count(packing => packing is :as_stored(_))
+  "Packages: {unpacked.with_commas()} unpacked, {as_stored.with_commas()} measured as stored."
 }
 
 fn index_summary(index: Sampling) -> Text {

@@ -53,8 +53,7 @@ fn measure_with(cutter: Cutter, store: Store, slots: SlotCount, sizes: Sizes) ->
   batches = groups.gather(found.plans, sizes.group, sizes.batch / 4)
   found.sketches.keep_only(batches.outsiders(found.plans))
   var start = Ledger.new(store.files.size, store.stretch_count())
-  if store.unpacking is some(unpacking) { start.add(Outcome { unread: unpacking.unread }) }
-  start.add(Outcome { unread: found.unread })
+  start.add(Outcome { unread: store.unchecked() + found.unread })
   ledger = with Desk = Dealer { batch_count: batches.count(), ledger: start } {
     cores.each(min(cores.count(), batches.count()), _ => {
       var worker = Worker.new(cutter, sizes.pool)

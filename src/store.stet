@@ -18,7 +18,7 @@ pub type Store {
   pub readonly files: List<Document>,  // earliest first, and a file's position is its number
   pub readonly by_path: List<Size>,
   pub readonly unlisted: List<Problem>,
-  pub readonly unpacking: Unpacking?,  // none unless packages are to be unpacked
+  pub readonly packings: List<Packing>?,  // for each file, if packages are to be unpacked
 }
   claim are_numbered(@files, @first_stretches, @stretch_files.size)
   claim every id, file in @stretch_files { is_stretch_of(@files, @first_stretches, file, id) }
@@ -48,13 +48,12 @@ pub proof fn Store.numbers_are_in_order(self, earlier: StretchId, later: Stretch
 
 pub fn Store.open(path: Path, should_unpack: Bool = false) -> Store fails io.Error {
   top = io.Folder.open_to_read(path)
-  var listed = listing.list(top), unpacking: Unpacking? = none
+  var listed = listing.list(top)
 
   // A package's stretches are those of its content, so this has to come before they're numbered.
-  if should_unpack {
-    found = check_packages(top, listed)
-    for number, package in found.unpacked { listed.files[number].unpack_to(package.size) }
-    unpacking = found
+  packings = if should_unpack { check_packages(top, listed) } else { none }
+  for number, edit file in listed.files {
+    file.set_size(package_in(packings, number)?.size else file.on_disk)
   }
 
   Listing { folders, files, by_path, names, unlisted } = take listed
@@ -74,51 +73,29 @@ pub fn Store.open(path: Path, should_unpack: Bool = false) -> Store fails io.Err
     stretch_files.grow_by(stretches.count_in(file.size), number)
   }
 
-  Store { top, names, first_stretches, stretch_files, folders, files, by_path, unlisted, unpacking }
+  Store { top, names, first_stretches, stretch_files, folders, files, by_path, unlisted, packings }
 }
 
-// What became of each package, by the number of its file. A file that couldn't be read in full may
-// be a package too.
-pub data Unpacking {
-  unpacked: Map<Size, Package> = Map(),
-  as_stored: Map<Size, Flaw> = Map(),
-  unread: List<Unread> = [],
+// What a file turned out to be. One that couldn't be read may or may not be a package.
+pub type Packing = plain | unpacked(Package) | as_stored(Flaw) | unread(FsError)
+
+fn check_packages(top: io.Folder, listed: Listing) -> List<Packing> {
+  cores.map(listed.files, file => check_file(top, listed, file) catch e { :unread(e.reason) })
 }
 
-type Verdict = plain | unpacked(Package) | as_stored(Flaw) | unread(FsError)
-
-fn check_packages(top: io.Folder, listed: Listing) -> Unpacking {
-  cores.fold(
-    List.filled_by(listed.files.size, number => Size(number)),
-    :any_order,
-    Unpacking {},
-    number => (number, check_file(top, listed, listed.files[number]) catch e { :unread(e.reason) }),
-    (edit found, take checked) => found.add(checked.0, checked.1),
-  )
-}
-
-fn Unpacking.add(edit self, file: Size, take verdict: Verdict) {
-  match take verdict {
-    :plain => {}
-    :unpacked(package) => @unpacked[file] = package
-    :as_stored(flaw) => @as_stored[file] = flaw
-    :unread(reason) => @unread.push(Unread { file, reason })
-  }
-}
-
-fn check_file(top: io.Folder, listed: Listing, document: Document) -> Verdict fails io.Error {
+fn check_file(top: io.Folder, listed: Listing, document: Document) -> Packing fails io.Error {
   if document.on_disk == 0 { return :plain }
   file = open_file(top, path_in(listed.folders, listed.names, document))
   source = OpenDocument.new(file, document.on_disk)
-  verdict: Verdict = if directory.is_package(source) {
-    Verdict.unpacked(packages.check(source)) catch Flaw(flaw) { :as_stored(flaw) }
+  packing: Packing = if directory.is_package(source) {
+    Packing.unpacked(packages.check(source)) catch Flaw(flaw) { :as_stored(flaw) }
   } else {
     :plain
   }
 
   // Otherwise a package that was being saved could be taken for a damaged one.
   if file.stat() != document.stat() { fail file.error(:changed) }
-  verdict
+  packing
 }
 
 // Its first bytes are read at once. Most forms have no more, so their parts need no other reads.
@@ -145,7 +122,22 @@ fn read_exact(file: io.File, at: Size, size: Size) -> List<u8> fails io.Error {
 }
 
 // Returns none if the file is measured by its own bytes.
-pub fn Store.package_of(self, file: Size) -> read Package? { (try @unpacking).unpacked.get(file) }
+pub fn Store.package_of(self, file: Size) -> read Package? { package_in(@packings, file) }
+
+fn package_in(packings: List<Packing>?, file: Size) -> read Package? {
+  if (try packings).get(file) is some(:unpacked(package)) { package } else { none }
+}
+
+// Returns the files that couldn't be read while packages were checked.
+pub fn Store.unchecked(self) -> List<Unread> {
+  packings = @packings else return []
+  var unread = List<Unread>()
+  for file, packing in packings {
+    if packing is :unread(reason) { unread.push(Unread { file, reason }) }
+  }
+
+  unread
+}
 
 pub fn Store.stretch_count(self) -> Size { @stretch_files.size }
 

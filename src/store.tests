@@ -163,10 +163,10 @@ test "only a sound package is unpacked, and only when that's asked for" {
   file_details.chmod("store/4", 0)
   store = Store.open("store", should_unpack: true)
   expect store.files.map(file => file.size) == [4, 50, package.size + 1, 0, package.size]
-  found = store.unpacking else panic("it was asked for")
-  expect found.unpacked.keys() == [0]
-  expect found.as_stored == Map.of_pairs([(Size(1), Flaw.no_directory)])
-  expect found.unread == [Unread { file: 4, reason: :denied }]
+  packings = store.packings else panic("it was asked for")
+  expect packings[0] is :unpacked(_)
+  expect packings[1..] == [:as_stored(:no_directory), :plain, :plain, :unread(:denied)]
+  expect store.unchecked() == [Unread { file: 4, reason: :denied }]
 }
 
 test "a package that changed after it was listed is neither read nor called damaged" {
@@ -179,7 +179,7 @@ test "a package that changed after it was listed is neither read nor called dama
     each(in_parts("farm", 4), package[..50].list(), package[..4].list().repeat(99)),
   )
   expect store.read(0) fails io.Error { reason: :changed, .. }
-  expect check_packages(store.top, listed).unread == [Unread { file: 0, reason: :changed }]
+  expect check_packages(store.top, listed) == [:unread(:changed)]
 }
 
 test "a package that no longer unpacks has changed, even if its size and time haven't" {
