@@ -63,10 +63,15 @@ pub fn is_package(source: any Source) -> Bool fails io.Error {
 // Returns the directory's entries in byte order of name, with ties in its own order. Their headers
 // agree with them, but their packed bytes haven't been looked at.
 pub fn entries_of(source: any Source) -> List<Entry> fails Flaw | io.Error {
+  // No byte of the file is counted for two parts.
+  claim if succeeds { packed_size_of(result) <= source.size() }
+
   directory = find_directory(source)
   var entries = read_entries(source, directory), free_from: Size = 0
   entries.sort_by_int(entry => entry.header_at)
-  for edit entry in entries {
+  for i, edit entry in entries {
+    invariant packed_size_of(entries[..i]) <= free_from <= directory.at
+
     if entry.header_at < free_from { fail Flaw.overlap }
     (entry.part.at, free_from) = locate(source, entry, directory.at)
   }
@@ -74,6 +79,8 @@ pub fn entries_of(source: any Source) -> List<Entry> fails Flaw | io.Error {
   entries.sort_with((a, b) => is_before(source, a.name, b.name))
   entries
 }
+
+pub spec fn packed_size_of(entries: [Entry]) -> Int { entries.sum(entry => entry.part.packed_size) }
 
 type Directory { at: u32, size: u32, count: u16 }
 

@@ -13,18 +13,41 @@ pub type Package {
   pub readonly size: Size,         // of the content
   pub readonly packed_size: Size,  // of the parts, without their headers
 }
+  claim @size == @parts.sum(part => part.size) and @size <= 16 * 1024 * 1024
+  claim @packed_size == @parts.sum(part => part.packed_size)
 
 // Unpacks every part once, to see that each has the size and the checksum that it's said to.
 pub fn check(source: any Source) -> Package fails Flaw | io.Error {
+  claim if succeeds { result.packed_size <= source.size() }
+
+  // It has every part that the directory lists, in order, and each of them passed its check.
+  claim if succeeds {
+    any directory.entries_of(_) returned listed {
+      result.parts == listed.map(entry => entry.part)
+        and every entry in listed { has_passed(entry) }
+    }
+  }
+
   entries = directory.entries_of(source)
   size = entries.sum(entry => Int(entry.part.size))
   if size > max_content_size { fail Flaw.too_large }
   var inflater = Inflater.new()
-  for entry in entries { check_part(source, entry, edit inflater) }
+  for i, entry in entries {
+    invariant every earlier in entries[..i] { has_passed(earlier) }
+
+    check_part(source, entry, edit inflater)
+  }
+
   Package {
     parts: entries.map(entry => entry.part),
     size,
     packed_size: entries.sum(entry => Int(entry.part.packed_size)),
+  }
+}
+
+spec fn has_passed(entry: Entry) -> Bool {
+  any check_part(_, checked, _) returned _ {
+    checked.part == entry.part and checked.checksum == entry.checksum
   }
 }
 

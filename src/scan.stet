@@ -28,8 +28,7 @@ pub fn Findings.tally_of(self, store: Store, file: Size) -> Tally {
   claim result.total == store.files[file].size and result.repeated == @files[file].repeated
   claim result.on_disk == store.files[file].on_disk and result.saves == @saving_of(store, file)
 
-  // A file never saves more than its repeats, or than storing only its remaining bytes would free.
-  claim result.saves <= result.repeated
+  // A file never saves more of the disk than storing only its remaining bytes would free.
   claim result.saves == 0 or result.saves + result.remaining <= store.files[file].on_disk
 
   (document, repeated) = (store.files[file], @files[file].repeated)

@@ -22,12 +22,19 @@ pub type Store {
 }
   claim are_numbered(@files, @first_stretches, @stretch_files.size)
   claim every id, file in @stretch_files { is_stretch_of(@files, @first_stretches, file, id) }
+  claim every number, file in @files { is_sized_by(file, package_in(@packings, number)) }
 
 // Each file's stretches have the numbers that follow the file before's.
 spec fn are_numbered(files: [Document], firsts: [StretchId], count: Int) -> Bool {
   firsts.size == files.size
     and count == stretches_in(files)
     and every number, first in firsts { first == stretches_in(files[..number]) }
+}
+
+// A file is measured by its own bytes, or by the content of a package whose parts fit in it.
+spec fn is_sized_by(file: Document, found: Package?) -> Bool {
+  package = found else return file.size == file.on_disk
+  file.size == package.size and package.packed_size <= file.on_disk
 }
 
 spec fn stretches_in(files: [Document]) -> Int {
@@ -48,15 +55,13 @@ pub proof fn Store.numbers_are_in_order(self, earlier: StretchId, later: Stretch
 
 pub fn Store.open(path: Path, should_unpack: Bool = false) -> Store fails io.Error {
   top = io.Folder.open_to_read(path)
-  var listed = listing.list(top)
+  listed = listing.list(top)
 
   // A package's stretches are those of its content, so this has to come before they're numbered.
   packings = if should_unpack { check_packages(top, listed) } else { none }
-  for number, edit file in listed.files {
-    file.set_size(package_in(packings, number)?.size else file.on_disk)
-  }
+  var Listing { folders, files, by_path, names, unlisted } = take listed
+  set_sizes(edit files, packings)
 
-  Listing { folders, files, by_path, names, unlisted } = take listed
   var first_stretches = List<StretchId>(), stretch_files = List<Size>(), count: StretchId = 0
   for number, file in files {
     invariant are_numbered(files[..number], first_stretches, count)
@@ -80,10 +85,31 @@ pub fn Store.open(path: Path, should_unpack: Bool = false) -> Store fails io.Err
 pub type Packing = plain | unpacked(Package) | as_stored(Flaw) | unread(FsError)
 
 fn check_packages(top: io.Folder, listed: Listing) -> List<Packing> {
+  claim result.size == listed.files.size
+  claim every number, packing in result { fits_in(packing, listed.files[number]) }
+
   cores.map(listed.files, file => check_file(top, listed, file) catch e { :unread(e.reason) })
 }
 
+spec fn fits_in(packing: Packing, file: Document) -> Bool {
+  if packing is :unpacked(package) { package.packed_size <= file.on_disk }
+}
+
+fn set_sizes(edit files: [Document], packings: List<Packing>?) {
+  proved require if packings is some(all) {
+    all.size == files.size and every number, packing in all { fits_in(packing, files[number]) }
+  }
+
+  claim every number, file in files { is_sized_by(file, package_in(packings, number)) }
+
+  for number, edit file in files {
+    file.set_size(package_in(packings, number)?.size else file.on_disk)
+  }
+}
+
 fn check_file(top: io.Folder, listed: Listing, document: Document) -> Packing fails io.Error {
+  claim if succeeds { fits_in(result, document) }
+
   if document.on_disk == 0 { return :plain }
   file = open_file(top, path_in(listed.folders, listed.names, document))
   source = OpenDocument.new(file, document.on_disk)
