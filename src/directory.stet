@@ -1,5 +1,7 @@
 // Reads a ZIP file's directory, and finds where each of its parts is. The layout is that of
 // PKWARE's APPNOTE.TXT, section 4.3.
+must not panic
+
 import io
 
 // A file that may be a package. It's read in pieces, since its length has no limit.
@@ -26,6 +28,7 @@ pub table Flaw   | reason: Str {
 
 // `at` is where its packed bytes begin in the file.
 pub data Part { at: u32, packed_size: u32, size: u32, is_deflated: Bool }
+  where is_deflated or packed_size == size
 
 pub type Entry { pub readonly part: Part, pub readonly checksum: u32, header_at: u32, name: Name }
 
@@ -63,7 +66,13 @@ pub fn is_package(source: any Source) -> Bool fails io.Error {
 // Returns the directory's entries in byte order of name, with ties in its own order. Their headers
 // agree with them, but their packed bytes haven't been looked at.
 pub fn entries_of(source: any Source) -> List<Entry> fails Flaw | io.Error {
-  // No byte of the file is counted for two parts.
+  claim if succeeds { result.size <= 0xffff }
+
+  // Every part is in the file, and all of them together are no longer than it.
+  claim if succeeds {
+    every entry in result { is_in(entry.part, source.size()) }
+  }
+
   claim if succeeds { packed_size_of(result) <= source.size() }
 
   directory = find_directory(source)
@@ -71,6 +80,8 @@ pub fn entries_of(source: any Source) -> List<Entry> fails Flaw | io.Error {
   entries.sort_by_int(entry => entry.header_at)
   for i, edit entry in entries {
     invariant packed_size_of(entries[..i]) <= free_from <= directory.at
+    invariant have_names_in(entries, source.size())
+    invariant every done in entries[..i] { is_in(done.part, source.size()) }
 
     if entry.header_at < free_from { fail Flaw.overlap }
     (entry.part.at, free_from) = locate(source, entry, directory.at)
@@ -82,11 +93,19 @@ pub fn entries_of(source: any Source) -> List<Entry> fails Flaw | io.Error {
 
 pub spec fn packed_size_of(entries: [Entry]) -> Int { entries.sum(entry => entry.part.packed_size) }
 
+pub spec fn is_in(part: Part, file_size: Int) -> Bool { part.at + part.packed_size <= file_size }
+
+spec fn have_names_in(entries: [Entry], size: Int) -> Bool {
+  every entry in entries { entry.name.at + entry.name.size <= size }
+}
+
 type Directory { at: u32, size: u32, count: u16 }
 
 // The record that leads to the directory is followed by a comment. That, or a package inside this
 // one, may hold what looks like another, so a record only counts if its directory comes before it.
 fn find_directory(source: any Source) -> Directory fails Flaw | io.Error {
+  claim if succeeds { Int(result.at) + result.size <= source.size() }
+
   tail_at = max(source.size() - (zip64_locator_size + end_size + 0xffff), 0)
   tail = source.bytes(tail_at, source.size() - tail_at)
   for at in reverse 0..tail.size - end_size + 1 {
@@ -112,10 +131,17 @@ fn find_directory(source: any Source) -> Directory fails Flaw | io.Error {
 }
 
 fn read_entries(source: any Source, directory: Directory) -> List<Entry> fails Flaw | io.Error {
+  require Int(directory.at) + directory.size <= source.size()
+  claim if succeeds {
+    result.size == directory.count and have_names_in(result, source.size())
+  }
+
   miscounted: Flaw = if directory.count == wide_count { :zip64 } else { :bad_directory }
   end = Int(directory.at) + directory.size
   var entries = List<Entry>(), at: Size = directory.at
   for _ in 0..directory.count {
+    invariant at <= end and have_names_in(entries, end)
+
     if end - at < entry_size { fail miscounted }
     record = source.bytes(at, min(entry_size + name_start_size, end - at))
     size = entry_size + Int(record.load_le16(28)) + record.load_le16(30) + record.load_le16(32)
@@ -129,7 +155,7 @@ fn read_entries(source: any Source, directory: Directory) -> List<Entry> fails F
 }
 
 fn parse_entry(record: [u8], at: Size) -> Entry fails Flaw {
-  require record.size >= entry_size
+  require record.size >= entry_size, at <= 1 << 33
 
   (flags, method) = (record.load_le16(8), record.load_le16(10))
   (packed_size, size) = (record.load_le32(20), record.load_le32(24))
@@ -153,6 +179,8 @@ fn parse_entry(record: [u8], at: Size) -> Entry fails Flaw {
 // Checks a part's own header and descriptor, which have to end by `limit`. Returns where its packed
 // bytes begin, and where all of it ends.
 fn locate(source: any Source, entry: Entry, limit: u32) -> (u32, Size) fails Flaw | io.Error {
+  require limit <= source.size()
+
   if Int(entry.header_at) + header_size > limit { fail Flaw.overlap }
   header = source.bytes(entry.header_at, header_size)
   if header.load_le32(0) != header_signature { fail Flaw.bad_part }
@@ -219,6 +247,8 @@ fn descriptor_size(bytes: [u8], entry: Entry) -> Size fails Flaw {
 }
 
 fn is_before(source: any Source, a: Name, b: Name) -> Bool fails io.Error {
+  require a.at + a.size <= source.size(), b.at + b.size <= source.size()
+
   if a.start != b.start or min(a.size, b.size) <= name_start_size {
     return (a.start[..], a.size, a.at) < (b.start[..], b.size, b.at)
   }

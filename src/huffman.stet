@@ -1,7 +1,10 @@
 // The prefix codes of DEFLATE (RFC 1951), which are given by the length of each symbol's code.
+must not panic
 
 const max_length = 15
 pub const max_symbols = 288
+
+type Symbol = u16 where it < max_symbols
 
 // Zero is for a symbol that has no code.
 pub type Length = u8 where it <= max_length
@@ -13,12 +16,13 @@ const quick_bits = 10
 // codes of one length are consecutive numbers, in the order of their symbols.
 pub type Code {
   quick: [u16; 1 << quick_bits] = [0; 1 << quick_bits],
-  symbols: [u16; max_symbols] = [0; max_symbols],  // in the order of their codes
+  symbols: [Symbol; max_symbols] = [0; max_symbols],  // in the order of their codes
   runs: [Run; max_length + 1] = [Run {}; max_length + 1],
 }
 
 // The first code of one length, where its symbol is in `symbols`, and how many there are.
 type Run { code: u16 = 0, start: u16 = 0, count: u16 = 0 }
+  where start + count <= max_symbols and code + count <= 1 << max_length
 
 // Returns a code that has no symbols.
 pub fn Code.new() -> Code { Code {} }
@@ -29,10 +33,18 @@ pub fn Code.set_lengths(edit self, lengths: [Length]) -> Bool {
   require lengths.size <= max_symbols
 
   var counts = [u16(0); max_length + 1]
-  for length in lengths { counts[length] += 1 }
+  for i, length in lengths {
+    invariant every other in 0..=max_length { counts[other] == count_of(lengths[..i], other) }
+
+    counts[length] += 1
+  }
 
   var code = 0, start = 0, places = [0; max_length + 1]
-  for length in 1..=max_length {
+  for length in 1..max_length + 1 {
+    invariant every shorter in 1..length {
+      places[shorter] == @runs[shorter].start and @runs[shorter].count == counts[shorter]
+    }
+
     code *= 2
     if code + counts[length] > 1 << length { return false }
     @runs[length] = Run { code: u16(code), start: u16(start), count: counts[length] }
@@ -43,8 +55,16 @@ pub fn Code.set_lengths(edit self, lengths: [Length]) -> Bool {
 
   if code < 1 << max_length and start > counts[1] { return false }
   for symbol, length in lengths {
+    invariant every other in 1..=max_length {
+      places[other] == @runs[other].start + count_of(lengths[..symbol], other)
+    }
+
     if length == 0 { continue }
-    @symbols[places[length]] = u16(symbol)
+    prove count_of(lengths[..symbol], length) < count_of(lengths, length) by {
+      prove lengths == lengths[..symbol] + [length] + lengths[symbol + 1..]
+    }
+
+    @symbols[places[length]] = Symbol(symbol)
     places[length] += 1
   }
 
@@ -62,6 +82,8 @@ pub fn Code.set_lengths(edit self, lengths: [Length]) -> Bool {
 
   true
 }
+
+spec fn count_of(lengths: [Length], length: Int) -> Int { lengths.count(each => each == length) }
 
 // Returns the symbol whose code begins these bits, from the lowest, and that code's length.
 pub inline fn Code.decode(self, bits: u64) -> (u16, Length)? {

@@ -1,6 +1,7 @@
 // Unpacks DEFLATE (RFC 1951) a piece at a time.
 //
 // An Inflater holds none of its input, so a small copy of it can go on later from where it was.
+must not panic
 
 import cursor/low_bits { peek_at, refill_padded }
 import ./huffman { Code, Length }
@@ -30,6 +31,7 @@ pub type Inflater {
   is_last_block: Bool = false,
   codes: Codes = Codes {},
 }
+  claim @start + @output.size <= 1 << 33
 
 pub fn Inflater.new() -> Inflater { Inflater {} }
 
@@ -65,13 +67,18 @@ pub fn Inflater.bookmark(self) -> Inflater {
 // the goal. `input` begins at `input_at()`, and `is_rest` says that no packed bytes follow it.
 // After a failure, it has to be restarted.
 pub fn Inflater.inflate(edit self, input: [u8], is_rest: Bool, goal: Offset) fails Malformed {
-  require is_rest or input.size >= least_input
+  require not @is_finished(), is_rest or input.size >= least_input
+  require @input_at() + input.size <= 1 << 32
+  claim @start == old @start and @input_at() <= old @input_at() + input.size
 
   // A header or a symbol that begins by this bit is wholly in the input, if it's anywhere.
   last_bit = 8 * if is_rest { input.size } else { input.size - least_input + 1 }
   first_byte = @input_at()
   var bit = @bits_read % 8
   while @end() < goal and bit <= last_bit and not @is_finished() {
+    invariant 0 <= bit <= 8 * input.size + 7 and @end() <= 1 << 33
+    invariant if @block is :finished { bit <= 8 * input.size }
+
     wanted = goal - @start
     has_ended = match @block {
       :stored(left) => {
@@ -110,6 +117,9 @@ inline fn read_bits(input: [u8], edit bit: Int, count: Int) -> Int {
 inline fn low(bits: u64, count: Int) -> Int { Int(bits & ((u64(1) << count) - 1)) }
 
 fn read_header(input: [u8], edit bit: Int, edit codes: Codes) -> Block fails Malformed {
+  require 0 <= bit <= 1 << 40
+  claim bit >= old bit
+
   match read_bits(input, edit bit, 2) {
     0 => {
       bit = bit.round_up(8)
@@ -145,6 +155,9 @@ fn make_fixed_codes() -> Codes {
 const length_order: [u8; 19] = [16, 17, 18, 0, 8, 7, 9, 6, 10, 5, 11, 4, 12, 3, 13, 2, 14, 1, 15]
 
 fn read_codes(input: [u8], edit bit: Int, edit codes: Codes) fails Malformed {
+  require 0 <= bit <= 1 << 41
+  claim bit >= old bit
+
   literal_count = 257 + read_bits(input, edit bit, 5)
   distance_count = 1 + read_bits(input, edit bit, 5)
   if literal_count > literal_symbols or distance_count > distance_symbols { fail Malformed {} }
@@ -160,6 +173,8 @@ fn read_codes(input: [u8], edit bit: Int, edit codes: Codes) fails Malformed {
   count = literal_count + distance_count
   var lengths = [Length(0); literal_symbols + distance_symbols], filled = 0
   while filled < count {
+    invariant 0 <= filled <= count and old bit <= bit <= (1 << 42) + 22 * filled
+
     (symbol, size) = length_code.decode(peek_at(input, bit)) else fail Malformed {}
     bit += size
     (length, times) = match symbol {
@@ -218,6 +233,9 @@ fn decode_symbols(
   edit output: List<u8>,
   wanted: Int,
 ) -> Bool fails Malformed {
+  require 0 <= bit <= last_bit <= 1 << 40, output.size < wanted <= 1 << 32
+  claim bit >= 0 and output.size <= wanted + max_match + word_size
+
   var filled = output.size, has_ended = false
   output.grow_to(wanted + max_match + word_size, 0)
   edit out = output[..]
@@ -226,6 +244,9 @@ fn decode_symbols(
   refill_padded(input, edit next, edit bits, edit count)
   _ = take_bits(edit bits, edit count, bit % 8)
   while filled < wanted and 8 * next - count <= last_bit {
+    invariant 0 <= count < 64 and 0 <= next and 0 <= 8 * next - count <= last_bit + 48
+    invariant 0 <= filled <= wanted + max_match
+
     // A match takes up to 48 bits in all.
     refill_padded(input, edit next, edit bits, edit count)
     symbol = take_symbol(codes.literals, edit bits, edit count)

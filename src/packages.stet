@@ -18,6 +18,7 @@ pub type Package {
 
 // Unpacks every part once, to see that each has the size and the checksum that it's said to.
 pub fn check(source: any Source) -> Package fails Flaw | io.Error {
+  claim never panics
   claim if succeeds { result.packed_size <= source.size() }
 
   // It has every part that the directory lists, in order, and each of them passed its check.
