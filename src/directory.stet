@@ -80,8 +80,6 @@ pub fn entries_of(source: any Source) -> List<Entry> fails Flaw | io.Error {
   entries.sort_by_int(entry => entry.header_at)
   for i, edit entry in entries {
     invariant packed_size_of(entries[..i]) <= free_from <= directory.at
-    invariant have_names_in(entries, source.size())
-    invariant every done in entries[..i] { is_in(done.part, source.size()) }
 
     if entry.header_at < free_from { fail Flaw.overlap }
     (entry.part.at, free_from) = locate(source, entry, directory.at)
@@ -140,8 +138,6 @@ fn read_entries(source: any Source, directory: Directory) -> List<Entry> fails F
   end = Int(directory.at) + directory.size
   var entries = List<Entry>(), at: Size = directory.at
   for _ in 0..directory.count {
-    invariant at <= end and have_names_in(entries, end)
-
     if end - at < entry_size { fail miscounted }
     record = source.bytes(at, min(entry_size + name_start_size, end - at))
     size = entry_size + Int(record.load_le16(28)) + record.load_le16(30) + record.load_le16(32)

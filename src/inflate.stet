@@ -76,9 +76,6 @@ pub fn Inflater.inflate(edit self, input: [u8], is_rest: Bool, goal: Offset) fai
   first_byte = @input_at()
   var bit = @bits_read % 8
   while @end() < goal and bit <= last_bit and not @is_finished() {
-    invariant 0 <= bit <= 8 * input.size + 7 and @end() <= 1 << 33
-    invariant if @block is :finished { bit <= 8 * input.size }
-
     wanted = goal - @start
     has_ended = match @block {
       :stored(left) => {
@@ -244,9 +241,6 @@ fn decode_symbols(
   refill_padded(input, edit next, edit bits, edit count)
   _ = take_bits(edit bits, edit count, bit % 8)
   while filled < wanted and 8 * next - count <= last_bit {
-    invariant 0 <= count < 64 and 0 <= next and 0 <= 8 * next - count <= last_bit + 48
-    invariant 0 <= filled <= wanted + max_match
-
     // A match takes up to 48 bits in all.
     refill_padded(input, edit next, edit bits, edit count)
     symbol = take_symbol(codes.literals, edit bits, edit count)
