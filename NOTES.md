@@ -26,10 +26,10 @@
 - Sizes are files' lengths, and not their blocks on disk. So the holes in a sparse file, and blocks that the disk already shares, can count as repeated.
 - Symbolic links below the folder, pipes and devices are left out. Hidden files are included. A file with several hard links is counted once, under its first path.
 - If a file can't be read, or has changed since the listing when it's read, it's named on standard error. It stays in the total, and what wasn't read counts as remaining. A folder that can't be listed is named too, and its contents are in no total. The same goes for a name that's in its folder but can't be looked up, as when it has just been renamed or removed.
-- A change that keeps a file's size and modification time isn't noticed. Nor is one after its last read, or a move into a folder that was already listed. So measure a store that's at rest.
+- A change that keeps a file's size and modification time isn't noticed, unless a package then fails to unpack. Nor is one after its last read, or a move into a folder that was already listed. So measure a store that's at rest.
 - A stretch with fewer than 64 different chunks is sampled 2 to 8 times as densely as the report's rate, so that short forms are found.
 - Files and folders are printed in order of path. In a path, `\xNN` stands for a byte that isn't UTF-8 (as in a GBK name), or that's part of a control character, `<` or `\`.
-- A store of more than 2^32 - 1 stretches, which is about a petabyte, is refused.
+- A store of more than 2^32 - 1 stretches, which is about a petabyte of content, is refused.
 
 With `--unpack`:
 - A package is a file that begins with 50 4B 03 04. Its content is the parts that its directory lists, unpacked and joined in byte order of name, with ties in the directory's order. A package inside it stays packed. Any other file's content is its own bytes, and the rules above go by content.

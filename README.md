@@ -3,7 +3,7 @@
 Measures how much of a document store is repeated, and so what storing each part once would save. It reports confirmed repeated bytes by folder, and each file's closest earlier relative.
 
 ## Running it
-`stet build` writes the program to tmp/main. Its command line is `[--memory SIZE] FOLDER`.
+`stet build` writes the program to tmp/main. Its command line is `[--memory SIZE] [--unpack] FOLDER`.
 
     mkdir -p tmp/store/2025 tmp/store/2026
     seq 1 9000 > tmp/store/2025/登记表.txt
@@ -36,12 +36,58 @@ Any other file is only compared with stretches that the index points to, which a
 
 It exits with 0 for a complete report, 1 if a part of the store couldn't be read, 2 for a wrong command line or a store that can't be opened, and 3 if output was lost. If its reader goes away, as with `| head`, it exits with 141.
 
+## Zipped documents
+DOCX, XLSX and OFD files are ZIP files, and zipping hides their repeats. With `--unpack`, a *package*, which is any file that begins with the bytes 50 4B 03 04, is measured by its content: the parts that its directory lists, unpacked and joined in byte order of name. A package inside a package stays packed. Nothing is written to disk.
+
+    mkdir -p tmp/zipped/2025 tmp/zipped/2026
+    cp src/samples/form.docx tmp/zipped/2025/登记表.docx
+    cp src/samples/revised.docx tmp/zipped/2026/登记表.docx
+    tmp/main --unpack tmp/zipped
+
+prints
+
+        total   repeated     shared    on disk      saves  file <- closest earlier relative
+        9,307          0          -      2,891          0  2025/登记表.docx
+        9,306      7,644      7,644      2,891        757  2026/登记表.docx <- 2025/登记表.docx
+
+        total   repeated  remaining    on disk      saves   saved  folder
+       18,613      7,644     10,969      5,782        757   13.0%  .
+        9,307          0      9,307      2,891          0    0.0%  2025
+        9,306      7,644      1,662      2,891        757   26.1%  2026
+
+    Files: 2. Storing repeats once would save at least 757 of 5,782 bytes (13.0%).
+    Packages: 2 unpacked, 0 measured as stored.
+    Samples: 15, from 1 chunk in 8 (more in short files).
+
+`total`, `repeated`, `remaining`, `shared`, relatives and exact copies all go by content. `on disk` is the file's length. A package `saves` its parts' packed size less its remaining bytes, but never below 0 or above its `repeated`, so headers and comments are never saved. Any other file saves its `repeated`. The percentages give `saves` out of `on disk`.
+
+**This saving keeps the documents' content, but not their ZIP bytes.** Two packages are exact copies if their content is the same, even if they're packed differently or their parts have other names. **It can be less than the saving without the option,** since what remains is counted unpacked, and even an exact copy's headers aren't saved.
+
+A package is measured as stored, like a plain file, if it's damaged, if a part is encrypted or is neither stored nor deflated, if its directory needs ZIP64, or if its content is over 16 MiB. Standard error then has `repeats: can't unpack PATH: REASON`, which alone leaves the exit code 0.
+
+The option takes about 100 more bytes for each file, 16 for each part, and up to 10 MB for each core. A package with tens of thousands of parts takes up to about 20 MB more while it's checked.
+
+## Limits
+1. **Only the samples that still point to a stretch count** toward choosing it, so an original can go uncompared, as described above.
+2. **Exact copies get no mark.** The report is an estimate, and not a list to delete by.
+3. **Holes count.** An empty sparse file of 1 GiB takes no disk, but is reported as saving nearly 1 GiB.
+4. **Files with the same device, inode number, size and time are one file,** which is listed under its first path. On a network disk that gives many files one inode number, different files can be left out without a word.
+5. **`shared` counts a chunk each time** that the file has it, so padding can make it more than the relative's size.
+6. **The store is measured at rest.** A change that keeps a file's size and time may not be noticed. A package's checksums are only checked the first time that it's read.
+7. **Crafted chunks may slow a run,** in step with their size. Those that were made to have one fingerprint can take over a second for each MB.
+
 ## How it works
 It makes three passes, each on every core. The first takes the store's samples through the index, and chooses what each stretch is to be compared with. The second reads related stretches together and compares them. The third compares whole files that have the same size and digest, to find the exact copies.
+
+With `--unpack`, every package is first unpacked once, to check it and learn its size. Only the places of its parts are kept, and each pass unpacks again what it reads.
 
 | Module in src/ | Its job |
 |-|-|
 | listing, store | List the files, from the earliest modified, and read them |
+| directory | Reads a package's directory, and checks each part's header against it |
+| huffman, inflate | Unpack a deflated part, a piece at a time |
+| packages | Checks that a package can be unpacked whole |
+| unpacker | Reads a range of a package's content. It keeps up to 256 bookmarks, so that a long part needn't be unpacked from its start each time |
 | stretches | Divides a file into stretches of about 256 KiB |
 | chunker, wide_cut | Cut a stretch into chunks of about 384 bytes, where a rolling hash says. wide_cut does it with AVX-512, and is used if a short trial shows that it's faster |
 | sample_index | Keeps one fingerprint in 8 in a flat table, with the latest three stretches that had it. Each time that it fills, it halves the rate |
@@ -62,20 +108,20 @@ It makes three passes, each on every core. The first takes the store's samples t
 
 A stretch that has relatives is usually read twice, and the second time in no order that suits a disk. If its relatives are scattered over many groups, it can cost eight more reads. So a slow disk will take much longer. An exact copy and its original are each read once more, on one core. With a full backup beside it, that store takes about 5.5 s, of which 1.3 s is for the copies.
 
-Chunks that were crafted to have one fingerprint can take over a second for each MB. The time still only grows in step with their size.
+`python3 bench/zip_load.py FOLDER ZIPPED_FOLDER` zips that store's 150,000 forms. With `--unpack` they take about 14 s and 95 MB, most of it spent unpacking. Ten revisions of a package with 16 MiB of content take 1.5 s and 50 MB, or 9 s if each has been shuffled all through. A hundred take 26 s and 80 MB. A directory that was crafted to have 4 GiB of names takes about 35 s.
 
 ## What's proved
-The numbers are those of the rules in NOTES.md. The proofs are about calls that return, so they don't rule out a crash. `stet prove --list-claims` prints each claim.
+The numbers are those of the rules in NOTES.md. Apart from 9, the proofs are about calls that return, so they don't rule out a crash. `stet prove --list-claims` prints each claim.
 
 **1. Savings are never overstated.**
 - Whatever the stretches hold, a comparison counts only chunks whose very bytes were read earlier in the same stretch, or in an earlier stretch. That's so whatever the fingerprints say, as long as a stretch reads the same each time. It's the first claim on `Worker.compare_batch`.
 - It counts exactly the chunks that come earlier in the stretch or are chunks of those that it's compared with, so it doesn't pass by counting nothing.
 - Both cutters, and the pool, put each byte of a stretch in exactly one chunk. Only the last chunk can be under 128 bytes.
-- Each byte of a file is in exactly one stretch, and a read takes just that stretch's bytes from what the disk gave. An earlier stretch is in a file that's listed earlier, or earlier in the same file.
+- Each byte of a file is in exactly one stretch, and a read takes just that stretch's bytes from what the disk gave, or for a package from what the unpacker gave. An earlier stretch is in a file that's listed earlier, or earlier in the same file.
 - A stretch that needs comparing is in exactly one batch. A batch is dealt once, and compares each of its stretches once, unless that can't be read.
 - A file's repeated bytes are the sum of the comparisons that were handed in for it, unless it's an exact copy (7 and 8).
 
-**2. The figures add up.** In every tally, repeated and remaining bytes add up to the total, and neither is negative. A folder's figures are the sum of the files that are listed in it or below it. A percentage is rounded down.
+**2. The figures add up.** In every tally, repeated and remaining bytes add up to the total, and neither is negative. A folder's figures, including `on disk` and `saves`, are the sum of the files that are listed in it or below it. A percentage is rounded down.
 
 **3. The index keeps to its memory.** There's one index, and it never has more slots than fit in `--memory` at 24 bytes each. It only samples more sparsely once it has that many and three quarters of them are in use, provided that the store's count of its chunks isn't too low. It never samples more densely. Every sample that was entered and that the current rate includes can still be found. Growing and thinning leave such a sample's stretches as they were.
 
@@ -88,6 +134,12 @@ The numbers are those of the rules in NOTES.md. The proofs are about calls that 
 **7. Every exact copy is found.** Provided that the first pass gave identical files one digest, and that a stretch reads the same each time, each copy is paired with the latest earlier file that's identical to it. Only empty files, and those that had a failed read, are left out, and they're in no pair. A paired file is wholly repeated, shares its whole size with that relative, and no other file's result changes.
 
 **8. A copy's bytes were all compared.** Whatever the digests say, a file is only paired with an earlier one of the same length, and only if the reads showed each of their stretches to be the same.
+
+**9. A package is unpacked whole, or not at all.** A package is only accepted with every part that was read from its directory, each of which has passed its check, and with no more than 16 MiB of content. Whatever its bytes are, checking it can't crash the program. That the check is right, and that it ends, are only tested.
+
+**10. No file saves too much.** `saves` is never more than `repeated`. If it's above zero, it and the remaining bytes together are no more than the file's length. It's exactly what "Zipped documents" says, for the packed sizes that were read from the directory.
+
+**11. The rules hold of content.** The proofs of 1 to 8 cover both ways of running, since they hold whatever a stretch's bytes are. An unpacked file's size is that of its content. That the unpacker gives the right bytes is only tested.
 
 ## What's checked as it runs
 - No stretch is counted twice, and no file has more repeated bytes than its size. No proof follows a batch from one core to another, so the program stops if either would happen.
@@ -103,6 +155,7 @@ The numbers are those of the rules in NOTES.md. The proofs are about calls that 
 - That wide_cut and the pool cut where the plain cutter does, and that the sketch which is looked up for a file has all of its chunks. A slip there would miss a repeat, but couldn't overstate one.
 - That the relative is the closest of the files that were compared, and that `shared` has all that those comparisons confirmed.
 - That groups, sketches and the number of cores change no answer. The whole scan has to give exactly the answers of a plain version, src/plain_scan.tests, and never more than one that keeps every chunk.
+- That a package's directory is read rightly, that each flaw is caught and named once, that a sound package is accepted, and that any range of its content is unpacked to the right bytes, without a crash. test/zipped.py compares whole reports with those of the same stores unzipped by Python, and expects 5,000 deflated parts, most of them altered, to be accepted just if zlib accepts them.
 - That most repeats are found. test/large.py expects 97% of what could be saved in 330 MB of revisions, and reads a file of over 4 GiB and its copy.
 
 The times, the memory beside the index, and that an index of over 256M grows without being copied, were measured by hand, on Linux.
