@@ -206,6 +206,9 @@ fn compare(store: Store, pair: Pair) -> Verdict {
       }
     }
 
+    // Pruning would remove these, but without them the claim on failures needs a long search.
+    prove store.is_part_of(store.stretch_at(pair.file, position), pair.file)
+    prove store.is_part_of(store.stretch_at(pair.earlier, position), pair.earlier)
     reader.read(store, store.stretch_at(pair.file, position)) catch e {
       return :unread(Unread { file: pair.file, reason: e.reason })
     }
