@@ -1,7 +1,7 @@
 # Notes
 
 ## Open questions
-1. **Is a package damaged if other bytes follow its end?** The ticket doesn't list that, so it's unpacked if all else is right. Those bytes are no part of its content, and like a comment they're never saved. Measuring it as stored would draw attention to them, but hide its repeats.
+1. **May `--unit` round a saving up, or print figures that don't add up?** The ticket rounds every size to the nearest tenth. That would print a saving of 256 bytes as "at least 0.3 KiB", against rule 1, and a total of 0.3 beside 0.1 repeated and 0.1 remaining, against rule 2. The ticket doesn't set those rules aside, so they win wherever they clash with it, as "With `--unit`" says below. All of its cases, and both of its own rules, still hold.
 
 ## Rules that must always hold
 1. Savings are never overstated. A byte counts as repeated only after it was compared directly with an earlier copy, it counts once, and the first copy never counts.
@@ -15,6 +15,8 @@
 9. A package is either unpacked whole, with every size and checksum right, or measured as stored, and I'm told. No package, however it's made, stops the run.
 10. A file never saves more than its confirmed repeats, or than the disk that storing only its remaining bytes would free.
 11. With `--unpack`, rules 1 to 8 hold of the files' content.
+12. `--unit` changes only how sizes are printed. The lines and their order, the relatives, the percentages, the messages and the exit code are the same as without it.
+13. A printed size is always less than a tenth of the unit away from the exact size.
 
 ## Other rules
 - "Earlier" goes by modification time, and then by path. So a store that was copied without its times gets the copy's order.
@@ -33,8 +35,17 @@
 
 With `--unpack`:
 - A package is a file that begins with 50 4B 03 04. Its content is the parts that its directory lists, unpacked and joined in byte order of name, with ties in the directory's order. A package inside it stays packed. Any other file's content is its own bytes, and the rules above go by content.
+- A package with other bytes after its end is unpacked, and those bytes are never saved. With more than about 64 KiB of them, its directory counts as missing.
 - A package is measured as stored if it's damaged, if a part is encrypted or neither stored nor deflated, if its directory needs ZIP64, or if its content is over 16 MiB. It's named once on standard error, which leaves the exit code as it is.
 - A size or a checksum has to be right in a part's own header and its data descriptor, as well as in the directory. A header may leave them as zeros if a descriptor follows, and either may have ZIP64's wider sizes. A deflated part has to end in its last packed byte.
 - Parts overlap if their headers, packed bytes or descriptors do, with each other or with the directory. There may be gaps between them. A part's name and method are taken from the directory alone.
 - `on disk` is a file's length. An unpacked package `saves` its parts' packed size less its remaining bytes, but never below 0 or above its `repeated`. Any other file saves its `repeated`. Percentages give `saves` out of `on disk`.
 - A file that can't be read while it's checked for a package is named as unreadable, and is measured by its own bytes. The line `Packages:` counts it as neither kind.
+
+With `--unit`:
+- It takes just `K`, `M` or `G`, in capitals. Every size in the tables and in the sentence on savings is then in KiB, MiB or GiB, with one decimal. Counts and percentages stay as they are.
+- A size is rounded to the nearest tenth, with halves going up, except where that would break a rule above:
+  - `repeated`, `shared` and `saves` are rounded down (rules 1, 5 and 10).
+  - A folder's `remaining` is its printed `total` less its printed `repeated` (rule 2). If that would be a tenth or more too high, its `total` is rounded down (rule 13).
+  - The `total` of a file that's wholly repeated is rounded down, to match its `repeated` (rules 2 and 7).
+- The columns of sizes are nine characters wide, or as wide as the widest size that's printed.
