@@ -57,6 +57,11 @@ test "the directory is found, whatever comes after it" {
   expect parts_of(two_parts() + [0, 0, 0]) == both
 }
 
+test "the directory is missing if more than about 64 KiB comes after it" {
+  expect parts_of(two_parts() + List.filled(65_536, u8(0))) == both
+  expect parts_of(two_parts() + List.filled(65_600, u8(0))) fails Flaw.no_directory
+}
+
 test "a package that's cut short has no directory, even if it holds one that has" {
   inner = Member { name: "a", bytes: two_parts(), is_deflated: false }
   file = zipped([inner], "sealed")

@@ -698,3 +698,25 @@ test "the columns are wide enough for what's on the disk" with scenarios {
   padded.store_le32(padded.size - 6, u32(at + 10_000_000))
   expect_result("--unpack store", [("store/padded.zip", padded)], expected)
 }
+
+test "a package with other bytes after its end is unpacked, and they aren't saved" with scenarios {
+  expected = """
+        total   repeated     shared    on disk      saves  file <- closest earlier relative
+        9,307          0          -      2,891          0  1-form.docx
+        9,307      9,307      9,307      3,491      2,405  2-padded.docx <- 1-form.docx
+
+        total   repeated  remaining    on disk      saves   saved  folder
+       18,614      9,307      9,307      6,382      2,405   37.6%  .
+
+    Files: 2. Storing repeats once would save at least 2,405 of 6,382 bytes (37.6%).
+    Packages: 2 unpacked, 0 measured as stored.
+    Samples: 13, from 1 chunk in 8 (more in short files).
+
+    """
+  files: List<(Str, List<u8>)> = [
+    ("store/1-form.docx", sample("form.docx")),
+    ("store/2-padded.docx", concat([sample("form.docx"), " ".repeat(600)])),
+  ]
+
+  expect_result("--unpack store", files, expected)
+}
