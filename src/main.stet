@@ -1,4 +1,4 @@
-// repeats [--memory SIZE] [--unpack] FOLDER
+// repeats [--memory SIZE] [--unpack] [--unit U] FOLDER
 //
 // Exits with 1 if a part of the store couldn't be read, with 2 for a wrong command line or a store
 // that can't be opened, and with 3 if output was lost.
@@ -10,6 +10,7 @@ import ./report
 import ./sample_index
 import ./scan
 import ./store { Packing, Store }
+import ./units { Unit }
 
 // Documents are only ever read.
 claim never uses files except [files.read]
@@ -33,15 +34,20 @@ data Options {
   folder: cli.File,
   memory: Text = "256M",  // the most memory for the index, such as 64K, 512M or 2G
   unpack: Bool,           // measure zipped documents, such as DOCX, XLSX and OFD, by their content
+  unit: Text?,            // print sizes in KiB, MiB or GiB, where U is K, M or G
 }
 
-Options is cli.Cli { folder as "FOLDER", memory as "-m --memory SIZE" }
+Options is cli.Cli {
+  folder as "FOLDER", memory as "-m --memory SIZE", unit as "--unit U"
+}
 
 fn main() -> u8 {
   options = cli.read<Options>("repeats") catch e { return cli.report(e) }
   memory = parse_memory(options.memory) else return cli.report(
     cli.invalid("repeats", "--memory takes a size of 1K or more, such as 512M")
   )
+  unit = parse_unit(options.unit)
+    else return cli.report(cli.invalid("repeats", "--unit takes K, M or G"))
   store = Store.open(options.folder.path(), options.unpack) catch e {
     return io.report(2, "repeats: {e}")
   }
@@ -54,7 +60,7 @@ fn main() -> u8 {
     io.print_error("repeats: can't read {report.printable(problem.path)}: {problem.reason}")
   }
 
-  io.with_stdout(add => report.write(store, findings, piece => add(piece))) catch e {
+  io.with_stdout(add => report.write(store, findings, unit, piece => add(piece))) catch e {
     return io.report(3, "repeats: the report is incomplete: {e}")
   }
 
@@ -64,6 +70,16 @@ fn main() -> u8 {
 fn parse_memory(text: Str) -> Size? {
   bytes = try settings.SizeBase.binary.parse_size(text)
   if bytes < least_memory { none } else { Size.of(bytes) }
+}
+
+fn parse_unit(option: Text?) -> Unit? {
+  letter = option else return :bytes
+  match letter {
+    "K" => :kib
+    "M" => :mib
+    "G" => :gib
+    else => none
+  }
 }
 
 fn name_flaws(store: Store, packings: [Packing]) {

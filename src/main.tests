@@ -720,3 +720,159 @@ test "a package with other bytes after its end is unpacked, and they aren't save
 
   expect_result("--unpack store", files, expected)
 }
+
+test "with --unit, both tables and the sentence are in that unit" with scenarios {
+  expected = """
+        total   repeated     shared  file <- closest earlier relative
+         13.6        0.0          -  2025/登记表.txt
+         13.6       13.4       13.4  2026/登记表.txt <- 2025/登记表.txt
+          3.6        0.0          -  2026/通知.txt
+
+        total   repeated  remaining   saved  folder
+         30.8       13.4       17.4   43.5%  .
+         13.6        0.0       13.6    0.0%  2025
+         17.2       13.4        3.8   77.9%  2026
+
+    Files: 3. Storing repeats once would save at least 13.4 of 30.8 KiB (43.5%).
+    Samples: 17, from 1 chunk in 8 (more in short files).
+
+    """
+  form = numbered(1, 3012)
+  files: List<(Str, Text)> = [
+    ("store/2025/登记表.txt", form),
+    ("store/2026/登记表.txt", filled(form, 1500, "已审核")),
+    ("store/2026/通知.txt", numbered(70_000, 70_605)),
+  ]
+
+  expect_report("--unit K store", files, expected)
+}
+
+test "a size is rounded to the nearest tenth, with halves going up" with scenarios {
+  expected = """
+        total   repeated     shared  file <- closest earlier relative
+          0.0        0.0          -  a-empty
+          0.0        0.0          -  b-51
+          0.1        0.0          -  c-52
+          0.3        0.0          -  d-256
+          1.0        0.0          -  e-1023
+          1.0        0.0          -  f-1070
+
+        total   repeated  remaining   saved  folder
+          2.4        0.0        2.4    0.0%  .
+
+    Files: 6. Storing repeats once would save at least 0.0 of 2.4 KiB (0.0%).
+    Samples: 10, from 1 chunk in 8 (more in short files).
+
+    """
+  files: List<(Str, Text)> = [
+    ("store/a-empty", ""),
+    ("store/b-51", numbered(1000, 1009) + "1"),
+    ("store/c-52", numbered(2000, 2009) + "20"),
+    ("store/d-256", numbered(3000, 3050) + "3"),
+    ("store/e-1023", numbered(4000, 4203) + "420"),
+    ("store/f-1070", numbered(5000, 5213)),
+  ]
+
+  expect_report("--unit K store", files, expected)
+}
+
+test "--unit goes with --memory" with scenarios {
+  expected = """
+        total   repeated     shared  file <- closest earlier relative
+          4.8        0.0          -  a/form.txt
+          4.8        4.8        4.8  b/copy.txt <- a/form.txt
+
+        total   repeated  remaining   saved  folder
+          9.6        4.8        4.8   50.0%  .
+          4.8        0.0        4.8    0.0%  a
+          4.8        4.8        0.0  100.0%  b
+
+    Files: 2. Storing repeats once would save at least 4.8 of 9.6 KiB (50.0%).
+    Samples: 11, from 1 chunk in 8 (more in short files).
+
+    """
+  form = numbered(1, 1205)
+  files: List<(Str, Text)> = [("store/a/form.txt", form), ("store/b/copy.txt", form)]
+
+  expect_report("--unit K --memory 1M store", files, expected)
+}
+
+test "sizes can be in MiB" with scenarios {
+  expected = """
+        total   repeated     shared  file <- closest earlier relative
+          0.1        0.0          -  annex.txt
+          0.0        0.0          -  note.txt
+
+        total   repeated  remaining   saved  folder
+          0.1        0.0        0.1    0.0%  .
+
+    Files: 2. Storing repeats once would save at least 0.0 of 0.1 MiB (0.0%).
+    Samples: 13, from 1 chunk in 8 (more in short files).
+
+    """
+  files: List<(Str, Text)> = [
+    ("store/annex.txt", numbered(100_000, 107_488) + "107489"),
+    ("store/note.txt", numbered(1, 100)),
+  ]
+
+  expect_report("--unit M store", files, expected)
+}
+
+test "percentages come from the exact bytes, even if every size is 0.0" with scenarios {
+  expected = """
+        total   repeated     shared  file <- closest earlier relative
+          0.0        0.0          -  a/form.txt
+          0.0        0.0        0.0  b/copy.txt <- a/form.txt
+          0.0        0.0          -  b/notice.txt
+
+        total   repeated  remaining   saved  folder
+          0.0        0.0        0.0   43.7%  .
+          0.0        0.0        0.0    0.0%  a
+          0.0        0.0        0.0   77.6%  b
+
+    Files: 3. Storing repeats once would save at least 0.0 of 0.0 GiB (43.7%).
+    Samples: 12, from 1 chunk in 8 (more in short files).
+
+    """
+  form = numbered(1, 900)
+  files: List<(Str, Text)> = [
+    ("store/a/form.txt", form),
+    ("store/b/copy.txt", form),
+    ("store/b/notice.txt", numbered(5000, 5200)),
+  ]
+
+  expect_report("--unit G store", files, expected)
+}
+
+test "the columns that --unpack adds are in the unit too" with scenarios {
+  expected = """
+        total   repeated     shared    on disk      saves  file <- closest earlier relative
+          3.3        0.0          -        1.4        0.0  2025/登记表.docx
+          3.3        2.6        2.6        1.4        0.6  2026/登记表.docx <- 2025/登记表.docx
+
+        total   repeated  remaining    on disk      saves   saved  folder
+          6.6        2.6        4.0        2.8        0.6   21.9%  .
+          3.3        0.0        3.3        1.4        0.0    0.0%  2025
+          3.3        2.6        0.7        1.4        0.6   43.7%  2026
+
+    Files: 2. Storing repeats once would save at least 0.6 of 2.8 KiB (21.9%).
+    Packages: 2 unpacked, 0 measured as stored.
+    Samples: 11, from 1 chunk in 8 (more in short files).
+
+    """
+  files: List<(Str, List<u8>)> = [
+    ("store/2025/登记表.docx", sample("short.docx")),
+    ("store/2026/登记表.docx", sample("short-revised.docx")),
+  ]
+
+  expect_result("--unpack --unit K store", files, expected)
+}
+
+test "any other unit is a wrong command line" with scenarios {
+  with_store(() => {
+    for option in ["--unit KB", "--unit k", "--unit T", "--unit bytes", "--unit=", "--unit"] {
+      result = run_command("store {option}")
+      expect result.exit_code == 2 and result.stdout == "" and result.stderr.contains("--unit")
+    }
+  })
+}

@@ -7,23 +7,24 @@ import ./scan { Findings }
 import ./store { Packing, Store }
 import ./survey { Sampling }
 import ./tally { Figure, FolderTallies, Tally, is_within }
+import ./units { Unit }
 
 // A core writes this many files' lines at a time, and that many pieces are in memory at once.
 const lines_in_piece = 512
 const pieces_at_once = 16
 
 // The report has a line for each file, so it's passed to `print` a piece at a time.
-pub fn write<E>(store: Store, findings: Findings, print: fn(Str) fails E) {
+pub fn write<E>(store: Store, findings: Findings, unit: Unit, print: fn(Str) fails E) {
   folders = tally_folders(store, findings)
   whole = folders.by_path[""]
-  width = max(max(whole.total, whole.on_disk).with_commas().size, "remaining".size)
+  width = max(unit.format(largest_size(store, findings, unit, whole)).size, "remaining".size)
   prefixes = store.folders.map(path => printable(listing.path_in(path, "")))
 
   headings = columns(width, store, ["total", "repeated", "shared", "on disk", "saves"])
   print("{headings}  file <- closest earlier relative\n")
   for batch in store.by_path.chunks(lines_in_piece * pieces_at_once) {
     pieces = cores.map(batch.chunks(lines_in_piece).list(), numbers => {
-      file_lines(width, store, findings, prefixes, numbers)
+      file_lines(width, unit, store, findings, prefixes, numbers)
     })
 
     for piece in pieces { print(piece) }
@@ -31,9 +32,9 @@ pub fn write<E>(store: Store, findings: Findings, print: fn(Str) fails E) {
 
   folder_headings = columns(width, store, ["total", "repeated", "remaining", "on disk", "saves"])
   print("\n{folder_headings}   saved  folder\n")
-  for path, tally in folders.by_path { print("{folder_line(width, store, path, tally)}\n") }
+  for path, tally in folders.by_path { print("{folder_line(width, unit, store, path, tally)}\n") }
 
-  print("\n{summary(store.files.size, whole)}\n")
+  print("\n{summary(store, unit, whole)}\n")
   if store.packings is some(packings) { print("{package_summary(packings)}\n") }
   print("{index_summary(findings.sampling)}\n")
 }
@@ -137,6 +138,23 @@ proof fn adds_one_folder(store: Store, findings: Findings, count: Size, i: Size,
   if count > 0 { adds_one_folder(store, findings, count - 1, i, folder) }
 }
 
+// Returns the largest size that's printed, in steps. That may be a file's total, if the store's was
+// rounded down.
+fn largest_size(store: Store, findings: Findings, unit: Unit, whole: Tally) -> Size {
+  var largest = max(unit.round_folder(whole).total, printed_on_disk(store, unit, whole))
+  for number in 0..store.files.size {
+    largest = max(largest, unit.round_file_total(findings.tally_of(store, number)))
+  }
+
+  largest
+}
+
+// Unless packages are unpacked, it's the total that says what's on the disk.
+fn printed_on_disk(store: Store, unit: Unit, whole: Tally) -> Size {
+  rounded = unit.round_folder(whole)
+  if store.packings is none { rounded.total } else { rounded.on_disk }
+}
+
 // The last two would only repeat the first two, unless packages are unpacked.
 fn columns(width: Size, store: Store, cells: [Text]) -> Text {
   cells.first_items(if store.packings is none { 3 } else { 5 })
@@ -147,6 +165,7 @@ fn columns(width: Size, store: Store, cells: [Text]) -> Text {
 // `prefixes` has what's printed before the name of a file in each folder.
 fn file_lines(
   width: Size,
+  unit: Unit,
   store: Store,
   findings: Findings,
   prefixes: [Text],
@@ -161,12 +180,12 @@ fn file_lines(
   var lines = ""
   for number in numbers {
     (tally, relative) = (findings.tally_of(store, number), findings.files[number].relative)
-    add_column(edit lines, width, tally.total)
-    add_column(edit lines, width, tally.repeated)
-    add_column(edit lines, width, relative?.bytes)
+    add_column(edit lines, width, unit, unit.round_file_total(tally))
+    add_column(edit lines, width, unit, unit.round_down(tally.repeated))
+    add_column(edit lines, width, unit, relative.map(share => unit.round_down(share.bytes)))
     if store.packings is not none {
-      add_column(edit lines, width, tally.on_disk)
-      add_column(edit lines, width, tally.saves)
+      add_column(edit lines, width, unit, unit.round(tally.on_disk))
+      add_column(edit lines, width, unit, unit.round_down(tally.saves))
     }
 
     add_path(edit lines, store, prefixes, number)
@@ -182,7 +201,12 @@ fn file_lines(
 }
 
 // Adds a size with commas, or else a dash, padded to `width`. Two spaces follow it.
-fn add_column(edit lines: Text, width: Size, size: Size?) {
+fn add_column(edit lines: Text, width: Size, unit: Unit, size: Size?) {
+  if unit is not :bytes and size is some(steps) {
+    lines.add("{unit.format(steps).pad_start(width)}  ")
+    return
+  }
+
   var cell = [u8(' '); 32], at = cell.size - 2
   if size is some(number) {
     var rest = u64(number)
@@ -219,15 +243,18 @@ const may_need_escape: List<Bool> = List.filled_by(256, byte => {
   byte < 0x20 or u8(byte) is '<' | '\\' | 0x7f | 0xc2 | 0xd8 | 0xe2 | 0xf4
 })
 
-fn folder_line(width: Size, store: Store, path: Str, tally: Tally) -> Text {
-  figures = [tally.total, tally.repeated, tally.remaining, tally.on_disk, tally.saves]
-  sizes = columns(width, store, figures.map(size => size.with_commas()))
+fn folder_line(width: Size, unit: Unit, store: Store, path: Str, tally: Tally) -> Text {
+  rounded = unit.round_folder(tally)
+  figures = [rounded.total, rounded.repeated, rounded.remaining, rounded.on_disk, rounded.saves]
+  sizes = columns(width, store, figures.map(steps => unit.format(steps)))
   "{sizes}  {percent_saved(tally).pad_start(6)}  {if path.is_empty() { "." } else { printable(path) }}"
 }
 
-fn summary(file_count: Size, whole: Tally) -> Text {
-  "Files: {file_count.with_commas()}. Storing repeats once would save at least "
-    + "{whole.saves.with_commas()} of {whole.on_disk.with_commas()} bytes ({percent_saved(whole)})."
+fn summary(store: Store, unit: Unit, whole: Tally) -> Text {
+  saves = unit.format(unit.round_folder(whole).saves)
+  on_disk = unit.format(printed_on_disk(store, unit, whole))
+  "Files: {store.files.size.with_commas()}. Storing repeats once would save at least "
+    + "{saves} of {on_disk} {unit.label} ({percent_saved(whole)})."
 }
 
 fn package_summary(packings: [Packing]) -> Text {
