@@ -876,3 +876,48 @@ test "any other unit is a wrong command line" with scenarios {
     }
   })
 }
+
+// To the nearest tenth, the copy would save 0.3 KiB, which is 307 bytes, though it has only 256.
+test "rounding overstates no saving, and leaves a copy wholly repeated" with scenarios {
+  expected = """
+        total   repeated     shared  file <- closest earlier relative
+          0.3        0.0          -  a/form
+          0.2        0.2        0.2  b/copy <- a/form
+
+        total   repeated  remaining   saved  folder
+          0.5        0.2        0.3   50.0%  .
+          0.3        0.0        0.3    0.0%  a
+          0.2        0.2        0.0  100.0%  b
+
+    Files: 2. Storing repeats once would save at least 0.2 of 0.5 KiB (50.0%).
+    Samples: 1, from 1 chunk in 8 (more in short files).
+
+    """
+  form = "x".repeat(256)
+  expect_report("--unit K store", [("store/a/form", form), ("store/b/copy", form)], expected)
+}
+
+test "the sentence gives the table's total, even if that's rounded down" with scenarios {
+  form = "x".repeat(190)
+  scenarios.run(
+    main,
+    autostart: false,
+    files: [("store/a", form.bytes), ("store/b", form.bytes)],
+    () => {
+      report_text = run_command("--unit K store").stdout
+      expect report_text.contains("\n      0.3        0.1        0.2   50.0%  .\n")
+      expect report_text.contains("at least 0.1 of 0.3 KiB (50.0%).")
+    },
+  )
+}
+
+test "--unit changes neither the messages nor the exit code" with scenarios {
+  with_store(() => {
+    scenarios.write_file("store/damaged", "PK\u{3}\u{4}")
+    file_details.chmod("store/2025/报销单", 0)
+    plain = run_command("--unpack store")
+    result = run_command("--unpack store --unit {each("K", "M", "G")}")
+    expect plain.exit_code == 1 and plain.stderr.lines().size == 2
+    expect result.exit_code == 1 and result.stderr == plain.stderr
+  })
+}
