@@ -3,7 +3,7 @@
 Measures how much of a document store is repeated, and so what storing each part once would save. It reports confirmed repeated bytes by folder, and each file's closest earlier relative.
 
 ## Running it
-`stet build` writes the program to tmp/main. Its command line is `[--memory SIZE] [--unpack] FOLDER`.
+`stet build` writes the program to tmp/main. Its command line is `[--memory SIZE] [--unpack] [--unit U] FOLDER`.
 
     mkdir -p tmp/store/2025 tmp/store/2026
     seq 1 9000 > tmp/store/2025/登记表.txt
@@ -26,7 +26,7 @@ prints
     Files: 3. Storing repeats once would save at least 42,998 of 99,797 bytes (43.0%).
     Samples: 21, from 1 chunk in 8 (more in short files).
 
-Sizes are in bytes. `repeated` is what was also found earlier in the store, even in the same file, and `shared` is the part of that which the relative was seen to hold. It may hold more, above all if the file is long. A chunk counts each time that the file has it, so `shared` can be more than the relative's size. A folder includes the folders below it. The savings are a lower bound: a repeat that no sample leads to is missed, unless the file is an exact copy.
+Sizes are in bytes, unless `--unit` is given. `repeated` is what was also found earlier in the store, even in the same file, and `shared` is the part of that which the relative was seen to hold. It may hold more, above all if the file is long. A chunk counts each time that the file has it, so `shared` can be more than the relative's size. A folder includes the folders below it. The savings are a lower bound: a repeat that no sample leads to is missed, unless the file is an exact copy.
 
 An exact copy of an earlier file is always found, with any `--memory`. It's wholly repeated, and its relative is the latest earlier file that's identical to it. The reverse doesn't hold: a file can be wholly repeated in a relative that differs from it, such as the same form with an annex.
 
@@ -67,6 +67,32 @@ A package is measured as stored, like a plain file, if it's damaged, if a part i
 
 The option takes about 100 more bytes for each file, 16 for each part, and up to 10 MB for each core. A package with tens of thousands of parts takes up to about 20 MB more while it's checked.
 
+## Sizes in KiB, MiB or GiB
+`--unit K`, `M` or `G` prints every size in units of 1,024, 1,048,576 or 1,073,741,824 bytes, with one decimal. Nothing else changes, and percentages still come from the exact bytes. For the first store above,
+
+    tmp/main --unit K tmp/store
+
+prints
+
+        total   repeated     shared  file <- closest earlier relative
+         42.9        0.0          -  2025/登记表.txt
+         42.9       41.9       41.9  2026/登记表.txt <- 2025/登记表.txt
+         11.7        0.0          -  2026/通知.txt
+
+        total   repeated  remaining   saved  folder
+         97.4       41.9       55.5   43.0%  .
+         42.9        0.0       42.9    0.0%  2025
+         54.6       41.9       12.7   76.9%  2026
+
+    Files: 3. Storing repeats once would save at least 41.9 of 97.4 KiB (43.0%).
+    Samples: 21, from 1 chunk in 8 (more in short files).
+
+A size is rounded to the nearest tenth, with halves going up, unless that would overstate a saving or keep a line from adding up:
+- **`repeated`, `shared` and `saves` are rounded down,** so "at least" stays true. Here 41.99 KiB is printed as 41.9.
+- **A folder's `remaining` is its printed `total` less its printed `repeated`.** If that would be a tenth or more too high, its `total` is rounded down. So is the `total` of a file that's wholly repeated.
+
+Every size is less than a tenth from the exact one. But each line is rounded by itself, so a column may not add up, and the same size can be a tenth lower in one place than in another, as for a copy and its original.
+
 ## Limits
 1. **Only the samples that still point to a stretch count** toward choosing it, so an original can go uncompared, as described above.
 2. **Exact copies get no mark.** The report is an estimate, and not a list to delete by.
@@ -102,6 +128,7 @@ With `--unpack`, every package is first unpacked once, to check it and learn its
 | digest | Hashes each file from its chunks' fingerprints, and again by SHA-256 if different files get one digest |
 | copies | Runs the third pass |
 | ledger, tally, report | Add it up by file and by folder, and print it |
+| units | Rounds sizes to the unit that they're printed in |
 | repeats, never_overstated, probing | Define the terms that the claims use. Nothing in them is run |
 
 ## Speed
@@ -142,6 +169,8 @@ The numbers are those of the rules in NOTES.md. Apart from 9, the proofs are abo
 
 **11. The rules hold of content.** The proofs of 1 to 8 cover both ways of running, since they hold whatever a stretch's bytes are. An unpacked file's size is that of its content. That the unpacker gives the right bytes is only tested.
 
+**13. A rounded size is less than a tenth of the unit from the exact one.** Rounding never raises a saving. A folder's rounded `repeated` and `remaining` add up to its rounded `total`, which is the nearest tenth whenever that leaves `remaining` less than a tenth off. Its `on disk` is the nearest tenth, and so is a file's `total`, unless the file is wholly repeated, when it matches `repeated`. That each column is given the right rounding, and how the digits are printed, are only tested.
+
 ## What's checked as it runs
 - No stretch is counted twice, and no file has more repeated bytes than its size. No proof follows a batch from one core to another, so the program stops if either would happen.
 - Each read checks that the file still has the size, time and identity that it was listed with.
@@ -157,6 +186,7 @@ The numbers are those of the rules in NOTES.md. Apart from 9, the proofs are abo
 - That the relative is the closest of the files that were compared, and that `shared` has all that those comparisons confirmed.
 - That groups, sketches and the number of cores change no answer. The whole scan has to give exactly the answers of a plain version, src/plain_scan.tests, and never more than one that keeps every chunk.
 - That a package's directory is read rightly, that each flaw is caught and named once, that a sound package is accepted, and that any range of its content is unpacked to the right bytes, without a crash. test/zipped.py compares whole reports with those of the same stores unzipped by Python, and expects 5,000 deflated parts, most of them altered, to be accepted just if zlib accepts them.
+- That `--unit` changes only how sizes are printed (rule 12), that each unit is the size that it says, and that the columns are wide enough. test/units.py works out whole reports in each unit from those in bytes.
 - That most repeats are found. test/large.py expects 97% of what could be saved in 330 MB of revisions, and reads a file of over 4 GiB and its copy.
 
 The times, the memory beside the index, and that an index of over 256M grows without being copied, were measured by hand, on Linux.
