@@ -139,37 +139,42 @@ A stretch that has relatives is usually read twice, and the second time in no or
 `python3 bench/zip_load.py FOLDER ZIPPED_FOLDER` zips that store's 150,000 forms. With `--unpack` they take about 14 s and 95 MB, most of it spent unpacking. Ten revisions of a package with 16 MiB of content take 1.5 s and 50 MB, or 9 s if each has been shuffled all through. A hundred take 26 s and 80 MB. A directory that was crafted to have 4 GiB of names takes about 35 s.
 
 ## What's proved
-The numbers are those of the rules in NOTES.md. Apart from 9, the proofs are about calls that return, so they don't rule out a crash. `stet prove --list-claims` prints each claim.
+The numbers are those of the rules in NOTES.md, and "How it works" explains stretches, chunks and samples. `stet prove --list-claims` prints each claim.
+
+These gaps apply to all of the rules:
+- The proofs take a file to read the same each time.
+- They start from the bytes that were read. That the right files are listed and opened is only tested, and so is that `--unpack` unpacks a package to the right bytes.
+- They end at the figures. That every comparison reaches those, and that each figure and message is printed in the right place, is only tested.
+- They don't show that any repeat is found, apart from exact copies. That most are found is only tested.
+- They don't show that a run ends, or how soon. Apart from the check in 9, they don't rule out a crash.
 
 **1. Savings are never overstated.**
-- Whatever the stretches hold, a comparison counts only chunks whose very bytes were read earlier in the same stretch, or in an earlier stretch. That's so whatever the fingerprints say, as long as a stretch reads the same each time. It's the first claim on `Worker.compare_batch`.
-- It counts exactly the chunks that come earlier in the stretch or are chunks of those that it's compared with, so it doesn't pass by counting nothing.
-- Both cutters, and the pool, put each byte of a stretch in exactly one chunk. Only the last chunk can be under 128 bytes.
-- Each byte of a file is in exactly one stretch, and a read takes just that stretch's bytes from what the disk gave, or for a package from what the unpacker gave. An earlier stretch is in a file that's listed earlier, or earlier in the same file.
-- A stretch that needs comparing is in exactly one batch. A batch is dealt once, and compares each of its stretches once, unless that can't be read.
-- A file's repeated bytes are the sum of the comparisons that were handed in for it, unless it's an exact copy (7 and 8).
+- A chunk only counts as repeated if its very bytes were read earlier, in the same file or an earlier one. That's so whatever the fingerprints say.
+- Each byte of a file is in exactly one stretch and one chunk. Only a stretch's last chunk can be under 128 bytes.
+- A comparison counts every chunk that comes earlier in its stretch, or is a chunk of one that it's compared with.
+- A file's repeated bytes are the sum of its stretches' comparisons, unless it's an exact copy (7 and 8).
 
-**2. The figures add up.** In every tally, repeated and remaining bytes add up to the total, and neither is negative. A folder's figures, including `on disk` and `saves`, are the sum of the files that are listed in it or below it. A percentage is rounded down.
+**2. The figures add up.** For every file and folder, repeated and remaining bytes add up to the total, and neither is negative. A folder's figures, including `on disk` and `saves`, are the sum of the files in it and below it. A percentage is rounded down.
 
-**3. The index keeps to its memory.** There's one index, and it never has more slots than fit in `--memory` at 24 bytes each. It only samples more sparsely once it has that many and three quarters of them are in use, provided that the store's count of its chunks isn't too low. It never samples more densely. Every sample that was entered and that the current rate includes can still be found. Growing and thinning leave such a sample's stretches as they were.
+**3. The index keeps to its memory.** It never has more slots than fit in `--memory`, at 24 bytes each. It never samples more densely, and only samples more sparsely once it's as large as it may be and about three quarters full. It then forgets nothing that the sparser sample includes. That a slot takes 24 bytes, and that an index which is sized for a small store has room for all of it, are only tested.
 
-**4. The best stretch is compared.** Of the earlier stretches that the index points to, one that the most samples point to is chosen first. It's always compared, unless one of the two can't be read. Another choice is only skipped if it can't be read, or if the new stretch is a whole file and the other's sketch rules it out. Only whole files are given sketches. Provided that the sketch has that file's chunks, comparing it would have found no more repeated bytes and no closer relative. A sketch never rules out a fingerprint that it was made from.
+**4. The best stretch is compared.** Of the earlier stretches that the index returns, one that shares the most samples is always compared, unless one of the two can't be read. That the index returns all that its samples point to is only tested. Each other stretch that's chosen is compared too, unless it can't be read, or its sketch shows that it would add no repeated bytes and no closer relative. That a file's sketch has all of its chunks is only tested.
 
-**5. A relative holds what it's said to.** For an exact copy, see 7 and 8. For any other file, it's an earlier file, and `shared` is above zero and no more than the chunks whose very bytes were read in it. The rule that picks between two shares never takes a smaller over a larger.
+**5. A relative holds what it's said to.** It's an earlier file. `shared` is above zero, and counts only chunks whose very bytes were read in that file. For an exact copy, see 7 and 8. That the relative is the closest one is only tested.
 
-**6. Documents are only read.** The program does nothing to files but read them. Every read that fails in the second pass is noted, and the ledger loses no note. In the third pass, a file is noted just if a read of it fails.
+**6. Documents are only read.** The program does nothing else to files. A read that fails in the second or third pass is noted. Noting any other failure is only tested.
 
-**7. Every exact copy is found.** Provided that the first pass gave identical files one digest, and that a stretch reads the same each time, each copy is paired with the latest earlier file that's identical to it. Only empty files, and those that had a failed read, are left out, and they're in no pair. A paired file is wholly repeated, shares its whole size with that relative, and no other file's result changes.
+**7. Every exact copy is found, if identical files got the same digest.** That they do is only tested. The copy is then wholly repeated, and shares its whole size with the latest earlier file that's identical to it. No other file's result changes. Only empty files, and those that had a failed read, are left out.
 
-**8. A copy's bytes were all compared.** Whatever the digests say, a file is only paired with an earlier one of the same length, and only if the reads showed each of their stretches to be the same.
+**8. A copy's bytes were all compared.** Whatever the digests say, a file only counts as a copy of an earlier one that has the same length and, as read, the same bytes.
 
-**9. A package is unpacked whole, or not at all.** A package is only accepted with every part that was read from its directory, each of which has passed its check, and with no more than 16 MiB of content. Whatever its bytes are, checking it can't crash the program. That the check is right, and that it ends, are only tested.
+**9. A package is only unpacked if every part passed its check,** and it has no more than 16 MiB of content. Whatever its bytes are, checking it can't crash the program. The rest of the rule is only tested: that the directory is read rightly, that the check catches a wrong size or checksum, and that it accepts a sound package.
 
 **10. No file saves too much.** `saves` is never more than `repeated`. If it's above zero, it and the remaining bytes together are no more than the file's length. It's exactly what "Zipped documents" says, for the packed sizes that were read from the directory.
 
-**11. The rules hold of content.** The proofs of 1 to 8 cover both ways of running, since they hold whatever a stretch's bytes are. An unpacked file's size is that of its content. That the unpacker gives the right bytes is only tested.
+**11. With `--unpack`, the proofs of 1 to 8 still hold,** of the bytes that were unpacked. An unpacked file's size is the sum of its parts' sizes.
 
-**13. A rounded size is less than a tenth of the unit from the exact one.** Rounding never raises a saving. A folder's rounded `repeated` and `remaining` add up to its rounded `total`, which is the nearest tenth whenever that leaves `remaining` less than a tenth off. Its `on disk` is the nearest tenth, and so is a file's `total`, unless the file is wholly repeated, when it matches `repeated`. That each column is given the right rounding, and how the digits are printed, are only tested.
+**13. A rounded size is off by less than 1 in its last digit.** A folder's rounded `repeated` and `remaining` add up to its rounded `total`, and its savings are never rounded up. Totals, and a folder's `on disk`, go to the nearest digit, apart from the two cases in "Sizes in KiB, MiB or GiB". That the last digit is a tenth of the right unit, and that savings on a file's line are rounded down, are only tested.
 
 ## What's checked as it runs
 - No stretch is counted twice, and no file has more repeated bytes than its size. No proof follows a batch from one core to another, so the program stops if either would happen.
