@@ -398,3 +398,11 @@ test "whichever reads fail, a package is unpacked whole or named, and its copies
   for i, size in sizes { expect size == form.size or findings.failures.has(i) }
   expect_copies_found(documents, findings)
 }
+
+test "a column of results is found again after one row is removed" {
+  set_time_limit(120s)
+  rows = noise(1, 100_000).map(pick => if pick < 128 { "合格\r\n" } else { "不合格\r\n" })
+  (list, revised) = (rows.join(""), rows[..4].join("") + rows[5..].join(""))
+  result = results_for([list.into_bytes(), revised.into_bytes()])[1]
+  expect 100 * result.tally.repeated >= 95 * result.tally.total and result.relative?.file == 0
+}
