@@ -17,13 +17,14 @@
 11. With `--unpack`, rules 1 to 8 hold of the files' content.
 12. `--unit` changes only how sizes are printed. The lines and their order, the relatives, the percentages, the messages and the exit code are the same as without it.
 13. A printed size is always less than a tenth of the unit away from the exact size.
+14. Adding or removing one row in a long list leaves at least 95% of it repeated, however few different rows it has.
 
 ## Other rules
 - "Earlier" goes by modification time, and then by path. So a store that was copied without its times gets the copy's order.
 - A file is an exact copy if it isn't empty, and an earlier file has the same length and the same bytes. Its relative is the latest such file, even if a later, different one holds as much.
 - A file that can't be read in full is neither a copy nor the original of one.
 - For any other file, the "closest" relative is the earlier file in which the most of its bytes were confirmed, and the later one on a tie.
-- Only whole chunks count as repeated, so a small edit leaves a few hundred bytes around it as remaining. Nothing is deducted for the records that a store without repeats would need.
+- Only whole chunks count as repeated, so a small edit leaves a few hundred bytes around it as remaining, or a few thousand in a list that has few different rows. Nothing is deducted for the records that a store without repeats would need.
 - A repeat is charged to the later copy's folder, wherever the first copy is.
 - Sizes are files' lengths, and not their blocks on disk. So the holes in a sparse file, and blocks that the disk already shares, can count as repeated.
 - Symbolic links below the folder, pipes and devices are left out. Hidden files are included. A file with several hard links is counted once, under its first path.

@@ -117,6 +117,7 @@ With `--unpack`, every package is first unpacked once, to check it and learn its
 | unpacker | Reads a range of a package's content. It keeps up to 256 bookmarks, so that a long part needn't be unpacked from its start each time |
 | stretches | Divides a file into stretches of about 256 KiB |
 | chunker, wide_cut | Cut a stretch into chunks of about 384 bytes, where a rolling hash says. wide_cut does it with AVX-512, and is used if a short trial shows that it's faster |
+| recut | Moves those cuts in a list of similar rows, where they would depend on where the list began |
 | sample_index | Keeps one fingerprint in 8 in a flat table, with the latest three stretches that had it. Each time that it fills, it halves the rate |
 | candidates | Chooses up to eight earlier stretches, beginning with the one that shares the most samples |
 | survey | Runs the first pass |

@@ -1,9 +1,11 @@
 // Chooses chunk boundaries by content, so that an edit moves only the boundaries near it.
 //
-// A chunk ends where a rolling "gear" hash of its last 32 bytes is small. The hash never looks
-// outside the chunk, so the same bytes are cut in the same place wherever they appear.
+// A cut is proposed where a rolling "gear" hash of the chunk's last 32 bytes is small. The hash
+// never looks outside the chunk, so the same bytes get the same proposal wherever they appear. It
+// nearly always stands, but recut may move it.
 import splitmix
 import xxh
+import ./recut
 import ./wide_cut
 
 pub const min_chunk_size = 128
@@ -25,6 +27,12 @@ fn gear_table() -> [u32; 256] {
 
 // Returns the size of the chunk that begins these bytes.
 pub fn first_chunk_size(bytes: [u8]) -> Size {
+  claim min(bytes.size, min_chunk_size) <= result <= min(bytes.size, max_chunk_size)
+
+  recut.size_for(bytes, proposed_size(bytes))
+}
+
+pub fn proposed_size(bytes: [u8]) -> Size {
   claim min(bytes.size, min_chunk_size) <= result <= min(bytes.size, max_chunk_size)
 
   if bytes.size <= min_chunk_size { return bytes.size }
@@ -52,7 +60,7 @@ pub spec fn key_of(chunk: [u8]) -> u32 {
 // Returns the most chunks that there can be in this many bytes.
 pub fn most_chunks_in(size: Size) -> Size { size.ceil_div(min_chunk_size) }
 
-// Both cut in the same places. The wide one takes a third of the time on a processor that can
+// Both propose the same cuts. The wide one takes a third of the time on a processor that can
 // shuffle 64 bytes at once, and three times as long or more on the others.
 pub type Cutter = plain | wide
 
@@ -63,7 +71,7 @@ pub fn Cutter.fastest() -> Cutter {
   for _ in 0..4 {
     for cutter in [Cutter.wide, Cutter.plain] {
       start = Clock.monotonic()
-      count = cutter.cut_sizes(bytes, edit sizes)
+      count = cutter.propose(bytes, edit sizes)
       if count > 0 { times.push((Clock.monotonic() - start, cutter)) }
     }
   }
@@ -76,18 +84,44 @@ pub fn Cutter.fastest() -> Cutter {
 pub fn Cutter.cut_sizes(self, bytes: [u8], edit sizes: [u16]) -> Size {
   claim is_cut_whole(bytes.size, sizes, result)
 
+  // A cut that's moved wastes the proposals after it, so then only a few are asked for.
+  var proposals = [u16(0); max_proposals], wanted = max_proposals, count: Size = 0, at: Size = 0
+  while at < bytes.size and count < sizes.size {
+    made = @propose(bytes[at..], edit proposals[..min(wanted, sizes.size - count)])
+    wanted = min(2 * wanted, max_proposals)
+    for proposed in proposals[..made] {
+      size = recut.size_for(bytes[at..], proposed)
+      sizes[count] = u16(size)
+      at += size
+      count += 1
+      if size != proposed {
+        wanted = 1
+        break
+      }
+    }
+  }
+
+  count
+}
+
+const max_proposals = 256
+
+// Does the same, as if every proposal stood.
+pub fn Cutter.propose(self, bytes: [u8], edit sizes: [u16]) -> Size {
+  claim is_cut_whole(bytes.size, sizes, result)
+
   match self {
-    :plain => plain_cut_sizes(bytes, edit sizes)
+    :plain => propose_plainly(bytes, edit sizes)
     :wide => wide_cut.cut_sizes(bytes, edit sizes)
   }
 }
 
-fn plain_cut_sizes(bytes: [u8], edit sizes: [u16]) -> Size {
+fn propose_plainly(bytes: [u8], edit sizes: [u16]) -> Size {
   claim is_cut_whole(bytes.size, sizes, result)
 
   var count: Size = 0, at: Size = 0
   while at < bytes.size and count < sizes.size {
-    size = first_chunk_size(bytes[at..])
+    size = proposed_size(bytes[at..])
     sizes[count] = u16(size)
     at += size
     count += 1

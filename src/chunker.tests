@@ -1,7 +1,7 @@
-import ./fixtures { noise, plain_chunks }
+import ./fixtures { noise, plain_chunks, two_row_list }
 
 // Hashes each window afresh, and doesn't roll.
-fn plain_first_chunk_size(bytes: [u8]) -> Int {
+fn plain_proposed_size(bytes: [u8]) -> Int {
   for size in 128..min(bytes.size, 4096) {
     var hash: u32 = 0
     for age in 0..32 { hash = hash +% (gear[bytes[size - 1 - age]] <<% age) }
@@ -13,7 +13,7 @@ fn plain_first_chunk_size(bytes: [u8]) -> Int {
 
 test "the rolling hash cuts where a plain one does" (seed: u32, size: u16) {
   bytes = noise(seed, size % 5000)
-  expect first_chunk_size(bytes) == plain_first_chunk_size(bytes)
+  expect proposed_size(bytes) == plain_proposed_size(bytes)
 }
 
 test "a run of one byte is still cut" {
@@ -58,6 +58,11 @@ test "both cutters put every byte in one of the plain chunks" (
   cutter: Cutter,
 ) {
   bytes = noise(seed, size % 10_000)
+  expect cut(bytes, cutter) == plain_chunks(bytes).map(chunk => u16(chunk.size))
+}
+
+test "both cutters go on from a cut that was moved" (seed: u16, cutter: Cutter) {
+  bytes = concat([noise(seed, 2000), two_row_list(seed, 9000), noise(seed, 2000)])
   expect cut(bytes, cutter) == plain_chunks(bytes).map(chunk => u16(chunk.size))
 }
 

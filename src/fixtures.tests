@@ -39,6 +39,14 @@ pub fn document(parts: [Part]) -> List<u8> {
   })
 }
 
+// Returns a list of two different rows, in which the second is this many times rarer.
+pub fn two_row_list(seed: Int, size: Size, rarity: Size = 1) -> List<u8> {
+  var rng = random.new(seed), list = List<u8>()
+  rows = [rng.bytes(3 + rng.below(20)), rng.bytes(3 + rng.below(20))]
+  while list.size < size { list.extend(rows[Int(rng.below(rarity + 1) == 0)]) }
+  list
+}
+
 // Changes one byte, counting from the end.
 pub fn altered(take bytes: List<u8>, from_end: Size) -> List<u8> {
   if not bytes.is_empty() { bytes[bytes.size - 1 - from_end % bytes.size] ^= 1 }

@@ -4,13 +4,15 @@
 // stretches can then be compared by their numbers, and each one's bytes are only gone through once.
 import ./chunker { Cutter, min_chunk_size }
 import ./probing { is_passed, is_power_of_two, mask_wraps }
+import ./recut
 import ./repeats { Piece, is_cut_of, joined }
 import ./stretches { StretchId }
 
 pub type ChunkNumber = u32
 
 // Where a chunk's bytes are, and where it's first listed in `numbers`. A chunk is closed if it has
-// been seen to end by its content, and not just with its stretch. Then it ends so wherever it is.
+// been seen to end where its content proposed, and not just with its stretch. Then that cut is
+// proposed wherever it is.
 type Chunk { start: u32, first_use: u32, fingerprint: u32, size: u16, is_closed: Bool }
 
 // Where a stretch's chunks are listed in `numbers`.
@@ -170,23 +172,28 @@ pub fn Pool.add(edit self, stretch: StretchId, bytes: [u8], like: StretchId?) {
       continue
     }
 
-    count = @cutter.cut_sizes(bytes[at..], edit sizes[..to_cut])
+    count = @cutter.propose(bytes[at..], edit sizes[..to_cut])
     to_cut = min(2 * to_cut, max_cut)
     spec first = at
-    for done, size in sizes[..count] {
+    for done, proposed in sizes[..count] {
       invariant @extends(old self, pieces)
       invariant at <= bytes.size and joined(pieces) == bytes[..at]
 
+      prove at + proposed == first + sizes[..done + 1].sum()
+      size = recut.size_for(bytes[at..], proposed)
       content = bytes[at..at + size]
       at += size
-      prove at == first + sizes[..done + 1].sum()
       prove size >= min_chunk_size or at == bytes.size
       number = @number_for(content, u32.wrap(chunker.fingerprint_of(content)))
       edit chunk = @chunks[number]
-      if at < bytes.size { chunk.is_closed = true }
+      if at < bytes.size and size == proposed { chunk.is_closed = true }
       if chunk.first_use < @numbers.size { guide = chunk.first_use + 1 }
       @numbers.push(number)
       spec pieces = pieces + [content]
+      if size != proposed {
+        to_cut = 1
+        break
+      }
     }
   }
 
@@ -213,8 +220,8 @@ inline fn Pool.find_match(self, bytes: [u8], guide: Size) -> Size? {
 
   for position in guide..min(guide + look_ahead, @numbers.size) {
     number = @numbers[position]
-    can_end_there = @chunks[number].is_closed or @size_of(number) == bytes.size
-    if can_end_there and bytes.starts_with(@content(number)) { return position }
+    if not @chunks[number].is_closed or not bytes.starts_with(@content(number)) { continue }
+    if recut.size_for(bytes, @size_of(number)) == @size_of(number) { return position }
   }
 
   none

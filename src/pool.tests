@@ -1,4 +1,4 @@
-import ./fixtures { Part, document, noise, plain_chunks }
+import ./fixtures { Part, document, noise, plain_chunks, two_row_list }
 
 // The stretches have the plain chunker's chunks, and no two numbers stand for the same bytes.
 fn expect_plain_chunks(pool: Pool, documents: [List<u8>]) {
@@ -30,6 +30,18 @@ test "a chunk that ended only with its stretch isn't matched in a longer one" {
   documents = [short, long, short, long]
   var pool = Pool.new(:plain, 0)
   for id, bytes in documents { pool.add(u32(id), bytes, 0) }
+  expect_plain_chunks(pool, documents)
+}
+
+test "a chunk of a list is only matched where what follows it would cut it the same" (
+  seed: u16,
+  ends: [u16; 2],
+  cutter: Cutter,
+) {
+  list = two_row_list(seed, 8000)
+  documents = [list, list[..ends[0] % 8000].list(), list[..ends[1] % 8000] + noise(1, 5000), list]
+  var pool = Pool.new(cutter, 0)
+  for id, bytes in documents { pool.add(u32(id), bytes, u32(max(id - 1, 0))) }
   expect_plain_chunks(pool, documents)
 }
 

@@ -1,4 +1,4 @@
-// Cuts where chunker.first_chunk_size does, but hashes 64 positions at once, with AVX-512.
+// Cuts where chunker.proposed_size does, but hashes 64 positions at once, with AVX-512.
 //
 // A hash depends only on the 32 bytes before it, which are always inside the chunk. So it needn't
 // be restarted for each chunk, and a block's hashes don't wait for the cuts in the block before.

@@ -1,9 +1,16 @@
-import ./fixtures { Part, document, noise, plain_chunks }
+import ./fixtures { Part, document, noise }
 
 fn expect_plain_cuts(bytes: [u8], room: Size = 1000) {
   var sizes = List.filled(room, u16(0))
   count = cut_sizes(bytes, edit sizes)
-  expect sizes[..count] == plain_chunks(bytes).map(chunk => u16(chunk.size)).first_items(room)
+  var expected = List<u16>(), at = 0
+  while at < bytes.size {
+    size = chunker.proposed_size(bytes[at..])
+    expected.push(u16(size))
+    at += size
+  }
+
+  expect sizes[..count] == expected.first_items(room)
 }
 
 test "any bytes are cut where the plain chunker cuts them" (bytes: List<u8>, parts: List<Part>) {

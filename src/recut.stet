@@ -1,0 +1,79 @@
+// Moves the cuts that the chunker proposes in a list of similar rows, where they would depend on
+// where the list began. One added row would then change every chunk after it.
+import ./chunker { gear, max_chunk_size, min_chunk_size }
+
+// Returns the size of the chunk that begins these bytes, given the one that was proposed for it.
+pub fn size_for(bytes: [u8], proposed: Size) -> Size {
+  require min(bytes.size, min_chunk_size) <= proposed <= min(bytes.size, max_chunk_size)
+  claim min(bytes.size, min_chunk_size) <= result <= min(bytes.size, max_chunk_size)
+
+  if proposed == max_chunk_size { landmark_in(bytes[..max_chunk_size]) } else { proposed }
+}
+
+// A few different rows make so few different windows that none may have a small hash. These windows
+// are wide enough to tell one run of rows from another.
+const wide_window_size = 384
+const last_landmark = 1536
+
+// The windows that a run of one row repeats are no landmarks. Only this many are passed over.
+const most_tries = 8
+
+// Returns the end of the wide window that has the least hash, of those that come only once. Failing
+// that, it's the last with the least hash, which cuts a run of one row into equal chunks.
+fn landmark_in(longest: [u8]) -> Size {
+  require longest.size == max_chunk_size
+  claim min_chunk_size <= result <= max_chunk_size
+
+  // Padding is the same wherever it's cut.
+  if longest[1..] == longest[..max_chunk_size - 1] { return max_chunk_size }
+
+  hashes = wide_hashes(longest)
+  lowest = least_from(hashes, 0)
+  var least = lowest
+  for _ in 0..most_tries {
+    if hashes.count(hash => hash == least) == 1 { return last_end_of(hashes, least) }
+    least = least_from(hashes, least +% 1)
+  }
+
+  last_end_of(hashes, lowest)
+}
+
+// There's one for each window that ends by the last landmark.
+type Hashes = [u32; last_landmark - wide_window_size + 1]
+
+const multiplier: u32 = 0x9e37_79b1
+const oldest_weight: u32 = power(wide_window_size)
+
+fn power(exponent: Int) -> u32 {
+  var product: u32 = 1
+  for _ in 0..exponent { product = product *% multiplier }
+  product
+}
+
+fn wide_hashes(bytes: [u8]) -> Hashes {
+  require bytes.size >= last_landmark
+
+  var hashes: Hashes = [0; last_landmark - wide_window_size + 1], hash: u32 = 0
+  for byte in bytes[..wide_window_size] { hash = (hash +% gear[byte]) *% multiplier }
+  hashes[0] = hash
+  for i in 1..hashes.size {
+    change = gear[bytes[i - 1 + wide_window_size]] -% gear[bytes[i - 1]] *% oldest_weight
+    hash = (hash +% change) *% multiplier
+    hashes[i] = hash
+  }
+
+  hashes
+}
+
+// Returns the least hash that's `floor` or more, or the least of all if there's none.
+simd fn least_from(hashes: Hashes, floor: u32) -> u32 {
+  var distance = ~u32(0)
+  for hash in hashes { distance = min(distance, hash -% floor) }
+  floor +% distance
+}
+
+fn last_end_of(hashes: Hashes, wanted: u32) -> Size {
+  claim wide_window_size <= result <= last_landmark
+
+  wide_window_size + (hashes.find_last_where(hash => hash == wanted) else panic("it's one of them"))
+}
