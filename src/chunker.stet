@@ -36,15 +36,23 @@ pub fn proposed_size(bytes: [u8]) -> Size {
   claim min(bytes.size, min_chunk_size) <= result <= min(bytes.size, max_chunk_size)
 
   if bytes.size <= min_chunk_size { return bytes.size }
-  longest = bytes[..min(bytes.size, max_chunk_size)]
+  next_cut(bytes[..min(bytes.size, max_chunk_size)], min_chunk_size)
+}
+
+// Returns the end of the first window with a small hash that ends at `from` or later, or else the
+// end of the bytes.
+pub fn next_cut(bytes: [u8], from: Size) -> Size {
+  require window_size <= from <= bytes.size
+  claim from <= result <= bytes.size
+
   var hash: u32 = 0
-  for byte in longest[min_chunk_size - window_size..min_chunk_size] { hash = roll(hash, byte) }
-  for size in min_chunk_size..longest.size {
+  for byte in bytes[from - window_size..from] { hash = roll(hash, byte) }
+  for size in from..bytes.size {
     if hash < cut_below { return size }
-    hash = roll(hash, longest[size])
+    hash = roll(hash, bytes[size])
   }
 
-  longest.size
+  bytes.size
 }
 
 fn roll(hash: u32, byte: u8) -> u32 { (hash <<% 1) +% gear[byte] }

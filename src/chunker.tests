@@ -1,4 +1,4 @@
-import ./fixtures { noise, plain_chunks, two_row_list }
+import ./fixtures { noise, numbered_rows, plain_chunks, two_row_list }
 
 // Hashes each window afresh, and doesn't roll.
 fn plain_proposed_size(bytes: [u8]) -> Int {
@@ -62,7 +62,7 @@ test "both cutters put every byte in one of the plain chunks" (
 }
 
 test "both cutters go on from a cut that was moved" (seed: u16, cutter: Cutter) {
-  bytes = concat([noise(seed, 2000), two_row_list(seed, 9000), noise(seed, 2000)])
+  bytes = concat([noise(seed, 2000), two_row_list(seed, 9000), numbered_rows(50, 40 + seed % 99)])
   expect cut(bytes, cutter) == plain_chunks(bytes).map(chunk => u16(chunk.size))
 }
 

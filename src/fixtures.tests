@@ -47,6 +47,12 @@ pub fn two_row_list(seed: Int, size: Size, rarity: Size = 1) -> List<u8> {
   list
 }
 
+// Returns numbered rows of this width, from 40 up, whose shared text ends at a place to cut.
+pub fn numbered_rows(count: Size, width: Size) -> List<u8> {
+  shared = plain_chunks(noise(1, 5000))[0].last_items(width - 6).list()
+  List.filled_by(count, i => concat([i.zero_pad(6), shared])).join([])
+}
+
 // Changes one byte, counting from the end.
 pub fn altered(take bytes: List<u8>, from_end: Size) -> List<u8> {
   if not bytes.is_empty() { bytes[bytes.size - 1 - from_end % bytes.size] ^= 1 }

@@ -1,4 +1,4 @@
-import ./fixtures { Part, document, noise, plain_chunks, two_row_list }
+import ./fixtures { Part, document, noise, numbered_rows, plain_chunks, two_row_list }
 
 // The stretches have the plain chunker's chunks, and no two numbers stand for the same bytes.
 fn expect_plain_chunks(pool: Pool, documents: [List<u8>]) {
@@ -38,7 +38,7 @@ test "a chunk of a list is only matched where what follows it would cut it the s
   ends: [u16; 2],
   cutter: Cutter,
 ) {
-  list = two_row_list(seed, 8000)
+  list = if seed % 2 == 0 { two_row_list(seed, 8000) } else { numbered_rows(125, 64) }
   documents = [list, list[..ends[0] % 8000].list(), list[..ends[1] % 8000] + noise(1, 5000), list]
   var pool = Pool.new(cutter, 0)
   for id, bytes in documents { pool.add(u32(id), bytes, u32(max(id - 1, 0))) }

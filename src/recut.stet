@@ -1,13 +1,59 @@
 // Moves the cuts that the chunker proposes in a list of similar rows, where they would depend on
 // where the list began. One added row would then change every chunk after it.
-import ./chunker { gear, max_chunk_size, min_chunk_size }
+import masks
+import ./chunker { gear, max_chunk_size, min_chunk_size, next_cut, window_size }
 
 // Returns the size of the chunk that begins these bytes, given the one that was proposed for it.
-pub fn size_for(bytes: [u8], proposed: Size) -> Size {
+pub inline fn size_for(bytes: [u8], proposed: Size) -> Size {
   require min(bytes.size, min_chunk_size) <= proposed <= min(bytes.size, max_chunk_size)
   claim min(bytes.size, min_chunk_size) <= result <= min(bytes.size, max_chunk_size)
 
-  if proposed == max_chunk_size { landmark_in(bytes[..max_chunk_size]) } else { proposed }
+  if proposed == max_chunk_size { return landmark_in(bytes[..max_chunk_size]) }
+  if proposed >= 2 * min_chunk_size or bytes.size < proposed + reach { return proposed }
+  if not may_come_again(bytes[proposed - ending_size..proposed + reach]) { return proposed }
+  staggered(bytes[..min(bytes.size, max_chunk_size)], proposed)
+}
+
+// A window's first few bytes have little say in its hash, so only the rest has to come again.
+const ending_size = 28
+
+// It has to do so within this many bytes.
+const reach = 384
+
+// Every short chunk is asked this, so it only looks at three bytes of the ending, which is at the
+// start of `ahead`.
+simd fn may_come_again(ahead: [u8]) -> Bool {
+  require ahead.size == ending_size + reach
+
+  var found: u64 = 0
+  for at in 1..reach + 1 by 64 {
+    found |= places_of(ahead, at, 0) & places_of(ahead, at, 13) & places_of(ahead, at, 27)
+  }
+
+  found != 0
+}
+
+// Has a bit for each of 64 places from `at`, which is set if one byte of the ending is right there.
+inline fn places_of(ahead: [u8], at: Int, offset: Int) -> u64 {
+  (wanted, block) = (ahead[offset], ahead[at + offset..][..64])
+  masks.bitmask_x64(k => block[k] == wanted)
+}
+
+// If every row has a place to cut, and a chunk is too short to end at the first, the chunks can
+// keep in step for ever, as by taking the rows in pairs. So half of them go on to a later place.
+// Their content chooses which, and two lists that were out of step soon come to the same cut.
+fn staggered(longest: [u8], proposed: Size) -> Size {
+  require min_chunk_size <= proposed <= longest.size - reach
+  claim proposed <= result <= longest.size
+
+  chunk = longest[..proposed]
+  delay = Int(u8.wrap(chunker.fingerprint_of(chunk))) - 127
+  should_move = delay > 0
+    and longest[proposed - ending_size + 1..proposed + reach].contains(
+      chunk.last_items(ending_size)
+    )
+    and next_cut(chunk, window_size) < proposed
+  if should_move { next_cut(longest, proposed + delay) } else { proposed }
 }
 
 // A few different rows make so few different windows that none may have a small hash. These windows
