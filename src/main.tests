@@ -921,3 +921,67 @@ test "--unit changes neither the messages nor the exit code" with scenarios {
     expect result.exit_code == 1 and result.stderr == plain.stderr
   })
 }
+
+test "a package is unpacked though a ZIP with ZIP64's records is joined after it" with scenarios {
+  expected = """
+        total   repeated     shared    on disk      saves  file <- closest earlier relative
+        4,729          0          -      2,398          0  form.docx
+
+        total   repeated  remaining    on disk      saves   saved  folder
+        4,729          0      4,729      2,398          0    0.0%  .
+
+    Files: 1. Storing repeats once would save at least 0 of 2,398 bytes (0.0%).
+    Packages: 1 unpacked, 0 measured as stored.
+    Samples: 10, from 1 chunk in 8 (more in short files).
+
+    """
+  files: List<(Str, List<u8>)> = [("store/form.docx", sample("with-zip64.docx"))]
+
+  expect_result("--unpack store", files, expected)
+}
+
+test "a joined ZIP is no part of a package's content" with scenarios {
+  expected = """
+        total   repeated     shared    on disk      saves  file <- closest earlier relative
+        4,729          0          -      2,182          0  1/form.docx
+        4,729      4,729      4,729      2,398      2,070  2/joined.docx <- 1/form.docx
+        4,695      4,104      4,104      2,389      1,470  3/revised.docx <- 2/joined.docx
+
+        total   repeated  remaining    on disk      saves   saved  folder
+       14,153      8,833      5,320      6,969      3,540   50.7%  .
+        4,729          0      4,729      2,182          0    0.0%  1
+        4,729      4,729          0      2,398      2,070   86.3%  2
+        4,695      4,104        591      2,389      1,470   61.5%  3
+
+    Files: 3. Storing repeats once would save at least 3,540 of 6,969 bytes (50.7%).
+    Packages: 3 unpacked, 0 measured as stored.
+    Samples: 12, from 1 chunk in 8 (more in short files).
+
+    """
+  files: List<(Str, List<u8>)> = [
+    ("store/1/form.docx", sample("without-zip64.docx")),
+    ("store/2/joined.docx", sample("with-zip64.docx")),
+    ("store/3/revised.docx", sample("revised-with-zip64.docx")),
+  ]
+
+  expect_result("--unpack store", files, expected)
+}
+
+test "a damaged package is refused, whatever is joined after it" with scenarios {
+  expected = """
+        total   repeated     shared    on disk      saves  file <- closest earlier relative
+        2,398          0          -      2,398          0  broken.docx
+
+        total   repeated  remaining    on disk      saves   saved  folder
+        2,398          0      2,398      2,398          0    0.0%  .
+
+    Files: 1. Storing repeats once would save at least 0 of 2,398 bytes (0.0%).
+    Packages: 0 unpacked, 1 measured as stored.
+    Samples: 5, from 1 chunk in 8 (more in short files).
+
+    """
+  files: List<(Str, List<u8>)> = [("store/broken.docx", sample("broken-with-zip64.docx"))]
+
+  named = "repeats: can't unpack broken.docx: a checksum is wrong\n"
+  expect_result("--unpack store", files, expected, named)
+}
