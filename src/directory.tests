@@ -1,4 +1,4 @@
-import ./zip_fixtures { InMemory, Member, Style, directory_at, patched, zipped }
+import ./zip_fixtures { Ending, InMemory, Member, Style, directory_at, patched, zipped }
 
 // Returns the packed bytes of each part.
 fn parts_of(file: [u8]) -> List<List<u8>> {
@@ -55,6 +55,53 @@ test "the directory is found, whatever comes after it" {
   expect parts_of(two_parts(comment: List.filled(0xffff, 'P'))) == both
   expect parts_of(two_parts(comment: each(zipped([]), two_parts()))) == both
   expect parts_of(two_parts() + [0, 0, 0]) == both
+}
+
+// Its offsets count from its own start, or from that of the file that it's put in.
+type OtherZip { parts: [Style?; 2], ending: Ending, counts_from_file: Bool, is_encrypted: Bool }
+type OtherZips = List<OtherZip> where it.size <= 3
+
+fn OtherZip.bytes_at(self, at: Size) -> List<u8> {
+  members = @parts.filter_map(style => stored("b", "other", try style))
+  var zip = zipped(members, ending: @ending, base: if @counts_from_file { at } else { 0 })
+  if @is_encrypted and zip.find_bytes("PK\u{1}\u{2}") is some(entry) { zip[entry + 8] |= 1 }
+  zip
+}
+
+fn outcome_of(file: [u8]) -> (List<List<u8>>, Flaw?) {
+  parts = parts_of(file) catch Flaw(flaw) { return ([], flaw) }
+  (parts, none)
+}
+
+test "whatever ZIPs are joined after a package, it has the same parts or the same flaw" (
+  style: Style,
+  ending: Ending,
+  damage: (u8, u8)?,
+  others: OtherZips,
+) {
+  var file = zipped([stored("a", "one", style), stored("a", "two", style)], ending: ending)
+  if damage is some((at, byte)) { file[at % 150] = byte }  // This spares the last records.
+  alone = outcome_of(file)
+  if damage is none and ending is not :needed_zip64 { expect alone == (both, none) }
+  for other in others { file.append(other.bytes_at(file.size)) }
+  expect outcome_of(file) == alone
+}
+
+test "a ZIP in one of a package's parts is only that part's bytes" (
+  inner: OtherZip,
+  others: OtherZips,
+) {
+  bytes = inner.bytes_at(31)
+  var file = zipped([Member { name: "a", bytes, is_deflated: false }])
+  for other in others { file.append(other.bytes_at(file.size)) }
+  expect parts_of(file) == [bytes]
+}
+
+test "a joined directory that lists some of the package's own parts is other bytes too" {
+  file = two_parts()
+  first = zipped([stored("a", "one")])
+  joined = file + first[directory_at(first)..]
+  expect parts_of(patched(joined, joined.size - 6, u32(file.size).le_bytes())) == both
 }
 
 test "the directory is missing if more than about 64 KiB comes after it" {

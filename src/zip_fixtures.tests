@@ -9,7 +9,12 @@ pub type Style = in_header | wide_header | descriptor | bare_descriptor | wide_d
 
 pub data Member { name: Text, bytes: List<u8>, is_deflated: Bool = true, style: Style = :in_header }
 
-pub fn zipped(members: [Member], comment: [u8] = []) -> List<u8> {
+// ZIP64's records may come before the last one, which may then leave it to them to say where the
+// directory is.
+pub type Ending = plain | spare_zip64 | extended_zip64 | needed_zip64
+
+// `base` is added to every offset, as by a program that writes at the end of another file.
+pub fn zipped(members: [Member], comment: [u8] = [], ending: Ending = :plain, base: Size = 0) -> List<u8> {
   var file = List<u8>(), entries = List<u8>()
   for member in members {
     packed = if member.is_deflated { deflated(member.bytes) } else { copy member.bytes }
@@ -33,14 +38,27 @@ pub fn zipped(members: [Member], comment: [u8] = []) -> List<u8> {
     start = concat([le16(20), le16(flags), le16(if member.is_deflated { 8 } else { 0 }), le32(0)])
     name_size = le16(member.name.size)
     entries.extend(concat(["PK", [1, 2], le16(20), start, figures, name_size, blank]))
-    entries.extend(concat([le32(file.size), member.name]))
+    entries.extend(concat([le32(base + file.size), member.name]))
     file.extend(concat(["PK", [3, 4], start, in_header, name_size, le16(extra.size), member.name]))
     file.extend(concat([extra, packed, descriptor]))
   }
 
-  count = le16(members.size)
-  end = concat(["PK", [5, 6], le32(0), count, count, le32(entries.size), le32(file.size)])
+  end = end_records(members.size, base + file.size, entries.size, ending)
   concat([file, entries, end, le16(comment.size), comment])
+}
+
+// Returns what follows a directory, up to the size of the comment.
+fn end_records(count: Size, at: Size, size: Size, ending: Ending) -> List<u8> {
+  var records = List<u8>()
+  if ending is not :plain {
+    extension = List.filled(if ending is :extended_zip64 { 10 } else { 0 }, u8(0))
+    records.extend(concat(["PK", [6, 6], le64(44 + extension.size), le16(45), le16(45), le64(0)]))
+    records.extend(concat([le64(count), le64(count), le64(size), le64(at), extension]))
+    records.extend(concat(["PK", [6, 7], le32(0), le64(at + size), le32(1)]))
+  }
+
+  narrow_at = if ending is :needed_zip64 { 0xffff_ffff } else { at }
+  concat([records, "PK", [5, 6], le32(0), le16(count), le16(count), le32(size), le32(narrow_at)])
 }
 
 // Returns a package that has this content, in parts of this size. They're listed from the last, and
@@ -59,6 +77,8 @@ pub fn in_parts(content: [u8], part_size: Size) -> List<u8> {
 fn le16(number: Int) -> [u8; 2] { u16(number).le_bytes() }
 
 fn le32(number: Int) -> [u8; 4] { u32(number).le_bytes() }
+
+fn le64(number: Int) -> [u8; 8] { u64(number).le_bytes() }
 
 // Returns where the directory begins, in a package that has no comment.
 pub fn directory_at(file: [u8]) -> Size { file.load_le32(file.size - 6) }
