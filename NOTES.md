@@ -18,6 +18,7 @@
 12. `--unit` changes only how sizes are printed. The lines and their order, the relatives, the percentages, the messages and the exit code are the same as without it.
 13. A printed size is always less than a tenth of the unit away from the exact size.
 14. Adding or removing one row in a long list leaves at least 95% of it repeated, however few different rows it has.
+15. Another ZIP joined after a sound package's end, within the limit, never changes that package's content or keeps it from being unpacked.
 
 ## Other rules
 - "Earlier" goes by modification time, and then by path. So a store that was copied without its times gets the copy's order.
@@ -37,6 +38,7 @@
 With `--unpack`:
 - A package is a file that begins with 50 4B 03 04. Its content is the parts that its directory lists, unpacked and joined in byte order of name, with ties in the directory's order. A package inside it stays packed. Any other file's content is its own bytes, and the rules above go by content.
 - A package with other bytes after its end is unpacked, and those bytes are never saved. With more than about 64 KiB of them, its directory counts as missing.
+- A package ends with the first end record that comes right after its directory, and isn't inside a part of a later one. So a joined ZIP is just other bytes, whatever records it has, and a damaged package is refused for its own flaw.
 - A package is measured as stored if it's damaged, if a part is encrypted or neither stored nor deflated, if its directory needs ZIP64, or if its content is over 16 MiB. It's named once on standard error, which leaves the exit code as it is.
 - A size or a checksum has to be right in a part's own header and its data descriptor, as well as in the directory. A header may leave them as zeros if a descriptor follows, and either may have ZIP64's wider sizes. A deflated part has to end in its last packed byte.
 - Parts overlap if their headers, packed bytes or descriptors do, with each other or with the directory. There may be gaps between them. A part's name and method are taken from the directory alone.

@@ -101,7 +101,7 @@ Every size is less than a tenth from the exact one. But each line is rounded by 
 5. **`shared` counts a chunk each time** that the file has it, so padding can make it more than the relative's size.
 6. **The store is measured at rest.** A change that keeps a file's size and time may not be noticed. A package's checksums are only checked the first time that it's read.
 7. **Crafted chunks may slow a run,** in step with their size. Those that were made to have one fingerprint can take over a second for each MB.
-8. **A package may have about 64 KiB of other bytes after its end,** counting its comment. It's still unpacked, and those bytes are never saved. With more, its directory counts as missing, and it's measured as stored.
+8. **A package may have about 64 KiB of other bytes after its end,** counting its comment. It's still unpacked, and those bytes are never saved, even if they're another ZIP. With more, its directory counts as missing, and it's measured as stored.
 
 ## How it works
 It makes three passes, each on every core. The first takes the store's samples through the index, and chooses what each stretch is to be compared with. The second reads related stretches together and compares them. The third compares whole files that have the same size and digest, to find the exact copies.

@@ -39,12 +39,14 @@ const name_start_size = 128
 const header_signature = 0x0403_4b50
 const entry_signature = 0x0201_4b50
 const descriptor_signature = 0x0807_4b50
+const zip64_end_signature = 0x0606_4b50
 const zip64_locator_signature = 0x0706_4b50
-const end_signature = 0x0605_4b50
+const end_signature: [u8; 4] = [0x50, 0x4b, 5, 6]
 
 // These are the sizes of the records, without their names and comments.
 const header_size = 30
 const entry_size = 46
+const zip64_end_size = 56
 const zip64_locator_size = 20
 const end_size = 22
 const max_descriptor_size = 24
@@ -75,7 +77,34 @@ pub fn entries_of(source: any Source) -> List<Entry> fails Flaw | io.Error {
 
   claim if succeeds { packed_size_of(result) <= source.size() }
 
-  directory = find_directory(source)
+  // A file may have several end records. One that's in a later one's part is just that part's
+  // bytes. The first of the rest ends the package, and whatever follows it was only joined on.
+  var ends = find_ends(source)
+  loop {
+    end = ends.pop() else fail Flaw.no_directory
+    if ends.last() is some(previous) and previous.at < end.directory.at {
+      entries = entries_before(source, end) catch Flaw(_) { [] }
+      ends.retain(other => not entries.any(entry => entry.covers(other.at)))
+    }
+
+    if ends.is_empty() { return entries_before(source, end) }
+  }
+}
+
+fn Entry.covers(self, at: Size) -> Bool { @header_at <= at < Int(@part.at) + @part.packed_size }
+
+fn entries_before(source: any Source, end: End) -> List<Entry> fails Flaw | io.Error {
+  require end.at <= source.size()
+  claim if succeeds {
+    result.size <= 0xffff and packed_size_of(result) <= source.size()
+  }
+
+  claim if succeeds {
+    every entry in result { is_in(entry.part, source.size()) }
+  }
+
+  if end.flaw is some(flaw) { fail flaw }
+  directory = end.directory
   var entries = read_entries(source, directory), free_from: Size = 0
   entries.sort_by_int(entry => entry.header_at)
   for i, edit entry in entries {
@@ -99,33 +128,61 @@ spec fn have_names_in(entries: [Entry], size: Int) -> Bool {
 
 type Directory { at: u32, size: u32, count: u16 }
 
-// The record that leads to the directory is followed by a comment. That, or a package inside this
-// one, may hold what looks like another, so a record only counts if its directory comes before it.
-fn find_directory(source: any Source) -> Directory fails Flaw | io.Error {
-  claim if succeeds { Int(result.at) + result.size <= source.size() }
+// A record that leads to a directory, and any reason that it gives not to read that.
+type End { at: Size, directory: Directory, flaw: Flaw? }
+  where flaw is not none or Int(directory.at) + directory.size <= at
+
+// Returns the end records that are near enough to the end of the file, in order. One only counts if
+// its directory comes right before it, which isn't so for a ZIP that was made as another file.
+fn find_ends(source: any Source) -> List<End> fails io.Error {
+  claim if succeeds {
+    every end in result { end.at <= source.size() }
+  }
 
   tail_at = max(source.size() - (zip64_locator_size + end_size + 0xffff), 0)
   tail = source.bytes(tail_at, source.size() - tail_at)
-  for at in reverse 0..tail.size - end_size + 1 {
-    end = tail[at..]
-    if end.load_le32(0) != end_signature or end.load_le16(20) > end.size - end_size { continue }
+  var ends = List<End>(), from: Size = 0
+  while tail[from..].find_bytes(end_signature) is some(offset) {
+    at = from + offset
+    from = at + end_signature.size
+    record = tail[at..]
+    if record.size < end_size or record.load_le16(20) > record.size - end_size { continue }
     directory = Directory {
-      count: end.load_le16(10),
-      size: end.load_le32(12),
-      at: end.load_le32(16),
+      count: record.load_le16(10),
+      size: record.load_le32(12),
+      at: record.load_le32(16),
     }
 
     // Some programs write ZIP64's records between the two, though nothing needs them.
-    has_zip64 = tail.le32(at - zip64_locator_size) == zip64_locator_signature
-    if has_zip64 and (directory.at == wide_size or directory.size == wide_size) { fail Flaw.zip64 }
-    gap = tail_at + at - directory.at - directory.size
-    if gap == 0 or (gap > 0 and has_zip64) {
-      if end.load_le16(8) != directory.count { fail Flaw.bad_directory }
-      return directory
+    has_locator = tail.le32(at - zip64_locator_size) == zip64_locator_signature
+    is_wide = has_locator and (directory.at == wide_size or directory.size == wide_size)
+    directory_end = if is_wide {
+      tail.load_le64(at - 12)
+    } else {
+      u64(directory.at) + directory.size
     }
+
+    if directory_end > u64(tail_at + at) { continue }
+    gap = tail_at + at - Int(directory_end)
+    if gap > 0 and not (has_locator and is_zip64_end(source, Int(directory_end), gap)) { continue }
+    is_miscounted = record.load_le16(8) != directory.count
+    flaw: Flaw? = if is_wide { :zip64 } else if is_miscounted { :bad_directory } else { none }
+    ends.push(End { at: tail_at + at, directory, flaw })
   }
 
-  fail Flaw.no_directory
+  ends
+}
+
+// Says whether these bytes are just ZIP64's end record and its locator.
+fn is_zip64_end(source: any Source, at: Size, size: Size) -> Bool fails io.Error {
+  require at + size <= source.size()
+
+  record_size = size - zip64_locator_size
+  if record_size <= zip64_end_size { return record_size == zip64_end_size }
+
+  // It may be longer than its fields, and then gives the size of all but its first 12 bytes.
+  start = source.bytes(at, 12)
+  start.load_le32(0) == zip64_end_signature and start.load_le64(4) == u64(record_size - 12)
 }
 
 fn read_entries(source: any Source, directory: Directory) -> List<Entry> fails Flaw | io.Error {

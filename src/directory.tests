@@ -117,7 +117,8 @@ test "a package that's cut short has no directory, even if it holds one that has
 
 test "ZIP64's records only matter if the directory needs them" {
   plain = two_parts()
-  records = concat(["PK", [6, 6], [u8(0); 52], "PK", [6, 7], [u8(0); 16]])
+  locator = concat(["PK", [6, 7], [u8(0); 4], u64(plain.size - 22).le_bytes(), [u8(0); 4]])
+  records = concat(["PK", [6, 6], [u8(0); 52], locator])
   file = concat([plain[..plain.size - 22], records, plain[plain.size - 22..]])
   expect parts_of(file) == both
 

@@ -982,6 +982,6 @@ test "a damaged package is refused, whatever is joined after it" with scenarios 
     """
   files: List<(Str, List<u8>)> = [("store/broken.docx", sample("broken-with-zip64.docx"))]
 
-  named = "repeats: can't unpack broken.docx: a checksum is wrong\n"
+  named = "repeats: can't unpack broken.docx: its directory is damaged\n"
   expect_result("--unpack store", files, expected, named)
 }

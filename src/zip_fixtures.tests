@@ -14,7 +14,12 @@ pub data Member { name: Text, bytes: List<u8>, is_deflated: Bool = true, style: 
 pub type Ending = plain | spare_zip64 | extended_zip64 | needed_zip64
 
 // `base` is added to every offset, as by a program that writes at the end of another file.
-pub fn zipped(members: [Member], comment: [u8] = [], ending: Ending = :plain, base: Size = 0) -> List<u8> {
+pub fn zipped(
+  members: [Member],
+  comment: [u8] = [],
+  ending: Ending = :plain,
+  base: Size = 0,
+) -> List<u8> {
   var file = List<u8>(), entries = List<u8>()
   for member in members {
     packed = if member.is_deflated { deflated(member.bytes) } else { copy member.bytes }
