@@ -985,3 +985,82 @@ test "a damaged package is refused, whatever is joined after it" with scenarios 
   named = "repeats: can't unpack broken.docx: its directory is damaged\n"
   expect_result("--unpack store", files, expected, named)
 }
+
+test "each day's zipped sheet is related to the day before's" with scenarios {
+  expected = """
+        total   repeated     shared    on disk      saves  file <- closest earlier relative
+        6,451          0          -      2,938          0  day-0.xlsx
+        6,426      5,195      5,195      2,933      1,590  day-1.xlsx <- day-0.xlsx
+        6,438      5,195      5,195      2,928      1,573  day-2.xlsx <- day-1.xlsx
+        6,451      5,742      5,742      2,938      2,117  day-3.xlsx <- day-2.xlsx
+        6,457      5,023      5,023      2,936      1,390  day-4.xlsx <- day-3.xlsx
+
+        total   repeated  remaining    on disk      saves   saved  folder
+       32,223     21,155     11,068     14,673      6,670   45.4%  .
+
+    Files: 5. Storing repeats once would save at least 6,670 of 14,673 bytes (45.4%).
+    Packages: 5 unpacked, 0 measured as stored.
+    Samples: 17, from 1 chunk in 8 (more in short files).
+
+    """
+  files: List<(Str, List<u8>)> = [
+    ("store/day-0.xlsx", sample("day-0.xlsx")),
+    ("store/day-1.xlsx", sample("day-1.xlsx")),
+    ("store/day-2.xlsx", sample("day-2.xlsx")),
+    ("store/day-3.xlsx", sample("day-3.xlsx")),
+    ("store/day-4.xlsx", sample("day-4.xlsx")),
+  ]
+
+  expect_result("--unpack store", files, expected)
+}
+
+test "zipped files that quote from several others get each of those repeats" with scenarios {
+  expected = """
+        total   repeated     shared    on disk      saves  file <- closest earlier relative
+        5,711          0          -      2,685          0  ledger-0.xlsx
+        5,956          0          -      2,635          0  ledger-1.xlsx
+        5,948          0          -      2,635          0  ledger-2.xlsx
+        5,889      4,114      1,627      2,635        647  person-0.docx <- ledger-2.xlsx
+        6,005      4,605      1,894      2,678      1,166  person-1.docx <- ledger-0.xlsx
+        5,914      4,447      1,723      2,682      1,103  person-2.docx <- ledger-1.xlsx
+
+        total   repeated  remaining    on disk      saves   saved  folder
+       35,423     13,166     22,257     15,950      2,916   18.2%  .
+
+    Files: 6. Storing repeats once would save at least 2,916 of 15,950 bytes (18.2%).
+    Packages: 6 unpacked, 0 measured as stored.
+    Samples: 46, from 1 chunk in 8 (more in short files).
+
+    """
+  files: List<(Str, List<u8>)> = [
+    ("store/ledger-0.xlsx", sample("ledger-0.xlsx")),
+    ("store/ledger-1.xlsx", sample("ledger-1.xlsx")),
+    ("store/ledger-2.xlsx", sample("ledger-2.xlsx")),
+    ("store/person-0.docx", sample("person-0.docx")),
+    ("store/person-1.docx", sample("person-1.docx")),
+    ("store/person-2.docx", sample("person-2.docx")),
+  ]
+
+  expect_result("--unpack store", files, expected)
+}
+
+test "a numbered list of results loses little to a removed row" with scenarios {
+  expected = """
+        total   repeated     shared  file <- closest earlier relative
+       13,471          0          -  a.csv
+       13,458     13,327     13,327  b.csv <- a.csv
+
+        total   repeated  remaining   saved  folder
+       26,929     13,327     13,602   49.4%  .
+
+    Files: 2. Storing repeats once would save at least 13,327 of 26,929 bytes (49.4%).
+    Samples: 9, from 1 chunk in 8 (more in short files).
+
+    """
+  files: List<(Str, List<u8>)> = [
+    ("store/a.csv", sample("results-a.csv")),
+    ("store/b.csv", sample("results-b.csv")),
+  ]
+
+  expect_result("store", files, expected)
+}
