@@ -1,0 +1,44 @@
+#!/usr/bin/env python3
+# Runs the built program, $PROGRAM, with --unpack on packages that have very many deflate blocks. The
+# work has to go by a package's size, packed and unpacked, however it's divided into blocks.
+import os
+import random
+import struct
+import subprocess
+import zlib
+
+rng = random.Random(1)
+rows = [b'<row r="%d"><c><v>%d</v></c></row>\n' % (i, rng.randrange(10**9)) for i in range(160_000)]
+
+
+def deflated(pieces, flush=zlib.Z_NO_FLUSH, level=6):
+    packer = zlib.compressobj(level, wbits=-15)
+    return b"".join(packer.compress(piece) + packer.flush(flush) for piece in pieces) + packer.flush()
+
+
+def cost(packed):
+    """Returns the processor time for each byte, packed or not, of a package with this one part."""
+    content = zlib.decompress(packed, -15)
+    figures = struct.pack("<3HI3IHH", 20, 0, 8, 0, zlib.crc32(content), len(packed), len(content), 0, 0)
+    header, entry = b"PK\3\4" + figures, b"PK\1\2\24\0" + figures + bytes(14)
+    end = struct.pack("<4sI2H2IH", b"PK\5\6", 0, 1, 1, len(entry), len(header) + len(packed), 0)
+    with open("store/sheet", "wb") as file:
+        file.write(header + packed + entry + end)
+    before = os.times()
+    report = subprocess.check_output([os.environ["PROGRAM"], "--unpack", "store"], text=True)
+    assert report.splitlines()[1].split()[0] == f"{len(content):,}", report
+    return (sum(os.times()[2:4]) - sum(before[2:4])) / (len(packed) + len(content))
+
+
+os.mkdir("store")
+usual = cost(deflated(rows + rows[::-1]))
+few_rows = deflated(rows[:8000])
+
+# Each kind comes with how many times the usual cost it may have.
+kinds = {
+    "a flush after each row": (deflated(rows, zlib.Z_SYNC_FLUSH), 4),
+    "empty blocks": (b"\x02\x08\x20\x80\x00" * 2_000_000 + few_rows, 20),
+}
+costs = {name: (round(cost(packed) / usual, 1), most) for name, (packed, most) in kinds.items()}
+slow = {name: times for name, (times, most) in costs.items() if times > most}
+assert not slow, f"these cost this many times as much as usual: {slow}"
