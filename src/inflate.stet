@@ -74,20 +74,26 @@ pub fn Inflater.inflate(edit self, input: [u8], is_rest: Bool, goal: Offset) fai
   // A header or a symbol that begins by this bit is wholly in the input, if it's anywhere.
   last_bit = 8 * if is_rest { input.size } else { input.size - least_input + 1 }
   first_byte = @input_at()
-  var bit = @bits_read % 8
-  while @end() < goal and bit <= last_bit and not @is_finished() {
-    wanted = goal - @start
+  var bit = @bits_read % 8, filled = @output.size
+  wanted = goal - @start
+  if filled >= wanted { return }
+
+  // Room is made once, since there may be thousands of blocks that add little or nothing.
+  @output.grow_to(wanted + spare_size, 0)
+  edit out = @output[..]
+  while filled < wanted and bit <= last_bit and @block is not :finished {
     has_ended = match @block {
       :stored(left) => {
-        bytes = input[bit / 8..].first_items(min(left, wanted - @output.size))
+        bytes = input[bit / 8..].first_items(min(left, wanted - filled))
         if left > 0 and bytes.is_empty() { fail Malformed {} }
-        @output.extend(bytes)
+        out[filled..filled + bytes.size].copy_from(bytes)
+        filled += bytes.size
         bit += 8 * bytes.size
         @block = :stored(u16(left - bytes.size))
         left == bytes.size
       }
-      :fixed => decode_symbols(fixed_codes, input, edit bit, last_bit, edit @output, wanted)
-      :dynamic => decode_symbols(@codes, input, edit bit, last_bit, edit @output, wanted)
+      :fixed => decode_symbols(fixed_codes, input, edit bit, last_bit, edit out, edit filled)
+      :dynamic => decode_symbols(@codes, input, edit bit, last_bit, edit out, edit filled)
       :between | :finished => {
         @is_last_block = read_bits(input, edit bit, 1) == 1
         @block = read_header(input, edit bit, edit @codes)
@@ -101,6 +107,7 @@ pub fn Inflater.inflate(edit self, input: [u8], is_rest: Bool, goal: Offset) fai
     }
   }
 
+  @output.truncate(filled)
   @bits_read = 8 * first_byte + if @is_finished() { bit.round_up(8) } else { bit }
 }
 
@@ -220,24 +227,24 @@ fn make_match_distances() -> [Span; distance_symbols] {
 // Matches are copied a word at a time, so they may write this far past their end.
 const word_size = 8
 
-// Adds to the output until it has `wanted` bytes or `last_bit` is passed. Returns true if the block
-// ended first.
+// The output has this much room beyond what's wanted, for the last match.
+const spare_size = max_match + word_size
+
+// Fills the output until only its spare room is left or `last_bit` is passed. Returns true if the
+// block ended first.
 fn decode_symbols(
   codes: Codes,
   input: [u8],
   edit bit: Int,
   last_bit: Int,
-  edit output: List<u8>,
-  wanted: Int,
+  edit out: [u8],
+  edit filled: Int,
 ) -> Bool fails Malformed {
-  require 0 <= bit <= last_bit <= 1 << 40, output.size < wanted <= 1 << 32
-  claim bit >= 0 and output.size <= wanted + max_match + word_size
+  require 0 <= bit <= last_bit <= 1 << 40, 0 <= filled <= out.size
+  claim bit >= 0 and 0 <= filled <= out.size
 
-  var filled = output.size, has_ended = false
-  output.grow_to(wanted + max_match + word_size, 0)
-  edit out = output[..]
-
-  var next = bit / 8, bits: u64 = 0, count = 0
+  wanted = out.size - spare_size
+  var next = bit / 8, bits: u64 = 0, count = 0, has_ended = false
   refill_padded(input, edit next, edit bits, edit count)
   _ = take_bits(edit bits, edit count, bit % 8)
   while filled < wanted and 8 * next - count <= last_bit {
@@ -265,7 +272,6 @@ fn decode_symbols(
     filled += size
   }
 
-  output.truncate(filled)
   bit = 8 * next - count
   has_ended
 }

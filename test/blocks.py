@@ -59,6 +59,5 @@ kinds = {
     "empty blocks with their own codes": (blocks(*own_codes, (0, 1)) + few_rows, 100),
 }
 costs = {name: (round(cost(packed) / usual, 1), most) for name, (packed, most) in kinds.items()}
-print(costs)
 slow = {name: times for name, (times, most) in costs.items() if times > most}
 assert not slow, f"these cost this many times as much as usual: {slow}"
