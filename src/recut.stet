@@ -14,8 +14,8 @@ pub inline fn size_for(bytes: [u8], proposed: Size) -> Size {
   staggered(bytes[..min(bytes.size, max_chunk_size)], proposed)
 }
 
-// A window's first few bytes have little say in its hash, so only the rest has to come again.
-const ending_size = 28
+// A window's first byte only sets one bit of its hash, so just the rest has to come again.
+const ending_size = window_size - 1
 
 // It has to do so within this many bytes.
 const reach = 384
@@ -27,7 +27,7 @@ simd fn may_come_again(ahead: [u8]) -> Bool {
 
   var found: u64 = 0
   for at in 1..reach + 1 by 64 {
-    found |= places_of(ahead, at, 0) & places_of(ahead, at, 13) & places_of(ahead, at, 27)
+    found |= places_of(ahead, at, 0) & places_of(ahead, at, 15) & places_of(ahead, at, 30)
   }
 
   found != 0
@@ -48,11 +48,9 @@ fn staggered(longest: [u8], proposed: Size) -> Size {
 
   chunk = longest[..proposed]
   delay = Int(u8.wrap(chunker.fingerprint_of(chunk))) - 127
-  should_move = delay > 0
-    and longest[proposed - ending_size + 1..proposed + reach].contains(
-      chunk.last_items(ending_size)
-    )
-    and next_cut(chunk, window_size) < proposed
+  (ending, ahead) =
+    (chunk.last_items(ending_size), longest[proposed - ending_size + 1..proposed + reach])
+  should_move = delay > 0 and ahead.contains(ending) and next_cut(chunk, window_size) < proposed
   if should_move { next_cut(longest, proposed + delay) } else { proposed }
 }
 
