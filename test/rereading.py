@@ -1,0 +1,94 @@
+#!/usr/bin/env python3
+# Runs the built program, $PROGRAM, with --unpack on stores of long packages. A part can only be
+# unpacked from its start or from a bookmark, so the bytes that are read show how much work is wasted.
+import functools
+import os
+import random
+import shutil
+import struct
+import subprocess
+import sys
+import zlib
+
+if not os.path.exists("/proc/self/io"):
+    with open(os.environ["SKIP_FILE"], "w") as file:
+        file.write("it takes Linux to count the bytes that are read")
+    sys.exit()
+
+rng = random.Random(1)
+
+
+def entry(size=3000):
+    return rng.randbytes(size // 2).hex().encode()
+
+
+@functools.cache
+def packed(piece):
+    packer = zlib.compressobj(1, wbits=-15)
+    return packer.compress(piece) + packer.flush(zlib.Z_FULL_FLUSH)
+
+
+def package(pieces):
+    """Each piece is packed by itself, so that a revision is quick to make."""
+    part, content = b"".join(map(packed, pieces)) + b"\3\0", b"".join(pieces)
+    figures = struct.pack("<3HI3IHH", 20, 0, 8, 0, zlib.crc32(content), len(part), len(content), 0, 0)
+    header, listed = b"PK\3\4" + figures, b"PK\1\2\24\0" + figures + bytes(14)
+    end = struct.pack("<4sI2H2IH", b"PK\5\6", 0, 1, 1, len(listed), len(header) + len(part), 0)
+    return header + part + listed + end
+
+
+def bytes_read():
+    with open("/proc/self/io") as file:
+        return int(file.readline().split()[1])
+
+
+def measure(files):
+    """Returns how many times over the store was read, and each file's figures for its content."""
+    os.mkdir("store")
+    size = 0
+    for number, data in enumerate(files):
+        with open(f"store/{number:05}", "wb") as file:
+            size += file.write(data)
+    before = bytes_read()
+    report = subprocess.check_output([os.environ["PROGRAM"], "--unpack", "store"], text=True)
+    times = (bytes_read() - before) / size
+    shutil.rmtree("store")
+    rows = [line.split() for line in report.split("\n\n")[0].splitlines()]
+    return times, [row[:3] + row[5:] for row in rows]
+
+
+def revisions(count, change, documents=1):
+    """Returns daily revisions of documents that have 8 MB each."""
+    sheets, days = [[entry(16_000) for _ in range(500)] for _ in range(documents)], []
+    for day in range(count):
+        change(sheets[day % documents])
+        days.append(list(sheets[day % documents]))
+    return days
+
+
+def edit(sheet):
+    for at in rng.sample(range(len(sheet)), 5):
+        sheet[at] = entry(100) + sheet[at][100:]
+
+
+def quoting(volumes, count):
+    """Returns volumes of 15 MB, and then small files that each quote eight entries from them."""
+    registers = [[entry() for _ in range(5000)] for _ in range(volumes)]
+    return registers + [[rng.choice(rng.choice(registers)) for _ in range(8)] for _ in range(count)]
+
+
+def waste(documents):
+    """Returns how many times as much is read as for plain files, whose figures have to be the same."""
+    times, figures = measure(map(package, documents))
+    plain_times, plain_figures = measure(map(b"".join, documents))
+    assert figures == plain_figures
+    packed.cache_clear()
+    return round(times / plain_times, 1)
+
+
+wastes = {
+    "daily revisions": waste(revisions(160, edit)),
+    "small files that quote from volumes": waste(quoting(12, 1500)),
+}
+wasteful = {name: times for name, times in wastes.items() if times > 4}
+assert not wasteful, f"these are read this many times as much as plain files: {wasteful}"
