@@ -2,6 +2,7 @@
 # Runs the built program, $PROGRAM, with --unpack on stores of long packages. A part can only be
 # unpacked from its start or from a bookmark, so the bytes that are read show how much work is wasted.
 import functools
+import itertools
 import os
 import random
 import shutil
@@ -71,15 +72,41 @@ def edit(sheet):
         sheet[at] = entry(100) + sheet[at][100:]
 
 
+def move_on(sheet):
+    """Adds 160 KB anywhere, and drops as much from the end."""
+    at = rng.randrange(len(sheet))
+    sheet[at:at] = [entry(16_000) for _ in range(10)]
+    del sheet[500:]
+
+
+def reorder(sheet):
+    edit(sheet)
+    sections = [sheet[at : at + 20] for at in range(0, len(sheet), 20)]
+    sheet[:] = sum(rng.sample(sections, len(sections)), [])
+
+
+def with_extracts(days):
+    """Adds small files that each quote from three of the days."""
+    return days + [[rng.choice(day)[:5000] for day in rng.sample(days, 3)] for _ in range(500)]
+
+
 def quoting(volumes, count):
     """Returns volumes of 15 MB, and then small files that each quote eight entries from them."""
     registers = [[entry() for _ in range(5000)] for _ in range(volumes)]
     return registers + [[rng.choice(rng.choice(registers)) for _ in range(8)] for _ in range(count)]
 
 
-def waste(documents):
+def anthologies(volumes, count):
+    """Returns volumes, and then others that are made of 60 KB passages from them."""
+    registers = quoting(volumes, 0)
+    passages = [register[at : at + 20] for register in registers for at in range(0, 5000, 20)]
+    return registers + [sum(rng.sample(passages, 200), []) for _ in range(count)]
+
+
+def waste(documents, zipped_every=1):
     """Returns how many times as much is read as for plain files, whose figures have to be the same."""
-    times, figures = measure(map(package, documents))
+    kinds = itertools.cycle([package] + [b"".join] * (zipped_every - 1))
+    times, figures = measure(kind(pieces) for kind, pieces in zip(kinds, documents))
     plain_times, plain_figures = measure(map(b"".join, documents))
     assert figures == plain_figures
     packed.cache_clear()
@@ -88,6 +115,12 @@ def waste(documents):
 
 wastes = {
     "daily revisions": waste(revisions(160, edit)),
+    "three documents in turn": waste(revisions(150, edit, documents=3)),
+    "content that moves on": waste(revisions(100, move_on)),
+    "sections in a new order": waste(revisions(60, reorder)),
+    "every other one zipped": waste(revisions(160, edit), zipped_every=2),
+    "extracts of revisions": waste(with_extracts(revisions(40, move_on))),
+    "volumes that quote from volumes": waste(anthologies(12, 6)),
     "small files that quote from volumes": waste(quoting(12, 1500)),
 }
 wasteful = {name: times for name, times in wastes.items() if times > 4}
