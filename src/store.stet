@@ -205,6 +205,11 @@ pub fn Store.is_whole_file(self, stretch: StretchId) -> Bool {
   @stretch_count_of(@file_of(stretch)) == 1
 }
 
+// Such a package's stretches are quick to read in order, and slow in any other.
+pub fn Store.is_long_package(self, file: Size) -> Bool {
+  @stretch_count_of(file) > 1 and @package_of(file) is not none
+}
+
 // Opening a file takes about as long as working through this many bytes.
 const open_cost = 8192
 

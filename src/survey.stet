@@ -103,18 +103,24 @@ pub fn run(store: Store, slots: SlotCount, cutter: Cutter, batch_bytes: Size) ->
   }
 }
 
-// Returns the start and the end of each run of stretches that takes as long as reading `bytes`.
+// Returns the start and the end of each run of stretches that takes as long as reading `bytes`. A
+// package isn't divided, since each core would have to unpack it from its start.
 fn batches_of(store: Store, bytes: Size) -> List<(Size, Size)> {
   var batches = List<(Size, Size)>(), first: Size = 0, filled = 0
   for end in 1..=store.stretch_count() {
     filled += store.cost_of(StretchId(end - 1))
-    if filled >= bytes or end == store.stretch_count() {
+    if end == store.stretch_count()
+        or (filled >= bytes and can_begin_batch(store, StretchId(end))) {
       batches.push((first, end))
       (first, filled) = (end, 0)
     }
   }
 
   batches
+}
+
+fn can_begin_batch(store: Store, id: StretchId) -> Bool {
+  store.position_of(id) == 0 or not store.is_long_package(store.file_of(id))
 }
 
 // Each stretch's samples follow the one before's. A stretch that couldn't be read has none.
