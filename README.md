@@ -122,6 +122,7 @@ With `--unpack`, every package is first unpacked once, to check it and learn its
 | candidates | Chooses up to eight earlier stretches, beginning with the one that shares the most samples |
 | survey | Runs the first pass |
 | groups | Gathers the stretches that chose each other, such as the forms from one template |
+| bands | Has one core go through up to 16 revisions of a long package side by side, so that each is read in order |
 | pool | Holds a group's chunks, and gives two of them one number if their bytes are the same |
 | compare | Compares stretches by those numbers, including the chunks that weren't sampled |
 | sketch | Saves reading a form from another group, if it can't change the result |

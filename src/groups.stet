@@ -6,7 +6,7 @@
 import ./stretches { StretchId }
 import ./survey { Plan, choose_earlier, weakest_link }
 
-// Each batch has one or more whole groups.
+// Each batch has one band, or one or more whole groups.
 pub type Batches { order: List<StretchId>, ends: List<Size> }
   claim is_rising(@ends) and (@ends.last() else 0) == @order.size
   claim @order.all_distinct(id => id)
@@ -62,7 +62,13 @@ pub fn Batches.outsiders(self, plans: [Plan]) -> List<Bool> {
 
 // Takes the stretches that need comparing. No group is expected to need more than `max_size` bytes
 // of a pool, unless it's one stretch, and groups are added to a batch until it needs `batch_size`.
-pub fn gather(plans: [Plan], max_size: Size, batch_size: Size) -> Batches {
+// Stretches that are in `bands` are kept as they are there, and come first.
+pub fn gather(
+  plans: [Plan],
+  max_size: Size,
+  batch_size: Size,
+  bands: [List<StretchId>] = [],
+) -> Batches {
   proved require choose_earlier(plans)
 
   // Every stretch that needs comparing is in a batch.
@@ -85,20 +91,26 @@ pub fn gather(plans: [Plan], max_size: Size, batch_size: Size) -> Batches {
   }
 
   for id in 0..plans.size { groups.parents[id] = groups.leader_of(StretchId(id)) }
+  turns = turns_in(bands)
   var order = by_descent(plans), ends = List<Size>(), filled = 0
   order.retain(id => plans[id].needs_comparing())
   spec unsorted = order
-  order.sort_by_int(id => groups.parents[id])
+  order.sort_by_int(id => turns.get(id)?.rank else Int(groups.parents[id]))
   proof permutation_distinct(order, unsorted, id => id)
   for i, id in order {
     invariant is_rising(ends) and every end in ends { end <= i }
     invariant if i == order.size { (ends.last() else 0) == i }
 
-    leader = groups.parents[id]
+    (leader, band) = (groups.parents[id], turns.get(id)?.band)
     is_last = i + 1 == order.size
-    if not is_last and groups.parents[order[i + 1]] == leader { continue }
+    if not is_last
+        and turns.get(order[i + 1])?.band == band
+        and (band is not none or groups.parents[order[i + 1]] == leader) {
+      continue
+    }
+
     filled += groups.sizes[leader]
-    if filled >= batch_size or is_last {
+    if filled >= batch_size or band is not none or is_last {
       ends.push(i + 1)
       filled = 0
     }
@@ -110,6 +122,21 @@ pub fn gather(plans: [Plan], max_size: Size, batch_size: Size) -> Batches {
   }
 
   batches
+}
+
+// Ranks are negative, so that they come before every stretch's number.
+type Turn { band: Size, rank: Int }
+
+fn turns_in(bands: [List<StretchId>]) -> Map<StretchId, Turn> {
+  var turns = Map<StretchId, Turn>(), rank = -bands.sum(band => band.size)
+  for band, ids in bands {
+    for id in ids {
+      turns[id] = Turn { band, rank }
+      rank += 1
+    }
+  }
+
+  turns
 }
 
 // Takes each stretch's first choice as its parent, and lists that forest depth first. The latest

@@ -12,8 +12,9 @@ fn batches_for(
   choices: [List<(StretchId, Size)>],
   max_size: Size,
   batch_size: Size = 1,
+  bands: [List<StretchId>] = [],
 ) -> List<List<StretchId>> {
-  batches = gather(plans_for(choices), max_size, batch_size)
+  batches = gather(plans_for(choices), max_size, batch_size, bands)
   List.filled_by(batches.count(), number => copy batches.at(number))
 }
 
@@ -40,17 +41,25 @@ test "a revision follows its parent, before the forms that only began from that"
   expect batches_for(choices, max_size: 1000) == [[3, 5, 1, 4, 2]]
 }
 
+test "each band is a batch, in its own order, and the groups follow" {
+  choices: List<List<(StretchId, Size)>> = [[], [(0, 8)], [(1, 8)], [(2, 8)], [(3, 8)], [(4, 8)]]
+  expect batches_for(choices, max_size: 1000, batch_size: 1000, bands: [[4, 0, 2], [5]])
+    == [[4, 2], [5], [1, 3]]
+}
+
 test "each stretch that chose another is in exactly one batch" (
   links: List<List<(u8, u8)>>,
   max_size: u16,
   batch_size: u8,
+  bands: List<List<u8>>,
 ) {
   choices = List.filled_by(links.size, id => {
     links[id].first_items(min(id, 8))
       .map(((other, shared)) => (StretchId(other % id), Size(shared % 9)))
   })
 
-  batches = batches_for(choices, max_size % 1000, batch_size)
+  batches =
+    batches_for(choices, max_size % 1000, batch_size, bands.map(band => band.map(id => u32(id))))
   expect batches.join([]).sorted()
     == List.filled_by(links.size, id => u32(id)).filter(id => not choices[id].is_empty())
   expect batches.all(batch => not batch.is_empty())

@@ -5,7 +5,7 @@ import io
 import ./directory { Entry, Flaw, Part, Source }
 import ./inflate { Inflater, Malformed }
 
-const max_content_size = 16 << 20
+pub const max_content_size = 16 << 20
 
 // Only `check` can make one.
 pub type Package {

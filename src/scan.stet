@@ -2,6 +2,7 @@
 // with, and then the comparisons, which no longer depend on each other, are made and added up. Last
 // come the exact copies, which the samples can miss.
 import cores
+import ./bands
 import ./chunker { Cutter }
 import ./compare { Share }
 import ./copies { Pair }
@@ -13,11 +14,12 @@ import ./survey { Sampling }
 import ./tally { Tally }
 import ./worker { Outcome, Worker }
 
-// How the work is divided, in bytes. None of these changes any result.
+// How the work is divided, in bytes or in the things named. None of these changes any result.
 pub data Sizes {
   batch: Size = 4 << 20,  // A core surveys about this much of the store at a time.
   group: Size = 4 << 20,  // Related stretches are compared together if they should fit in this.
   pool: Size = 5 << 20,   // A pool that has grown past this is cleared.
+  band_files: Size = 16,  // This many long packages are gone through side by side.
 }
 
 // `files` is in the order of the store's. `failures` says why a part of a file couldn't be read.
@@ -49,7 +51,8 @@ pub fn measure(store: Store, slots: SlotCount, sizes: Sizes = Sizes {}) -> Findi
 
 fn measure_with(cutter: Cutter, store: Store, slots: SlotCount, sizes: Sizes) -> Findings {
   var found = survey.run(store, slots, cutter, sizes.batch)
-  batches = groups.gather(found.plans, sizes.group, sizes.batch / 4)
+  banded = bands.arrange(store, found.plans, sizes.band_files)
+  batches = groups.gather(found.plans, sizes.group, sizes.batch / 4, banded)
   found.sketches.keep_only(batches.outsiders(found.plans))
   var start = Ledger.new(store.files.size, store.stretch_count())
   start.add(Outcome { unread: store.unchecked() + found.unread })

@@ -374,7 +374,7 @@ test "packages get the plain scan's answers for their content" (history: History
 test "packages of several stretches get the plain scan's answers for their content" {
   set_time_limit(120s)
   documents = office(1, 5, 500_000)
-  sizes = each(Sizes {}, Sizes { batch: 1, group: 0, pool: 0 })
+  sizes = each(Sizes {}, Sizes { batch: 1, group: 0, pool: 0 }, Sizes { band_files: 1 })
   findings = measure(zipped_store_of(documents + documents[..1], 200_000), 4096, sizes)
   expect findings.files.map(file => (file.repeated, file.relative))
     == plain_results(documents + documents[..1], 4096)
