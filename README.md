@@ -123,6 +123,7 @@ With `--unpack`, every package is first unpacked once, to check it and learn its
 | survey | Runs the first pass |
 | groups | Gathers the stretches that chose each other, such as the forms from one template |
 | bands | Has one core go through up to 16 revisions of a long package side by side, so that each is read in order |
+| jumps | Finds where the second pass has to jump into long packages, and makes up to 2,048 bookmarks there for all the cores to share |
 | pool | Holds a group's chunks, and gives two of them one number if their bytes are the same |
 | compare | Compares stretches by those numbers, including the chunks that weren't sampled |
 | sketch | Saves reading a form from another group, if it can't change the result |

@@ -7,6 +7,7 @@ import ./chunker { Cutter }
 import ./compare { Share }
 import ./copies { Pair }
 import ./groups
+import ./jumps
 import ./ledger { FileResult, Ledger }
 import ./sample_index { SlotCount }
 import ./store { Failures, Store }
@@ -16,10 +17,11 @@ import ./worker { Outcome, Worker }
 
 // How the work is divided, in bytes or in the things named. None of these changes any result.
 pub data Sizes {
-  batch: Size = 4 << 20,  // A core surveys about this much of the store at a time.
-  group: Size = 4 << 20,  // Related stretches are compared together if they should fit in this.
-  pool: Size = 5 << 20,   // A pool that has grown past this is cleared.
-  band_files: Size = 16,  // This many long packages are gone through side by side.
+  batch: Size = 4 << 20,   // A core surveys about this much of the store at a time.
+  group: Size = 4 << 20,   // Related stretches are compared together if they should fit in this.
+  pool: Size = 5 << 20,    // A pool that has grown past this is cleared.
+  band_files: Size = 16,   // This many long packages are gone through side by side.
+  bookmarks: Size = 2048,  // The cores share up to this many, which take about 85 MB.
 }
 
 // `files` is in the order of the store's. `failures` says why a part of a file couldn't be read.
@@ -54,11 +56,13 @@ fn measure_with(cutter: Cutter, store: Store, slots: SlotCount, sizes: Sizes) ->
   banded = bands.arrange(store, found.plans, sizes.band_files)
   batches = groups.gather(found.plans, sizes.group, sizes.batch / 4, banded)
   found.sketches.keep_only(batches.outsiders(found.plans))
+  (bookmarks, unmarked) =
+    jumps.mark(store, jumps.targets(store, found.plans, batches, sizes.bookmarks))
   var start = Ledger.new(store.files.size, store.stretch_count())
-  start.add(Outcome { unread: store.unchecked() + found.unread })
+  start.add(Outcome { unread: store.unchecked() + found.unread + unmarked })
   ledger = with Desk = Dealer { batch_count: batches.count(), ledger: start } {
     cores.each(min(cores.count(), batches.count()), _ => {
-      var worker = Worker.new(cutter, sizes.pool)
+      var worker = Worker.new(cutter, sizes.pool, bookmarks)
       while Desk.next_batch() is some(number) {
         Desk.hand_in(worker.compare_batch(store, found, batches.at(number)))
       }

@@ -380,6 +380,19 @@ test "packages of several stretches get the plain scan's answers for their conte
     == plain_results(documents + documents[..1], 4096)
 }
 
+test "files that quote from packages get the plain scan's answers, however many bookmarks are shared" {
+  set_time_limit(120s)
+  volumes = [1, 2].map(seed => noise(seed, 900_000))
+  documents = volumes + List.filled_by(6, i => {
+    volumes[0][850_000 - 150_000 * i..][..9000] + volumes[1][150_000 * i..][..9000]
+  })
+
+  sizes = Sizes { batch: 1, group: 0, bookmarks: each(0, 2, 100) }
+  findings = measure(zipped_store_of(documents, 400_000), 4096, sizes)
+  expect findings.files.map(file => (file.repeated, file.relative))
+    == plain_results(documents, 4096)
+}
+
 test "whichever reads fail, a package is unpacked whole or named, and its copies are found" {
   form = noise(1, 100)
   documents = [form, form, form]

@@ -7,7 +7,7 @@ import ./directory { Flaw, Source }
 import ./listing { Document, Listing, Problem }
 import ./packages { Package }
 import ./stretches { StretchId }
-import ./unpacker { Unpacker }
+import ./unpacker { Bookmark, Bookmarks, Unpacker }
 
 pub type Store {
   top: io.Folder,
@@ -236,6 +236,19 @@ fn open_file(top: io.Folder, path: Str) -> io.File fails io.Error {
   }
 }
 
+// Returns bookmarks for these offsets in a package's content, which have to be in order.
+pub fn Store.bookmarks_at(self, number: Size, offsets: [Size]) -> List<Bookmark> fails io.Error {
+  package = @package_of(number) else panic("only a package has bookmarks")
+  (document, file) = (@files[number], open_file(@top, @path_of(number)))
+  source = OpenDocument.new(file, document.on_disk)
+  made = unpacker.bookmarks_at(source, number, package, offsets) catch Flaw(_) {
+    fail file.error(:changed)
+  }
+
+  if file.stat() != document.stat() { fail file.error(:changed) }
+  made
+}
+
 // A file of which a part couldn't be read.
 pub data Unread { file: Size, reason: FsError }
 
@@ -247,11 +260,13 @@ pub type Reader {
   buffer: List<u8> = [],
   bounds: (Size, Size) = (0, 0),
   opened: (Size, io.File)? = none,
-  unpacker: Unpacker = Unpacker.new(),
+  unpacker: Unpacker,
 }
   claim @bounds.0 <= @bounds.1 <= @buffer.size
 
-pub fn Reader.new() -> Reader { Reader {} }
+pub fn Reader.new(take shared: Bookmarks = Map()) -> Reader {
+  Reader { unpacker: Unpacker.new(shared) }
+}
 
 // Returns the stretch that was last read.
 pub fn Reader.bytes(self) -> [u8] { @buffer[@bounds.0..@bounds.1] }

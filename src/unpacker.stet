@@ -13,11 +13,44 @@ const max_bookmarks = 256
 // What's before a read is unpacked and dropped this many bytes at a time.
 const skip_size = 256 * 1024
 
-type Bookmark { file: Size, part_at: u32, inflater: Inflater }
+pub type Bookmark { file: Size, part_at: u32, inflater: Inflater }
 
-pub type Unpacker { inflater: Inflater = Inflater.new(), bookmarks: Deque<Bookmark> = Deque() }
+// Bookmarks that were made beforehand, by the number of their file. They're frozen, so that
+// handing them from core to core copies nothing.
+pub type Bookmarks = Map<Size, Frozen<List<Bookmark>>>
 
-pub fn Unpacker.new() -> Unpacker { Unpacker {} }
+pub type Unpacker {
+  inflater: Inflater = Inflater.new(),
+  bookmarks: Deque<Bookmark> = Deque(),
+  shared: Bookmarks,
+}
+
+pub fn Unpacker.new(take shared: Bookmarks = Map()) -> Unpacker { Unpacker { shared } }
+
+// Returns a bookmark for each of these offsets in the content that needs one. They have to be in
+// order, and then the package is only unpacked once.
+pub fn bookmarks_at(
+  source: any Source,
+  file: Size,
+  package: Package,
+  offsets: [Size],
+) -> List<Bookmark> fails Flaw | io.Error {
+  var inflater = Inflater.new(), made = List<Bookmark>(), part_start = 0
+  made.reserve_exact(offsets.size)
+  for part in package.parts {
+    inflater.restart()
+    for offset in offsets {
+      if part.is_deflated and part_start < offset < part_start + part.size {
+        skip_to(source, part, offset - part_start, edit inflater)
+        made.push(Bookmark.new(file, part, inflater))
+      }
+    }
+
+    part_start += part.size
+  }
+
+  made
+}
 
 // Fills `window` with the content from `start` on. `file` has to be a number that only this package
 // has.
@@ -62,23 +95,37 @@ fn Unpacker.read_part(
 fn Unpacker.seek(edit self, source: any Source, file: Size, part: Part, offset: Size)
     fails Flaw | io.Error {
   @inflater.restart()
-  for bookmark in reverse @bookmarks {
-    is_here = bookmark.file == file and bookmark.part_at == part.at
-    if is_here and @inflater.start < bookmark.inflater.start <= offset {
-      @inflater = bookmark.inflater
-    }
+  if @shared.get(file) is some(shared) {
+    for bookmark in reverse shared { bookmark.bring_nearer(edit @inflater, file, part, offset) }
   }
+
+  for bookmark in reverse @bookmarks { bookmark.bring_nearer(edit @inflater, file, part, offset) }
 
   if @inflater.end() >= offset { return }
-  while @inflater.end() < offset {
-    from = @inflater.end()
-    _ = packages.unpack(source, part, from, min(from + skip_size, offset), edit @inflater)
-  }
-
+  skip_to(source, part, offset, edit @inflater)
   @leave_bookmark(file, part)
+}
+
+fn skip_to(source: any Source, part: Part, offset: Size, edit inflater: Inflater)
+    fails Flaw | io.Error {
+  while inflater.end() < offset {
+    from = inflater.end()
+    _ = packages.unpack(source, part, from, min(from + skip_size, offset), edit inflater)
+  }
 }
 
 fn Unpacker.leave_bookmark(edit self, file: Size, part: Part) {
   if @bookmarks.size == max_bookmarks { _ = @bookmarks.pop_front() }
-  @bookmarks.push_back(Bookmark { file, part_at: part.at, inflater: @inflater.bookmark() })
+  @bookmarks.push_back(Bookmark.new(file, part, @inflater))
+}
+
+fn Bookmark.new(file: Size, part: Part, inflater: Inflater) -> Bookmark {
+  Bookmark { file, part_at: part.at, inflater: inflater.bookmark() }
+}
+
+// Moves the inflater to this bookmark, if that's in the part and on its way to the offset.
+fn Bookmark.bring_nearer(self, edit inflater: Inflater, file: Size, part: Part, offset: Size) {
+  if @file == file and @part_at == part.at and inflater.start < @inflater.start <= offset {
+    inflater = @inflater
+  }
 }

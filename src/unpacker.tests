@@ -57,3 +57,23 @@ test "a read goes on from where an earlier one began or ended" {
   unpacker.expect_read(samples, 0, each(200_000, 296_000, 500_000), 100_000)
   expect unpacker.expect_read(samples, 0, 100_000, 1) fails Flaw.bad_part
 }
+
+test "bookmarks that were made beforehand change no read" (offsets: [u8; 4], reads: Reads) {
+  samples = [1, 10].map(seed => sample(seed, [80_000, 3000, 0, 1, 45_000]))
+  Sample { file, package, .. } = samples[0]
+  made =
+    bookmarks_at(InMemory { file }, 0, package, offsets.map(at => Size(500 * Int(at))).sorted())
+  var unpacker = Unpacker.new(Map.of_pairs([(Size(0), Frozen.of(made))]))
+  for (is_second, start, size) in reads {
+    unpacker.expect_read(samples, Int(is_second), 500 * Int(start), size)
+  }
+}
+
+test "a read goes on from a bookmark that was made beforehand" {
+  var samples = [sample(1, [600_000])]
+  made = bookmarks_at(InMemory { file: samples[0].file }, 0, samples[0].package, [200_000])
+  var unpacker = Unpacker.new(Map.of_pairs([(Size(0), Frozen.of(made))]))
+  samples[0].file[..1000].fill(0xff)
+  unpacker.expect_read(samples, 0, each(200_000, 500_000), 100_000)
+  expect unpacker.expect_read(samples, 0, 100_000, 1) fails Flaw.bad_part
+}

@@ -11,6 +11,7 @@ import ./sketch { Sketch, Sketches }
 import ./store { Reader, Store, Unread, reads_agree }
 import ./stretches { StretchId }
 import ./survey { Plan, Survey }
+import ./unpacker { Bookmarks }
 
 // Only a Worker can make one. `pieces` is how it cut the stretch.
 pub type Comparison {
@@ -32,8 +33,8 @@ pub type Worker {
   put_off: List<(StretchId, Sketch)> = [],
 }
 
-pub fn Worker.new(cutter: Cutter, pool_size: Size) -> Worker {
-  Worker { pool: Pool.new(cutter, pool_size), reader: Reader.new(), comparer: Comparer.new() }
+pub fn Worker.new(cutter: Cutter, pool_size: Size, take shared: Bookmarks = Map()) -> Worker {
+  Worker { pool: Pool.new(cutter, pool_size), reader: Reader.new(shared), comparer: Comparer.new() }
 }
 
 pub fn Worker.compare_batch(edit self, store: Store, found: Survey, batch: [StretchId]) -> Outcome {

@@ -1,0 +1,50 @@
+import io
+import system { FakeDisk }
+import ./candidates { Candidate }
+import ./fixtures { store_of }
+import ./stretches { spacing }
+import ./zip_fixtures { in_parts }
+
+with Fs, Disk, FileInfo, FileControl = FakeDisk.new()
+
+// A package has stretches 0 to 4, and a plain file 5 to 9. Then there's a small file for each
+// quote.
+fn store_for(quote_count: Size) -> Store {
+  content = List.filled(5 * spacing, u8(0))
+  files = [in_parts(content, content.size), content] + List.filled(quote_count, copy "quote".bytes)
+  store_of(files, should_unpack: true)
+}
+
+// Each small file is a batch by itself.
+fn targets_for(quotes: [List<StretchId>], limit: Size = 100) -> List<StretchId> {
+  plans = (List.filled(10, List<StretchId>()) + quotes).map(quoted => {
+    chosen = quoted.map(stretch => Candidate { stretch, shared: 1 })
+    Plan.new(chosen, sample_count: 1, pool_size: 1, may_repeat_itself: false)
+  })
+
+  targets(store_for(quotes.size), plans, groups.gather(plans, max_size: 0, batch_size: 1), limit)
+}
+
+test "only a jump into the middle of a package needs a bookmark" {
+  expect targets_for([[4, 0, 2, 9, 7]]) == [2, 4]
+  expect targets_for([[0, 1, 2, 3, 4], [0, 1, 2]]).is_empty()
+}
+
+test "a package that's only jumped into once gets none, but each batch has to jump for itself" {
+  expect targets_for([[3, 3, 4]]).is_empty()
+  expect targets_for([[3], [3]]) == [3]
+}
+
+test "if there are too many, those that get one are evenly spread" {
+  expect targets_for([[4, 3, 2, 1]], limit: 2) == [1, 3]
+  expect targets_for([[4, 3, 2, 1]], limit: 0).is_empty()
+}
+
+test "a package that can't be read for its bookmarks is noted" {
+  store = store_for(0)
+  expect mark(store, [1, 3]).0[0].size == 2
+
+  io.remove("store/0")
+  (bookmarks, unread) = mark(store, [1, 3])
+  expect bookmarks.is_empty() and unread == [Unread { file: 0, reason: :missing }]
+}
