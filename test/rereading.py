@@ -1,5 +1,4 @@
-#!/usr/bin/env python3
-# Runs the built program, $PROGRAM, with --unpack on stores of long packages. A part can only be
+# Makes stores of long packages, and runs the built program, $PROGRAM, on them. A part can only be
 # unpacked from its start or from a bookmark, so the bytes that are read show how much work is wasted.
 import functools
 import itertools
@@ -113,15 +112,6 @@ def waste(documents, zipped_every=1):
     return round(times / plain_times, 1)
 
 
-wastes = {
-    "daily revisions": waste(revisions(160, edit)),
-    "three documents in turn": waste(revisions(150, edit, documents=3)),
-    "content that moves on": waste(revisions(100, move_on)),
-    "sections in a new order": waste(revisions(60, reorder)),
-    "every other one zipped": waste(revisions(160, edit), zipped_every=2),
-    "extracts of revisions": waste(with_extracts(revisions(40, move_on))),
-    "volumes that quote from volumes": waste(anthologies(12, 6)),
-    "small files that quote from volumes": waste(quoting(12, 1500)),
-}
-wasteful = {name: times for name, times in wastes.items() if times > 4}
-assert not wasteful, f"these are read this many times as much as plain files: {wasteful}"
+def expect_little(wastes):
+    wasteful = {name: times for name, times in wastes.items() if times > 4}
+    assert not wasteful, f"these are read this many times as much as plain files: {wasteful}"
