@@ -95,9 +95,13 @@ pub fn Cutter.cut_sizes(self, bytes: [u8], edit sizes: [u16]) -> Size {
   // A cut that's moved wastes the proposals after it, so then only a few are asked for.
   var proposals = [u16(0); max_proposals], wanted = max_proposals, count: Size = 0, at: Size = 0
   while at < bytes.size and count < sizes.size {
+    invariant is_cut_up_to(at, bytes.size, sizes, count)
+
     made = @propose(bytes[at..], edit proposals[..min(wanted, sizes.size - count)])
     wanted = min(2 * wanted, max_proposals)
     for proposed in proposals[..made] {
+      invariant is_cut_up_to(at, bytes.size, sizes, count)
+
       size = recut.size_for(bytes[at..], proposed)
       sizes[count] = u16(size)
       at += size
@@ -113,6 +117,16 @@ pub fn Cutter.cut_sizes(self, bytes: [u8], edit sizes: [u16]) -> Size {
 }
 
 const max_proposals = 256
+
+// The first `count` sizes add up to `at`, and only one that ends with the bytes is short.
+spec fn is_cut_up_to(at: Int, byte_count: Int, sizes: [u16], count: Int) -> Bool {
+  0 <= count <= sizes.size
+    and sizes[..count].sum() == at <= byte_count
+    and (at == byte_count or at >= count * min_chunk_size)
+    and every i in 0..count {
+      sizes[i] >= min_chunk_size or (sizes[i] > 0 and i + 1 == count and at == byte_count)
+    }
+}
 
 // Does the same, as if every proposal stood.
 pub fn Cutter.propose(self, bytes: [u8], edit sizes: [u16]) -> Size {

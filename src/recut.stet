@@ -72,14 +72,14 @@ fn landmark_in(longest: [u8]) -> Size {
   if longest[1..] == longest[..max_chunk_size - 1] { return max_chunk_size }
 
   hashes = wide_hashes(longest)
-  lowest = least_from(hashes, 0)
-  var least = lowest
+  lowest = find_least(hashes, 0)
+  var found = lowest
   for _ in 0..most_tries {
-    if hashes.count(hash => hash == least) == 1 { return last_end_of(hashes, least) }
-    least = least_from(hashes, least +% 1)
+    if not hashes[..found].has(hashes[found]) { return wide_window_size + found }
+    found = find_least(hashes, hashes[found] +% 1)
   }
 
-  last_end_of(hashes, lowest)
+  wide_window_size + lowest
 }
 
 // There's one for each window that ends by the last landmark.
@@ -109,15 +109,15 @@ fn wide_hashes(bytes: [u8]) -> Hashes {
   hashes
 }
 
-// Returns the least hash that's `floor` or more, or the least of all if there's none.
-simd fn least_from(hashes: Hashes, floor: u32) -> u32 {
-  var distance = ~u32(0)
-  for hash in hashes { distance = min(distance, hash -% floor) }
-  floor +% distance
-}
+// Returns the last position of the least hash that's `floor` or more, or of the least of all if
+// there's none.
+fn find_least(hashes: Hashes, floor: u32) -> Size {
+  claim result < hashes.size
 
-fn last_end_of(hashes: Hashes, wanted: u32) -> Size {
-  claim wide_window_size <= result <= last_landmark
+  var found: Size = 0, least = ~u32(0)
+  for i, hash in hashes {
+    if hash -% floor <= least { (found, least) = (i, hash -% floor) }
+  }
 
-  wide_window_size + (hashes.find_last_where(hash => hash == wanted) else panic("it's one of them"))
+  found
 }
