@@ -56,8 +56,8 @@ fn staggered(longest: [u8], proposed: Size) -> Size {
 
 // A few different rows make so few different windows that none may have a small hash. These windows
 // are wide enough to tell one run of rows from another.
-const wide_window_size = 384
-const last_landmark = 1536
+const wide_window_size = 256
+const last_landmark = 1024
 
 // The windows that a run of one row repeats are no landmarks. Only this many are passed over.
 const most_tries = 8
@@ -111,12 +111,13 @@ fn wide_hashes(bytes: [u8]) -> Hashes {
 
 // Returns the last position of the least hash that's `floor` or more, or of the least of all if
 // there's none.
-fn find_least(hashes: Hashes, floor: u32) -> Size {
+simd fn find_least(hashes: Hashes, floor: u32) -> Size {
   claim result < hashes.size
 
-  var found: Size = 0, least = ~u32(0)
+  var found: u32 = 0, least = ~u32(0)
+  for hash in hashes { least = min(least, hash -% floor) }
   for i, hash in hashes {
-    if hash -% floor <= least { (found, least) = (i, hash -% floor) }
+    found = max(found, if hash == floor +% least { u32(i) } else { 0 })
   }
 
   found
