@@ -29,7 +29,18 @@ fn gear_table() -> [u32; 256] {
 pub fn first_chunk_size(bytes: [u8]) -> Size {
   claim min(bytes.size, min_chunk_size) <= result <= min(bytes.size, max_chunk_size)
 
-  recut.size_for(bytes, proposed_size(bytes))
+  settle(bytes, proposed_size(bytes)).0
+}
+
+// Returns the size and the fingerprint of the chunk that begins these bytes, given its proposal.
+pub inline fn settle(bytes: [u8], proposed: Size) -> (Size, u64) {
+  require min(bytes.size, min_chunk_size) <= proposed <= min(bytes.size, max_chunk_size)
+  claim min(bytes.size, min_chunk_size) <= result.0 <= min(bytes.size, max_chunk_size)
+  claim u32.wrap(result.1) == key_of(bytes[..result.0])
+
+  fingerprint = fingerprint_of(bytes[..proposed])
+  size = recut.size_for(bytes, proposed, u32.wrap(fingerprint))
+  (size, if size == proposed { fingerprint } else { fingerprint_of(bytes[..size]) })
 }
 
 pub fn proposed_size(bytes: [u8]) -> Size {
@@ -88,8 +99,13 @@ pub fn Cutter.fastest() -> Cutter {
 }
 
 // Cuts chunks from the start of `bytes` until they run out or `sizes` is full, and returns how
-// many.
-pub fn Cutter.cut_sizes(self, bytes: [u8], edit sizes: [u16]) -> Size {
+// many. Adds their fingerprints to the list.
+pub fn Cutter.cut_sizes(
+  self,
+  bytes: [u8],
+  edit sizes: [u16],
+  edit fingerprints: List<u64>,
+) -> Size {
   claim is_cut_whole(bytes.size, sizes, result)
 
   // A cut that's moved wastes the proposals after it, so then only a few are asked for.
@@ -102,7 +118,8 @@ pub fn Cutter.cut_sizes(self, bytes: [u8], edit sizes: [u16]) -> Size {
     for proposed in proposals[..made] {
       invariant is_cut_up_to(at, bytes.size, sizes, count)
 
-      size = recut.size_for(bytes[at..], proposed)
+      (size, fingerprint) = settle(bytes[at..], proposed)
+      fingerprints.push(fingerprint)
       sizes[count] = u16(size)
       at += size
       count += 1
@@ -128,7 +145,7 @@ spec fn is_cut_up_to(at: Int, byte_count: Int, sizes: [u16], count: Int) -> Bool
     }
 }
 
-// Does the same, as if every proposal stood.
+// Cuts in the same way, but as if every proposal stood.
 pub fn Cutter.propose(self, bytes: [u8], edit sizes: [u16]) -> Size {
   claim is_cut_whole(bytes.size, sizes, result)
 

@@ -40,8 +40,9 @@ test "an insertion changes only the chunks near it" {
 }
 
 fn cut(bytes: [u8], cutter: Cutter) -> List<u16> {
-  var sizes = List.filled(most_chunks_in(bytes.size), u16(0))
-  count = cutter.cut_sizes(bytes, edit sizes)
+  var sizes = List.filled(most_chunks_in(bytes.size), u16(0)), fingerprints = List<u64>()
+  count = cutter.cut_sizes(bytes, edit sizes, edit fingerprints)
+  expect fingerprints == plain_chunks(bytes).map(chunk => fingerprint_of(chunk))
   copy sizes[..count]
 }
 

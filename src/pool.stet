@@ -12,8 +12,15 @@ pub type ChunkNumber = u32
 
 // Where a chunk's bytes are, and where it's first listed in `numbers`. A chunk is closed if it has
 // been seen to end where its content proposed, and not just with its stretch. Then that cut is
-// proposed wherever it is.
-type Chunk { start: u32, first_use: u32, fingerprint: u32, size: u16, is_closed: Bool }
+// proposed wherever it is. One that has been the last of a stretch can end another.
+type Chunk {
+  start: u32,
+  first_use: u32,
+  fingerprint: u32,
+  size: u16,
+  is_closed: Bool = false,
+  was_last: Bool = false,
+}
 
 // Where a stretch's chunks are listed in `numbers`.
 type Span { start: Size, end: Size }
@@ -180,13 +187,14 @@ pub fn Pool.add(edit self, stretch: StretchId, bytes: [u8], like: StretchId?) {
       invariant at <= bytes.size and joined(pieces) == bytes[..at]
 
       prove at + proposed == first + sizes[..done + 1].sum()
-      size = recut.size_for(bytes[at..], proposed)
+      (size, fingerprint) = chunker.settle(bytes[at..], proposed)
       content = bytes[at..at + size]
       at += size
       prove size >= min_chunk_size or at == bytes.size
-      number = @number_for(content, u32.wrap(chunker.fingerprint_of(content)))
+      number = @number_for(content, u32.wrap(fingerprint))
       edit chunk = @chunks[number]
       if at < bytes.size and size == proposed { chunk.is_closed = true }
+      if at == bytes.size { chunk.was_last = true }
       if chunk.first_use < @numbers.size { guide = chunk.first_use + 1 }
       @numbers.push(number)
       spec pieces = pieces + [content]
@@ -220,8 +228,10 @@ inline fn Pool.find_match(self, bytes: [u8], guide: Size) -> Size? {
 
   for position in guide..min(guide + look_ahead, @numbers.size) {
     number = @numbers[position]
-    if not @chunks[number].is_closed or not bytes.starts_with(@content(number)) { continue }
-    if recut.size_for(bytes, @size_of(number)) == @size_of(number) { return position }
+    Chunk { size, fingerprint, is_closed, was_last, .. } = @chunks[number]
+    is_last = was_last and size == bytes.size
+    if not (is_closed or is_last) or not bytes.starts_with(@content(number)) { continue }
+    if is_last or recut.size_for(bytes, size, fingerprint) == size { return position }
   }
 
   none
@@ -253,7 +263,7 @@ fn Pool.number_for(edit self, content: [u8], fingerprint: u32) -> ChunkNumber {
   }
 
   (start, first_use) = (u32(@bytes.size), u32(@numbers.size))
-  @chunks.push(Chunk { start, first_use, fingerprint, size: u16(content.size), is_closed: false })
+  @chunks.push(Chunk { start, first_use, fingerprint, size: u16(content.size) })
   @bytes.extend(content)
   @slots[slot] = u32(@chunks.size)
   @places = proof_only(@places + [Size(slot)])

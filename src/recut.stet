@@ -3,15 +3,19 @@
 import masks
 import ./chunker { gear, max_chunk_size, min_chunk_size, next_cut, window_size }
 
-// Returns the size of the chunk that begins these bytes, given the one that was proposed for it.
-pub inline fn size_for(bytes: [u8], proposed: Size) -> Size {
+// Returns the size of the chunk that begins these bytes, given the one that was proposed for it and
+// the low half of that one's fingerprint.
+pub inline fn size_for(bytes: [u8], proposed: Size, key: u32) -> Size {
   require min(bytes.size, min_chunk_size) <= proposed <= min(bytes.size, max_chunk_size)
   claim min(bytes.size, min_chunk_size) <= result <= min(bytes.size, max_chunk_size)
 
   if proposed == max_chunk_size { return landmark_in(bytes[..max_chunk_size]) }
-  if proposed >= 2 * min_chunk_size or bytes.size < proposed + reach { return proposed }
-  if not may_come_again(bytes[proposed - ending_size..proposed + reach]) { return proposed }
-  staggered(bytes[..min(bytes.size, max_chunk_size)], proposed)
+  may_move = (proposed < 2 * min_chunk_size) & (key % 4 == 0) & (proposed + reach <= bytes.size)
+  if not may_move or not may_come_again(bytes[proposed - ending_size..proposed + reach]) {
+    return proposed
+  }
+
+  staggered(bytes[..min(bytes.size, max_chunk_size)], proposed, delay: 1 + Int(key >> 25))
 }
 
 // A window's first byte only sets one bit of its hash, so just the rest has to come again.
@@ -20,7 +24,7 @@ const ending_size = window_size - 1
 // It has to do so within this many bytes.
 const reach = 384
 
-// Every short chunk is asked this, so it only looks at three bytes of the ending, which is at the
+// One chunk in ten is asked this, so it only looks at three bytes of the ending, which is at the
 // start of `ahead`.
 simd fn may_come_again(ahead: [u8]) -> Bool {
   require ahead.size == ending_size + reach
@@ -40,18 +44,16 @@ inline fn places_of(ahead: [u8], at: Int, offset: Int) -> u64 {
 }
 
 // If every row has a place to cut, and a chunk is too short to end at the first, the chunks can
-// keep in step for ever, as by taking the rows in pairs. So half of them go on to a later place.
-// Their content chooses which, and two lists that were out of step soon come to the same cut.
-fn staggered(longest: [u8], proposed: Size) -> Size {
-  require min_chunk_size <= proposed <= longest.size - reach
+// keep in step for ever, as by taking the rows in pairs. So a quarter of them go on to a later
+// place. Their content chooses which, and two lists that were out of step soon come to one cut.
+fn staggered(longest: [u8], proposed: Size, delay: Size) -> Size {
+  require min_chunk_size <= proposed <= longest.size - reach, delay <= reach
   claim proposed <= result <= longest.size
 
-  chunk = longest[..proposed]
-  delay = Int(u8.wrap(chunker.fingerprint_of(chunk))) - 127
-  (ending, ahead) =
-    (chunk.last_items(ending_size), longest[proposed - ending_size + 1..proposed + reach])
-  should_move = delay > 0 and ahead.contains(ending) and next_cut(chunk, window_size) < proposed
-  if should_move { next_cut(longest, proposed + delay) } else { proposed }
+  ending = longest[proposed - ending_size..proposed]
+  is_in_rows = longest[proposed - ending_size + 1..proposed + reach].contains(ending)
+  has_passed_a_place = is_in_rows and next_cut(longest[..proposed], window_size) < proposed
+  if has_passed_a_place { next_cut(longest, proposed + delay) } else { proposed }
 }
 
 // A few different rows make so few different windows that none may have a small hash. These windows

@@ -144,15 +144,8 @@ fn sample_batch(store: Store, first: Size, end: Size, cutter: Cutter) -> Batch {
       continue
     }
 
-    bytes = reader.bytes()
-    count = cutter.cut_sizes(bytes, edit sizes)
     fingerprints.clear()
-    var at: Size = 0
-    for size in sizes[..count] {
-      fingerprints.push(chunker.fingerprint_of(bytes[at..at + size]))
-      at += size
-    }
-
+    count = cutter.cut_sizes(reader.bytes(), edit sizes, edit fingerprints)
     different = sampler.add_samples(fingerprints, edit batch.samples)
     batch.stretches.push(Sampled {
       samples_end: batch.samples.size,
