@@ -50,10 +50,13 @@ fn staggered(longest: [u8], proposed: Size, delay: Size) -> Size {
   require min_chunk_size <= proposed <= longest.size - reach, delay <= reach
   claim proposed <= result <= longest.size
 
-  ending = longest[proposed - ending_size..proposed]
-  is_in_rows = longest[proposed - ending_size + 1..proposed + reach].contains(ending)
-  has_passed_a_place = is_in_rows and next_cut(longest[..proposed], window_size) < proposed
-  if has_passed_a_place { next_cut(longest, proposed + delay) } else { proposed }
+  (ending, next_least) = (longest[proposed - ending_size..proposed], proposed + min_chunk_size)
+
+  // The rows go on, and both this chunk and the next pass over a place to cut.
+  is_in_step = longest[proposed - ending_size + 1..proposed + reach].contains(ending)
+    and next_cut(longest[..proposed], window_size) < proposed
+    and next_cut(longest[..next_least], proposed + 1) < next_least
+  if is_in_step { next_cut(longest, proposed + delay) } else { proposed }
 }
 
 // A few different rows make so few different windows that none may have a small hash. These windows
