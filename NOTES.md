@@ -1,7 +1,8 @@
 # Notes
 
 ## Open questions
-1. **May `--unit` round a saving up, or print figures that don't add up?** The ticket rounds every size to the nearest tenth. That would print a saving of 256 bytes as "at least 0.3 KiB", against rule 1, and a total of 0.3 beside 0.1 repeated and 0.1 remaining, against rule 2. The ticket doesn't set those rules aside, so they win wherever they clash with it, as "With `--unit`" says below. All of its cases, and both of its own rules, still hold.
+1. **How long is a "long list" in rule 14?** An edit can leave up to about 10 KB of a list that has few different rows, so I take it to mean 250 KB or more. Such a list also depends on the index, as any file does. With a small `--memory`, or at tens of MB, limits 1 and 9 in README.md can keep the original from being compared. The least that I saw with the default memory was 95.7%, at 250 MB.
+2. **Which directory counts, if a program updated a ZIP by adding a new one after the old end?** That can't be told from a joined ZIP which lists the package's own parts. Rule 15 wins, so if the addition is under about 64 KiB, the content is that from before the update.
 
 ## Rules that must always hold
 1. Savings are never overstated. A byte counts as repeated only after it was compared directly with an earlier copy, it counts once, and the first copy never counts.
@@ -19,6 +20,7 @@
 13. A printed size is always less than a tenth of the unit away from the exact size.
 14. Adding or removing one row in a long list leaves at least 95% of it repeated, however few different rows it has.
 15. Another ZIP joined after a sound package's end, within the limit, never changes that package's content or keeps it from being unpacked.
+16. What's done to make `--unpack` faster changes no figure and writes nothing to disk, and its memory stays within what README.md says.
 
 ## Other rules
 - "Earlier" goes by modification time, and then by path. So a store that was copied without its times gets the copy's order.
@@ -43,6 +45,7 @@ With `--unpack`:
 - A size or a checksum has to be right in a part's own header and its data descriptor, as well as in the directory. A header may leave them as zeros if a descriptor follows, and either may have ZIP64's wider sizes. A deflated part has to end in its last packed byte.
 - Parts overlap if their headers, packed bytes or descriptors do, with each other or with the directory. There may be gaps between them. A part's name and method are taken from the directory alone.
 - `on disk` is a file's length. An unpacked package `saves` its parts' packed size less its remaining bytes, but never below 0 or above its `repeated`. Any other file saves its `repeated`. Percentages give `saves` out of `on disk`.
+- The time goes by the size of the packages and of their content, however many revisions there are and however a part is divided into deflate blocks. Limit 14 in README.md gives the exception.
 - A file that can't be read while it's checked for a package is named as unreadable, and is measured by its own bytes. The line `Packages:` counts it as neither kind.
 
 With `--unit`:

@@ -32,7 +32,7 @@ An exact copy of an earlier file is always found, with any `--memory`. It's whol
 
 Any other file is only compared with stretches that the index points to, which are the latest three to have each sample. An original only counts as sharing the samples that still point to it. So once three later stretches have had all or most of its samples, a revision of it may be compared with those alone, even if the original is closer.
 
-`--memory` limits the index, from 1K up. The default, 256M, holds the samples of about 3 GB of different content in small files, or 25 GB in large ones, before it has to thin them. The index only takes what it needs of that. Beside it, the program needs up to about 10 MB for each core, 250 bytes for each file, 200 more for each exact copy, and 100 bytes for each 256 KiB of a long file.
+`--memory` limits the index, from 1K up. The default, 256M, holds the samples of about 3 GB of different content in small files, or 25 GB in large ones, before it has to thin them. The index only takes what it needs of that. Beside it, the program needs up to about 10 MB for each core, 250 bytes and the length of its name for each file, 200 more for each exact copy, and 100 bytes for each 256 KiB of a long file. Each folder takes about 100 bytes and four times the length of its path.
 
 It exits with 0 for a complete report, 1 if a part of the store couldn't be read, 2 for a wrong command line or a store that can't be opened, and 3 if output was lost. If its reader goes away, as with `| head`, it exits with 141.
 
@@ -65,7 +65,7 @@ prints
 
 A package is measured as stored, like a plain file, if it's damaged, if a part is encrypted or is neither stored nor deflated, if its directory needs ZIP64, or if its content is over 16 MiB. Standard error then has `repeats: can't unpack PATH: REASON`, which alone leaves the exit code 0.
 
-The option takes about 100 more bytes for each file, 16 for each part, and up to 10 MB for each core. A package with tens of thousands of parts takes up to about 20 MB more while it's checked.
+The option takes about 100 more bytes for each file, 16 for each part, 200 for each 256 KiB of a long package, and up to 10 MB for each core. If files draw on many places in long packages, it takes up to 90 MB more in all, for bookmarks that the cores share. A package with tens of thousands of parts takes up to about 20 MB more while it's checked.
 
 ## Sizes in KiB, MiB or GiB
 `--unit K`, `M` or `G` prints every size in units of 1,024, 1,048,576 or 1,073,741,824 bytes, with one decimal. Nothing else changes, and percentages still come from the exact bytes. For the first store above,
@@ -102,11 +102,17 @@ Every size is less than a tenth from the exact one. But each line is rounded by 
 6. **The store is measured at rest.** A change that keeps a file's size and time may not be noticed. A package's checksums are only checked the first time that it's read.
 7. **Crafted chunks may slow a run,** in step with their size. Those that were made to have one fingerprint can take over a second for each MB.
 8. **A package may have about 64 KiB of other bytes after its end,** counting its comment. It's still unpacked, and those bytes are never saved, even if they're another ZIP. With more, its directory counts as missing, and it's measured as stored.
+9. **A stretch is compared with eight others at most.** So a later archive of many small files, such as a `tar` of forms, shows only a part of its repeats.
+10. **A package inside a package stays packed,** so `--unpack` doesn't match it with a loose copy.
+11. **Any confirmed byte can make a relative.** `shared` tells how close it is.
+12. **With `--unit`, one size may print in two ways,** since savings mustn't be overstated and rows must add up.
+13. **Folders and long paths take memory too,** beside what `--memory` allows. With a folder for each of 200,000 files, and paths of 90 bytes, `--memory 1M` takes 130 MB.
+14. **The shared bookmarks cover 512 MiB of content.** If small files quote at random from more than that in long packages, each quote takes longer with `--unpack`. The figures are the same.
 
 ## How it works
 It makes three passes, each on every core. The first takes the store's samples through the index, and chooses what each stretch is to be compared with. The second reads related stretches together and compares them. The third compares whole files that have the same size and digest, to find the exact copies.
 
-With `--unpack`, every package is first unpacked once, to check it and learn its size. Only the places of its parts are kept, and each pass unpacks again what it reads.
+With `--unpack`, every package is first unpacked once, to check it and learn its size. Only the places of its parts are kept, and each pass unpacks again what it reads. A deflated part can only be unpacked from its start or from a bookmark, so long packages are read in order where that can be arranged, and get shared bookmarks where it can't.
 
 | Module in src/ | Its job |
 |-|-|
@@ -114,7 +120,7 @@ With `--unpack`, every package is first unpacked once, to check it and learn its
 | directory | Reads a package's directory, and checks each part's header against it |
 | huffman, inflate | Unpack a deflated part, a piece at a time |
 | packages | Checks that a package can be unpacked whole |
-| unpacker | Reads a range of a package's content. It keeps up to 256 bookmarks, so that a long part needn't be unpacked from its start each time |
+| unpacker | Reads a range of a package's content. Each core keeps up to 256 bookmarks, so that a long part needn't be unpacked from its start each time |
 | stretches | Divides a file into stretches of about 256 KiB |
 | chunker, wide_cut | Cut a stretch into chunks of about 384 bytes, where a rolling hash says. wide_cut does it with AVX-512, and is used if a short trial shows that it's faster |
 | recut | Moves those cuts in a list of similar rows, where they would depend on where the list began |
@@ -135,11 +141,11 @@ With `--unpack`, every package is first unpacked once, to check it and learn its
 | repeats, never_overstated, probing | Define the terms that the claims use. Nothing in them is run |
 
 ## Speed
-`python3 bench/make_load.py FOLDER` writes an office's store of 3.7 GB, in 150,000 forms and 500 reports. On four cores, with the files cached, it takes about 2.2 s and 75 MB, or 2.1 s and 77 MB with `--memory 4M`, which fills the index. Without AVX-512 it takes about half a second longer. A store in which nothing repeats takes 0.25 s for each GB.
+`python3 bench/make_load.py FOLDER` writes an office's store of 3.7 GB, in 150,000 forms and 500 reports. On four cores, with the files cached, it takes about 2.2 s and 75 MB, or 2.1 s and 77 MB with `--memory 4M`, which fills the index. Without AVX-512 it takes about half a second longer. A store in which nothing repeats takes 0.25 s for each GB. Lists that have few different rows can take up to about 5 s for each GB.
 
 A stretch that has relatives is usually read twice, and the second time in no order that suits a disk. If its relatives are scattered over many groups, it can cost eight more reads. So a slow disk will take much longer. An exact copy and its original are each read once more, on one core. With a full backup beside it, that store takes about 5.5 s, of which 1.3 s is for the copies.
 
-`python3 bench/zip_load.py FOLDER ZIPPED_FOLDER` zips that store's 150,000 forms. With `--unpack` they take about 14 s and 95 MB, most of it spent unpacking. Ten revisions of a package with 16 MiB of content take 1.5 s and 50 MB, or 9 s if each has been shuffled all through. A hundred take 26 s and 80 MB. A directory that was crafted to have 4 GiB of names takes about 35 s.
+`python3 bench/zip_load.py FOLDER ZIPPED_FOLDER` zips that store's 150,000 forms. With `--unpack` they take about 14 s and 95 MB, most of it spent unpacking. Ten revisions of a package with 16 MiB of content take 0.6 s and 25 MB, or 8 s if each has been shuffled all through. A hundred take 3 s, or 3.5 s if their writer flushed after each row, and 365 take 10 s and 85 MB. 20,000 small packages that each quote from eight of 32 large ones take about 40 s and 170 MB. 10 MB of empty deflate blocks take 0.2 s, or 2 s if each has its own codes. A directory that was crafted to have 4 GiB of names takes about 35 s.
 
 ## What's proved
 The numbers are those of the rules in NOTES.md, and "How it works" explains stretches, chunks and samples. `stet prove --list-claims` prints each claim.
@@ -186,14 +192,17 @@ These gaps apply to all of the rules:
 ## What's only tested
 - The listing, which is compared with a plain walk: the order of the files, the folder that each is in, and the handling of links, odd names and unreadable folders. Also that whatever it can't look up, or finds to be gone, is named, and that a read opens the right file.
 - That every batch's results reach the ledger, and that the ledger's figures reach the right lines of the report. The printed rows are checked on generated trees.
-- That a read which fails in the first pass is noted, and that every note is printed.
+- That a read which fails in the first pass, or while shared bookmarks are made, is noted, and that every note is printed.
 - That a slot takes 24 bytes, that `--memory` is read as the size that it says, and that a store has no more chunks than its count. Also that crafted fingerprints can't crowd one part of the index.
 - That a stretch's samples are its own, that each points to the latest three stretches that had it, and that a lookup gives all three. Also which choices follow the first, and that a stretch which repeats itself is marked for comparing.
 - That the first pass gives identical files one digest, and that the scan hands the third pass its digests and the failures so far. Also that the third pass ends, and stays quick on 20,000 files that were made to have one digest.
 - That wide_cut and the pool cut where the plain cutter does, and that the sketch which is looked up for a file has all of its chunks. A slip there would miss a repeat, but couldn't overstate one.
 - That the relative is the closest of the files that were compared, and that `shared` has all that those comparisons confirmed.
-- That groups, sketches and the number of cores change no answer. The whole scan has to give exactly the answers of a plain version, src/plain_scan.tests, and never more than one that keeps every chunk.
+- That groups, bands, bookmarks, sketches and the number of cores change no answer. The whole scan has to give exactly the answers of a plain version, src/plain_scan.tests, and never more than one that keeps every chunk.
 - That a package's directory is read rightly, that each flaw is caught and named once, that a sound package is accepted, and that any range of its content is unpacked to the right bytes, without a crash. test/zipped.py compares whole reports with those of the same stores unzipped by Python, and expects 5,000 deflated parts, most of them altered, to be accepted just if zlib accepts them.
+- That a joined ZIP changes neither a package's parts nor its flaw (rule 15).
+- That `--unpack` wastes little work. test/revisions.py and test/quotes.py expect eight kinds of store to get the figures of the same content in plain files, with at most four times the reading. test/blocks.py limits the time that many deflate blocks take.
+- That a row can be added to or removed from a long list (rule 14). test/lists.py expects 95% of each of 620 lists, of 0.5 to 10 MB.
 - That `--unit` changes only how sizes are printed (rule 12), that each unit is the size that it says, and that the columns are wide enough. test/units.py works out whole reports in each unit from those in bytes.
 - That most repeats are found. test/large.py expects 97% of what could be saved in 330 MB of revisions, and reads a file of over 4 GiB and its copy.
 
