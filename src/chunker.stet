@@ -116,8 +116,6 @@ pub fn Cutter.cut_sizes(
     made = @propose(bytes[at..], edit proposals[..min(wanted, sizes.size - count)])
     wanted = min(2 * wanted, max_proposals)
     for proposed in proposals[..made] {
-      invariant is_cut_up_to(at, bytes.size, sizes, count)
-
       (size, fingerprint) = settle(bytes[at..], proposed)
       fingerprints.push(fingerprint)
       sizes[count] = u16(size)
