@@ -1,9 +1,5 @@
 # Notes
 
-## Open questions
-1. **How long is a "long list" in rule 14?** An edit can leave up to about 10 KB of a list that has few different rows, so I take it to mean 250 KB or more. Such a list also depends on the index, as any file does. With a small `--memory`, or at tens of MB, limits 1 and 9 in README.md can keep the original from being compared. The least that I saw with the default memory was 95.7%, at 250 MB.
-2. **Which directory counts, if a program updated a ZIP by adding a new one after the old end?** That can't be told from a joined ZIP which lists the package's own parts. Rule 15 wins, so if the addition is under about 64 KiB, the content is that from before the update.
-
 ## Rules that must always hold
 1. Savings are never overstated. A byte counts as repeated only after it was compared directly with an earlier copy, it counts once, and the first copy never counts.
 2. Repeated and remaining bytes add up to the total, for every file, every folder and the whole store.

@@ -108,6 +108,9 @@ Every size is less than a tenth from the exact one. But each line is rounded by 
 12. **With `--unit`, one size may print in two ways,** since savings mustn't be overstated and rows must add up.
 13. **Folders and long paths take memory too,** beside what `--memory` allows. With a folder for each of 200,000 files, and paths of 90 bytes, `--memory 1M` takes 130 MB.
 14. **The shared bookmarks cover 512 MiB of content.** If small files quote at random from more than that in long packages, each quote takes longer with `--unpack`. The figures are the same.
+15. **A "long list" is 250 KB or more.** It stays 95% repeated when a row is added or removed, but it depends on the index as any file does.
+16. **A ZIP that was updated by appending** under about 64 KiB, with a new directory, is measured as it was before the update.
+17. **A list whose rows come strictly in turn** may be found to repeat itself, and yet get no relative.
 
 ## How it works
 It makes three passes, each on every core. The first takes the store's samples through the index, and chooses what each stretch is to be compared with. The second reads related stretches together and compares them. The third compares whole files that have the same size and digest, to find the exact copies.
