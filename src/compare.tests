@@ -1,4 +1,4 @@
-import ./fixtures { Part, document, noise }
+import ./fixtures { Passage, document, noise }
 import ./plain_scan { EarlierBytes, plain_confirm }
 
 // Pools the stretches and compares them. It does so twice, since marks are left from the first
@@ -16,12 +16,12 @@ fn confirm(bytes: [u8], earlier: [EarlierBytes]) -> Confirmed {
 }
 
 test "confirming agrees with a plain version" (
-  parts: List<Part>,
-  first: List<Part>,
-  second: List<Part>,
+  passages: List<Passage>,
+  first: List<Passage>,
+  second: List<Passage>,
   is_one_file: Bool,
 ) {
-  (bytes, first_bytes, second_bytes) = (document(parts), document(first), document(second))
+  (bytes, first_bytes, second_bytes) = (document(passages), document(first), document(second))
   earlier = [
     EarlierBytes { file: 0, bytes: first_bytes },
     EarlierBytes { file: if is_one_file { 0 } else { 1 }, bytes: second_bytes },

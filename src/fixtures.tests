@@ -25,11 +25,11 @@ pub fn plain_chunks(bytes: [u8]) -> List<List<u8>> {
   chunks
 }
 
-// Generated documents are made of a few parts, so that they often have something in common.
-pub type Part = heading | clause | schedule | stamp | padding | name(u8)
+// Generated documents are made of a few passages, so that they often have something in common.
+pub type Passage = heading | clause | schedule | stamp | padding | name(u8)
 
-pub fn document(parts: [Part]) -> List<u8> {
-  parts.flat_map(part => match part {
+pub fn document(passages: [Passage]) -> List<u8> {
+  passages.flat_map(passage => match passage {
     :heading => noise(1, 700)
     :clause => noise(2, 1500)
     :schedule => noise(3, 3000)

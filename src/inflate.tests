@@ -1,4 +1,4 @@
-import ./fixtures { Part, deflated, document, noise }
+import ./fixtures { Passage, deflated, document, noise }
 
 // Gives it `piece` bytes of input and asks for `step` bytes of output at a time. Each call is made
 // on a bookmark of the one before.
@@ -15,7 +15,7 @@ fn inflated(packed: [u8], piece: Size = 1 << 20, step: Size = 1 << 20) -> List<u
   bytes
 }
 
-type Form = List<Part> where it.size <= 12
+type Form = List<Passage> where it.size <= 12
 
 test "what's deflated comes back, in pieces of any size" (form: Form, piece: u8, step: u16) {
   bytes = document(form)

@@ -1,7 +1,7 @@
 // These tests run the real main on a simulated machine.
 import file_details
 import server/scenarios { CommandResult, run_command, start_command }
-import ./fixtures { Part, document, noise, plain_chunks }
+import ./fixtures { Passage, document, noise, plain_chunks }
 import ./plain_scan { plain_results }
 import ./zip_fixtures { directory_at }
 
@@ -58,7 +58,7 @@ table FolderName | text: Str {
   longer         | "ab"
 }
 
-type Tree = List<(List<FolderName>, [Part; 2])> where 1 <= it.size <= 8
+type Tree = List<(List<FolderName>, [Passage; 2])> where 1 <= it.size <= 8
 
 // Returns the lines below the heading, without commas or padding.
 fn rows_in(section: Str) -> List<Text> {
@@ -69,10 +69,10 @@ fn rows_in(section: Str) -> List<Text> {
 test "in any tree, each file and folder is printed with its own figures" (tree: Tree)
     with scenarios {
   var files = List<(Text, List<u8>)>(), folders = Set.of(["."].map(top => copy top))
-  for i, (names, parts) in tree {
+  for i, (names, passages) in tree {
     steps = names.first_items(3).map(name => name.text)
     for depth in 1..=steps.size { folders.add(steps[..depth].join("/")) }
-    files.push(("{steps.map(step => "{step}/").join("")}f{i}", document(parts)))
+    files.push(("{steps.map(step => "{step}/").join("")}f{i}", document(passages)))
   }
 
   files.sort_by(file => file.0[..])

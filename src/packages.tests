@@ -13,11 +13,11 @@ fn content_of(file: [u8]) -> List<u8> {
   content
 }
 
-type Drafts = List<(u8, [fixtures.Part; 2], Bool, Style)> where it.size <= 5
+type Drafts = List<(u8, [fixtures.Passage; 2], Bool, Style)> where it.size <= 5
 
 test "a package holds its parts, however each was packed" (drafts: Drafts) {
-  members = drafts.map(((name, parts, is_deflated, style)) => {
-    Member { name: "{name % 4}", bytes: document(parts), is_deflated, style }
+  members = drafts.map(((name, passages, is_deflated, style)) => {
+    Member { name: "{name % 4}", bytes: document(passages), is_deflated, style }
   })
 
   content = members.sorted_by(member => member.name[..]).flat_map(member => member.bytes)

@@ -1,4 +1,4 @@
-import ./fixtures { Part, document, noise, numbered_rows, plain_chunks, two_row_list }
+import ./fixtures { Passage, document, noise, numbered_rows, plain_chunks, two_row_list }
 
 // The stretches have the plain chunker's chunks, and no two numbers stand for the same bytes.
 fn expect_plain_chunks(pool: Pool, documents: [List<u8>]) {
@@ -9,14 +9,14 @@ fn expect_plain_chunks(pool: Pool, documents: [List<u8>]) {
   expect pool.chunk_count() == Set.of(documents.flat_map(bytes => plain_chunks(bytes))).size
 }
 
-type Forms = List<(List<Part>, u8?)> where it.size <= 6
+type Forms = List<(List<Passage>, u8?)> where it.size <= 6
 
 test "whatever a stretch is said to be like, it gets its own chunks" (
   forms: Forms,
   cutter: Cutter,
 ) {
   var pool = Pool.new(cutter, 0)
-  documents = forms.map(((parts, _)) => document(parts.first_items(8)))
+  documents = forms.map(((passages, _)) => document(passages.first_items(8)))
   for id, (_, like) in forms {
     pool.add(u32(id), documents[id], like.map(other => u32(other % 6)))
   }

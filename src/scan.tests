@@ -4,7 +4,7 @@ import random
 import system { FakeDisk, FsError }
 import ./candidates
 import ./compare { Share }
-import ./fixtures { Part, altered, document, noise, plain_chunks, store_of }
+import ./fixtures { Passage, altered, document, noise, plain_chunks, store_of }
 import ./pool { Pool }
 import ./sample_index
 import ./store { Reader }
@@ -56,7 +56,7 @@ fn plain_shared(bytes: [u8], earlier: [u8]) -> Int {
   plain_chunks(bytes).filter(chunk => held.has(chunk)).sum(chunk => chunk.size)
 }
 
-type Form = List<Part> where it.size <= 12
+type Form = List<Passage> where it.size <= 12
 type Forms = List<Form> where it.size <= 12
 
 test "nothing is overstated, however small the index" (forms: Forms, extra_slots: u8) {
@@ -72,7 +72,7 @@ test "nothing is overstated, however small the index" (forms: Forms, extra_slots
 }
 
 // How a document is made. The first number picks an earlier one.
-type Origin = fresh(Form) | copied(u8) | altered(u8, u16) | annexed(u8, Part)
+type Origin = fresh(Form) | copied(u8) | altered(u8, u16) | annexed(u8, Passage)
 type History = List<Origin> where it.size <= 24
 
 fn documents_from(history: [Origin], take first: List<u8>) -> List<List<u8>> {
@@ -145,7 +145,10 @@ fn office(seed: Int, count: Size, size: Size) -> List<List<u8>> {
   documents
 }
 
-test "forms made of the same parts get the plain scan's answers" (forms: Forms, extra_slots: u8) {
+test "forms made of the same passages get the plain scan's answers" (
+  forms: Forms,
+  extra_slots: u8,
+) {
   expect_plain_results(forms.map(form => document(form)), 2 + Int(extra_slots))
 }
 
@@ -169,7 +172,7 @@ test "small groups and pools change no answer" (
   expect_plain_results(office(seed, count % 32, 4000), 4096, sizes)
 }
 
-test "small groups and pools change no answer for forms of the same parts" (
+test "small groups and pools change no answer for forms of the same passages" (
   forms: Forms,
   pool: u16,
 ) {
@@ -238,7 +241,7 @@ test "revised reports of several stretches get the plain scan's answers" {
 
 // Every chunk of a short document is a sample, and a sample remembers three stretches.
 test "among four short documents, every repeat and the closest relative are found" (
-  forms: [[Part; 3]; 4],
+  forms: [[Passage; 3]; 4],
 ) {
   documents =
     forms.map(form => document(form)).map(bytes => plain_chunks(bytes).first_items(15).join([]))

@@ -1,4 +1,4 @@
-import ./fixtures { Part, document, noise }
+import ./fixtures { Passage, document, noise }
 
 fn expect_plain_cuts(bytes: [u8], room: Size = 1000) {
   var sizes = List.filled(room, u16(0))
@@ -13,8 +13,11 @@ fn expect_plain_cuts(bytes: [u8], room: Size = 1000) {
   expect sizes[..count] == expected.first_items(room)
 }
 
-test "any bytes are cut where the plain chunker cuts them" (bytes: List<u8>, parts: List<Part>) {
-  expect_plain_cuts(concat([bytes, document(parts)]))
+test "any bytes are cut where the plain chunker cuts them" (
+  bytes: List<u8>,
+  passages: List<Passage>,
+) {
+  expect_plain_cuts(concat([bytes, document(passages)]))
 }
 
 test "the bytes may end anywhere in a block" {
