@@ -1,6 +1,6 @@
 import system { FakeDisk }
-import ./candidates { Candidate }
 import ./fixtures { store_of }
+import ./plan_fixtures { plans_for, strong_links }
 import ./zip_fixtures { in_parts }
 
 with Fs, Disk, FileInfo, FileControl = FakeDisk.new()
@@ -10,16 +10,7 @@ fn bands_for(are_zipped: [Bool], choices: [StretchId?], max_files: Size) -> List
   content = List.filled(2 * stretches.spacing + 1, u8(0))
   package = in_parts(content, content.size)
   store = store_of(are_zipped.map(is_zipped => if is_zipped { package } else { content }), true)
-  plans = choices.map(choice => {
-    chosen: List<Candidate> = if choice is some(stretch) {
-      [Candidate { stretch, shared: 1 }]
-    } else {
-      []
-    }
-
-    Plan.new(chosen, sample_count: 1, pool_size: 1, may_repeat_itself: false)
-  })
-
+  plans = plans_for(choices.map(choice => if choice is some(id) { strong_links([id]) } else { [] }))
   arrange(store, plans, max_files)
 }
 

@@ -1,15 +1,7 @@
-import ./candidates { Candidate }
-
-// Each stretch takes 100 bytes of a pool, has 8 samples, and shares some with each that it chose.
-fn plans_for(choices: [List<(StretchId, Size)>]) -> List<Plan> {
-  choices.map(choice => {
-    chosen = choice.map(((stretch, shared)) => Candidate { stretch, shared })
-    Plan.new(chosen, sample_count: 8, pool_size: 100, may_repeat_itself: false)
-  })
-}
+import ./plan_fixtures { Links, plans_for }
 
 fn batches_for(
-  choices: [List<(StretchId, Size)>],
+  choices: [Links],
   max_size: Size,
   batch_size: Size = 1,
   bands: [List<StretchId>] = [],
@@ -19,13 +11,13 @@ fn batches_for(
 }
 
 test "related stretches are brought together, and those with nothing to compare are left out" {
-  choices: List<List<(StretchId, Size)>> = [[], [], [(1, 8)], [(0, 8)], [], [(2, 1)], [(3, 2)]]
+  choices: List<Links> = [[], [], [(1, 8)], [(0, 8)], [], [(2, 1)], [(3, 2)]]
   expect batches_for(choices, max_size: 1000) == [[3, 6], [2, 5]]
   expect batches_for(choices, max_size: 1000, batch_size: 301) == [[3, 6, 2, 5]]
 }
 
 test "if a group would be too large, it's the weak links that are cut" {
-  choices: List<List<(StretchId, Size)>> = [[], [(0, 1)], [(1, 7), (0, 1)], [(0, 8), (2, 1)]]
+  choices: List<Links> = [[], [(0, 1)], [(1, 7), (0, 1)], [(0, 8), (2, 1)]]
   expect batches_for(choices, max_size: 300) == [[3], [1, 2]]
   expect batches_for(choices, max_size: 400) == [[3, 1, 2]]
 }
@@ -37,12 +29,12 @@ test "a stretch is an outsider if it's chosen for a batch that it isn't in" {
 }
 
 test "a revision follows its parent, before the forms that only began from that" {
-  choices: List<List<(StretchId, Size)>> = [[], [(0, 3)], [(1, 3)], [(0, 8)], [(1, 8)], [(3, 8)]]
+  choices: List<Links> = [[], [(0, 3)], [(1, 3)], [(0, 8)], [(1, 8)], [(3, 8)]]
   expect batches_for(choices, max_size: 1000) == [[3, 5, 1, 4, 2]]
 }
 
 test "each band is a batch, in its own order, and the groups follow" {
-  choices: List<List<(StretchId, Size)>> = [[], [(0, 8)], [(1, 8)], [(2, 8)], [(3, 8)], [(4, 8)]]
+  choices: List<Links> = [[], [(0, 8)], [(1, 8)], [(2, 8)], [(3, 8)], [(4, 8)]]
   expect batches_for(choices, max_size: 1000, batch_size: 1000, bands: [[4, 0, 2], [5]])
     == [[4, 2], [5], [1, 3]]
 }

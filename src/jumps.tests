@@ -1,7 +1,7 @@
 import io
 import system { FakeDisk }
-import ./candidates { Candidate }
 import ./fixtures { store_of }
+import ./plan_fixtures { plans_for, strong_links }
 import ./stretches { spacing }
 import ./zip_fixtures { in_parts }
 
@@ -17,11 +17,7 @@ fn store_for(quote_count: Size) -> Store {
 
 // Each small file is a batch by itself.
 fn targets_for(quotes: [List<StretchId>], limit: Size = 100) -> List<StretchId> {
-  plans = (List.filled(10, List<StretchId>()) + quotes).map(quoted => {
-    chosen = quoted.map(stretch => Candidate { stretch, shared: 1 })
-    Plan.new(chosen, sample_count: 1, pool_size: 1, may_repeat_itself: false)
-  })
-
+  plans = plans_for(List.filled(10, strong_links([])) + quotes.map(quoted => strong_links(quoted)))
   targets(store_for(quotes.size), plans, groups.gather(plans, max_size: 0, batch_size: 1), limit)
 }
 
