@@ -5,12 +5,24 @@ import ./fixtures { Passage, document, noise, plain_chunks }
 import ./plain_scan { plain_results }
 import ./zip_fixtures { directory_at }
 
-// The files have the same time, so their paths give their order.
+// Each file's path and bytes. They all have the same time, so their paths give their order.
+type Files = List<(Str, [u8])>
+
+fn with_files(files: Files, scene: fn()) {
+  scenarios.run(main, autostart: false, files: files, scene)
+}
+
+fn expect_report(arguments: Str, files: Files, stdout: Str, stderr: Str = "") {
+  with_files(files, () => {
+    expect run_command(arguments) == CommandResult { stdout, stderr }
+  })
+}
+
 fn with_store(scene: fn()) {
   form = noise(1, 3000)
   revised = concat([form, "已审核"])
   other = noise(2, 1000)
-  files: List<(Str, [u8])> = [
+  files: Files = [
     ("store/2025/报销单", form),
     ("store/2026/人事/通知", other),
     ("store/2026/报销单", revised),
@@ -18,7 +30,7 @@ fn with_store(scene: fn()) {
     ("store/空白", []),
   ]
 
-  scenarios.run(main, autostart: false, files: files, scene)
+  with_files(files, scene)
 }
 
 test "the whole report" with scenarios {
@@ -101,7 +113,7 @@ test "in any tree, each file and folder is printed with its own figures" (tree: 
 
   paths = files.map(file => "store/{file.0}")
   saved = List.filled_by(files.size, i => (paths[i][..], files[i].1[..]))
-  scenarios.run(main, autostart: false, files: saved, () => {
+  with_files(saved, () => {
     tables = run_command("store").stdout.split_text("\n\n").map(section => rows_in(section))
     expect tables[0] == file_rows and tables[1] == folder_rows
   })
@@ -177,12 +189,12 @@ test "a name can't forge a line or an arrow, wherever it's printed" with scenari
     Samples: 1, from 1 chunk in 8 (more in short files).
 
     """
-  files: List<(Str, [u8])> = [
+  files: Files = [
     ("store/a\nb/c <- d", "form"),
     ("store/a\nb/e", "form"),
     ("store/a\nb/f\\", "form"),
   ]
-  scenarios.run(main, autostart: false, files: files, () => {
+  with_files(files, () => {
     file_details.chmod("store/a\nb/f\\", 0)
     expect run_command("store") == CommandResult {
       exit_code: 1,
@@ -220,13 +232,6 @@ fn numbered(first: Int, last: Int) -> Text {
 
 fn filled(form: Str, line: Int, word: Str) -> Text { form.replace("\n{line}\n", "\n{word}\n") }
 
-// The files have the same time, so their paths give their order.
-fn expect_report(arguments: Str, files: [(Str, Text)], expected: Str) {
-  scenarios.run(main, autostart: false, files: files.map(file => (file.0, file.1.bytes)), () => {
-    expect run_command(arguments) == CommandResult { stdout: expected }
-  })
-}
-
 test "a copy of a blank form is related to the blank, and not to a filled one" with scenarios {
   expected = """
         total   repeated     shared  file <- closest earlier relative
@@ -245,7 +250,7 @@ test "a copy of a blank form is related to the blank, and not to a filled one" w
 
     """
   blank = numbered(1, 2000)
-  files: List<(Str, Text)> = [
+  files: Files = [
     ("store/1-blank.txt", blank),
     ("store/2-filled.txt", filled(blank, 500, "approved")),
     ("store/3-filled.txt", filled(blank, 900, "approved")),
@@ -285,7 +290,7 @@ test "nothing remains of an old revision's backup" with scenarios {
     revisions.push(filled(revisions[i], line, "已审核"))
   }
 
-  files: List<(Str, Text)> = [
+  files: Files = [
     ("store/2021/登记表.txt", revisions[0]),
     ("store/2022/登记表.txt", revisions[1]),
     ("store/2023/登记表.txt", revisions[2]),
@@ -320,7 +325,7 @@ test "a copy's relative is the latest file that's identical to it" with scenario
 
     """
   blank = numbered(1, 900)
-  files: List<(Str, Text)> = [
+  files: Files = [
     ("store/a-blank.txt", blank),
     ("store/b-filled.txt", filled(blank, 814, "signed")),
     ("store/c-filled.txt", filled(blank, 589, "signed")),
@@ -357,7 +362,7 @@ test "a copy is found though the index has no sample of it" with scenarios {
 
     """
   notice = numbered(501, 621)
-  files: List<(Str, Text)> = [
+  files: Files = [
     ("store/a-notice.txt", notice),
     ("store/b0.txt", numbered(20_000, 20_600)),
     ("store/b1.txt", numbered(21_000, 21_600)),
@@ -386,7 +391,7 @@ test "an identical file is closer than a later one that holds as much" with scen
 
     """
   form = numbered(1, 674)
-  files: List<(Str, Text)> = [
+  files: Files = [
     ("store/1-form.txt", form),
     ("store/2-form-and-annex.txt", form + numbered(5001, 5200)),
     ("store/3-copy.txt", form),
@@ -414,7 +419,7 @@ test "one byte can be a copy, but an empty file or one that's only as long isn't
 
     """
   form = numbered(1, 700)
-  files: List<(Str, Text)> = [
+  files: Files = [
     ("store/1-form.txt", form),
     ("store/2-same-size.txt", filled(form, 350, "351")),
     ("store/3-empty.txt", ""),
@@ -435,12 +440,6 @@ fn sample(name: Str) -> List<u8> {
   bytes
 }
 
-fn expect_result(arguments: Str, files: [(Str, List<u8>)], stdout: Str, stderr: Str = "") {
-  scenarios.run(main, autostart: false, files: files.map(file => (file.0, file.1[..])), () => {
-    expect run_command(arguments) == CommandResult { stdout, stderr }
-  })
-}
-
 test "a zipped revision is related to last year's by its content" with scenarios {
   expected = """
         total   repeated     shared    on disk      saves  file <- closest earlier relative
@@ -457,12 +456,12 @@ test "a zipped revision is related to last year's by its content" with scenarios
     Samples: 15, from 1 chunk in 8 (more in short files).
 
     """
-  files: List<(Str, List<u8>)> = [
+  files: Files = [
     ("store/2025/登记表.docx", sample("form.docx")),
     ("store/2026/登记表.docx", sample("revised.docx")),
   ]
 
-  expect_result("--unpack store", files, expected)
+  expect_report("--unpack store", files, expected)
 }
 
 test "without --unpack, a package is only its own bytes" with scenarios {
@@ -480,12 +479,12 @@ test "without --unpack, a package is only its own bytes" with scenarios {
     Samples: 17, from 1 chunk in 8 (more in short files).
 
     """
-  files: List<(Str, List<u8>)> = [
+  files: Files = [
     ("store/2025/登记表.docx", sample("form.docx")),
     ("store/2026/登记表.docx", sample("revised.docx")),
   ]
 
-  expect_result("store", files, expected)
+  expect_report("store", files, expected)
 }
 
 test "the same content is a copy, however it's packed" with scenarios {
@@ -504,14 +503,14 @@ test "the same content is a copy, however it's packed" with scenarios {
     Samples: 13, from 1 chunk in 8 (more in short files).
 
     """
-  files: List<(Str, List<u8>)> = [
+  files: Files = [
     ("store/1-form.docx", sample("form.docx")),
     ("store/2-resaved.ofd", sample("resaved.ofd")),
     ("store/3-joined.docx", sample("joined.xml")),
     ("store/4-commented", sample("commented.docx")),
   ]
 
-  expect_result("--unpack store", files, expected)
+  expect_report("--unpack store", files, expected)
 }
 
 test "a package saves nothing unless less remains than its parts take" with scenarios {
@@ -533,14 +532,14 @@ test "a package saves nothing unless less remains than its parts take" with scen
     Samples: 36, from 1 chunk in 8 (more in short files).
 
     """
-  files: List<(Str, List<u8>)> = [
+  files: Files = [
     ("store/a/form.docx", sample("form.docx")),
     ("store/b/other.docx", sample("other.docx")),
     ("store/b/revised.docx", sample("revised.docx")),
     ("store/c/stored.docx", sample("stored.docx")),
   ]
 
-  expect_result("--unpack store", files, expected)
+  expect_report("--unpack store", files, expected)
 }
 
 test "a damaged package is named, and measured as stored" with scenarios {
@@ -565,14 +564,14 @@ test "a damaged package is named, and measured as stored" with scenarios {
     repeats: can't unpack 4-cut-short.docx: its directory is missing
 
     """
-  files: List<(Str, List<u8>)> = [
+  files: Files = [
     ("store/1-form.docx", sample("form.docx")),
     ("store/2-bad-checksum.docx", sample("bad-checksum.docx")),
     ("store/3-its-copy.docx", sample("bad-checksum.docx")),
-    ("store/4-cut-short.docx", sample("revised.docx")[..2831].list()),
+    ("store/4-cut-short.docx", sample("revised.docx")[..2831]),
   ]
 
-  expect_result("--unpack store", files, expected, named)
+  expect_report("--unpack store", files, expected, named)
 }
 
 test "a package isn't unpacked if it's encrypted, packed another way or overlapping"
@@ -599,14 +598,14 @@ test "a package isn't unpacked if it's encrypted, packed another way or overlapp
     repeats: can't unpack 4-four-bytes: its directory is missing
 
     """
-  files: List<(Str, List<u8>)> = [
+  files: Files = [
     ("store/1-encrypted.docx", sample("encrypted.docx")),
     ("store/2-other-method.docx", sample("other-method.docx")),
     ("store/3-overlapping.docx", sample("overlapping.docx")),
     ("store/4-four-bytes", ['P', 'K', 3, 4]),
   ]
 
-  expect_result("--unpack store", files, expected, named)
+  expect_report("--unpack store", files, expected, named)
 }
 
 test "a package in a package stays packed, and an empty one is no copy" with scenarios {
@@ -625,14 +624,14 @@ test "a package in a package stays packed, and an empty one is no copy" with sce
     Samples: 22, from 1 chunk in 8 (more in short files).
 
     """
-  files: List<(Str, List<u8>)> = [
+  files: Files = [
     ("store/1-form.docx", sample("bundled.docx")),
     ("store/2-bundle.zip", sample("bundle.zip")),
     ("store/3-hollow.zip", sample("hollow.zip")),
     ("store/4-hollow.zip", sample("hollow.zip")),
   ]
 
-  expect_result("--unpack store", files, expected)
+  expect_report("--unpack store", files, expected)
 }
 
 test "a copy of a package's content is found though the index has thinned" with scenarios {
@@ -652,21 +651,21 @@ test "a copy of a package's content is found though the index has thinned" with 
     Samples: 27, from 1 chunk in 16 (more in short files). The index filled, so a larger --memory may find more.
 
     """
-  files: List<(Str, List<u8>)> = [
+  files: Files = [
     ("store/1-form.docx", sample("form.docx")),
     ("store/2-other.docx", sample("other.docx")),
-    ("store/3-numbers.txt", numbered(1, 9000).into_bytes()),
-    ("store/4-more.txt", numbered(20_001, 29_000).into_bytes()),
+    ("store/3-numbers.txt", numbered(1, 9000)),
+    ("store/4-more.txt", numbered(20_001, 29_000)),
     ("store/5-resaved.docx", sample("resaved.docx")),
   ]
 
-  expect_result("--memory 1K --unpack store", files, expected)
+  expect_report("--memory 1K --unpack store", files, expected)
 }
 
 test "a flaw and a failed read are each named once, and only the read changes the exit code"
     with scenarios {
-  files: List<(Str, [u8])> = [("store/a\n", "PK\u{3}\u{4}"), ("store/b", sample("form.docx"))]
-  scenarios.run(main, autostart: false, files: files, () => {
+  files: Files = [("store/a\n", "PK\u{3}\u{4}"), ("store/b", sample("form.docx"))]
+  with_files(files, () => {
     file_details.chmod("store/b", 0)
     result = run_command("--unpack store")
     expect result.exit_code == 1
@@ -696,7 +695,7 @@ test "the columns are wide enough for what's on the disk" with scenarios {
   at = directory_at(hollow)
   var padded = concat([hollow[..at], List.filled(10_000_000, u8(0)), hollow[at..]])
   padded.store_le32(padded.size - 6, u32(at + 10_000_000))
-  expect_result("--unpack store", [("store/padded.zip", padded)], expected)
+  expect_report("--unpack store", [("store/padded.zip", padded)], expected)
 }
 
 test "a package with other bytes after its end is unpacked, and they aren't saved" with scenarios {
@@ -713,12 +712,12 @@ test "a package with other bytes after its end is unpacked, and they aren't save
     Samples: 13, from 1 chunk in 8 (more in short files).
 
     """
-  files: List<(Str, List<u8>)> = [
+  files: Files = [
     ("store/1-form.docx", sample("form.docx")),
     ("store/2-padded.docx", concat([sample("form.docx"), " ".repeat(600)])),
   ]
 
-  expect_result("--unpack store", files, expected)
+  expect_report("--unpack store", files, expected)
 }
 
 test "with --unit, both tables and the sentence are in that unit" with scenarios {
@@ -738,7 +737,7 @@ test "with --unit, both tables and the sentence are in that unit" with scenarios
 
     """
   form = numbered(1, 3012)
-  files: List<(Str, Text)> = [
+  files: Files = [
     ("store/2025/登记表.txt", form),
     ("store/2026/登记表.txt", filled(form, 1500, "已审核")),
     ("store/2026/通知.txt", numbered(70_000, 70_605)),
@@ -764,7 +763,7 @@ test "a size is rounded to the nearest tenth, with halves going up" with scenari
     Samples: 10, from 1 chunk in 8 (more in short files).
 
     """
-  files: List<(Str, Text)> = [
+  files: Files = [
     ("store/a-empty", ""),
     ("store/b-51", numbered(1000, 1009) + "1"),
     ("store/c-52", numbered(2000, 2009) + "20"),
@@ -792,7 +791,7 @@ test "--unit goes with --memory" with scenarios {
 
     """
   form = numbered(1, 1205)
-  files: List<(Str, Text)> = [("store/a/form.txt", form), ("store/b/copy.txt", form)]
+  files: Files = [("store/a/form.txt", form), ("store/b/copy.txt", form)]
 
   expect_report("--unit K --memory 1M store", files, expected)
 }
@@ -810,7 +809,7 @@ test "sizes can be in MiB" with scenarios {
     Samples: 13, from 1 chunk in 8 (more in short files).
 
     """
-  files: List<(Str, Text)> = [
+  files: Files = [
     ("store/annex.txt", numbered(100_000, 107_488) + "107489"),
     ("store/note.txt", numbered(1, 100)),
   ]
@@ -835,7 +834,7 @@ test "percentages come from the exact bytes, even if every size is 0.0" with sce
 
     """
   form = numbered(1, 900)
-  files: List<(Str, Text)> = [
+  files: Files = [
     ("store/a/form.txt", form),
     ("store/b/copy.txt", form),
     ("store/b/notice.txt", numbered(5000, 5200)),
@@ -860,12 +859,12 @@ test "the columns that --unpack adds are in the unit too" with scenarios {
     Samples: 11, from 1 chunk in 8 (more in short files).
 
     """
-  files: List<(Str, List<u8>)> = [
+  files: Files = [
     ("store/2025/登记表.docx", sample("short.docx")),
     ("store/2026/登记表.docx", sample("short-revised.docx")),
   ]
 
-  expect_result("--unpack --unit K store", files, expected)
+  expect_report("--unpack --unit K store", files, expected)
 }
 
 test "any other unit is a wrong command line" with scenarios {
@@ -899,16 +898,11 @@ test "rounding overstates no saving, and leaves a copy wholly repeated" with sce
 
 test "the sentence gives the table's total, even if that's rounded down" with scenarios {
   form = "x".repeat(190)
-  scenarios.run(
-    main,
-    autostart: false,
-    files: [("store/a", form.bytes), ("store/b", form.bytes)],
-    () => {
-      report_text = run_command("--unit K store").stdout
-      expect report_text.contains("\n      0.3        0.1        0.2   50.0%  .\n")
-      expect report_text.contains("at least 0.1 of 0.3 KiB (50.0%).")
-    },
-  )
+  with_files([("store/a", form), ("store/b", form)], () => {
+    report_text = run_command("--unit K store").stdout
+    expect report_text.contains("\n      0.3        0.1        0.2   50.0%  .\n")
+    expect report_text.contains("at least 0.1 of 0.3 KiB (50.0%).")
+  })
 }
 
 test "--unit changes neither the messages nor the exit code" with scenarios {
@@ -935,9 +929,9 @@ test "a package is unpacked though a ZIP with ZIP64's records is joined after it
     Samples: 10, from 1 chunk in 8 (more in short files).
 
     """
-  files: List<(Str, List<u8>)> = [("store/form.docx", sample("with-zip64.docx"))]
+  files: Files = [("store/form.docx", sample("with-zip64.docx"))]
 
-  expect_result("--unpack store", files, expected)
+  expect_report("--unpack store", files, expected)
 }
 
 test "a joined ZIP is no part of a package's content" with scenarios {
@@ -958,13 +952,13 @@ test "a joined ZIP is no part of a package's content" with scenarios {
     Samples: 12, from 1 chunk in 8 (more in short files).
 
     """
-  files: List<(Str, List<u8>)> = [
+  files: Files = [
     ("store/1/form.docx", sample("without-zip64.docx")),
     ("store/2/joined.docx", sample("with-zip64.docx")),
     ("store/3/revised.docx", sample("revised-with-zip64.docx")),
   ]
 
-  expect_result("--unpack store", files, expected)
+  expect_report("--unpack store", files, expected)
 }
 
 test "a damaged package is refused, whatever is joined after it" with scenarios {
@@ -980,10 +974,10 @@ test "a damaged package is refused, whatever is joined after it" with scenarios 
     Samples: 5, from 1 chunk in 8 (more in short files).
 
     """
-  files: List<(Str, List<u8>)> = [("store/broken.docx", sample("broken-with-zip64.docx"))]
+  files: Files = [("store/broken.docx", sample("broken-with-zip64.docx"))]
 
   named = "repeats: can't unpack broken.docx: its directory is damaged\n"
-  expect_result("--unpack store", files, expected, named)
+  expect_report("--unpack store", files, expected, named)
 }
 
 test "each day's zipped sheet is related to the day before's" with scenarios {
@@ -1003,7 +997,7 @@ test "each day's zipped sheet is related to the day before's" with scenarios {
     Samples: 17, from 1 chunk in 8 (more in short files).
 
     """
-  files: List<(Str, List<u8>)> = [
+  files: Files = [
     ("store/day-0.xlsx", sample("day-0.xlsx")),
     ("store/day-1.xlsx", sample("day-1.xlsx")),
     ("store/day-2.xlsx", sample("day-2.xlsx")),
@@ -1011,7 +1005,7 @@ test "each day's zipped sheet is related to the day before's" with scenarios {
     ("store/day-4.xlsx", sample("day-4.xlsx")),
   ]
 
-  expect_result("--unpack store", files, expected)
+  expect_report("--unpack store", files, expected)
 }
 
 test "zipped files that quote from several others get each of those repeats" with scenarios {
@@ -1032,7 +1026,7 @@ test "zipped files that quote from several others get each of those repeats" wit
     Samples: 46, from 1 chunk in 8 (more in short files).
 
     """
-  files: List<(Str, List<u8>)> = [
+  files: Files = [
     ("store/ledger-0.xlsx", sample("ledger-0.xlsx")),
     ("store/ledger-1.xlsx", sample("ledger-1.xlsx")),
     ("store/ledger-2.xlsx", sample("ledger-2.xlsx")),
@@ -1041,7 +1035,7 @@ test "zipped files that quote from several others get each of those repeats" wit
     ("store/person-2.docx", sample("person-2.docx")),
   ]
 
-  expect_result("--unpack store", files, expected)
+  expect_report("--unpack store", files, expected)
 }
 
 test "a numbered list of results loses little to a removed row" with scenarios {
@@ -1057,10 +1051,10 @@ test "a numbered list of results loses little to a removed row" with scenarios {
     Samples: 9, from 1 chunk in 8 (more in short files).
 
     """
-  files: List<(Str, List<u8>)> = [
+  files: Files = [
     ("store/a.csv", sample("results-a.csv")),
     ("store/b.csv", sample("results-b.csv")),
   ]
 
-  expect_result("store", files, expected)
+  expect_report("store", files, expected)
 }
