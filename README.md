@@ -143,4 +143,4 @@ NOTES.md has the rules that a change has to keep. Begin reading at src/main.stet
 | Add up the figures and print them | tally, units, report |
 | Define the terms that claims use | repeats, never_overstated, probing |
 
-A module's tests are beside it, and src/main.tests runs the whole command on a simulated machine. The scripts in test/ run the built program.
+A module's tests are beside it, while src/main.tests and src/end_to_end/ run the whole command on a simulated machine. The scripts in test/ run the built program.

@@ -39,6 +39,22 @@ pub fn document(passages: [Passage]) -> List<u8> {
   })
 }
 
+// Returns a line for each number, as `seq` prints them.
+pub fn numbered(first: Int, last: Int) -> Text {
+  List.filled_by(last - first + 1, i => "{first + i}\n").join("")
+}
+
+// Puts a word in place of one numbered line.
+pub fn filled(form: Str, line: Int, word: Str) -> Text { form.replace("\n{line}\n", "\n{word}\n") }
+
+// These files are the owner's own examples.
+const samples = embed "samples/"
+
+pub fn sample(name: Str) -> List<u8> {
+  (_, bytes) = samples.first_where(file => file.0 == name) else panic("there's no such sample")
+  bytes
+}
+
 // Returns a list of two different rows, in which the second is this many times rarer.
 pub fn two_row_list(seed: Int, size: Size, rarity: Size = 1) -> List<u8> {
   var rng = random.new(seed), list = List<u8>()
