@@ -48,6 +48,15 @@ test "a wrong command line, or a store that can't be opened, exits with 2" with 
   })
 }
 
+test "the message names the option or the folder that's wrong" with scenarios {
+  with_files([("store/form.txt", "1\n")], () => {
+    for (arguments, name) in [("--memory 1023 store", "--memory"), ("nowhere", "nowhere")] {
+      result = run_command(arguments)
+      expect result.exit_code == 2 and result.stdout == "" and result.stderr.contains(name)
+    }
+  })
+}
+
 test "any other unit is a wrong command line" with scenarios {
   with_store(() => {
     for option in ["--unit KB", "--unit k", "--unit T", "--unit bytes", "--unit=", "--unit"] {

@@ -1,7 +1,7 @@
 // What the report prints, and where.
 import file_details
 import server/scenarios { CommandResult, run_command }
-import ../fixtures { Passage, document, filled, noise, plain_chunks, sample }
+import ../fixtures { Passage, document, filled, noise, numbered, plain_chunks, sample }
 import ../main { Files, expect_report, with_files, with_store }
 import ../plain_scan { plain_results }
 import ../zip_fixtures { directory_at }
@@ -90,6 +90,35 @@ test "in any tree, each file and folder is printed with its own figures" (tree: 
     tables = run_command("store").stdout.split_text("\n\n").map(section => rows_in(section))
     expect tables[0] == file_rows and tables[1] == folder_rows
   })
+}
+
+test "folders with similar names are kept apart, and a file that repeats itself has no relative"
+    with scenarios {
+  expected = """
+        total   repeated     shared  file <- closest earlier relative
+        6,984      2,663          -  a.b/twice.txt
+        1,005          0          -  a/b/c/x \\x3c- y.txt
+        1,005      1,005      1,005  ab/copy.txt <- a/b/c/x \\x3c- y.txt
+
+        total   repeated  remaining   saved  folder
+        8,994      3,668      5,326   40.7%  .
+        1,005          0      1,005    0.0%  a
+        6,984      2,663      4,321   38.1%  a.b
+        1,005          0      1,005    0.0%  a/b
+        1,005          0      1,005    0.0%  a/b/c
+        1,005      1,005          0  100.0%  ab
+
+    Files: 3. Storing repeats once would save at least 3,668 of 8,994 bytes (40.7%).
+    Samples: 13, from 1 chunk in 8 (more in short files).
+
+    """
+  files: Files = [
+    ("store/a.b/twice.txt", numbered(1, 900).repeat(2)),
+    ("store/a/b/c/x <- y.txt", numbered(5000, 5200)),
+    ("store/ab/copy.txt", numbered(5000, 5200)),
+  ]
+
+  expect_report("store", files, expected)
 }
 
 test "a name can't forge a line or an arrow, wherever it's printed" with scenarios {

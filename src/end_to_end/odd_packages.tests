@@ -136,6 +136,27 @@ test "a joined ZIP is no part of a package's content" with scenarios {
   expect_report("--unpack store", files, expected)
 }
 
+test "a ZIP that was updated by appending a new directory is measured as it was before"
+    with scenarios {
+  expected = """
+        total   repeated     shared    on disk      saves  file <- closest earlier relative
+        1,603          0          -      1,711          0  1-form.zip
+        1,603      1,603      1,603      3,006      1,603  2-updated.zip <- 1-form.zip
+
+        total   repeated  remaining    on disk      saves   saved  folder
+        3,206      1,603      1,603      4,717      1,603   33.9%  .
+
+    Files: 2. Storing repeats once would save at least 1,603 of 4,717 bytes (33.9%).
+    Packages: 2 unpacked, 0 measured as stored.
+    Samples: 4, from 1 chunk in 8 (more in short files).
+
+    """
+  updated = sample("updated.zip")
+  files: Files = [("store/1-form.zip", updated[..1711]), ("store/2-updated.zip", updated)]
+
+  expect_report("--unpack store", files, expected)
+}
+
 test "a damaged package is refused, whatever is joined after it" with scenarios {
   expected = """
         total   repeated     shared    on disk      saves  file <- closest earlier relative

@@ -171,6 +171,28 @@ test "rounding overstates no saving, and leaves a copy wholly repeated" with sce
   expect_report("--unit K store", [("store/a/form", form), ("store/b/copy", form)], expected)
 }
 
+test "a copy's total is rounded down, though its length on disk isn't" with scenarios {
+  expected = """
+        total   repeated     shared    on disk      saves  file <- closest earlier relative
+          1.0        0.0          -        1.0        0.0  a/form.txt
+          0.9        0.9        0.9        1.0        0.9  b/copy.txt <- a/form.txt
+
+        total   repeated  remaining    on disk      saves   saved  folder
+          1.9        0.9        1.0        2.0        0.9   50.0%  .
+          1.0        0.0        1.0        1.0        0.0    0.0%  a
+          0.9        0.9        0.0        1.0        0.9  100.0%  b
+
+    Files: 2. Storing repeats once would save at least 0.9 of 2.0 KiB (50.0%).
+    Packages: 0 unpacked, 0 measured as stored.
+    Samples: 3, from 1 chunk in 8 (more in short files).
+
+    """
+  form = numbered(3000, 3199)
+  files: Files = [("store/a/form.txt", form), ("store/b/copy.txt", form)]
+
+  expect_report("--unpack --unit K store", files, expected)
+}
+
 test "the sentence gives the table's total, even if that's rounded down" with scenarios {
   form = "x".repeat(190)
   with_files([("store/a", form), ("store/b", form)], () => {

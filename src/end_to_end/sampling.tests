@@ -1,7 +1,31 @@
 // The repeats that samples lead to, and what happens when the index fills.
 import server/scenarios { run_command }
-import ../fixtures { noise, sample }
+import ../fixtures { filled, noise, numbered, sample }
 import ../main { Files, expect_report, with_store }
+
+test "a revision and an extract are found in files of two stretches" with scenarios {
+  expected = """
+        total   repeated     shared  file <- closest earlier relative
+      288,894          0          -  1-register.txt
+      291,898    284,467    284,467  2-revised.txt <- 1-register.txt
+        6,006      5,291      5,291  3-extract.txt <- 2-revised.txt
+
+        total   repeated  remaining   saved  folder
+      586,798    289,758    297,040   49.3%  .
+
+    Files: 3. Storing repeats once would save at least 289,758 of 586,798 bytes (49.3%).
+    Samples: 113, from 1 chunk in 8 (more in short files).
+
+    """
+  register = numbered(1, 50_000)
+  files: Files = [
+    ("store/1-register.txt", register),
+    ("store/2-revised.txt", numbered(90_001, 90_500) + filled(register, 48_000, "已审核")),
+    ("store/3-extract.txt", numbered(45_000, 46_000)),
+  ]
+
+  expect_report("store", files, expected)
+}
 
 test "a numbered list of results loses little to a removed row" with scenarios {
   expected = """
@@ -19,6 +43,50 @@ test "a numbered list of results loses little to a removed row" with scenarios {
   files: Files = [
     ("store/a.csv", sample("results-a.csv")),
     ("store/b.csv", sample("results-b.csv")),
+  ]
+
+  expect_report("store", files, expected)
+}
+
+test "a list of two different rows loses little to a removed row" with scenarios {
+  expected = """
+        total   repeated     shared  file <- closest earlier relative
+       37,973          0          -  a.csv
+       37,965     37,012     37,012  b.csv <- a.csv
+
+        total   repeated  remaining   saved  folder
+       75,938     37,012     38,926   48.7%  .
+
+    Files: 2. Storing repeats once would save at least 37,012 of 75,938 bytes (48.7%).
+    Samples: 18, from 1 chunk in 8 (more in short files).
+
+    """
+  rows = List.filled_by(4000, i => if i * i % 10_007 % 2 == 0 { "合格\r\n" } else { "不合格\r\n" })
+  files: Files = [
+    ("store/a.csv", rows.join("")),
+    ("store/b.csv", rows[..4].join("") + rows[5..].join("")),
+  ]
+
+  expect_report("store", files, expected)
+}
+
+test "a list whose rows differ only in their numbers loses little to a removed row" with scenarios {
+  expected = """
+        total   repeated     shared  file <- closest earlier relative
+       30,000          0          -  a.csv
+       29,940     29,760     29,760  b.csv <- a.csv
+
+        total   repeated  remaining   saved  folder
+       59,940     29,760     30,180   49.6%  .
+
+    Files: 2. Storing repeats once would save at least 29,760 of 59,940 bytes (49.6%).
+    Samples: 31, from 1 chunk in 8 (more in short files).
+
+    """
+  rows = List.filled_by(500, i => "{(i + 1).zero_pad(6)},档案移交登记表,第7科,已审核,永久保存\n")
+  files: Files = [
+    ("store/a.csv", rows.join("")),
+    ("store/b.csv", rows[..4].join("") + rows[5..].join("")),
   ]
 
   expect_report("store", files, expected)
