@@ -1,4 +1,4 @@
-# Writes the store that TICKET.md describes, with 150,500 files and 3.7 GB at a SCALE of 1.
+# Writes an office's store of forms and reports, with 150,500 files and 3.7 GB at a SCALE of 1.
 #
 #     python3 bench/make_load.py FOLDER [SCALE [BOILERPLATE]]
 #

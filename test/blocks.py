@@ -3,9 +3,9 @@
 # work has to go by a package's size, packed and unpacked, however it's divided into blocks.
 import os
 import random
-import struct
-import subprocess
 import zlib
+
+from common import measure, one_part_zip
 
 rng = random.Random(1)
 rows = [b'<row r="%d"><c><v>%d</v></c></row>\n' % (i, rng.randrange(10**9)) for i in range(160_000)]
@@ -19,14 +19,11 @@ def deflated(pieces, flush=zlib.Z_NO_FLUSH, level=6):
 def cost(packed):
     """Returns the processor time for each byte, packed or not, of a package with this one part."""
     content = zlib.decompress(packed, -15)
-    figures = struct.pack("<3HI3IHH", 20, 0, 8, 0, zlib.crc32(content), len(packed), len(content), 0, 0)
-    header, entry = b"PK\3\4" + figures, b"PK\1\2\24\0" + figures + bytes(14)
-    end = struct.pack("<4sI2H2IH", b"PK\5\6", 0, 1, 1, len(entry), len(header) + len(packed), 0)
     with open("store/sheet", "wb") as file:
-        file.write(header + packed + entry + end)
+        file.write(one_part_zip(packed, content))
     before = os.times()
-    report = subprocess.check_output([os.environ["PROGRAM"], "--unpack", "store"], text=True)
-    assert report.splitlines()[1].split()[0] == f"{len(content):,}", report
+    [sheet] = measure("--unpack", "store").files
+    assert sheet.total == len(content), sheet
     return (sum(os.times()[2:4]) - sum(before[2:4])) / (len(packed) + len(content))
 
 

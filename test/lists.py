@@ -3,7 +3,8 @@
 # At least 95% of the revision has to be repeated.
 import os
 import random
-import subprocess
+
+from common import measure
 
 WORDS = ["合格 不合格", "已审核 未审核", "是 否", "男 女", "通过 未通过 待定", "true false", "PASS FAIL", "0 1"]
 
@@ -44,9 +45,8 @@ def share_found(seed, size):
     for name, content in [("a", rows), ("b", revised)]:
         with open(f"store/{name}", "wb") as file:
             file.write(b"".join(content))
-    report = subprocess.check_output([os.environ["PROGRAM"], "store"], text=True)
-    total, repeated, _, *names = report.splitlines()[2].replace(",", "").split()
-    return int(repeated) / int(total) if names == ["b", "<-", "a"] else 0
+    revision = measure("store").files[1]
+    return revision.repeated / revision.total if (revision.path, revision.relative) == ("b", "a") else 0
 
 
 os.mkdir("store")

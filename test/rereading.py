@@ -5,10 +5,10 @@ import itertools
 import os
 import random
 import shutil
-import struct
-import subprocess
 import sys
 import zlib
+
+from common import measure, one_part_zip
 
 if not os.path.exists("/proc/self/io"):
     with open(os.environ["SKIP_FILE"], "w") as file:
@@ -30,11 +30,7 @@ def packed(piece):
 
 def package(pieces):
     """Each piece is packed by itself, so that a revision is quick to make."""
-    part, content = b"".join(map(packed, pieces)) + b"\3\0", b"".join(pieces)
-    figures = struct.pack("<3HI3IHH", 20, 0, 8, 0, zlib.crc32(content), len(part), len(content), 0, 0)
-    header, listed = b"PK\3\4" + figures, b"PK\1\2\24\0" + figures + bytes(14)
-    end = struct.pack("<4sI2H2IH", b"PK\5\6", 0, 1, 1, len(listed), len(header) + len(part), 0)
-    return header + part + listed + end
+    return one_part_zip(b"".join(map(packed, pieces)) + b"\3\0", b"".join(pieces))
 
 
 def bytes_read():
@@ -42,7 +38,7 @@ def bytes_read():
         return int(file.readline().split()[1])
 
 
-def measure(files):
+def count_reads(files):
     """Returns how many times over the store was read, and each file's figures for its content."""
     os.mkdir("store")
     size = 0
@@ -50,11 +46,10 @@ def measure(files):
         with open(f"store/{number:05}", "wb") as file:
             size += file.write(data)
     before = bytes_read()
-    report = subprocess.check_output([os.environ["PROGRAM"], "--unpack", "store"], text=True)
+    report = measure("--unpack", "store")
     times = (bytes_read() - before) / size
     shutil.rmtree("store")
-    rows = [line.split() for line in report.split("\n\n")[0].splitlines()]
-    return times, [row[:3] + row[5:] for row in rows]
+    return times, [file.content_only() for file in report.files]
 
 
 def revisions(count, change, documents=1):
@@ -105,8 +100,8 @@ def anthologies(volumes, count):
 def waste(documents, zipped_every=1):
     """Returns how many times as much is read as for plain files, whose figures have to be the same."""
     kinds = itertools.cycle([package] + [b"".join] * (zipped_every - 1))
-    times, figures = measure(kind(pieces) for kind, pieces in zip(kinds, documents))
-    plain_times, plain_figures = measure(map(b"".join, documents))
+    times, figures = count_reads(kind(pieces) for kind, pieces in zip(kinds, documents))
+    plain_times, plain_figures = count_reads(map(b"".join, documents))
     assert figures == plain_figures
     packed.cache_clear()
     return round(times / plain_times, 1)

@@ -4,17 +4,13 @@ import math
 import os
 import random
 import re
-import subprocess
 import zipfile
 from fractions import Fraction
 
+from common import run, split_report
+
 rng = random.Random(1)
 UNITS = {"K": 1024, "M": 1024**2, "G": 1024**3}
-
-
-def run(*arguments):
-    result = subprocess.run([os.environ["PROGRAM"], *arguments], capture_output=True, text=True)
-    return result.returncode, result.stderr, result.stdout
 
 
 def nearest(tenths):
@@ -37,19 +33,16 @@ def rounded(exact):
 
 def table_in(letter, table):
     """Returns each line's cells by heading, and the rest of the line."""
-    heading, *lines = table.splitlines()
-    names = re.findall("total|repeated|shared|remaining|on disk|saves", heading)
-    rows = [(dict(zip(names, names)), heading.partition(names[-1])[2])]
-    for line in lines:
-        *cells, rest = re.fullmatch(r" *([\d,]+|-)" * len(names) + "(  .*)", line).groups()
-        sizes = {name: int(cell.replace(",", "")) for name, cell in zip(names, cells) if cell != "-"}
+    names = table.headings
+    rows = [(dict(zip(names, names)), table.rest_of_heading)]
+    for sizes, rest in table.rows:
         exact = {name: Fraction(10 * size, UNITS[letter]) for name, size in sizes.items()}
         rows.append((dict.fromkeys(names, "-") | rounded(exact), rest))
     return rows
 
 
 def report_in(letter, report):
-    files, folders, summary = report.split("\n\n")
+    files, folders, summary = split_report(report)
     tables = [table_in(letter, files), table_in(letter, folders)]
     width = max(9, *(len(cell) for table in tables for row, _ in table for cell in row.values()))
     sections = [

@@ -5,25 +5,23 @@ import io
 import os
 import random
 import re
-import struct
-import subprocess
 import warnings
 import zipfile
 import zlib
+
+from common import measure, one_part_zip
 
 rng = random.Random(1)
 LIMIT = 16 << 20
 warnings.simplefilter("ignore")  # Some names are repeated on purpose.
 
 
-def run(*arguments):
-    """Returns the report's rows for files, its last lines, and the files that weren't unpacked."""
-    result = subprocess.run([os.environ["PROGRAM"], *arguments], capture_output=True, text=True)
-    assert result.returncode == 0, result.stderr
-    named = re.findall(r"^repeats: can't unpack (\S+): .+$", result.stderr, re.MULTILINE)
-    assert len(named) == len(set(named)) == len(result.stderr.splitlines()), result.stderr
-    files, _, summary = result.stdout.replace(",", "").split("\n\n")
-    return [line.split() for line in files.splitlines()[1:]], summary.splitlines(), set(named)
+def refused_in(report):
+    """Returns the files that weren't unpacked. Each is named once, and there's no other message."""
+    matches = [re.fullmatch(r"repeats: can't unpack (\S+): .+", line) for line in report.messages]
+    named = {match[1] for match in matches if match}
+    assert len(named) == len(report.messages), report.messages
+    return named
 
 
 def save(folder, number, data):
@@ -46,16 +44,17 @@ def check(folder, packages, contents, memories=("256M",)):
         save(folder, number, package)
         save(f"{folder}-by-hand", number, content[0] if content else package)
     for memory in memories:
-        rows, summary, named = run("--unpack", "--memory", memory, folder)
-        plain_rows, plain_summary, _ = run("--memory", memory, f"{folder}-by-hand")
+        report = measure("--unpack", "--memory", memory, folder)
+        plain = measure("--memory", memory, f"{folder}-by-hand")
+        named = refused_in(report)
         assert named == {f"{n:05}" for n, content in enumerate(contents) if not content}, named
-        assert [row[:3] + row[5:] for row in rows] == plain_rows and summary[2] == plain_summary[1]
+        assert [file.content_only() for file in report.files] == plain.files and not plain.messages
         unpacked = len(packages) - len(named)
-        assert summary[1] == f"Packages: {unpacked} unpacked {len(named)} measured as stored."
-        for row, package, content in zip(rows, packages, contents, strict=True):
-            total, repeated, on_disk, saves = (int(row[i]) for i in [0, 1, 3, 4])
-            freed = content[1] - (total - repeated) if content else repeated
-            assert on_disk == len(package) and saves == max(0, min(freed, repeated)), row
+        assert report.summary[1] == f"Packages: {unpacked:,} unpacked, {len(named):,} measured as stored."
+        assert report.summary[2] == plain.summary[1]
+        for file, package, content in zip(report.files, packages, contents, strict=True):
+            freed = content[1] - (file.total - file.repeated) if content else file.repeated
+            assert file.on_disk == len(package) and file.saves == max(0, min(freed, file.repeated)), file
 
 
 class Pipe(io.BytesIO):
@@ -100,14 +99,6 @@ for _ in range(600):
 check("forms", packages, list(map(unzipped, packages)), ["256M", "4K"])
 
 
-def wrapped(packed, content):
-    """Returns a package of one deflated part, which is said to have this content."""
-    figures = struct.pack("<3HI3IHH", 20, 0, 8, 0, zlib.crc32(content), len(packed), len(content), 0, 0)
-    header, entry = b"PK\3\4" + figures, b"PK\1\2\24\0" + figures + bytes(14)
-    end = struct.pack("<4sI2H2IH", b"PK\5\6", 0, 1, 1, len(entry), len(header) + len(packed), 0)
-    return header + packed + entry + end
-
-
 # Packed bytes with a bit or two changed are unpacked just if zlib unpacks them, and to the same.
 packages, contents = [], []
 for _ in range(5000):
@@ -121,7 +112,7 @@ for _ in range(5000):
         content = unpacker.decompress(packed)
     except zlib.error:
         pass
-    packages.append(wrapped(packed, content))
+    packages.append(one_part_zip(packed, content))
     contents.append((content, len(packed)) if unpacker.eof and not unpacker.unused_data else None)
 assert 1000 < contents.count(None) < 4000
 check("changed", packages, contents)
@@ -140,12 +131,14 @@ named = [("a" * 65_530 + f"{rng.randrange(99_999):05}", text(500)) for _ in rang
 sound = [zipped(many, [1]), zipped(many, [None]), zipped(named)]
 packer = zlib.compressobj(1, wbits=-15)
 bomb = b"".join(packer.compress(bytes(LIMIT)) for _ in range(16)) + packer.flush()
-refused = [zipped(many + [("z", b"")], [None]), zipped([("a", bytes(LIMIT + 1))]), wrapped(bomb, bytes(9))]
-hollow = wrapped(b"\x02\x08\x20\x80\x00" * 2_500_000 + b"\x03\x00", b"")
+refused = [zipped(many + [("z", b"")], [None]), zipped([("a", bytes(LIMIT + 1))])]
+refused.append(one_part_zip(bomb, bytes(9)))
+hollow = one_part_zip(b"\x02\x08\x20\x80\x00" * 2_500_000 + b"\x03\x00", b"")
 check("odd", sound + [hollow] + refused, list(map(unzipped, sound + [hollow])) + [None] * 3)
 
 # A file of any length may begin like a package.
 save("huge", 0, b"PK\3\4")
 os.truncate("huge/00000", (1 << 32) + 1)
-rows, _, named = run("--unpack", "huge")
-assert named == {"00000"} and rows[0][0] == rows[0][3] == str((1 << 32) + 1), rows
+report = measure("--unpack", "huge")
+[huge] = report.files
+assert refused_in(report) == {"00000"} and huge.total == huge.on_disk == (1 << 32) + 1, huge
