@@ -140,7 +140,7 @@ NOTES.md has the rules that a change has to keep. Begin reading at src/main.stet
 | Put the comparisons in a quick order | groups, bands, jumps |
 | Compare stretches (the second pass) | worker, pool, compare, ledger |
 | Find exact copies (the third pass) | copies, digest |
-| Add up the figures and print them | tally, units, report |
+| Add up the figures and print them | tally, folder_sums, units, report |
 | Define the terms that claims use | repeats, never_overstated, probing |
 
 A module's tests are beside it, while src/main.tests and src/end_to_end/ run the whole command on a simulated machine. The scripts in test/ run the built program.
