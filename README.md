@@ -114,7 +114,7 @@ Beside the index, the program needs up to about 10 MB for each core, 250 bytes a
 - **Files are only read.** A read of a stretch that fails in the second or third pass is noted.
 - **A package is only unpacked if every part passed its check,** and the parts' sizes add up to no more than 16 MiB.
 - **`saves` follows the rule above,** for the packed sizes that were read from the directory. It's never more than `repeated`, or than storing only the remaining bytes would free.
-- **Rounding overstates no percentage, and no folder's saving.** A rounded size is off by less than 1 in its last digit, and a folder's rounded `repeated` and `remaining` add up to its rounded `total`.
+- **Rounding overstates no saving or percentage.** A rounded size is off by less than 1 in its last digit, and a folder's rounded `repeated` and `remaining` add up to its rounded `total`.
 
 ## What's only tested
 `stet test --scripts` runs the tests, which cover the rest:
@@ -123,7 +123,7 @@ Beside the index, the program needs up to about 10 MB for each core, 250 bytes a
 - **What the proofs take for granted is so.** Identical files get the same hash, a summary has all of its stretch's chunks, a slot takes 24 bytes, and an index that's sized for a small store has room for all of it.
 - **The right files are listed and opened,** in the right order and folders, and each that can't be read is named.
 - **Packages are unpacked to the right bytes.** Sound ones are accepted, each flaw is caught, and a joined ZIP changes nothing. Python's zipfile and zlib give the expected answers.
-- **The options are read rightly, and the report is printed rightly,** with each figure in its place and its unit, and a file's savings rounded down.
+- **The options are read rightly, and the report is printed rightly,** with each figure in its place and its unit.
 - **Little work is wasted,** on long packages or on files that were crafted to have one hash.
 
 Two things are checked on every run instead. The program stops if a stretch would be counted twice, or a file would have more repeated bytes than its size. And each read checks that its file still has the size, time and identity that it was listed with.

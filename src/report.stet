@@ -1,14 +1,14 @@
 // Writes the report: the files, then the folders, and last the summary, where a terminal shows it.
 import cores
 import system
+import ./folder_sums
 import ./listing
 import ./sample_index
 import ./scan { Findings }
 import ./store { Packing, Store }
 import ./survey { Sampling }
 import ./tally { Figure, FolderTallies, Tally, is_within }
-import ./units { Unit }
-import ./folder_sums
+import ./units { Rounded, Unit }
 
 // A core writes this many files' lines at a time, and that many pieces are in memory at once.
 const lines_in_piece = 512
@@ -18,56 +18,106 @@ const pieces_at_once = 16
 pub fn write<E>(store: Store, findings: Findings, unit: Unit, print: fn(Str) fails E) {
   folders = folder_sums.tally_folders(store, findings)
   whole = folders.by_path[""]
-  width = max(unit.format(largest_size(store, findings, unit, whole)).size, "remaining".size)
+  layout = Layout.new(store, findings, unit, whole)
   prefixes = store.folders.map(path => printable(listing.path_in(path, "")))
 
-  headings = columns(width, store, ["total", "repeated", "shared", "on disk", "saves"])
-  print("{headings}  file <- closest earlier relative\n")
-  for batch in store.by_path.chunks(lines_in_piece * pieces_at_once) {
-    pieces = cores.map(batch.chunks(lines_in_piece).list(), numbers => {
-      file_lines(width, unit, store, findings, prefixes, numbers)
+  print("{layout.headings(layout.file_columns)}file <- closest earlier relative\n")
+  for files in store.by_path.chunks(lines_in_piece * pieces_at_once) {
+    pieces = cores.map(files.chunks(lines_in_piece).list(), numbers => {
+      file_lines(layout, store, findings, prefixes, numbers)
     })
 
     for piece in pieces { print(piece) }
   }
 
-  folder_headings = columns(width, store, ["total", "repeated", "remaining", "on disk", "saves"])
-  print("\n{folder_headings}   saved  folder\n")
-  for path, tally in folders.by_path { print("{folder_line(width, unit, store, path, tally)}\n") }
+  print("\n{layout.headings(layout.folder_columns)} saved  folder\n")
+  for path, tally in folders.by_path { print("{folder_line(layout, path, tally)}\n") }
 
-  print("\n{summary(store, unit, whole)}\n")
+  print("\n{summary(layout, store.files.size, whole)}\n")
   if store.packings is some(packings) { print("{package_summary(packings)}\n") }
   print("{index_summary(findings.sampling)}\n")
 }
 
-// Returns the largest size that's printed, in steps. That may be a file's total, if the store's was
-// rounded down.
-fn largest_size(store: Store, findings: Findings, unit: Unit, whole: Tally) -> Size {
-  var largest = max(unit.round_folder(whole).total, printed_on_disk(store, unit, whole))
+table Column | heading: Str {
+  total      | "total"
+  repeated   | "repeated"
+  shared     | "shared"
+  remaining  | "remaining"
+  on_disk    | "on disk"
+  saves      | "saves"
+}
+
+fn Column.size_in(self, row: Rounded) -> Size? {
+  match self {
+    :total => row.total
+    :repeated => row.repeated
+    :shared => row.shared
+    :remaining => row.remaining
+    :on_disk => row.on_disk
+    :saves => row.saves
+  }
+}
+
+// Which sizes the report shows, and how.
+type Layout {
+  unit: Unit,
+  width: Size,
+  file_columns: List<Column>,
+  folder_columns: List<Column>,
+  store_on_disk: Size,  // in steps, as the top folder's line gives it
+}
+
+fn Layout.new(store: Store, findings: Findings, unit: Unit, whole: Tally) -> Layout {
+  top = unit.round_folder(whole)
+
+  // Unless packages are unpacked, these two would only say what `total` and `repeated` do.
+  (disk_columns, store_on_disk): (List<Column>, Size) = if store.packings is none {
+    ([], top.total)
+  } else {
+    ([:on_disk, :saves], top.on_disk)
+  }
+
+  // A file's total may be the largest size, if the store's was rounded down.
+  var largest = max(top.total, store_on_disk)
   for number in 0..store.files.size {
     largest = max(largest, unit.round_file_total(findings.tally_of(store, number)))
   }
 
-  largest
+  Layout {
+    unit,
+    width: max(unit.format(largest).size, Column.remaining.heading.size),
+    file_columns: [Column.total, :repeated, :shared] + disk_columns,
+    folder_columns: [Column.total, :repeated, :remaining] + disk_columns,
+    store_on_disk,
+  }
 }
 
-// Unless packages are unpacked, it's the total that says what's on the disk.
-fn printed_on_disk(store: Store, unit: Unit, whole: Tally) -> Size {
-  rounded = unit.round_folder(whole)
-  if store.packings is none { rounded.total } else { rounded.on_disk }
+// This follows every column.
+const gap = "  "
+
+fn Layout.headings(self, columns: [Column]) -> Text {
+  columns.map(column => column.heading.pad_start(@width) + gap).join("")
 }
 
-// The last two would only repeat the first two, unless packages are unpacked.
-fn columns(width: Size, store: Store, cells: [Text]) -> Text {
-  cells.first_items(if store.packings is none { 3 } else { 5 })
-    .map(cell => cell.pad_start(width))
-    .join("  ")
+fn Layout.add_row(self, edit line: Text, columns: [Column], row: Rounded) {
+  for column in columns { add_cell(edit line, @width, @unit, column.size_in(row)) }
+}
+
+// Adds a size, or else a dash.
+fn add_cell(edit line: Text, width: Size, unit: Unit, size: Size?) {
+  if size is some(steps) {
+    unit.add_formatted(edit line, steps, width)
+  } else {
+    for _ in 1..width { line.push(' ') }
+    line.push('-')
+  }
+
+  line.add(gap)
 }
 
 // `prefixes` has what's printed before the name of a file in each folder.
 fn file_lines(
-  width: Size,
-  unit: Unit,
+  layout: Layout,
   store: Store,
   findings: Findings,
   prefixes: [Text],
@@ -82,14 +132,7 @@ fn file_lines(
   var lines = ""
   for number in numbers {
     (tally, relative) = (findings.tally_of(store, number), findings.files[number].relative)
-    add_column(edit lines, width, unit, unit.round_file_total(tally))
-    add_column(edit lines, width, unit, unit.round_down(tally.repeated))
-    add_column(edit lines, width, unit, relative.map(share => unit.round_down(share.bytes)))
-    if store.packings is not none {
-      add_column(edit lines, width, unit, unit.round(tally.on_disk))
-      add_column(edit lines, width, unit, unit.round_down(tally.saves))
-    }
-
+    layout.add_row(edit lines, layout.file_columns, layout.unit.round_file(tally, relative?.bytes))
     add_path(edit lines, store, prefixes, number)
     if relative is some(share) {
       lines.add(" <- ")
@@ -100,34 +143,6 @@ fn file_lines(
   }
 
   lines
-}
-
-// Adds a size with commas, or else a dash, padded to `width`. Two spaces follow it.
-fn add_column(edit lines: Text, width: Size, unit: Unit, size: Size?) {
-  if unit is not :bytes and size is some(steps) {
-    lines.add("{unit.format(steps).pad_start(width)}  ")
-    return
-  }
-
-  var cell = [u8(' '); 32], at = cell.size - 2
-  if size is some(number) {
-    var rest = u64(number)
-    loop {
-      if at % 4 == 3 {
-        at -= 1
-        cell[at] = ','
-      }
-
-      at -= 1
-      cell[at] = '0' + u8(rest % 10)
-      rest /= 10
-      if rest == 0 { break }
-    }
-  } else {
-    cell[at - 1] = '-'
-  }
-
-  lines.add(cell[min(at, cell.size - 2 - width)..].utf8() else panic("it's ASCII"))
 }
 
 fn add_path(edit lines: Text, store: Store, prefixes: [Text], file: Size) {
@@ -145,18 +160,18 @@ const may_need_escape: List<Bool> = List.filled_by(256, byte => {
   byte < 0x20 or u8(byte) is '<' | '\\' | 0x7f | 0xc2 | 0xd8 | 0xe2 | 0xf4
 })
 
-fn folder_line(width: Size, unit: Unit, store: Store, path: Str, tally: Tally) -> Text {
-  rounded = unit.round_folder(tally)
-  figures = [rounded.total, rounded.repeated, rounded.remaining, rounded.on_disk, rounded.saves]
-  sizes = columns(width, store, figures.map(steps => unit.format(steps)))
-  "{sizes}  {percent_saved(tally).pad_start(6)}  {if path.is_empty() { "." } else { printable(path) }}"
+fn folder_line(layout: Layout, path: Str, tally: Tally) -> Text {
+  var sizes = ""
+  layout.add_row(edit sizes, layout.folder_columns, layout.unit.round_folder(tally))
+  name = if path.is_empty() { "." } else { printable(path) }
+  "{sizes}{percent_saved(tally).pad_start(6)}{gap}{name}"
 }
 
-fn summary(store: Store, unit: Unit, whole: Tally) -> Text {
+fn summary(layout: Layout, file_count: Size, whole: Tally) -> Text {
+  unit = layout.unit
   saves = unit.format(unit.round_folder(whole).saves)
-  on_disk = unit.format(printed_on_disk(store, unit, whole))
-  "Files: {store.files.size.with_commas()}. Storing repeats once would save at least "
-    + "{saves} of {on_disk} {unit.label} ({percent_saved(whole)})."
+  "Files: {file_count.with_commas()}. Storing repeats once would save at least "
+    + "{saves} of {unit.format(layout.store_on_disk)} {unit.label} ({percent_saved(whole)})."
 }
 
 fn package_summary(packings: [Packing]) -> Text {

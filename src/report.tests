@@ -15,7 +15,7 @@ test "a column is a size with commas, or a dash" (size: Size?, extra_width: u8) 
   text = size?.with_commas() else "-"
   width = max(text.size, extra_width % 23)
   var lines = ""
-  add_column(edit lines, width, :bytes, size)
+  add_cell(edit lines, width, :bytes, size)
   expect lines == "{text.pad_start(width)}  "
 }
 

@@ -10,6 +10,10 @@ test "a size has one decimal, with halves going up and commas between its thousa
   expect nearest(:bytes, 3_220_400_419) == "3,220,400,419"
 }
 
+test "any number of tenths is spelled with its commas and its point" (steps: Size) {
+  expect Unit.kib.format(steps) == "{(steps / 10).with_commas()}.{steps % 10}"
+}
+
 // Returns the total, repeated and remaining figures.
 fn folder_in(unit: Unit, total: Size, repeated: Size) -> Text {
   rounded = unit.round_folder(Tally.new(total, repeated))
