@@ -39,8 +39,15 @@ pub inline fn settle(bytes: [u8], proposed: Size) -> (Size, u64) {
   claim u32.wrap(result.1) == key_of(bytes[..result.0])
 
   fingerprint = fingerprint_of(bytes[..proposed])
-  size = recut.size_for(bytes, proposed, u32.wrap(fingerprint))
+  size = recut.size_for(bytes, proposed, key_in(fingerprint))
   (size, if size == proposed { fingerprint } else { fingerprint_of(bytes[..size]) })
+}
+
+// Says whether a proposal for the chunk that begins these bytes would stand, given that chunk's
+// key. That depends on the bytes after it too, so a chunk that stood in one place may not in
+// another.
+pub inline fn would_stand(bytes: [u8], proposed: Size, key: ChunkKey) -> Bool {
+  recut.size_for(bytes, proposed, key) == proposed
 }
 
 pub fn proposed_size(bytes: [u8]) -> Size {
@@ -70,8 +77,12 @@ fn roll(hash: u32, byte: u8) -> u32 { (hash <<% 1) +% gear[byte] }
 
 pub inline fn fingerprint_of(chunk: [u8]) -> u64 { xxh.xxh64(chunk) }
 
-// The low half of a chunk's fingerprint, which is all that pools and sketches keep.
-pub spec fn key_of(chunk: [u8]) -> u32 {
+// A chunk's key is the low half of its fingerprint, which is all that pools and sketches keep.
+pub type ChunkKey = u32
+
+pub inline fn key_in(fingerprint: u64) -> ChunkKey { u32.wrap(fingerprint) }
+
+pub spec fn key_of(chunk: [u8]) -> ChunkKey {
   opaque
   if chunk.size > 1 << 48 { 0 } else { u32.wrap(fingerprint_of(chunk)) }
 }
@@ -149,7 +160,7 @@ pub fn Cutter.propose(self, bytes: [u8], edit sizes: [u16]) -> Size {
 
   match self {
     :plain => propose_plainly(bytes, edit sizes)
-    :wide => wide_cut.cut_sizes(bytes, edit sizes)
+    :wide => wide_cut.propose(bytes, edit sizes)
   }
 }
 

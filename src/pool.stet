@@ -2,9 +2,8 @@
 //
 // A chunk only gets an existing number after its bytes have been compared with that chunk's. So
 // stretches can then be compared by their numbers, and each one's bytes are only gone through once.
-import ./chunker { Cutter, min_chunk_size }
+import ./chunker { ChunkKey, Cutter, min_chunk_size }
 import ./probing { is_passed, is_power_of_two, mask_wraps }
-import ./recut
 import ./repeats { Piece, is_cut_of, joined }
 import ./stretches { StretchId }
 
@@ -16,7 +15,7 @@ pub type ChunkNumber = u32
 type Chunk {
   start: u32,
   first_use: u32,
-  fingerprint: u32,
+  key: ChunkKey,
   size: u16,
   is_closed: Bool = false,
   was_last: Bool = false,
@@ -40,19 +39,17 @@ pub type Pool {
   claim every number in @numbers { number < @chunks.size }
   claim every _, span in @spans { span.start <= span.end <= @numbers.size }
   claim is_power_of_two(@slots.size) and can_find(@chunks, @slots, @places)
-  claim every number, chunk in @chunks { chunk.fingerprint == chunker.key_of(@piece(number)) }
+  claim every number, chunk in @chunks { chunk.key == chunker.key_of(@piece(number)) }
   // No two numbers stand for the same bytes.
   claim every a in 0..@chunks.size {
     every b in 0..a { @piece(a) != @piece(b) }
   }
 
-// Each chunk has a slot, and a search for its fingerprint meets no empty one before that.
+// Each chunk has a slot, and a search for its key meets no empty one before that.
 spec fn can_find(chunks: [Chunk], slots: [u32], places: [Size]) -> Bool {
   places.size == chunks.size and every number, place in places {
     place < slots.size and slots[place] == number + 1 and every other in 0..slots.size {
-      if is_passed(other, Int(chunks[number].fingerprint) & (slots.size - 1), place) {
-        slots[other] != 0
-      }
+      if is_passed(other, Int(chunks[number].key) & (slots.size - 1), place) { slots[other] != 0 }
     }
   }
 }
@@ -129,8 +126,7 @@ pub fn Pool.chunks_of(self, stretch: StretchId) -> [ChunkNumber] {
 
 pub fn Pool.size_of(self, number: ChunkNumber) -> Size { @chunks[number].size }
 
-// Returns the low half of the chunk's fingerprint.
-pub fn Pool.key_of(self, number: ChunkNumber) -> u32 { @chunks[number].fingerprint }
+pub fn Pool.key_of(self, number: ChunkNumber) -> ChunkKey { @chunks[number].key }
 
 pub fn Pool.content(self, number: ChunkNumber) -> [u8] {
   chunk = @chunks[number]
@@ -191,7 +187,7 @@ pub fn Pool.add(edit self, stretch: StretchId, bytes: [u8], like: StretchId?) {
       content = bytes[at..at + size]
       at += size
       prove size >= min_chunk_size or at == bytes.size
-      number = @number_for(content, u32.wrap(fingerprint))
+      number = @number_for(content, chunker.key_in(fingerprint))
       edit chunk = @chunks[number]
       if at < bytes.size and size == proposed { chunk.is_closed = true }
       if at == bytes.size { chunk.was_last = true }
@@ -228,42 +224,44 @@ inline fn Pool.find_match(self, bytes: [u8], guide: Size) -> Size? {
 
   for position in guide..min(guide + look_ahead, @numbers.size) {
     number = @numbers[position]
-    Chunk { size, fingerprint, is_closed, was_last, .. } = @chunks[number]
+    Chunk { size, key, is_closed, was_last, .. } = @chunks[number]
     is_last = was_last and size == bytes.size
     if not (is_closed or is_last) or not bytes.starts_with(@content(number)) { continue }
-    if is_last or recut.size_for(bytes, size, fingerprint) == size { return position }
+
+    // The same bytes get the same proposal, so they needn't be cut or hashed again.
+    if is_last or chunker.would_stand(bytes, size, key) { return position }
   }
 
   none
 }
 
 // Returns the number of the chunk with these very bytes, and adds it if it's new.
-fn Pool.number_for(edit self, content: [u8], fingerprint: u32) -> ChunkNumber {
-  proved require fingerprint == chunker.key_of(content)
+fn Pool.number_for(edit self, content: [u8], key: ChunkKey) -> ChunkNumber {
+  proved require key == chunker.key_of(content)
 
-  // Even if two fingerprints collide, a number only stands for the same bytes.
+  // Even if two keys collide, a number only stands for the same bytes.
   claim result < @chunks.size and @piece(result) == content
   claim @keeps_chunks_of(old self)
 
   if 2 * @chunks.size >= @slots.size { @grow_slots() }
   mask = @slots.size - 1
-  var slot = Int(fingerprint) & mask
+  var slot = Int(key) & mask
   while @slots[slot] != 0 {
     invariant 0 <= slot <= mask
     invariant every other in 0..@slots.size {
-      if is_passed(other, Int(fingerprint) & mask, slot) {
+      if is_passed(other, Int(key) & mask, slot) {
         @slots[other] != 0 and @piece(@slots[other] - 1) != content
       }
     }
 
     proof mask_wraps(slot, @slots.size)
     number = @slots[slot] - 1
-    if @chunks[number].fingerprint == fingerprint and @content(number) == content { return number }
+    if @chunks[number].key == key and @content(number) == content { return number }
     slot = (slot + 1) & mask
   }
 
   (start, first_use) = (u32(@bytes.size), u32(@numbers.size))
-  @chunks.push(Chunk { start, first_use, fingerprint, size: u16(content.size) })
+  @chunks.push(Chunk { start, first_use, key, size: u16(content.size) })
   @bytes.extend(content)
   @slots[slot] = u32(@chunks.size)
   @places = proof_only(@places + [Size(slot)])
@@ -278,11 +276,11 @@ fn Pool.grow_slots(edit self) {
   for number, chunk in @chunks {
     invariant can_find(@chunks[..number], @slots, @places)
 
-    var slot = Int(chunk.fingerprint) & mask
+    var slot = Int(chunk.key) & mask
     while @slots[slot] != 0 {
       invariant 0 <= slot <= mask
       invariant every other in 0..@slots.size {
-        if is_passed(other, Int(chunk.fingerprint) & mask, slot) { @slots[other] != 0 }
+        if is_passed(other, Int(chunk.key) & mask, slot) { @slots[other] != 0 }
       }
 
       proof mask_wraps(slot, @slots.size)

@@ -58,14 +58,14 @@ test "a pool finds its chunks after its table has grown, and none after it's cle
   expect_plain_chunks(pool, documents[1..])
 }
 
-test "a matching fingerprint counts for nothing if one bit differs" {
+test "a matching key counts for nothing if one bit differs" {
   earlier = noise(1, 100)
   var forged = copy earlier, pool = Pool.new(:plain, 0)
   forged[each(0, 50, 99)] ^= 1
   expect pool.number_for(earlier, 7) != pool.number_for(forged, 7)
 }
 
-test "colliding fingerprints neither make a repeat nor hide one" {
+test "colliding keys neither make a repeat nor hide one" {
   var pool = Pool.new(:plain, 0)
   expect ["aa", "bb", "cc", "bb"].map(text => pool.number_for(text, 7)) == [0, 1, 2, 1]
 }

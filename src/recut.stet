@@ -1,22 +1,30 @@
 // Moves the cuts that the chunker proposes in a list of similar rows, where they would depend on
 // where the list began. One added row would then change every chunk after it.
 import masks
-import ./chunker { gear, max_chunk_size, min_chunk_size, next_cut, window_size }
+import ./chunker { ChunkKey, gear, max_chunk_size, min_chunk_size, next_cut, window_size }
 
 // Returns the size of the chunk that begins these bytes, given the one that was proposed for it and
-// the low half of that one's fingerprint.
-pub inline fn size_for(bytes: [u8], proposed: Size, key: u32) -> Size {
+// that one's key.
+pub inline fn size_for(bytes: [u8], proposed: Size, key: ChunkKey) -> Size {
   require min(bytes.size, min_chunk_size) <= proposed <= min(bytes.size, max_chunk_size)
   claim min(bytes.size, min_chunk_size) <= result <= min(bytes.size, max_chunk_size)
 
   if proposed == max_chunk_size { return landmark_in(bytes[..max_chunk_size]) }
-  may_move = (proposed < 2 * min_chunk_size) & (key % 4 == 0) & (proposed + reach <= bytes.size)
+  may_move =
+    (proposed < 2 * min_chunk_size) & may_be_staggered(key) & (proposed + reach <= bytes.size)
   if not may_move or not may_come_again(bytes[proposed - ending_size..proposed + reach]) {
     return proposed
   }
 
-  staggered(bytes[..min(bytes.size, max_chunk_size)], proposed, delay: 1 + Int(key >> 25))
+  staggered(bytes[..min(bytes.size, max_chunk_size)], proposed, delay_for(key))
 }
+
+// The key's lowest two bits pick the quarter of the chunks that may go on to a later cut.
+inline fn may_be_staggered(key: ChunkKey) -> Bool { key % 4 == 0 }
+
+// Its highest seven say how many bytes on to look for that, from 1 up to a chunk's least size. So
+// different chunks pass over different numbers of short rows.
+inline fn delay_for(key: ChunkKey) -> Size { 1 + Int(key >> (32 - 7)) }
 
 // A window's first byte only sets one bit of its hash, so just the rest has to come again.
 const ending_size = window_size - 1

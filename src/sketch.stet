@@ -1,5 +1,6 @@
 // A Bloom filter of a short stretch's chunks, which can show that it lacks one without reading it.
 // That only ever saves a read. Nothing counts as repeated because of a sketch.
+import ./chunker { ChunkKey, key_in }
 import ./stretches { StretchId }
 
 // With the 40 chunks of a typical form, it's wrong about one in 100 of those that it lacks.
@@ -14,17 +15,17 @@ pub fn Sketch.of(fingerprints: [u64]) -> Sketch {
   if fingerprints.size > max_chunks { return Sketch { words: [~u64(0); 8] } }
   var words = [u64(0); 8]
   for fingerprint in fingerprints {
-    key = u32.wrap(fingerprint)
+    key = key_in(fingerprint)
     words[key >> 29] |= bits_for(key)
   }
 
   Sketch { words }
 }
 
-// Takes the low half of a fingerprint. If this is false, the stretch has no such chunk.
-pub fn Sketch.may_have(self, key: u32) -> Bool { ~@words[key >> 29] & bits_for(key) == 0 }
+// If this is false, the stretch has no chunk with this key.
+pub fn Sketch.may_have(self, key: ChunkKey) -> Bool { ~@words[key >> 29] & bits_for(key) == 0 }
 
-fn bits_for(key: u32) -> u64 {
+fn bits_for(key: ChunkKey) -> u64 {
   var bits: u64 = 0
   for k in 0..4 { bits |= u64(1) << Int((key >> (6 * k)) & 63) }
   bits

@@ -1,4 +1,4 @@
-// Cuts where chunker.proposed_size does, but hashes 64 positions at once, with AVX-512.
+// Proposes the cuts that chunker.proposed_size does, but hashes 64 positions at once by AVX-512.
 //
 // A hash depends only on the 32 bytes before it, which are always inside the chunk. So it needn't
 // be restarted for each chunk, and a block's hashes don't wait for the cuts in the block before.
@@ -12,9 +12,8 @@ type Block = [u8; block_size]
 // Lane k is about bytes 4k to 4k + 3 of a block.
 type Row = [u32; 16]
 
-// Cuts chunks from the start of `bytes` until they run out or `sizes` is full, and returns how
-// many.
-pub simd fn cut_sizes(bytes: [u8], edit sizes: [u16]) -> Size {
+// See Cutter.propose.
+pub simd fn propose(bytes: [u8], edit sizes: [u16]) -> Size {
   claim chunker.is_cut_whole(bytes.size, sizes, result)
 
   var history = History {}, progress = Progress {}, at = min_chunk_size - window_size

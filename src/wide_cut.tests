@@ -1,8 +1,8 @@
 import ./fixtures { Passage, document, noise }
 
-fn expect_plain_cuts(bytes: [u8], room: Size = 1000) {
+fn expect_plain_proposals(bytes: [u8], room: Size = 1000) {
   var sizes = List.filled(room, u16(0))
-  count = cut_sizes(bytes, edit sizes)
+  count = propose(bytes, edit sizes)
   var expected = List<u16>(), at = 0
   while at < bytes.size {
     size = chunker.proposed_size(bytes[at..])
@@ -17,24 +17,28 @@ test "any bytes are cut where the plain chunker cuts them" (
   bytes: List<u8>,
   passages: List<Passage>,
 ) {
-  expect_plain_cuts(concat([bytes, document(passages)]))
+  expect_plain_proposals(concat([bytes, document(passages)]))
 }
 
 test "the bytes may end anywhere in a block" {
   bytes = noise(1, 1500)
-  for size in 0..=bytes.size { expect_plain_cuts(bytes[..size]) }
+  for size in 0..=bytes.size { expect_plain_proposals(bytes[..size]) }
 }
 
 test "runs of one byte are cut at the least or the greatest size, from any offset" {
   for byte in 0..256 {
-    expect_plain_cuts(concat([noise(byte, byte), List.filled(8300, u8(byte)), noise(byte, 300)]))
+    expect_plain_proposals(concat([
+      noise(byte, byte),
+      List.filled(8300, u8(byte)),
+      noise(byte, 300),
+    ]))
   }
 }
 
 test "a run may end on either side of the greatest size" {
-  expect_plain_cuts(List.filled(each(4095, 4096, 4097, 8192), u8(0)))
+  expect_plain_proposals(List.filled(each(4095, 4096, 4097, 8192), u8(0)))
 }
 
 test "cutting stops when there's no room for more sizes" {
-  expect_plain_cuts(noise(2, 2000), room: each(0..8))
+  expect_plain_proposals(noise(2, 2000), room: each(0..8))
 }
