@@ -33,7 +33,7 @@ pub fn first_chunk_size(bytes: [u8]) -> Size {
 }
 
 // Returns the size and the fingerprint of the chunk that begins these bytes, given its proposal.
-pub inline fn settle(bytes: [u8], proposed: Size) -> (Size, u64) {
+inline fn settle(bytes: [u8], proposed: Size) -> (Size, u64) {
   require min(bytes.size, min_chunk_size) <= proposed <= min(bytes.size, max_chunk_size)
   claim min(bytes.size, min_chunk_size) <= result.0 <= min(bytes.size, max_chunk_size)
   claim u32.wrap(result.1) == key_of(bytes[..result.0])
@@ -109,6 +109,53 @@ pub fn Cutter.fastest() -> Cutter {
   times.min_by(trial => trial.0)?.1 else panic("there are bytes to cut")
 }
 
+// Cuts some bytes into chunks, one at a time. It's quicker to propose many cuts at once, so it
+// keeps the proposals that it hasn't come to.
+pub type Cuts {
+  cutter: Cutter,
+  pub readonly bytes: [u8],
+  proposals: [u16; max_proposals] = [0; max_proposals],
+  made: Size = 0,
+  used: Size = 0,
+  next_at: Size = 0,  // where the chunk of the next proposal begins
+  ahead: Size,        // how many to ask for when these run out, which doubles each time
+  most_ahead: Size,
+}
+
+const max_proposals = 256
+
+pub inline fn Cuts.new(cutter: Cutter, bytes: [u8], ahead: Size, most_ahead: Size) -> Cuts {
+  require 0 < ahead <= most_ahead <= max_proposals
+
+  Cuts { cutter, bytes, ahead, most_ahead }
+}
+
+// Returns the size and the fingerprint of the chunk that begins at this offset.
+pub inline fn Cuts.chunk_at(edit self, at: Size) -> (Size, u64) {
+  require at < @bytes.size
+  claim min(@bytes.size - at, min_chunk_size) <= result.0 <= min(@bytes.size - at, max_chunk_size)
+  claim key_in(result.1) == key_of(@bytes[at..at + result.0])
+
+  if not @has_proposal_at(at) {
+    // If a cut was moved or the caller skipped ahead, the proposals after it were wasted. That may
+    // soon happen again, so only one is asked for.
+    if not @was_proposed(at) { @ahead = 1 }
+    @made = @cutter.propose(@bytes[at..], edit @proposals[..@ahead])
+    @used = 0
+    @ahead = min(2 * @ahead, @most_ahead)
+  }
+
+  proposed = @proposals[@used]
+  @used += 1
+  @next_at = at + proposed
+  settle(@bytes[at..], proposed)
+}
+
+// Says whether this is where the latest chunk was proposed to end.
+pub fn Cuts.was_proposed(self, end: Size) -> Bool { end == @next_at }
+
+pub fn Cuts.has_proposal_at(self, at: Size) -> Bool { @was_proposed(at) and @used < @made }
+
 // Cuts chunks from the start of `bytes` until they run out or `sizes` is full, and returns how
 // many. Adds their fingerprints to the list.
 pub fn Cutter.cut_sizes(
@@ -119,30 +166,20 @@ pub fn Cutter.cut_sizes(
 ) -> Size {
   claim is_cut_whole(bytes.size, sizes, result)
 
-  // A cut that's moved wastes the proposals after it, so then only a few are asked for.
-  var proposals = [u16(0); max_proposals], wanted = max_proposals, count: Size = 0, at: Size = 0
+  var cuts = Cuts.new(self, bytes, ahead: max_proposals, most_ahead: max_proposals)
+  var count: Size = 0, at: Size = 0
   while at < bytes.size and count < sizes.size {
     invariant is_cut_up_to(at, bytes.size, sizes, count)
 
-    made = @propose(bytes[at..], edit proposals[..min(wanted, sizes.size - count)])
-    wanted = min(2 * wanted, max_proposals)
-    for proposed in proposals[..made] {
-      (size, fingerprint) = settle(bytes[at..], proposed)
-      fingerprints.push(fingerprint)
-      sizes[count] = u16(size)
-      at += size
-      count += 1
-      if size != proposed {
-        wanted = 1
-        break
-      }
-    }
+    (size, fingerprint) = cuts.chunk_at(at)
+    fingerprints.push(fingerprint)
+    sizes[count] = u16(size)
+    at += size
+    count += 1
   }
 
   count
 }
-
-const max_proposals = 256
 
 // The first `count` sizes add up to `at`, and only one that ends with the bytes is short.
 spec fn is_cut_up_to(at: Int, byte_count: Int, sizes: [u16], count: Int) -> Bool {
@@ -154,8 +191,9 @@ spec fn is_cut_up_to(at: Int, byte_count: Int, sizes: [u16], count: Int) -> Bool
     }
 }
 
-// Cuts in the same way, but as if every proposal stood.
-pub fn Cutter.propose(self, bytes: [u8], edit sizes: [u16]) -> Size {
+// Proposes the sizes of chunks from the start of `bytes`, as if each proposal stood, until they run
+// out or `sizes` is full. Returns how many.
+fn Cutter.propose(self, bytes: [u8], edit sizes: [u16]) -> Size {
   claim is_cut_whole(bytes.size, sizes, result)
 
   match self {

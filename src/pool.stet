@@ -2,7 +2,7 @@
 //
 // A chunk only gets an existing number after its bytes have been compared with that chunk's. So
 // stretches can then be compared by their numbers, and each one's bytes are only gone through once.
-import ./chunker { ChunkKey, Cutter, min_chunk_size }
+import ./chunker { ChunkKey, Cuts, Cutter, min_chunk_size }
 import ./probing { is_passed, is_power_of_two, mask_wraps }
 import ./repeats { Piece, is_cut_of, joined }
 import ./stretches { StretchId }
@@ -157,7 +157,7 @@ pub fn Pool.add(edit self, stretch: StretchId, bytes: [u8], like: StretchId?) {
 
   start = @numbers.size
   var guide = like.map(other => @spans.get(other)?.start else start) else start
-  var sizes = [u16(0); max_cut], to_cut = 1, at: Size = 0
+  var cuts = Cuts.new(@cutter, bytes, ahead: 1, most_ahead: max_cut), at: Size = 0
   spec var pieces: List<Piece> = []
   while at < bytes.size {
     invariant @extends(old self, pieces)
@@ -166,39 +166,25 @@ pub fn Pool.add(edit self, stretch: StretchId, bytes: [u8], like: StretchId?) {
       piece.size >= min_chunk_size or (i + 1 == pieces.size and at == bytes.size)
     }
 
-    if @find_match(bytes[at..], guide) is some(position) {
+    if not cuts.has_proposal_at(at) and @find_match(bytes[at..], guide) is some(position) {
       number = @numbers[position]
       @numbers.push(number)
       spec pieces = pieces + [@piece(number)]
       at += @size_of(number)
-      (guide, to_cut) = (position + 1, 1)
+      guide = position + 1
       continue
     }
 
-    count = @cutter.propose(bytes[at..], edit sizes[..to_cut])
-    to_cut = min(2 * to_cut, max_cut)
-    spec first = at
-    for done, proposed in sizes[..count] {
-      invariant @extends(old self, pieces)
-      invariant at <= bytes.size and joined(pieces) == bytes[..at]
-
-      prove at + proposed == first + sizes[..done + 1].sum()
-      (size, fingerprint) = chunker.settle(bytes[at..], proposed)
-      content = bytes[at..at + size]
-      at += size
-      prove size >= min_chunk_size or at == bytes.size
-      number = @number_for(content, chunker.key_in(fingerprint))
-      edit chunk = @chunks[number]
-      if at < bytes.size and size == proposed { chunk.is_closed = true }
-      if at == bytes.size { chunk.was_last = true }
-      if chunk.first_use < @numbers.size { guide = chunk.first_use + 1 }
-      @numbers.push(number)
-      spec pieces = pieces + [content]
-      if size != proposed {
-        to_cut = 1
-        break
-      }
-    }
+    (size, fingerprint) = cuts.chunk_at(at)
+    content = bytes[at..at + size]
+    at += size
+    number = @number_for(content, chunker.key_in(fingerprint))
+    edit chunk = @chunks[number]
+    if at < bytes.size and cuts.was_proposed(at) { chunk.is_closed = true }
+    if at == bytes.size { chunk.was_last = true }
+    if chunk.first_use < @numbers.size { guide = chunk.first_use + 1 }
+    @numbers.push(number)
+    spec pieces = pieces + [content]
   }
 
   @spans[stretch] = Span { start, end: @numbers.size }
