@@ -7,10 +7,7 @@ import ./groups { Batches }
 import ./store { Store, Unread }
 import ./stretches { StretchId }
 import ./survey { Plan }
-import ./unpacker { Bookmark, Bookmarks }
-
-// A core is taken to have its own bookmarks for this many of its latest reads.
-const recent_reads = 128
+import ./unpacker { Bookmark, Bookmarks, recent_reads }
 
 // Returns, in order, at most `limit` of the stretches that the batches jump to.
 pub fn targets(store: Store, plans: [Plan], batches: Batches, limit: Size) -> List<StretchId> {

@@ -11,18 +11,22 @@ import ./jumps
 import ./ledger { FileResult, Ledger }
 import ./sample_index { SlotCount }
 import ./store { Failures, Store }
-import ./survey { Sampling }
+import ./survey { Sampling, Survey }
 import ./tally { Tally }
 import ./worker { Outcome, Worker }
 
 // How the work is divided, in bytes or in the things named. None of these changes any result.
 pub data Sizes {
-  batch: Size = 4 << 20,   // A core surveys about this much of the store at a time.
-  group: Size = 4 << 20,   // Related stretches are compared together if they should fit in this.
-  pool: Size = 5 << 20,    // A pool that has grown past this is cleared.
-  band_files: Size = 16,   // This many long packages are gone through side by side.
-  bookmarks: Size = 2048,  // The cores share up to this many, which take about 85 MB.
+  portion: Size = 4 << 20,  // A core surveys about this much of the store at a time.
+  group: Size = 4 << 20,    // Related stretches are compared together if they should fit in this.
+  pool: Size = 5 << 20,     // A pool that has grown past this is cleared.
+  band_files: Size = 16,    // This many long packages are gone through side by side.
+  bookmarks: Size = 2048,   // The cores share up to this many, which take about 85 MB.
 }
+
+// A core compares a batch at a time. That's sized by what it adds to a pool, where repeats take
+// little room. So it needs fewer bytes than a portion does to be worth handing out.
+fn Sizes.batch(self) -> Size { @portion / 4 }
 
 // `files` is in the order of the store's. `failures` says why a part of a file couldn't be read.
 pub data Findings { files: List<FileResult>, failures: Failures, sampling: Sampling }
@@ -52,15 +56,23 @@ pub fn measure(store: Store, slots: SlotCount, sizes: Sizes = Sizes {}) -> Findi
 }
 
 fn measure_with(cutter: Cutter, store: Store, slots: SlotCount, sizes: Sizes) -> Findings {
-  var found = survey.run(store, slots, cutter, sizes.batch)
+  var found = survey.run(store, slots, cutter, sizes.portion)
+  var (files, failures) = compare_stretches(cutter, store, edit found, sizes).into_results()
+  count_copies(store, copies.find(store, found.digests, edit failures), edit files)
+  Findings { files, failures, sampling: found.sampling }
+}
+
+// The second pass. It drops the sketches that it won't need from the survey.
+fn compare_stretches(cutter: Cutter, store: Store, edit found: Survey, sizes: Sizes) -> Ledger {
   banded = bands.arrange(store, found.plans, sizes.band_files)
-  batches = groups.gather(found.plans, sizes.group, sizes.batch / 4, banded)
+  batches = groups.gather(found.plans, sizes.group, sizes.batch(), banded)
   found.sketches.keep_only(batches.outsiders(found.plans))
   (bookmarks, unmarked) =
     jumps.mark(store, jumps.targets(store, found.plans, batches, sizes.bookmarks))
+
   var start = Ledger.new(store.files.size, store.stretch_count())
   start.add(Outcome { unread: store.unchecked() + found.unread + unmarked })
-  ledger = with Desk = Dealer { batch_count: batches.count(), ledger: start } {
+  with Desk = Dealer { batch_count: batches.count(), ledger: start } {
     cores.each(min(cores.count(), batches.count()), _ => {
       var worker = Worker.new(cutter, sizes.pool, bookmarks)
       while Desk.next_batch() is some(number) {
@@ -70,10 +82,6 @@ fn measure_with(cutter: Cutter, store: Store, slots: SlotCount, sizes: Sizes) ->
 
     Desk.close()
   }
-
-  var (files, failures) = ledger.into_results()
-  count_copies(store, copies.find(store, found.digests, edit failures), edit files)
-  Findings { files, failures, sampling: found.sampling }
 }
 
 fn count_copies(store: Store, pairs: [Pair], edit files: [FileResult]) {

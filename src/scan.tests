@@ -164,11 +164,11 @@ test "revised forms get the plain scan's answers" (seed: u16, count: u8, extra_s
 test "small groups and pools change no answer" (
   seed: u16,
   count: u8,
-  batch: u16,
+  portion: u16,
   group: u16,
   pool: u16,
 ) {
-  sizes = Sizes { batch, group: group % 20_000, pool: pool % 30_000 }
+  sizes = Sizes { portion, group: group % 20_000, pool: pool % 30_000 }
   expect_plain_results(office(seed, count % 32, 4000), 4096, sizes)
 }
 
@@ -176,7 +176,11 @@ test "small groups and pools change no answer for forms of the same passages" (
   forms: Forms,
   pool: u16,
 ) {
-  expect_plain_results(forms.map(form => document(form)), 4096, Sizes { batch: 1, group: 0, pool })
+  expect_plain_results(forms.map(form => document(form)), 4096, Sizes {
+    portion: 1,
+    group: 0,
+    pool,
+  })
 }
 
 // The proof that a skipped stretch changes nothing takes this for granted.
@@ -197,7 +201,7 @@ test "however the cores take turns, and whichever reads fail, nothing is oversta
   store = store_of(documents)
   exact = plain_results(documents, 4096)
   most = plain_repeated(documents)
-  findings = simulate(() => measure_with(:plain, store, 4096, Sizes { batch: 1, group: 1500 }))
+  findings = simulate(() => measure_with(:plain, store, 4096, Sizes { portion: 1, group: 1500 }))
   if findings.failures.is_empty() {
     expect findings.files.map(file => (file.repeated, file.relative)) == exact
   }
@@ -209,7 +213,7 @@ test "in whichever pass a read fails, the copies among the other files are found
   form = noise(1, 100)
   documents = [form, form, altered(form, 0), form]
   store = store_of(documents)
-  findings = simulate(() => measure_with(:plain, store, 2, Sizes { batch: 1, group: 0 }))
+  findings = simulate(() => measure_with(:plain, store, 2, Sizes { portion: 1, group: 0 }))
   expect_copies_found(documents, findings)
 }
 
@@ -218,7 +222,7 @@ test "three copies are each counted once, in whatever order the cores hand them 
   form = noise(1, 100)
   store = store_of([form, form, form])
   findings =
-    simulate(only: [], () => measure_with(:plain, store, 100, Sizes { batch: 1, group: 0 }))
+    simulate(only: [], () => measure_with(:plain, store, 100, Sizes { portion: 1, group: 0 }))
   expect findings.files.map(file => (file.repeated, file.relative?.file))
     == [(0, none), (100, 0), (100, 1)]
 }
@@ -228,14 +232,14 @@ test "three near copies are each counted once, in whatever order the cores hand 
   form = plain_chunks(noise(1, 5000))[0]
   store = store_of([form + [0], form + [1], form + [2]])
   findings =
-    simulate(only: [], () => measure_with(:plain, store, 100, Sizes { batch: 1, group: 0 }))
+    simulate(only: [], () => measure_with(:plain, store, 100, Sizes { portion: 1, group: 0 }))
   expect findings.files.map(file => (file.repeated, file.relative?.file))
     == [(0, none), (form.size, 0), (form.size, 1)]
 }
 
 test "revised reports of several stretches get the plain scan's answers" {
   set_time_limit(120s)
-  sizes = each(Sizes {}, Sizes { batch: 1, group: 0, pool: 0 })
+  sizes = each(Sizes {}, Sizes { portion: 1, group: 0, pool: 0 })
   expect_plain_results(office(1, 10, 500_000), each(100, 4096), sizes)
 }
 
@@ -255,7 +259,7 @@ test "among four short documents, every repeat and the closest relative are foun
   }
 }
 
-test "a long revision is found though all of it has moved, whatever the batch size" {
+test "a long revision is found though all of it has moved, whatever the portion size" {
   original = noise(1, 700_000)
   revised = concat([noise(2, 100_000), original])
   store = store_of([original, noise(3, 10_000), revised, original])
@@ -264,7 +268,8 @@ test "a long revision is found though all of it has moved, whatever the batch si
   expect files[0].tally.repeated == 0 and files[1].tally.repeated == 0
   expect 695_000 < files[2].tally.repeated <= 700_000
   expect files[3].tally.remaining == 0 and files[3].relative?.bytes == 700_000
-  expect rows_of(store, measure(store, 4096, Sizes { batch: each(1, 300_000, 1_200_000) })) == files
+  expect rows_of(store, measure(store, 4096, Sizes { portion: each(1, 300_000, 1_200_000) }))
+    == files
 }
 
 test "a file can repeat itself, but its first copy remains and it isn't its own relative" {
@@ -377,7 +382,7 @@ test "packages get the plain scan's answers for their content" (history: History
 test "packages of several stretches get the plain scan's answers for their content" {
   set_time_limit(120s)
   documents = office(1, 5, 500_000)
-  sizes = each(Sizes {}, Sizes { batch: 1, group: 0, pool: 0 }, Sizes { band_files: 1 })
+  sizes = each(Sizes {}, Sizes { portion: 1, group: 0, pool: 0 }, Sizes { band_files: 1 })
   findings = measure(zipped_store_of(documents + documents[..1], 200_000), 4096, sizes)
   expect findings.files.map(file => (file.repeated, file.relative))
     == plain_results(documents + documents[..1], 4096)
@@ -390,7 +395,7 @@ test "files that quote from packages get the plain scan's answers, however many 
     volumes[0][850_000 - 150_000 * i..][..9000] + volumes[1][150_000 * i..][..9000]
   })
 
-  sizes = Sizes { batch: 1, group: 0, bookmarks: each(0, 2, 100) }
+  sizes = Sizes { portion: 1, group: 0, bookmarks: each(0, 2, 100) }
   findings = measure(zipped_store_of(documents, 400_000), 4096, sizes)
   expect findings.files.map(file => (file.repeated, file.relative))
     == plain_results(documents, 4096)
@@ -405,7 +410,7 @@ test "whichever reads fail, a package is unpacked whole or named, and its copies
     if store.files.size < documents.size { fail store.unlisted[0] }
     (
       store.files.map(file => file.size),
-      measure_with(:plain, store, 2, Sizes { batch: 1, group: 0 }),
+      measure_with(:plain, store, 2, Sizes { portion: 1, group: 0 }),
     )
   }) catch _ {
     return

@@ -1,8 +1,8 @@
 // The first pass: takes each stretch's samples through the index, and notes what to compare it
 // with.
 //
-// Reading, cutting and hashing run on all cores. Only the index needs the stretches in order, so
-// the result doesn't depend on the number of cores or the size of a batch.
+// Each core reads, cuts and hashes a portion of the store at a time. The index takes the stretches
+// in order, so the result doesn't depend on the number of cores or the size of a portion.
 import cores
 import ./candidates { Candidate, Chooser, max_compared, shares_most }
 import ./chunker { Cutter }
@@ -71,7 +71,7 @@ pub type Survey {
 }
   claim choose_earlier(@plans)
 
-pub fn run(store: Store, slots: SlotCount, cutter: Cutter, batch_bytes: Size) -> Survey {
+pub fn run(store: Store, slots: SlotCount, cutter: Cutter, portion_bytes: Size) -> Survey {
   // A stretch that a sketch rules out is a whole file, so it can't add to another's share.
   claim before Sketches.add(_, id, _) { id < store.stretch_count() and store.is_whole_file(id) }
 
@@ -87,11 +87,11 @@ pub fn run(store: Store, slots: SlotCount, cutter: Cutter, batch_bytes: Size) ->
 
   start.plans.reserve(store.stretch_count())
   Planner { index, plans, sketches, digests, unread, .. } = cores.fold(
-    batches_of(store, batch_bytes),
+    portions_of(store, portion_bytes),
     :in_order,
     start,
-    ((first, end)) => sample_batch(store, first, end, cutter),
-    (edit planner, take batch) => planner.add(store, batch),
+    ((first, end)) => sample_portion(store, first, end, cutter),
+    (edit planner, take portion) => planner.add(store, portion),
   )
 
   Survey {
@@ -105,26 +105,26 @@ pub fn run(store: Store, slots: SlotCount, cutter: Cutter, batch_bytes: Size) ->
 
 // Returns the start and the end of each run of stretches that takes as long as reading `bytes`. A
 // package isn't divided, since each core would have to unpack it from its start.
-fn batches_of(store: Store, bytes: Size) -> List<(Size, Size)> {
-  var batches = List<(Size, Size)>(), first: Size = 0, filled = 0
+fn portions_of(store: Store, bytes: Size) -> List<(Size, Size)> {
+  var portions = List<(Size, Size)>(), first: Size = 0, filled = 0
   for end in 1..=store.stretch_count() {
     filled += store.cost_of(StretchId(end - 1))
     if end == store.stretch_count()
-        or (filled >= bytes and can_begin_batch(store, StretchId(end))) {
-      batches.push((first, end))
+        or (filled >= bytes and can_begin_portion(store, StretchId(end))) {
+      portions.push((first, end))
       (first, filled) = (end, 0)
     }
   }
 
-  batches
+  portions
 }
 
-fn can_begin_batch(store: Store, id: StretchId) -> Bool {
+fn can_begin_portion(store: Store, id: StretchId) -> Bool {
   store.position_of(id) == 0 or not store.is_long_package(store.file_of(id))
 }
 
 // Each stretch's samples follow the one before's. A stretch that couldn't be read has none.
-type Batch { stretches: List<Sampled> = [], samples: List<u64> = [], unread: List<Unread> = [] }
+type Portion { stretches: List<Sampled> = [], samples: List<u64> = [], unread: List<Unread> = [] }
 
 type Sampled {
   samples_end: Size,
@@ -134,21 +134,24 @@ type Sampled {
   may_repeat_itself: Bool = false,
 }
 
-fn sample_batch(store: Store, first: Size, end: Size, cutter: Cutter) -> Batch {
-  var batch = Batch {}, reader = Reader.new(), sampler = Sampler.new(), fingerprints = List<u64>()
+fn sample_portion(store: Store, first: Size, end: Size, cutter: Cutter) -> Portion {
+  var portion = Portion {}
+  var reader = Reader.new()
+  var sampler = Sampler.new()
+  var fingerprints = List<u64>()
   var sizes = List.filled(chunker.most_chunks_in(stretches.max_size), u16(0))
   for id in StretchId(first)..StretchId(end) {
     reader.read(store, id) catch e {
-      batch.unread.push(Unread { file: store.file_of(id), reason: e.reason })
-      batch.stretches.push(Sampled { samples_end: batch.samples.size, sketch: Sketch.of([]) })
+      portion.unread.push(Unread { file: store.file_of(id), reason: e.reason })
+      portion.stretches.push(Sampled { samples_end: portion.samples.size, sketch: Sketch.of([]) })
       continue
     }
 
     fingerprints.clear()
     count = cutter.cut_sizes(reader.bytes(), edit sizes, edit fingerprints)
-    different = sampler.add_samples(fingerprints, edit batch.samples)
-    batch.stretches.push(Sampled {
-      samples_end: batch.samples.size,
+    different = sampler.add_samples(fingerprints, edit portion.samples)
+    portion.stretches.push(Sampled {
+      samples_end: portion.samples.size,
       sketch: Sketch.of(fingerprints),
       digest: digest_of(fingerprints),
       head_start: sample_index.head_start(different),
@@ -156,7 +159,7 @@ fn sample_batch(store: Store, first: Size, end: Size, cutter: Cutter) -> Batch {
     })
   }
 
-  batch
+  portion
 }
 
 type Planner {
@@ -170,11 +173,11 @@ type Planner {
 }
   claim choose_earlier(@plans)
 
-fn Planner.add(edit self, store: Store, batch: Batch) {
-  @unread.extend(batch.unread)
+fn Planner.add(edit self, store: Store, portion: Portion) {
+  @unread.extend(portion.unread)
   var start: Size = 0
-  for stretch in batch.stretches {
-    @add_plan(store, stretch, batch.samples[start..stretch.samples_end])
+  for stretch in portion.stretches {
+    @add_plan(store, stretch, portion.samples[start..stretch.samples_end])
     start = stretch.samples_end
   }
 }

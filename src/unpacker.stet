@@ -10,6 +10,10 @@ import ./packages { Package }
 // Each takes about 37 KB. They only affect the time that's taken.
 const max_bookmarks = 256
 
+// A read leaves at most two, where it began and where it ended. So an Unpacker still has those of
+// this many of its latest reads.
+pub const recent_reads = max_bookmarks / 2
+
 // What's before a read is unpacked and dropped this many bytes at a time.
 const skip_size = 256 * 1024
 
