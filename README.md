@@ -137,7 +137,7 @@ NOTES.md has the rules that a change has to keep. Begin reading at src/main.stet
 | Check packages and unpack them | directory, packages, unpacker, inflate, huffman |
 | Cut files into stretches and chunks | stretches, chunker, wide_cut, recut |
 | Choose what to compare (the first pass) | survey, sample_index, candidates, sketch |
-| Put the comparisons in a quick order | groups, bands, jumps |
+| Put the comparisons in a quick order | batches, groups, bands, jumps |
 | Compare stretches (the second pass) | worker, pool, compare, ledger |
 | Find exact copies (the third pass) | copies, digest |
 | Add up the figures and print them | tally, folder_sums, units, report |

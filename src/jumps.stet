@@ -3,7 +3,7 @@
 // Files that quote from many large ones can't be put in an order that reads those from start to
 // end. The bookmarks are shared by all the cores, and only affect the time that's taken.
 import cores
-import ./groups { Batches }
+import ./batches { Batches }
 import ./store { Store, Unread }
 import ./stretches { StretchId }
 import ./survey { Plan }

@@ -18,7 +18,7 @@ fn store_for(quote_count: Size) -> Store {
 // Each small file is a batch by itself.
 fn targets_for(quotes: [List<StretchId>], limit: Size = 100) -> List<StretchId> {
   plans = plans_for(List.filled(10, strong_links([])) + quotes.map(quoted => strong_links(quoted)))
-  targets(store_for(quotes.size), plans, groups.gather(plans, max_size: 0, batch_size: 1), limit)
+  targets(store_for(quotes.size), plans, batches.gather(plans, max_size: 0, batch_size: 1), limit)
 }
 
 test "only a jump into the middle of a package needs a bookmark" {

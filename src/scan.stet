@@ -3,10 +3,10 @@
 // come the exact copies, which the samples can miss.
 import cores
 import ./bands
+import ./batches { gather }
 import ./chunker { Cutter }
 import ./compare { Share }
 import ./copies { Pair }
-import ./groups
 import ./jumps
 import ./ledger { FileResult, Ledger }
 import ./sample_index { SlotCount }
@@ -65,7 +65,7 @@ fn measure_with(cutter: Cutter, store: Store, slots: SlotCount, sizes: Sizes) ->
 // The second pass. It drops the sketches that it won't need from the survey.
 fn compare_stretches(cutter: Cutter, store: Store, edit found: Survey, sizes: Sizes) -> Ledger {
   banded = bands.arrange(store, found.plans, sizes.band_files)
-  batches = groups.gather(found.plans, sizes.group, sizes.batch(), banded)
+  batches = gather(found.plans, sizes.group, sizes.batch(), banded)
   found.sketches.keep_only(batches.outsiders(found.plans))
   (bookmarks, unmarked) =
     jumps.mark(store, jumps.targets(store, found.plans, batches, sizes.bookmarks))
