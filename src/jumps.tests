@@ -44,3 +44,10 @@ test "a package that can't be read for its bookmarks is noted" {
   (bookmarks, unread) = mark(store, [1, 3])
   expect bookmarks.is_empty() and unread == [Unread { file: 0, reason: :missing }]
 }
+
+test "a package that has changed gets no bookmarks, and is noted" {
+  store = store_for(0)
+  io.open_to_write("store/0").add("more")
+  (bookmarks, unread) = mark(store, [1, 3])
+  expect bookmarks.is_empty() and unread == [Unread { file: 0, reason: :changed }]
+}

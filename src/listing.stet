@@ -34,6 +34,8 @@ pub data Listing {
   unlisted: List<Problem>,  // in the order that io.walk comes to them, which is from the last name
 }
 
+pub fn open_top(path: Path) -> io.Folder fails io.Error { io.Folder.open_to_read(path) }
+
 // Lists the folders and regular files below `top`, without following links.
 pub fn list(top: io.Folder) -> Listing fails io.Error {
   var all = Contents {}, folders = List<Text>(), level: List<Text> = [""]

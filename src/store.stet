@@ -4,6 +4,7 @@ import io
 import system { Disk, FsError }
 import ./chunker
 import ./directory { Flaw, Source }
+import ./documents { OpenDocument }
 import ./listing { Document, Listing, Problem }
 import ./packages { Package }
 import ./stretches { StretchId }
@@ -54,7 +55,7 @@ pub proof fn Store.numbers_are_in_order(self, earlier: StretchId, later: Stretch
 }
 
 pub fn Store.open(path: Path, should_unpack: Bool = false) -> Store fails io.Error {
-  top = io.Folder.open_to_read(path)
+  top = listing.open_top(path)
   listed = listing.list(top)
 
   // A package's stretches are those of its content, so this has to come before they're numbered.
@@ -111,40 +112,11 @@ fn check_file(top: io.Folder, listed: Listing, document: Document) -> Packing fa
   claim if succeeds { fits_in(result, document) }
 
   if document.on_disk == 0 { return :plain }
-  file = open_file(top, path_in(listed.folders, listed.names, document))
-  source = OpenDocument.new(file, document.on_disk)
-  packing: Packing = if directory.is_package(source) {
+  file = documents.open(top, path_in(listed.folders, listed.names, document), document)
+  file.read_package(source => {
+    if not directory.is_package(source) { return Packing.plain }
     Packing.unpacked(packages.check(source)) catch Flaw(flaw) { :as_stored(flaw) }
-  } else {
-    :plain
-  }
-
-  // Otherwise a package that was being saved could be taken for a damaged one.
-  if file.stat() != document.stat() { fail file.error(:changed) }
-  packing
-}
-
-// Its first bytes are read at once. Most forms have no more, so their parts need no other reads.
-type OpenDocument { file: read io.File, length: Size, first_bytes: List<u8> }
-
-fn OpenDocument.new(file: io.File, length: Size) -> OpenDocument fails io.Error {
-  OpenDocument { file, length, first_bytes: read_exact(file, 0, min(length, 64 * 1024)) }
-}
-
-OpenDocument is Source {
-  fn size(self) -> Size { @length }
-
-  fn bytes(self, at: Size, size: Size) -> List<u8> fails io.Error {
-    if @first_bytes.slice(at, at + size) is some(bytes) {
-      bytes
-    } else {
-      read_exact(@file, at, size)
-    }
-  }
-}
-
-fn read_exact(file: io.File, at: Size, size: Size) -> List<u8> fails io.Error {
-  file.read_exact(at, size) else fail file.error(:changed)
+  })
 }
 
 // Returns none if the file is measured by its own bytes.
@@ -227,26 +199,14 @@ fn path_in(folders: [Text], names: Str, file: Document) -> Text {
   listing.path_in(folders[file.folder], name_in(names, file))
 }
 
-// Folder.open makes five more system calls than this does, so it's left to open the paths that are
-// too long for one call, and to say why a file can't be opened.
-fn open_file(top: io.Folder, path: Str) -> io.File fails io.Error {
-  match Disk.open(top.handle.below(system.raw_name_bytes(path)), :read, :default) {
-    :ok(handle) => io.File.of(handle, path)
-    :failed(_) => top.open(path)
-  }
+pub fn Store.open_file(self, file: Size) -> OpenDocument fails io.Error {
+  documents.open(@top, @path_of(file), @files[file])
 }
 
 // Returns bookmarks for these offsets in a package's content, which have to be in order.
 pub fn Store.bookmarks_at(self, number: Size, offsets: [Size]) -> List<Bookmark> fails io.Error {
   package = @package_of(number) else panic("only a package has bookmarks")
-  (document, file) = (@files[number], open_file(@top, @path_of(number)))
-  source = OpenDocument.new(file, document.on_disk)
-  made = unpacker.bookmarks_at(source, number, package, offsets) catch Flaw(_) {
-    fail file.error(:changed)
-  }
-
-  if file.stat() != document.stat() { fail file.error(:changed) }
-  made
+  @open_file(number).read_package(source => unpacker.bookmarks_at(source, number, package, offsets))
 }
 
 // A file of which a part couldn't be read.
@@ -259,7 +219,7 @@ pub type Failures = Map<Size, FsError>
 pub type Reader {
   buffer: List<u8> = [],
   bounds: (Size, Size) = (0, 0),
-  opened: (Size, io.File)? = none,
+  opened: (Size, OpenDocument)? = none,
   unpacker: Unpacker,
 }
   claim @bounds.0 <= @bounds.1 <= @buffer.size
@@ -271,8 +231,7 @@ pub fn Reader.new(take shared: Bookmarks = Map()) -> Reader {
 // Returns the stretch that was last read.
 pub fn Reader.bytes(self) -> [u8] { @buffer[@bounds.0..@bounds.1] }
 
-// Fails with `changed` unless the file is still as it was listed. Otherwise a byte that had moved
-// could turn up in two stretches, and be taken for a repeat of itself.
+// Fails with `changed` unless the file is still as it was listed.
 pub fn Reader.read(edit self, store: Store, stretch: StretchId) fails io.Error {
   // It reads the stretch's whole window, and keeps what's between the bounds.
   claim if succeeds and store.package_of(store.file_of(stretch)) is none {
@@ -290,35 +249,22 @@ pub fn Reader.read(edit self, store: Store, stretch: StretchId) fails io.Error {
     }
   }
 
-  number = store.file_of(stretch)
-  (document, window) = (store.files[number], store.window_of(stretch))
+  (number, window) = (store.file_of(stretch), store.window_of(stretch))
   if @opened?.0 != number {
     @opened = none  // It's closed first, so that a core never has two files open.
-    @opened = (number, open_file(store.top, store.path_of(number)))
+    @opened = (number, store.open_file(number))
   }
 
   (_, file) = @opened else panic("it has just been opened")
   @buffer.grow_to(window.size, 0)
   if store.package_of(number) is some(package) {
-    // It had no flaw when it was checked.
-    source = OpenDocument.new(file, document.on_disk)
-    @unpacker.read(
-      source,
-      number,
-      package,
-      window.start,
-      edit @buffer[..window.size],
-    ) catch Flaw(_) {
-      fail file.error(:changed)
-    }
+    file.read_package(source => {
+      @unpacker.read(source, number, package, window.start, edit @buffer[..window.size])
+    })
   } else {
-    match Disk.read_at(file.handle, window.start, edit @buffer[..window.size]) {
-      :ok(size) => if size != window.size { fail file.error(:changed) }
-      :failed(reason) => fail file.error(reason)
-    }
+    file.read(window.start, edit @buffer[..window.size])
   }
 
-  if file.stat() != document.stat() { fail file.error(:changed) }
   @bounds = stretches.bounds_in(store.position_of(stretch), @buffer[..window.size])
 }
 
