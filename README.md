@@ -133,8 +133,8 @@ NOTES.md has the rules that a change has to keep. Begin reading at src/main.stet
 
 | Job | Modules in src/ |
 |-|-|
-| List the files and read them | listing, store |
-| Check packages and unpack them | directory, packages, unpacker, inflate, huffman |
+| List the files and read them | listing, store, documents, reader |
+| Check packages and unpack them | packing, directory, packages, unpacker, inflate, huffman |
 | Cut files into stretches and chunks | stretches, chunker, wide_cut, recut |
 | Choose what to compare (the first pass) | survey, sample_index, candidates, sketch |
 | Put the comparisons in a quick order | batches, groups, bands, jumps |

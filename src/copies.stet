@@ -4,7 +4,8 @@
 // compared with its original's.
 import cores
 import ./digest { are_twins, digests_agree, strengthen }
-import ./store { Failures, Reader, Store, Unread, has_failed, has_noted_reads, reads_agree }
+import ./reader { Reader, has_failed, has_noted_reads, reads_agree }
+import ./store { Failures, Store, Unread }
 
 // Two files of the same size, which may be identical.
 pub data Pair { file: Size, earlier: Size }

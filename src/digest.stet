@@ -2,7 +2,8 @@
 // too, so it only suggests which files to compare.
 import sha256
 import splitmix
-import ./store { Failures, Reader, Store, has_failed, has_noted_reads, reads_agree }
+import ./reader { Reader, has_failed, has_noted_reads, reads_agree }
+import ./store { Failures, Store }
 
 // The survey makes its digests from the fingerprints that it already has, which costs almost
 // nothing.

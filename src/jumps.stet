@@ -64,9 +64,15 @@ type Marked = made(Size, Frozen<List<Bookmark>>) | unread(Unread)
 
 fn mark_file(store: Store, ids: [StretchId]) -> Marked {
   file = store.file_of(ids[0])
-  made = store.bookmarks_at(file, ids.map(id => store.window_of(id).start)) catch e {
+  made = bookmarks_at(store, file, ids.map(id => store.window_of(id).start)) catch e {
     return :unread(Unread { file, reason: e.reason })
   }
 
   :made(file, Frozen.of(made))
+}
+
+fn bookmarks_at(store: Store, file: Size, offsets: [Size]) -> List<Bookmark> {
+  package = store.package_of(file) else panic("only a package has bookmarks")
+  store.open_file(file)
+    .read_package(source => unpacker.bookmarks_at(source, file, package, offsets))
 }

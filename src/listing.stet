@@ -20,6 +20,13 @@ pub fn Document.stat(self) -> io.Stat {
   io.Stat { kind: :file, size: @on_disk, modified, device: @device, inode: @inode }
 }
 
+// These two take the fields of the document's Listing.
+pub fn Document.name(self, names: Str) -> Str { names[@name_at..].cut('/').0 }
+
+pub fn Document.path(self, folders: [Text], names: Str) -> Text {
+  path_in(folders[@folder], @name(names))
+}
+
 pub fn Document.set_size(edit self, size: Size) { @size = size }
 
 // A file or folder that couldn't be read.

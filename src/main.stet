@@ -6,10 +6,11 @@ import cli
 import io
 import settings
 import ./listing { Problem }
+import ./packing { Packing }
 import ./report
 import ./sample_index
 import ./scan
-import ./store { Packing, Store }
+import ./store { Store }
 import ./units { Unit }
 
 // Documents are only ever read.

@@ -3,9 +3,10 @@ import cores
 import system
 import ./folder_sums
 import ./listing
+import ./packing { Packing }
 import ./sample_index
 import ./scan { Findings }
-import ./store { Packing, Store }
+import ./store { Store }
 import ./survey { Sampling }
 import ./tally { Figure, FolderTallies, Tally, is_within }
 import ./units { Rounded, Unit }

@@ -6,8 +6,8 @@ import ./candidates
 import ./compare { Share }
 import ./fixtures { Passage, altered, document, noise, plain_chunks, store_of }
 import ./pool { Pool }
+import ./reader { Reader }
 import ./sample_index
-import ./store { Reader }
 import ./plain_scan { plain_results }
 import ./zip_fixtures { in_parts }
 

@@ -1,14 +1,12 @@
-// A document store, whose stretches are numbered from the earliest, and the reading of them.
-import cores
+// A document store, whose files and stretches are numbered from the earliest.
 import io
-import system { Disk, FsError }
+import system { FsError }
 import ./chunker
-import ./directory { Flaw, Source }
 import ./documents { OpenDocument }
 import ./listing { Document, Listing, Problem }
 import ./packages { Package }
+import ./packing { Packing, check_packages, is_sized_by, package_in, set_sizes }
 import ./stretches { StretchId }
-import ./unpacker { Bookmark, Bookmarks, Unpacker }
 
 pub type Store {
   top: io.Folder,
@@ -30,12 +28,6 @@ spec fn are_numbered(files: [Document], firsts: [StretchId], count: Int) -> Bool
   firsts.size == files.size
     and count == stretches_in(files)
     and every number, first in firsts { first == stretches_in(files[..number]) }
-}
-
-// A file is measured by its own bytes, or by the content of a package whose parts fit in it.
-spec fn is_sized_by(file: Document, found: Package?) -> Bool {
-  package = found else return file.size == file.on_disk
-  file.size == package.size and package.packed_size <= file.on_disk
 }
 
 spec fn stretches_in(files: [Document]) -> Int {
@@ -69,7 +61,7 @@ pub fn Store.open(path: Path, should_unpack: Bool = false) -> Store fails io.Err
 
     first_stretches.push(count)
     count = StretchId.of(Int(count) + stretches.count_in(file.size))
-      else fail top.error(path_in(folders, names, file), :too_large)
+      else fail top.error(file.path(folders, names), :too_large)
   }
 
   stretch_files.reserve(count)
@@ -82,49 +74,8 @@ pub fn Store.open(path: Path, should_unpack: Bool = false) -> Store fails io.Err
   Store { top, names, first_stretches, stretch_files, folders, files, by_path, unlisted, packings }
 }
 
-// What a file turned out to be. One that couldn't be read may or may not be a package.
-pub type Packing = plain | unpacked(Package) | as_stored(Flaw) | unread(FsError)
-
-fn check_packages(top: io.Folder, listed: Listing) -> List<Packing> {
-  claim result.size == listed.files.size
-  claim every number, packing in result { fits_in(packing, listed.files[number]) }
-
-  cores.map(listed.files, file => check_file(top, listed, file) catch e { :unread(e.reason) })
-}
-
-spec fn fits_in(packing: Packing, file: Document) -> Bool {
-  if packing is :unpacked(package) { package.packed_size <= file.on_disk }
-}
-
-fn set_sizes(edit files: [Document], packings: List<Packing>?) {
-  proved require if packings is some(all) {
-    all.size == files.size and every number, packing in all { fits_in(packing, files[number]) }
-  }
-
-  claim every number, file in files { is_sized_by(file, package_in(packings, number)) }
-
-  for number, edit file in files {
-    file.set_size(package_in(packings, number)?.size else file.on_disk)
-  }
-}
-
-fn check_file(top: io.Folder, listed: Listing, document: Document) -> Packing fails io.Error {
-  claim if succeeds { fits_in(result, document) }
-
-  if document.on_disk == 0 { return :plain }
-  file = documents.open(top, path_in(listed.folders, listed.names, document), document)
-  file.read_package(source => {
-    if not directory.is_package(source) { return Packing.plain }
-    Packing.unpacked(packages.check(source)) catch Flaw(flaw) { :as_stored(flaw) }
-  })
-}
-
 // Returns none if the file is measured by its own bytes.
 pub fn Store.package_of(self, file: Size) -> read Package? { package_in(@packings, file) }
-
-fn package_in(packings: List<Packing>?, file: Size) -> read Package? {
-  if (try packings).get(file) is some(:unpacked(package)) { package } else { none }
-}
 
 // Returns the files that couldn't be read while packages were checked.
 pub fn Store.unchecked(self) -> List<Unread> {
@@ -188,25 +139,13 @@ const open_cost = 8192
 // Returns about how long the stretch takes to work through, in bytes.
 pub fn Store.cost_of(self, stretch: StretchId) -> Size { @size_of(stretch) + open_cost }
 
-pub fn Store.name_of(self, file: Size) -> Str { name_in(@names, @files[file]) }
-
-fn name_in(names: Str, file: Document) -> Str { names[file.name_at..].cut('/').0 }
+pub fn Store.name_of(self, file: Size) -> Str { @files[file].name(@names) }
 
 // Paths are relative to the top of the store.
-pub fn Store.path_of(self, file: Size) -> Text { path_in(@folders, @names, @files[file]) }
-
-fn path_in(folders: [Text], names: Str, file: Document) -> Text {
-  listing.path_in(folders[file.folder], name_in(names, file))
-}
+pub fn Store.path_of(self, file: Size) -> Text { @files[file].path(@folders, @names) }
 
 pub fn Store.open_file(self, file: Size) -> OpenDocument fails io.Error {
   documents.open(@top, @path_of(file), @files[file])
-}
-
-// Returns bookmarks for these offsets in a package's content, which have to be in order.
-pub fn Store.bookmarks_at(self, number: Size, offsets: [Size]) -> List<Bookmark> fails io.Error {
-  package = @package_of(number) else panic("only a package has bookmarks")
-  @open_file(number).read_package(source => unpacker.bookmarks_at(source, number, package, offsets))
 }
 
 // A file of which a part couldn't be read.
@@ -214,90 +153,6 @@ pub data Unread { file: Size, reason: FsError }
 
 // The number of each file that couldn't be read in full, and the reason.
 pub type Failures = Map<Size, FsError>
-
-// Reads one stretch after another into the same memory, and keeps the latest file open.
-pub type Reader {
-  buffer: List<u8> = [],
-  bounds: (Size, Size) = (0, 0),
-  opened: (Size, OpenDocument)? = none,
-  unpacker: Unpacker,
-}
-  claim @bounds.0 <= @bounds.1 <= @buffer.size
-
-pub fn Reader.new(take shared: Bookmarks = Map()) -> Reader {
-  Reader { unpacker: Unpacker.new(shared) }
-}
-
-// Returns the stretch that was last read.
-pub fn Reader.bytes(self) -> [u8] { @buffer[@bounds.0..@bounds.1] }
-
-// Fails with `changed` unless the file is still as it was listed.
-pub fn Reader.read(edit self, store: Store, stretch: StretchId) fails io.Error {
-  // It reads the stretch's whole window, and keeps what's between the bounds.
-  claim if succeeds and store.package_of(store.file_of(stretch)) is none {
-    any Disk.read_at(_, at, window) returned :ok(size) {
-      size == window.size and @has_stretch_in(store, stretch, at, window)
-    }
-  }
-
-  // For a package, that's a window on its content.
-  claim if succeeds and store.package_of(store.file_of(stretch)) is some(package) {
-    any Unpacker.read(_, _, number, unpacked, at, window) returned _ {
-      number == store.file_of(stretch)
-        and unpacked == package
-        and @has_stretch_in(store, stretch, at, window)
-    }
-  }
-
-  (number, window) = (store.file_of(stretch), store.window_of(stretch))
-  if @opened?.0 != number {
-    @opened = none  // It's closed first, so that a core never has two files open.
-    @opened = (number, store.open_file(number))
-  }
-
-  (_, file) = @opened else panic("it has just been opened")
-  @buffer.grow_to(window.size, 0)
-  if store.package_of(number) is some(package) {
-    file.read_package(source => {
-      @unpacker.read(source, number, package, window.start, edit @buffer[..window.size])
-    })
-  } else {
-    file.read(window.start, edit @buffer[..window.size])
-  }
-
-  @bounds = stretches.bounds_in(store.position_of(stretch), @buffer[..window.size])
-}
-
-spec fn Reader.has_stretch_in(
-  self,
-  store: Store,
-  stretch: StretchId,
-  at: Int,
-  window: [u8],
-) -> Bool {
-  at == store.window_of(stretch).start
-    and window.size == store.window_of(stretch).size
-    and @bounds == stretches.bounds_in(store.position_of(stretch), window)
-    and @bytes() == window[@bounds.0..@bounds.1]
-}
-
-// Every read so far gave what `contents` has for its stretch.
-pub spec fn reads_agree(contents: [List<u8>]) -> Bool {
-  every Reader.read(reader, _, id) returned _ {
-    id < contents.size and contents[id] == reader.bytes()
-  }
-}
-
-pub spec fn has_failed(store: Store, file: Size) -> Bool {
-  any Reader.read(_, _, id) failed _ { store.is_part_of(id, file) }
-}
-
-// The failures are those from before, and the files of which a read has failed.
-pub spec fn has_noted_reads(store: Store, failures: Failures, before: Failures) -> Bool {
-  every file: Size {
-    failures.has(file) == (before.has(file) or has_failed(store, file))
-  }
-}
 
 // What a stretch of a file holds, in a store whose stretches hold these bytes.
 pub spec fn Store.bytes_at(self, contents: [List<u8>], file: Int, position: Int) -> List<u8> {

@@ -1,6 +1,7 @@
 import file_details
 import system { FakeDisk }
 import ./fixtures { noise, plain_chunks, save_document, store_of }
+import ./reader { read_stretch }
 import ./zip_fixtures { in_parts }
 
 with Fs, Disk, FileInfo, FileControl = FakeDisk.new()
@@ -8,12 +9,6 @@ with Fs, Disk, FileInfo, FileControl = FakeDisk.new()
 fn listed_paths() -> List<Text> {
   store = Store.open("store")
   List.filled_by(store.files.size, i => store.path_of(i))
-}
-
-fn Store.read(self, stretch: StretchId) -> List<u8> {
-  var reader = Reader.new()
-  reader.read(self, stretch)
-  copy reader.bytes()
 }
 
 test "files are in order of time, and then of path" {
@@ -42,30 +37,8 @@ test "each stretch is read from its own file, and empty files have none" {
 
   store = Store.open("store")
   expect List.filled_by(store.stretch_count(), i => store.file_of(u32(i))) == [1, 1, 4]
-  expect concat([store.read(0), store.read(1)]) == long
-  expect store.read(2) == "short".bytes
-}
-
-test "a file that changed after it was listed isn't read" {
-  save_document("store/a", 1, "form")
-  store = Store.open("store")
-  save_document("store/a", 2, each("f", "farm", "format"))
-  expect store.read(0) fails io.Error { reason: :changed, .. }
-}
-
-test "a file isn't read if only its size or its identity has changed" {
-  save_document("store/a", 1, "form")
-  store = Store.open("store")
-  if each(true, false) {
-    save_document("store/b", 1, "farm")
-    io.rename("store/b", "store/a")
-  } else {
-    io.open_to_write("store/a").add("at")
-    time = store.files[0].stat().modified
-    file_details.set_times("store/a", time, time)
-  }
-
-  expect store.read(0) fails io.Error { reason: :changed, .. }
+  expect concat([read_stretch(store, 0), read_stretch(store, 1)]) == long
+  expect read_stretch(store, 2) == "short".bytes
 }
 
 test "a folder that can't be listed is noted, and the rest is listed" {
@@ -74,22 +47,6 @@ test "a folder that can't be listed is noted, and the rest is listed" {
   file_details.chmod("store/secret", 0)
   expect listed_paths() == ["open/a"]
   expect Store.open("store").unlisted == [Problem { path: "secret", reason: :denied }]
-}
-
-test "one reader can go back and forth between files of any size" {
-  long = noise(1, stretches.spacing + 5000)
-  save_document("store/a", 1, long)
-  save_document("store/b", 2, "short")
-  store = Store.open("store")
-  var reader = Reader.new()
-  for stretch in [u32(2), 0, 1, 2, 2, 1] {
-    reader.read(store, stretch)
-    expect reader.bytes() == store.read(stretch)
-  }
-
-  // The file is still open, and a change to it is noticed all the same.
-  io.open_to_write("store/a").add("more")
-  expect reader.read(store, 0) fails io.Error { reason: :changed, .. }
 }
 
 // These names sort on both sides of a slash, and one isn't UTF-8.
@@ -127,7 +84,9 @@ test "any tree is listed as a plain walk lists it" (places: List<Place>) {
     == entries.filter(entry => entry.stat.kind is :folder).map(entry => entry.name)
   expect listed_paths() == files.sorted_by(entry => entry.stat.modified).map(entry => entry.name)
   expect store.by_path.map(i => store.path_of(i)) == files.map(entry => entry.name)
-  for stretch in 0..store.stretch_count() { expect store.read(u32(stretch)) == "form".bytes }
+  for stretch in 0..store.stretch_count() {
+    expect read_stretch(store, u32(stretch)) == "form".bytes
+  }
 }
 
 // The index is made no larger than this calls for, so it would thin too soon if this were low.
@@ -138,21 +97,6 @@ test "a store has no more chunks than it's said to" (sizes: List<u16>) {
     chunks.first_where(chunk => chunk.size == chunker.min_chunk_size) else panic("it has one")
   documents = sizes.first_items(8).map(size => shortest.repeat(8)[..size % 1000].list())
   expect documents.sum(bytes => plain_chunks(bytes).size) <= store_of(documents).most_chunks()
-}
-
-test "a package's stretches are those of a plain file that holds its content" {
-  content = noise(1, 5000).repeat(60) + noise(2, stretches.spacing)
-  package = in_parts(content, each(100_000, content.size))
-  store = store_of([package, content], should_unpack: true)
-  expect store.files.map(file => (file.size, file.on_disk))
-    == [(content.size, package.size), (content.size, content.size)]
-  expect store.stretch_count() == 6
-
-  var reader = Reader.new()
-  for stretch in [u32(2), 0, 1, 2, 1] {
-    reader.read(store, stretch)
-    expect reader.bytes() == store.read(stretch + 3)
-  }
 }
 
 test "only a sound package is unpacked, and only when that's asked for" {
@@ -178,14 +122,6 @@ test "a package that changed after it was listed is neither read nor called dama
     1,
     each(in_parts("farm", 4), package[..50].list(), package[..4].list().repeat(99)),
   )
-  expect store.read(0) fails io.Error { reason: :changed, .. }
+  expect read_stretch(store, 0) fails io.Error { reason: :changed, .. }
   expect check_packages(store.top, listed) == [:unread(:changed)]
-}
-
-test "a package that no longer unpacks has changed, even if its size and time haven't" {
-  store = store_of([in_parts("form", 4)], should_unpack: true)
-  io.open_to_write("store/0").write_at(0, List.filled(100, u8(0xff)))
-  time = store.files[0].stat().modified
-  file_details.set_times("store/0", time, time)
-  expect store.read(0) fails io.Error { reason: :changed, .. }
 }

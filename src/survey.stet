@@ -7,9 +7,10 @@ import cores
 import ./candidates { Candidate, Chooser, max_compared, shares_most }
 import ./chunker { Cutter }
 import ./digest { digest_of }
+import ./reader { Reader }
 import ./sample_index { Hit, Index, Sampler, SlotCount }
 import ./sketch { Sketch, Sketches }
-import ./store { Reader, Store, Unread }
+import ./store { Store, Unread }
 import ./stretches { StretchId }
 
 // What the second pass has to do for one stretch.

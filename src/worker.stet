@@ -4,11 +4,12 @@ part never_overstated
 import ./chunker { Cutter }
 import ./compare { Comparer, Confirmed, Earlier, rules_out, sources_in, stays_ruled_out }
 import ./pool { Pool }
+import ./reader { Reader, reads_agree }
 import ./repeats {
   Piece, held_size, is_cut_of, is_in_any, is_in_file, is_repeat, joined, occurs_in, pieces_occur,
 }
 import ./sketch { Sketch, Sketches }
-import ./store { Reader, Store, Unread, reads_agree }
+import ./store { Store, Unread }
 import ./stretches { StretchId }
 import ./survey { Plan, Survey }
 import ./unpacker { Bookmarks }
