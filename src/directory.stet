@@ -51,6 +51,8 @@ const zip64_locator_size = 20
 const end_size = 22
 const max_descriptor_size = 24
 
+const max_comment_size = 0xffff
+
 const encrypted_flag = 1
 const descriptor_flag = 8
 const stored_method = 0
@@ -77,21 +79,8 @@ pub fn entries_of(source: any Source) -> List<Entry> fails Flaw | io.Error {
 
   claim if succeeds { packed_size_of(result) <= source.size() }
 
-  // A file may have several end records. One that's in a later one's part is just that part's
-  // bytes. The first of the rest ends the package, and whatever follows it was only joined on.
-  var ends = find_ends(source)
-  loop {
-    end = ends.pop() else fail Flaw.no_directory
-    if ends.last() is some(previous) and previous.at < end.directory.at {
-      entries = entries_before(source, end) catch Flaw(_) { [] }
-      ends.retain(other => not entries.any(entry => entry.covers(other.at)))
-    }
-
-    if ends.is_empty() { return entries_before(source, end) }
-  }
+  entries_before(source, package_end(source))
 }
-
-fn Entry.covers(self, at: Size) -> Bool { @header_at <= at < Int(@part.at) + @part.packed_size }
 
 fn entries_before(source: any Source, end: End) -> List<Entry> fails Flaw | io.Error {
   require end.at <= source.size()
@@ -132,45 +121,115 @@ type Directory { at: u32, size: u32, count: u16 }
 type End { at: Size, directory: Directory, flaw: Flaw? }
   where flaw is not none or Int(directory.at) + directory.size <= at
 
-// Returns the end records that are near enough to the end of the file, in order. One only counts if
-// its directory comes right before it, which isn't so for a ZIP that was made as another file.
+// A file may have several end records. One that's nested in a later one's part is just that part's
+// bytes. The first of the rest ends the package, and whatever follows it was only joined on.
+fn package_end(source: any Source) -> End fails Flaw | io.Error {
+  claim if succeeds { result.at <= source.size() }
+
+  ends = find_ends(source)
+  first = which_are_nested(source, ends).find(false) else fail Flaw.no_directory
+  ends[first]
+}
+
+// A nested record's own parts count for nothing, so the later records have to be judged first.
+fn which_are_nested(source: any Source, ends: [End]) -> List<Bool> fails io.Error {
+  proved require every end in ends { end.at <= source.size() }
+  claim if succeeds { result.size == ends.size }
+
+  var is_nested = List.filled(ends.size, false)
+  for i, end in reverse ends {
+    if is_nested[i] { continue }
+    previous = is_nested[..i].find_last_where(nested => not nested) else break
+
+    // A directory isn't read if the record before is inside it. Otherwise thousands of records
+    // could each have the same long one read.
+    if ends[previous].at >= end.directory.at { continue }
+
+    // A flawed directory shows no parts. Its flaw only matters if it's the package's own, and then
+    // `entries_of` meets it again.
+    entries = entries_before(source, end) catch Flaw(_) { continue }
+    for earlier in 0..i {
+      is_nested[earlier] =
+        is_nested[earlier] or entries.any(entry => entry.covers(ends[earlier].at))
+    }
+  }
+
+  is_nested
+}
+
+fn Entry.covers(self, at: Size) -> Bool { @header_at <= at < Int(@part.at) + @part.packed_size }
+
+// Returns the end records that are near enough to the end of the file, in order.
 fn find_ends(source: any Source) -> List<End> fails io.Error {
   claim if succeeds {
     every end in result { end.at <= source.size() }
   }
 
-  tail_at = max(source.size() - (zip64_locator_size + end_size + 0xffff), 0)
+  tail_at = max(source.size() - (zip64_locator_size + end_size + max_comment_size), 0)
   tail = source.bytes(tail_at, source.size() - tail_at)
   var ends = List<End>(), from: Size = 0
   while tail[from..].find_bytes(end_signature) is some(offset) {
     at = from + offset
     from = at + end_signature.size
-    record = tail[at..]
-    if record.size < end_size or record.load_le16(20) > record.size - end_size { continue }
-    directory = Directory {
-      count: record.load_le16(10),
-      size: record.load_le32(12),
-      at: record.load_le32(16),
+    record = parse_end(tail[..at], tail[at..]) else continue
+    if record.follows_directory(source, tail_at + at) {
+      ends.push(End { at: tail_at + at, directory: record.directory, flaw: record.flaw() })
     }
-
-    // Some programs write ZIP64's records between the two, though nothing needs them.
-    has_locator = tail.le32(at - zip64_locator_size) == zip64_locator_signature
-    is_wide = has_locator and (directory.at == wide_size or directory.size == wide_size)
-    directory_end = if is_wide {
-      tail.load_le64(at - 12)
-    } else {
-      u64(directory.at) + directory.size
-    }
-
-    if directory_end > u64(tail_at + at) { continue }
-    gap = tail_at + at - Int(directory_end)
-    if gap > 0 and not (has_locator and is_zip64_end(source, Int(directory_end), gap)) { continue }
-    is_miscounted = record.load_le16(8) != directory.count
-    flaw: Flaw? = if is_wide { :zip64 } else if is_miscounted { :bad_directory } else { none }
-    ends.push(End { at: tail_at + at, directory, flaw })
   }
 
   ends
+}
+
+// What an end record says. If ZIP64's locator comes just before it, that says where ZIP64's is.
+type EndRecord { directory: Directory, count_on_this_disk: u16, zip64_end_at: u64? }
+
+// Takes the bytes before a signature, and those from it on. Returns none if the record or its
+// comment is cut short.
+fn parse_end(before: [u8], record: [u8]) -> EndRecord? {
+  if record.size < end_size { return none }
+  (count_on_this_disk, count) = (record.load_le16(8), record.load_le16(10))
+  (size, at, comment_size) = (record.load_le32(12), record.load_le32(16), record.load_le16(20))
+  if comment_size > record.size - end_size { return none }
+  EndRecord {
+    directory: Directory { at, size, count },
+    count_on_this_disk,
+    zip64_end_at: parse_locator(before.last_items(zip64_locator_size)),
+  }
+}
+
+// If these bytes are ZIP64's locator, returns the offset that it gives.
+fn parse_locator(bytes: [u8]) -> u64? {
+  if bytes.size != zip64_locator_size or bytes.le32(0) != zip64_locator_signature { return none }
+  bytes.le64(8)
+}
+
+// Says whether it leaves it to ZIP64's record to say where the directory is.
+fn EndRecord.needs_zip64(self) -> Bool {
+  @zip64_end_at is not none and (@directory.at == wide_size or @directory.size == wide_size)
+}
+
+fn EndRecord.flaw(self) -> Flaw? {
+  if @needs_zip64() { return :zip64 }
+  if @count_on_this_disk != @directory.count { :bad_directory } else { none }
+}
+
+// Says whether the record, which is at this offset, comes right after its directory. That isn't so
+// for a ZIP that was made as another file, whose offsets count from its own start.
+fn EndRecord.follows_directory(self, source: any Source, at: Size) -> Bool fails io.Error {
+  require at <= source.size()
+  claim if succeeds and result { @needs_zip64() or @directory.at + @directory.size <= at }
+
+  directory_end = if @zip64_end_at is some(offset) and @needs_zip64() {
+    offset
+  } else {
+    u64(@directory.at) + @directory.size
+  }
+
+  if directory_end > u64(at) { return false }
+
+  // Some programs write ZIP64's records between the two, even if nothing needs them.
+  gap = at - Int(directory_end)
+  gap == 0 or (@zip64_end_at is not none and is_zip64_end(source, Int(directory_end), gap))
 }
 
 // Says whether these bytes are just ZIP64's end record and its locator.
