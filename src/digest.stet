@@ -104,6 +104,8 @@ fn hash_file(store: Store, file: Size, seed: u64) -> u64 {
       if reads_agree(contents) { digest == hashed(store, contents, file, seed, position) }
     }
 
+    // Without this, the claim on failures needs a long search.
+    prove store.is_part_of(store.stretch_at(file, position), file)
     reader.read(store, store.stretch_at(file, position))
     digest = hash_onto(digest, reader.bytes())
   }
