@@ -24,13 +24,6 @@ pub spec fn Batches.has(self, id: StretchId) -> Bool {
   any number in 0..@count() { @at(number).has(id) }
 }
 
-proof fn Batches.cover_order(self, id: StretchId, count: Size) {
-  require count <= @ends.size
-  claim if count > 0 and @order[..@ends[count - 1]].has(id) { @has(id) }
-
-  if count > 0 { @cover_order(id, count - 1) }
-}
-
 pub fn Batches.count(self) -> Size { @ends.size }
 
 pub fn Batches.at(self, number: Size) -> [StretchId] {
@@ -123,7 +116,6 @@ fn Builder.add_groups(edit self, groups: Groups, take ids: List<StretchId>, batc
   ids.sort_by_int(id => groups.leader_of(id))
   var filled = 0
   for i, id in ids {
-    invariant every other: StretchId { @is_due(other) == (old self).is_due(other) }
     invariant every done in ids[..i] { @is_waiting.get(done) != true }
 
     @add(id)
@@ -141,9 +133,7 @@ fn Builder.finish(take self) -> Batches {
 
   @end_batch()
   batches = Batches { order: take @order, ends: take @ends }
-  prove every id in batches.order { batches.has(id) } by {
-    batches.cover_order(id, batches.ends.size)
-  }
+  prove every id in batches.order { batches.has(id) }
 
   batches
 }

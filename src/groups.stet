@@ -109,6 +109,8 @@ pub fn by_descent(plans: [Plan]) -> List<StretchId> {
   }
 
   proof pigeonhole_in_range(places, place => place, 0, order.size)
+
+  // Each stretch is still where it was put.
   prove every id, place in places { order[place] == id }
   order
 }

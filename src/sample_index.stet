@@ -337,6 +337,7 @@ fn Index.make_room(edit self) {
     invariant are_different(@slots) and can_find_placed(@slots, @salt, @era, @level)
 
     while not @slots[from].is_empty() and @slots[from].era != @era {
+      // The count stays right as samples are moved or dropped.
       invariant @slots.size == size and @sample_count == @slots.count(slot => not slot.is_empty())
       invariant every slot in @slots[from + 1..] { slot.is_empty() or slot.is_placed(@era) }
 
