@@ -154,6 +154,7 @@ pub inline fn Cuts.chunk_at(edit self, at: Size) -> (Size, u64) {
 // Says whether this is where the latest chunk was proposed to end.
 pub fn Cuts.was_proposed(self, end: Size) -> Bool { end == @next_at }
 
+// Says whether a cut has already been proposed for the chunk that begins here.
 pub fn Cuts.has_proposal_at(self, at: Size) -> Bool { @was_proposed(at) and @used < @made }
 
 // Cuts chunks from the start of `bytes` until they run out or `sizes` is full, and returns how

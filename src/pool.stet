@@ -166,6 +166,7 @@ pub fn Pool.add(edit self, stretch: StretchId, bytes: [u8], like: StretchId?) {
       piece.size >= min_chunk_size or (i + 1 == pieces.size and at == bytes.size)
     }
 
+    // The cuts that were proposed together are used up before a match is looked for again.
     if not cuts.has_proposal_at(at) and @find_match(bytes[at..], guide) is some(position) {
       number = @numbers[position]
       @numbers.push(number)
