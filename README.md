@@ -44,8 +44,6 @@ Any other repeat that no sample leads to is missed, so the saving is a lower bou
 ## Options
 **`--memory SIZE` limits the index,** from 1K up. Each time that the index fills, it samples half as densely. The default, 256M, first fills at about 3 GB of different content in small files, or 25 GB in large ones. The index only takes what it needs.
 
-**`--unit K`, `M` or `G` prints sizes in KiB, MiB or GiB,** with one decimal. Percentages still come from the exact bytes. Sizes go to the nearest tenth, with halves going up, but `repeated`, `shared` and `saves` are rounded down so that they aren't overstated. A folder's `remaining` is its printed `total` less its printed `repeated`. If that would be a tenth or more too high, its `total` is rounded down. So is the `total` of a file that's wholly repeated.
-
 **`--unpack` measures zipped documents,** such as DOCX, XLSX and OFD files, whose repeats are hidden by zipping. A *package* is any file that begins with the bytes 50 4B 03 04. It's measured by its *content*, which is the parts that its directory lists, unpacked and joined in byte order of name. These commands measure two revisions of a form:
 
     mkdir -p tmp/zipped
@@ -68,6 +66,8 @@ The report has two more columns:
 `on disk` is a file's length, and the percentages give `saves` out of that. A package `saves` its parts' packed size less its remaining bytes, but never below 0 or above its `repeated`. Any other file saves its `repeated`. This saving keeps the documents' content, but not their ZIP bytes, so two packages with the same content are exact copies. It can be less than the saving without the option, since what remains is counted unpacked, and headers are never saved.
 
 A package is measured as stored, like a plain file, if it's damaged, if a part is encrypted or is neither stored nor deflated, if its directory needs ZIP64, or if its content is over 16 MiB. Standard error then has one line, `repeats: can't unpack PATH: REASON`, which doesn't change the exit code.
+
+**`--unit K`, `M` or `G` prints sizes in KiB, MiB or GiB,** with one decimal. Percentages still come from the exact bytes. Sizes go to the nearest tenth, with halves going up, but `repeated`, `shared` and `saves` are rounded down so that they aren't overstated. A folder's `remaining` is its printed `total` less its printed `repeated`. If that would be a tenth or more too high, its `total` is rounded down. So is the `total` of a file that's wholly repeated.
 
 ## Limits
 1. **An original can go uncompared.** Once three later stretches have had most of its samples, a revision may be compared with those alone, even if the original is closer.
